@@ -1,0 +1,75 @@
+// Where the sensors are, and the triangles that connect them.
+import ./table_file { Mistake }
+
+// In any unit of length. x runs to the right, and y runs up.
+pub type Length = Decimal(6)
+pub type Coordinate = Length where -1_000_000 <= it <= 1_000_000
+
+pub data Sensor { name: Text, x: Coordinate, y: Coordinate }
+
+// The corners are positions in the list of sensors, in either order around the triangle.
+pub data Triangle { corners: [Size; 3], line: Int }
+
+pub data Mesh { sensors: List<Sensor>, triangles: List<Triangle> }
+
+// Reads rows of the forms `sensor,NAME,X,Y` and `triangle,NAME,NAME,NAME`. A triangle has to come
+// after its sensors.
+pub fn parse(text: Str) -> Mesh {
+  var mesh = Mesh { sensors: [], triangles: [] }, numbers = Map<Text, Size>(), last_line = 1
+  table_file.each_row(text, (line, cells) => {
+    last_line = line
+    match cells.map(cell => cell.trim())[..] {
+      ["sensor", name, x, y] if not name.is_empty() => {
+        if numbers.has(name) {
+          fail Mistake { line, message: "there's already a sensor {name}" }
+        }
+
+        numbers[name] = mesh.sensors.size
+        mesh.sensors.push(Sensor {
+          name,
+          x: parse_coordinate(x, line),
+          y: parse_coordinate(y, line),
+        })
+      }
+      ["triangle", a, b, c] => {
+        corners = [find(numbers, a, line), find(numbers, b, line), find(numbers, c, line)]
+        if doubled_area(
+          mesh.sensors[corners[0]],
+          mesh.sensors[corners[1]],
+          mesh.sensors[corners[2]],
+        ) == 0 {
+          fail Mistake { line, message: "this triangle's corners are in a straight line" }
+        }
+
+        mesh.triangles.push(Triangle { corners, line })
+      }
+      [first, ..] if first.starts_with("#") => {}
+      else => fail Mistake { line, message: "expected sensor,NAME,X,Y or triangle,NAME,NAME,NAME" }
+    }
+  })
+
+  if mesh.triangles.is_empty() {
+    fail Mistake { line: last_line, message: "the mesh has no triangles" }
+  }
+
+  mesh
+}
+
+fn find(numbers: Map<Text, Size>, name: Str, line: Int) -> Size {
+  numbers.get(name) else fail Mistake { line, message: "no sensor {name} comes before this line" }
+}
+
+fn parse_coordinate(text: Str, line: Int) -> Coordinate {
+  if text.to_float() is some(number)
+      and Length.from_float(number, :half_even) is some(length)
+      and Coordinate.of(length) is some(coordinate) {
+    return coordinate
+  }
+
+  fail Mistake { line, message: "expected a number from -1000000 to 1000000, not \"{text}\"" }
+}
+
+// This is positive if a, b and c run counterclockwise.
+pub fn doubled_area(a: Sensor, b: Sensor, c: Sensor) -> i128 {
+  i128((b.x - a.x).units) * (c.y - a.y).units - i128((b.y - a.y).units) * (c.x - a.x).units
+}

@@ -1,0 +1,32 @@
+const three_sensors = "sensor,A,0,0\nsensor,B,10,0\nsensor,C,0,10\n"
+
+fn mistake_in(text: Str) -> Text {
+  _ = parse(text) catch e { return "{e.line}: {e.message}" }
+  "none"
+}
+
+test "reads sensors and triangles, with comments, spaces, quotes and CR LF" {
+  mesh = parse(
+    "\u{feff}# pack 7, top\r\nsensor, A, -1.5, 2e1\r\n\r\nsensor,\"B, left\",0.30000000000000004,0\r\n"
+      + "sensor,C,1000000,-1000000\r\ntriangle,C,\"B, left\", A\r\n"
+  )
+  expect mesh.sensors == [
+    Sensor { name: "A", x: -1.5, y: 20 },
+    Sensor { name: "B, left", x: 0.3, y: 0 },
+    Sensor { name: "C", x: 1_000_000, y: -1_000_000 },
+  ]
+  expect mesh.triangles == [Triangle { corners: [2, 1, 0], line: 6 }]
+}
+
+test mistake_in {
+  ""                               => "1: the mesh has no triangles"
+  three_sensors                    => "3: the mesh has no triangles"
+  three_sensors + "sensor,B,1,1"   => "4: there's already a sensor B"
+  three_sensors + "triangle,A,B,D" => "4: no sensor D comes before this line"
+  three_sensors + "triangle,A,B,B" => "4: this triangle's corners are in a straight line"
+  "sensor,A,0"                     => "1: expected sensor,NAME,X,Y or triangle,NAME,NAME,NAME"
+  "sensor,,0,0"                    => "1: expected sensor,NAME,X,Y or triangle,NAME,NAME,NAME"
+  "sensor,A,0,nan"                 => "1: expected a number from -1000000 to 1000000, not \"nan\""
+  "sensor,A,1000001,0"             => "1: expected a number from -1000000 to 1000000, not \"1000001\""
+  "\nsensor,\"A"                   => "2: a quote isn't closed"
+}
