@@ -1,0 +1,161 @@
+// Works out, once for all frames, which pixels each triangle covers and how much each corner counts
+// at each of them. It's all exact: sensors aren't moved to the pixel grid, and nothing is rounded.
+import ./mesh { Coordinate, Mesh, Sensor }
+import ./table_file { Mistake }
+
+pub const max_size = 8192
+
+// The number of pixels along the longer side of the map.
+pub type MapSize = Int where 1 <= it <= max_size
+pub type Pixels = Int where 0 <= it <= max_size
+
+// The ranges follow from those of Coordinate and MapSize. They leave room to multiply by a
+// temperature in an i128.
+pub type Weight = i128 where -(1 << 98) <= it <= 1 << 98
+pub type WeightStep = i128 where -(1 << 83) <= it <= 1 << 83
+pub type TotalWeight = i128 where 0 < it <= 1 << 98
+
+// A sensor's weight at the center of each pixel. It's 0 along the opposite side of the triangle.
+pub data Corner { sensor: Size, at_origin: Weight, per_column: WeightStep, per_row: WeightStep }
+
+// The pixels of one row from `start` up to, but not including, `end`.
+pub data Span { row: Pixels, start: Pixels, end: Pixels } where start < end
+
+// A triangle as pixels. At every pixel, its corners' weights add up to `total`.
+pub data Patch { corners: [Corner; 3], total: TotalWeight, spans: List<Span> }
+
+pub data Spot { column: Pixels, row: Pixels }
+
+// `spots` has the pixel that each sensor is in, and `patches` is in the order of the triangles.
+pub data Layout { width: MapSize, height: MapSize, spots: List<Spot>, patches: List<Patch> }
+
+// Square pixels over the box around the sensors. `size` of them make up a length of `extent`.
+type Grid {
+  left: Coordinate,
+  top: Coordinate,
+  extent: Int,
+  size: MapSize,
+  width: MapSize,
+  height: MapSize,
+}
+
+// Fails if two triangles cover the same pixel, since it would have two temperatures.
+pub fn lay_out(pack: Mesh, size: MapSize) -> Layout {
+  grid = Grid.around(pack.sensors, size)
+  var patches = List<Patch>(), is_covered = List.filled(grid.width * grid.height, false)
+  for triangle in pack.triangles {
+    patch = grid.patch(pack.sensors, triangle.corners)
+    for span in patch.spans {
+      edit pixels = is_covered.chunk(span.row, grid.width)[span.start..span.end]
+      if pixels.has(true) {
+        other =
+          patches.find_where(earlier => earlier.overlaps(span)) else panic("a patch covered it")
+        fail Mistake {
+          line: triangle.line,
+          message: "this triangle overlaps the one on line {pack.triangles[other].line}",
+        }
+      }
+
+      pixels.fill(true)
+    }
+
+    patches.push(patch)
+  }
+
+  Layout {
+    width: grid.width,
+    height: grid.height,
+    spots: pack.sensors.map(sensor => grid.spot(sensor)),
+    patches,
+  }
+}
+
+fn Patch.overlaps(self, other: Span) -> Bool {
+  @spans.any(span => span.row == other.row and span.start < other.end and other.start < span.end)
+}
+
+// The sensors have to include a triangle's, so that the box has an area.
+fn Grid.around(sensors: [Sensor], size: MapSize) -> Grid {
+  var left = sensors[0].x, right = sensors[0].x, bottom = sensors[0].y, top = sensors[0].y
+  for sensor in sensors {
+    (left, right) = (min(left, sensor.x), max(right, sensor.x))
+    (bottom, top) = (min(bottom, sensor.y), max(top, sensor.y))
+  }
+
+  (across, down) = ((right - left).units, (top - bottom).units)
+  extent = max(across, down)
+  Grid {
+    left,
+    top,
+    extent,
+    size,
+    width: (across * size).ceil_div(extent),
+    height: (down * size).ceil_div(extent),
+  }
+}
+
+// A sensor on the right or bottom side of the box belongs to the last pixel.
+fn Grid.spot(self, sensor: Sensor) -> Spot {
+  Spot {
+    column: min((sensor.x - @left).units * @size / @extent, @width - 1),
+    row: min((@top - sensor.y).units * @size / @extent, @height - 1),
+  }
+}
+
+fn Grid.patch(self, sensors: [Sensor], numbers: [Size; 3]) -> Patch {
+  var a = numbers[0], b = numbers[1], c = numbers[2]
+  area = mesh.doubled_area(sensors[a], sensors[b], sensors[c])
+  if area < 0 { swap(edit b, edit c) }
+  corners = [
+    @corner(a, sensors[b], sensors[c]),
+    @corner(b, sensors[c], sensors[a]),
+    @corner(c, sensors[a], sensors[b]),
+  ]
+
+  (row_a, row_b, row_c) = (@spot(sensors[a]).row, @spot(sensors[b]).row, @spot(sensors[c]).row)
+  var spans = List<Span>()
+  for row in min(row_a, min(row_b, row_c))..=max(row_a, max(row_b, row_c)) {
+    if covered_span(corners, row, @width) is some(span) { spans.push(span) }
+  }
+
+  Patch { corners, total: area.abs() * 2 * @size, spans }
+}
+
+// A corner's weight at a point is the area between the point and the opposite side, which runs
+// counterclockwise. Lengths to a pixel's center are multiplied by 2 * size, which makes them whole.
+fn Grid.corner(self, sensor: Size, side_start: Sensor, side_end: Sensor) -> Corner {
+  side_x = i128((side_end.x - side_start.x).units)
+  side_y = i128((side_end.y - side_start.y).units)
+  to_origin_x = (@left - side_start.x).units * 2 * @size + @extent
+  to_origin_y = (@top - side_start.y).units * 2 * @size - @extent
+  Corner {
+    sensor,
+    at_origin: side_x * to_origin_y - side_y * to_origin_x,
+    per_column: -side_y * 2 * @extent,
+    per_row: -side_x * 2 * @extent,
+  }
+}
+
+// The least weight at which a pixel is inside the side opposite this corner. A center that's
+// exactly on a side goes to the triangle to its right, or else below it, so two triangles never
+// share one.
+fn Corner.least_inside(self) -> Int {
+  if @per_column > 0 or (@per_column == 0 and @per_row > 0) { 0 } else { 1 }
+}
+
+// Solves for the columns of a row that are inside all three sides.
+fn covered_span(corners: [Corner; 3], row: Pixels, width: MapSize) -> Span? {
+  var start: i128 = 0, end: i128 = width
+  for corner in corners {
+    spare = corner.at_origin + corner.per_row * row - corner.least_inside()
+    if corner.per_column > 0 {
+      start = max(start, -spare.floor_div(corner.per_column))
+    } else if corner.per_column < 0 {
+      end = min(end, spare.floor_div(-corner.per_column) + 1)
+    } else if spare < 0 {
+      return none
+    }
+  }
+
+  if start < end { Span { row, start: Int(start), end: Int(end) } } else { none }
+}
