@@ -1,0 +1,141 @@
+// Fills the triangles with bands. Along a row the temperature is a straight line, so each band is
+// one run of pixels, whose end takes one division to find.
+import ./canvas { Canvas }
+import ./ink
+import ./layout { Layout, Patch, Pixels, Spot, TotalWeight }
+import ./scale { Band, Scale }
+import ./temperature { Reading, Temperature }
+
+// How many pixels are over the warning temperature, and how many are unknown.
+pub data Counts { hot: Int = 0, unknown: Int = 0 }
+
+// Draws the map with its top left pixel at `origin`.
+pub fn fill(
+  edit picture: Canvas,
+  origin: Spot,
+  placed: Layout,
+  scale: Scale,
+  readings: [Reading],
+) -> Counts {
+  var counts = Counts {}
+  for patch in placed.patches {
+    if corner_temperatures(patch, readings) is some(temperatures) {
+      counts.hot += fill_known(edit picture, origin, patch, scale, temperatures)
+    } else {
+      counts.unknown += fill_unknown(edit picture, origin, patch)
+    }
+  }
+
+  counts
+}
+
+fn corner_temperatures(patch: Patch, readings: [Reading]) -> [Temperature; 3]? {
+  [
+    try readings[patch.corners[0].sensor].temperature(),
+    try readings[patch.corners[1].sensor].temperature(),
+    try readings[patch.corners[2].sensor].temperature(),
+  ]
+}
+
+// A level is a temperature in thousandths times its patch's total weight. Comparing levels in place
+// of temperatures needs no division, so nothing is ever rounded.
+type Level = i128 where -(1 << 125) <= it <= 1 << 125
+type LevelStep = i128 where -(1 << 109) <= it <= 1 << 109
+
+// Returns the number of hot pixels.
+fn fill_known(
+  edit picture: Canvas,
+  origin: Spot,
+  patch: Patch,
+  scale: Scale,
+  temperatures: [Temperature; 3],
+) -> Int {
+  [a, b, c] = patch.corners
+  (at_a, at_b, at_c) = (temperatures[0].units, temperatures[1].units, temperatures[2].units)
+  at_origin = a.at_origin * at_a + b.at_origin * at_b + c.at_origin * at_c
+  per_column = a.per_column * at_a + b.per_column * at_b + c.per_column * at_c
+  per_row = a.per_row * at_a + b.per_row * at_b + c.per_row * at_c
+
+  var hot = 0, band = scale.band_of(temperatures[0])
+  for span in patch.spans {
+    first = at_origin + per_row * span.row + per_column * span.start
+    band = find_band(scale, patch.total, first, band)
+    edit pixels =
+      picture.row(origin.row + span.row)[origin.column + span.start..origin.column + span.end]
+    hot += fill_span(edit pixels, scale, patch.total, first, per_column, band)
+  }
+
+  hot
+}
+
+// Fills pixels whose levels are `first`, `first + step` and so on, and returns how many are hot.
+fn fill_span(
+  edit pixels: [u8],
+  scale: Scale,
+  total: TotalWeight,
+  first: Level,
+  step: LevelStep,
+  first_band: Band,
+) -> Int {
+  require 1 <= pixels.size <= layout.max_size
+
+  var start = 0, hot = 0, band = first_band
+  loop {
+    end = run_end(scale, total, first, step, band, pixels.size)
+    pixels[start..end].fill(ink.of_band(band))
+    if band >= scale.first_hot { hot += end - start }
+    if end == pixels.size { return hot }
+    start = end
+    band = find_band(scale, total, first + step * start, band)
+  }
+}
+
+// Returns the first of `size` pixels that's past the band, or `size` if the band lasts to the end.
+fn run_end(
+  scale: Scale,
+  total: TotalWeight,
+  first: Level,
+  step: LevelStep,
+  band: Band,
+  size: Pixels,
+) -> Int {
+  last = first + step * (size - 1)
+  if step > 0 and band < scale.edges.size {
+    ceiling = total * scale.edges[band].units
+    if last > ceiling { return Int((ceiling - first) / step) + 1 }
+  } else if step < 0 and band > 0 {
+    floor = total * scale.edges[band - 1].units
+    if last <= floor { return Int((first - floor - 1) / -step) + 1 }
+  }
+
+  size
+}
+
+// Searches outward from a neighboring pixel's band, which is usually right or off by one.
+fn find_band(scale: Scale, total: TotalWeight, level: Level, nearby: Band) -> Band {
+  var band = nearby
+  while band < scale.edges.size and level > total * scale.edges[band].units { band += 1 }
+  while band > 0 and level <= total * scale.edges[band - 1].units { band -= 1 }
+  band
+}
+
+// The stripes are diagonal, and repeat after this many pixels.
+pub const stripe_period = 8
+
+const stripes = List.filled_by(layout.max_size + stripe_period, at => {
+  if at % stripe_period < 3 { ink.dark_stripe } else { ink.light_stripe }
+})
+
+// Returns the number of pixels.
+fn fill_unknown(edit picture: Canvas, origin: Spot, patch: Patch) -> Int {
+  var count = 0
+  for span in patch.spans {
+    edit pixels =
+      picture.row(origin.row + span.row)[origin.column + span.start..origin.column + span.end]
+    phase = (span.row + span.start) % stripe_period
+    pixels.copy_from(stripes[phase..phase + pixels.size])
+    count += pixels.size
+  }
+
+  count
+}

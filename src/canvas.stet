@@ -1,0 +1,11 @@
+// A picture with one byte of ink for each pixel.
+
+pub type Side = Int where 1 <= it <= 1 << 14
+
+pub type Canvas { pub readonly width: Side, pub readonly height: Side, pub pixels: List<u8> }
+
+pub fn Canvas.new(width: Side, height: Side, ink: u8) -> Canvas {
+  Canvas { width, height, pixels: List.filled(width * height, ink) }
+}
+
+pub fn Canvas.row(self, y: Int) -> edit [u8] { @pixels.chunk(y, @width) }

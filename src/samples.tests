@@ -1,0 +1,66 @@
+// Packs for the tests to draw.
+import ./mesh { Coordinate, Length, Mesh, Sensor, Triangle }
+import ./scale { Scale }
+import ./temperature { Degrees, Reading }
+
+pub type Offset = Int where 0 <= it <= 2
+pub data Nudge { x: Offset, y: Offset, flips: Bool }
+
+// The length of one unit of the lattice, from the least that a mesh can hold to the most.
+pub table Unit | millionths: Int {
+  tiny         | 1
+  plain        | 1_000_000
+  odd          | 1_234_567
+  huge         | 111_111_111_111
+}
+
+// Three rows of three sensors, 8 units apart and each nudged a little, joined by eight triangles.
+// With such round numbers, pixels often fall exactly on a side or on the edge of a band.
+pub fn lattice(nudges: [Nudge; 9], unit: Unit) -> Mesh {
+  sensors = List.filled_by(9, n => {
+    Sensor { name: "S{n}", x: place(n % 3, nudges[n].x, unit), y: place(n / 3, nudges[n].y, unit) }
+  })
+
+  var triangles = List<Triangle>()
+  for n in [0, 1, 3, 4] {
+    halves: [[Size; 3]; 2] = if nudges[n].flips {
+      [[n, n + 1, n + 3], [n + 1, n + 3, n + 4]]
+    } else {
+      [[n, n + 4, n + 1], [n, n + 4, n + 3]]
+    }
+
+    for corners in halves {
+      triangles.push(Triangle { corners, line: triangles.size + 1 })
+    }
+  }
+
+  Mesh { sensors, triangles }
+}
+
+fn place(position: Int, offset: Offset, unit: Unit) -> Coordinate {
+  Length.units((8 * position + offset - 9) * unit.millionths)
+}
+
+pub type Fives = Int where 2 <= it <= 18
+
+// Mostly readings near the edges of the usual scale, which few of all readings are.
+pub type Sample =
+  | on_edge(Fives)
+  | just_over(Fives)
+  | between(u16)
+  | coldest
+  | hottest
+  | other(Reading)
+
+pub fn Sample.reading(self) -> Reading {
+  match self {
+    :on_edge(fives) => :measured(Degrees.units(5000 * fives))
+    :just_over(fives) => :measured(Degrees.units(5000 * fives + 1))
+    :between(thousandths) => :measured(Degrees.units(15_000 + Int(thousandths)))
+    :coldest => :measured(-273.15)
+    :hottest => :measured(10_000)
+    :other(reading) => reading
+  }
+}
+
+pub fn usual_scale() -> Scale { Scale.stepped(20, 80, 5, 60) else panic("that's 14 bands") }
