@@ -1,22 +1,40 @@
-// The command: it reads the two input files, and prints a summary of each frame.
+// The command: it checks all of its input, saves a picture of each frame, and prints a summary.
 import cli
 import io
 import system
+import ./frame_folder { HasFrames }
+import ./layout { MapSize }
 import ./mesh
+import ./page { Page }
 import ./recording
+import ./scale { Scale }
 import ./summary
 import ./table_file { Mistake }
 import ./temperature { Temperature }
 
-// Summarizes each frame of temperature readings.
+// Draws a map of temperature bands for each frame of readings, and prints a summary as CSV.
+// Temperatures are in degrees Celsius.
 data Options {
   mesh: cli.File,          // CSV rows of sensor,NAME,X,Y and triangle,NAME,NAME,NAME
   readings: cli.File,      // CSV with a column for the time, and then one for each sensor
-  warn: Temperature = 60,  // the warning temperature, in degrees Celsius
-}
+  out: cli.File,           // the folder for the pictures
+  warn: Temperature = 60,  // count the pixels and mark the sensors that are over this
+  low: Temperature = 20,   // where the coolest band ends
+  high: Temperature = 80,  // where the hottest band begins
+  step: Temperature = 5,   // the width of a band
+  size: MapSize = 800,     // pixels along the longer side of the map
+  replace: Bool,           // first remove the frames that are in the folder
+} where low <= high, "--low is above --high", step > 0, "--step has to be more than 0"
 
 Options is cli.Cli {
-  mesh as "MESH", readings as "READINGS", warn as "--warn DEGREES"
+  mesh as "MESH",
+  readings as "READINGS",
+  out as "-o --out FOLDER",
+  warn as "--warn DEGREES",
+  low as "--low DEGREES",
+  high as "--high DEGREES",
+  step as "--step DEGREES",
+  size as "--size PIXELS"
 }
 
 type Failure = bad_input(Text) | write_failed(Text)
@@ -29,7 +47,13 @@ fn load<T: Owned>(file: cli.File, parse: fn(Str) -> T fails Mistake) -> T {
 }
 
 fn run(options: Options) {
-  pack = load(options.mesh, mesh.parse)
+  bands = Scale.stepped(options.low, options.high, options.step, options.warn)
+    else fail Failure.bad_input("that's more than {scale.max_bands} bands, so use a larger --step")
+  (pack, placed) = load(options.mesh, text => {
+    parsed = mesh.parse(text)
+    (parsed, layout.lay_out(parsed, options.size))
+  })
+
   recorded = load(options.readings, text => recording.parse(text, pack.sensors))
   if not recorded.ignored_columns.is_empty() {
     io.print_error(
@@ -37,7 +61,23 @@ fn run(options: Options) {
     )
   }
 
-  io.with_stdout(add => add(summary.to_csv(pack.sensors, recorded.frames, options.warn))) catch e {
+  counts = frame_folder.save_all(
+    options.out.path(),
+    Page(placed, bands),
+    recorded.frames,
+    options.replace,
+  ) catch e {
+    match e {
+      HasFrames(_) =>
+        fail Failure.bad_input("{options.out} already has frames, which --replace would remove")
+      io.Error(reason) =>
+        fail Failure.write_failed("the frames are incomplete: {reason.unquoted()}")
+    }
+  }
+
+  io.with_stdout(
+    add => add(summary.to_csv(pack.sensors, recorded.frames, counts, options.warn))
+  ) catch e {
     fail Failure.write_failed("the summary is incomplete: {e.text()}")
   }
 }

@@ -1,5 +1,7 @@
 // These tests run the real main on a simulated machine.
-import server/scenarios { CommandResult, run_command, write_file }
+import server/scenarios {
+  CommandResult, check_concurrent, read_file, read_file_bytes, run_command, write_file,
+}
 
 const square = """
   sensor,A,0,0
@@ -28,13 +30,13 @@ fn refusal(message: Str) -> CommandResult {
 
 test "prints a row for each frame" with scenarios {
   with_tool(() => {
-    expect run_command("mesh log") == CommandResult {
+    expect run_command("mesh log -o out --size 10") == CommandResult {
       stdout: """
-        frame,time,hot_sensors,failed_sensors,hottest_sensor,hottest
-        1,0.0,0,0,A,25
-        2,0.5,2,0,B,70
-        3,1.0,3,1,D,61.5
-        4,1.5,0,4,,
+        frame,time,hot_pixels,unknown_pixels,hot_sensors,failed_sensors,hottest_sensor,hottest
+        1,0.0,0,0,0,0,A,25
+        2,0.5,50,0,2,0,B,70
+        3,1.0,45,55,3,1,D,61.5
+        4,1.5,0,100,0,4,,
 
         """,
     }
@@ -44,7 +46,7 @@ test "prints a row for each frame" with scenarios {
 test "says which columns it ignores" with scenarios {
   with_tool(() => {
     write_file("log", "time,A,B,C,D,E,amps\n0,1,2,3,4,5,6\n")
-    result = run_command("mesh log")
+    result = run_command("mesh log -o out --size 10")
     expect result.exit_code == 0
     expect result.stderr == "bandmap: ignoring columns that aren't in the mesh: E, amps\n"
   })
@@ -54,11 +56,65 @@ test "names the file and the line of a mistake" with scenarios {
   with_tool(() => {
     write_file("short", "time,A,B,C,D\n0,1,2\n")
     write_file("latin", [0xb0])
-    expect run_command("mesh short")
+    expect run_command("mesh short -o out")
       == refusal("short:2: expected 5 cells, as in the header, not 3")
-    expect run_command("log log")
+    expect run_command("log log -o out")
       == refusal("log:1: expected sensor,NAME,X,Y or triangle,NAME,NAME,NAME")
-    expect run_command("mesh latin") == refusal("latin: the text isn't UTF-8")
-    expect run_command("mesh none") == refusal("none: no such file or folder")
+    expect run_command("mesh latin -o out") == refusal("latin: the text isn't UTF-8")
+    expect run_command("mesh none -o out") == refusal("none: no such file or folder")
+  })
+}
+
+fn saved_frames() -> List<Int> {
+  [0, 1, 2, 3, 4, 5].filter(n => read_file_bytes("out/frame-00000{n}.png") is not none)
+}
+
+test "refuses options that make no scale or no map" with scenarios {
+  with_tool(() => {
+    expect run_command("mesh log -o out --step 0.5")
+      == refusal("that's more than 64 bands, so use a larger --step")
+    for option in [
+      "--step 0", "--low 81", "--size 0", "--size 8193", "--warn hot", "--warn 60.0001",
+    ] {
+      expect run_command("mesh log -o out {option}").exit_code == 2
+    }
+
+    expect saved_frames() == []
+  })
+}
+
+test "an earlier run's frames are only removed on request, and nothing else ever is"
+    with scenarios {
+  with_tool(() => {
+    write_file("one", "time,A,B,C,D\n0,1,2,3,4\n")
+    write_file("bad", "time,A,B,C,D\n0,1,2,3,4\n1\n")
+    expect run_command("mesh log -o out --size 4").exit_code == 0
+    others = ["notes.txt", "frame-1.png", "frame-000001.png.bak", "frame-final.png"]
+    for name in others { write_file("out/{name}", "mine") }
+
+    expect run_command("mesh one -o out")
+      == refusal("out already has frames, which --replace would remove")
+    expect run_command("mesh bad -o out --replace").exit_code == 2
+    expect saved_frames() == [1, 2, 3, 4]
+
+    expect run_command("mesh one -o out --size 4 --replace").exit_code == 0
+    expect saved_frames() == [1]
+    expect others.all(name => read_file("out/{name}") == "mine")
+  })
+}
+
+test "two runs into one folder never mix their frames" with scenarios {
+  with_tool(() => {
+    write_file("one", "time,A,B,C,D\n0,1,2,3,4\n")
+    write_file("two", "time,A,B,C,D\n0,70,70,70,70\n1,70,70,70,70\n")
+    check_concurrent("mesh two -o out --size 2", "mesh one -o out --size 2 {each("", "--replace")}")
+  })
+}
+
+test "a folder that can't be written ends the run with 3" with scenarios {
+  with_tool(() => {
+    result = run_command("mesh log -o log/out")
+    expect result.exit_code == 3 and result.stdout == ""
+    expect result.stderr.starts_with("bandmap: the frames are incomplete: log/out")
   })
 }

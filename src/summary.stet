@@ -1,15 +1,23 @@
 // The table that the command prints, with a row for each frame.
 import csv
+import ./bands { Counts }
 import ./mesh { Sensor }
 import ./recording { Frame }
 import ./temperature { Temperature }
 
-pub fn to_csv(sensors: [Sensor], frames: [Frame], warning: Temperature) -> Text {
+pub fn to_csv(sensors: [Sensor], frames: [Frame], counts: [Counts], warning: Temperature) -> Text {
+  require counts.size == frames.size
+
   var out = csv.Writer.for_programs(',', line_ending: :lf)
-  out.write_row(["frame", "time", "hot_sensors", "failed_sensors", "hottest_sensor", "hottest"])
+  out.write_row([
+    "frame", "time", "hot_pixels", "unknown_pixels", "hot_sensors", "failed_sensors",
+    "hottest_sensor", "hottest",
+  ])
   for index, frame in frames {
     out.write_cell("{index + 1}")
     out.write_cell(frame.time)
+    out.write_cell("{counts[index].hot}")
+    out.write_cell("{counts[index].unknown}")
     out.write_cell("{frame.count_over(warning)}")
     out.write_cell("{frame.count_failed()}")
     hottest = frame.hottest()

@@ -5,11 +5,12 @@ set -eu
 printf 'sensor,A,0,0\nsensor,B,8,0\nsensor,C,0,8\ntriangle,A,B,C\n' > mesh.csv
 
 # The readings may come from a pipe.
-printf 'time,A,B,C\n0,61,61,61\n' | "$PROGRAM" mesh.csv /dev/stdin > summary.csv
-test "$(tail -n 1 summary.csv)" = 1,0,3,0,A,61
+printf 'time,A,B,C\n0,61,61,61\n' | "$PROGRAM" mesh.csv /dev/stdin -o frames --size 8 > summary.csv
+test "$(tail -n 1 summary.csv)" = 1,0,28,0,3,0,A,61
+test "$(ls frames)" = frame-000001.png
 
 code=0
-"$PROGRAM" mesh.csv missing.csv 2> errors || code=$?
+"$PROGRAM" mesh.csv missing.csv -o frames 2> errors || code=$?
 test "$code" = 2
 grep -q 'no such file or folder' errors
 

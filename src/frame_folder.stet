@@ -1,0 +1,38 @@
+// Saves the pictures of one run, in a folder that holds no other run's.
+import cores
+import io
+import ./bands { Counts }
+import ./page { Page }
+import ./recording { Frame }
+
+pub type HasFrames {}
+
+// Saves a picture of each frame, on all cores, and returns their counts. Fails with HasFrames if
+// there are frames in the folder already, unless it `may_replace` them.
+pub fn save_all(folder: Path, page: Page, frames: [Frame], may_replace: Bool) -> List<Counts> {
+  claim if not may_replace { io.remove never called }
+
+  // The pictures can be made again, so they aren't worth a sync each.
+  io.make_folders(folder, durable: false)
+  _lock = io.lock("{folder}/")
+  for name in io.list_names(folder) {
+    if not is_frame_name(name) { continue }
+    if not may_replace { fail HasFrames {} }
+    io.remove("{folder}/{name}", durable: false)
+  }
+
+  cores.map(List.filled_by(frames.size, index => index), index => {
+    (file, counts) = page.render(frames[index])
+    io.save("{folder}/{frame_name(index + 1)}", file, durable: false)
+    counts
+  })
+}
+
+const name_digits = 6
+
+fn frame_name(number: Int) -> Text { "frame-{number.zero_pad(name_digits)}.png" }
+
+fn is_frame_name(name: Str) -> Bool {
+  name.strip_prefix("frame-")?.strip_suffix(".png")?.parse_digits(10) is some(number)
+    and name == frame_name(number)
+}
