@@ -3,7 +3,12 @@ import arrays
 import ./png { Color }
 import ./scale { Band, Scale }
 
+// Each band has two inks in a row: its color, and the shade for where it's on a line.
 pub fn of_band(band: Band) -> u8 { u8(2 * band) }
+
+pub fn on_line(ink: u8) -> u8 { ink | 1 }
+
+pub fn is_band(ink: u8) -> Bool { ink < paper }
 
 // Every ink that isn't a band's comes after those.
 pub const paper: u8 = 2 * scale.max_bands
@@ -19,10 +24,17 @@ const hot_ramp = [0xf7791e, 0xd91a24, 0x96189c]
 pub fn palette(bands: Scale) -> List<Color> {
   var colors = List.filled(Int(dark_stripe) + 1, gray(0))
   for band in 0..bands.band_count() {
-    colors[of_band(band)] = if band < bands.first_hot {
+    color = if band < bands.first_hot {
       along(cool_ramp, band, bands.first_hot)
     } else {
       along(hot_ramp, band - bands.first_hot, bands.band_count() - bands.first_hot)
+    }
+
+    colors[of_band(band)] = color
+    colors[on_line(of_band(band))] = Color {
+      red: color.red / 3,
+      green: color.green / 3,
+      blue: color.blue / 3,
     }
   }
 

@@ -5,7 +5,7 @@ test "on every scale, no two inks have the same color" {
     for warning in 1..=edge_count {
       bands = Scale.stepped(1, Degrees(edge_count), 1, Degrees(warning)) else panic("they fit")
       colors = palette(bands)
-      used = colors[..2 * bands.band_count()].chunks(2).map(pair => pair[0]) + colors[paper..]
+      used = colors[..2 * bands.band_count()] + colors[paper..]
       expect Set.of(used.map(color => (color.red, color.green, color.blue))).size == used.size
     }
   }

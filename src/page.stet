@@ -3,6 +3,7 @@ import ./bands { Counts }
 import ./canvas { Canvas }
 import ./ink
 import ./layout { Layout, Spot }
+import ./lines
 import ./png { Color }
 import ./recording { Frame }
 import ./scale { Scale }
@@ -22,6 +23,7 @@ pub fn Page.new(take placed: Layout, take scale: Scale) -> Page {
 fn Page.draw(self, frame: Frame) -> (Canvas, Counts) {
   var picture = copy @background
   counts = bands.fill(edit picture, map_origin, @placed, @scale, frame.readings)
+  lines.draw(edit picture)
   (picture, counts)
 }
 
