@@ -14,6 +14,8 @@ pub fn is_band(ink: u8) -> Bool { ink < paper }
 pub const paper: u8 = 2 * scale.max_bands
 pub const light_stripe: u8 = paper + 1
 pub const dark_stripe: u8 = paper + 2
+pub const white: u8 = paper + 3
+pub const black: u8 = paper + 4
 
 // Bands up to the warning run from blue to yellow, and those over it from orange to purple, so a
 // glance tells them apart. No band is gray, black or white.
@@ -22,7 +24,7 @@ const hot_ramp = [0xf7791e, 0xd91a24, 0x96189c]
 
 // Returns the color of each ink.
 pub fn palette(bands: Scale) -> List<Color> {
-  var colors = List.filled(Int(dark_stripe) + 1, gray(0))
+  var colors = List.filled(Int(black) + 1, gray(0))
   for band in 0..bands.band_count() {
     color = if band < bands.first_hot {
       along(cool_ramp, band, bands.first_hot)
@@ -41,6 +43,7 @@ pub fn palette(bands: Scale) -> List<Color> {
   colors[paper] = gray(244)
   colors[light_stripe] = gray(205)
   colors[dark_stripe] = gray(120)
+  colors[white] = gray(255)
   colors
 }
 

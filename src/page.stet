@@ -4,11 +4,12 @@ import ./canvas { Canvas }
 import ./ink
 import ./layout { Layout, Spot }
 import ./lines
+import ./marks
 import ./png { Color }
 import ./recording { Frame }
 import ./scale { Scale }
 
-const margin = 16
+const margin = marks.radius + 7
 const map_origin = Spot { column: margin, row: margin }
 
 // All that's the same in every frame.
@@ -24,6 +25,7 @@ fn Page.draw(self, frame: Frame) -> (Canvas, Counts) {
   var picture = copy @background
   counts = bands.fill(edit picture, map_origin, @placed, @scale, frame.readings)
   lines.draw(edit picture)
+  marks.draw_all(edit picture, map_origin, @placed.spots, frame.readings, @scale.warning())
   (picture, counts)
 }
 

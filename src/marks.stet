@@ -1,0 +1,80 @@
+// Marks the sensors that need attention. A mark depends only on the sensor's reading, so it's there
+// even if no pixel around the sensor is hot or unknown.
+import ./canvas { Canvas }
+import ./ink
+import ./layout { Spot }
+import ./temperature { Reading, Temperature }
+
+// How far a mark reaches from its sensor.
+pub const radius = 9
+
+// A ring is for a sensor that's over the limit, and leaves the hot patch itself in view. A cross is
+// for one that has failed.
+pub type Mark = ring | cross
+
+data Offset { x: Int, y: Int }
+
+// A mark is black with a white halo, so it shows on any color.
+data Shape { halo: List<Offset>, core: List<Offset> }
+
+const ring = Shape {
+  halo: offsets((x, y) => 25 <= x * x + y * y < 100),
+  core: offsets((x, y) => 38 <= x * x + y * y < 73),
+}
+
+const cross = Shape {
+  halo: offsets((x, y) => max(x.abs(), y.abs()) <= 5 and (x.abs() - y.abs()).abs() <= 2),
+  core: offsets((x, y) => max(x.abs(), y.abs()) <= 4 and (x.abs() - y.abs()).abs() <= 1),
+}
+
+fn offsets(has: fn(Int, Int) -> Bool) -> List<Offset> {
+  var found = List<Offset>()
+  for y in -radius..=radius {
+    for x in -radius..=radius {
+      if has(x, y) { found.push(Offset { x, y }) }
+    }
+  }
+
+  found
+}
+
+// The map's top left pixel is at `origin`, and there has to be room for a mark all around the map.
+// The rings go on last, so that nothing covers one.
+pub fn draw_all(
+  edit picture: Canvas,
+  origin: Spot,
+  spots: [Spot],
+  readings: [Reading],
+  warning: Temperature,
+) {
+  require readings.size == spots.size
+
+  var failed = List<Spot>(), hot = List<Spot>()
+  for sensor, reading in readings {
+    if reading.has_failed() { failed.push(spots[sensor]) }
+    if reading.is_over(warning) { hot.push(spots[sensor]) }
+  }
+
+  draw(edit picture, :cross, origin, failed)
+  draw(edit picture, :ring, origin, hot)
+}
+
+// All the halos go on before any core, so that marks that are close together don't erase each
+// other.
+pub fn draw(edit picture: Canvas, mark: Mark, origin: Spot, spots: [Spot]) {
+  shape = match mark {
+    :ring => ring
+    :cross => cross
+  }
+
+  stamp(edit picture, shape.halo, origin, spots, ink.white)
+  stamp(edit picture, shape.core, origin, spots, ink.black)
+}
+
+fn stamp(edit picture: Canvas, shape: [Offset], origin: Spot, spots: [Spot], color: u8) {
+  for spot in spots {
+    for offset in shape {
+      picture.row(origin.row + spot.row + offset.y)[origin.column + spot.column + offset.x] = color
+    }
+  }
+}
