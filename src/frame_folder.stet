@@ -22,7 +22,7 @@ pub fn save_all(folder: Path, page: Page, frames: [Frame], may_replace: Bool) ->
   }
 
   cores.map(List.filled_by(frames.size, index => index), index => {
-    (file, counts) = page.render(frames[index])
+    (file, counts) = page.render(index + 1, frames[index])
     io.save("{folder}/{frame_name(index + 1)}", file, durable: false)
     counts
   })

@@ -1,6 +1,7 @@
 // Puts a frame's picture together.
 import ./bands { Counts }
 import ./canvas { Canvas }
+import ./font
 import ./ink
 import ./layout { Layout, Spot }
 import ./lines
@@ -8,29 +9,53 @@ import ./marks
 import ./png { Color }
 import ./recording { Frame }
 import ./scale { Scale }
+import ./temperature { Temperature }
 
 const margin = marks.radius + 7
-const map_origin = Spot { column: margin, row: margin }
+const line_height = font.height + 8
+const map_origin = Spot { column: margin, row: margin + 2 * line_height + marks.radius }
+
+// There's always room for the longest caption that `findings` can give.
+const min_width = 2 * margin + 50 * font.advance
 
 // All that's the same in every frame.
 pub type Page { placed: Layout, scale: Scale, palette: List<Color>, background: Canvas }
 
 pub fn Page.new(take placed: Layout, take scale: Scale) -> Page {
-  background = Canvas(placed.width + 2 * margin, placed.height + 2 * margin, ink.paper)
+  background = Canvas(
+    max(placed.width + 2 * margin, min_width),
+    map_origin.row + placed.height + margin,
+    ink.paper,
+  )
   palette = ink.palette(scale)
   Page { placed, scale, palette, background }
 }
 
-fn Page.draw(self, frame: Frame) -> (Canvas, Counts) {
+fn Page.draw(self, number: Int, frame: Frame) -> (Canvas, Counts) {
   var picture = copy @background
   counts = bands.fill(edit picture, map_origin, @placed, @scale, frame.readings)
   lines.draw(edit picture)
   marks.draw_all(edit picture, map_origin, @placed.spots, frame.readings, @scale.warning())
+  font.draw(edit picture, margin, margin, "frame {number}  time {frame.time}")
+  font.draw(edit picture, margin, margin + line_height, findings(frame, counts, @scale.warning()))
   (picture, counts)
 }
 
+fn findings(frame: Frame, counts: Counts, warning: Temperature) -> Text {
+  highest = if frame.readings.has(:off_scale) {
+    "off scale"
+  } else if frame.hottest() is some(hottest) {
+    "{temperature.show(hottest.temperature)}°C"
+  } else {
+    "unknown"
+  }
+
+  pixels = if counts.hot == 1 { "pixel" } else { "pixels" }
+  "{counts.hot.with_commas()} {pixels} over {temperature.show(warning)}°C  max {highest}"
+}
+
 // Returns the frame as a PNG file.
-pub fn Page.render(self, frame: Frame) -> (List<u8>, Counts) {
-  (picture, counts) = @draw(frame)
+pub fn Page.render(self, number: Int, frame: Frame) -> (List<u8>, Counts) {
+  (picture, counts) = @draw(number, frame)
   (png.encode(picture, @palette, bands.stripe_period), counts)
 }

@@ -8,7 +8,7 @@ fn draw_pack(
   readings: [Reading],
 ) -> (Canvas, Counts, List<Spot>) {
   page = Page(layout.lay_out(pack, size), usual_scale())
-  (picture, counts) = page.draw(Frame { time: "0", readings })
+  (picture, counts) = page.draw(1, Frame { time: "0", readings })
   (picture, counts, page.placed.spots)
 }
 
@@ -71,4 +71,20 @@ test "a sensor is marked though its triangles are unknown, or it's in none" {
     draw_pack(pack, 60, [:measured(90), :failed, :measured(20), :measured(61)])
   expect counts.hot == 0
   expect spots.map(spot => has_ring(picture, spot)) == [true, false, false, true]
+}
+
+fn caption(readings: List<Reading>, hot: Int) -> Text {
+  findings(Frame { time: "0", readings }, Counts { hot }, 60)
+}
+
+test caption {
+  [:measured(71.25), :failed], 1234 => "1,234 pixels over 60°C  max 71.25°C"
+  [:measured(61), :off_scale], 1    => "1 pixel over 60°C  max off scale"
+  [:failed], 0                      => "0 pixels over 60°C  max unknown"
+}
+
+test "the longest findings fit on the narrowest page" {
+  frame = Frame { time: "0", readings: [:off_scale] }
+  longest = findings(frame, Counts { hot: layout.max_size * layout.max_size }, -273.149)
+  expect margin + longest.char_count() * font.advance <= min_width
 }
