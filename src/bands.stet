@@ -1,8 +1,8 @@
 // Fills the triangles with bands. Along a row the temperature is a straight line, so each band is
 // one run of pixels, whose end takes one division to find.
-import ./canvas { Canvas }
+import ./canvas { Canvas, Spot }
 import ./ink
-import ./layout { Layout, Patch, Pixels, Spot, TotalWeight }
+import ./layout { Layout, Patch, Pixels, TotalWeight }
 import ./scale { Band, Scale }
 import ./temperature { Reading, Temperature }
 
@@ -132,10 +132,15 @@ fn fill_unknown(edit picture: Canvas, origin: Spot, patch: Patch) -> Int {
   for span in patch.spans {
     edit pixels =
       picture.row(origin.row + span.row)[origin.column + span.start..origin.column + span.end]
-    phase = (span.row + span.start) % stripe_period
-    pixels.copy_from(stripes[phase..phase + pixels.size])
+    fill_stripes(edit pixels, span.start, span.row)
     count += pixels.size
   }
 
   count
+}
+
+// Stripes part of a row, whose first pixel is at this column.
+pub fn fill_stripes(edit pixels: [u8], column: Size, row: Size) {
+  phase = (row + column) % stripe_period
+  pixels.copy_from(stripes[phase..phase + pixels.size])
 }

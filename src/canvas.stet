@@ -2,6 +2,8 @@
 
 pub type Side = Int where 1 <= it <= 1 << 14
 
+pub data Spot { column: Size, row: Size }
+
 pub type Canvas { pub readonly width: Side, pub readonly height: Side, pub pixels: List<u8> }
 
 pub fn Canvas.new(width: Side, height: Side, ink: u8) -> Canvas {

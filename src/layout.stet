@@ -1,5 +1,6 @@
 // Works out, once for all frames, which pixels each triangle covers and how much each corner counts
 // at each of them. It's all exact: sensors aren't moved to the pixel grid, and nothing is rounded.
+import ./canvas { Spot }
 import ./mesh { Coordinate, Mesh, Sensor }
 import ./table_file { Mistake }
 
@@ -23,8 +24,6 @@ pub data Span { row: Pixels, start: Pixels, end: Pixels } where start < end
 
 // A triangle as pixels. At every pixel, its corners' weights add up to `total`.
 pub data Patch { corners: [Corner; 3], total: TotalWeight, spans: List<Span> }
-
-pub data Spot { column: Pixels, row: Pixels }
 
 // `spots` has the pixel that each sensor is in, and `patches` is in the order of the triangles.
 pub data Layout { width: MapSize, height: MapSize, spots: List<Spot>, patches: List<Patch> }

@@ -1,8 +1,7 @@
 // Marks the sensors that need attention. A mark depends only on the sensor's reading, so it's there
 // even if no pixel around the sensor is hot or unknown.
-import ./canvas { Canvas }
+import ./canvas { Canvas, Spot }
 import ./ink
-import ./layout { Spot }
 import ./temperature { Reading, Temperature }
 
 // How far a mark reaches from its sensor.

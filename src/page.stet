@@ -1,9 +1,10 @@
 // Puts a frame's picture together.
 import ./bands { Counts }
-import ./canvas { Canvas }
+import ./canvas { Canvas, Spot }
 import ./font
 import ./ink
-import ./layout { Layout, Spot }
+import ./layout { Layout }
+import ./legend
 import ./lines
 import ./marks
 import ./png { Color }
@@ -22,11 +23,13 @@ const min_width = 2 * margin + 50 * font.advance
 pub type Page { placed: Layout, scale: Scale, palette: List<Color>, background: Canvas }
 
 pub fn Page.new(take placed: Layout, take scale: Scale) -> Page {
-  background = Canvas(
-    max(placed.width + 2 * margin, min_width),
-    map_origin.row + placed.height + margin,
+  legend_left = map_origin.column + placed.width + margin
+  var background = Canvas(
+    max(legend_left + legend.width(scale) + margin, min_width),
+    map_origin.row + max(placed.height, legend.height(scale)) + margin,
     ink.paper,
   )
+  legend.draw(edit background, legend_left, map_origin.row, scale)
   palette = ink.palette(scale)
   Page { placed, scale, palette, background }
 }

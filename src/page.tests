@@ -88,3 +88,16 @@ test "the longest findings fit on the narrowest page" {
   longest = findings(frame, Counts { hot: layout.max_size * layout.max_size }, -273.149)
   expect margin + longest.char_count() * font.advance <= min_width
 }
+
+test "the legend has every band, hottest first, beside the smallest map or the largest" {
+  scale = Scale.stepped(-273.149, each(-273.149, 9646.851), 160, -273.149) else panic("they fit")
+  placed = layout.lay_out(
+    mesh.parse("sensor,A,0,0\nsensor,B,999,0\nsensor,C,0,1\ntriangle,A,B,C"),
+    each(1, layout.max_size),
+  )
+  picture = Page(placed, scale).background
+  column = map_origin.column + placed.width + margin
+  var inks = List.filled_by(picture.height, y => picture.row(y)[column]).filter(ink.is_band)
+  inks.dedup()
+  expect inks.reversed() == List.filled_by(scale.band_count(), band => ink.of_band(band))
+}
