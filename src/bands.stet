@@ -2,7 +2,7 @@
 // one run of pixels, whose end takes one division to find.
 import ./canvas { Canvas, Spot }
 import ./ink
-import ./layout { Layout, Patch, Pixels, TotalWeight }
+import ./layout { Layout, Patch, Pixels, Span, TotalWeight }
 import ./scale { Band, Scale }
 import ./temperature { Reading, Temperature }
 
@@ -22,11 +22,19 @@ pub fn fill(
     if corner_temperatures(patch, readings) is some(temperatures) {
       counts.hot += fill_known(edit picture, origin, patch, scale, temperatures)
     } else {
-      counts.unknown += fill_unknown(edit picture, origin, patch)
+      for span in patch.spans {
+        fill_stripes(edit pixels_of(edit picture, origin, span), span.start, span.row)
+      }
+
+      counts.unknown += patch.pixel_count
     }
   }
 
   counts
+}
+
+fn pixels_of(edit picture: Canvas, origin: Spot, span: Span) -> edit [u8] {
+  picture.row(origin.row + span.row)[origin.column + span.start..origin.column + span.end]
 }
 
 fn corner_temperatures(patch: Patch, readings: [Reading]) -> [Temperature; 3]? {
@@ -50,18 +58,27 @@ fn fill_known(
   scale: Scale,
   temperatures: [Temperature; 3],
 ) -> Int {
+  // Most triangles are all in one band.
+  var band = scale.band_of(temperatures[0])
+  if scale.band_of(temperatures[1]) == band and scale.band_of(temperatures[2]) == band {
+    for span in patch.spans {
+      pixels_of(edit picture, origin, span).fill(ink.of_band(band))
+    }
+
+    return if band >= scale.first_hot { patch.pixel_count } else { 0 }
+  }
+
   [a, b, c] = patch.corners
   (at_a, at_b, at_c) = (temperatures[0].units, temperatures[1].units, temperatures[2].units)
   at_origin = a.at_origin * at_a + b.at_origin * at_b + c.at_origin * at_c
   per_column = a.per_column * at_a + b.per_column * at_b + c.per_column * at_c
   per_row = a.per_row * at_a + b.per_row * at_b + c.per_row * at_c
 
-  var hot = 0, band = scale.band_of(temperatures[0])
+  var hot = 0
   for span in patch.spans {
     first = at_origin + per_row * span.row + per_column * span.start
     band = find_band(scale, patch.total, first, band)
-    edit pixels =
-      picture.row(origin.row + span.row)[origin.column + span.start..origin.column + span.end]
+    edit pixels = pixels_of(edit picture, origin, span)
     hot += fill_span(edit pixels, scale, patch.total, first, per_column, band)
   }
 
@@ -125,19 +142,6 @@ pub const stripe_period = 8
 const stripes = List.filled_by(layout.max_size + stripe_period, at => {
   if at % stripe_period < 3 { ink.dark_stripe } else { ink.light_stripe }
 })
-
-// Returns the number of pixels.
-fn fill_unknown(edit picture: Canvas, origin: Spot, patch: Patch) -> Int {
-  var count = 0
-  for span in patch.spans {
-    edit pixels =
-      picture.row(origin.row + span.row)[origin.column + span.start..origin.column + span.end]
-    fill_stripes(edit pixels, span.start, span.row)
-    count += pixels.size
-  }
-
-  count
-}
 
 // Stripes part of a row, whose first pixel is at this column.
 pub fn fill_stripes(edit pixels: [u8], column: Size, row: Size) {

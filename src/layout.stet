@@ -23,7 +23,7 @@ pub data Corner { sensor: Size, at_origin: Weight, per_column: WeightStep, per_r
 pub data Span { row: Pixels, start: Pixels, end: Pixels } where start < end
 
 // A triangle as pixels. At every pixel, its corners' weights add up to `total`.
-pub data Patch { corners: [Corner; 3], total: TotalWeight, spans: List<Span> }
+pub data Patch { corners: [Corner; 3], total: TotalWeight, spans: List<Span>, pixel_count: Size }
 
 // `spots` has the pixel that each sensor is in, and `patches` is in the order of the triangles.
 pub data Layout { width: MapSize, height: MapSize, spots: List<Spot>, patches: List<Patch> }
@@ -117,7 +117,12 @@ fn Grid.patch(self, sensors: [Sensor], numbers: [Size; 3]) -> Patch {
     if covered_span(corners, row, @width) is some(span) { spans.push(span) }
   }
 
-  Patch { corners, total: area.abs() * 2 * @size, spans }
+  Patch {
+    corners,
+    total: area.abs() * 2 * @size,
+    spans,
+    pixel_count: spans.sum(span => span.end - span.start),
+  }
 }
 
 // A corner's weight at a point is the area between the point and the opposite side, which runs

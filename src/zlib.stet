@@ -53,7 +53,7 @@ pub fn compress(data: [u8], distances: [Distance]) -> List<u8> {
   while at < data.size {
     var longest = 0, choice = 0
     for number, distance in distances {
-      if distance > at { continue }
+      if distance > at or data[at] != data[at - distance] { continue }
       length = data[at..].common_prefix(data[at - distance..]).size
       if length > longest { (longest, choice) = (length, number) }
     }
@@ -81,16 +81,35 @@ pub fn compress(data: [u8], distances: [Distance]) -> List<u8> {
 
 fn put(edit out: low_bits.Writer, code: Code) { out.put(code.bits, code.size) }
 
-fn adler32(data: [u8]) -> u32 {
-  modulus = 65_521
+const adler_modulus = 65_521
+const lanes = 32
+
+// Each lane keeps both sums for every 32nd byte of a block. A block is short enough that they fit.
+simd fn adler32(data: [u8]) -> u32 {
   var sum = 1, sum_of_sums = 0
-  for block in data.chunks(4096) {
-    for byte in block {
+  for block in data.chunks(1 << 16) {
+    var lane_sums = [u32(0); lanes], lane_sums_of_sums = [u32(0); lanes], at = 0
+    while at + lanes <= block.size {
+      for k in 0..lanes {
+        lane_sums[k] = lane_sums[k] +% u32(block[at + k])
+        lane_sums_of_sums[k] = lane_sums_of_sums[k] +% lane_sums[k]
+      }
+
+      at += lanes
+    }
+
+    sum_of_sums += at * sum
+    for k in 0..lanes {
+      sum += lane_sums[k]
+      sum_of_sums += lanes * Int(lane_sums_of_sums[k]) - k * Int(lane_sums[k])
+    }
+
+    for byte in block[at..] {
       sum += byte
       sum_of_sums += sum
     }
 
-    (sum, sum_of_sums) = (sum % modulus, sum_of_sums % modulus)
+    (sum, sum_of_sums) = (sum % adler_modulus, sum_of_sums % adler_modulus)
   }
 
   u32((sum_of_sums << 16) | sum)

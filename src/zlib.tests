@@ -23,6 +23,6 @@ test "a repeat is found at any distance" {
 
 test "the checksum is Adler-32, even of the largest bytes" {
   expect adler32("Wikipedia") == 0x11e6_0398
-  data = List.filled(each(0, 1, 31, 32, 33, 4095, 4096, 4097, 70_000), u8(255))
+  data = List.filled(each(0, 1, 31, 32, 33, 4095, 4096, 4097, 65_536, 70_000), u8(255))
   expect adler32(data) == plain_adler32(data)
 }
