@@ -50,6 +50,21 @@ fn corner_temperatures(patch: Patch, readings: [Reading]) -> [Temperature; 3]? {
 type Level = i128 where -(1 << 125) <= it <= 1 << 125
 type LevelStep = i128 where -(1 << 109) <= it <= 1 << 109
 
+// A band holds the temperatures above its lower edge, up to and including its upper edge.
+spec fn is_in_band(scale: Scale, total: Int, level: Int, band: Int) -> Bool {
+  0 <= band <= scale.edges.size
+    and (band == 0 or level > total * scale.edges[band - 1].units)
+    and (band == scale.edges.size or level <= total * scale.edges[band].units)
+}
+
+spec fn shows(pixel: u8, scale: Scale, total: Int, level: Int) -> Bool {
+  pixel % 2 == 0 and is_in_band(scale, total, level, pixel / 2)
+}
+
+spec fn is_hot(scale: Scale, total: Int, level: Int) -> Bool {
+  level > total * scale.warning().units
+}
+
 // Returns the number of hot pixels.
 fn fill_known(
   edit picture: Canvas,
@@ -95,10 +110,19 @@ fn fill_span(
   first_band: Band,
 ) -> Int {
   require 1 <= pixels.size <= layout.max_size
+  proved require is_in_band(scale, total, first, first_band)
+  claim every x in 0..pixels.size { shows(pixels[x], scale, total, first + step * x) }
+  claim result == range_list(0, pixels.size).count(x => is_hot(scale, total, first + step * x))
+  claim terminates
 
   var start = 0, hot = 0, band = first_band
   loop {
-    end = run_end(scale, total, first, step, band, pixels.size)
+    invariant 0 <= start < pixels.size and is_in_band(scale, total, first + step * start, band)
+    invariant every x in 0..start { shows(pixels[x], scale, total, first + step * x) }
+    invariant hot == range_list(0, start).count(x => is_hot(scale, total, first + step * x))
+    decreases pixels.size - start
+
+    end = run_end(scale, total, first, step, band, start, pixels.size)
     pixels[start..end].fill(ink.of_band(band))
     if band >= scale.first_hot { hot += end - start }
     if end == pixels.size { return hot }
@@ -107,15 +131,24 @@ fn fill_span(
   }
 }
 
-// Returns the first of `size` pixels that's past the band, or `size` if the band lasts to the end.
+// Returns the first pixel after `start` that's past its band, or `size` if the band lasts to the
+// end.
 fn run_end(
   scale: Scale,
   total: TotalWeight,
   first: Level,
   step: LevelStep,
   band: Band,
+  start: Pixels,
   size: Pixels,
 ) -> Int {
+  proved require start < size and is_in_band(scale, total, first + step * start, band)
+  claim start < result <= size
+  claim every x in start..result { is_in_band(scale, total, first + step * x, band) }
+
+  // The run is filled whole.
+  claim result == size or not is_in_band(scale, total, first + step * result, band)
+
   last = first + step * (size - 1)
   if step > 0 and band < scale.edges.size {
     ceiling = total * scale.edges[band].units
@@ -130,6 +163,9 @@ fn run_end(
 
 // Searches outward from a neighboring pixel's band, which is usually right or off by one.
 fn find_band(scale: Scale, total: TotalWeight, level: Level, nearby: Band) -> Band {
+  proved require nearby <= scale.edges.size
+  claim is_in_band(scale, total, level, result)
+
   var band = nearby
   while band < scale.edges.size and level > total * scale.edges[band].units { band += 1 }
   while band > 0 and level <= total * scale.edges[band - 1].units { band -= 1 }

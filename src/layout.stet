@@ -147,8 +147,19 @@ fn Corner.least_inside(self) -> Int {
   if @per_column > 0 or (@per_column == 0 and @per_row > 0) { 0 } else { 1 }
 }
 
+spec fn is_inside(corner: Corner, column: Int, row: Int) -> Bool {
+  corner.at_origin + corner.per_column * column + corner.per_row * row >= corner.least_inside()
+}
+
 // Solves for the columns of a row that are inside all three sides.
 fn covered_span(corners: [Corner; 3], row: Pixels, width: MapSize) -> Span? {
+  claim every column in 0..width {
+    (result is some(span) and span.row == row and span.start <= column < span.end)
+      == (is_inside(corners[0], column, row)
+        and is_inside(corners[1], column, row)
+        and is_inside(corners[2], column, row))
+  }
+
   var start: i128 = 0, end: i128 = width
   for corner in corners {
     spare = corner.at_origin + corner.per_row * row - corner.least_inside()
