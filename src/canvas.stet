@@ -12,6 +12,8 @@ pub fn Canvas.new(width: Side, height: Side, ink: u8) -> Canvas {
 
 pub fn Canvas.row(self, y: Int) -> edit [u8] { @pixels.chunk(y, @width) }
 
+pub spec fn Canvas.ink_at(self, x: Int, y: Int) -> u8? { @pixels.get(y * @width + x) }
+
 pub fn Canvas.fill_box(edit self, x: Int, y: Int, width: Int, height: Int, ink: u8) {
   for row in y..y + height { @row(row)[x..x + width].fill(ink) }
 }

@@ -47,9 +47,18 @@ pub fn draw_all(
   warning: Temperature,
 ) {
   require readings.size == spots.size
+  claim every sensor, reading in readings {
+    if reading is :off_scale or (reading is :measured(value) and value > warning) {
+      is_stamped(picture, ring.core, origin, spots[sensor], ink.black)
+    }
+  }
 
   var failed = List<Spot>(), hot = List<Spot>()
   for sensor, reading in readings {
+    invariant every earlier in 0..sensor {
+      if readings[earlier].is_over(warning) { hot.has(spots[earlier]) }
+    }
+
     if reading.has_failed() { failed.push(spots[sensor]) }
     if reading.is_over(warning) { hot.push(spots[sensor]) }
   }
@@ -61,6 +70,10 @@ pub fn draw_all(
 // All the halos go on before any core, so that marks that are close together don't erase each
 // other.
 pub fn draw(edit picture: Canvas, mark: Mark, origin: Spot, spots: [Spot]) {
+  claim if mark is :ring {
+    every spot in spots { is_stamped(picture, ring.core, origin, spot, ink.black) }
+  }
+
   shape = match mark {
     :ring => ring
     :cross => cross
@@ -70,9 +83,26 @@ pub fn draw(edit picture: Canvas, mark: Mark, origin: Spot, spots: [Spot]) {
   stamp(edit picture, shape.core, origin, spots, ink.black)
 }
 
+spec fn is_stamped(picture: Canvas, shape: [Offset], origin: Spot, spot: Spot, color: u8) -> Bool {
+  every offset in shape {
+    picture.ink_at(origin.column + spot.column + offset.x, origin.row + spot.row + offset.y)
+      == color
+  }
+}
+
 fn stamp(edit picture: Canvas, shape: [Offset], origin: Spot, spots: [Spot], color: u8) {
-  for spot in spots {
-    for offset in shape {
+  claim every spot in spots { is_stamped(picture, shape, origin, spot, color) }
+
+  for done, spot in spots {
+    invariant every earlier in spots[..done] { is_stamped(picture, shape, origin, earlier, color) }
+
+    for at, offset in shape {
+      invariant every earlier in spots[..done] {
+        is_stamped(picture, shape, origin, earlier, color)
+      }
+
+      invariant is_stamped(picture, shape[..at], origin, spot, color)
+
       picture.row(origin.row + spot.row + offset.y)[origin.column + spot.column + offset.x] = color
     }
   }

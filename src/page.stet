@@ -38,9 +38,11 @@ fn Page.draw(self, number: Int, frame: Frame) -> (Canvas, Counts) {
   var picture = copy @background
   counts = bands.fill(edit picture, map_origin, @placed, @scale, frame.readings)
   lines.draw(edit picture)
-  marks.draw_all(edit picture, map_origin, @placed.spots, frame.readings, @scale.warning())
   font.draw(edit picture, margin, margin, "frame {number}  time {frame.time}")
   font.draw(edit picture, margin, margin + line_height, findings(frame, counts, @scale.warning()))
+
+  // The marks go on last, so that nothing can cover one.
+  marks.draw_all(edit picture, map_origin, @placed.spots, frame.readings, @scale.warning())
   (picture, counts)
 }
 
