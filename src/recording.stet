@@ -37,7 +37,7 @@ fn parse_header(cells: [Text], sensors: [Sensor], line: Int) -> Header {
       fail Mistake { line, message: "sensor {name} has two columns" }
     }
 
-    if names.has(name) { found[name] = column } else { ignored.push(name) }
+    if names.has(name) { found[name] = column } else if not name.is_empty() { ignored.push(name) }
   }
 
   columns = sensors.map(sensor => {

@@ -32,3 +32,9 @@ test "the hottest sensor is the first of the working ones with the highest readi
   expect frame.hottest() == Hottest { sensor: 2, temperature: -2 }
   expect Frame { time: "", readings: [:failed] }.hottest() is none
 }
+
+test "a logger may end every row with a comma" {
+  recorded = parse("time,A,B,\n0,1,2,\n", sensors())
+  expect recorded.frames[0].readings == [:measured(1), :measured(2)]
+    and recorded.ignored_columns == []
+}
