@@ -11,6 +11,7 @@ pub type HasFrames {}
 // there are frames in the folder already, unless it `may_replace` them.
 pub fn save_all(folder: Path, page: Page, frames: [Frame], may_replace: Bool) -> List<Counts> {
   claim if not may_replace { io.remove never called }
+  claim before io.save(_, _, _) { io.sync returned _ }
 
   // The pictures can be made again, so they aren't worth a sync each.
   io.make_folders(folder, durable: false)
@@ -20,6 +21,9 @@ pub fn save_all(folder: Path, page: Page, frames: [Frame], may_replace: Bool) ->
     if not may_replace { fail HasFrames {} }
     io.remove("{folder}/{name}", durable: false)
   }
+
+  // Otherwise a power cut could bring old frames back among the new ones.
+  io.sync(folder)
 
   cores.map(List.filled_by(frames.size, index => index), index => {
     (file, counts) = page.render(index + 1, frames[index])
