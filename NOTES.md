@@ -7,6 +7,8 @@
   to 10,000. A logger that writes 0 or -99 for a dead sensor will be believed.
 - **Is a reading of 9.9E37 a failed sensor or a hot one?** It can't be told, so it's both: its
   triangles are unknown, and it's marked as over the limit.
+- **Is a column that the mesh doesn't name a sensor?** Here it's something else, such as a current.
+  It's named on standard error and ignored, however high it reads.
 
 ## Rules that must always hold
 1. Every pixel's band is the band of the temperature interpolated at that pixel's center.
@@ -15,3 +17,23 @@
 4. A sensor over the limit is always marked, however small its hot patch and whatever is near it.
 5. The count of hot pixels is exact: no pixel of the mesh is missed, and none is counted twice.
 6. Frames of one run are never mixed with another's, and no other file is removed.
+
+## Other rules
+- Readings are kept to 0.001°C, and further digits round up, so one that's over the limit stays over.
+- Positions are rounded to six decimal places.
+- A pixel whose center is exactly on a side belongs to the triangle to its right, or else below it.
+- A mesh is refused if a triangle has no area, or if two triangles cover the same pixel. An overlap
+  that holds no pixel's center isn't noticed.
+- A sensor that's in no triangle is still on the map, and is marked like any other.
+- Every sensor needs exactly one column, and every row as many cells as the header.
+- Frames are drawn in the order of their rows. The time is only a label, and may be any text. In the
+  picture it's in capitals, with ? for a character that the font lacks, and is cut with ... to fit.
+- A line is one pixel wide, on the warmer side, in a dark shade of that pixel's own band.
+- Marks cover the pixels under them, and rings cover crosses. Covered pixels are still counted.
+- Unknown pixels aren't counted as hot, even next to a hot sensor.
+- The summary's hottest sensor is the first of the working ones with the highest reading. If any is
+  off the scale, the caption says so in place of that reading.
+- `--replace` removes only files that are named as frames are. A second run into the same folder
+  waits for the first.
+- A run that's stopped leaves the frames that it finished, and prints no summary. After a power cut,
+  run it again.
