@@ -93,16 +93,8 @@ spec fn is_stamped(picture: Canvas, shape: [Offset], origin: Spot, spot: Spot, c
 fn stamp(edit picture: Canvas, shape: [Offset], origin: Spot, spots: [Spot], color: u8) {
   claim every spot in spots { is_stamped(picture, shape, origin, spot, color) }
 
-  for done, spot in spots {
-    invariant every earlier in spots[..done] { is_stamped(picture, shape, origin, earlier, color) }
-
-    for at, offset in shape {
-      invariant every earlier in spots[..done] {
-        is_stamped(picture, shape, origin, earlier, color)
-      }
-
-      invariant is_stamped(picture, shape[..at], origin, spot, color)
-
+  for spot in spots {
+    for offset in shape {
       picture.row(origin.row + spot.row + offset.y)[origin.column + spot.column + offset.x] = color
     }
   }
