@@ -1,5 +1,4 @@
 // What a pixel's byte stands for. Each is a position in the picture's palette.
-import arrays
 import ./png { Color }
 import ./scale { Band, Scale }
 
@@ -55,12 +54,10 @@ fn along(ramp: [Int], number: Int, count: Int) -> Color {
   position = number * (ramp.size - 1)
   stop = min(position / gaps, ramp.size - 2)
   past = position - stop * gaps
-  [red, green, blue] = arrays.map([16, 8, 0], shift => {
-    u8(
-      (((ramp[stop] >> shift) & 255) * (gaps - past) + ((ramp[stop + 1] >> shift) & 255) * past)
-        / gaps
-    )
+  channels = [16, 8, 0].map(shift => {
+    (before, after) = ((ramp[stop] >> shift) & 255, (ramp[stop + 1] >> shift) & 255)
+    u8((before * (gaps - past) + after * past) / gaps)
   })
 
-  Color { red, green, blue }
+  Color { red: channels[0], green: channels[1], blue: channels[2] }
 }
