@@ -1,4 +1,4 @@
-// A plain decompressor for one block of fixed codes, written from RFC 1951's tables.
+// A plain decompressor for blocks with fixed or listed codes, written from RFC 1951.
 import cursor/low_bits
 
 const length_bases = [
@@ -11,23 +11,64 @@ const distance_bases = [
   3073, 4097, 6145, 8193, 12_289, 16_385, 24_577,
 ]
 
+// How many codes there are of each size, and the symbols in the order of their codes.
+data Huffman { counts: List<Int>, symbols: List<Int> }
+
+fn Huffman.new(sizes: [Int]) -> Huffman {
+  // zlib refuses a code that has gaps.
+  expect sizes.sum(size => if size == 0 { 0 } else { 1 << (15 - size) }) == 1 << 15
+  var code = Huffman { counts: List.filled(16, 0), symbols: [] }
+  for size in 1..=15 {
+    for symbol, found in sizes {
+      if found != size { continue }
+      code.counts[size] += 1
+      code.symbols.push(symbol)
+    }
+  }
+
+  code
+}
+
+fn Huffman.read(self, edit bits: low_bits.Reader) -> Int {
+  var code = 0, passed = 0
+  for count in @counts[1..] {
+    code = 2 * code + bits.unsigned(1)
+    if code < count { return @symbols[passed + code] }
+    code -= count
+    passed += count
+  }
+
+  panic("the code has no gaps")
+}
+
+fn fixed_codes() -> (Huffman, Huffman) {
+  sizes = List.filled(144, 8) + List.filled(112, 9) + List.filled(24, 7) + List.filled(8, 8)
+  (Huffman(sizes), Huffman(List.filled(32, 5)))
+}
+
+// This doesn't know the three symbols for repeated sizes.
+fn listed_codes(edit bits: low_bits.Reader) -> (Huffman, Huffman) {
+  symbol_count = 257 + bits.unsigned(5)
+  distance_count = 1 + bits.unsigned(5)
+  order = [16, 17, 18, 0, 8, 7, 9, 6, 10, 5, 11, 4, 12, 3, 13, 2, 14, 1, 15]
+  var size_sizes = List.filled(19, 0)
+  for symbol in order[..4 + bits.unsigned(4)] { size_sizes[symbol] = bits.unsigned(3) }
+  size_code = Huffman(size_sizes)
+  sizes = List.filled_by(symbol_count + distance_count, _ => size_code.read(edit bits))
+  expect sizes.all(size => size < 16)
+  (Huffman(sizes[..symbol_count]), Huffman(sizes[symbol_count..]))
+}
+
 pub fn decompress(packed: [u8]) -> List<u8> {
   expect packed.starts_with([0x78, 0x01])
   var bits = low_bits.reader(packed[2..]), out = List<u8>()
-  expect bits.unsigned(3) == 0b011
   loop {
-    symbol = read_symbol(edit bits)
-    if symbol == 256 { break }
-    if symbol < 256 {
-      out.push(u8(symbol))
-      continue
-    }
-
-    length = length_bases[symbol - 257]
-      + bits.unsigned(if symbol < 265 or symbol == 285 { 0 } else { (symbol - 261) / 4 })
-    code = extend_code(edit bits, 0, 5)
-    distance = distance_bases[code] + bits.unsigned(max(code / 2 - 1, 0))
-    for _ in 0..length { out.push(out[out.size - distance]) }
+    is_last = bits.unsigned(1) == 1
+    kind = bits.unsigned(2)
+    expect kind == 1 or kind == 2
+    (symbols, distances) = if kind == 1 { fixed_codes() } else { listed_codes(edit bits) }
+    read_block(edit bits, symbols, distances, edit out)
+    if is_last { break }
   }
 
   _ = bits.align()
@@ -35,27 +76,39 @@ pub fn decompress(packed: [u8]) -> List<u8> {
   out
 }
 
-fn read_symbol(edit bits: low_bits.Reader) -> Int {
-  seven = extend_code(edit bits, 0, 7)
-  if seven <= 0b0010111 { return 256 + seven }
-  eight = extend_code(edit bits, seven, 1)
-  if eight <= 0b10111111 { return eight - 0b00110000 }
-  if eight <= 0b11000111 { return 280 + eight - 0b11000000 }
-  144 + extend_code(edit bits, eight, 1) - 0b110010000
+fn read_block(
+  edit bits: low_bits.Reader,
+  symbols: Huffman,
+  distances: Huffman,
+  edit out: List<u8>,
+) {
+  loop {
+    symbol = symbols.read(edit bits)
+    if symbol == 256 { return }
+    if symbol < 256 {
+      out.push(u8(symbol))
+      continue
+    }
+
+    var length = length_bases[symbol - 257]
+      + bits.unsigned(if symbol < 265 or symbol == 285 { 0 } else { (symbol - 261) / 4 })
+    code = distances.read(edit bits)
+    start = out.size - distance_bases[code] - bits.unsigned(max(code / 2 - 1, 0))
+    while length > 0 {
+      (at, part) = (out.size, min(length, out.size - start))
+      out.grow_by(part, 0)
+      out.copy_items(start, at, part)
+      length -= part
+    }
+  }
 }
 
-fn extend_code(edit bits: low_bits.Reader, start: Int, count: Int) -> Int {
-  var code = start
-  for _ in 0..count { code = 2 * code + bits.unsigned(1) }
-  code
-}
-
-pub fn plain_adler32(data: [u8]) -> u32 {
+fn plain_adler32(data: [u8]) -> u32 {
   var a = 1, b = 0
   for byte in data {
-    a = (a + byte) % 65_521
-    b = (b + a) % 65_521
+    a += byte
+    b += a
   }
 
-  u32(b * 65_536 + a)
+  u32(b % 65_521 * 65_536 + a % 65_521)
 }

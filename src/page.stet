@@ -1,6 +1,7 @@
 // Puts a frame's picture together.
 import ./bands { Counts }
 import ./canvas { Canvas, Spot }
+import ./deflate
 import ./font
 import ./ink
 import ./layout { Layout }
@@ -9,6 +10,7 @@ import ./lines
 import ./marks
 import ./png { Color }
 import ./recording { Frame }
+import ./runs
 import ./scale { Scale }
 import ./temperature { Temperature }
 
@@ -62,5 +64,16 @@ fn findings(frame: Frame, counts: Counts, warning: Temperature) -> Text {
 // Returns the frame as a PNG file.
 pub fn Page.render(self, number: Int, frame: Frame) -> (List<u8>, Counts) {
   (picture, counts) = @draw(number, frame)
-  (png.encode(picture, @palette, bands.stripe_period), counts)
+  var file = deflate.Stream(), found = List<runs.Run>()
+  png.write(edit file, png.Header(picture.width, picture.height, @palette), (edit out) => {
+    for y in 0..picture.height {
+      found = [runs.run(0, png.row_start)]
+      runs.add_pixels(edit found, picture.row(y), 1)
+      count = found.size
+      found.grow_by(1 + runs.lanes, runs.run(picture.width + 1, 0))
+      out.add_runs(found, count, (edit _, _, _) => panic("a canvas has no patterns"))
+    }
+  })
+
+  (copy file.bytes(), counts)
 }

@@ -1,39 +1,45 @@
-// Writes a canvas as a PNG file with a palette.
+// Writes PNG files with a palette.
 import crc
-import ./canvas { Canvas }
-import ./zlib
+import ./deflate { Stream }
 
 pub data Color { red: u8, green: u8, blue: u8 }
 
-// `pattern_period` is how far apart a pattern that isn't one flat color repeats along a row.
-pub fn encode(picture: Canvas, palette: [Color], pattern_period: zlib.Distance) -> List<u8> {
+// Each row begins with this byte, which says that it isn't filtered.
+pub const row_start: u8 = 0
+
+// All of a file that comes before the chunk with its pixels.
+pub type Header { bytes: List<u8> }
+
+pub fn Header.new(width: Int, height: Int, palette: [Color]) -> Header {
   require 1 <= palette.size <= 256
 
-  var header = List<u8>()
-  header.put_be32(u32(picture.width))
-  header.put_be32(u32(picture.height))
-  header.extend([8, 3, 0, 0, 0])  // 8 bits for each pixel, a palette, and no interlacing.
-
-  // Each row begins with a 0, which says that it isn't filtered.
-  row_size = picture.width + 1
-  var rows = List<u8>()
-  rows.reserve(row_size * picture.height)
-  for y in 0..picture.height {
-    rows.push(0)
-    rows.extend(picture.row(y))
-  }
-
-  var file: List<u8> = [0x89, 'P', 'N', 'G', '\r', '\n', 0x1a, '\n']
-  add_chunk(edit file, "IHDR", header)
-  add_chunk(edit file, "PLTE", palette.flat_map(color => [color.red, color.green, color.blue]))
-  add_chunk(edit file, "IDAT", zlib.compress(rows, [1, pattern_period, row_size]))
-  add_chunk(edit file, "IEND", [])
-  file
+  var format = List<u8>()
+  format.put_be32(u32(width))
+  format.put_be32(u32(height))
+  format.extend([8, 3, 0, 0, 0])  // 8 bits for each pixel, a palette, and no interlacing.
+  colors = palette.flat_map(color => [color.red, color.green, color.blue])
+  Header { bytes: concat([signature, chunk("IHDR", format), chunk("PLTE", colors)]) }
 }
 
-fn add_chunk(edit file: List<u8>, kind: [u8], contents: [u8]) {
-  file.put_be32(u32(contents.size))
-  file.extend(kind)
-  file.extend(contents)
-  file.put_be32(crc.crc32(crc.crc32(0, kind), contents))
+const signature: List<u8> = [0x89, 'P', 'N', 'G', '\r', '\n', 0x1a, '\n']
+const last_chunk = chunk("IEND", [])
+
+fn chunk(kind: [u8], contents: [u8]) -> List<u8> {
+  checksum = crc.crc32(crc.crc32(0, kind), contents)
+  concat([u32(contents.size).be_bytes(), kind, contents, checksum.be_bytes()])
+}
+
+// Replaces what's in `file` with a whole PNG file, whose rows `add_rows` adds.
+pub fn write(edit file: Stream, header: Header, add_rows: fn(edit Stream)) {
+  file.clear()
+  file.add_raw(header.bytes)
+  file.add_raw("sizeIDAT")
+  file.begin()
+  add_rows(edit file)
+  file.end()
+
+  start = header.bytes.size
+  file.overwrite_be32(start, u32(file.bytes().size - start - 8))
+  file.add_raw(crc.crc32(0, file.bytes()[start + 4..]).be_bytes())
+  file.add_raw(last_chunk)
 }

@@ -2,11 +2,13 @@ import codec
 import ./inflate { decompress }
 
 test "a small picture has the chunks that the format asks for" {
-  var picture = Canvas(3, 2, 0)
-  picture.row(1)[2] = 1
-  file =
-    encode(picture, [Color { red: 1, green: 2, blue: 3 }, Color { red: 4, green: 5, blue: 6 }], 8)
+  palette = [Color { red: 1, green: 2, blue: 3 }, Color { red: 4, green: 5, blue: 6 }]
+  var stream = Stream()
+  write(edit stream, Header(3, 2, palette), (edit out) => {
+    out.append(deflate.compress_pixels([row_start, 0, 0, 0, row_start, 0, 0, 1], [], 600))
+  })
 
+  file = stream.bytes()
   expect codec.hex(file[..8]) == "89504e470d0a1a0a"
   expect codec.hex(file[8..33]) == "0000000d4948445200000003000000020803000000aaaa9628"
   expect codec.hex(file[33..51]) == "00000006504c544501020304050695536f48"

@@ -1,0 +1,29 @@
+// Part of a picture as a sorted list of the places where its ink changes. Positions count pixels in
+// reading order, straight on from each row to the next. A run lasts until the next one starts, so
+// it may be empty, and a list's last item only says where the one before it ends.
+
+// A position and an ink in one number, so that a vector holds eight, and they sort by position.
+pub type Run = i32
+
+pub const position_limit = 1 << 23
+
+// What one pixel adds to a Run.
+pub const pixel: Run = 256
+
+// Vector code reads and writes whole blocks, so a list needs this many spare items after its end.
+pub const lanes = 8
+
+pub inline fn run(position: Int, ink: u8) -> Run { i32(position * pixel + Int(ink)) }
+
+pub inline fn position_of(found: Run) -> i32 { found >> 8 }
+
+pub inline fn ink_of(found: Run) -> u8 { u8.wrap(found) }
+
+// Appends the runs of these pixels, the first of which is at `start`. It doesn't end the last one.
+pub simd fn add_pixels(edit found: List<Run>, pixels: [u8], start: Size) {
+  var at: Size = 0
+  while at < pixels.size {
+    found.push(run(start + at, pixels[at]))
+    at += 1 + pixels[at + 1..].common_prefix(pixels[at..]).size
+  }
+}
