@@ -29,7 +29,7 @@ pub data Patch { corners: [Corner; 3], total: TotalWeight, spans: List<Span>, pi
 pub data Layout { width: MapSize, height: MapSize, spots: List<Spot>, patches: List<Patch> }
 
 // Square pixels over the box around the sensors. `size` of them make up a length of `extent`.
-type Grid {
+pub data Grid {
   left: Coordinate,
   top: Coordinate,
   extent: Int,
@@ -74,7 +74,7 @@ fn Patch.overlaps(self, other: Span) -> Bool {
 }
 
 // The sensors have to include a triangle's, so that the box has an area.
-fn Grid.around(sensors: [Sensor], size: MapSize) -> Grid {
+pub fn Grid.around(sensors: [Sensor], size: MapSize) -> Grid {
   var left = sensors[0].x, right = sensors[0].x, bottom = sensors[0].y, top = sensors[0].y
   for sensor in sensors {
     (left, right) = (min(left, sensor.x), max(right, sensor.x))
@@ -94,7 +94,7 @@ fn Grid.around(sensors: [Sensor], size: MapSize) -> Grid {
 }
 
 // A sensor on the right or bottom side of the box belongs to the last pixel.
-fn Grid.spot(self, sensor: Sensor) -> Spot {
+pub fn Grid.spot(self, sensor: Sensor) -> Spot {
   Spot {
     column: min((sensor.x - @left).units * @size / @extent, @width - 1),
     row: min((@top - sensor.y).units * @size / @extent, @height - 1),
@@ -102,9 +102,7 @@ fn Grid.spot(self, sensor: Sensor) -> Spot {
 }
 
 fn Grid.patch(self, sensors: [Sensor], numbers: [Size; 3]) -> Patch {
-  var a = numbers[0], b = numbers[1], c = numbers[2]
-  area = mesh.doubled_area(sensors[a], sensors[b], sensors[c])
-  if area < 0 { swap(edit b, edit c) }
+  [a, b, c] = mesh.counterclockwise(sensors, numbers)
   corners = [
     @corner(a, sensors[b], sensors[c]),
     @corner(b, sensors[c], sensors[a]),
@@ -119,7 +117,7 @@ fn Grid.patch(self, sensors: [Sensor], numbers: [Size; 3]) -> Patch {
 
   Patch {
     corners,
-    total: area.abs() * 2 * @size,
+    total: mesh.doubled_area(sensors[a], sensors[b], sensors[c]) * 2 * @size,
     spans,
     pixel_count: spans.sum(span => span.end - span.start),
   }
@@ -127,7 +125,7 @@ fn Grid.patch(self, sensors: [Sensor], numbers: [Size; 3]) -> Patch {
 
 // A corner's weight at a point is the area between the point and the opposite side, which runs
 // counterclockwise. Lengths to a pixel's center are multiplied by 2 * size, which makes them whole.
-fn Grid.corner(self, sensor: Size, side_start: Sensor, side_end: Sensor) -> Corner {
+pub fn Grid.corner(self, sensor: Size, side_start: Sensor, side_end: Sensor) -> Corner {
   side_x = i128((side_end.x - side_start.x).units)
   side_y = i128((side_end.y - side_start.y).units)
   to_origin_x = (@left - side_start.x).units * 2 * @size + @extent
@@ -143,7 +141,7 @@ fn Grid.corner(self, sensor: Size, side_start: Sensor, side_end: Sensor) -> Corn
 // The least weight at which a pixel is inside the side opposite this corner. A center that's
 // exactly on a side goes to the triangle to its right, or else below it, so two triangles never
 // share one.
-fn Corner.least_inside(self) -> Int {
+pub fn Corner.least_inside(self) -> Int {
   if @per_column > 0 or (@per_column == 0 and @per_row > 0) { 0 } else { 1 }
 }
 

@@ -73,3 +73,8 @@ fn parse_coordinate(text: Str, line: Int) -> Coordinate {
 pub fn doubled_area(a: Sensor, b: Sensor, c: Sensor) -> i128 {
   i128((b.x - a.x).units) * (c.y - a.y).units - i128((b.y - a.y).units) * (c.x - a.x).units
 }
+
+pub fn counterclockwise(sensors: [Sensor], corners: [Size; 3]) -> [Size; 3] {
+  [a, b, c] = corners
+  if doubled_area(sensors[a], sensors[b], sensors[c]) < 0 { [a, c, b] } else { corners }
+}

@@ -64,3 +64,27 @@ pub fn Sample.reading(self) -> Reading {
 }
 
 pub fn usual_scale() -> Scale { Scale.stepped(20, 80, 5, 60) else panic("that's 14 bands") }
+
+pub type Spread = Int where 0 <= it <= 12
+pub type Pick = Int where 0 <= it < 7
+
+// Up to seven sensors anywhere on a small grid, with triangles between any of them. So triangles
+// may overlap, repeat, leave gaps or meet in the middle of a side. Returns none if there are none.
+pub fn jumble(places: [(Spread, Spread); 7], picks: [[Pick; 3]], unit: Unit) -> Mesh? {
+  sensors = List.filled_by(7, n => {
+    (x, y) = places[n]
+    Sensor {
+      name: "S{n}",
+      x: Length.units((x - 6) * unit.millionths),
+      y: Length.units((y - 6) * unit.millionths),
+    }
+  })
+
+  var triangles = List<Triangle>()
+  for [a, b, c] in picks {
+    if mesh.doubled_area(sensors[a], sensors[b], sensors[c]) == 0 { continue }
+    triangles.push(Triangle { corners: [a, b, c], line: triangles.size + 1 })
+  }
+
+  if triangles.is_empty() { none } else { Mesh { sensors, triangles } }
+}
