@@ -16,6 +16,10 @@ pub const dark_stripe: u8 = paper + 2
 pub const white: u8 = paper + 3
 pub const black: u8 = paper + 4
 
+// These two are only found in runs. Each stands for pixels of several inks.
+pub const stripes: u8 = paper + 5
+pub const legend: u8 = paper + 6
+
 // Bands up to the warning run from blue to yellow, and those over it from orange to purple, so a
 // glance tells them apart. No band is gray, black or white.
 const cool_ramp = [0x2b3f9e, 0x2f8fd8, 0x3fc4b4, 0x8fd45c, 0xf6e84a]

@@ -11,8 +11,8 @@ pub data Point { x: F64, y: F64, row: Int }
 
 // A triangle that crosses at least one row. Its corners are sensors, and run counterclockwise. Side
 // n runs from corner n to the next, so it's on the left if it runs down. `across[n]` is the far
-// corner of the triangle on its other side, or else `Plan.outside()`.
-pub data Face { corners: [u32; 3], across: [u32; 3] }
+// corner of the triangle on its other side, or else `Plan.outside()`, which makes it `is_open`.
+pub data Face { corners: [u32; 3], across: [u32; 3], is_open: Bool = true }
 
 // `spots` has the pixel that each sensor is in. If triangles overlap between the pixels' centers,
 // there may be no order that suits every row, and then `is_in_order` is false.
@@ -96,6 +96,9 @@ fn Plan.join_faces(edit self) {
       }
     }
   }
+
+  outside = @outside()
+  for edit face in @faces { face.is_open = face.across.has(outside) }
 }
 
 // A face in the current row, with the sides that it has there on its left and right. They stay the

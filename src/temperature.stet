@@ -88,3 +88,22 @@ fn split_sign(text: [u8]) -> (Bool, [u8]) {
 
 // Writes a temperature as people do, such as 60 or 61.25.
 pub fn show(temperature: Temperature) -> Text { temperature.text().without_trailing_zeros() }
+
+// A reading as one small number, so that a frame's can be compared eight at a time. It's the
+// temperature in thousandths, or else one of the two values below.
+pub type Packed = i32
+
+pub const packed_failed: Packed = -1_000_000
+pub const packed_off_scale: Packed = 20_000_000
+
+pub fn Reading.pack(self) -> Packed {
+  match self {
+    :measured(temperature) => i32(temperature.units)
+    :failed => packed_failed
+    :off_scale => packed_off_scale
+  }
+}
+
+pub inline fn is_measured(reading: Packed) -> Bool {
+  (reading != packed_failed) & (reading != packed_off_scale)
+}

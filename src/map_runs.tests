@@ -1,0 +1,87 @@
+// Compares the runs with the plain version's pixels.
+import ./bands
+import ./boundaries { Boundaries }
+import ./canvas { Canvas, Spot }
+import ./layout { MapSize }
+import ./mesh { Mesh }
+import ./plan { Plan }
+import ./samples { Nudge, Pick, Sample, Spread, Unit, jumble, lattice, usual_scale }
+import ./temperature { Reading }
+
+// Loads a few rows at a time, in reverse, so that boundaries are cut off at both ends.
+fn fast(plan: Plan, readings: [Reading]) -> (List<u8>, Counts) {
+  packed = readings.map(reading => reading.pack())
+  sheet = Sheet { row_length: plan.grid.width + 4, rows: plan.grid.height + 2, left: 2, top: 1 }
+  var lines = Boundaries(plan), map = MapRuns(sheet), counts = Counts {}
+  var pixels = List.filled(sheet.row_length * sheet.rows, u8(255))
+  lines.find(plan, usual_scale(), packed)
+  map.start(lines.found)
+  for first_row in List.filled_by(sheet.rows.ceil_div(7), n => 7 * n).reversed() {
+    end_row = min(first_row + 7, sheet.rows)
+    map.load(first_row, end_row, lines.found, plan.is_in_order, boundary => {
+      boundary.exact_line(plan, usual_scale(), packed)
+    })
+
+    map.count(first_row, end_row, ink.of_band(usual_scale().first_hot), edit counts)
+    edit strip = pixels[first_row * sheet.row_length..]
+    for at in 0..map.index_of(end_row) {
+      (found, next) = (map.window[at], map.window[at + 1])
+      strip[position_of(found)..position_of(next)].fill(ink_of(found))
+    }
+  }
+
+  (pixels, counts)
+}
+
+fn plain(pack: Mesh, size: MapSize, readings: [Reading]) -> (List<u8>, Counts) {
+  placed = layout.lay_out(pack, size)
+  var picture = Canvas(placed.width + 4, placed.height + 2, ink.paper)
+  picture.fill_box(0, 0, 1, picture.height, png.row_start)
+  counts = bands.fill(edit picture, Spot { column: 2, row: 1 }, placed, usual_scale(), readings)
+  pixels = picture.pixels.map(found => if found > ink.paper { ink.stripes } else { found })
+  (pixels, Counts { hot: counts.hot, unknown: counts.unknown })
+}
+
+fn agree(pack: Mesh, size: MapSize, readings: [Reading]) -> Bool {
+  fast(Plan(pack, size), readings) == plain(pack, size, readings)
+}
+
+type SmallSize = Int where 1 <= it <= 60
+
+test "a lattice has the plain version's pixels and counts" (
+  nudges: [Nudge; 9],
+  unit: Unit,
+  size: SmallSize,
+  chosen: [Sample; 9],
+) {
+  expect agree(lattice(nudges, unit), size, chosen.map(sample => sample.reading()))
+}
+
+test "so do triangles that are thrown together, unless they share a pixel" (
+  places: [(Spread, Spread); 7],
+  picks: [[Pick; 3]; 3],
+  unit: Unit,
+  size: SmallSize,
+  chosen: [Sample; 7],
+) {
+  pack = jumble(places, picks, unit) else return
+
+  // The smaller the map, the likelier it is that an overlap falls between the pixels.
+  for tried in [size, size / 4 + 1, size / 12 + 1] {
+    expect agree(pack, tried, chosen.map(sample => sample.reading())) catch _ { true }
+  }
+}
+
+test "so does a sliver that lies across a triangle, between its pixels" (chosen: [Sample; 6]) {
+  pack = mesh.parse(
+    "sensor,A,0,0\nsensor,B,8,0\nsensor,C,0,8\ntriangle,A,B,C\n"
+      + "sensor,D,1.9,1\nsensor,E,2.1,1\nsensor,F,2,4\ntriangle,D,E,F"
+  )
+  expect agree(pack, 8, chosen.map(sample => sample.reading()))
+}
+
+test "so does a band that ends almost level with a row" {
+  pack = mesh.parse("sensor,A,0,0\nsensor,B,30,0\nsensor,C,15,30\ntriangle,A,B,C")
+  tilt = temperature.Degrees.units(each(-9, -1, 0, 1, 9))
+  expect agree(pack, 30, [:measured(10 + tilt), :measured(10 - tilt), :measured(3010)])
+}
