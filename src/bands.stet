@@ -1,13 +1,13 @@
-// Fills the triangles with bands. Along a row the temperature is a straight line, so each band is
-// one run of pixels, whose end takes one division to find.
+// The plain version of the map, which fills a canvas. The program doesn't use it, but the tests
+// compare the program's runs with it. Along a row the temperature is a straight line, so each band
+// is one run of pixels, whose end takes one division to find.
 import ./canvas { Canvas, Spot }
 import ./ink
 import ./layout { Layout, Patch, Pixels, Span, TotalWeight }
+import ./map_runs { Counts }
 import ./scale { Band, Scale }
+import ./stripes
 import ./temperature { Reading, Temperature }
-
-// How many pixels are over the warning temperature, and how many are unknown.
-pub data Counts { hot: Int = 0, unknown: Int = 0 }
 
 // Draws the map with its top left pixel at `origin`.
 pub fn fill(
@@ -23,7 +23,7 @@ pub fn fill(
       counts.hot += fill_known(edit picture, origin, patch, scale, temperatures)
     } else {
       for span in patch.spans {
-        fill_stripes(edit pixels_of(edit picture, origin, span), span.start, span.row)
+        stripes.fill(edit pixels_of(edit picture, origin, span), span.start, span.row)
       }
 
       counts.unknown += patch.pixel_count
@@ -194,17 +194,4 @@ fn find_band(scale: Scale, total: TotalWeight, level: Level, nearby: Band) -> Ba
   while band < scale.edges.size and level > total * scale.edges[band].units { band += 1 }
   while band > 0 and level <= total * scale.edges[band - 1].units { band -= 1 }
   band
-}
-
-// The stripes are diagonal, and repeat after this many pixels.
-pub const stripe_period = 8
-
-const stripes = List.filled_by(layout.max_size + stripe_period, at => {
-  if at % stripe_period < 3 { ink.dark_stripe } else { ink.light_stripe }
-})
-
-// Stripes part of a row, whose first pixel is at this column.
-pub fn fill_stripes(edit pixels: [u8], column: Size, row: Size) {
-  phase = (row + column) % stripe_period
-  pixels.copy_from(stripes[phase..phase + pixels.size])
 }

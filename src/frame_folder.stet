@@ -1,8 +1,8 @@
 // Saves the pictures of one run, in a folder that holds no other run's.
 import cores
 import io
-import ./bands { Counts }
-import ./page { Page }
+import ./map_runs { Counts }
+import ./page { Page, Painter }
 import ./recording { Frame }
 
 pub type HasFrames {}
@@ -25,11 +25,19 @@ pub fn save_all(folder: Path, page: Page, frames: [Frame], may_replace: Bool) ->
   // Otherwise a power cut could bring old frames back among the new ones.
   io.sync(folder)
 
-  cores.map(List.filled_by(frames.size, index => index), index => {
-    (file, counts) = page.render(index + 1, frames[index])
-    io.save("{folder}/{frame_name(index + 1)}", file, durable: false)
-    counts
-  })
+  batch_size = frames.size.ceil_div(64)
+  cores
+    .map(List.filled_by(frames.size.ceil_div(batch_size), batch => batch), batch => {
+      var painter = Painter(page), counts = List<Counts>()
+      for offset, frame in frames.chunk_up_to(batch, batch_size) {
+        number = batch * batch_size + offset + 1
+        counts.push(painter.draw(page, number, frame))
+        io.save("{folder}/{frame_name(number)}", painter.png_file(), durable: false)
+      }
+
+      counts
+    })
+    .flatten()
 }
 
 const name_digits = 6

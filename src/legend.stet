@@ -1,10 +1,10 @@
 // The key beside the map: a swatch for each band, with the hottest on top, and then the symbols.
-import ./bands
 import ./canvas { Canvas, Spot }
 import ./font
 import ./ink
 import ./marks
 import ./scale { Scale }
+import ./stripes
 import ./temperature
 
 const swatch = 22
@@ -52,7 +52,7 @@ pub fn draw(edit picture: Canvas, left: Int, top: Int, scale: Scale) {
   }
 
   for row in symbol_top(bottom, 2)..symbol_top(bottom, 2) + swatch {
-    bands.fill_stripes(edit picture.row(row)[left..left + swatch], 0, row)
+    stripes.fill(edit picture.row(row)[left..left + swatch], 0, row)
   }
 }
 

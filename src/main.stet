@@ -6,6 +6,7 @@ import ./frame_folder { HasFrames }
 import ./layout { MapSize }
 import ./mesh
 import ./page { Page }
+import ./plan { Plan }
 import ./recording
 import ./scale { Scale }
 import ./summary
@@ -51,7 +52,7 @@ fn run(options: Options) {
     else fail Failure.bad_input("that's more than {scale.max_bands} bands, so use a larger --step")
   (pack, placed) = load(options.mesh, text => {
     parsed = mesh.parse(text)
-    (parsed, layout.lay_out(parsed, options.size))
+    (parsed, Plan(parsed, options.size))
   })
 
   recorded = load(options.readings, text => recording.parse(text, pack.sensors))

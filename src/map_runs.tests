@@ -39,7 +39,7 @@ fn plain(pack: Mesh, size: MapSize, readings: [Reading]) -> (List<u8>, Counts) {
   picture.fill_box(0, 0, 1, picture.height, png.row_start)
   counts = bands.fill(edit picture, Spot { column: 2, row: 1 }, placed, usual_scale(), readings)
   pixels = picture.pixels.map(found => if found > ink.paper { ink.stripes } else { found })
-  (pixels, Counts { hot: counts.hot, unknown: counts.unknown })
+  (pixels, counts)
 }
 
 fn agree(pack: Mesh, size: MapSize, readings: [Reading]) -> Bool {

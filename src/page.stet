@@ -1,51 +1,185 @@
-// Puts a frame's picture together.
-import ./bands { Counts }
+// Puts a frame's picture together, as runs of ink that go straight into its file.
+import ./boundaries { Boundaries, Boundary }
 import ./canvas { Canvas, Spot }
-import ./deflate
+import ./deflate { Stream }
 import ./font
 import ./ink
-import ./layout { Layout }
 import ./legend
+import ./line_runs { Cursors }
 import ./lines
+import ./map_runs { Counts, MapRuns, Sheet }
+import ./mark_runs { MarkRuns }
 import ./marks
-import ./png { Color }
+import ./plan { Plan }
+import ./png
 import ./recording { Frame }
-import ./runs
+import ./runs { Run }
 import ./scale { Scale }
-import ./temperature { Temperature }
+import ./stripes
+import ./temperature { Packed, Temperature }
 
 const margin = marks.radius + 7
 const line_height = font.height + 8
-const map_origin = Spot { column: margin, row: margin + 2 * line_height + marks.radius }
+const caption_height = margin + 2 * line_height
+const map_origin = Spot { column: margin, row: caption_height + marks.radius }
 
 // There's always room for the longest caption that `findings` can give.
 const min_width = 2 * margin + 50 * font.advance
 
-// All that's the same in every frame.
-pub type Page { placed: Layout, scale: Scale, palette: List<Color>, background: Canvas }
+// A strip's runs go through every stage while they're in the fastest cache.
+const strip_rows = 32
 
-pub fn Page.new(take placed: Layout, take scale: Scale) -> Page {
-  legend_left = map_origin.column + placed.width + margin
-  var background = Canvas(
-    max(legend_left + legend.width(scale) + margin, min_width),
-    map_origin.row + max(placed.height, legend.height(scale)) + margin,
-    ink.paper,
-  )
-  legend.draw(edit background, legend_left, map_origin.row, scale)
-  palette = ink.palette(scale)
-  Page { placed, scale, palette, background }
+// All that's the same in every frame. The sheet has the rows below the caption, and a spare one at
+// each end. `legend_rows` run from the legend's left to the end of the row.
+pub type Page {
+  plan: Plan,
+  scale: Scale,
+  width: Size,
+  header: png.Header,
+  sheet: Sheet,
+  blank_row: Stream,
+  legend_rows: List<Stream>,
 }
 
-fn Page.draw(self, number: Int, frame: Frame) -> (Canvas, Counts) {
-  var picture = copy @background
-  counts = bands.fill(edit picture, map_origin, @placed, @scale, frame.readings)
+pub fn Page.new(take plan: Plan, take scale: Scale) -> Page {
+  legend_left = map_origin.column + plan.grid.width + margin
+  width = max(legend_left + legend.width(scale) + margin, min_width)
+  height = map_origin.row + max(plan.grid.height, legend.height(scale)) + margin
+  blank_row = concat([[png.row_start], List.filled(width, ink.paper)])
+  Page {
+    width,
+    header: png.Header(width, height, ink.palette(scale)),
+    sheet: Sheet {
+      row_length: width + 1,
+      rows: height - caption_height + 2,
+      left: map_origin.column + 1,
+      top: map_origin.row - caption_height + 1,
+    },
+    blank_row: deflate.compress_pixels(blank_row, [], width + 1),
+    legend_rows: compress_legend(scale, width - legend_left, width + 1),
+    plan,
+    scale,
+  }
+}
+
+fn compress_legend(scale: Scale, width: Int, row_length: Int) -> List<Stream> {
+  // A line needs a pixel on each side of it.
+  var picture = Canvas(1 + width, map_origin.row + legend.height(scale) + 1, ink.paper)
+  legend.draw(edit picture, 1, map_origin.row, scale)
   lines.draw(edit picture)
-  font.draw(edit picture, margin, margin, "frame {number}  time {frame.time}")
-  font.draw(edit picture, margin, margin + line_height, findings(frame, counts, @scale.warning()))
+  List.filled_by(legend.height(scale), number => {
+    row = map_origin.row + number
+    deflate.compress_pixels(picture.row(row)[1..], picture.row(row - 1)[1..], row_length)
+  })
+}
+
+// The memory in which one core draws a page's frames. Any frame may follow any other.
+pub type Painter {
+  boundaries: Boundaries,
+  map: MapRuns,
+  marks: MarkRuns,
+  lined: List<Run> = [],
+  marked: List<Run> = [],
+  body: Stream,
+  file: Stream,
+}
+
+pub fn Painter.new(page: Page) -> Painter {
+  Painter {
+    boundaries: Boundaries(page.plan),
+    map: MapRuns(page.sheet),
+    marks: MarkRuns(page.sheet, strip_rows, page.plan.spots),
+    body: Stream(),
+    file: Stream(),
+  }
+}
+
+// The PNG file of the frame that was last drawn.
+pub fn Painter.png_file(self) -> [u8] { @file.bytes() }
+
+pub fn Painter.draw(edit self, page: Page, number: Int, frame: Frame) -> Counts {
+  counts = @draw_body(page, frame.readings.map(reading => reading.pack()))
+  png.write(edit @file, page.header, (edit out) => {
+    for _ in 0..margin { out.append(page.blank_row) }
+    page.add_text(edit out, "frame {number}  time {frame.time}", edit @lined)
+    page.add_text(edit out, findings(frame, counts, page.scale.warning()), edit @lined)
+    out.append(@body)
+  })
+
+  counts
+}
+
+fn Painter.draw_body(edit self, page: Page, readings: [Packed]) -> Counts {
+  @boundaries.find(page.plan, page.scale, readings)
+  @boundaries.found.push(
+    Boundary.upright(page.plan.grid.width + margin, page.legend_rows.size, ink.paper, ink.legend)
+  )
+  @map.start(@boundaries.found)
+  @marks.update(page.plan.spots, readings, page.scale.warning())
+  @body.clear()
+
+  var counts = Counts {}
+  for first_row in 1..page.sheet.rows - 1 by strip_rows {
+    end_row = min(first_row + strip_rows, page.sheet.rows - 1)
+    if not @map.has_rows(first_row - 1, end_row + 1) {
+      @map.load(first_row - 1, end_row + 1, @boundaries.found, page.plan.is_in_order, boundary => {
+        boundary.exact_line(page.plan, page.scale, readings)
+      })
+    }
+
+    @map.count(first_row, end_row, ink.of_band(page.scale.first_hot), edit counts)
+    @draw_strip(page, first_row, end_row)
+  }
+
+  counts
+}
+
+fn Painter.draw_strip(edit self, page: Page, first_row: Size, end_row: Size) {
+  start = Cursors {
+    above: @map.index_of(first_row - 1),
+    here: @map.index_of(first_row),
+    below: @map.index_of(first_row + 1),
+  }
+
+  @lined.grow_to(line_runs.room_for(@map.index_of(end_row + 1) - start.above), 0)
+  count = line_runs.add_lines(
+    @map.all(),
+    start,
+    @map.index_of(end_row),
+    page.sheet.row_length,
+    edit @lined,
+  )
 
   // The marks go on last, so that nothing can cover one.
-  marks.draw_all(edit picture, map_origin, @placed.spots, frame.readings, @scale.warning())
-  (picture, counts)
+  over = @marks.of_strip(first_row / strip_rows)
+  if over.is_empty() { return page.add_runs(edit @body, @lined, count) }
+  @marked.grow_to(count + over.size + runs.lanes, 0)
+  marked_count = mark_runs.cover(@lined, count, over, edit @marked)
+  page.add_runs(edit @body, @marked, marked_count)
+}
+
+fn Page.add_runs(self, edit body: Stream, found: [Run], count: Size) {
+  body.add_runs(found, count, (edit out, color, length) => {
+    (position, row_length) = (u32(out.pixel_count), u32(@sheet.row_length))
+    row = Int(position / row_length) - marks.radius
+    if color == ink.legend { return out.append(@legend_rows[row]) }
+    out.add_pattern(stripes.pattern(position % row_length - @sheet.left, row), length)
+  })
+}
+
+// Adds a line of the caption, and the space below it.
+fn Page.add_text(self, edit out: Stream, text: Str, edit found: List<Run>) {
+  shapes = font.shapes_of(text, @width - margin)
+  found.grow_to(font.runs_per_letter * (shapes.size + 2), 0)
+  found[0] = runs.run(0, png.row_start)
+  found[1] = runs.run(1, ink.paper)
+  for row in 0..font.rows {
+    count = 2 + font.write_runs(shapes, row, 1 + margin, edit found[2..])
+    found[count] = runs.run(@sheet.row_length, ink.paper)
+    out.add_twice((edit twice) => @add_runs(edit twice, found, count))
+  }
+
+  for _ in font.height..line_height { out.append(@blank_row) }
 }
 
 fn findings(frame: Frame, counts: Counts, warning: Temperature) -> Text {
@@ -59,21 +193,4 @@ fn findings(frame: Frame, counts: Counts, warning: Temperature) -> Text {
 
   pixels = if counts.hot == 1 { "pixel" } else { "pixels" }
   "{counts.hot.with_commas()} {pixels} over {temperature.show(warning)}°C  max {highest}"
-}
-
-// Returns the frame as a PNG file.
-pub fn Page.render(self, number: Int, frame: Frame) -> (List<u8>, Counts) {
-  (picture, counts) = @draw(number, frame)
-  var file = deflate.Stream(), found = List<runs.Run>()
-  png.write(edit file, png.Header(picture.width, picture.height, @palette), (edit out) => {
-    for y in 0..picture.height {
-      found = [runs.run(0, png.row_start)]
-      runs.add_pixels(edit found, picture.row(y), 1)
-      count = found.size
-      found.grow_by(1 + runs.lanes, runs.run(picture.width + 1, 0))
-      out.add_runs(found, count, (edit _, _, _) => panic("a canvas has no patterns"))
-    }
-  })
-
-  (copy file.bytes(), counts)
 }

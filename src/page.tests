@@ -1,15 +1,72 @@
+import ./bands
+import ./inflate
+import ./layout { MapSize }
 import ./mesh { Mesh }
-import ./samples { Nudge, Sample, lattice, usual_scale }
+import ./samples { Nudge, Sample, Unit, lattice, usual_scale }
 import ./temperature { Reading }
 
-fn draw_pack(
+fn decode(file: [u8]) -> Canvas {
+  (width, height) = (Int(file.load_be32(16)), Int(file.load_be32(20)))
+  start = file.find_bytes("IDAT") else panic("every picture has pixels")
+  rows = inflate.decompress(file[start + 4..file.size - 16])
+  expect rows.size == (width + 1) * height
+  var picture = Canvas(width, height, 0)
+  for y in 0..height {
+    expect rows[y * (width + 1)] == 0
+    picture.row(y).copy_from(rows.chunk(y, width + 1)[1..])
+  }
+
+  picture
+}
+
+fn draw_pack(pack: Mesh, size: MapSize, readings: [Reading]) -> (Canvas, Counts, List<Spot>) {
+  page = Page(Plan(pack, size), usual_scale())
+  var painter = Painter(page)
+  counts = painter.draw(page, 1, Frame { time: "0", readings })
+  (decode(painter.png_file()), counts, page.plan.spots)
+}
+
+// The plain version, which draws everything on one canvas.
+fn plain_page(
   pack: Mesh,
-  size: layout.MapSize,
-  readings: [Reading],
-) -> (Canvas, Counts, List<Spot>) {
-  page = Page(layout.lay_out(pack, size), usual_scale())
-  (picture, counts) = page.draw(1, Frame { time: "0", readings })
-  (picture, counts, page.placed.spots)
+  size: MapSize,
+  scale: Scale,
+  number: Int,
+  frame: Frame,
+) -> (Canvas, Counts) {
+  placed = layout.lay_out(pack, size)
+  legend_left = map_origin.column + placed.width + margin
+  var picture = Canvas(
+    max(legend_left + legend.width(scale) + margin, min_width),
+    map_origin.row + max(placed.height, legend.height(scale)) + margin,
+    ink.paper,
+  )
+  legend.draw(edit picture, legend_left, map_origin.row, scale)
+  counts = bands.fill(edit picture, map_origin, placed, scale, frame.readings)
+  lines.draw(edit picture)
+  font.draw(edit picture, margin, margin, "frame {number}  time {frame.time}")
+  font.draw(edit picture, margin, margin + line_height, findings(frame, counts, scale.warning()))
+  marks.draw_all(edit picture, map_origin, placed.spots, frame.readings, scale.warning())
+  (picture, counts)
+}
+
+type Modest = Int where 1 <= it <= 150
+
+test "each frame is the plain version's picture, whichever was drawn before it" (
+  nudges: [Nudge; 9],
+  unit: Unit,
+  size: Modest,
+  frames: [(Text, [Sample; 9]); 2],
+) {
+  pack = lattice(nudges, unit)
+  page = Page(Plan(pack, size), usual_scale())
+  var painter = Painter(page)
+  for number, (time, chosen) in frames {
+    frame = Frame { time, readings: chosen.map(sample => sample.reading()) }
+    counts = painter.draw(page, number, frame)
+    expect (decode(painter.png_file()), counts)
+      == plain_page(pack, size, usual_scale(), number, frame)
+  }
 }
 
 fn is_black_at(picture: Canvas, spot: Spot, offsets: [(Int, Int)]) -> Bool {
@@ -91,13 +148,15 @@ test "the longest findings fit on the narrowest page" {
 
 test "the legend has every band, hottest first, beside the smallest map or the largest" {
   scale = Scale.stepped(-273.149, each(-273.149, 9646.851), 160, -273.149) else panic("they fit")
-  placed = layout.lay_out(
-    mesh.parse("sensor,A,0,0\nsensor,B,999,0\nsensor,C,0,1\ntriangle,A,B,C"),
-    each(1, layout.max_size),
-  )
-  picture = Page(placed, scale).background
-  column = map_origin.column + placed.width + margin
-  var inks = List.filled_by(picture.height, y => picture.row(y)[column]).filter(ink.is_band)
+  pack = mesh.parse("sensor,A,0,0\nsensor,B,999,0\nsensor,C,0,1\ntriangle,A,B,C")
+  page = Page(Plan(pack, each(1, layout.max_size)), scale)
+  var painter = Painter(page)
+  _ = painter.draw(page, 1, Frame { time: "0", readings: [:failed, :failed, :failed] })
+  picture = decode(painter.png_file())
+  column = map_origin.column + page.plan.grid.width + margin
+  var inks = List
+    .filled_by(picture.height, y => picture.row(y)[column])
+    .filter(found => ink.is_band(found) and found != ink.on_line(found))
   inks.dedup()
   expect inks.reversed() == List.filled_by(scale.band_count(), band => ink.of_band(band))
 }

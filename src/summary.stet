@@ -1,6 +1,6 @@
 // The table that the command prints, with a row for each frame.
 import csv
-import ./bands { Counts }
+import ./map_runs { Counts }
 import ./mesh { Sensor }
 import ./recording { Frame }
 import ./temperature { Temperature }

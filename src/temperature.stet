@@ -107,3 +107,8 @@ pub fn Reading.pack(self) -> Packed {
 pub inline fn is_measured(reading: Packed) -> Bool {
   (reading != packed_failed) & (reading != packed_off_scale)
 }
+
+pub fn unpack(reading: Packed) -> Reading {
+  if reading == packed_failed { return :failed }
+  if reading == packed_off_scale { :off_scale } else { :measured(Degrees.units(reading)) }
+}
