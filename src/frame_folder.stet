@@ -1,15 +1,16 @@
 // Saves the pictures of one run, in a folder that holds no other run's.
 import cores
 import io
-import ./map_runs { Counts }
+import ./log_file { LogFile }
 import ./page { Page, Painter }
-import ./recording { Frame }
+import ./recording
+import ./summary
 
 pub type HasFrames {}
 
-// Saves a picture of each frame, on all cores, and returns their counts. Fails with HasFrames if
-// there are frames in the folder already, unless it `may_replace` them.
-pub fn save_all(folder: Path, page: Page, frames: [Frame], may_replace: Bool) -> List<Counts> {
+// Saves a picture of each frame, on all cores, and returns the summary's rows in pieces. Fails with
+// HasFrames if there are frames in the folder already, unless it `may_replace` them.
+pub fn save_all(folder: Path, page: Page, log: LogFile, may_replace: Bool) -> List<Text> {
   claim if not may_replace { io.remove never called }
   claim before io.save(_, _, _) { io.sync returned _ }
 
@@ -25,19 +26,17 @@ pub fn save_all(folder: Path, page: Page, frames: [Frame], may_replace: Bool) ->
   // Otherwise a power cut could bring old frames back among the new ones.
   io.sync(folder)
 
-  batch_size = frames.size.ceil_div(64)
-  cores
-    .map(List.filled_by(frames.size.ceil_div(batch_size), batch => batch), batch => {
-      var painter = Painter(page), counts = List<Counts>()
-      for offset, frame in frames.chunk_up_to(batch, batch_size) {
-        number = batch * batch_size + offset + 1
-        counts.push(painter.draw(page, number, frame))
-        io.save("{folder}/{frame_name(number)}", painter.png_file(), durable: false)
-      }
-
-      counts
+  cores.map(log.batches, batch => {
+    var painter = Painter(page), buffer = List<u8>(), rows = summary.new_rows()
+    log.each_frame(batch, edit buffer, (number, frame) => {
+      survey = recording.survey(frame.readings, page.scale.warning())
+      counts = painter.draw(page, number, frame, survey)
+      io.save("{folder}/{frame_name(number)}", painter.png_file(), durable: false)
+      summary.add_row(edit rows, page.plan.sensors, number, frame.time, counts, survey)
     })
-    .flatten()
+
+    rows.take_text()
+  })
 }
 
 const name_digits = 6

@@ -4,13 +4,13 @@ import io
 import system
 import ./frame_folder { HasFrames }
 import ./layout { MapSize }
+import ./log_file
 import ./mesh
 import ./page { Page }
 import ./plan { Plan }
-import ./recording
 import ./scale { Scale }
 import ./summary
-import ./table_file { Mistake }
+import ./table_file { Mistake, NotUtf8 }
 import ./temperature { Temperature }
 
 // Draws a map of temperature bands for each frame of readings, and prints a summary as CSV.
@@ -40,32 +40,35 @@ Options is cli.Cli {
 
 type Failure = bad_input(Text) | write_failed(Text)
 
-// Reads a file and passes it to `parse`, and names the file in any failure.
-fn load<T: Owned>(file: cli.File, parse: fn(Str) -> T fails Mistake) -> T {
-  bytes = io.reader(file.path()).read_all() catch e { fail Failure.bad_input("{e.unquoted()}") }
-  text = bytes.utf8() else fail Failure.bad_input("{file}: the text isn't UTF-8")
-  parse(text) catch e { fail Failure.bad_input("{file}:{e.line}: {e.message}") }
+// Calls `read_it`, and names the file in any failure.
+fn load<T: Owned>(file: cli.File, read_it: fn(Path) -> T fails io.Error | NotUtf8 | Mistake) -> T {
+  read_it(file.path()) catch e {
+    fail Failure.bad_input(match e {
+      io.Error(reason) => "{reason.unquoted()}"
+      NotUtf8(_) => "{file}: the text isn't UTF-8"
+      Mistake(mistake) => "{file}:{mistake.line}: {mistake.message}"
+    })
+  }
 }
 
 fn run(options: Options) {
   bands = Scale.stepped(options.low, options.high, options.step, options.warn)
     else fail Failure.bad_input("that's more than {scale.max_bands} bands, so use a larger --step")
-  (pack, placed) = load(options.mesh, text => {
-    parsed = mesh.parse(text)
-    (parsed, Plan(parsed, options.size))
+  plan = load(options.mesh, path => {
+    Plan(mesh.parse(table_file.as_text(io.reader(path).read_all())), options.size)
   })
 
-  recorded = load(options.readings, text => recording.parse(text, pack.sensors))
-  if not recorded.ignored_columns.is_empty() {
+  log = load(options.readings, path => log_file.open(path, plan.sensors))
+  if not log.header.ignored.is_empty() {
     io.print_error(
-      "bandmap: ignoring columns that aren't in the mesh: {recorded.ignored_columns.join(", ")}"
+      "bandmap: ignoring columns that aren't in the mesh: {log.header.ignored.join(", ")}"
     )
   }
 
-  counts = frame_folder.save_all(
+  rows = frame_folder.save_all(
     options.out.path(),
-    Page(placed, bands),
-    recorded.frames,
+    Page(plan, bands),
+    log,
     options.replace,
   ) catch e {
     match e {
@@ -76,9 +79,10 @@ fn run(options: Options) {
     }
   }
 
-  io.with_stdout(
-    add => add(summary.to_csv(pack.sensors, recorded.frames, counts, options.warn))
-  ) catch e {
+  io.with_stdout(add => {
+    add(summary.header)
+    for piece in rows { add(piece) }
+  }) catch e {
     fail Failure.write_failed("the summary is incomplete: {e.text()}")
   }
 }

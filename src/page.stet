@@ -12,7 +12,7 @@ import ./mark_runs { MarkRuns }
 import ./marks
 import ./plan { Plan }
 import ./png
-import ./recording { Frame }
+import ./recording { Frame, Survey }
 import ./runs { Run }
 import ./scale { Scale }
 import ./stripes
@@ -32,8 +32,8 @@ const strip_rows = 32
 // All that's the same in every frame. The sheet has the rows below the caption, and a spare one at
 // each end. `legend_rows` run from the legend's left to the end of the row.
 pub type Page {
-  plan: Plan,
-  scale: Scale,
+  pub readonly plan: Plan,
+  pub readonly scale: Scale,
   width: Size,
   header: png.Header,
   sheet: Sheet,
@@ -97,12 +97,12 @@ pub fn Painter.new(page: Page) -> Painter {
 // The PNG file of the frame that was last drawn.
 pub fn Painter.png_file(self) -> [u8] { @file.bytes() }
 
-pub fn Painter.draw(edit self, page: Page, number: Int, frame: Frame) -> Counts {
-  counts = @draw_body(page, frame.readings.map(reading => reading.pack()))
+pub fn Painter.draw(edit self, page: Page, number: Int, frame: Frame, survey: Survey) -> Counts {
+  counts = @draw_body(page, frame.readings)
   png.write(edit @file, page.header, (edit out) => {
     for _ in 0..margin { out.append(page.blank_row) }
     page.add_text(edit out, "frame {number}  time {frame.time}", edit @lined)
-    page.add_text(edit out, findings(frame, counts, page.scale.warning()), edit @lined)
+    page.add_text(edit out, findings(survey, counts, page.scale.warning()), edit @lined)
     out.append(@body)
   })
 
@@ -182,10 +182,10 @@ fn Page.add_text(self, edit out: Stream, text: Str, edit found: List<Run>) {
   for _ in font.height..line_height { out.append(@blank_row) }
 }
 
-fn findings(frame: Frame, counts: Counts, warning: Temperature) -> Text {
-  highest = if frame.readings.has(:off_scale) {
+fn findings(survey: Survey, counts: Counts, warning: Temperature) -> Text {
+  highest = if survey.has_off_scale {
     "off scale"
-  } else if frame.hottest() is some(hottest) {
+  } else if survey.hottest is some(hottest) {
     "{temperature.show(hottest.temperature)}°C"
   } else {
     "unknown"

@@ -19,10 +19,25 @@ fn decode(file: [u8]) -> Canvas {
   picture
 }
 
+fn Painter.draw_readings(
+  edit self,
+  page: Page,
+  number: Int,
+  time: Str,
+  readings: [Reading],
+) -> Counts {
+  frame = Frame { time, readings: readings.map(reading => reading.pack()) }
+  @draw(page, number, frame, survey_of(readings))
+}
+
+fn survey_of(readings: [Reading]) -> Survey {
+  recording.survey(readings.map(reading => reading.pack()), 60)
+}
+
 fn draw_pack(pack: Mesh, size: MapSize, readings: [Reading]) -> (Canvas, Counts, List<Spot>) {
   page = Page(Plan(pack, size), usual_scale())
   var painter = Painter(page)
-  counts = painter.draw(page, 1, Frame { time: "0", readings })
+  counts = painter.draw_readings(page, 1, "0", readings)
   (decode(painter.png_file()), counts, page.plan.spots)
 }
 
@@ -32,7 +47,8 @@ fn plain_page(
   size: MapSize,
   scale: Scale,
   number: Int,
-  frame: Frame,
+  time: Str,
+  readings: [Reading],
 ) -> (Canvas, Counts) {
   placed = layout.lay_out(pack, size)
   legend_left = map_origin.column + placed.width + margin
@@ -42,11 +58,16 @@ fn plain_page(
     ink.paper,
   )
   legend.draw(edit picture, legend_left, map_origin.row, scale)
-  counts = bands.fill(edit picture, map_origin, placed, scale, frame.readings)
+  counts = bands.fill(edit picture, map_origin, placed, scale, readings)
   lines.draw(edit picture)
-  font.draw(edit picture, margin, margin, "frame {number}  time {frame.time}")
-  font.draw(edit picture, margin, margin + line_height, findings(frame, counts, scale.warning()))
-  marks.draw_all(edit picture, map_origin, placed.spots, frame.readings, scale.warning())
+  font.draw(edit picture, margin, margin, "frame {number}  time {time}")
+  font.draw(
+    edit picture,
+    margin,
+    margin + line_height,
+    findings(survey_of(readings), counts, scale.warning()),
+  )
+  marks.draw_all(edit picture, map_origin, placed.spots, readings, scale.warning())
   (picture, counts)
 }
 
@@ -62,10 +83,10 @@ test "each frame is the plain version's picture, whichever was drawn before it" 
   page = Page(Plan(pack, size), usual_scale())
   var painter = Painter(page)
   for number, (time, chosen) in frames {
-    frame = Frame { time, readings: chosen.map(sample => sample.reading()) }
-    counts = painter.draw(page, number, frame)
+    readings = chosen.map(sample => sample.reading())
+    counts = painter.draw_readings(page, number, time, readings)
     expect (decode(painter.png_file()), counts)
-      == plain_page(pack, size, usual_scale(), number, frame)
+      == plain_page(pack, size, usual_scale(), number, time, readings)
   }
 }
 
@@ -131,7 +152,7 @@ test "a sensor is marked though its triangles are unknown, or it's in none" {
 }
 
 fn caption(readings: List<Reading>, hot: Int) -> Text {
-  findings(Frame { time: "0", readings }, Counts { hot }, 60)
+  findings(survey_of(readings), Counts { hot }, 60)
 }
 
 test caption {
@@ -141,8 +162,8 @@ test caption {
 }
 
 test "the longest findings fit on the narrowest page" {
-  frame = Frame { time: "0", readings: [:off_scale] }
-  longest = findings(frame, Counts { hot: layout.max_size * layout.max_size }, -273.149)
+  longest =
+    findings(survey_of([:off_scale]), Counts { hot: layout.max_size * layout.max_size }, -273.149)
   expect margin + longest.char_count() * font.advance <= min_width
 }
 
@@ -151,7 +172,7 @@ test "the legend has every band, hottest first, beside the smallest map or the l
   pack = mesh.parse("sensor,A,0,0\nsensor,B,999,0\nsensor,C,0,1\ntriangle,A,B,C")
   page = Page(Plan(pack, each(1, layout.max_size)), scale)
   var painter = Painter(page)
-  _ = painter.draw(page, 1, Frame { time: "0", readings: [:failed, :failed, :failed] })
+  _ = painter.draw_readings(page, 1, "0", [:failed, :failed, :failed])
   picture = decode(painter.png_file())
   column = map_origin.column + page.plan.grid.width + margin
   var inks = List

@@ -1,20 +1,28 @@
+import ./temperature { Reading }
+
 fn sensors() -> List<Sensor> {
   [Sensor { name: "A", x: 0, y: 0 }, Sensor { name: "B", x: 1, y: 0 }]
 }
 
 fn mistake_in(text: Str) -> Text {
-  _ = parse(text, sensors()) catch e { return "{e.line}: {e.message}" }
+  _ = check(text, sensors()) catch e { return "{e.line}: {e.message}" }
   "none"
 }
 
+fn parse(text: Str) -> (List<(Text, List<Reading>)>, List<Text>) {
+  header = check(text, sensors())
+  var frames = List<(Text, List<Reading>)>()
+  header.each_frame(text, header.count_rows(text) else panic("it was checked"), frame => {
+    frames.push((frame.time, frame.readings.map(temperature.unpack)))
+  })
+
+  (frames[1..], header.ignored)
+}
+
 test "columns are matched to sensors by name, and the others are ignored" {
-  expect parse("time, B,volts,A\n0.5,31,3.7,30\n1.0,,3.6,32.5", sensors()) == Recording {
-    frames: [
-      Frame { time: "0.5", readings: [:measured(30), :measured(31)] },
-      Frame { time: "1.0", readings: [:measured(32.5), :failed] },
-    ],
-    ignored_columns: ["volts"],
-  }
+  (frames, ignored) = parse("time, B,volts,A\n0.5,31,{each("3.7", `"3,7"`)},30\n1.0,,3.6,32.5")
+  expect frames == [("0.5", [:measured(30), :measured(31)]), ("1.0", [:measured(32.5), :failed])]
+  expect ignored == ["volts"]
 }
 
 test mistake_in {
@@ -27,14 +35,25 @@ test mistake_in {
   "time,A,B\n0,25,5,26,0" => "2: expected 3 cells, as in the header, not 5"
 }
 
+fn survey_of(readings: [Reading]) -> Survey { survey(readings.map(reading => reading.pack()), 60) }
+
 test "the hottest sensor is the first of the working ones with the highest reading" {
-  frame = Frame { time: "", readings: [:measured(-5), :off_scale, :measured(-2), :measured(-2)] }
-  expect frame.hottest() == Hottest { sensor: 2, temperature: -2 }
-  expect Frame { time: "", readings: [:failed] }.hottest() is none
+  expect survey_of([:measured(-5), :off_scale, :measured(-2), :measured(-2)]).hottest
+    == Hottest { sensor: 2, temperature: -2 }
+  expect survey_of([:failed]).hottest is none
+}
+
+test "a survey counts the sensors that are over the limit or have failed" (
+  readings: List<Reading>,
+) {
+  found = survey_of(readings)
+  expect found.hot == readings.count(reading => reading.is_over(60))
+  expect found.failed == readings.count(reading => reading.has_failed())
+  expect found.has_off_scale == readings.has(:off_scale)
+  expect found.hottest?.temperature == readings.filter_map(reading => reading.temperature()).max()
 }
 
 test "a logger may end every row with a comma" {
-  recorded = parse("time,A,B,\n0,1,2,\n", sensors())
-  expect recorded.frames[0].readings == [:measured(1), :measured(2)]
-    and recorded.ignored_columns == []
+  (frames, ignored) = parse("time,A,B,\n0,1,2,\n")
+  expect frames[0].1 == [:measured(1), :measured(2)] and ignored == []
 }

@@ -2,29 +2,27 @@
 import csv
 import ./map_runs { Counts }
 import ./mesh { Sensor }
-import ./recording { Frame }
-import ./temperature { Temperature }
+import ./recording { Survey }
+import ./temperature
 
-pub fn to_csv(sensors: [Sensor], frames: [Frame], counts: [Counts], warning: Temperature) -> Text {
-  require counts.size == frames.size
+pub const header =
+  "frame,time,hot_pixels,unknown_pixels,hot_sensors,failed_sensors,hottest_sensor,hottest\n"
 
-  var out = csv.Writer.for_programs(',', line_ending: :lf)
-  out.write_row([
-    "frame", "time", "hot_pixels", "unknown_pixels", "hot_sensors", "failed_sensors",
-    "hottest_sensor", "hottest",
-  ])
-  for index, frame in frames {
-    out.write_cell("{index + 1}")
-    out.write_cell(frame.time)
-    out.write_cell("{counts[index].hot}")
-    out.write_cell("{counts[index].unknown}")
-    out.write_cell("{frame.count_over(warning)}")
-    out.write_cell("{frame.count_failed()}")
-    hottest = frame.hottest()
-    out.write_cell(if hottest is some(found) { sensors[found.sensor].name } else { "" })
-    out.write_cell(if hottest is some(found) { temperature.show(found.temperature) } else { "" })
-    out.end_row()
-  }
+pub fn new_rows() -> csv.Writer { csv.Writer.for_programs(',', line_ending: :lf) }
 
-  out.take_text()
+pub fn add_row(
+  edit out: csv.Writer,
+  sensors: [Sensor],
+  number: Int,
+  time: Str,
+  counts: Counts,
+  survey: Survey,
+) {
+  out.write_cell("{number}")
+  out.write_cell(time)
+  for count in [counts.hot, counts.unknown, survey.hot, survey.failed] { out.write_cell("{count}") }
+  hottest = survey.hottest
+  out.write_cell(if hottest is some(found) { sensors[found.sensor].name } else { "" })
+  out.write_cell(if hottest is some(found) { temperature.show(found.temperature) } else { "" })
+  out.end_row()
 }

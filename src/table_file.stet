@@ -2,6 +2,9 @@
 import csv
 
 pub data Mistake { line: Int, message: Text }
+pub data NotUtf8 {}
+
+pub fn as_text(bytes: [u8]) -> Str { bytes.utf8() else fail NotUtf8 {} }
 
 // Calls `handle` with the line number and the cells of each row that isn't blank.
 pub fn each_row(text: Str, handle: fn(Int, [Text]) fails Mistake) {
