@@ -4,39 +4,91 @@ import io
 import ./log_file { LogFile }
 import ./page { Page, Painter }
 import ./recording
+import ./shares { Shares }
 import ./summary
 
 pub type HasFrames {}
 
+locked port Batches = Shares { take_job, give_up }
+
+// A frame is written in here and then moved, so nobody sees part of one. Each core has a folder of
+// its own, since cores that create files in the same one have to take turns.
+const drafts_name = ".bandmap-drafts"
+
 // Saves a picture of each frame, on all cores, and returns the summary's rows in pieces. Fails with
 // HasFrames if there are frames in the folder already, unless it `may_replace` them.
-pub fn save_all(folder: Path, page: Page, log: LogFile, may_replace: Bool) -> List<Text> {
+pub fn save_all(path: Path, page: Page, log: LogFile, may_replace: Bool) -> List<Text> {
   claim if not may_replace { io.remove never called }
-  claim before io.save(_, _, _) { io.sync returned _ }
+  claim before io.Folder.remove_tree(_, name, _) { name == drafts_name }
+  claim before io.Folder.rename(_, _, _, _, _) { io.sync returned _ }
 
   // The pictures can be made again, so they aren't worth a sync each.
-  io.make_folders(folder, durable: false)
-  _lock = io.lock("{folder}/")
-  for name in io.list_names(folder) {
+  io.make_folders(path, durable: false)
+  _lock = io.lock("{path}/")
+  for name in io.list_names(path) {
     if not is_frame_name(name) { continue }
     if not may_replace { fail HasFrames {} }
-    io.remove("{folder}/{name}", durable: false)
+    io.remove("{path}/{name}", durable: false)
   }
 
   // Otherwise a power cut could bring old frames back among the new ones.
-  io.sync(folder)
+  io.sync(path)
 
-  cores.map(log.batches, batch => {
-    var painter = Painter(page), buffer = List<u8>(), rows = summary.new_rows()
-    log.each_frame(batch, edit buffer, (number, frame) => {
+  // A run that was stopped leaves its drafts.
+  folder = io.Folder.open_to_edit(path)
+  folder.remove_tree(drafts_name, durable: false)
+  pieces = save_on_all_cores(folder, page, log) catch e {
+    folder.remove_tree(drafts_name, durable: false) catch _ {}
+    fail e
+  }
+
+  folder.remove_tree(drafts_name, durable: false)
+  pieces
+}
+
+// The summary's rows for one batch.
+data Piece { batch: Size, rows: Text }
+
+fn save_on_all_cores(folder: io.Folder, page: Page, log: LogFile) -> List<Text> {
+  workers = List.filled_by(min(cores.count(), log.batches.size), worker => worker)
+  with Batches = Shares(log.batches.size, workers.size) {
+    var pieces = cores
+      .map(workers, worker => {
+        save_share(folder, page, log, worker) catch e {
+          Batches.give_up()
+          fail e
+        }
+      })
+      .flatten()
+
+    pieces.sort_by_int(piece => piece.batch)
+    pieces.map(piece => piece.rows)
+  }
+}
+
+fn save_share(folder: io.Folder, page: Page, log: LogFile, worker: Size) -> List<Piece> {
+  folder.make_folders("{drafts_name}/{worker}", durable: false)
+  drafts = folder.subfolder("{drafts_name}/{worker}")
+  var painter = Painter(page)
+  var buffer = List<u8>()
+  var rows = summary.new_rows()
+  var pieces = List<Piece>()
+  while Batches.take_job(worker) is some(batch) {
+    log.each_frame(log.batches[batch], edit buffer, (number, frame) => {
       survey = recording.survey(frame.readings, page.scale.warning())
       counts = painter.draw(page, number, frame, survey)
-      io.save("{folder}/{frame_name(number)}", painter.png_file(), durable: false)
       summary.add_row(edit rows, page.plan.sensors, number, frame.time, counts, survey)
+
+      file = drafts.create_new("frame", replacing: none)
+      file.write_at(0, painter.png_file())
+      file.close()
+      drafts.rename("frame", frame_name(number), durable: false, into: folder)
     })
 
-    rows.take_text()
-  })
+    pieces.push(Piece { batch, rows: rows.take_text() })
+  }
+
+  pieces
 }
 
 const name_digits = 6

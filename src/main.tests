@@ -118,3 +118,12 @@ test "a folder that can't be written ends the run with 3" with scenarios {
     expect result.stderr.starts_with("bandmap: the frames are incomplete: log/out")
   })
 }
+
+test "the drafts that a stopped run left are cleared away" with scenarios {
+  with_tool(() => {
+    expect run_command("mesh log -o out --size 4").exit_code == 0
+    write_file("out/.bandmap-drafts/0/frame", "half a picture")
+    expect run_command("mesh log -o out --size 4 --replace").exit_code == 0
+    expect saved_frames() == [1, 2, 3, 4] and read_file("out/.bandmap-drafts/0/frame") is none
+  })
+}
