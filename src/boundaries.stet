@@ -3,7 +3,6 @@
 //
 // A line is found in floating point, with a known bound on its error. Wherever that could make a
 // difference to any pixel, it's solved exactly instead.
-import hint
 import ./exact { Line }
 import ./ink
 import ./plan { Face, Plan, Point, next }
@@ -194,7 +193,6 @@ inline fn Scene.crossing(self, from: u32, to: u32, band: u8) -> Point {
 }
 
 fn Scene.exact_row(self, from: u32, to: u32, edge: Int) -> Int {
-  hint.no_inline()
   (cool, warm) = if @readings[from] > edge { (to, from) } else { (from, to) }
   (under, over) = (edge - @readings[cool], @readings[warm] - edge)
   exact.first_row_past(@plan.grid, @plan.sensors[cool], @plan.sensors[warm], under, over)

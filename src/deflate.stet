@@ -1,7 +1,8 @@
 // Compresses a picture's bytes from its runs, so the work depends on how often the ink changes and
 // not on the number of pixels. That goes for the checksum too.
+import masks
 import ./deflate_code { Code, RowLength, literal_count, max_match, min_match, period }
-import ./runs { Run, ink_of, position_of }
+import ./runs { Run, ink_of, lanes, position_of }
 
 // Some pixels, compressed. For the checksum, `sum` adds up their inks, and `moment` adds up each
 // ink times its position. `buffer` has spare bytes after the first `size`.
@@ -94,92 +95,157 @@ pub fn Stream.add_twice(edit self, add_row: fn(edit Stream)) {
 
 const literals = List.filled_by(literal_count, deflate_code.literal)
 
-// A run up to this long takes at most 8 bytes.
-const longest_short_run = 1 + 5 * max_match + 58
+// A run up to this long takes at most 7 bytes.
+const longest_short_run = 1 + 4 * max_match + (max_match - 1)
 
-// A run's bytes are its ink's literal times `spread`, plus `matches`.
-data RunCode { spread: u32, size: u32, matches: u64 }
+// Inks from here up are always in a RunTable. Of those below, a picture uses only the lowest few.
+const first_high_ink = 128
+const table_size = 1 << 16
 
-const run_codes = List.filled_by(longest_short_run + 1, run_code)
+// The bytes of each short run, by its ink and its length. Their number is in the top three bits.
+pub type RunTable { low_inks: u8, lengths: u16, codes: List<u64> } where codes.size == table_size
 
-fn run_code(length: Int) -> RunCode {
-  if length <= min_match {
-    return RunCode { spread: 0x010101 >> (24 - 8 * length), size: u32(length), matches: 0 }
+// Makes a table for the inks below `low_inks` and the high ones, in rows of this length.
+pub fn RunTable.new(low_inks: u8, row_length: Size) -> RunTable {
+  require low_inks <= first_high_ink
+
+  inks = literals[..low_inks] + literals[first_high_ink..]
+  lengths = min(min(row_length, longest_short_run) + 1, table_size / inks.size)
+  var codes = List.filled(table_size, u64(0)), stream = Stream()
+  for length in 1..lengths {
+    // The first literal is repeated, or else followed by matches.
+    stream.clear()
+    stream.add_raw([u8(1); 3].first_items(if length <= min_match { length } else { 1 }))
+    spread = stream.bytes().load_le64_padded()
+    if length > min_match { stream.add_matches(length - 1, one_back) }
+    rest = (stream.bytes().load_le64_padded() - spread) | (u64(stream.size) << 61)
+    for slot, literal in inks {
+      codes[slot * lengths + length] = rest | (spread * u64(literal))
+    }
   }
 
-  var stream = Stream()
-  stream.add_raw([0])
-  stream.add_matches(length - 1, one_back)
-  RunCode { spread: 1, size: u32(stream.size), matches: stream.bytes().load_le64_padded() }
+  RunTable { low_inks, lengths: u16(lengths), codes }
 }
 
 // Adds `count` runs, which are followed by their end and spare items. An ink that's too large for a
 // literal stands for a pattern, and `add_pattern` is called with it and its length.
-pub fn Stream.add_runs(
+pub inline fn Stream.add_runs(
   edit self,
+  run_table: RunTable,
   found: [Run],
   count: Size,
-  add_pattern: fn(edit Stream, u8, Int),
+  add_pattern: fn(edit Stream, u8, Size),
 ) {
   origin = @pixel_count - Int(position_of(found[0]))
-  (sum, moment) = run_sums(found, count)
-  @moment += moment + origin * sum
-  @sum += sum
-
-  var done: Size = 0
+  var done: Size = 0, sums = LaneSums {}
   loop {
-    @make_room(8 * (count - done))
-    (written, size) = write_short_runs(found[done..count + 1], edit @buffer[@size..])
-    done += written
-    @size += size
+    @make_room(7 * (count - done) + 8 * lanes)
+    var size = @size
+    loop {
+      written = write_block(
+        run_table,
+        found[done..=done + lanes],
+        count - done,
+        edit sums,
+        edit @buffer,
+        edit size,
+      )
+      if written < lanes {
+        done += written
+        break
+      }
+
+      done += lanes
+    }
+
+    @size = size
     @pixel_count = origin + Int(position_of(found[done]))
-    if done == count { return }
+    if done == count { break }
 
     ink = ink_of(found[done])
-    length = Int(position_of(found[done + 1]) - position_of(found[done]))
+    length = Size(position_of(found[done + 1]) - position_of(found[done]))
     if ink < literal_count {
-      @add_raw([literals[ink]])
-      @add_matches(length - 1, one_back)
-    } else if length > 0 {
+      @add_long_run(ink, length)
+    } else {
       add_pattern(edit self, ink, length)
     }
 
     done += 1
   }
+
+  var sum = 0, doubled_moment = 0
+  for k in 0..lanes { sum += sums.sums[k] }
+  for k in 0..lanes / 2 { doubled_moment += Int(sums.doubled_moments[k]) }
+  @moment += (doubled_moment - sum) / 2 + origin * sum
+  @sum += sum
 }
 
-// Stops at a long run or a pattern. Returns how many runs it wrote, and in how many bytes.
-simd fn write_short_runs(found: [Run], edit out: [u8]) -> (Size, Size) {
-  require found.size >= 1, out.size >= 8 * (found.size - 1)
-
-  var size: Size = 0
-  for at in 0..found.size - 1 {
-    ink = ink_of(found[at])
-    length = Int(position_of(found[at + 1])) - Int(position_of(found[at]))
-    if ink >= literal_count or not (0 <= length <= longest_short_run) { return (at, size) }
-    code = run_codes[length]
-    out.store_le64(size, code.matches | (u64(literals[ink]) * u64(code.spread)))
-    size += Int(code.size)
-  }
-
-  (found.size - 1, size)
+// For each run, these add up its ink times its length, and that times the sum of its two ends. Inks
+// are below 2^8 and positions below 2^23, so nothing wraps.
+data LaneSums {
+  sums: [u32; lanes] = [0; lanes],
+  doubled_moments: [u64; lanes / 2] = [0; lanes / 2],
 }
 
-// Returns the sum and the moment of the runs that aren't patterns.
-simd fn run_sums(found: [Run], count: Size) -> (Int, Int) {
-  require count < found.size
+// Writes up to eight runs, and stops before any that isn't in the table. Returns how many it wrote.
+inline fn write_block(
+  run_table: RunTable,
+  block: [Run],
+  most: Int,
+  edit sums: LaneSums,
+  edit buffer: [u8],
+  edit size: Size,
+) -> Size {
+  require block.size == lanes + 1
 
-  // Inks are below 2^8 and positions below 2^23, so nothing wraps.
-  var sum: u32 = 0, doubled_moment: u64 = 0
-  for at in 0..count {
-    (start, end) = (u32.wrap(found[at]) >> 8, u32.wrap(found[at + 1]) >> 8)
-    ink = u32.wrap(found[at]) & 255
-    weight = (if ink < literal_count { ink } else { 0 }) *% (end -% start)
-    sum = sum +% weight
-    doubled_moment = doubled_moment +% u64(weight) *% u64(start +% end -% 1)
+  (low_inks, stride) = (i32(run_table.low_inks), i32(run_table.lengths))
+  var inks = [i32(0); lanes], lengths = [i32(0); lanes], ends = [i32(0); lanes], unusual: u32 = 0
+  for k in 0..lanes {
+    (start, end) = (position_of(block[k]), position_of(block[k + 1]))
+    (inks[k], lengths[k], ends[k]) = (block[k] & 255, end - start, start + end)
+    unusual |= if (inks[k] >= literal_count) | (lengths[k] >= stride) { u32(1) << k } else { 0 }
   }
 
-  (Int(sum), Int(doubled_moment / 2))
+  var written: Size = lanes
+  if unusual != 0 or most < lanes {
+    written = min(masks.first_set_bit(u64(unusual)), most)
+    for k in 0..lanes {
+      is_kept = i32(k) < i32(written)
+      (inks[k], lengths[k]) =
+        (if is_kept { inks[k] } else { 0 }, if is_kept { lengths[k] } else { 0 })
+    }
+  }
+
+  var places = [i32(0); lanes], weights = [u32(0); lanes]
+  for k in 0..lanes {
+    slot = if inks[k] < first_high_ink { inks[k] } else { inks[k] - first_high_ink + low_inks }
+    places[k] = slot *% stride +% lengths[k]
+    weights[k] = u32.wrap(inks[k] *% lengths[k])
+    sums.sums[k] = sums.sums[k] +% weights[k]
+  }
+
+  for k in 0..lanes / 2 {
+    sums.doubled_moments[k] = sums.doubled_moments[k]
+      +% u64(weights[2 * k]) *% u64(u32.wrap(ends[2 * k]))
+      +% u64(weights[2 * k + 1]) *% u64(u32.wrap(ends[2 * k + 1]))
+  }
+
+  edit out = buffer[size..size + 8 * lanes]
+  var at = 0
+  for k in 0..lanes {
+    code = run_table.codes[u16.wrap(places[k])]
+    out.store_le64(at, code)
+    at += Int(code >> 61)
+  }
+
+  size += at
+  written
+}
+
+fn Stream.add_long_run(edit self, ink: u8, length: Size) {
+  @add_raw([literals[ink]])
+  @add_matches(length - 1, one_back)
+  @count(length, Int(ink) * length, Int(ink) * length * (length - 1) / 2)
 }
 
 // Patterns
@@ -200,7 +266,7 @@ pub fn Pattern.new(inks: [u8]) -> Pattern {
   pattern
 }
 
-pub fn Stream.add_pattern(edit self, pattern: Pattern, length: Size) {
+pub inline fn Stream.add_pattern(edit self, pattern: Pattern, length: Size) {
   @make_room(2 * period)
   @buffer.store_le64(@size, pattern.literals)
   @buffer.store_le64(@size + period, pattern.literals)

@@ -12,6 +12,7 @@ fn packed(fill: fn(edit Stream)) -> List<u8> {
 }
 
 const inks: [u8; period] = [3, 1, 4, 1, 5, 9, 2, 132]
+const run_table = RunTable(first_high_ink, 2000)
 const patterned: u8 = 200
 
 fn Stream.add_lengths(edit self, lengths: [(u8, Int)]) {
@@ -22,7 +23,12 @@ fn Stream.add_lengths(edit self, lengths: [(u8, Int)]) {
   }
 
   found.grow_by(1 + runs.lanes, runs.run(position, 0))
-  @add_runs(found, lengths.size, (edit out, _, length) => out.add_pattern(Pattern(inks), length))
+  @add_runs(
+    run_table,
+    found,
+    lengths.size,
+    (edit out, _, length) => out.add_pattern(Pattern(inks), length),
+  )
 }
 
 fn pixels_of(lengths: [(u8, Int)]) -> List<u8> {

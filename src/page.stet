@@ -1,7 +1,7 @@
 // Puts a frame's picture together, as runs of ink that go straight into its file.
 import ./boundaries { Boundaries, Boundary }
 import ./canvas { Canvas, Spot }
-import ./deflate { Stream }
+import ./deflate { RunTable, Stream }
 import ./font
 import ./ink
 import ./legend
@@ -37,6 +37,7 @@ pub type Page {
   width: Size,
   header: png.Header,
   sheet: Sheet,
+  run_table: RunTable,
   blank_row: Stream,
   legend_rows: List<Stream>,
 }
@@ -55,6 +56,7 @@ pub fn Page.new(take plan: Plan, take scale: Scale) -> Page {
       left: map_origin.column + 1,
       top: map_origin.row - caption_height + 1,
     },
+    run_table: RunTable(u8(2 * scale.band_count()), width + 1),
     blank_row: deflate.compress_pixels(blank_row, [], width + 1),
     legend_rows: compress_legend(scale, width - legend_left, width + 1),
     plan,
@@ -158,8 +160,8 @@ fn Painter.draw_strip(edit self, page: Page, first_row: Size, end_row: Size) {
   page.add_runs(edit @body, @marked, marked_count)
 }
 
-fn Page.add_runs(self, edit body: Stream, found: [Run], count: Size) {
-  body.add_runs(found, count, (edit out, color, length) => {
+simd fn Page.add_runs(self, edit body: Stream, found: [Run], count: Size) {
+  body.add_runs(@run_table, found, count, (edit out, color, length) => {
     (position, row_length) = (u32(out.pixel_count), u32(@sheet.row_length))
     row = Int(position / row_length) - marks.radius
     if color == ink.legend { return out.append(@legend_rows[row]) }
