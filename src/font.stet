@@ -53,7 +53,7 @@ pub fn draw(edit picture: Canvas, x: Int, y: Int, text: Str) {
   }
 }
 
-pub const runs_per_letter = runs.lanes
+pub const runs_per_letter = 8
 
 // Where the ink changes along a row of dots that begins and ends on paper.
 data DotRuns { found: [Run; runs_per_letter], count: u8 }

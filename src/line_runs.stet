@@ -7,6 +7,10 @@ import ./runs { Run, lanes, pixel }
 // Where the next run is in each of the three readings.
 pub data Cursors { above: Size, here: Size, below: Size }
 
+inline fn Cursors.after(self, count: Size) -> Cursors {
+  Cursors { above: @above + count, here: @here + count, below: @below + count }
+}
+
 // How many runs `add_lines` needs room for, if it reads this many.
 pub fn room_for(count: Size) -> Size { 9 * count + 4 * lanes }
 
@@ -33,13 +37,15 @@ pub simd fn add_lines(
 
   var at = start, count: Size = 0
   while at.here < end {
-    matched =
-      min(add_matching(found, at, shifts, edit out[count..count + 2 * lanes]), end - at.here)
-    at = Cursors { above: at.above + matched, here: at.here + matched, below: at.below + matched }
-    count += 2 * matched
-    if matched < lanes {
-      count = add_tangled(found, edit at, shifts, limit, edit out, count)
+    tangled = add_matching(found, at, shifts, edit out[count..count + 2 * lanes])
+    if tangled == 0 and at.here + lanes <= end {
+      (at, count) = (at.after(lanes), count + 2 * lanes)
+      continue
     }
+
+    matched = min(masks.first_set_bit(u64(tangled)), end - at.here)
+    at = at.after(matched)
+    count = add_tangled(found, edit at, shifts, limit, edit out, count + 2 * matched)
   }
 
   out[count] = limit
@@ -51,8 +57,9 @@ data Shifts { above: Run, here: Run, below: Run }
 
 // Usually the three rows have the same change of ink at nearly the same place, well before their
 // next. Its line is then one run, on the warmer side, that reaches as far as the farthest of them.
-// This writes two runs for each of the next eight changes, and returns how many began that way.
-inline fn add_matching(found: [Run], at: Cursors, shifts: Shifts, edit out: [Run]) -> Size {
+// This writes two runs for each of the next `lanes` changes, and returns a bit for each that isn't
+// like that.
+inline fn add_matching(found: [Run], at: Cursors, shifts: Shifts, edit out: [Run]) -> u32 {
   require out.size == 2 * lanes
 
   above = found[at.above..at.above + lanes + 1]
@@ -86,11 +93,12 @@ inline fn add_matching(found: [Run], at: Cursors, shifts: Shifts, edit out: [Run
     out[2 * k + 1] = afters[k]
   }
 
-  masks.first_set_bit(u64(tangled) | (1 << lanes))
+  tangled
 }
 
 // Takes one change at a time, from whichever row has the next, until the three rows agree again.
-// Returns the new count.
+// Returns the new count. Which row that is can't be predicted, so this computes instead of
+// branching: it writes each run that it might need, and counts the ones that it does.
 inline fn add_tangled(
   found: [Run],
   edit at: Cursors,
@@ -99,48 +107,50 @@ inline fn add_tangled(
   edit out: [Run],
   first_count: Size,
 ) -> Size {
-  var count = first_count
-  var own = ink_in(found[at.here - 1]), up = own, down = own
-  var next_up = found[at.above] + shifts.above
-  var next_own = found[at.here] + shifts.here
-  var next_down = found[at.below] + shifts.below
-  loop {
-    place = start_of(min(next_own, min(next_up, next_down)))
-    if place >= limit { return count }
+  var above = at.above, here = at.here, below = at.below, count = first_count
+  var left = Int(found[here - 1]) & 255, own = left, up = left, down = left, was_line = 0
+  var next_up = Int(found[above]) + shifts.above
+  var next_own = Int(found[here]) + shifts.here
+  var next_down = Int(found[below]) + shifts.below
+  var place = min(next_own, min(next_up, next_down)) & ~255
+  while place < limit {
+    after = place + pixel
+    up = if next_up < after { next_up & 255 } else { up }
+    own = if next_own < after { next_own & 255 } else { own }
+    down = if next_down < after { next_down & 255 } else { down }
+    above += Int(next_up < after)
+    here += Int(next_own < after)
+    below += Int(next_down < after)
+    next_up = Int(found[above]) + shifts.above
+    next_own = Int(found[here]) + shifts.here
+    next_down = Int(found[below]) + shifts.below
+    next_place = min(next_own, min(next_up, next_down)) & ~255
+    if next_place == place { continue }
 
-    left = own
-    while start_of(next_up) == place {
-      at.above += 1
-      (up, next_up) = (ink_in(next_up), found[at.above] + shifts.above)
-    }
+    edit three = out[count..count + 3]
+    three[0] = i32.wrap(place - pixel + left) | 1
+    first = Int(own < band_or_lowest(left)) & ~was_line
 
-    while start_of(next_own) == place {
-      at.here += 1
-      (own, next_own) = (ink_in(next_own), found[at.here] + shifts.here)
-    }
+    (is_along, warms) = (Int(min(up, down) < band_or_lowest(own)), Int(left < band_or_lowest(own)))
+    is_line = is_along | warms
+    three[first] = i32.wrap(place + own + is_line)
+    second = first + (Int(own != left) | (is_line ^ was_line))
 
-    while start_of(next_down) == place {
-      at.below += 1
-      (down, next_down) = (ink_in(next_down), found[at.below] + shifts.below)
-    }
+    has_room = Int(next_place > after)
+    three[second] = i32.wrap(after + own)
+    ends = warms & has_room & ~is_along
+    count += second + ends
+    (left, was_line, place) = (own, is_line ^ ends, next_place)
 
-    // A line of one pixel, just before this, ended here.
-    if count > 0 and start_of(out[count - 1]) == place { count -= 1 }
-    if own < left < paper { put(edit out, edit count, (place - pixel) | left | 1) }
-    shade = own | i32(Int(min(up, down) < own < paper))
-    if left < own < paper {
-      put(edit out, edit count, place | own | 1)
-      put(edit out, edit count, (place + pixel) | shade)
-    } else {
-      put(edit out, edit count, place | shade)
-    }
-
-    agree = (up ^ own) | (down ^ own) | ink_in((next_up ^ next_own) | (next_down ^ next_own)) == 0
-    if agree and min(next_own, min(next_up, next_down)) >= place + 2 * pixel { return count }
+    differences = (up ^ own) | (down ^ own) | (next_up ^ next_own) | (next_down ^ next_own)
+    if (differences & 255) | (has_room ^ 1) == 0 { break }
   }
+
+  at = Cursors { above, here, below }
+  count
 }
 
-inline fn put(edit out: [Run], edit count: Size, next: Run) {
-  out[count] = next
-  count += Int(count == 0 or ink_in(out[count - 1]) != ink_in(next))
+// No ink is cooler than one that isn't a band's.
+inline fn band_or_lowest(color: Int) -> Int {
+  if color < paper { color } else { 0 }
 }

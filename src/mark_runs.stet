@@ -2,13 +2,15 @@
 // are kept as runs, and are only drawn again when one of its sensors has changed.
 import masks
 import ./canvas { Canvas, Spot }
-import ./ink
 import ./map_runs { Sheet }
 import ./marks { radius }
 import ./runs { Run, lanes }
 import ./temperature { Packed, Temperature }
 
-// The sensors whose marks reach into one strip, and those marks as runs, with paper between them.
+// No other run has this ink or a mark's, so the two lists never have the same run until their end.
+const clear: u8 = 255
+
+// The sensors whose marks reach into one strip, and those marks as runs, with `clear` between them.
 data Strip { sensors: List<u32> = [], marks: List<Run> = [], is_stale: Bool = false }
 
 // Strip n has `strip_rows` rows of the sheet, from row `1 + n * strip_rows`. `shown` says which
@@ -80,7 +82,7 @@ fn MarkRuns.redraw(
 
   // The canvas has room above and below the strip for the whole of each mark.
   first_row = 1 + number * @strip_rows
-  var picture = Canvas(@sheet.row_length, @strip_rows + 4 * radius, ink.paper)
+  var picture = Canvas(@sheet.row_length, @strip_rows + 4 * radius, clear)
   marks.draw_all(
     edit picture,
     Spot { column: @sheet.left, row: radius },
@@ -92,9 +94,10 @@ fn MarkRuns.redraw(
     warning,
   )
 
-  (start, size) = (2 * radius * @sheet.row_length, @strip_rows * @sheet.row_length)
+  rows = min(@strip_rows, @sheet.rows - 1 - first_row)
+  (start, size) = (2 * radius * @sheet.row_length, rows * @sheet.row_length)
   runs.add_pixels(edit strip.marks, picture.pixels[start..start + size], 0)
-  strip.marks.grow_by(1 + lanes, runs.run(size, ink.paper))
+  strip.marks.grow_by(1 + lanes, runs.run(size, 0))
 }
 
 // Returns a strip's marks, with their end and spare items, or nothing if it has none.
@@ -103,47 +106,40 @@ pub fn MarkRuns.of_strip(self, number: Size) -> [Run] { @strips[number].marks }
 // Puts the marks over `count` runs, and returns how many runs that makes in `out`, not counting
 // their end. It copies from each list in turn, up to the next run of the other.
 pub simd fn cover(found: [Run], count: Size, over: [Run], edit out: [Run]) -> Size {
-  require out.size >= count + over.size + lanes
+  require out.size >= count + over.size + lanes, found[count] == over[over.size - 1]
 
-  limit = found[count]
+  over_count = over.size - 1 - lanes
   var at: Size = 0, over_at: Size = 1, size: Size = 0
-  while at < count or over[over_at] < limit {
-    is_visible = runs.ink_of(over[over_at - 1]) == ink.paper
-    next_mark = min(over[over_at] | 255, limit - 1) + 1
-    loop {
-      copied = copy_before(found[at..at + lanes], next_mark, next => next, edit out[size..])
-      at += copied
-      size += copied * Int(is_visible)
-      if copied < lanes { break }
-    }
+  while at + over_at < count + over_count {
+    copied =
+      copy_before(found[at..at + lanes], over[over_at], next => next, edit out[size..size + lanes])
+    at += copied
+    size += if runs.ink_of(over[over_at - 1]) == clear { copied } else { 0 }
 
-    (beneath, next_run) = (found[at - 1] & 255, found[at] & ~255)
-    loop {
-      copied = copy_before(
-        over[over_at..over_at + lanes],
-        next_run,
-        next => if next & 255 == i32(ink.paper) { (next & ~255) | beneath } else { next },
-        edit out[size..],
-      )
-      over_at += copied
-      size += copied
-      if copied < lanes { break }
-    }
+    beneath = found[at - 1] & 255
+    marks_copied = copy_before(
+      over[over_at..over_at + lanes],
+      found[at],
+      next => if next & 255 == i32(clear) { (next & ~255) | beneath } else { next },
+      edit out[size..size + lanes],
+    )
+    over_at += marks_copied
+    size += marks_copied
   }
 
-  out[size] = limit
+  out[size] = found[count]
   size
 }
 
 // Copies a block, and returns how many of its runs come before the first that reaches `limit`.
 inline fn copy_before(block: [Run], limit: Run, change: fn(Run) -> Run, edit out: [Run]) -> Size {
-  require block.size == lanes, out.size >= lanes
+  require block.size == lanes, out.size == lanes
 
-  var past: u32 = 0
+  var past: u32 = 1 << lanes
   for k in 0..lanes {
     past |= if block[k] >= limit { u32(1) << k } else { 0 }
   }
 
   for k in 0..lanes { out[k] = change(block[k]) }
-  masks.first_set_bit(u64(past) | (1 << lanes))
+  masks.first_set_bit(u64(past))
 }

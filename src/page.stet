@@ -172,7 +172,7 @@ simd fn Page.add_runs(self, edit body: Stream, found: [Run], count: Size) {
 // Adds a line of the caption, and the space below it.
 fn Page.add_text(self, edit out: Stream, text: Str, edit found: List<Run>) {
   shapes = font.shapes_of(text, @width - margin)
-  found.grow_to(font.runs_per_letter * (shapes.size + 2), 0)
+  found.grow_to(font.runs_per_letter * shapes.size + 3 + runs.lanes, 0)
   found[0] = runs.run(0, png.row_start)
   found[1] = runs.run(1, ink.paper)
   for row in 0..font.rows {

@@ -2,7 +2,7 @@
 // reading order, straight on from each row to the next. A run lasts until the next one starts, so
 // it may be empty, and a list's last item only says where the one before it ends.
 
-// A position and an ink in one number, so that a vector holds eight, and they sort by position.
+// A position and an ink in one number, so that a vector holds many, and they sort by position.
 pub type Run = i32
 
 pub const position_limit = 1 << 23
@@ -11,7 +11,7 @@ pub const position_limit = 1 << 23
 pub const pixel: Run = 256
 
 // Vector code reads and writes whole blocks, so a list needs this many spare items after its end.
-pub const lanes = 8
+pub const lanes = 16
 
 pub inline fn run(position: Int, ink: u8) -> Run { i32(position * pixel + Int(ink)) }
 
