@@ -4,34 +4,41 @@ import masks
 import ./deflate_code { Code, RowLength, literal_count, max_match, min_match, period }
 import ./runs { Run, ink_of, lanes, position_of }
 
-// Some pixels, compressed. For the checksum, `sum` adds up their inks, and `moment` adds up each
-// ink times its position. `buffer` has spare bytes after the first `size`.
+// Some pixels, compressed, as the bytes of `buffer` from `start` up to `end`. For the checksum,
+// `sum` adds up their inks, and `moment` adds up each ink times its position.
 pub type Stream {
   buffer: List<u8> = [],
-  size: Size = 0,
+  front_room: Size = 0,
+  start: Size = 0,
+  end: Size = 0,
   pub readonly pixel_count: Size = 0,
   sum: Int = 0,
   moment: Int = 0,
+  places: List<u16> = [],  // Room for `add_runs` to work in.
 }
 
 pub fn Stream.new() -> Stream { Stream {} }
 
-pub fn Stream.bytes(self) -> [u8] { @buffer[..@size] }
+pub fn Stream.bytes(self) -> [u8] { @buffer[@start..@end] }
 
 // Starts again, and keeps the memory.
-pub fn Stream.clear(edit self) { (@size, @pixel_count, @sum, @moment) = (0, 0, 0, 0) }
+pub fn Stream.clear(edit self) {
+  (@start, @end, @pixel_count, @sum, @moment) = (@front_room, @front_room, 0, 0, 0)
+}
 
 // Adds bytes that stand for no pixels, such as a header.
 pub fn Stream.add_raw(edit self, raw: [u8]) {
   @make_room(raw.size)
-  @buffer[@size..@size + raw.size].copy_from(raw)
-  @size += raw.size
+  @buffer[@end..@end + raw.size].copy_from(raw)
+  @end += raw.size
 }
 
-pub fn Stream.overwrite_be32(edit self, at: Size, number: u32) { @buffer.store_be32(at, number) }
+pub fn Stream.overwrite_be32(edit self, at: Size, number: u32) {
+  @buffer.store_be32(@start + at, number)
+}
 
 inline fn Stream.make_room(edit self, more: Int) {
-  if @buffer.size < @size + more { @buffer.grow_to(@size + more + 4096, 0) }
+  if @buffer.size < @end + more { @buffer.grow_to(@end + more + 1024, 0) }
 }
 
 // `moment` is from the first of these pixels.
@@ -41,9 +48,31 @@ inline fn Stream.count(edit self, pixels: Int, sum: Int, moment: Int) {
   @pixel_count += pixels
 }
 
-pub fn Stream.append(edit self, other: Stream) {
-  @add_raw(other.bytes())
-  @count(other.pixel_count, other.sum, other.moment)
+// Puts another stream in front, which mustn't have been needed for this one's matches. The room
+// that this makes there is kept, so the next time it's unlikely to move anything.
+pub fn Stream.prepend(edit self, front: Stream) {
+  bytes = front.bytes()
+  if @start < bytes.size {
+    @buffer.replace_range(0, 0, List.filled(2 * bytes.size, 0))
+    (@start, @end) = (@start + 2 * bytes.size, @end + 2 * bytes.size)
+    @front_room += 2 * bytes.size
+  }
+
+  @start -= bytes.size
+  @buffer[@start..@start + bytes.size].copy_from(bytes)
+  @moment += front.moment + front.pixel_count * @sum
+  @sum += front.sum
+  @pixel_count += front.pixel_count
+}
+
+// A few pixels that are compressed once, for many streams. `blocks` has spare bytes after `size`.
+pub type Snippet { blocks: List<[u8; 32]>, size: u16, pixel_count: u16, sum: u32, moment: Int }
+
+pub inline fn Stream.append(edit self, snippet: Snippet) {
+  @make_room(32 * snippet.blocks.size)
+  for number, block in snippet.blocks { @buffer[@end..].chunk(number, 32).copy_from(block) }
+  @end += snippet.size
+  @count(snippet.pixel_count, snippet.sum, snippet.moment)
 }
 
 // Begins a zlib stream (RFC 1950).
@@ -52,7 +81,7 @@ pub fn Stream.begin(edit self) {
   @add_raw(deflate_code.block_header)
 }
 
-pub fn Stream.end(edit self) {
+pub fn Stream.finish(edit self) {
   low = (1 + @sum) % 65_521
   high = (@pixel_count + @pixel_count * @sum - @moment) % 65_521
   @add_raw([deflate_code.end_of_block])
@@ -76,8 +105,8 @@ inline fn Stream.add_matches(edit self, length: Int, distance: Code) {
   while left > 0 {
     part = if left <= max_match { left } else { min(left - min_match, max_match) }
     code = length_codes[part - min_match].then(distance)
-    @buffer.store_le64(@size, code.bits)
-    @size += Int(code.size >> 3)
+    @buffer.store_le64(@end, code.bits)
+    @end += Int(code.size >> 3)
     left -= part
   }
 }
@@ -101,6 +130,7 @@ const longest_short_run = 1 + 4 * max_match + (max_match - 1)
 // Inks from here up are always in a RunTable. Of those below, a picture uses only the lowest few.
 const first_high_ink = 128
 const table_size = 1 << 16
+const not_in_table = table_size - 1
 
 // The bytes of each short run, by its ink and its length. Their number is in the top three bits.
 pub type RunTable { low_inks: u8, lengths: u16, codes: List<u64> } where codes.size == table_size
@@ -110,7 +140,7 @@ pub fn RunTable.new(low_inks: u8, row_length: Size) -> RunTable {
   require low_inks <= first_high_ink
 
   inks = literals[..low_inks] + literals[first_high_ink..]
-  lengths = min(min(row_length, longest_short_run) + 1, table_size / inks.size)
+  lengths = min(min(row_length, longest_short_run) + 1, not_in_table / inks.size)
   var codes = List.filled(table_size, u64(0)), stream = Stream()
   for length in 1..lengths {
     // The first literal is repeated, or else followed by matches.
@@ -118,7 +148,7 @@ pub fn RunTable.new(low_inks: u8, row_length: Size) -> RunTable {
     stream.add_raw([u8(1); 3].first_items(if length <= min_match { length } else { 1 }))
     spread = stream.bytes().load_le64_padded()
     if length > min_match { stream.add_matches(length - 1, one_back) }
-    rest = (stream.bytes().load_le64_padded() - spread) | (u64(stream.size) << 61)
+    rest = (stream.bytes().load_le64_padded() - spread) | (u64(stream.end) << 61)
     for slot, literal in inks {
       codes[slot * lengths + length] = rest | (spread * u64(literal))
     }
@@ -134,117 +164,110 @@ pub inline fn Stream.add_runs(
   run_table: RunTable,
   found: [Run],
   count: Size,
-  add_pattern: fn(edit Stream, u8, Size),
+  add_pattern: fn(edit Stream, u8, u16),
 ) {
+  // The places are all found first. Reading each back as soon as it's written is much slower.
+  @places.grow_to(count + 2 * lanes, 0)
   origin = @pixel_count - Int(position_of(found[0]))
-  var done: Size = 0, sums = LaneSums {}
+  (sum, moment) = run_table.find_places(found, count, edit @places)
+  @moment += moment + origin * sum
+  @sum += sum
+
+  var done: Size = 0
   loop {
-    @make_room(7 * (count - done) + 8 * lanes)
-    var size = @size
-    loop {
-      written = write_block(
-        run_table,
-        found[done..=done + lanes],
-        count - done,
-        edit sums,
-        edit @buffer,
-        edit size,
-      )
-      if written < lanes {
-        done += written
-        break
-      }
-
-      done += lanes
-    }
-
-    @size = size
+    done = @add_from_table(run_table, done)
     @pixel_count = origin + Int(position_of(found[done]))
-    if done == count { break }
+    if done == count { return }
 
     ink = ink_of(found[done])
     length = Size(position_of(found[done + 1]) - position_of(found[done]))
     if ink < literal_count {
-      @add_long_run(ink, length)
+      @add_long_run(run_table, ink, length)
     } else {
-      add_pattern(edit self, ink, length)
+      add_pattern(edit self, ink, u16(length))
     }
 
     done += 1
   }
-
-  var sum = 0, doubled_moment = 0
-  for k in 0..lanes { sum += sums.sums[k] }
-  for k in 0..lanes / 2 { doubled_moment += Int(sums.doubled_moments[k]) }
-  @moment += (doubled_moment - sum) / 2 + origin * sum
-  @sum += sum
 }
 
-// For each run, these add up its ink times its length, and that times the sum of its two ends. Inks
-// are below 2^8 and positions below 2^23, so nothing wraps.
-data LaneSums {
-  sums: [u32; lanes] = [0; lanes],
-  doubled_moments: [u64; lanes / 2] = [0; lanes / 2],
-}
-
-// Writes up to eight runs, and stops before any that isn't in the table. Returns how many it wrote.
-inline fn write_block(
-  run_table: RunTable,
-  block: [Run],
-  most: Int,
-  edit sums: LaneSums,
-  edit buffer: [u8],
-  edit size: Size,
-) -> Size {
-  require block.size == lanes + 1
-
-  (low_inks, stride) = (i32(run_table.low_inks), i32(run_table.lengths))
-  var inks = [i32(0); lanes], lengths = [i32(0); lanes], ends = [i32(0); lanes], unusual: u32 = 0
-  for k in 0..lanes {
-    (start, end) = (position_of(block[k]), position_of(block[k + 1]))
-    (inks[k], lengths[k], ends[k]) = (block[k] & 255, end - start, start + end)
-    unusual |= if (inks[k] >= literal_count) | (lengths[k] >= stride) { u32(1) << k } else { 0 }
-  }
-
-  var written: Size = lanes
-  if unusual != 0 or most < lanes {
-    written = min(masks.first_set_bit(u64(unusual)), most)
+// Finds each run in the table, and returns the sum and the moment of those that are there.
+simd fn RunTable.find_places(self, found: [Run], count: Size, edit places: [u16]) -> (Int, Int) {
+  // Inks are below 2^8 and positions below 2^23, so only the lanes that aren't kept can wrap.
+  var sums = [u32(0); lanes], doubled_moments = [u64(0); lanes / 2]
+  for at in 0..=count by lanes {
+    block = found[at..=at + lanes]
+    edit out = places[at..at + lanes]
+    left = i32(count - at)
+    var found_places = [u16(0); lanes], weights = [u32(0); lanes], ends = [u32(0); lanes]
     for k in 0..lanes {
-      is_kept = i32(k) < i32(written)
-      (inks[k], lengths[k]) =
-        (if is_kept { inks[k] } else { 0 }, if is_kept { lengths[k] } else { 0 })
+      (start, end, ink) = (position_of(block[k]), position_of(block[k + 1]), block[k] & 255)
+      is_kept = (ink < literal_count) & (end - start < i32(@lengths)) & (i32(k) < left)
+      found_places[k] = u16.wrap(if is_kept { @place_of(ink, end - start) } else { not_in_table })
+      weights[k] = u32.wrap(if is_kept { ink *% (end - start) } else { 0 })
+      ends[k] = u32.wrap(start + end)
+      sums[k] = sums[k] +% weights[k]
+    }
+
+    for k in 0..lanes { out[k] = found_places[k] }
+    for k in 0..lanes / 2 {
+      doubled_moments[k] = doubled_moments[k]
+        +% u64(weights[2 * k]) *% u64(ends[2 * k])
+        +% u64(weights[2 * k + 1]) *% u64(ends[2 * k + 1])
     }
   }
 
-  var places = [i32(0); lanes], weights = [u32(0); lanes]
-  for k in 0..lanes {
-    slot = if inks[k] < first_high_ink { inks[k] } else { inks[k] - first_high_ink + low_inks }
-    places[k] = slot *% stride +% lengths[k]
-    weights[k] = u32.wrap(inks[k] *% lengths[k])
-    sums.sums[k] = sums.sums[k] +% weights[k]
-  }
-
-  for k in 0..lanes / 2 {
-    sums.doubled_moments[k] = sums.doubled_moments[k]
-      +% u64(weights[2 * k]) *% u64(u32.wrap(ends[2 * k]))
-      +% u64(weights[2 * k + 1]) *% u64(u32.wrap(ends[2 * k + 1]))
-  }
-
-  edit out = buffer[size..size + 8 * lanes]
-  var at = 0
-  for k in 0..lanes {
-    code = run_table.codes[u16.wrap(places[k])]
-    out.store_le64(at, code)
-    at += Int(code >> 61)
-  }
-
-  size += at
-  written
+  var sum: u32 = 0, doubled_moment: u64 = 0
+  for k in 0..lanes { sum = sum +% sums[k] }
+  for k in 0..lanes / 2 { doubled_moment = doubled_moment +% doubled_moments[k] }
+  (Int(sum), (Int(doubled_moment) - sum) / 2)
 }
 
-fn Stream.add_long_run(edit self, ink: u8, length: Size) {
-  @add_raw([literals[ink]])
-  @add_matches(length - 1, one_back)
+// Adds runs from number `first` on, and returns the number of the first that isn't in the table.
+inline fn Stream.add_from_table(edit self, run_table: RunTable, first: Size) -> Size {
+  var at = first
+  loop {
+    @make_room(8 * lanes)
+    edit out = @buffer[@end..@end + 8 * lanes]
+    block = @places[at..at + lanes]
+    missing = masks.bitmask_x16(k => block[k] == not_in_table)
+    var size = 0
+    if missing != 0 {
+      count = masks.first_set_bit(missing)
+      for place in block[..count] { run_table.write(place, edit out, edit size) }
+      @end += size
+      return at + count
+    }
+
+    for k in 0..lanes { run_table.write(block[k], edit out, edit size) }
+    @end += size
+    at += lanes
+  }
+}
+
+inline fn RunTable.write(self, place: u16, edit out: [u8], edit size: Int) {
+  code = @codes[place]
+  out.store_le64(size, code)
+  size += Int(code >> 61)
+}
+
+inline fn RunTable.place_of(self, ink: i32, length: i32) -> i32 {
+  slot = if ink < first_high_ink { ink } else { ink - first_high_ink + i32(@low_inks) }
+  slot *% i32(@lengths) +% length
+}
+
+const longest_repeats =
+  deflate_code.length_code(max_match).then(one_back).bits * 0x0101_0101_0101_0101
+
+// Adds a run that's too long for the table, as a shorter one and some of the longest matches.
+inline fn Stream.add_long_run(edit self, run_table: RunTable, ink: u8, length: Size) {
+  repeats = (length - run_table.lengths) / max_match + 1
+  @make_room(repeats + 16)
+  place = run_table.place_of(i32(ink), i32(length - repeats * max_match))
+  var end: Int = @end
+  run_table.write(u16(place), edit @buffer, edit end)
+  for at in end..end + repeats by 8 { @buffer.store_le64(at, longest_repeats) }
+  @end = end + repeats
   @count(length, Int(ink) * length, Int(ink) * length * (length - 1) / 2)
 }
 
@@ -266,18 +289,26 @@ pub fn Pattern.new(inks: [u8]) -> Pattern {
   pattern
 }
 
-pub inline fn Stream.add_pattern(edit self, pattern: Pattern, length: Size) {
+// What follows a pattern's first period, by the length of the whole. The top byte is its size.
+const pattern_matches = List.filled_by(period + max_match + 1, length => {
+  if length < period + min_match { return u32(length) << 24 }
+  code = length_codes[length - period - min_match].then(period_back)
+  u32(code.bits) | (u32(period + code.size / 8) << 24)
+})
+
+pub inline fn Stream.add_pattern(edit self, pattern: Pattern, length: u16) {
   @make_room(2 * period)
-  @buffer.store_le64(@size, pattern.literals)
-  @buffer.store_le64(@size + period, pattern.literals)
-  if length < period + min_match {
-    @size += length
+  edit out = @buffer[@end..@end + 2 * period]
+  out.store_le64(0, pattern.literals)
+  if pattern_matches.get(length) is some(matches) {
+    out.store_le64(period, if length < period + min_match { pattern.literals } else { matches })
+    @end += matches >> 24
   } else {
-    @size += period
+    @end += period
     @add_matches(length - period, period_back)
   }
 
-  (whole, rest) = (length / period, length % period)
+  (whole, rest) = (Int(length / period), length % period)
   (whole_sum, rest_sum) = (whole * Int(pattern.sums[period]), Int(pattern.sums[rest]))
   @count(
     length,
@@ -293,7 +324,7 @@ pub inline fn Stream.add_pattern(edit self, pattern: Pattern, length: Size) {
 
 // Compresses any pixels, slowly. `above` has those that are one row earlier in the stream, or else
 // is empty.
-pub fn compress_pixels(pixels: [u8], above: [u8], row_length: RowLength) -> Stream {
+pub fn compress_pixels(pixels: [u8], above: [u8], row_length: RowLength) -> Snippet {
   row_back = deflate_code.distance_code(row_length)
   var stream = Stream(), at: Size = 0
   while at < pixels.size {
@@ -315,6 +346,15 @@ pub fn compress_pixels(pixels: [u8], above: [u8], row_length: RowLength) -> Stre
   }
 
   for ink in pixels { stream.count(1, Int(ink), 0) }
-  stream.buffer = copy stream.bytes()
-  stream
+  Snippet {
+    blocks: stream.bytes().chunks(32).map(part => {
+      var block = [u8(0); 32]
+      block[..part.size].copy_from(part)
+      block
+    }),
+    size: u16(stream.end),
+    pixel_count: u16(stream.pixel_count),
+    sum: u32(stream.sum),
+    moment: stream.moment,
+  }
 }

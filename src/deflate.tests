@@ -7,7 +7,7 @@ fn packed(fill: fn(edit Stream)) -> List<u8> {
   var stream = Stream()
   stream.begin()
   fill(edit stream)
-  stream.end()
+  stream.finish()
   copy stream.bytes()
 }
 
@@ -81,4 +81,19 @@ test "the checksum is Adler-32, even of the largest bytes" {
   word = packed((edit out) => out.append(compress_pixels("Wikipedia", [], 600)))
   expect codec.hex(word.last_items(4)) == "11e60398"
   expect comes_back([(132, each(0, 1, 31, 32, 33, 4095, 4096, 4097, 65_536, 70_000))])
+}
+
+test "a stream can be put in front of another, again and again" (rounds: List<(u8, u8)>) {
+  var front = Stream(), back = Stream()
+  for (first, second) in rounds {
+    before = List.filled_by(first, n => (u8(n % 7), 2))
+    front.clear()
+    front.begin()
+    front.add_lengths(before)
+    back.clear()
+    back.add_lengths([(9, Int(second))])
+    back.prepend(front)
+    back.finish()
+    expect decompress(back.bytes()) == pixels_of(before) + List.filled(second, u8(9))
+  }
 }

@@ -1,7 +1,7 @@
 // Puts a frame's picture together, as runs of ink that go straight into its file.
 import ./boundaries { Boundaries, Boundary }
 import ./canvas { Canvas, Spot }
-import ./deflate { RunTable, Stream }
+import ./deflate { RunTable, Snippet, Stream }
 import ./font
 import ./ink
 import ./legend
@@ -38,8 +38,8 @@ pub type Page {
   header: png.Header,
   sheet: Sheet,
   run_table: RunTable,
-  blank_row: Stream,
-  legend_rows: List<Stream>,
+  blank_row: Snippet,
+  legend_rows: List<Snippet>,
 }
 
 pub fn Page.new(take plan: Plan, take scale: Scale) -> Page {
@@ -64,7 +64,7 @@ pub fn Page.new(take plan: Plan, take scale: Scale) -> Page {
   }
 }
 
-fn compress_legend(scale: Scale, width: Int, row_length: Int) -> List<Stream> {
+fn compress_legend(scale: Scale, width: Int, row_length: Int) -> List<Snippet> {
   // A line needs a pixel on each side of it.
   var picture = Canvas(1 + width, map_origin.row + legend.height(scale) + 1, ink.paper)
   legend.draw(edit picture, 1, map_origin.row, scale)
@@ -82,7 +82,7 @@ pub type Painter {
   marks: MarkRuns,
   lined: List<Run> = [],
   marked: List<Run> = [],
-  body: Stream,
+  caption: Stream,
   file: Stream,
 }
 
@@ -91,7 +91,7 @@ pub fn Painter.new(page: Page) -> Painter {
     boundaries: Boundaries(page.plan),
     map: MapRuns(page.sheet),
     marks: MarkRuns(page.sheet, strip_rows, page.plan.spots),
-    body: Stream(),
+    caption: Stream(),
     file: Stream(),
   }
 }
@@ -100,14 +100,14 @@ pub fn Painter.new(page: Page) -> Painter {
 pub fn Painter.png_file(self) -> [u8] { @file.bytes() }
 
 pub fn Painter.draw(edit self, page: Page, number: Int, frame: Frame, survey: Survey) -> Counts {
+  // The caption has the counts, so it's drawn last.
   counts = @draw_body(page, frame.readings)
-  png.write(edit @file, page.header, (edit out) => {
-    for _ in 0..margin { out.append(page.blank_row) }
-    page.add_text(edit out, "frame {number}  time {frame.time}", edit @lined)
-    page.add_text(edit out, findings(survey, counts, page.scale.warning()), edit @lined)
-    out.append(@body)
-  })
-
+  png.begin(edit @caption, page.header)
+  for _ in 0..margin { @caption.append(page.blank_row) }
+  page.add_text(edit @caption, "frame {number}  time {frame.time}", edit @lined)
+  page.add_text(edit @caption, findings(survey, counts, page.scale.warning()), edit @lined)
+  @file.prepend(@caption)
+  png.finish(edit @file, page.header)
   counts
 }
 
@@ -118,7 +118,7 @@ fn Painter.draw_body(edit self, page: Page, readings: [Packed]) -> Counts {
   )
   @map.start(@boundaries.found)
   @marks.update(page.plan.spots, readings, page.scale.warning())
-  @body.clear()
+  @file.clear()
 
   var counts = Counts {}
   for first_row in 1..page.sheet.rows - 1 by strip_rows {
@@ -154,10 +154,10 @@ fn Painter.draw_strip(edit self, page: Page, first_row: Size, end_row: Size) {
 
   // The marks go on last, so that nothing can cover one.
   over = @marks.of_strip(first_row / strip_rows)
-  if over.is_empty() { return page.add_runs(edit @body, @lined, count) }
+  if over.is_empty() { return page.add_runs(edit @file, @lined, count) }
   @marked.grow_to(count + over.size + runs.lanes, 0)
   marked_count = mark_runs.cover(@lined, count, over, edit @marked)
-  page.add_runs(edit @body, @marked, marked_count)
+  page.add_runs(edit @file, @marked, marked_count)
 }
 
 simd fn Page.add_runs(self, edit body: Stream, found: [Run], count: Size) {

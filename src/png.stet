@@ -29,15 +29,16 @@ fn chunk(kind: [u8], contents: [u8]) -> List<u8> {
   concat([u32(contents.size).be_bytes(), kind, contents, checksum.be_bytes()])
 }
 
-// Replaces what's in `file` with a whole PNG file, whose rows `add_rows` adds.
-pub fn write(edit file: Stream, header: Header, add_rows: fn(edit Stream)) {
+// Starts a file again. Its rows are added next, and then it's finished.
+pub fn begin(edit file: Stream, header: Header) {
   file.clear()
   file.add_raw(header.bytes)
   file.add_raw("sizeIDAT")
   file.begin()
-  add_rows(edit file)
-  file.end()
+}
 
+pub fn finish(edit file: Stream, header: Header) {
+  file.finish()
   start = header.bytes.size
   file.overwrite_be32(start, u32(file.bytes().size - start - 8))
   file.add_raw(crc.crc32(0, file.bytes()[start + 4..]).be_bytes())

@@ -3,10 +3,11 @@ import ./inflate { decompress }
 
 test "a small picture has the chunks that the format asks for" {
   palette = [Color { red: 1, green: 2, blue: 3 }, Color { red: 4, green: 5, blue: 6 }]
+  header = Header(3, 2, palette)
   var stream = Stream()
-  write(edit stream, Header(3, 2, palette), (edit out) => {
-    out.append(deflate.compress_pixels([row_start, 0, 0, 0, row_start, 0, 0, 1], [], 600))
-  })
+  begin(edit stream, header)
+  stream.append(deflate.compress_pixels([row_start, 0, 0, 0, row_start, 0, 0, 1], [], 600))
+  finish(edit stream, header)
 
   file = stream.bytes()
   expect codec.hex(file[..8]) == "89504e470d0a1a0a"
