@@ -9,10 +9,14 @@ import ./mesh { Mesh, Sensor }
 // is exact: it's the first whose center isn't above the sensor.
 pub data Point { x: F64, y: F64, row: Int }
 
-// A triangle that crosses at least one row. Its corners are sensors, and run counterclockwise. Side
-// n runs from corner n to the next, so it's on the left if it runs down. `across[n]` is the far
-// corner of the triangle on its other side, or else `Plan.outside()`, which makes it `is_open`.
-pub data Face { corners: [u32; 3], across: [u32; 3], is_open: Bool = true }
+// A bit for each side of a triangle. Side n runs from corner n to the next.
+pub type Sides = u8
+
+// A triangle that crosses at least one row. Its corners are sensors, and run counterclockwise.
+// `across[n]` is the far corner of the triangle beyond side n, or else `Plan.outside()`, which
+// makes that side `open`. A side that crosses no row isn't on the left or the right, and isn't
+// open.
+pub data Face { corners: [u32; 3], across: [u32; 3], left: Sides, right: Sides, open: Sides }
 
 // `spots` has the pixel that each sensor is in. If triangles overlap between the pixels' centers,
 // there may be no order that suits every row, and then `is_in_order` is false.
@@ -39,8 +43,8 @@ pub fn Plan.new(pack: Mesh, size: MapSize) -> Plan {
 
   for triangle in pack.triangles {
     [a, b, c] = mesh.counterclockwise(pack.sensors, triangle.corners)
-    face = Face { corners: [u32(a), u32(b), u32(c)], across: [plan.outside(); 3] }
-    if plan.first_row(face) < plan.end_row(face) { plan.faces.push(face) }
+    face = plan.face([u32(a), u32(b), u32(c)])
+    if face.left != 0 { plan.faces.push(face) }
   }
 
   plan.join_faces()
@@ -67,6 +71,16 @@ fn point_of(grid: Grid, sensor: Sensor) -> Point {
   }
 }
 
+fn Plan.face(self, corners: [u32; 3]) -> Face {
+  var left: Sides = 0, right: Sides = 0
+  for side in 0..3 {
+    (start, end) = (@points[corners[side]].row, @points[corners[next(side)]].row)
+    if start < end { left |= 1 << side } else if start > end { right |= 1 << side }
+  }
+
+  Face { corners, across: [@outside(); 3], left, right, open: left | right }
+}
+
 fn Plan.row_of(self, face: Face, corner: Int) -> Int { @points[face.corners[corner]].row }
 
 fn Plan.first_row(self, face: Face) -> Int {
@@ -89,16 +103,19 @@ fn Plan.join_faces(edit self) {
     for side in 0..3 {
       (start, end) = (corners[side], corners[next(side)])
       if unpaired.swap_remove((end, start)) is some((other, other_side)) {
-        @faces[number].across[side] = @faces[other].corners[next(next(other_side))]
-        @faces[other].across[other_side] = corners[next(next(side))]
+        far_corner = @faces[other].corners[next(next(other_side))]
+        @faces[number].close(side, far_corner)
+        @faces[other].close(other_side, corners[next(next(side))])
       } else {
         unpaired[(start, end)] = (number, side)
       }
     }
   }
+}
 
-  outside = @outside()
-  for edit face in @faces { face.is_open = face.across.has(outside) }
+fn Face.close(edit self, side: Int, far_corner: u32) {
+  @across[side] = far_corner
+  @open &= ~(1 << side)
 }
 
 // A face in the current row, with the sides that it has there on its left and right. They stay the
