@@ -4,7 +4,7 @@ import ./boundaries { Boundary, is_doubtful, one }
 import ./exact { Line }
 import ./ink
 import ./png
-import ./runs { Run, ink_of, position_of }
+import ./runs { Run, ink_of, lanes, position_of }
 
 // How many pixels are over the warning temperature, and how many are unknown.
 pub data Counts { hot: Int = 0, unknown: Int = 0 }
@@ -86,7 +86,7 @@ pub fn MapRuns.load(
 
 fn MapRuns.start_rows(edit self) {
   size = @index_of(@end_row)
-  @window.grow_to(size + 1 + runs.lanes, 0)
+  @window.grow_to(size + 1 + lanes, 0)
   @window[size] = runs.run(@position_of(@end_row), png.row_start)
   for row in @first_row..@end_row {
     (at, start) = (@index_of(row), runs.run(@position_of(row), png.row_start))
@@ -179,21 +179,29 @@ fn MapRuns.sort_rows(edit self) {
 }
 
 // Counts the pixels of these rows of the window.
-pub fn MapRuns.count(self, first_row: Size, end_row: Size, first_hot: u8, edit counts: Counts) {
-  (hot, unknown) = count_pixels(@window[@index_of(first_row)..=@index_of(end_row)], first_hot)
-  counts.hot += hot
-  counts.unknown += unknown
-}
-
-simd fn count_pixels(found: [Run], first_hot: u8) -> (i32, i32) {
-  // The lengths add up to no more than the window, so nothing wraps.
-  var hot: i32 = 0, unknown: i32 = 0
-  for at in 1..found.size {
-    color = found[at - 1] & 255
-    length = position_of(found[at]) - position_of(found[at - 1])
-    hot = hot +% (if (color >= i32(first_hot)) & (color < i32(ink.paper)) { length } else { 0 })
-    unknown = unknown +% (if color == i32(ink.stripes) { length } else { 0 })
+pub simd fn MapRuns.count(
+  self,
+  first_row: Size,
+  end_row: Size,
+  first_hot: u8,
+  edit counts: Counts,
+) {
+  // The lengths that are kept add up to no more than the window, so only the others can wrap.
+  var hot = [i32(0); lanes], unknown = [i32(0); lanes]
+  end = @index_of(end_row)
+  for at in @index_of(first_row)..end by lanes {
+    (block, left) = (@window[at..=at + lanes], i32(end - at))
+    for k in 0..lanes {
+      color = block[k] & 255
+      length = if i32(k) < left { position_of(block[k + 1]) - position_of(block[k]) } else { 0 }
+      is_hot = (color >= i32(first_hot)) & (color < i32(ink.paper))
+      hot[k] = hot[k] +% (if is_hot { length } else { 0 })
+      unknown[k] = unknown[k] +% (if color == i32(ink.stripes) { length } else { 0 })
+    }
   }
 
-  (hot, unknown)
+  for k in 0..lanes {
+    counts.hot += hot[k]
+    counts.unknown += unknown[k]
+  }
 }

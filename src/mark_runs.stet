@@ -1,9 +1,10 @@
 // Lays the marks over a strip of runs. Few marks change from one frame to the next, so each strip's
 // are kept as runs, and are only drawn again when one of its sensors has changed.
 import masks
-import ./canvas { Canvas, Spot }
+import ./canvas { Spot }
+import ./ink
 import ./map_runs { Sheet }
-import ./marks { radius }
+import ./marks { MarkRow, radius }
 import ./runs { Run, lanes }
 import ./temperature { Packed, Temperature }
 
@@ -55,49 +56,83 @@ pub fn MarkRuns.update(edit self, spots: [Spot], readings: [Packed], warning: Te
 
   swap(edit @wanted, edit @shown)
   for number in 0..@strips.size {
-    if @strips[number].is_stale { @redraw(number, spots, readings, warning) }
+    if @strips[number].is_stale { @redraw(number, spots) }
   }
 }
+
+const wants_ring: u8 = 1
+const wants_cross: u8 = 2
 
 simd fn find_wanted(readings: [Packed], warning: Packed, edit wanted: [u8]) {
   require wanted.size == readings.size
 
   for at, reading in readings {
-    wanted[at] = u8(Int(reading > warning) + 2 * Int(not temperature.is_measured(reading)))
+    wanted[at] = (if reading > warning { wants_ring } else { 0 })
+      | (if temperature.is_measured(reading) { 0 } else { wants_cross })
   }
 }
 
-fn MarkRuns.redraw(
-  edit self,
-  number: Size,
-  spots: [Spot],
-  readings: [Packed],
-  warning: Temperature,
-) {
-  marked = @strips[number].sensors.filter(sensor => @shown[sensor] != 0)
+// Draws as `marks.draw_all` does: the crosses and then the rings, each with its halos first.
+fn MarkRuns.redraw(edit self, number: Size, spots: [Spot]) {
   edit strip = @strips[number]
   strip.is_stale = false
   strip.marks.clear()
+  marked = strip.sensors.filter(sensor => @shown[sensor] != 0)
   if marked.is_empty() { return }
 
-  // The canvas has room above and below the strip for the whole of each mark.
   first_row = 1 + number * @strip_rows
-  var picture = Canvas(@sheet.row_length, @strip_rows + 4 * radius, clear)
-  marks.draw_all(
-    edit picture,
-    Spot { column: @sheet.left, row: radius },
-    marked.map(sensor => Spot {
-      ..spots[sensor],
-      row: @sheet.top + spots[sensor].row + radius - first_row,
-    }),
-    marked.map(sensor => temperature.unpack(readings[sensor])),
-    warning,
-  )
-
   rows = min(@strip_rows, @sheet.rows - 1 - first_row)
-  (start, size) = (2 * radius * @sheet.row_length, rows * @sheet.row_length)
-  runs.add_pixels(edit strip.marks, picture.pixels[start..start + size], 0)
+  size = rows * @sheet.row_length
+  var bits = Bits(size)
+  for (wanted, shape) in [(wants_cross, cross_rows), (wants_ring, ring_rows)] {
+    for is_core in [false, true] {
+      for sensor in marked {
+        if @shown[sensor] & wanted == 0 { continue }
+        top = @sheet.top + spots[sensor].row - radius - first_row
+        left = @sheet.left + spots[sensor].column - radius
+        for row in max(top, 0)..min(top + shape.size, rows) {
+          bits.paint(row * @sheet.row_length + left, shape[row - top], is_core)
+        }
+      }
+    }
+  }
+
+  strip.marks.push(runs.run(0, clear))
+  bits.add_runs(edit strip.marks)
   strip.marks.grow_by(1 + lanes, runs.run(size, 0))
+}
+
+const cross_rows = marks.Mark.cross.rows()
+const ring_rows = marks.Mark.ring.rows()
+
+// Two bits for each pixel of a strip, which say whether it's covered by a mark, and whether black.
+data Bits { covered: List<u8>, black: List<u8> }
+
+fn Bits.new(size: Size) -> Bits {
+  Bits { covered: List.filled(size / 8 + 16, u8(0)), black: List.filled(size / 8 + 16, u8(0)) }
+}
+
+inline fn Bits.paint(edit self, position: Size, row: MarkRow, is_core: Bool) {
+  (at, pixels) = (position / 8, u64(if is_core { row.core } else { row.halo }) << (position % 8))
+  black = @black.load_le64(at)
+  @covered.store_le64(at, @covered.load_le64(at) | pixels)
+  @black.store_le64(at, if is_core { black | pixels } else { black & ~pixels })
+}
+
+simd fn Bits.add_runs(self, edit found: List<Run>) {
+  var last_covered: u64 = 0, last_black: u64 = 0
+  for at in 0..@covered.size - 7 by 8 {
+    (covered, black) = (@covered.load_le64(at), @black.load_le64(at))
+    var changes =
+      (covered ^ ((covered <<% 1) | last_covered)) | (black ^ ((black <<% 1) | last_black))
+    (last_covered, last_black) = (covered >> 63, black >> 63)
+    while changes != 0 {
+      bit = masks.first_set_bit(changes)
+      changes = masks.clear_first_set_bit(changes)
+      color = [clear, ink.white, ink.black][((covered >> bit) & 1) + ((black >> bit) & 1)]
+      found.push(runs.run(8 * at + bit, color))
+    }
+  }
 }
 
 // Returns a strip's marks, with their end and spare items, or nothing if it has none.

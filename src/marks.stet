@@ -26,6 +26,23 @@ const cross = Shape {
   core: offsets((x, y) => max(x.abs(), y.abs()) <= 4 and (x.abs() - y.abs()).abs() <= 1),
 }
 
+fn Mark.shape(self) -> read Shape {
+  match self {
+    :ring => ring
+    :cross => cross
+  }
+}
+
+// A bit for each pixel of one row of a mark, from `radius` to the left of its sensor.
+pub data MarkRow { halo: u32 = 0, core: u32 = 0 }
+
+pub fn Mark.rows(self) -> [MarkRow; 2 * radius + 1] {
+  var rows = [MarkRow {}; 2 * radius + 1]
+  for offset in @shape().halo { rows[radius + offset.y].halo |= 1 << (radius + offset.x) }
+  for offset in @shape().core { rows[radius + offset.y].core |= 1 << (radius + offset.x) }
+  rows
+}
+
 fn offsets(has: fn(Int, Int) -> Bool) -> List<Offset> {
   var found = List<Offset>()
   for y in -radius..=radius {
@@ -74,11 +91,7 @@ pub fn draw(edit picture: Canvas, mark: Mark, origin: Spot, spots: [Spot]) {
     every spot in spots { is_stamped(picture, ring.core, origin, spot, ink.black) }
   }
 
-  shape = match mark {
-    :ring => ring
-    :cross => cross
-  }
-
+  shape = mark.shape()
   stamp(edit picture, shape.halo, origin, spots, ink.white)
   stamp(edit picture, shape.core, origin, spots, ink.black)
 }

@@ -18,12 +18,3 @@ pub inline fn run(position: Int, ink: u8) -> Run { i32(position * pixel + Int(in
 pub inline fn position_of(found: Run) -> i32 { found >> 8 }
 
 pub inline fn ink_of(found: Run) -> u8 { u8.wrap(found) }
-
-// Appends the runs of these pixels, the first of which is at `start`. It doesn't end the last one.
-pub simd fn add_pixels(edit found: List<Run>, pixels: [u8], start: Size) {
-  var at: Size = 0
-  while at < pixels.size {
-    found.push(run(start + at, pixels[at]))
-    at += 1 + pixels[at + 1..].common_prefix(pixels[at..]).size
-  }
-}
