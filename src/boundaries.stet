@@ -99,10 +99,13 @@ pub fn Boundaries.find(edit self, plan: Plan, scale: Scale, readings: [Packed]) 
   busy_count = find_busy(plan.faces, @bands, edit @busy)
   scene = Scene { plan, scale, readings, bands: @bands }
   @found.clear()
-  @unsolved.clear()
-  scene.list_boundaries(@busy[..busy_count], edit @found, edit @unsolved)
-  if @unsolved.last() is some(last) { @unsolved.grow_to(@unsolved.size.round_up(lanes), copy last) }
-  scene.solve(@unsolved, edit @found)
+  for faces in @busy[..busy_count].chunks(256) {
+    @unsolved.clear()
+    scene.list_boundaries(faces, edit @found, edit @unsolved)
+    last = @unsolved.last() else continue
+    @unsolved.grow_to(@unsolved.size.round_up(lanes), copy last)
+    scene.solve(@unsolved, edit @found)
+  }
 }
 
 simd fn find_bands(scale: Scale, readings: [Packed], edit bands: [u8]) {

@@ -19,6 +19,8 @@ pub type Stream {
 
 pub fn Stream.new() -> Stream { Stream {} }
 
+pub fn Stream.reserve(edit self, bytes: Size) { @buffer.reserve(bytes) }
+
 pub fn Stream.bytes(self) -> [u8] { @buffer[@start..@end] }
 
 // Starts again, and keeps the memory.

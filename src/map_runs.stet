@@ -12,25 +12,28 @@ pub data Counts { hot: Int = 0, unknown: Int = 0 }
 // The map's top left pixel is at `left` in row `top`, and there's paper on all sides of the map.
 pub data Sheet { row_length: Size, rows: Size, left: Size, top: Size }
 
-// To save memory, a window onto the rows holds about this many runs at most.
-const window_runs = 1 << 18
-
 // `totals[row]` is how many runs come before that row. The window has the runs from `first_row`
 // up to `end_row`, and positions count from its start.
 pub type MapRuns {
   sheet: Sheet,
   totals: List<Int>,
   cursors: List<u32>,
-  window: List<Run> = [],
+  window: List<Run>,
+  window_size: Size,
   first_row: Size = 0,
   end_row: Size = 0,
 }
 
-pub fn MapRuns.new(sheet: Sheet) -> MapRuns {
+// To save memory, the window only has more than `window_size` runs if the rows asked for do.
+pub fn MapRuns.new(sheet: Sheet, window_size: Size = 1 << 18) -> MapRuns {
+  var window = List<Run>()
+  window.reserve(window_size)
   MapRuns {
     sheet,
     totals: List.filled(sheet.rows + 1, 0),
     cursors: List.filled(sheet.rows, u32(0)),
+    window,
+    window_size,
   }
 }
 
@@ -67,7 +70,7 @@ pub fn MapRuns.load(
   solve: fn(Boundary) -> Line,
 ) {
   most_rows = min(@sheet.rows - first_row, runs.position_limit / @sheet.row_length - 2)
-  most_runs = @totals[first_row] + window_runs
+  most_runs = @totals[first_row] + @window_size
   fitting = @totals[first_row + 1..=first_row + most_rows].partition_point(n => n <= most_runs)
   (@first_row, @end_row) = (first_row, max(first_row + fitting, end_row))
   @start_rows()

@@ -12,7 +12,7 @@ import ./temperature { Reading }
 fn fast(plan: Plan, readings: [Reading]) -> (List<u8>, Counts) {
   packed = readings.map(reading => reading.pack())
   sheet = Sheet { row_length: plan.grid.width + 4, rows: plan.grid.height + 2, left: 2, top: 1 }
-  var lines = Boundaries(plan), map = MapRuns(sheet), counts = Counts {}
+  var lines = Boundaries(plan), map = MapRuns(sheet, 50), counts = Counts {}
   var pixels = List.filled(sheet.row_length * sheet.rows, u8(255))
   lines.find(plan, usual_scale(), packed)
   map.start(lines.found)

@@ -76,7 +76,7 @@ simd fn find_wanted(readings: [Packed], warning: Packed, edit wanted: [u8]) {
 fn MarkRuns.redraw(edit self, number: Size, spots: [Spot]) {
   edit strip = @strips[number]
   strip.is_stale = false
-  strip.marks.clear()
+  strip.marks = []
   marked = strip.sensors.filter(sensor => @shown[sensor] != 0)
   if marked.is_empty() { return }
 
@@ -97,9 +97,10 @@ fn MarkRuns.redraw(edit self, number: Size, spots: [Spot]) {
     }
   }
 
-  strip.marks.push(runs.run(0, clear))
-  bits.add_runs(edit strip.marks)
-  strip.marks.grow_by(1 + lanes, runs.run(size, 0))
+  var found = [runs.run(0, clear)].list()
+  bits.add_runs(edit found)
+  found.grow_by(1 + lanes, runs.run(size, 0))
+  strip.marks = copy found[..]
 }
 
 const cross_rows = marks.Mark.cross.rows()

@@ -87,13 +87,20 @@ pub type Painter {
 }
 
 pub fn Painter.new(page: Page) -> Painter {
-  Painter {
+  var painter = Painter {
     boundaries: Boundaries(page.plan),
     map: MapRuns(page.sheet),
     marks: MarkRuns(page.sheet, strip_rows, page.plan.spots),
     caption: Stream(),
     file: Stream(),
   }
+
+  // Memory that's reserved costs nothing until it's used, while a list that moves leaves some
+  // behind.
+  painter.file.reserve(1 << 20)
+  painter.lined.reserve(1 << 16)
+  painter.marked.reserve(1 << 16)
+  painter
 }
 
 // The PNG file of the frame that was last drawn.
