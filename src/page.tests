@@ -1,8 +1,9 @@
+import random
 import ./bands
 import ./inflate
 import ./layout { MapSize }
 import ./mesh { Mesh }
-import ./samples { Nudge, Sample, Unit, lattice, usual_scale }
+import ./samples { Nudge, Sample, Unit, lattice, runaway, uneven_pack, usual_scale }
 import ./temperature { Reading }
 
 fn decode(file: [u8]) -> Canvas {
@@ -87,6 +88,21 @@ test "each frame is the plain version's picture, whichever was drawn before it" 
     counts = painter.draw_readings(page, number, time, readings)
     expect (decode(painter.png_file()), counts)
       == plain_page(pack, size, usual_scale(), number, time, readings)
+  }
+}
+
+test "so are the frames of a whole pack, as a runaway spreads" {
+  set_time_limit(120s)
+  var rng = random.new(1)
+  pack = uneven_pack(39, 25, edit rng)
+  (size, step) = each((800, 5), (90, 5), (300, 1))
+  scale = Scale.stepped(20, 80, temperature.Degrees(step), 60) else panic("they fit")
+  page = Page(Plan(pack, size), scale)
+  var painter = Painter(page)
+  for reach in [1.0, 150.0, 155.0] {
+    readings = runaway(pack, reach, edit rng)
+    counts = painter.draw_readings(page, 7, "3.5", readings)
+    expect (decode(painter.png_file()), counts) == plain_page(pack, size, scale, 7, "3.5", readings)
   }
 }
 

@@ -1,4 +1,5 @@
 // Packs for the tests to draw.
+import random
 import ./mesh { Coordinate, Length, Mesh, Sensor, Triangle }
 import ./scale { Scale }
 import ./temperature { Degrees, Reading }
@@ -87,4 +88,34 @@ pub fn jumble(places: [(Spread, Spread); 7], picks: [[Pick; 3]], unit: Unit) -> 
   }
 
   if triangles.is_empty() { none } else { Mesh { sensors, triangles } }
+}
+
+// Rows of unevenly spaced sensors, as in a real pack.
+pub fn uneven_pack(columns: Int, rows: Int, edit rng: random.Rng) -> Mesh {
+  sensors = List.filled_by(columns * rows, n => Sensor {
+    name: "S{n}",
+    x: Length.units(100_000 * (300 * (n % columns) + rng.below(140))),
+    y: Length.units(100_000 * (300 * (n / columns) + rng.below(140))),
+  })
+
+  var triangles = List<Triangle>()
+  for n in 0..columns * (rows - 1) {
+    if n % columns == columns - 1 { continue }
+    triangles.push(Triangle { corners: [n, n + 1, n + columns], line: 1 })
+    triangles.push(Triangle { corners: [n + 1, n + columns, n + columns + 1], line: 1 })
+  }
+
+  Mesh { sensors, triangles }
+}
+
+// Readings within a degree of a band's edge, but for a runaway that reaches this far from the
+// middle sensor. It has failed at its center, and a few other sensors have come loose.
+pub fn runaway(pack: Mesh, reach: F64, edit rng: random.Rng) -> List<Reading> {
+  middle = pack.sensors[pack.sensors.size / 2]
+  pack.sensors.map(sensor => {
+    distance = F64((sensor.x - middle.x).units).hypot(F64((sensor.y - middle.y).units)) / 1e6
+    heat = (700.0 * (-(distance / reach).powi(2)).exp()).to_int() else panic("it's at most 700")
+    if heat > 500 or rng.below(100) == 0 { return :failed }
+    :measured(Degrees.units(44_000 + 1000 * heat + 10 * rng.below(200)))
+  })
 }
