@@ -115,6 +115,7 @@ simd fn find_bands(scale: Scale, readings: [Packed], edit bands: [u8]) {
     bands[at] = if temperature.is_measured(reading) { 0 } else { unknown }
   }
 
+  // There are at most 63 edges, so this stays below 256.
   for edge in scale.edges {
     units = i32(edge.units)
     for at, reading in readings { bands[at] = bands[at] +% u8(Int(reading > units)) }
@@ -127,10 +128,8 @@ fn find_busy(faces: [Face], bands: [u8], edit busy: [u32]) -> Size {
 
   var count: Size = 0
   for number, face in faces {
-    invariant count <= number
-
     [a, b, c] = face.corners
-    busy[count] = u32.wrap(number)
+    busy[count] = u32(number)
     count += Int(((bands[a] & ~unknown) ^ bands[b]) | (bands[a] ^ bands[c]) | face.open != 0)
   }
 

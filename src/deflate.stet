@@ -50,8 +50,8 @@ inline fn Stream.count(edit self, pixels: Int, sum: Int, moment: Int) {
   @pixel_count += pixels
 }
 
-// Puts another stream in front, which mustn't have been needed for this one's matches. The room
-// that this makes there is kept, so the next time it's unlikely to move anything.
+// Puts another stream in front. The room that this makes there is kept, as `front_room`, so the
+// next time it's unlikely to move anything.
 pub fn Stream.prepend(edit self, front: Stream) {
   bytes = front.bytes()
   if @start < bytes.size {

@@ -76,7 +76,7 @@ pub simd fn write_runs(shapes: [Shape], row: Size, x: Size, edit out: [Run]) -> 
   for shape in shapes {
     letter = dot_runs[shape[row]]
     edit block = out[count..count + runs_per_letter]
-    for k in 0..runs_per_letter { block[k] = letter.found[k] +% start }
+    for k in 0..runs_per_letter { block[k] = letter.found[k] + start }
     count += letter.count
     start += advance * runs.pixel
   }

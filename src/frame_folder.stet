@@ -21,6 +21,20 @@ pub fn save_all(path: Path, page: Page, log: LogFile, may_replace: Bool) -> List
   claim if not may_replace { io.remove never called }
   claim before io.Folder.remove_tree(_, name, _) { name == drafts_name }
   claim before io.Folder.rename(_, _, _, _, _) { io.sync returned _ }
+  claim never uses files except [
+    files.read,
+    io.make_folders,
+    io.lock,
+    io.remove,
+    io.sync,
+    io.Folder.open_to_edit,
+    io.Folder.remove_tree,
+    io.Folder.make_folders,
+    io.Folder.create_new,
+    io.Folder.rename,
+    io.File.write_at,
+    io.File.close,
+  ]
 
   // The pictures can be made again, so they aren't worth a sync each.
   io.make_folders(path, durable: false)

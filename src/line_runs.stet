@@ -128,16 +128,16 @@ inline fn add_tangled(
     if next_place == place { continue }
 
     edit three = out[count..count + 3]
-    three[0] = i32.wrap(place - pixel + left) | 1
+    three[0] = i32(place - pixel + left) | 1
     first = Int(own < band_or_lowest(left)) & ~was_line
 
     (is_along, warms) = (Int(min(up, down) < band_or_lowest(own)), Int(left < band_or_lowest(own)))
     is_line = is_along | warms
-    three[first] = i32.wrap(place + own + is_line)
+    three[first] = i32(place + own + is_line)
     second = first + (Int(own != left) | (is_line ^ was_line))
 
     has_room = Int(next_place > after)
-    three[second] = i32.wrap(after + own)
+    three[second] = i32(after + own)
     ends = warms & has_room & ~is_along
     count += second + ends
     (left, was_line, place) = (own, is_line ^ ends, next_place)

@@ -123,6 +123,8 @@ inline fn label(boundary: Boundary, in_order: Bool) -> u8 {
   if in_order { boundary.right } else { boundary.right -% boundary.left }
 }
 
+inline fn is_in_window(position: Int) -> Bool { 0 <= position < runs.position_limit * one }
+
 // Adds a run to each of each boundary's rows, and stops where one is doubtful. Returns how many it
 // finished, and the row that it stopped in.
 simd fn place(
@@ -142,14 +144,18 @@ simd fn place(
     var position = boundary.column
       + boundary.slope * (first_row - boundary.first_row)
       + (view.origin + first_row * view.row_length) * one
+
+    // If both ends are in the window, so is every position between them, and none can wrap.
+    if not (is_in_window(position) & is_in_window(position + step * (end_row - first_row - 1))) {
+      panic("a boundary stays on its sheet")
+    }
+
     edit row_cursors = cursors[view.top + first_row..view.top + end_row]
     for at in 0..row_cursors.size {
       if is_doubtful(position) { return (number, first_row + at) }
-
-      // The position is in the window, which is small enough that none of this wraps.
       cursor = row_cursors[at]
       window[cursor] = (i32.wrap(position >> 32) <<% 8) | color
-      row_cursors[at] = cursor +% 1
+      row_cursors[at] = cursor + 1
       position = position +% step
     }
   }
