@@ -7,6 +7,7 @@ import csv
 import math
 import os
 import random
+import shutil
 import struct
 import subprocess
 import sys
@@ -15,6 +16,7 @@ from fractions import Fraction
 from pathlib import Path
 
 MAKE_PACK = Path(__file__).resolve().parent.parent / "demo" / "make_pack.py"
+MAKE_TEST_LOG = MAKE_PACK.with_name("make_test_log.py")
 MAP_LEFT, MAP_TOP = 16, 69
 STRIPES, WHITE, BLACK = (129, 130), 131, 132
 EDGES, WARNING = range(20, 81, 5), 60
@@ -106,10 +108,11 @@ def check_frame(pack, folder, number, summary, pick):
     return hot_pixels, unknown_pixels
 
 
-def run(folder, size):
+def run(folder, size, **settings):
     inputs = [f"{folder}/mesh.csv", f"{folder}/readings.csv"]
     command = [os.environ["PROGRAM"], *inputs, "-o", f"{folder}/out", "--size", str(size)]
-    summaries = list(csv.DictReader(subprocess.check_output(command, text=True).splitlines()))
+    output = subprocess.check_output(command, text=True, env=os.environ | settings)
+    summaries = list(csv.DictReader(output.splitlines()))
     pack = Pack(folder, size)
     assert len(summaries) == len(os.listdir(f"{folder}/out")) == len(pack.frames)
     return pack, summaries
@@ -140,6 +143,20 @@ def test_thousands_of_frames():
         check_frame(pack, "long", number, summaries[number - 1], some_pixels(10))
 
 
+def test_a_whole_pack_test_on_any_number_of_cores():
+    subprocess.check_call([sys.executable, "-B", MAKE_TEST_LOG, "whole", "120"])
+    pack, summaries = run("whole", 1920)
+    assert [int(summary["frame"]) for summary in summaries] == list(range(1, 121))
+    for number in (60, 120):
+        check_frame(pack, "whole", number, summaries[number - 1], some_pixels(3))
+
+    files = [path.read_bytes() for path in sorted(Path("whole/out").iterdir())]
+    for cores in (1, 7):
+        shutil.rmtree("whole/out")
+        assert run("whole", 1920, STET_CORES=str(cores))[1] == summaries
+        assert [path.read_bytes() for path in sorted(Path("whole/out").iterdir())] == files
+
+
 def test_every_limit_at_once():
     os.mkdir("largest")
     Path("largest/mesh.csv").write_text(
@@ -158,4 +175,5 @@ def test_every_limit_at_once():
 
 test_every_pixel_and_the_counts()
 test_thousands_of_frames()
+test_a_whole_pack_test_on_any_number_of_cores()
 test_every_limit_at_once()

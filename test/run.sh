@@ -9,6 +9,12 @@ printf 'time,A,B,C\n0,61,61,61\n' | "$PROGRAM" mesh.csv /dev/stdin -o frames --s
 test "$(tail -n 1 summary.csv)" = 1,0,28,0,3,0,A,61
 test "$(ls frames)" = frame-000001.png
 
+# Or from a file that's standard input, and the folder may be a link.
+printf 'time,A,B,C\n0,61,61,61\n' > readings.csv
+ln -s frames link
+"$PROGRAM" mesh.csv /dev/stdin -o link --size 8 --replace < readings.csv | cmp - summary.csv
+test "$(ls -A frames)" = frame-000001.png
+
 code=0
 "$PROGRAM" mesh.csv missing.csv -o frames 2> errors || code=$?
 test "$code" = 2
