@@ -16,7 +16,7 @@
 3. A triangle with a failed sensor is shown as unknown, and never as a temperature.
 4. A sensor over the limit is always marked, however small its hot patch and whatever is near it.
 5. The count of hot pixels is exact: no pixel of the mesh is missed, and none is counted twice.
-6. Frames of one run are never mixed with another's, and no other file is removed.
+6. Frames of one run are never mixed with another's, and nobody else's file is removed.
 
 ## Other rules
 - Readings are kept to 0.001°C, and further digits round up, so one that's over the limit stays over.
@@ -26,8 +26,8 @@
   that holds no pixel's center isn't noticed.
 - A sensor that's in no triangle is still on the map, and is marked like any other.
 - Every sensor needs exactly one column, and every row as many cells as the header.
-- Frames are drawn in the order of their rows. The time is only a label, and may be any text. In the
-  picture it's in capitals, with ? for a character that the font lacks, and is cut with ... to fit.
+- Frames are numbered in the order of their rows. The time is only a label, and may be any text. In
+  the picture it's in capitals, with ? for a character the font lacks, and is cut with ... to fit.
 - A line is one pixel wide, on the warmer side, in a dark shade of that pixel's own band.
 - Marks cover the pixels under them, and rings cover crosses. Covered pixels are still counted.
 - Unknown pixels aren't counted as hot, even next to a hot sensor.
@@ -35,5 +35,10 @@
   off the scale, the caption says so in place of that reading.
 - `--replace` removes only files that are named as frames are. A second run into the same folder
   waits for the first.
-- A run that's stopped leaves the frames that it finished, and prints no summary. After a power cut,
-  run it again.
+- A run that's stopped leaves the frames that it finished, which needn't be the first ones, and
+  prints no summary. After a power cut, run it again.
+- A frame is written in the hidden folder `.bandmap-drafts`, inside the output folder, and then
+  moved. That folder is the program's own: a run removes it, and so one that a stopped run left.
+- Rows that are added to the readings during a run are left out. If a row that it has yet to draw is
+  changed, it stops with 3.
+- A PNG file's pixels and palette are the answer. Its compressed bytes may differ between versions.

@@ -1,5 +1,6 @@
-// Works out, once for all frames, which pixels each triangle covers and how much each corner counts
-// at each of them. It's all exact: sensors aren't moved to the pixel grid, and nothing is rounded.
+// Works out which pixels each triangle covers and how much each corner counts at each of them. It's
+// all exact: sensors aren't moved to the pixel grid, and nothing is rounded. The program only lists
+// the pixels when triangles may overlap, but the plain version always does.
 import ./canvas { Spot }
 import ./mesh { Coordinate, Mesh, Sensor }
 import ./table_file { Mistake }

@@ -1,4 +1,5 @@
-// Draws the thin lines between bands.
+// Draws the thin lines between bands on a canvas, for the legend and as the plain version of
+// line_runs.
 import ./canvas { Canvas }
 import ./ink
 

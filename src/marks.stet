@@ -54,8 +54,8 @@ fn offsets(has: fn(Int, Int) -> Bool) -> List<Offset> {
   found
 }
 
-// The map's top left pixel is at `origin`, and there has to be room for a mark all around the map.
-// The rings go on last, so that nothing covers one.
+// The plain version of mark_runs. The map's top left pixel is at `origin`, and there has to be room
+// for a mark all around the map. The rings go on last, so that nothing covers one.
 pub fn draw_all(
   edit picture: Canvas,
   origin: Spot,
