@@ -3,7 +3,7 @@ import ./layout { Corner, Grid }
 import ./mesh { Sensor }
 
 // A pixel is past the line if `at_origin + per_column * column + per_row * row` is 0 or more.
-pub type Line { at_origin: i128, per_column: i128, per_row: i128 } where per_column > 0
+pub data Line { at_origin: i128, per_column: i128, per_row: i128 } where per_column > 0
 
 // The line at which a sum starts or stops being `least` or more, along each row.
 fn Line.where_reaches(sum: (i128, i128, i128), least: i128) -> Line {

@@ -5,7 +5,7 @@ import ./canvas { Canvas, Spot }
 import ./layout { MapSize }
 import ./mesh { Mesh }
 import ./plan { Plan }
-import ./samples { Nudge, Pick, Sample, Spread, Unit, jumble, lattice, usual_scale }
+import ./samples { Nudge, Pick, Sample, Spread, Unit, close_call, jumble, lattice, usual_scale }
 import ./temperature { Reading }
 
 // Loads a few rows at a time, in reverse, so that boundaries are cut off at both ends.
@@ -38,8 +38,14 @@ fn plain(pack: Mesh, size: MapSize, readings: [Reading]) -> (List<u8>, Counts) {
   var picture = Canvas(placed.width + 4, placed.height + 2, ink.paper)
   picture.fill_box(0, 0, 1, picture.height, png.row_start)
   counts = bands.fill(edit picture, Spot { column: 2, row: 1 }, placed, usual_scale(), readings)
-  pixels = picture.pixels.map(found => if found > ink.paper { ink.stripes } else { found })
-  (pixels, counts)
+  for patch in placed.patches {
+    if patch.corners.all(corner => not readings[corner.sensor].has_failed()) { continue }
+    for span in patch.spans {
+      picture.fill_box(2 + span.start, 1 + span.row, span.end - span.start, 1, ink.stripes)
+    }
+  }
+
+  (take picture.pixels, counts)
 }
 
 fn agree(pack: Mesh, size: MapSize, readings: [Reading]) -> Bool {
@@ -84,4 +90,10 @@ test "so does a band that ends almost level with a row" {
   pack = mesh.parse("sensor,A,0,0\nsensor,B,30,0\nsensor,C,15,30\ntriangle,A,B,C")
   tilt = temperature.Degrees.units(each(-9, -1, 0, 1, 9))
   expect agree(pack, 30, [:measured(10 + tilt), :measured(10 - tilt), :measured(3010)])
+}
+
+test "so does a large map whose lines pass through many centers" (seed: u64) {
+  set_time_limit(120s)
+  case = close_call(seed)
+  expect agree(case.pack, case.size, case.readings)
 }

@@ -1,5 +1,6 @@
 // Packs for the tests to draw.
 import random
+import ./layout { MapSize }
 import ./mesh { Coordinate, Length, Mesh, Sensor, Triangle }
 import ./scale { Scale }
 import ./temperature { Degrees, Reading }
@@ -118,4 +119,65 @@ pub fn runaway(pack: Mesh, reach: F64, edit rng: random.Rng) -> List<Reading> {
     if heat > 500 or rng.below(100) == 0 { return :failed }
     :measured(Degrees.units(44_000 + 1000 * heat + 10 * rng.below(200)))
   })
+}
+
+pub data Case { pack: Mesh, size: MapSize, readings: List<Reading> }
+
+// An input on which rounding matters. Its lines are long, so that the error in a slope adds up, and
+// its numbers are round, so that many centers lie exactly on a line or only just miss it.
+pub fn close_call(seed: u64) -> Case {
+  var rng = random.new(seed)
+  size = [8192, 8190, 8192 - rng.below(200), 700 + rng.below(7493)][rng.below(4)]
+  (columns, rows) = (2 + rng.below(2), 2 + rng.below(2))
+
+  // Half a pixel is a whole number of units, or else the sensors are evenly spaced.
+  half_pixel = [1, 1000, 122_070_312][rng.below(3)]
+  is_even = rng.below(2) == 0
+  xs = stops(
+    columns,
+    [2 * size, 2 * size, 1 + rng.below(2 * size), 3][rng.below(4)],
+    is_even,
+    edit rng,
+  )
+  ys = stops(rows, [2 * size, 2 * size, 2 * size, 3][rng.below(4)], is_even, edit rng)
+  sensors = List.filled_by(columns * rows, n => Sensor {
+    name: "S{n}",
+    x: Length.units((xs[n % columns] - size) * half_pixel),
+    y: Length.units((size - ys[n / columns]) * half_pixel),
+  })
+
+  var triangles = List<Triangle>()
+  for n in 0..columns * (rows - 1) {
+    if n % columns == columns - 1 { continue }
+    halves: [[Size; 3]; 2] = [[n, n + 1, n + columns], [n + 1, n + columns, n + columns + 1]]
+    for corners in halves {
+      if rng.below(8) > 0 or n == 0 { triangles.push(Triangle { corners, line: 1 }) }
+    }
+  }
+
+  // The readings in a row of sensors may be nearly the same, so that bands end nearly level.
+  var readings = List<Reading>()
+  are_level = rng.below(3) == 0
+  for n in 0..sensors.size {
+    if are_level and n % columns > 0 and readings[n - 1] is :measured(beside) {
+      readings.push(:measured(Degrees.units(beside.units + rng.below(41) - 20)))
+    } else if rng.below(20) == 0 {
+      readings.push(:failed)
+    } else {
+      nudge = [0, 0, 0, 1, -1, 1000 * rng.below(5)][rng.below(6)]
+      readings.push(:measured(Degrees.units(5000 * (8 + rng.below(7)) + nudge)))
+    }
+  }
+
+  Case { pack: Mesh { sensors, triangles }, size, readings }
+}
+
+// Two or three places from 0 to `length`. If they aren't even, the middle one may leave a sliver.
+fn stops(count: Int, length: Int, is_even: Bool, edit rng: random.Rng) -> List<Int> {
+  if count == 2 or length < 2 { return List.filled_by(count, n => n * length) }
+  [
+    0,
+    if is_even { length / 2 } else { [1, length - 1, 1 + rng.below(length - 1)][rng.below(3)] },
+    length,
+  ]
 }
