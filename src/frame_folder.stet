@@ -18,16 +18,18 @@ const drafts_name = ".bandmap-drafts"
 // Saves a picture of each frame, on all cores, and returns the summary's rows in pieces. Fails with
 // HasFrames if there are frames in the folder already, unless it `may_replace` them.
 pub fn save_all(path: Path, page: Page, log: LogFile, may_replace: Bool) -> List<Text> {
-  claim if not may_replace { io.remove never called }
+  claim before io.Folder.remove(_, name, _) { may_replace and is_named_as_frame(name) }
   claim before io.Folder.remove_tree(_, name, _) { name == drafts_name }
-  claim before io.Folder.rename(_, _, _, _, _) { io.sync returned _ }
+
+  // A rename replaces whatever has that name.
+  claim before io.Folder.rename(_, _, to, _, _) { io.sync returned _ and is_named_as_frame(to) }
   claim never uses files except [
     files.read,
     io.make_folders,
     io.lock,
-    io.remove,
     io.sync,
     io.Folder.open_to_edit,
+    io.Folder.remove,
     io.Folder.remove_tree,
     io.Folder.make_folders,
     io.Folder.create_new,
@@ -39,17 +41,17 @@ pub fn save_all(path: Path, page: Page, log: LogFile, may_replace: Bool) -> List
   // The pictures can be made again, so they aren't worth a sync each.
   io.make_folders(path, durable: false)
   _lock = io.lock("{path}/")
-  for name in io.list_names(path) {
+  folder = io.Folder.open_to_edit(path)
+  for name in folder.list_names() {
     if not is_frame_name(name) { continue }
     if not may_replace { fail HasFrames {} }
-    io.remove("{path}/{name}", durable: false)
+    folder.remove(name, durable: false)
   }
 
   // Otherwise a power cut could bring old frames back among the new ones.
   io.sync(path)
 
   // A run that was stopped leaves its drafts.
-  folder = io.Folder.open_to_edit(path)
   folder.remove_tree(drafts_name, durable: false)
   pieces = save_on_all_cores(folder, page, log) catch e {
     folder.remove_tree(drafts_name, durable: false) catch _ {}
@@ -107,9 +109,25 @@ fn save_share(folder: io.Folder, page: Page, log: LogFile, worker: Size) -> List
 
 const name_digits = 6
 
-fn frame_name(number: Int) -> Text { "frame-{number.zero_pad(name_digits)}.png" }
+// Such as frame-000012.png. Only a number of six digits can begin with 0.
+spec fn is_named_as_frame(name: [u8]) -> Bool {
+  name.size >= 16
+    and name[..6] == "frame-"
+    and name[name.size - 4..] == ".png"
+    and (every at in 6..name.size - 4 { '0' <= name[at] <= '9' })
+    and (name.size == 16 or name[6] != '0')
+}
+
+fn frame_name(number: Int) -> Text {
+  require number >= 0
+  claim is_named_as_frame(result)
+
+  "frame-{number.zero_pad(name_digits)}.png"
+}
 
 fn is_frame_name(name: Str) -> Bool {
+  claim if result { is_named_as_frame(name) }
+
   name.strip_prefix("frame-")?.strip_suffix(".png")?.parse_digits(10) is some(number)
     and name == frame_name(number)
 }

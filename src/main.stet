@@ -52,6 +52,9 @@ fn load<T: Owned>(file: cli.File, read_it: fn(Path) -> T fails io.Error | NotUtf
 }
 
 fn run(options: Options) {
+  claim before frame_folder.save_all(_, _, _, may_replace) { may_replace == options.replace }
+  claim never uses files except [files.read, frame_folder.save_all]
+
   bands = Scale.stepped(options.low, options.high, options.step, options.warn)
     else fail Failure.bad_input("that's more than {scale.max_bands} bands, so use a larger --step")
   plan = load(options.mesh, path => {

@@ -15,6 +15,13 @@ ln -s frames link
 "$PROGRAM" mesh.csv /dev/stdin -o link --size 8 --replace < readings.csv | cmp - summary.csv
 test "$(ls -A frames)" = frame-000001.png
 
+# A link that's named as a frame is removed, and what it leads to isn't.
+echo mine > mine.png
+ln -s ../mine.png frames/frame-000002.png
+"$PROGRAM" mesh.csv readings.csv -o frames --size 8 --replace | cmp - summary.csv
+test "$(ls -A frames)" = frame-000001.png
+test "$(cat mine.png)" = mine
+
 code=0
 "$PROGRAM" mesh.csv missing.csv -o frames 2> errors || code=$?
 test "$code" = 2
