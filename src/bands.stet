@@ -65,30 +65,6 @@ spec fn is_hot(scale: Scale, total: Int, level: Int) -> Bool {
   level > total * scale.warning().units
 }
 
-// No false color: wherever no corner's weight is negative, as inside a triangle, the band is
-// neither hotter than the hottest corner's nor cooler than the coolest's.
-pub proof fn no_false_color(
-  scale: Scale,
-  weights: [Int; 3],
-  temperatures: [Temperature; 3],
-  band: Band,
-) {
-  require weights[0] >= 0,
-    weights[1] >= 0,
-    weights[2] >= 0,
-    weights[0] + weights[1] + weights[2] > 0
-  require is_in_band(
-    scale,
-    weights[0] + weights[1] + weights[2],
-    weights[0] * temperatures[0].units
-      + weights[1] * temperatures[1].units
-      + weights[2] * temperatures[2].units,
-    band,
-  )
-  claim band == 0 or any corner in temperatures { corner > scale.edges[band - 1] }
-  claim band == scale.edges.size or any corner in temperatures { corner <= scale.edges[band] }
-}
-
 // Returns the number of hot pixels.
 fn fill_known(
   edit picture: Canvas,

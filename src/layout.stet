@@ -3,6 +3,7 @@
 // the pixels when triangles may overlap, but the plain version always does.
 import ./canvas { Spot }
 import ./mesh { Coordinate, Mesh, Sensor }
+import ./model { area, center }
 import ./table_file { Mistake }
 
 pub const max_size = 8192
@@ -10,6 +11,8 @@ pub const max_size = 8192
 // The number of pixels along the longer side of the map.
 pub type MapSize = Int where 1 <= it <= max_size
 pub type Pixels = Int where 0 <= it <= max_size
+
+pub type Extent = Int where 1 <= it <= 2_000_000_000_000
 
 // The ranges follow from those of Coordinate and MapSize. They leave room to multiply by a
 // temperature in an i128.
@@ -33,7 +36,7 @@ pub data Layout { width: MapSize, height: MapSize, spots: List<Spot>, patches: L
 pub data Grid {
   left: Coordinate,
   top: Coordinate,
-  extent: Int,
+  extent: Extent,
   size: MapSize,
   width: MapSize,
   height: MapSize,
@@ -127,6 +130,18 @@ fn Grid.patch(self, sensors: [Sensor], numbers: [Size; 3]) -> Patch {
 // A corner's weight at a point is the area between the point and the opposite side, which runs
 // counterclockwise. Lengths to a pixel's center are multiplied by 2 * size, which makes them whole.
 pub fn Grid.corner(self, sensor: Size, side_start: Sensor, side_end: Sensor) -> Corner {
+  spec start = model.place(self, side_start)
+  spec end = model.place(self, side_end)
+  claim result.sensor == sensor
+  claim every column: Int {
+    every row: Int {
+      2 * @size * result.weight(column, row) == area(start, end, center(self, column, row))
+    }
+  }
+
+  claim @size * result.per_column == @extent * (end.y - start.y)
+  claim @size * result.per_row == @extent * (start.x - end.x)
+
   side_x = i128((side_end.x - side_start.x).units)
   side_y = i128((side_end.y - side_start.y).units)
   to_origin_x = (@left - side_start.x).units * 2 * @size + @extent
@@ -137,6 +152,10 @@ pub fn Grid.corner(self, sensor: Size, side_start: Sensor, side_end: Sensor) -> 
     per_column: -side_y * 2 * @extent,
     per_row: -side_x * 2 * @extent,
   }
+}
+
+pub spec fn Corner.weight(self, column: Int, row: Int) -> Int {
+  @at_origin + @per_column * column + @per_row * row
 }
 
 // The least weight at which a pixel is inside the side opposite this corner. A center that's

@@ -1,7 +1,7 @@
 // Turns a frame's boundaries into the runs of each row. The map lies on a sheet of paper, and each
 // row of that begins with the byte that PNG asks for, so the runs cover the very bytes to compress.
 import ./boundaries { Boundary, is_doubtful, one }
-import ./exact { Line }
+import ./exact { Descent, Line }
 import ./ink
 import ./png
 import ./runs { Run, ink_of, lanes, position_of }
@@ -165,12 +165,13 @@ simd fn place(
 
 fn MapRuns.place_exactly(edit self, boundary: Boundary, from: Int, in_order: Bool, line: Line) {
   view = @view()
-  line.each_column(from, min(Int(boundary.end_row), view.end_row), (row, column) => {
+  var descent = Descent(line, from)
+  for row in from..min(Int(boundary.end_row), view.end_row) {
     edit cursor = @cursors[view.top + row]
-    position = view.origin + row * view.row_length + column
+    position = view.origin + row * view.row_length + descent.next_column()
     @window[cursor] = runs.run(position, label(boundary, in_order))
     cursor += 1
-  })
+  }
 }
 
 // Each triangle adds its ink to the paper's and takes it away again. No pixel is in two of them, so
