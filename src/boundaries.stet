@@ -5,10 +5,13 @@
 // difference to any pixel, it's solved exactly instead.
 import masks
 import ./exact { Line }
+import ./floats { fine, unit }
 import ./ink
 import ./plan { Face, Plan, Sides, next }
 import ./scale { Scale }
 import ./temperature { Packed }
+
+part proofs/rounding
 
 // A place in pixels, with 32 bits after the point. It's raised by one pixel and `tolerance`, so its
 // whole part is the first center that's past it, unless it `is_doubtful`.
@@ -16,16 +19,20 @@ pub type Estimate = Int
 
 pub const one: Estimate = 1 << 32
 
-// A point on a side is within 2^-36 of a pixel, which a slope of up to 2^12 makes 2^-24. Rounding
-// the slope adds at most 2^-32 for each of 2^13 rows. All that is well under this, which is 2^-17.
+// It's 2^-17 of a pixel, and `line_is_close` proves that rounding stays under it. Most of the error
+// is in the slope, which adds up to 2^-32 in each row.
 const tolerance: Estimate = 1 << 15
 const widest_slope = 4096.0
+const least_height = 1e-9
 
 pub inline fn is_doubtful(place: Estimate) -> Bool { u32.wrap(place) < 2 * tolerance }
 
-// Adding 1.5 * 2^20 leaves a float's lowest 32 bits after the point. It suits numbers within 2^19.
+// It suits numbers within 2^15. AVX2 can only convert floats to 32 bits, so this does it in halves.
 inline fn to_fixed_point(pixels: F64) -> Int {
-  Int((pixels + 1_572_864.0).bits() & ((1 << 52) - 1)) - (1 << 51)
+  scaled = pixels * 65_536.0
+  high = i32(scaled.to_int_clamped(-2_000_000_000, 2_000_000_000))
+  low = i32(((scaled - F64(high)) * 65_536.0).to_int_clamped(-100_000, 100_000))
+  Int(high) * 65_536 + low
 }
 
 inline fn estimate(pixels: F64) -> Estimate { to_fixed_point(pixels) + one + tolerance }
@@ -209,8 +216,8 @@ simd fn Scene.solve(self, cuts: [Cut], edit found: [Boundary]) {
       (first_rows[k], end_rows[k]) =
         (min(before_row, after_row) >> 32, max(before_row, after_row) >> 32)
       warms[k] = Int(warms_to_the_right(before_row, after_row, alone.excess > 0.0))
-      first_row = (min(before.y, after.y) + 1.0).floor()
-      (columns[k], slopes[k]) = line_through(before.x, before.y, after.x, after.y, first_row)
+      (columns[k], slopes[k]) =
+        line_through(before.x, before.y, after.x, after.y, F64(i32(first_rows[k])))
     }
 
     for k, cut in block {
@@ -288,7 +295,8 @@ fn Scene.exact_row(self, from: u32, to: u32, band: u8) -> Int {
 // Returns the column in this row, and the slope. For a line that's nearly level, it's all doubtful.
 inline fn line_through(x: F64, y: F64, other_x: F64, other_y: F64, row: F64) -> (Estimate, Int) {
   slope = (other_x - x) / (other_y - y)
-  (column, is_usable) = (estimate(x + slope * (row - y)), slope.abs() <= widest_slope)
+  column = estimate(x + slope * (row - y))
+  is_usable = (slope.abs() <= widest_slope) & ((other_y - y).abs() >= least_height)
   (if is_usable { column } else { 0 }, if is_usable { to_fixed_point(slope) } else { 0 })
 }
 

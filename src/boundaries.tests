@@ -7,14 +7,17 @@ fn is_past(line: Line, row: Int, place: Int) -> Bool {
   at_center + high * (place & (one - 1)) + ((low * (place & (one - 1))) >> 32) >= 0
 }
 
-test "no estimate is off by as much as the tolerance" (seed: u64) {
+fn check_estimates(seed: u64) {
   case = close_call(seed)
   (plan, readings) = (Plan(case.pack, case.size), case.readings.map(reading => reading.pack()))
   var lines = Boundaries(plan)
   lines.find(plan, usual_scale(), readings)
   for boundary in lines.found {
     if boundary.column == 0 or boundary.first_row == boundary.end_row { continue }
-    line = boundary.exact_line(plan, usual_scale(), readings)
+    var line = boundary.exact_line(plan, usual_scale(), readings)
+
+    // Where it warms, that line is where the excess reaches 1, and the estimate is of where it's 0.
+    if boundary.course is :edge(_) and boundary.left < boundary.right { line.at_origin += 1 }
 
     // The error changes steadily from row to row, so it's largest at an end.
     for row in [Int(boundary.first_row), boundary.end_row - 1] {
@@ -22,4 +25,10 @@ test "no estimate is off by as much as the tolerance" (seed: u64) {
       expect not is_past(line, row, place - one - 2 * tolerance) and is_past(line, row, place - one)
     }
   }
+}
+
+test "no estimate is off by as much as the tolerance" (seed: u64) { check_estimates(seed) }
+
+test "nor is one in a sliver, where an excess of 1 is more than the tolerance" {
+  check_estimates(65_536)
 }
