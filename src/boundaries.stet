@@ -69,7 +69,7 @@ pub fn Boundary.exact_line(self, plan: Plan, scale: Scale, readings: [Packed]) -
   face = plan.faces[@face]
   [a, b, c] = face.corners
   match @course {
-    :side(side) => plan.side_line(face, side)
+    :side(side) => plan.rim_line(face.rim(side, (face.left >> side) & 1 == 1))
     :edge(band) => {
       edge = scale.edges[band].units
       excess = [readings[a] - edge, readings[b] - edge, readings[c] - edge]

@@ -79,8 +79,14 @@ fn Patch.overlaps(self, other: Span) -> Bool {
 
 // The sensors have to include a triangle's, so that the box has an area.
 pub fn Grid.around(sensors: [Sensor], size: MapSize) -> Grid {
+  claim every sensor in sensors { result.holds(model.place(result, sensor)) }
+
   var left = sensors[0].x, right = sensors[0].x, bottom = sensors[0].y, top = sensors[0].y
-  for sensor in sensors {
+  for at, sensor in sensors {
+    invariant every earlier in sensors[..at] {
+      left <= earlier.x <= right and bottom <= earlier.y <= top
+    }
+
     (left, right) = (min(left, sensor.x), max(right, sensor.x))
     (bottom, top) = (min(bottom, sensor.y), max(top, sensor.y))
   }
@@ -95,6 +101,10 @@ pub fn Grid.around(sensors: [Sensor], size: MapSize) -> Grid {
     width: (across * size).ceil_div(extent),
     height: (down * size).ceil_div(extent),
   }
+}
+
+pub spec fn Grid.holds(self, at: model.Place) -> Bool {
+  -@extent <= at.x <= @extent * (2 * @width - 1) and -@extent <= at.y <= @extent * (2 * @height - 1)
 }
 
 // A sensor on the right or bottom side of the box belongs to the last pixel.

@@ -2,10 +2,14 @@
 // from left to right. Whatever is found by visiting them in that order needs no sorting.
 import ./canvas { Spot }
 import ./exact { Line }
+import ./floats
 import ./layout { Grid, MapSize }
-import ./mesh { Mesh, Sensor }
+import ./mesh { Mesh, Sensor, Triangle }
+import ./model { Place, area, center, place }
 
-// A sensor's place, measured in pixels from the center of the top left one, to within 2^-38. `row`
+part proofs/order
+
+// A sensor's place, measured in pixels from the center of the top left one, to within 2^-35. `row`
 // is exact: it's the first whose center isn't above the sensor.
 pub data Point { x: F64, y: F64, row: Int }
 
@@ -31,6 +35,10 @@ pub data Plan {
 
 // Fails if two triangles cover the same pixel.
 pub fn Plan.new(pack: Mesh, size: MapSize) -> Plan {
+  claim if succeeds {
+    result.is_sound() and result.sensors == pack.sensors and result.has_faces_of(pack.triangles)
+  }
+
   grid = Grid.around(pack.sensors, size)
   var plan = Plan {
     grid,
@@ -41,17 +49,21 @@ pub fn Plan.new(pack: Mesh, size: MapSize) -> Plan {
     is_in_order: true,
   }
 
-  for triangle in pack.triangles {
-    [a, b, c] = mesh.counterclockwise(pack.sensors, triangle.corners)
-    face = plan.face([u32(a), u32(b), u32(c)])
-    if face.left != 0 { plan.faces.push(face) }
-  }
-
-  plan.join_faces()
-  plan.sort_faces()
+  prove plan.has_sound_points()
+  var faces = plan.list_faces(pack.triangles)
+  spec listed = faces
+  join_faces(edit faces, plan.outside())
+  proof plan.joining_keeps_faces(pack.triangles, listed, faces)
+  sorted = reorder(faces, plan.sweep(faces))
+  proof plan.sorting_keeps_faces(pack.triangles, faces, sorted)
+  plan.faces = sorted
 
   // Triangles that are in order can't share a pixel.
-  if not plan.is_in_order { _ = layout.lay_out(pack, size) }
+  if not plan.check_order(plan.faces) {
+    plan.is_in_order = false
+    _ = layout.lay_out(pack, size)
+  }
+
   plan
 }
 
@@ -63,6 +75,12 @@ pub inline fn next(corner: Int) -> Int {
 }
 
 fn point_of(grid: Grid, sensor: Sensor) -> Point {
+  spec at = place(grid, sensor)
+  proved require grid.holds(at)
+  claim result.stands_for(grid, at)
+
+  proof floats.quotient_is_near(at.x, 2 * grid.extent)
+  proof floats.quotient_is_near(at.y, 2 * grid.extent)
   pixel = F64(2 * grid.extent)
   Point {
     x: F64(2 * (sensor.x - grid.left).units * grid.size - grid.extent) / pixel,
@@ -71,7 +89,45 @@ fn point_of(grid: Grid, sensor: Sensor) -> Point {
   }
 }
 
-fn Plan.face(self, corners: [u32; 3]) -> Face {
+fn Plan.list_faces(self, triangles: [Triangle]) -> List<Face> {
+  proved require @has_sound_points()
+  claim every face in result {
+    @is_sound_face(face) and any triangle in triangles { @is_face_of(face, triangle) }
+  }
+
+  claim every triangle in triangles {
+    @is_flat(triangle) or any face in result { @is_face_of(face, triangle) }
+  }
+
+  var faces = List<Face>()
+  for at, triangle in triangles {
+    invariant every face in faces {
+      @is_sound_face(face) and any earlier in triangles { @is_face_of(face, earlier) }
+    }
+
+    invariant every earlier in triangles[..at] {
+      @is_flat(earlier) or any face in faces { @is_face_of(face, earlier) }
+    }
+
+    face = @face(triangle)
+    if face.left != 0 { faces.push(face) }
+  }
+
+  faces
+}
+
+fn Plan.face(self, triangle: Triangle) -> Face {
+  proved require @has_sound_points()
+  claim @is_sound_face(result) and @is_face_of(result, triangle)
+  claim result.left != 0 or @is_flat(triangle)
+
+  [a, b, c] = mesh.counterclockwise(@sensors, triangle.corners)
+  if mesh.doubled_area(@sensors[a], @sensors[b], @sensors[c]) <= 0 {
+    panic("a mesh's triangles have areas")
+  }
+
+  proof area_is_scaled(@grid, @sensors[a], @sensors[b], @sensors[c])
+  corners = [u32(a), u32(b), u32(c)]
   var left: Sides = 0, right: Sides = 0
   for side in 0..3 {
     (start, end) = (@points[corners[side]].row, @points[corners[next(side)]].row)
@@ -91,21 +147,30 @@ fn Plan.end_row(self, face: Face) -> Int {
   max(@row_of(face, 0), max(@row_of(face, 1), @row_of(face, 2)))
 }
 
-pub fn Plan.side_line(self, face: Face, side: Int) -> Line {
-  Line.of_side(@grid, @sensors[face.corners[side]], @sensors[face.corners[next(side)]])
-}
-
 // Pairs each side with one that runs the other way between the same sensors.
-fn Plan.join_faces(edit self) {
+fn join_faces(edit faces: [Face], outside: u32) {
+  proved require every face in faces { face.is_well_joined(outside) }
+  claim every n, face in faces {
+    face.is_well_joined(outside) and face.has_shape_of((old faces)[n])
+  }
+
   var unpaired = Map<(u32, u32), (Size, Size)>()
-  for number in 0..@faces.size {
-    corners = @faces[number].corners
+  for number in 0..faces.size {
+    invariant every n, face in faces {
+      face.is_well_joined(outside) and face.has_shape_of((old faces)[n])
+    }
+
+    corners = faces[number].corners
     for side in 0..3 {
+      invariant every n, face in faces {
+        face.is_well_joined(outside) and face.has_shape_of((old faces)[n])
+      }
+
       (start, end) = (corners[side], corners[next(side)])
       if unpaired.swap_remove((end, start)) is some((other, other_side)) {
-        far_corner = @faces[other].corners[next(next(other_side))]
-        @faces[number].close(side, far_corner)
-        @faces[other].close(other_side, corners[next(next(side))])
+        far_corner = faces[other].corners[next(next(other_side))]
+        faces[number].close(side, far_corner)
+        faces[other].close(other_side, corners[next(next(side))])
       } else {
         unpaired[(start, end)] = (number, side)
       }
@@ -114,60 +179,63 @@ fn Plan.join_faces(edit self) {
 }
 
 fn Face.close(edit self, side: Int, far_corner: u32) {
+  claim @has_shape_of(old self)
+  claim every outside: u32 {
+    if far_corner < outside and (old self).is_well_joined(outside) { @is_well_joined(outside) }
+  }
+
   @across[side] = far_corner
   @open &= ~(1 << side)
 }
 
-// A face in the current row, with the sides that it has there on its left and right. They stay the
-// same until the row `turns_at`.
-data Crossed { number: Size, left: Size = 0, right: Size = 0, turns_at: Int }
-
-// Sweeps down the rows. A face goes into the order straight after the one that's on its left when
-// it first appears.
-fn Plan.sort_faces(edit self) {
-  var waiting = List.filled_by(@faces.size, number => number)
-  waiting.sort_by_int(number => -@first_row(@faces[number]))
+// Sweeps down the rows, and returns the faces' numbers in what's likely to be their order. A face
+// goes into it straight after the one that's on its left when it first appears.
+fn Plan.sweep(self, faces: [Face]) -> List<Size> {
+  var waiting = List.filled_by(faces.size, number => number)
+  waiting.sort_by_int(number => -@first_row(faces[number]))
 
   // The order is a ring, which starts and ends at `head`.
-  head = @faces.size
+  head = faces.size
   var follower = List.filled(head + 1, head), crossed = List<Crossed>()
   for row in 0..@grid.height {
-    crossed.retain(old_face => old_face.turns_at > row or @end_row(@faces[old_face.number]) > row)
-    while waiting.last() is some(number) and @first_row(@faces[number]) == row {
-      at = crossed.partition_point(other => @is_left_of(@faces[other.number], @faces[number]))
+    crossed.retain(face => face.end_row > row)
+    while waiting.last() is some(number) and @first_row(faces[number]) == row {
+      at = crossed.partition_point(other => @is_left_of(faces[other.number], faces[number]))
       before = if at == 0 { head } else { crossed[at - 1].number }
       (follower[number], follower[before]) = (follower[before], number)
-      crossed.insert(at, Crossed { number, turns_at: row })
+      crossed.insert(at, Crossed { number, end_row: @end_row(faces[number]) })
       waiting.pop()
     }
-
-    for edit face in crossed {
-      if face.turns_at == row { face = @cross(face.number, row) }
-    }
-
-    if not @is_row_in_order(crossed, row) { @is_in_order = false }
   }
 
-  var sorted = List<Face>(), number = follower[head]
+  var order = List<Size>(), number = follower[head]
   while number != head {
-    sorted.push(@faces[number])
+    order.push(number)
     number = follower[number]
   }
 
-  @faces = sorted
+  order
 }
 
-fn Plan.cross(self, number: Size, row: Int) -> Crossed {
-  face = @faces[number]
-  var crossed = Crossed { number, turns_at: @grid.height }
-  for side in 0..3 {
-    (start, end) = (@row_of(face, side), @row_of(face, next(side)))
-    if start <= row < end { crossed.left = side }
-    if end <= row < start { crossed.right = side }
-    if start > row { crossed.turns_at = min(crossed.turns_at, start) }
+data Crossed { number: Size, end_row: Int }
+
+fn reorder(faces: [Face], order: [Size]) -> List<Face> {
+  claim every face in result { faces.has(face) }
+  claim every face in faces { result.has(face) }
+
+  var sorted = List<Face>(), is_taken = List.filled(faces.size, false)
+  for number in order {
+    invariant is_taken.size == faces.size and every face in sorted { faces.has(face) }
+    invariant every n, face in faces {
+      if is_taken[n] { sorted.has(face) }
+    }
+
+    sorted.push(faces[number])
+    is_taken[number] = true
   }
 
-  crossed
+  if is_taken.has(false) { panic("the sweep meets every face") }
+  sorted
 }
 
 // This is only an estimate. It compares them halfway down the height that they share.
@@ -195,25 +263,89 @@ fn Plan.sum_of_sides(self, face: Face, y: F64) -> F64 {
   sum
 }
 
-// This is exact. Each face has to share its side with the next, or else neither has a neighbor
-// there, and the first ends before the second begins.
-fn Plan.is_row_in_order(self, crossed: [Crossed], row: Int) -> Bool {
-  for at in 1..crossed.size {
-    (first, right) = (@faces[crossed[at - 1].number], crossed[at - 1].right)
-    (second, left) = (@faces[crossed[at].number], crossed[at].left)
-    is_fine = if first.across[right] == @outside() {
-      second.across[left] == @outside()
-        and @side_line(first, right).column_at(row) <= @side_line(second, left).column_at(row)
-    } else {
-      first.corners[right] == second.corners[next(left)]
-        and first.corners[next(right)] == second.corners[left]
-        and first.across[right] == second.corners[next(next(left))]
-        and second.across[left] == first.corners[next(next(right))]
-    }
+// A side that crosses some rows, the far corner of its own face, and that of the one beyond it.
+pub data Rim { top: u32, bottom: u32, inner: u32, beyond: u32 }
 
-    if not is_fine { return false }
+pub fn Face.rim(self, side: Int, on_left: Bool) -> Rim {
+  claim result == @rim_at(side, on_left)
+
+  (start, end) = (@corners[side], @corners[next(side)])
+  Rim {
+    top: if on_left { start } else { end },
+    bottom: if on_left { end } else { start },
+    inner: @corners[next(next(side))],
+    beyond: @across[side],
+  }
+}
+
+pub fn Plan.rim_line(self, rim: Rim) -> Line {
+  claim if @place_of(rim.top).y < @place_of(rim.bottom).y {
+    every column: Int {
+      every row: Int { result.is_past(column, row) == @is_past(rim, column, row) }
+    }
   }
 
-  last = crossed.last() else return true
-  @faces[last.number].across[last.right] == @outside()
+  Line.of_side(@grid, @sensors[rim.top], @sensors[rim.bottom])
+}
+
+// This is exact. It goes through the faces in order, keeping the last right side in each row.
+fn Plan.check_order(self, faces: [Face]) -> Bool {
+  proved require @has_sound_points(), every face in faces { @is_sound_face(face) }
+  claim if result {
+    every row in 0..@grid.height { @is_row_in_order(faces, row) }
+  }
+
+  var last = List.filled<Rim?>(@grid.height, none)
+  for number, face in faces {
+    invariant last.size == @grid.height
+    invariant every row, rim in last {
+      rim == @last_rim(faces, number, row) and @is_chained(faces, number, row)
+    }
+
+    if not @add_to_rows(face, edit last) { return false }
+  }
+
+  last.all(rim => rim is not some(found) or found.beyond == @outside())
+}
+
+// Returns whether the face follows the last one in each of its rows.
+fn Plan.add_to_rows(self, face: Face, edit last: [Rim?]) -> Bool {
+  proved require @has_sound_points(), @is_sound_face(face)
+  claim if result {
+    every row, rim in last { @is_added(face, row, (old last)[row], rim) }
+  }
+
+  (first_row, end_row) = (@first_row(face), @end_row(face))
+  (a, b, c) = (@row_of(face, 0), @row_of(face, 1), @row_of(face, 2))
+  for row in first_row..end_row {
+    invariant every n, rim in last {
+      if first_row <= n < row {
+        @is_added(face, n, (old last)[n], rim)
+      } else {
+        rim == (old last)[n]
+      }
+    }
+
+    left = if a <= row < b { 0 } else if b <= row < c { 1 } else { 2 }
+    right = if b <= row < a { 0 } else if c <= row < b { 1 } else { 2 }
+    prove @crosses(face, row)
+      and left == @side_in(face, true, row)
+      and right == @side_in(face, false, row)
+    if not @check_meeting(last[row], face.rim(left, true), row) { return false }
+    last[row] = face.rim(right, false)
+  }
+
+  prove every row in 0..last.size { @crosses(face, row) == (first_row <= row < end_row) }
+  true
+}
+
+inline fn Plan.check_meeting(self, last: Rim?, left: Rim, row: Int) -> Bool {
+  claim if result { @meets(last, left, row) }
+
+  right = last else return left.beyond == @outside()
+  if right.beyond != @outside() {
+    return left == Rim { ..right, inner: right.beyond, beyond: right.inner }
+  }
+
+  left.beyond == @outside() and @rim_line(right).column_at(row) <= @rim_line(left).column_at(row)
 }
