@@ -1,7 +1,8 @@
 // Where a straight line crosses the rows of pixels, in whole numbers, so that nothing is rounded.
+import ./geometry { is_below }
 import ./layout { Corner, Grid }
 import ./mesh { Sensor }
-import ./model { Probe, Trio, center, is_within, place, side_excess }
+import ./model { Probe, Trio, center, is_within, place }
 
 pub data Line { at_origin: i128, per_column: i128, per_row: i128 } where per_column > 0
 
@@ -154,16 +155,9 @@ pub fn first_row(grid: Grid, sensor: Sensor) -> Int {
 // the edge goes with the cooler sensor.
 pub fn first_row_past(grid: Grid, cool: Sensor, warm: Sensor, under: Int, over: Int) -> Int {
   require under >= 0, over > 0
-  spec from = probe(grid, cool, -under)
-  spec to = probe(grid, warm, over)
   claim every row: Int {
-    y = center(grid, 0, row).y
     (row >= result)
-      == if from.at.y < to.at.y {
-        side_excess(from, to, 0, y) > 0
-      } else {
-        side_excess(to, from, 0, y) <= 0
-      }
+      == is_below(probe(grid, cool, -under), probe(grid, warm, over), 0, center(grid, 0, row).y)
   }
 
   (cool_depth, warm_depth) = (i128(depth(grid, cool)), i128(depth(grid, warm)))

@@ -4,6 +4,9 @@ import ./layout { Grid }
 import ./mesh { Sensor }
 import ./scale { Scale }
 
+// It may be outside the map.
+pub data Pixel { column: Int, row: Int }
+
 // How far a point is to the right of the top left pixel's center, and how far below it. A pixel is
 // `2 * grid.extent` wide, so these are whole numbers.
 pub spec data Place { x: Int, y: Int }
@@ -80,10 +83,4 @@ pub proof fn no_false_color(trio: Trio, limit: Int, at: Place) {
 pub proof fn sides_are_shared_out(start: Place, end: Place, at: Place) {
   require start != end
   claim is_within(start, end, at) != is_within(end, start, at)
-}
-
-// How far the temperature is over a limit where a side crosses the height `y`, times the side's
-// height.
-pub spec fn side_excess(top: Probe, bottom: Probe, limit: Int, y: Int) -> Int {
-  (bottom.at.y - y) * (top.reading - limit) + (y - top.at.y) * (bottom.reading - limit)
 }
