@@ -3,15 +3,16 @@
 //
 // A line is found in floating point, with a known bound on its error. Wherever that could make a
 // difference to any pixel, it's solved exactly instead.
-import masks
 import ./exact { Line }
 import ./floats { fine, unit }
+import ./geometry { Side, band_at, is_below, is_cut, is_past_cut, right_side }
 import ./ink
-import ./plan { Face, Plan, Sides, next }
+import ./model { Probe, Trio, area, center }
+import ./plan { Face, Plan, Point, Rim, Sides, has_side, next }
 import ./scale { Scale }
 import ./temperature { Packed }
 
-part proofs/rounding
+part proofs/lines, proofs/rounding
 
 // A place in pixels, with 32 bits after the point. It's raised by one pixel and `tolerance`, so its
 // whole part is the first center that's past it, unless it `is_doubtful`.
@@ -65,15 +66,27 @@ pub fn Boundary.upright(column: Int, rows: Int, left: u8, right: u8) -> Boundary
   }
 }
 
-pub fn Boundary.exact_line(self, plan: Plan, scale: Scale, readings: [Packed]) -> Line {
-  face = plan.faces[@face]
+// All that a frame's map depends on.
+pub data Scene { plan: read Plan, scale: read Scale, readings: [Packed] }
+
+pub fn Scene.exact_line(self, boundary: Boundary) -> Line {
+  claim if @is_solved(boundary) {
+    every column: Int {
+      every row: Int {
+        result.is_past(column, row) == @is_past(boundary, column, row)
+      }
+    }
+  }
+
+  face = @plan.faces[boundary.face]
   [a, b, c] = face.corners
-  match @course {
-    :side(side) => plan.rim_line(face.rim(side, (face.left >> side) & 1 == 1))
+  match boundary.course {
+    :side(side) => @plan.rim_line(face.rim(side, (face.left >> side) & 1 == 1))
     :edge(band) => {
-      edge = scale.edges[band].units
-      excess = [readings[a] - edge, readings[b] - edge, readings[c] - edge]
-      Line.of_edge(plan.grid, plan.sensors[a], plan.sensors[b], plan.sensors[c], excess)
+      (sensors, edge) = (@plan.sensors[..], @scale.edges[band].units)
+      excess = [@readings[a] - edge, @readings[b] - edge, @readings[c] - edge]
+      proof @only_excess_matters(face.corners, edge)
+      Line.of_edge(@plan.grid, sensors[a], sensors[b], sensors[c], excess)
     }
   }
 }
@@ -96,36 +109,52 @@ data Cut { corners: [u32; 3], band: u8, boundary: u32 }
 
 pub fn Boundaries.new(plan: Plan) -> Boundaries {
   Boundaries {
-    bands: List.filled(plan.sensors.size + 1, nothing),
+    bands: List.filled(plan.sensors.size + 1, u8(0)),
     busy: List.filled(plan.faces.size, u32(0)),
   }
 }
 
-pub fn Boundaries.find(edit self, plan: Plan, scale: Scale, readings: [Packed]) {
-  find_bands(scale, readings, edit @bands[..readings.size])
-  busy_count = find_busy(plan.faces, @bands, edit @busy)
-  scene = Scene { plan, scale, readings, bands: @bands }
+pub fn Boundaries.find(edit self, scene: Scene) {
+  proved require scene.is_sound()
+  claim every boundary in @found { scene.is_solved(boundary) }
+
+  scene.find_bands(edit @bands)
+  busy_count = find_busy(scene.plan.faces, @bands, edit @busy)
   @found.clear()
-  for faces in @busy[..busy_count].chunks(256) {
-    @unsolved.clear()
-    scene.list_boundaries(faces, edit @found, edit @unsolved)
-    last = @unsolved.last() else continue
-    @unsolved.grow_to(@unsolved.size.round_up(lanes), copy last)
-    scene.solve(@unsolved, edit @found)
+  var done: Size = 0
+  while done < busy_count {
+    invariant every boundary in @found { scene.is_solved(boundary) }
+
+    end = min(done + 256, busy_count)
+    scene.add_faces(@bands, @busy[done..end], edit @found, edit @unsolved)
+    done = end
   }
 }
 
-simd fn find_bands(scale: Scale, readings: [Packed], edit bands: [u8]) {
-  require bands.size == readings.size
+simd fn Scene.find_bands(self, edit bands: [u8]) {
+  require bands.size == @readings.size + 1
+  claim @has_bands(bands)
 
+  readings = @readings
+  bands[readings.size] = nothing
   for at, reading in readings {
+    invariant bands[readings.size] == nothing and every n in 0..at { bands[n] == @band_among(0, n) }
+
     bands[at] = if temperature.is_measured(reading) { 0 } else { unknown }
   }
 
-  // There are at most 63 edges, so this stays below 256.
-  for edge in scale.edges {
+  for done, edge in @scale.edges {
+    invariant bands[readings.size] == nothing
+      and every n in 0..readings.size { bands[n] == @band_among(done, n) }
+
     units = i32(edge.units)
-    for at, reading in readings { bands[at] = bands[at] +% u8(Int(reading > units)) }
+    for at, reading in readings {
+      invariant bands[readings.size] == nothing
+      invariant every n in 0..readings.size { bands[n] == @band_among(done + Int(n < at), n) }
+
+      // There are at most 63 edges, so this stays below 256.
+      bands[at] = bands[at] +% u8(Int(reading > units))
+    }
   }
 }
 
@@ -143,31 +172,87 @@ fn find_busy(faces: [Face], bands: [u8], edit busy: [u32]) -> Size {
   count
 }
 
-data Scene { plan: read Plan, scale: read Scale, readings: [Packed], bands: [u8] }
+fn Scene.add_faces(
+  self,
+  bands: [u8],
+  busy: [u32],
+  edit found: List<Boundary>,
+  edit unsolved: List<Cut>,
+) {
+  proved require @is_sound(), @has_bands(bands), every boundary in found { @is_solved(boundary) }
+  claim every boundary in found { @is_solved(boundary) }
 
-// Puts the boundaries in order. It solves those along the sides, and leaves the rest blank.
-fn Scene.list_boundaries(self, busy: [u32], edit found: List<Boundary>, edit unsolved: List<Cut>) {
+  unsolved.clear()
   for number in busy {
-    face = @plan.faces[number]
-    [a, b, c] = face.corners
-    coolest = min(@bands[a], min(@bands[b], @bands[c]))
-    warmest = max(@bands[a], max(@bands[b], @bands[c]))
-    if warmest >= unknown {
-      @add_sides(number, face.left, false, edit found)
-      @add_sides(number, face.right, false, edit found)
-      continue
-    }
+    invariant @is_solved_but_for(found, unsolved)
 
-    if face.open & face.left != 0 { @add_sides(number, face.open & face.left, true, edit found) }
-    cools = warmest > coolest + 1 and @cools_to_the_right(face)
-    for passed in 0..warmest - coolest {
-      band = if cools { warmest - 1 - passed } else { coolest + passed }
-      unsolved.push(Cut { corners: face.corners, band, boundary: u32(found.size) })
-      found.push(Boundary { course: :edge(band), face: number })
-    }
-
-    if face.open & face.right != 0 { @add_sides(number, face.open & face.right, true, edit found) }
+    @add_face(bands, number, edit found, edit unsolved)
   }
+
+  last = unsolved.last() else return
+  spec listed = unsolved
+  unsolved.grow_to(unsolved.size.round_up(lanes), copy last)
+  prove every n, cut in listed { cut == unsolved[n] }
+  prove @is_solved_but_for(found, unsolved)
+  @solve(unsolved, edit found)
+}
+
+// Puts a face's boundaries in order. It solves those along the sides, and leaves the rest blank.
+inline fn Scene.add_face(
+  self,
+  bands: [u8],
+  number: u32,
+  edit found: List<Boundary>,
+  edit unsolved: List<Cut>,
+) {
+  proved require @is_sound(), @has_bands(bands), @is_solved_but_for(found, unsolved)
+  claim @is_solved_but_for(found, unsolved)
+
+  face = @plan.faces[number]
+  [a, b, c] = face.corners
+  coolest = min(bands[a], min(bands[b], bands[c]))
+  warmest = max(bands[a], max(bands[b], bands[c]))
+  proof @face_is_sound(number)
+  if warmest >= unknown {
+    @add_sides(bands, number, face.left, true, false, edit found)
+    @add_sides(bands, number, face.right, false, false, edit found)
+    return
+  }
+
+  if face.open & face.left != 0 {
+    @add_sides(bands, number, face.open & face.left, true, true, edit found)
+  }
+
+  cools = warmest > coolest + 1 and @cools_to_the_right(face)
+  for passed in 0..warmest - coolest {
+    invariant @is_solved_but_for(found, unsolved)
+
+    band = if cools { warmest - 1 - passed } else { coolest + passed }
+    prove @is_straddled(face.corners, band)
+    @add_cut(number, face.corners, band, edit found, edit unsolved)
+  }
+
+  if face.open & face.right != 0 {
+    @add_sides(bands, number, face.open & face.right, false, true, edit found)
+  }
+}
+
+inline fn Scene.add_cut(
+  self,
+  number: u32,
+  corners: [u32; 3],
+  band: u8,
+  edit found: List<Boundary>,
+  edit unsolved: List<Cut>,
+) {
+  proved require @is_solved_but_for(found, unsolved), @is_straddled(corners, band)
+  proved require number < @plan.faces.size and corners == @plan.faces[number].corners
+  claim @is_solved_but_for(found, unsolved)
+
+  unsolved.push(Cut { corners, band, boundary: u32(found.size) })
+  found.push(Boundary { course: :edge(band), face: number })
+  prove unsolved[unsolved.size - 1].boundary == found.size - 1
+  prove every n, cut in old unsolved { cut == unsolved[n] }
 }
 
 fn Scene.cools_to_the_right(self, face: Face) -> Bool {
@@ -186,56 +271,124 @@ data Corners {
   excess: [F64; lanes] = [0.0; lanes],
 }
 
-// Solves eight cuts at a time. Each parts one corner, which is `alone`, from the other two, and so
-// crosses the sides `before` and `after` that corner.
-simd fn Scene.solve(self, cuts: [Cut], edit found: [Boundary]) {
-  (points, readings) = (@plan.points[..], @readings[..@plan.points.size])
-  var corners = [Corners {}; 3]
-  for at in 0..cuts.size by lanes {
-    block = cuts[at..at + lanes]
-    for k, cut in block {
-      edge = @scale.edges[cut.band].units
-      for n in 0..3 {
-        sensor = cut.corners[n]
-        (corners[n].x[k], corners[n].y[k]) = (points[sensor].x, points[sensor].y)
-        corners[n].excess[k] = F64(readings[sensor] - edge)
-      }
-    }
+// `warms` is 1 if it's warmer on the right, and else 0.
+data Solution { column: Estimate, slope: Int, first_row: Int, end_row: Int, warms: Int }
 
-    var columns = [0; lanes], slopes = [0; lanes], warms = [0; lanes]
-    var first_rows = [0; lanes], end_rows = [0; lanes], doubts: u32 = 0
-    for k in 0..lanes {
-      [a, b, c] = corners
-      (is_b, is_c) =
-        ((a.excess[k] > 0.0) == (c.excess[k] > 0.0), (a.excess[k] > 0.0) == (b.excess[k] > 0.0))
-      alone = choose(is_b, is_c, a.lane(k), b.lane(k), c.lane(k))
-      before = alone.zero_toward(choose(is_b, is_c, c.lane(k), a.lane(k), b.lane(k)))
-      after = alone.zero_toward(choose(is_b, is_c, b.lane(k), c.lane(k), a.lane(k)))
-      (before_row, after_row) = (estimate(before.y), estimate(after.y))
-      doubts |= if is_doubtful(before_row) | is_doubtful(after_row) { u32(1) << k } else { 0 }
-      (first_rows[k], end_rows[k]) =
-        (min(before_row, after_row) >> 32, max(before_row, after_row) >> 32)
-      warms[k] = Int(warms_to_the_right(before_row, after_row, alone.excess > 0.0))
-      (columns[k], slopes[k]) =
-        line_through(before.x, before.y, after.x, after.y, F64(i32(first_rows[k])))
-    }
+data Solutions {
+  columns: [Estimate; lanes] = [0; lanes],
+  slopes: [Int; lanes] = [0; lanes],
+  first_rows: [Int; lanes] = [0; lanes],
+  end_rows: [Int; lanes] = [0; lanes],
+  warms: [Int; lanes] = [0; lanes],
+}
 
-    for k, cut in block {
-      found[cut.boundary].solve(
-        columns[k],
-        slopes[k],
-        first_rows[k],
-        end_rows[k],
-        cut.band,
-        warms[k],
-      )
-    }
-
-    if doubts == 0 { continue }
-    for k, cut in block {
-      if (doubts >> k) & 1 == 1 { @solve_exactly(cut, edit found[cut.boundary]) }
-    }
+inline fn Solutions.lane(self, k: Int) -> Solution {
+  Solution {
+    column: @columns[k],
+    slope: @slopes[k],
+    first_row: @first_rows[k],
+    end_row: @end_rows[k],
+    warms: @warms[k],
   }
+}
+
+// Solves eight cuts at a time.
+simd fn Scene.solve(self, cuts: [Cut], edit found: [Boundary]) {
+  proved require @is_sound(), @is_solved_but_for(found, cuts)
+  claim every n, boundary in found { @is_solved(boundary) and boundary.fills_in((old found)[n]) }
+
+  var corners = [Corners {}; 3], at: Size = 0
+  while at < cuts.size {
+    invariant at <= cuts.size and @is_solved_up_to(found, old found, cuts, at)
+
+    block = cuts[at..at + lanes]
+    prove every k in 0..lanes { @is_straddled(block[k].corners, block[k].band) }
+    @gather(block, edit corners)
+    (solutions, doubts) = @estimate_all(block, corners)
+    for k, cut in block {
+      invariant @is_solved_up_to(found, old found, cuts, at + k)
+
+      solution = if (doubts >> k) & 1 == 1 { @solve_exactly(cut) } else { solutions.lane(k) }
+      prove @solves(cut.corners, cut.band, solution)
+      spec before = found
+      found[cut.boundary].fill_in(solution, cut.band)
+      proof @one_more_is_solved(before, found, old found, cuts, at + k, solution)
+    }
+
+    at += lanes
+  }
+}
+
+inline fn Scene.gather(self, block: [Cut], edit corners: [Corners; 3]) {
+  require block.size == lanes
+  claim every k in 0..lanes { @are_samples_of(corners, k, block[k]) }
+
+  (points, readings) = (@plan.points[..], @readings[..@plan.points.size])
+  for k, cut in block {
+    invariant every done in 0..k { @are_samples_of(corners, done, block[done]) }
+
+    edge = @scale.edges[cut.band].units
+    [a, b, c] = cut.corners
+    corners[0].put(k, points[a], readings[a] - edge)
+    corners[1].put(k, points[b], readings[b] - edge)
+    corners[2].put(k, points[c], readings[c] - edge)
+  }
+}
+
+inline fn Corners.put(edit self, k: Int, point: Point, excess: Int) {
+  (@x[k], @y[k], @excess[k]) = (point.x, point.y, F64(excess))
+}
+
+// Also returns a bit for each cut whose rows are doubtful.
+inline fn Scene.estimate_all(self, block: [Cut], corners: [Corners; 3]) -> (Solutions, u32) {
+  proved require @is_sound(), block.size == lanes
+  proved require every k in 0..lanes {
+    @is_straddled(block[k].corners, block[k].band) and @are_samples_of(corners, k, block[k])
+  }
+
+  claim every k in 0..lanes {
+    has_bit32(result.1, k) or @solves(block[k].corners, block[k].band, result.0.lane(k))
+  }
+
+  var all = Solutions {}, doubts: u32 = 0
+  for k in 0..lanes {
+    invariant every done in 0..k {
+      has_bit32(doubts, done) or @solves(block[done].corners, block[done].band, all.lane(done))
+    }
+
+    [a, b, c] = corners
+    (found, is_in_doubt) = estimate_cut(a.lane(k), b.lane(k), c.lane(k))
+    proof @estimate_solves(block[k], a.lane(k), b.lane(k), c.lane(k))
+    proof set_bit_if32(doubts, k, is_in_doubt)
+    doubts |= if is_in_doubt { u32(1) <<% k } else { 0 }
+    (all.columns[k], all.slopes[k], all.warms[k]) = (found.column, found.slope, found.warms)
+    (all.first_rows[k], all.end_rows[k]) = (found.first_row, found.end_row)
+  }
+
+  (all, doubts)
+}
+
+// A cut parts one corner, which is `alone`, from the other two, and so crosses the sides before and
+// after that corner. Also returns whether its rows are doubtful.
+inline fn estimate_cut(a: Sample, b: Sample, c: Sample) -> (Solution, Bool) {
+  (is_b, is_c) = ((a.excess > 0.0) == (c.excess > 0.0), (a.excess > 0.0) == (b.excess > 0.0))
+  estimate_from(
+    choose(is_b, is_c, a, b, c),
+    choose(is_b, is_c, b, c, a),
+    choose(is_b, is_c, c, a, b),
+  )
+}
+
+inline fn estimate_from(alone: Sample, second: Sample, third: Sample) -> (Solution, Bool) {
+  (before, after) = (alone.zero_toward(third), alone.zero_toward(second))
+  (before_row, after_row) = (estimate(before.y), estimate(after.y))
+  (first_row, end_row) = (min(before_row, after_row) >> 32, max(before_row, after_row) >> 32)
+  warms = Int(warms_to_the_right(before_row, after_row, alone.excess > 0.0))
+  (column, slope) = line_through(before.x, before.y, after.x, after.y, F64(i32(first_row)))
+  (
+    Solution { column, slope, first_row, end_row, warms },
+    is_doubtful(before_row) | is_doubtful(after_row),
+  )
 }
 
 data Sample { x: F64, y: F64, excess: F64 }
@@ -261,35 +414,58 @@ inline fn warms_to_the_right(before_row: Int, after_row: Int, is_alone_over: Boo
   (before_row > after_row) == is_alone_over
 }
 
-inline fn Boundary.solve(
-  edit self,
-  column: Estimate,
-  slope: Int,
-  first_row: Int,
-  end_row: Int,
-  band: u8,
-  warms: Int,
-) {
+inline fn Boundary.fill_in(edit self, solution: Solution, band: u8) {
+  claim @face == old @face and @course == old @course and @is_drawn_as(solution, band)
+
+  Solution { column, slope, first_row, end_row, warms } = solution
   (@column, @slope, @first_row, @end_row) = (column, slope, u16(first_row), u16(end_row))
   (@left, @right) = (u8(2 * (band + 1 - warms)), u8(2 * (band + warms)))
 }
 
 // Finds the rows, and leaves the columns doubtful.
-fn Scene.solve_exactly(self, cut: Cut, edit boundary: Boundary) {
-  is_over = cut.corners.map(sensor => @bands[sensor] > cut.band)
-  alone = if is_over[0] == is_over[2] { 1 } else if is_over[0] == is_over[1] { 2 } else { 0 }
-  before = @exact_row(cut.corners[alone], cut.corners[next(next(alone))], cut.band)
-  after = @exact_row(cut.corners[alone], cut.corners[next(alone)], cut.band)
-  warms = Int(warms_to_the_right(before, after, is_over[alone]))
-  boundary.solve(0, 0, min(before, after), max(before, after), cut.band, warms)
+fn Scene.solve_exactly(self, cut: Cut) -> Solution {
+  proved require @is_sound(), @is_straddled(cut.corners, cut.band)
+  claim @solves(cut.corners, cut.band, result)
+
+  edge = @scale.edges[cut.band].units
+  [a, b, c] = cut.corners
+  (alone, second, third) = if (@readings[a] > edge) == (@readings[c] > edge) {
+    (b, c, a)
+  } else if (@readings[a] > edge) == (@readings[b] > edge) {
+    (c, a, b)
+  } else {
+    (a, b, c)
+  }
+
+  (before, after) = (@exact_row(alone, third, cut.band), @exact_row(alone, second, cut.band))
+  warms = Int(warms_to_the_right(before, after, @readings[alone] > edge))
+  solution = Solution {
+    column: 0,
+    slope: 0,
+    first_row: min(before, after),
+    end_row: max(before, after),
+    warms,
+  }
+
+  proof @rows_are_right(@trio(cut.corners), edge, before, after, solution)
+  solution
 }
 
 // The first row that's past the point between two sensors where this band ends.
 fn Scene.exact_row(self, from: u32, to: u32, band: u8) -> Int {
+  claim @is_first_below(result, @probe(from), @probe(to), @edge(band))
+
   edge = @scale.edges[band].units
   (cool, warm) = if @readings[from] > edge { (to, from) } else { (from, to) }
   (under, over) = (edge - @readings[cool], @readings[warm] - edge)
-  exact.first_row_past(@plan.grid, @plan.sensors[cool], @plan.sensors[warm], under, over)
+  first = exact.first_row_past(@plan.grid, @plan.sensors[cool], @plan.sensors[warm], under, over)
+  prove every row: Int {
+    (row >= first) == is_below(@probe(from), @probe(to), edge, @y_of(row))
+  } by {
+    geometry.below_by_excess(@probe(from), @probe(to), edge, @y_of(row))
+  }
+
+  first
 }
 
 // Returns the column in this row, and the slope. For a line that's nearly level, it's all doubtful.
@@ -300,50 +476,89 @@ inline fn line_through(x: F64, y: F64, other_x: F64, other_y: F64, row: F64) -> 
   (if is_usable { column } else { 0 }, if is_usable { to_fixed_point(slope) } else { 0 })
 }
 
-// Adds these sides of a face, unless there are stripes on both sides of one.
-fn Scene.add_sides(self, number: u32, sides: Sides, is_known: Bool, edit found: List<Boundary>) {
-  face = @plan.faces[number]
-  var rest = u64(sides)
-  while rest != 0 {
-    side = masks.first_set_bit(rest)
-    rest = masks.clear_first_set_bit(rest)
-    on_left = (face.left >> side) & 1 == 1
-    (start, end) = (face.corners[side], face.corners[next(side)])
-    (top, bottom) = (if on_left { start } else { end }, if on_left { end } else { start })
-    beyond = @bands[face.across[side]]
-    if beyond != nothing and beyond | @bands[top] | @bands[bottom] >= unknown { continue }
+// Adds these sides of a face, which are all on its left or all on its right.
+fn Scene.add_sides(
+  self,
+  bands: [u8],
+  number: u32,
+  sides: Sides,
+  on_left: Bool,
+  is_known: Bool,
+  edit found: List<Boundary>,
+) {
+  proved require @is_sound(),
+    @has_bands(bands),
+    @are_sides_of(number, sides, on_left),
+    is_known == @is_known(@face(number))
+  claim @adds_solved(old found, found)
 
-    (upper, lower) = (@plan.points[top], @plan.points[bottom])
+  for side in 0..3 {
+    invariant @adds_solved(old found, found)
 
-    // The side is cut wherever the band beside it changes.
-    var band = @bands[top], first_row = upper.row
-    last_band = if is_known or beyond != nothing { @bands[bottom] } else { band }
-    loop {
-      next_band = band + u8(Int(band < last_band)) - u8(Int(band > last_band))
-      end_row = if band == last_band {
-        lower.row
-      } else {
-        @exact_row(top, bottom, min(band, next_band))
-      }
-
-      if first_row < end_row {
-        inner = if is_known { ink.of_band(band) } else { ink.stripes }
-        outer = if beyond == nothing { ink.paper } else { ink.of_band(band) }
-        (column, slope) = line_through(upper.x, upper.y, lower.x, lower.y, F64(first_row))
-        found.push(Boundary {
-          column,
-          slope,
-          first_row: u16(first_row),
-          end_row: u16(end_row),
-          left: if on_left { outer } else { inner },
-          right: if on_left { inner } else { outer },
-          course: :side(u8(side)),
-          face: number,
-        })
-      }
-
-      if band == last_band { break }
-      (band, first_row) = (next_band, end_row)
+    if (sides >> side) & 1 == 1 {
+      @add_side(bands, number, side, on_left, is_known, edit found)
     }
+  }
+}
+
+// Adds nothing if there are stripes on both sides of it.
+inline fn Scene.add_side(
+  self,
+  bands: [u8],
+  number: u32,
+  side: Int,
+  on_left: Bool,
+  is_known: Bool,
+  edit found: List<Boundary>,
+) {
+  proved require @is_sound(),
+    @has_bands(bands),
+    @is_side_of(number, side, on_left),
+    is_known == @is_known(@face(number))
+  claim @adds_solved(old found, found)
+
+  rim = @plan.faces[number].rim(side, on_left)
+  Rim { top, bottom, .. } = rim
+  beyond = bands[rim.beyond]
+  if beyond != nothing and beyond | bands[top] | bands[bottom] >= unknown { return }
+
+  (upper, lower) = (@plan.points[top], @plan.points[bottom])
+
+  // The side is cut wherever the band beside it changes.
+  var band = bands[top], first_row = upper.row
+  last_band = if is_known or beyond != nothing { bands[bottom] } else { band }
+  loop {
+    invariant @adds_solved(old found, found) and upper.row <= first_row
+    invariant min(bands[top], last_band) <= band <= max(bands[top], last_band)
+
+    next_band = band + u8(Int(band < last_band)) - u8(Int(band > last_band))
+    end_row = if band == last_band {
+      lower.row
+    } else {
+      @exact_row(top, bottom, min(band, next_band))
+    }
+
+    proof if band != last_band { @band_changes_at(rim, min(band, next_band), end_row) }
+    if first_row < end_row {
+      inner = if is_known { ink.of_band(band) } else { ink.stripes }
+      outer = if beyond == nothing { ink.paper } else { ink.of_band(band) }
+      (column, slope) = line_through(upper.x, upper.y, lower.x, lower.y, F64(first_row))
+      boundary = Boundary {
+        column,
+        slope,
+        first_row: u16(first_row),
+        end_row: u16(end_row),
+        left: if on_left { outer } else { inner },
+        right: if on_left { inner } else { outer },
+        course: :side(u8(side)),
+        face: number,
+      }
+
+      proof @side_is_solved(boundary, side, on_left, upper, lower)
+      found.push(boundary)
+    }
+
+    if band == last_band { break }
+    (band, first_row) = (next_band, end_row)
   }
 }

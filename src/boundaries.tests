@@ -11,10 +11,12 @@ fn check_estimates(seed: u64) {
   case = close_call(seed)
   (plan, readings) = (Plan(case.pack, case.size), case.readings.map(reading => reading.pack()))
   var lines = Boundaries(plan)
-  lines.find(plan, usual_scale(), readings)
+  scale = usual_scale()
+  scene = Scene { plan, scale, readings }
+  lines.find(scene)
   for boundary in lines.found {
     if boundary.column == 0 or boundary.first_row == boundary.end_row { continue }
-    var line = boundary.exact_line(plan, usual_scale(), readings)
+    var line = scene.exact_line(boundary)
 
     // Where it warms, that line is where the excess reaches 1, and the estimate is of where it's 0.
     if boundary.course is :edge(_) and boundary.left < boundary.right { line.at_origin += 1 }

@@ -56,14 +56,14 @@ proof fn negative_quotient(n: Int, d: Int, q: Int) {
 }
 
 pub proof fn whole_is_close(n: Int) {
-  require -2 <= n <= 8200
+  require -8202 <= n <= 8202
   claim (fine(F64(n)) - n * unit).abs() <= 4000
 
   fine_is_close(F64(n))
 }
 
 pub proof fn sum_is_close(a: F64, b: F64) {
-  require a.abs() <= 8200.0, b.abs() <= 17_000.0
+  require a.abs() <= 8300.0, b.abs() <= 17_000.0
   claim (fine(a + b) - fine(a) - fine(b)).abs() <= 20_000
   claim (fine(a - b) - fine(a) + fine(b)).abs() <= 20_000
 

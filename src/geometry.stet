@@ -30,6 +30,22 @@ pub spec fn is_below(p: Probe, q: Probe, limit: Int, y: Int) -> Bool {
   if cool.at.y < warm.at.y { excess > 0 } else { excess >= 0 }
 }
 
+pub proof fn below_by_excess(p: Probe, q: Probe, limit: Int, y: Int) {
+  spec cool = if p.reading > limit { q } else { p }
+  spec warm = if p.reading > limit { p } else { q }
+
+  require cool.reading <= limit
+
+  claim is_below(p, q, limit, y) == is_below(
+    Probe { ..cool, reading: cool.reading - limit },
+    Probe { ..warm, reading: warm.reading - limit },
+    0,
+    y,
+  )
+
+  unfold is_below(p, q, limit, y)
+}
+
 pub proof fn along_side(side: Side, limit: Int, y: Int) {
   spec is_top_over = side.top.reading > limit
   spec is_bottom_over = side.bottom.reading > limit
@@ -139,11 +155,11 @@ proof fn weights_place_the_row(wa: Int, wb: Int, wc: Int, ya: Int, yb: Int, yc: 
   sign_of_product(wc, yc)
 }
 
-spec fn product_sign(a: Int, b: Int) -> Int {
+pub spec fn product_sign(a: Int, b: Int) -> Int {
   if a == 0 or b == 0 { 0 } else if (a > 0) == (b > 0) { 1 } else { -1 }
 }
 
-proof fn sign_of_product(a: Int, b: Int) { claim (a * b).sign() == product_sign(a, b) }
+pub proof fn sign_of_product(a: Int, b: Int) { claim (a * b).sign() == product_sign(a, b) }
 
 // If a row's two ends are on different sides of a limit, the limit is passed once between them. If
 // they aren't, it isn't passed.

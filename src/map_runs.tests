@@ -1,6 +1,6 @@
 // Compares the runs with the plain version's pixels.
 import ./bands
-import ./boundaries { Boundaries }
+import ./boundaries { Boundaries, Scene }
 import ./canvas { Canvas, Spot }
 import ./layout { MapSize }
 import ./mesh { Mesh }
@@ -14,12 +14,14 @@ fn fast(plan: Plan, readings: [Reading]) -> (List<u8>, Counts) {
   sheet = Sheet { row_length: plan.grid.width + 4, rows: plan.grid.height + 2, left: 2, top: 1 }
   var lines = Boundaries(plan), map = MapRuns(sheet, 50), counts = Counts {}
   var pixels = List.filled(sheet.row_length * sheet.rows, u8(255))
-  lines.find(plan, usual_scale(), packed)
+  scale = usual_scale()
+  scene = Scene { plan, scale, readings: packed }
+  lines.find(scene)
   map.start(lines.found)
   for first_row in List.filled_by(sheet.rows.ceil_div(7), n => 7 * n).reversed() {
     end_row = min(first_row + 7, sheet.rows)
     map.load(first_row, end_row, lines.found, plan.is_in_order, boundary => {
-      boundary.exact_line(plan, usual_scale(), packed)
+      scene.exact_line(boundary)
     })
 
     map.count(first_row, end_row, ink.of_band(usual_scale().first_hot), edit counts)

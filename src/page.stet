@@ -1,5 +1,5 @@
 // Puts a frame's picture together, as runs of ink that go straight into its file.
-import ./boundaries { Boundaries, Boundary }
+import ./boundaries { Boundaries, Boundary, Scene }
 import ./canvas { Canvas, Spot }
 import ./deflate { RunTable, Snippet, Stream }
 import ./font
@@ -41,8 +41,11 @@ pub type Page {
   blank_row: Snippet,
   legend_rows: List<Snippet>,
 }
+  claim @plan.is_sound()
 
 pub fn Page.new(take plan: Plan, take scale: Scale) -> Page {
+  proved require plan.is_sound()
+
   legend_left = map_origin.column + plan.grid.width + margin
   width = max(legend_left + legend.width(scale) + margin, min_width)
   height = map_origin.row + max(plan.grid.height, legend.height(scale)) + margin
@@ -119,7 +122,10 @@ pub fn Painter.draw(edit self, page: Page, number: Int, frame: Frame, survey: Su
 }
 
 fn Painter.draw_body(edit self, page: Page, readings: [Packed]) -> Counts {
-  @boundaries.find(page.plan, page.scale, readings)
+  require readings.size == page.plan.sensors.size
+
+  scene = Scene { plan: page.plan, scale: page.scale, readings }
+  @boundaries.find(scene)
   @boundaries.found.push(
     Boundary.upright(page.plan.grid.width + margin, page.legend_rows.size, ink.paper, ink.legend)
   )
@@ -132,7 +138,7 @@ fn Painter.draw_body(edit self, page: Page, readings: [Packed]) -> Counts {
     end_row = min(first_row + strip_rows, page.sheet.rows - 1)
     if not @map.has_rows(first_row - 1, end_row + 1) {
       @map.load(first_row - 1, end_row + 1, @boundaries.found, page.plan.is_in_order, boundary => {
-        boundary.exact_line(page.plan, page.scale, readings)
+        scene.exact_line(boundary)
       })
     }
 

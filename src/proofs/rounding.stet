@@ -2,7 +2,7 @@
 part of boundaries
 
 // The exact point (x / w, y / w), in pixels.
-pub spec data Ratio { x: Int, y: Int, w: Int }
+spec data Ratio { x: Int, y: Int, w: Int }
 
 // Whether two floats are within 2^-33 of a point that's on the map.
 spec fn Ratio.is_near(self, x: F64, y: F64) -> Bool {
@@ -35,16 +35,8 @@ proof fn fixed_point_is_close(x: F64) {
 
 // The bound on rounding: the line that's worked out in floats passes within `tolerance` of both
 // exact points.
-pub proof fn line_is_close(
-  p: Ratio,
-  q: Ratio,
-  x: F64,
-  y: F64,
-  other_x: F64,
-  other_y: F64,
-  row: Int,
-) {
-  require p.is_near(x, y), q.is_near(other_x, other_y), 0 <= row <= 8200, is_between(row, p, q)
+proof fn line_is_close(p: Ratio, q: Ratio, x: F64, y: F64, other_x: F64, other_y: F64, row: Int) {
+  require p.is_near(x, y), q.is_near(other_x, other_y), is_between(row, p, q)
 
   spec line = line_through(x, y, other_x, other_y, F64(row))
   claim (line.0 == 0 and line.1 == 0)
@@ -57,11 +49,12 @@ pub proof fn line_is_close(
     floats.fine_is_close(y)
     floats.fine_is_close(other_y)
     floats.fine_is_close(slope)
+    row_is_between(p, q, fine(y), fine(other_y), row)
+    prove -8202 <= row <= 8202
     floats.whole_is_close(row)
     floats.sum_is_close(other_x, x)
     floats.sum_is_close(other_y, y)
     floats.sum_is_close(F64(row), y)
-    row_is_between(p, q, fine(y), fine(other_y), row)
     shorter_in_floats(to_row, down)
     slope_is_close(across, down, to_row)
     floats.product_is_close(slope, down)
@@ -121,7 +114,7 @@ proof fn slope_is_close(across: F64, down: F64, to_row: F64) {
 // (x, y) is near the point, and near the line through (c, row) with the slope s.
 proof fn end_is_close(p: Ratio, x: Int, y: Int, c: Int, s: Int, column: Int, slope: Int, row: Int) {
   require p.w > 0,
-    0 <= row <= 8200,
+    -8202 <= row <= 8202,
     -4097 * unit <= s <= 4097 * unit,
     -8201 * unit <= y <= 8201 * unit
   require (x * p.w - p.x * unit).abs() <= (1 << 15) * p.w,
@@ -131,7 +124,7 @@ proof fn end_is_close(p: Ratio, x: Int, y: Int, c: Int, s: Int, column: Int, slo
     ((column - one - tolerance) * (1 << 16) - c).abs() <= 86_000
   claim p.is_within_tolerance(column, slope, row)
 
-  small_product(slope * (1 << 16) - s, y - row * unit, 86_000, 16_401 * unit)
+  small_product(slope * (1 << 16) - s, y - row * unit, 86_000, 16_403 * unit)
   near_miss = x * one - (column - one - tolerance) * unit - slope * (y - row * unit)
   prove near_miss.abs() <= 30_000 * unit
   small_product(near_miss, p.w, 30_000 * unit, p.w)
@@ -141,7 +134,7 @@ proof fn end_is_close(p: Ratio, x: Int, y: Int, c: Int, s: Int, column: Int, slo
 }
 
 // A quantity that changes evenly from pixel to pixel, such as a triangle's excess.
-pub spec data Plane { at_origin: Int, per_column: Int, per_row: Int }
+spec data Plane { at_origin: Int, per_column: Int, per_row: Int }
 
 spec fn Plane.at(self, point: Ratio) -> Int {
   @at_origin * point.w + @per_column * point.x + @per_row * point.y
@@ -149,7 +142,7 @@ spec fn Plane.at(self, point: Ratio) -> Int {
 
 // If a plane is 0 at two points that an estimated line passes near, then in each row between them
 // it changes sign just where the estimate says, unless that's doubtful.
-pub proof fn estimate_decides(
+proof fn estimate_decides(
   plane: Plane,
   p: Ratio,
   q: Ratio,
@@ -231,7 +224,7 @@ proof fn crossing_decides(plane: Plane, crossing: Ratio, place: Int, row: Int, c
 }
 
 // A row's estimate needs no slope.
-pub proof fn row_is_decided(y: F64, n: Int, w: Int) {
+proof fn row_is_decided(y: F64, n: Int, w: Int) {
   require w > 0, y.abs() <= 8200.0, floats.is_near(y, n, w, 1 << 15), not is_doubtful(estimate(y))
 
   spec row = estimate(y) >> 32
