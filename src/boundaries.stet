@@ -7,12 +7,12 @@ import ./exact { Line }
 import ./floats { fine, unit }
 import ./geometry { Side, band_at, is_below, is_cut, is_past_cut, right_side }
 import ./ink
-import ./model { Probe, Trio, area, center }
+import ./model { Pixel, Probe, Trio, area, center }
 import ./plan { Face, Plan, Point, Rim, Sides, has_side, next }
 import ./scale { Scale }
 import ./temperature { Packed }
 
-part proofs/lines, proofs/rounding
+part proofs/lines, proofs/rounding, proofs/walk
 
 // A place in pixels, with 32 bits after the point. It's raised by one pixel and `tolerance`, so its
 // whole part is the first center that's past it, unless it `is_doubtful`.
@@ -69,6 +69,30 @@ pub fn Boundary.upright(column: Int, rows: Int, left: u8, right: u8) -> Boundary
 // All that a frame's map depends on.
 pub data Scene { plan: read Plan, scale: read Scale, readings: [Packed] }
 
+// The rule for a pixel's ink, which is paper unless a triangle covers it.
+pub spec fn Scene.shows(self, color: Int, pixel: Pixel) -> Bool {
+  (every face in @plan.faces {
+    if @covers(face, pixel) { @suits(color, face, pixel) }
+  }) and (color == ink.paper or any face in @plan.faces { @covers(face, pixel) })
+}
+
+pub spec fn Scene.covers(self, face: Face, pixel: Pixel) -> Bool {
+  opaque
+
+  trio = @trio(face.corners)
+  model.is_inside(trio.a.at, trio.b.at, trio.c.at, @center_of(pixel))
+}
+
+// A triangle with a failed sensor is striped, and any other has the band of each pixel's center.
+pub spec fn Scene.suits(self, color: Int, face: Face, pixel: Pixel) -> Bool {
+  if not @is_known(face) { return color == ink.stripes }
+  color % 2 == 0 and @trio(face.corners).is_in_band(@scale, @center_of(pixel), color / 2)
+}
+
+pub spec fn Scene.center_of(self, pixel: Pixel) -> model.Place {
+  center(@plan.grid, pixel.column, pixel.row)
+}
+
 pub fn Scene.exact_line(self, boundary: Boundary) -> Line {
   claim if @is_solved(boundary) {
     every column: Int {
@@ -117,17 +141,32 @@ pub fn Boundaries.new(plan: Plan) -> Boundaries {
 pub fn Boundaries.find(edit self, scene: Scene) {
   proved require scene.is_sound()
   claim every boundary in @found { scene.is_solved(boundary) }
+  claim if scene.plan.is_in_order {
+    every pixel: Pixel { scene.is_right(scene.walk(@found, pixel), pixel) }
+  }
 
   scene.find_bands(edit @bands)
-  busy_count = find_busy(scene.plan.faces, @bands, edit @busy)
+  busy_count = scene.find_busy(@bands, edit @busy)
   @found.clear()
   var done: Size = 0
   while done < busy_count {
-    invariant every boundary in @found { scene.is_solved(boundary) }
+    invariant done <= busy_count and every boundary in @found { scene.is_solved(boundary) }
+    invariant scene.has_faces(@found, @busy[..done])
 
     end = min(done + 256, busy_count)
-    scene.add_faces(@bands, @busy[done..end], edit @found, edit @unsolved)
+    prove @busy[..end][..done] == @busy[..done]
+    scene.add_faces(@bands, @busy[..end], done, edit @found, edit @unsolved)
     done = end
+  }
+
+  prove if scene.plan.is_in_order {
+    every pixel: Pixel { scene.is_right(scene.walk(@found, pixel), pixel) }
+  } by {
+    prove every pixel: Pixel {
+      scene.is_right(scene.drawn(scene.plan.faces.size, pixel), pixel)
+    } by {
+      scene.map_is_right(pixel)
+    }
   }
 }
 
@@ -159,34 +198,66 @@ simd fn Scene.find_bands(self, edit bands: [u8]) {
 }
 
 // Lists the faces that have more than one band, a failed sensor or an open side.
-fn find_busy(faces: [Face], bands: [u8], edit busy: [u32]) -> Size {
-  require busy.size == faces.size
+fn Scene.find_busy(self, bands: [u8], edit busy: [u32]) -> Size {
+  require busy.size == @plan.faces.size
+  proved require @is_sound(), @has_bands(bands)
+
+  // Leaving out the others changes no pixel.
+  claim result <= busy.size and every pixel: Pixel {
+    @after_faces(busy[..result], pixel) == @drawn(@plan.faces.size, pixel)
+  }
 
   var count: Size = 0
-  for number, face in faces {
-    [a, b, c] = face.corners
+  for number, face in @plan.faces {
+    invariant count <= number
+      and every pixel: Pixel { @after_faces(busy[..count], pixel) == @drawn(number, pixel) }
+
+    spec listed = busy[..count]
     busy[count] = u32(number)
-    count += Int(((bands[a] & ~unknown) ^ bands[b]) | (bands[a] ^ bands[c]) | face.open != 0)
+    is_busy = needs_work(face, bands)
+    prove busy[..count] == listed and busy[..count + 1][..count] == listed
+    prove if not is_busy {
+      every pixel: Pixel { @drawn(number + 1, pixel) == @drawn(number, pixel) }
+    } by {
+      prove every pixel: Pixel { @drawn(number + 1, pixel) == @drawn(number, pixel) } by {
+        @idle_face_adds_nothing(number, bands, @drawn(number, pixel), pixel)
+      }
+    }
+
+    count += Int(is_busy)
   }
 
   count
 }
 
+// It may say no if `a` and `c` have failed, but then each of the face's neighbors is unknown too.
+inline fn needs_work(face: Face, bands: [u8]) -> Bool {
+  claim result or is_idle(face, bands)
+
+  [a, b, c] = face.corners
+  ((bands[a] & ~unknown) ^ bands[b]) | (bands[a] ^ bands[c]) | face.open != 0
+}
+
+// Adds the boundaries of the busy faces from `first` on.
 fn Scene.add_faces(
   self,
   bands: [u8],
   busy: [u32],
+  first: Size,
   edit found: List<Boundary>,
   edit unsolved: List<Cut>,
 ) {
   proved require @is_sound(), @has_bands(bands), every boundary in found { @is_solved(boundary) }
+  proved require first <= busy.size and @has_faces(found, busy[..first])
   claim every boundary in found { @is_solved(boundary) }
+  claim @has_faces(found, busy)
 
   unsolved.clear()
-  for number in busy {
-    invariant @is_solved_but_for(found, unsolved)
+  for at in first..busy.size {
+    invariant @is_solved_but_for(found, unsolved) and @has_faces(found, busy[..at])
 
-    @add_face(bands, number, edit found, edit unsolved)
+    @add_face(bands, busy[at], edit found, edit unsolved)
+    prove busy[..at + 1][..at] == busy[..at]
   }
 
   last = unsolved.last() else return
@@ -194,7 +265,11 @@ fn Scene.add_faces(
   unsolved.grow_to(unsolved.size.round_up(lanes), copy last)
   prove every n, cut in listed { cut == unsolved[n] }
   prove @is_solved_but_for(found, unsolved)
+  spec blank = found
   @solve(unsolved, edit found)
+  prove every pixel: Pixel { @walk(found, pixel) == @walk(blank, pixel) } by {
+    @filling_in_keeps_walk(blank, found, pixel)
+  }
 }
 
 // Puts a face's boundaries in order. It solves those along the sides, and leaves the rest blank.
@@ -207,6 +282,9 @@ inline fn Scene.add_face(
 ) {
   proved require @is_sound(), @has_bands(bands), @is_solved_but_for(found, unsolved)
   claim @is_solved_but_for(found, unsolved)
+  claim every pixel: Pixel {
+    @walk(found, pixel) == @after_face(@walk(old found, pixel), @face(number), pixel)
+  }
 
   face = @plan.faces[number]
   [a, b, c] = face.corners
@@ -224,8 +302,18 @@ inline fn Scene.add_face(
   }
 
   cools = warmest > coolest + 1 and @cools_to_the_right(face)
+  spec before = found
+  prove every pixel: Pixel {
+    @walk(before, pixel)
+      == @after_sides(@walk(old found, pixel), face, face.open & face.left, true, pixel)
+  }
+
+  prove coolest == @coolest(face) and warmest == @warmest(face) and cools == @cools(face)
   for passed in 0..warmest - coolest {
     invariant @is_solved_but_for(found, unsolved)
+    invariant every pixel: Pixel {
+      @walk(found, pixel) == @after_cuts(@walk(before, pixel), face, passed, pixel)
+    }
 
     band = if cools { warmest - 1 - passed } else { coolest + passed }
     prove @is_straddled(face.corners, band)
@@ -248,18 +336,28 @@ inline fn Scene.add_cut(
   proved require @is_solved_but_for(found, unsolved), @is_straddled(corners, band)
   proved require number < @plan.faces.size and corners == @plan.faces[number].corners
   claim @is_solved_but_for(found, unsolved)
+  claim every pixel: Pixel {
+    @walk(found, pixel) == @after_cut(@walk(old found, pixel), corners, band, pixel)
+  }
 
   unsolved.push(Cut { corners, band, boundary: u32(found.size) })
   found.push(Boundary { course: :edge(band), face: number })
+  prove found[..found.size - 1] == old found
   prove unsolved[unsolved.size - 1].boundary == found.size - 1
   prove every n, cut in old unsolved { cut == unsolved[n] }
 }
 
 fn Scene.cools_to_the_right(self, face: Face) -> Bool {
+  claim result == (geometry.warming_sign(@trio(face.corners)) < 0)
+
   [a, b, c] = face.corners
   sensors = @plan.sensors
-  i128((sensors[c].y - sensors[a].y).units) * (@readings[b] - @readings[a])
-    < i128((sensors[b].y - sensors[a].y).units) * (@readings[c] - @readings[a])
+  (by_b, by_c) = (
+    i128((sensors[c].y - sensors[a].y).units) * (@readings[b] - @readings[a]),
+    i128((sensors[b].y - sensors[a].y).units) * (@readings[c] - @readings[a]),
+  )
+  prove @trio(face.corners).warming() == 2 * @plan.grid.size * (by_b - by_c)
+  by_b < by_c
 }
 
 const lanes = 8
@@ -491,9 +589,21 @@ fn Scene.add_sides(
     @are_sides_of(number, sides, on_left),
     is_known == @is_known(@face(number))
   claim @adds_solved(old found, found)
+  claim every pixel: Pixel {
+    @walk(found, pixel)
+      == @after_sides(@walk(old found, pixel), @face(number), sides, on_left, pixel)
+  }
 
   for side in 0..3 {
     invariant @adds_solved(old found, found)
+    invariant every pixel: Pixel {
+      @walk(found, pixel)
+        == if @plan.side_in(@face(number), on_left, pixel.row) < side {
+          @after_sides(@walk(old found, pixel), @face(number), sides, on_left, pixel)
+        } else {
+          @walk(old found, pixel)
+        }
+    }
 
     if (sides >> side) & 1 == 1 {
       @add_side(bands, number, side, on_left, is_known, edit found)
@@ -516,20 +626,43 @@ inline fn Scene.add_side(
     @is_side_of(number, side, on_left),
     is_known == @is_known(@face(number))
   claim @adds_solved(old found, found)
+  claim every pixel: Pixel {
+    @walk(found, pixel) == @after_side(
+      @walk(old found, pixel),
+      @face(number).rim_at(side, on_left),
+      on_left,
+      is_known,
+      pixel,
+    )
+  }
 
   rim = @plan.faces[number].rim(side, on_left)
   Rim { top, bottom, .. } = rim
   beyond = bands[rim.beyond]
-  if beyond != nothing and beyond | bands[top] | bands[bottom] >= unknown { return }
+  is_hidden = beyond != nothing and beyond | bands[top] | bands[bottom] >= unknown
+  prove (beyond == nothing) == @is_open(rim) and is_hidden == @is_hidden(rim)
+  if is_hidden { return }
 
   (upper, lower) = (@plan.points[top], @plan.points[bottom])
 
   // The side is cut wherever the band beside it changes.
   var band = bands[top], first_row = upper.row
-  last_band = if is_known or beyond != nothing { bands[bottom] } else { band }
+  shows_bands = is_known or beyond != nothing
+  last_band = if shows_bands { bands[bottom] } else { band }
+  prove if shows_bands { band == @band(top) and last_band == @band(bottom) }
+  proof @side_stays_in_range(rim)
   loop {
     invariant @adds_solved(old found, found) and upper.row <= first_row
     invariant min(bands[top], last_band) <= band <= max(bands[top], last_band)
+    invariant if shows_bands { @band_begins(rim, band, first_row) } else { first_row == upper.row }
+    invariant every pixel: Pixel {
+      @walk(found, pixel)
+        == if pixel.row < first_row {
+          @after_side(@walk(old found, pixel), rim, on_left, is_known, pixel)
+        } else {
+          @walk(old found, pixel)
+        }
+    }
 
     next_band = band + u8(Int(band < last_band)) - u8(Int(band > last_band))
     end_row = if band == last_band {
@@ -538,7 +671,8 @@ inline fn Scene.add_side(
       @exact_row(top, bottom, min(band, next_band))
     }
 
-    proof if band != last_band { @band_changes_at(rim, min(band, next_band), end_row) }
+    proof if shows_bands { @band_lasts(rim, band, next_band, first_row, end_row) }
+    spec before = found
     if first_row < end_row {
       inner = if is_known { ink.of_band(band) } else { ink.stripes }
       outer = if beyond == nothing { ink.paper } else { ink.of_band(band) }
@@ -556,6 +690,15 @@ inline fn Scene.add_side(
 
       proof @side_is_solved(boundary, side, on_left, upper, lower)
       found.push(boundary)
+      prove found[..found.size - 1] == before
+      prove every pixel: Pixel {
+        @walk(found, pixel)
+          == if first_row <= pixel.row < end_row {
+            @after_side(@walk(before, pixel), rim, on_left, is_known, pixel)
+          } else {
+            @walk(before, pixel)
+          }
+      }
     }
 
     if band == last_band { break }
