@@ -9,6 +9,7 @@ import ./geometry { Side, band_at, is_below, is_cut, is_past_cut, right_side }
 import ./ink
 import ./model { Pixel, Probe, Trio, area, center }
 import ./plan { Face, Plan, Point, Rim, Sides, has_side, next }
+import ./png
 import ./scale { Scale }
 import ./temperature { Packed }
 
@@ -38,8 +39,8 @@ inline fn to_fixed_point(pixels: F64) -> Int {
 
 inline fn estimate(pixels: F64) -> Estimate { to_fixed_point(pixels) + one + tolerance }
 
-// What a boundary follows: a side of its face, or the edge above a band.
-pub type Course = side(u8) | edge(u8)
+// What a boundary follows: a side of its face, the edge above a band, or the left of the legend.
+pub type Course = side(u8) | edge(u8) | legend
 
 // In each of its rows, the ink changes from `left` to `right`. `column` is for the first row, and
 // `slope` is what each row adds.
@@ -54,26 +55,24 @@ pub data Boundary {
   face: u32,
 }
 
-// A boundary that runs straight down from row 0, and belongs to no face.
-pub fn Boundary.upright(column: Int, rows: Int, left: u8, right: u8) -> Boundary {
-  Boundary {
-    column: column * one + one / 2,
-    end_row: u16(rows),
-    left,
-    right,
-    course: :side(0),
-    face: 0,
-  }
-}
-
 // All that a frame's map depends on.
 pub data Scene { plan: read Plan, scale: read Scale, readings: [Packed] }
 
 // The rule for a pixel's ink, which is paper unless a triangle covers it.
 pub spec fn Scene.shows(self, color: Int, pixel: Pixel) -> Bool {
+  opaque
+
+  if not @is_on_map(pixel.column, pixel.row) {
+    return color == ink.paper or color == ink.legend or color == png.row_start
+  }
+
   (every face in @plan.faces {
     if @covers(face, pixel) { @suits(color, face, pixel) }
   }) and (color == ink.paper or any face in @plan.faces { @covers(face, pixel) })
+}
+
+pub spec fn Scene.is_on_map(self, column: Int, row: Int) -> Bool {
+  0 <= column < @plan.grid.width and 0 <= row < @plan.grid.height
 }
 
 pub spec fn Scene.covers(self, face: Face, pixel: Pixel) -> Bool {
@@ -94,6 +93,7 @@ pub spec fn Scene.center_of(self, pixel: Pixel) -> model.Place {
 }
 
 pub fn Scene.exact_line(self, boundary: Boundary) -> Line {
+  claim boundary.course is not :legend
   claim if @is_solved(boundary) {
     every column: Int {
       every row: Int {
@@ -112,6 +112,7 @@ pub fn Scene.exact_line(self, boundary: Boundary) -> Line {
       proof @only_excess_matters(face.corners, edge)
       Line.of_edge(@plan.grid, sensors[a], sensors[b], sensors[c], excess)
     }
+    :legend => panic("the legend's column is never doubtful")
   }
 }
 
@@ -122,7 +123,7 @@ const nothing: u8 = 64
 // The boundaries of one frame, in the order that every row meets them. `bands` has each sensor's.
 // `busy` is room to list the faces that need work, and `unsolved` for the lines across them.
 pub type Boundaries {
-  pub found: List<Boundary> = [],
+  pub readonly found: List<Boundary> = [],
   bands: List<u8>,
   busy: List<u32>,
   unsolved: List<Cut> = [],
@@ -138,11 +139,12 @@ pub fn Boundaries.new(plan: Plan) -> Boundaries {
   }
 }
 
-pub fn Boundaries.find(edit self, scene: Scene) {
+// The legend is in the first `legend_rows` rows, from `legend_column` on.
+pub fn Boundaries.find(edit self, scene: Scene, legend_column: Size, legend_rows: u16) {
+  require legend_column >= scene.plan.grid.width
   proved require scene.is_sound()
-  claim every boundary in @found { scene.is_solved(boundary) }
   claim if scene.plan.is_in_order {
-    every pixel: Pixel { scene.is_right(scene.walk(@found, pixel), pixel) }
+    every last in legend_column..1 << 32 { scene.is_drawn_by(@found, last) }
   }
 
   scene.find_bands(edit @bands)
@@ -159,15 +161,22 @@ pub fn Boundaries.find(edit self, scene: Scene) {
     done = end
   }
 
-  prove if scene.plan.is_in_order {
-    every pixel: Pixel { scene.is_right(scene.walk(@found, pixel), pixel) }
-  } by {
-    prove every pixel: Pixel {
-      scene.is_right(scene.drawn(scene.plan.faces.size, pixel), pixel)
-    } by {
-      scene.map_is_right(pixel)
+  legend = Boundary {
+    column: legend_column * one + one / 2,
+    end_row: legend_rows,
+    left: ink.paper,
+    right: ink.legend,
+    course: :legend,
+    face: 0,
+  }
+
+  proof if scene.plan.is_in_order {
+    prove every last in legend_column..1 << 32 { scene.is_drawn_by(@found + [legend], last) } by {
+      scene.frame_is_drawn(@found, legend, legend_column, last)
     }
   }
+
+  @found.push(legend)
 }
 
 simd fn Scene.find_bands(self, edit bands: [u8]) {

@@ -13,7 +13,7 @@ fn check_estimates(seed: u64) {
   var lines = Boundaries(plan)
   scale = usual_scale()
   scene = Scene { plan, scale, readings }
-  lines.find(scene)
+  lines.find(scene, plan.grid.width, 0)
   for boundary in lines.found {
     if boundary.column == 0 or boundary.first_row == boundary.end_row { continue }
     var line = scene.exact_line(boundary)

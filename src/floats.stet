@@ -71,6 +71,18 @@ pub proof fn sum_is_close(a: F64, b: F64) {
   fine_is_close(b)
   fine_is_close(a + b)
   fine_is_close(a - b)
+  whole_sum(a, b, fine(a), fine(b), fine(a + b), fine(a - b))
+}
+
+proof fn whole_sum(a: F64, b: F64, x: Int, y: Int, sum: Int, difference: Int) {
+  require a.abs() <= 8300.0, b.abs() <= 17_000.0
+  require -30_001 * unit <= x <= 30_001 * unit, -30_001 * unit <= y <= 30_001 * unit
+  require -30_001 * unit <= sum <= 30_001 * unit, -30_001 * unit <= difference <= 30_001 * unit
+  require (F64(x) - a * F64(unit)).abs() <= 1100.0, (F64(y) - b * F64(unit)).abs() <= 2200.0
+  require (F64(sum) - (a + b) * F64(unit)).abs() <= 3300.0,
+    (F64(difference) - (a - b) * F64(unit)).abs() <= 3300.0
+  claim -20_000 <= sum - x - y <= 20_000
+  claim -20_000 <= difference - x + y <= 20_000
 }
 
 pub proof fn product_is_close(a: F64, b: F64) {

@@ -1,10 +1,13 @@
 // Turns a frame's boundaries into the runs of each row. The map lies on a sheet of paper, and each
 // row of that begins with the byte that PNG asks for, so the runs cover the very bytes to compress.
-import ./boundaries { Boundary, is_doubtful, one }
-import ./exact { Descent, Line }
+import ./boundaries { Boundary, Scene, Walk, is_doubtful, one }
+import ./exact { Descent }
 import ./ink
+import ./model { Pixel }
 import ./png
 import ./runs { Run, ink_of, lanes, position_of }
+
+part proofs/placing
 
 // How many pixels are over the warning temperature, and how many are unknown.
 pub data Counts { hot: Int = 0, unknown: Int = 0 }
@@ -15,7 +18,7 @@ pub data Sheet { row_length: Size, rows: Size, left: Size, top: Size }
 // `totals[row]` is how many runs come before that row. The window has the runs from `first_row`
 // up to `end_row`, and positions count from its start.
 pub type MapRuns {
-  sheet: Sheet,
+  pub readonly sheet: Sheet,
   totals: List<Int>,
   cursors: List<u32>,
   window: List<Run>,
@@ -26,6 +29,8 @@ pub type MapRuns {
 
 // To save memory, the window only has more than `window_size` runs if the rows asked for do.
 pub fn MapRuns.new(sheet: Sheet, window_size: Size = 1 << 18) -> MapRuns {
+  claim result.sheet == sheet
+
   var window = List<Run>()
   window.reserve(window_size)
   MapRuns {
@@ -39,18 +44,41 @@ pub fn MapRuns.new(sheet: Sheet, window_size: Size = 1 << 18) -> MapRuns {
 
 // Begins a frame, with an empty window.
 pub fn MapRuns.start(edit self, found: [Boundary]) {
+  spec is_sane = every boundary in found { boundary.first_row <= boundary.end_row }
+  claim if is_sane { @is_started(found) }
+  claim @first_row == 0 and @end_row == 0
+
   (@first_row, @end_row) = (0, 0)
+  top = @sheet.top
   edit totals = @totals[..]
   totals.fill(0)
-  for boundary in found {
-    totals[@sheet.top + boundary.first_row] += 1
-    totals[@sheet.top + boundary.end_row] -= 1
+  for done, boundary in found {
+    invariant if is_sane {
+      every row, total in totals {
+        total == crossing(found[..done], row - top) - crossing(found[..done], row - top - 1)
+      }
+    }
+
+    totals[top + boundary.first_row] += 1
+    totals[top + boundary.end_row] -= 1
+    prove found[..done + 1][..done] == found[..done]
   }
 
   var in_row = 2, before = 0
-  for edit total in totals {
-    in_row += total
-    total = before
+  for row in 0..totals.size {
+    invariant if is_sane {
+      in_row == 2 + crossing(found, row - top - 1)
+        and (every later in row..totals.size {
+          totals[later] == crossing(found, later - top) - crossing(found, later - top - 1)
+        })
+        and (every earlier in 0..row {
+          (if earlier + 1 < row { totals[earlier + 1] } else { before })
+            == totals[earlier] + 2 + crossing(found, earlier - top)
+        })
+    }
+
+    in_row += totals[row]
+    totals[row] = before
     before += in_row
   }
 }
@@ -59,44 +87,90 @@ pub fn MapRuns.has_rows(self, first_row: Int, end_row: Int) -> Bool {
   @first_row <= first_row and end_row <= @end_row
 }
 
-// Moves the window to these rows, and as many more as fit. If the boundaries aren't `in_order` in
-// every row, it sorts the runs. `solve` is asked for a boundary whose estimate is doubtful.
-pub fn MapRuns.load(
-  edit self,
-  first_row: Size,
-  end_row: Size,
-  found: [Boundary],
-  in_order: Bool,
-  solve: fn(Boundary) -> Line,
-) {
+// Whether a row's runs are sorted, fill the row, and give each of its pixels the right ink.
+pub spec fn MapRuns.shows_row(self, scene: Scene, row: Int) -> Bool {
+  @first_row <= row < @end_row
+    and @end_row < @totals.size
+    and shows_row(
+      scene,
+      @window,
+      @totals[row] - @totals[@first_row],
+      @totals[row + 1] - @totals[@first_row],
+      @sheet,
+      (row - @first_row) * @sheet.row_length,
+      row - @sheet.top,
+    )
+}
+
+pub spec fn MapRuns.shows(self, scene: Scene) -> Bool {
+  every row in @first_row..@end_row { @shows_row(scene, row) }
+}
+
+// Moves the window to these rows, and as many more as fit. If the plan isn't in order, it sorts the
+// runs.
+pub fn MapRuns.load(edit self, first_row: Size, end_row: Size, found: [Boundary], scene: Scene) {
+  require first_row <= end_row, 1 <= @sheet.left <= @sheet.row_length
+  proved require if scene.plan.is_in_order {
+    @is_started(found) and scene.is_drawn_by(found, @sheet.row_length - @sheet.left)
+  }
+
+  claim @first_row == first_row and @end_row >= end_row
+  claim if scene.plan.is_in_order { @is_started(found) and @shows(scene) }
+
   most_rows = min(@sheet.rows - first_row, runs.position_limit / @sheet.row_length - 2)
   most_runs = @totals[first_row] + @window_size
   fitting = @totals[first_row + 1..=first_row + most_rows].partition_point(n => n <= most_runs)
   (@first_row, @end_row) = (first_row, max(first_row + fitting, end_row))
-  @start_rows()
+  view = @view()
+  proof scene.rows_are_sane(found, @sheet.row_length - @sheet.left)
+  @start_rows(view, found, scene)
 
   var done: Size = 0
   loop {
-    (placed, doubtful_row) = place(found[done..], @view(), in_order, edit @cursors, edit @window)
-    done += placed
-    if done == found.size { break }
-    @place_exactly(found[done], doubtful_row, in_order, solve(found[done]))
-    done += 1
+    invariant done <= found.size
+      and view.has_placed(scene, found, done, view.first_row, @cursors, @window)
+
+    (doubtful, row) = view.place(scene, found, done, edit @cursors, edit @window)
+    if doubtful == found.size { break }
+    view.place_exactly(scene, found, doubtful, row, edit @cursors, edit @window)
+    done = doubtful + 1
   }
 
-  if not in_order { @sort_rows() }
+  if not scene.plan.is_in_order { return @sort_rows() }
+  prove every row in @first_row..@end_row { @shows_row(scene, row) } by {
+    @index_is_first_run(view, found, row)
+    @index_is_first_run(view, found, row + 1)
+    view.row_is_finished(scene, found, @cursors, @window, @sheet, row - @sheet.top)
+  }
 }
 
-fn MapRuns.start_rows(edit self) {
+fn MapRuns.start_rows(edit self, view: View, found: [Boundary], scene: Scene) {
+  require @first_row <= @end_row < @totals.size
+  proved require @is_seen_as(view), if scene.plan.is_in_order { @is_started(found) }
+  claim view.has_placed(scene, found, 0, view.first_row, @cursors, @window)
+
   size = @index_of(@end_row)
   @window.grow_to(size + 1 + lanes, 0)
   @window[size] = runs.run(@position_of(@end_row), png.row_start)
+  spec in_order = scene.plan.is_in_order
+  proof if in_order { @index_is_first_run(view, found, @end_row) }
   for row in @first_row..@end_row {
+    invariant if in_order { view.has_ending(found, @window) }
+    invariant if in_order {
+      every done in Int(view.first_row)..row - view.top {
+        view.has_heading(found, done, @cursors, @window)
+      }
+    }
+
     (at, start) = (@index_of(row), runs.run(@position_of(row), png.row_start))
+    proof if in_order { @index_is_first_run(view, found, row) }
+    proof view.rows_are_apart(found, row - view.top)
     @window[at] = start
     @window[at + 1] = start + runs.pixel + i32(ink.paper - png.row_start)
     @cursors[row] = u32(at + 2)
   }
+
+  proof if in_order { view.nothing_is_placed(scene, found, @cursors, @window) }
 }
 
 pub fn MapRuns.all(self) -> [Run] { @window }
@@ -106,13 +180,16 @@ pub inline fn MapRuns.index_of(self, row: Int) -> Size { @totals[row] - @totals[
 pub inline fn MapRuns.position_of(self, row: Int) -> Int { (row - @first_row) * @sheet.row_length }
 
 // The window in the map's own rows. `origin` is the position of the map's top left pixel.
-data View { first_row: i32, end_row: i32, top: u16, row_length: u16, origin: i32 }
+data View { first_row: i32, end_row: i32, top: u16, left: u16, row_length: u16, origin: i32 }
 
 fn MapRuns.view(self) -> View {
+  claim @is_seen_as(result)
+
   View {
     first_row: i32(@first_row - @sheet.top),
     end_row: i32(@end_row - @sheet.top),
     top: u16(@sheet.top),
+    left: u16(@sheet.left),
     row_length: u16(@sheet.row_length),
     origin: i32(@position_of(@sheet.top) + @sheet.left),
   }
@@ -125,53 +202,132 @@ inline fn label(boundary: Boundary, in_order: Bool) -> u8 {
 
 inline fn is_in_window(position: Int) -> Bool { 0 <= position < runs.position_limit * one }
 
-// Adds a run to each of each boundary's rows, and stops where one is doubtful. Returns how many it
-// finished, and the row that it stopped in.
-simd fn place(
+// Adds a run to each row of each boundary from `first` on, and stops where one is doubtful. Returns
+// that boundary's number and the row, or else how many boundaries there are.
+simd fn View.place(
+  self,
+  scene: Scene,
   found: [Boundary],
-  view: View,
-  in_order: Bool,
+  first: Size,
   edit cursors: [u32],
   edit window: [Run],
 ) -> (Size, Int) {
-  for number, boundary in found {
-    first_row = max(Int(boundary.first_row), view.first_row)
-    end_row = min(Int(boundary.end_row), view.end_row)
-    if first_row >= end_row { continue }
+  proved require first <= found.size,
+    @can_place(scene, found),
+    @has_placed(scene, found, first, @first_row, cursors, window)
+  claim result.0 <= found.size
+  claim if result.0 < found.size {
+    max(Int(found[result.0].first_row), @first_row)
+        <= result.1
+        < min(Int(found[result.0].end_row), @end_row)
+      and @has_placed(scene, found, result.0, result.1, cursors, window)
+  } else {
+    @has_placed(scene, found, found.size, @first_row, cursors, window)
+  }
+
+  in_order = scene.plan.is_in_order
+  for number in first..found.size {
+    invariant @has_placed(scene, found, number, @first_row, cursors, window)
+
+    boundary = found[number]
+    first_row = max(Int(boundary.first_row), @first_row)
+    end_row = min(Int(boundary.end_row), @end_row)
+    proof @skip_rows(scene, found, number, @first_row, first_row, cursors, window)
+    if first_row >= end_row {
+      proof @finish_boundary(scene, found, number, first_row, cursors, window)
+      continue
+    }
 
     color = i32(label(boundary, in_order))
-    step = boundary.slope + Int(view.row_length) * one
-    var position = boundary.column
+    step = boundary.slope + Int(@row_length) * one
+    start = boundary.column
       + boundary.slope * (first_row - boundary.first_row)
-      + (view.origin + first_row * view.row_length) * one
+      + (@origin + first_row * @row_length) * one
 
     // If both ends are in the window, so is every position between them, and none can wrap.
-    if not (is_in_window(position) & is_in_window(position + step * (end_row - first_row - 1))) {
+    if not (is_in_window(start) & is_in_window(start + step * (end_row - first_row - 1))) {
       panic("a boundary stays on its sheet")
     }
 
-    edit row_cursors = cursors[view.top + first_row..view.top + end_row]
+    var position = start
+    edit row_cursors = cursors[@top + first_row..@top + end_row]
     for at in 0..row_cursors.size {
+      invariant if at < end_row - first_row { position == start + step * at }
+      invariant @has_placed(scene, found, number, first_row + at, cursors, window)
+
       if is_doubtful(position) { return (number, first_row + at) }
+      proof between_ends(start, step, at, end_row - first_row - 1)
+      proof if at + 1 < end_row - first_row {
+        between_ends(start, step, at + 1, end_row - first_row - 1)
+      }
+
+      run = (i32.wrap(position >> 32) <<% 8) | color
+      proof if in_order {
+        @estimate_is_run(scene, found, number, first_row + at, position, run)
+      }
+
+      spec old_cursors = cursors
+      spec old_window = window
       cursor = row_cursors[at]
-      window[cursor] = (i32.wrap(position >> 32) <<% 8) | color
+      window[cursor] = run
       row_cursors[at] = cursor + 1
+      proof @one_more_run(
+        scene,
+        found,
+        number,
+        first_row + at,
+        run,
+        old_cursors,
+        old_window,
+        cursors,
+        window,
+      )
       position = position +% step
     }
+
+    proof @finish_boundary(scene, found, number, end_row, cursors, window)
   }
 
   (found.size, 0)
 }
 
-fn MapRuns.place_exactly(edit self, boundary: Boundary, from: Int, in_order: Bool, line: Line) {
-  view = @view()
+// Adds the rest of one boundary's runs.
+fn View.place_exactly(
+  self,
+  scene: Scene,
+  found: [Boundary],
+  number: Size,
+  from: Int,
+  edit cursors: [u32],
+  edit window: [Run],
+) {
+  proved require number < found.size,
+    @can_place(scene, found),
+    @has_placed(scene, found, number, from, cursors, window)
+  proved require max(Int(found[number].first_row), @first_row)
+    <= from
+    < min(Int(found[number].end_row), @end_row)
+  claim @has_placed(scene, found, number + 1, @first_row, cursors, window)
+
+  (boundary, in_order) = (found[number], scene.plan.is_in_order)
+  (line, end_row) = (scene.exact_line(boundary), min(Int(boundary.end_row), @end_row))
   var descent = Descent(line, from)
-  for row in from..min(Int(boundary.end_row), view.end_row) {
-    edit cursor = @cursors[view.top + row]
-    position = view.origin + row * view.row_length + descent.next_column()
-    @window[cursor] = runs.run(position, label(boundary, in_order))
-    cursor += 1
+  for row in from..end_row {
+    invariant descent.line == line
+      and descent.row == row
+      and @has_placed(scene, found, number, row, cursors, window)
+
+    column = descent.next_column()
+    run = runs.run(@origin + row * @row_length + column, label(boundary, in_order))
+    proof if in_order { @column_is_run(scene, found, number, row, line, column, run) }
+    spec old_cursors = cursors
+    spec old_window = window
+    window[cursors[@top + row]] = run
+    cursors[@top + row] += 1
+    proof @one_more_run(scene, found, number, row, run, old_cursors, old_window, cursors, window)
   }
+
+  proof @finish_boundary(scene, found, number, end_row, cursors, window)
 }
 
 // Each triangle adds its ink to the paper's and takes it away again. No pixel is in two of them, so

@@ -16,14 +16,11 @@ fn fast(plan: Plan, readings: [Reading]) -> (List<u8>, Counts) {
   var pixels = List.filled(sheet.row_length * sheet.rows, u8(255))
   scale = usual_scale()
   scene = Scene { plan, scale, readings: packed }
-  lines.find(scene)
+  lines.find(scene, plan.grid.width, 0)
   map.start(lines.found)
   for first_row in List.filled_by(sheet.rows.ceil_div(7), n => 7 * n).reversed() {
     end_row = min(first_row + 7, sheet.rows)
-    map.load(first_row, end_row, lines.found, plan.is_in_order, boundary => {
-      scene.exact_line(boundary)
-    })
-
+    map.load(first_row, end_row, lines.found, scene)
     map.count(first_row, end_row, ink.of_band(usual_scale().first_hot), edit counts)
     edit strip = pixels[first_row * sheet.row_length..]
     for at in 0..map.index_of(end_row) {

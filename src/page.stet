@@ -1,5 +1,5 @@
 // Puts a frame's picture together, as runs of ink that go straight into its file.
-import ./boundaries { Boundaries, Boundary, Scene }
+import ./boundaries { Boundaries, Scene }
 import ./canvas { Canvas, Spot }
 import ./deflate { RunTable, Snippet, Stream }
 import ./font
@@ -42,6 +42,10 @@ pub type Page {
   legend_rows: List<Snippet>,
 }
   claim @plan.is_sound()
+
+  // There's paper on all sides of the map.
+  claim @sheet.left >= 1 and @sheet.left + @plan.grid.width + margin <= @sheet.row_length < 1 << 32
+  claim @sheet.top >= 1 and @sheet.top + @plan.grid.height < @sheet.rows
 
 pub fn Page.new(take plan: Plan, take scale: Scale) -> Page {
   proved require plan.is_sound()
@@ -122,24 +126,23 @@ pub fn Painter.draw(edit self, page: Page, number: Int, frame: Frame, survey: Su
 }
 
 fn Painter.draw_body(edit self, page: Page, readings: [Packed]) -> Counts {
-  require readings.size == page.plan.sensors.size
+  require readings.size == page.plan.sensors.size, @map.sheet == page.sheet
 
   scene = Scene { plan: page.plan, scale: page.scale, readings }
-  @boundaries.find(scene)
-  @boundaries.found.push(
-    Boundary.upright(page.plan.grid.width + margin, page.legend_rows.size, ink.paper, ink.legend)
-  )
+  @boundaries.find(scene, page.plan.grid.width + margin, u16(page.legend_rows.size))
+  proof scene.rows_are_sane(@boundaries.found, page.sheet.row_length - page.sheet.left)
   @map.start(@boundaries.found)
   @marks.update(page.plan.spots, readings, page.scale.warning())
   @file.clear()
 
   var counts = Counts {}
   for first_row in 1..page.sheet.rows - 1 by strip_rows {
+    invariant @map.sheet == page.sheet
+    invariant if page.plan.is_in_order { @map.is_started(@boundaries.found) and @map.shows(scene) }
+
     end_row = min(first_row + strip_rows, page.sheet.rows - 1)
     if not @map.has_rows(first_row - 1, end_row + 1) {
-      @map.load(first_row - 1, end_row + 1, @boundaries.found, page.plan.is_in_order, boundary => {
-        scene.exact_line(boundary)
-      })
+      @map.load(first_row - 1, end_row + 1, @boundaries.found, scene)
     }
 
     @map.count(first_row, end_row, ink.of_band(page.scale.first_hot), edit counts)

@@ -63,6 +63,7 @@ pub spec fn Scene.is_past(self, boundary: Boundary, column: Int, row: Int) -> Bo
   match boundary.course {
     :side(side) => @plan.is_past(face.rim_at(side, has_side(face.left, side)), column, row)
     :edge(band) => is_past_cut(@trio(face.corners), @edge(band), center(@plan.grid, column, row))
+    :legend => column >= boundary.column.floor_div(one)
   }
 }
 
@@ -83,9 +84,15 @@ pub spec fn Scene.is_solved(self, boundary: Boundary) -> Bool {
   opaque
 
   face = @face(boundary.face)
-  boundary.face < @plan.faces.size and @is_estimated(boundary) and match boundary.course {
-    :side(side) => @is_side_of(boundary.face, side, has_side(face.left, side))
-    :edge(band) => boundary.right % 2 == 0
+  boundary.first_row <= boundary.end_row and @is_estimated(boundary) and match boundary.course {
+    :side(side) => {
+      rim = face.rim_at(side, has_side(face.left, side))
+      @is_side_of(boundary.face, side, has_side(face.left, side))
+        and @plan.row_at(rim.top) <= boundary.first_row
+        and boundary.end_row <= @plan.row_at(rim.bottom)
+    }
+    :edge(band) => boundary.face < @plan.faces.size
+      and boundary.right % 2 == 0
       and @has_rows(
         @trio(face.corners),
         @edge(band),
@@ -93,6 +100,7 @@ pub spec fn Scene.is_solved(self, boundary: Boundary) -> Bool {
         boundary.end_row,
         boundary.right / 2 - band,
       )
+    :legend => false
   }
 }
 
@@ -104,7 +112,7 @@ spec fn Scene.has_rows(
   end_row: Int,
   warms: Int,
 ) -> Bool {
-  every row: Int {
+  first_row <= end_row and every row: Int {
     (first_row <= row < end_row) == is_cut(trio, limit, @y_of(row))
       and if first_row <= row < end_row {
         warms == Int(right_side(trio, @y_of(row)).is_over(limit, @y_of(row)))

@@ -48,8 +48,50 @@ proof fn Scene.filling_in_keeps_walk(self, blank: [Boundary], found: [Boundary],
   }
 }
 
-pub spec fn Scene.is_right(self, walk: Walk, pixel: Pixel) -> Bool {
-  if 0 <= pixel.row < @plan.grid.height { walk.is_sorted and @shows(walk.ink, pixel) }
+// All that the runs need of a frame's boundaries, none of which is to the right of `last_column`.
+pub spec fn Scene.is_drawn_by(self, found: [Boundary], last_column: Int) -> Bool {
+  opaque
+
+  (every boundary in found { @can_be_placed(boundary, last_column) }) and every pixel: Pixel {
+    @walk(found, pixel).is_sorted and @shows(@walk(found, pixel).ink, pixel)
+  }
+}
+
+pub spec fn Scene.can_be_placed(self, boundary: Boundary, last_column: Int) -> Bool {
+  opaque
+
+  (boundary.course is :legend or @is_solved(boundary))
+    and boundary.first_row <= boundary.end_row
+    and @is_estimated(boundary)
+    and every row in Int(boundary.first_row)..boundary.end_row {
+      not @is_past(boundary, -1, row) and @is_past(boundary, last_column, row)
+    }
+}
+
+pub proof fn Scene.rows_are_sane(self, found: [Boundary], last_column: Int) {
+  claim if @is_drawn_by(found, last_column) {
+    every boundary in found {
+      @can_be_placed(boundary, last_column) and boundary.first_row <= boundary.end_row
+    }
+  }
+
+  unfold @is_drawn_by(found, last_column)
+}
+
+// Once a boundary is solved, the walk goes by its own rows and ink.
+pub proof fn Scene.walk_takes_it_as_it_is(self, walk: Walk, boundary: Boundary, pixel: Pixel) {
+  require boundary.course is :legend or @is_solved(boundary)
+  claim @after(walk, boundary, pixel)
+    == if boundary.first_row <= pixel.row < boundary.end_row {
+      walk.step(@is_past(boundary, pixel.column, pixel.row), boundary.right)
+    } else {
+      walk
+    }
+
+  unfold @is_solved(boundary)
+  if boundary.course is :edge(band) {
+    unfold @after_cut(walk, @face(boundary.face).corners, band, pixel)
+  }
 }
 
 // What the code adds for each side, cut and face
@@ -585,19 +627,26 @@ proof fn Scene.map_is_right(self, pixel: Pixel) {
 
   require @is_sound(), @plan.is_in_order
 
-  claim @is_right(walk, pixel)
+  claim walk.is_sorted and @shows(walk.ink, pixel)
 
-  if 0 <= pixel.row < @plan.grid.height {
-    @faces_are_drawn(@plan.faces.size, pixel)
-    prove walk.is_sorted and @is_settled(@plan.faces.size, walk.ink, pixel)
-    prove every n, face in @plan.faces {
-      if @covers(face, pixel) { @suits(walk.ink, face, pixel) }
-    } by {
-      @face_is_sound(n)
-      prove walk.ink == @ink_of(face, pixel)
-      @band_is_the_models(face, pixel)
-    }
+  if pixel.row < 0 or pixel.row >= @plan.grid.height {
+    @other_rows_are_empty(@plan.faces.size, pixel.row)
   }
+
+  @faces_are_drawn(@plan.faces.size, pixel)
+  prove walk.is_sorted and @is_settled(@plan.faces.size, walk.ink, pixel)
+  prove every n, face in @plan.faces {
+    if @covers(face, pixel) {
+      @suits(walk.ink, face, pixel) and @is_on_map(pixel.column, pixel.row)
+    }
+  } by {
+    @face_is_sound(n)
+    prove walk.ink == @ink_of(face, pixel)
+    @band_is_the_models(face, pixel)
+    @face_is_on_map(n, pixel)
+  }
+
+  unfold @shows(walk.ink, pixel)
 }
 
 proof fn Scene.band_is_the_models(self, face: Face, pixel: Pixel) {
@@ -612,4 +661,141 @@ proof fn Scene.band_is_the_models(self, face: Face, pixel: Pixel) {
   if band < @scale.edges.size {
     prove not geometry.is_over(@trio(face.corners), @scale.edges[band].units, @center_of(pixel))
   }
+}
+
+// The edges of the map
+
+proof fn Scene.sensor_is_on_map(self, sensor: Int) {
+  require @is_sound(), 0 <= sensor < @readings.size
+  claim @plan.grid.holds(@plan.place_of(sensor)) and 0 <= @plan.row_at(sensor) <= @plan.grid.height
+
+  unfold @plan.points[sensor].stands_for(@plan.grid, @plan.place_of(sensor))
+  @rows_match_places(sensor, -1)
+  @rows_match_places(sensor, @plan.grid.height)
+}
+
+proof fn Scene.other_rows_are_empty(self, count: Int, row: Int) {
+  require @is_sound(), 0 <= count <= @plan.faces.size, row < 0 or row >= @plan.grid.height
+  decreases count
+  claim @plan.is_chained(@plan.faces, count, row)
+    and @plan.last_rim(@plan.faces, count, row) is none
+
+  if count > 0 {
+    @other_rows_are_empty(count - 1, row)
+    @face_is_sound(count - 1)
+    @sensor_is_on_map(@face(count - 1).corners[0])
+    @sensor_is_on_map(@face(count - 1).corners[1])
+    @sensor_is_on_map(@face(count - 1).corners[2])
+  }
+}
+
+proof fn Scene.rim_is_on_map(self, rim: Rim, column: Int, row: Int) {
+  require @is_sound(), @is_downward(rim), @plan.spans(rim, row)
+  claim 0 <= row < @plan.grid.height
+  claim if column < 0 { not @plan.is_past(rim, column, row) }
+  claim if column >= @plan.grid.width { @plan.is_past(rim, column, row) }
+
+  @sensor_is_on_map(rim.top)
+  @sensor_is_on_map(rim.bottom)
+  @rows_match_places(rim.top, row)
+  @rows_match_places(rim.bottom, row)
+  (top, bottom, at) =
+    (@plan.place_of(rim.top), @plan.place_of(rim.bottom), center(@plan.grid, column, row))
+  prove area(top, bottom, at)
+    == (at.x - top.x) * (bottom.y - at.y) + (at.x - bottom.x) * (at.y - top.y)
+  prove if column < 0 { at.x < min(top.x, bottom.x) }
+  prove if column >= @plan.grid.width { at.x > max(top.x, bottom.x) }
+  geometry.sign_of_product(at.x - top.x, bottom.y - at.y)
+  geometry.sign_of_product(at.x - bottom.x, at.y - top.y)
+}
+
+proof fn Scene.face_is_on_map(self, number: Int, pixel: Pixel) {
+  spec face = @face(number)
+
+  require @is_sound(), 0 <= number < @plan.faces.size, @covers(face, pixel)
+
+  claim @is_on_map(pixel.column, pixel.row)
+
+  @face_is_drawn(Walk {}, number, pixel)
+  @rims_are_sides(number, pixel.row)
+  @rim_is_on_map(@plan.rim_in(face, true, pixel.row), pixel.column, pixel.row)
+  @rim_is_on_map(@plan.rim_in(face, false, pixel.row), pixel.column, pixel.row)
+}
+
+proof fn Scene.boundary_is_on_map(self, boundary: Boundary, column: Int, row: Int) {
+  require @is_sound(), @is_solved(boundary), boundary.first_row <= row < boundary.end_row
+  claim if column < 0 { not @is_past(boundary, column, row) }
+  claim if column >= @plan.grid.width { @is_past(boundary, column, row) }
+
+  face = @face(boundary.face)
+  unfold @is_solved(boundary)
+  if boundary.course is :side(side) {
+    @rim_is_on_map(face.rim_at(side, has_side(face.left, side)), column, row)
+  }
+
+  if boundary.course is :edge(band) {
+    prove is_cut(@trio(face.corners), @edge(band), @y_of(row))
+    @face_is_sound(boundary.face)
+    @rims_are_sides(boundary.face, row)
+    @rim_is_on_map(@plan.rim_in(face, true, row), column, row)
+    @rim_is_on_map(@plan.rim_in(face, false, row), column, row)
+    geometry.across_row(@trio(face.corners), @edge(band), center(@plan.grid, column, row))
+  }
+}
+
+proof fn Scene.all_are_passed(self, found: [Boundary], pixel: Pixel) {
+  require @is_sound(),
+    every boundary in found { @is_solved(boundary) },
+    pixel.column >= @plan.grid.width
+  claim not @walk(found, pixel).is_stopped
+
+  if found.last() is some(last) {
+    @all_are_passed(found[..found.size - 1], pixel)
+    @walk_takes_it_as_it_is(@walk(found[..found.size - 1], pixel), last, pixel)
+    if last.first_row <= pixel.row < last.end_row {
+      @boundary_is_on_map(last, pixel.column, pixel.row)
+    }
+  }
+}
+
+proof fn Scene.solved_can_be_placed(self, boundary: Boundary, column: Int) {
+  require @is_sound(), @is_solved(boundary), column >= @plan.grid.width
+  claim @can_be_placed(boundary, column)
+
+  prove every row in Int(boundary.first_row)..boundary.end_row {
+    not @is_past(boundary, -1, row) and @is_past(boundary, column, row)
+  } by {
+    @boundary_is_on_map(boundary, -1, row)
+    @boundary_is_on_map(boundary, column, row)
+  }
+
+  unfold @is_solved(boundary)
+  unfold @can_be_placed(boundary, column)
+}
+
+proof fn Scene.frame_is_drawn(self, found: [Boundary], legend: Boundary, column: Int, last: Int) {
+  require @is_sound(), @plan.is_in_order, every boundary in found { @is_solved(boundary) }
+  require every pixel: Pixel { @walk(found, pixel) == @drawn(@plan.faces.size, pixel) }
+  require legend.course is :legend, legend.column == column * one + one / 2, legend.slope == 0
+  require legend.first_row == 0, legend.right == ink.legend, last >= column >= @plan.grid.width
+  claim @is_drawn_by(found + [legend], last)
+
+  all = found + [legend]
+  prove all[..all.size - 1] == found
+  prove @can_be_placed(legend, last) by { unfold @can_be_placed(legend, last) }
+  prove every boundary in found { @can_be_placed(boundary, last) } by {
+    @solved_can_be_placed(boundary, last)
+  }
+
+  prove every pixel: Pixel {
+    @walk(all, pixel).is_sorted and @shows(@walk(all, pixel).ink, pixel)
+  } by {
+    @map_is_right(pixel)
+    if pixel.column >= column {
+      @all_are_passed(found, pixel)
+      prove @shows(ink.legend, pixel) by { unfold @shows(ink.legend, pixel) }
+    }
+  }
+
+  unfold @is_drawn_by(all, last)
 }
