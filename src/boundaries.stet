@@ -88,6 +88,31 @@ pub spec fn Scene.suits(self, color: Int, face: Face, pixel: Pixel) -> Bool {
   color % 2 == 0 and @trio(face.corners).is_in_band(@scale, @center_of(pixel), color / 2)
 }
 
+pub type Counted = hot | unknown
+
+// How many pixels of these rows are over the warning, or are in a triangle with a failed sensor.
+pub spec fn Scene.count(self, kind: Counted, first_row: Int, end_row: Int) -> Int {
+  range_list(first_row, end_row).sum(row => @count_in_row(kind, row, 0, @plan.grid.width))
+}
+
+pub spec fn Scene.count_in_row(self, kind: Counted, row: Int, first: Int, end: Int) -> Int {
+  range_list(first, end).count(column => @is_counted(kind, column, row))
+}
+
+pub spec fn Scene.is_counted(self, kind: Counted, column: Int, row: Int) -> Bool {
+  opaque
+
+  if not @is_on_map(column, row) { return false }
+  pixel = Pixel { column, row }
+  any face in @plan.faces {
+    @covers(face, pixel) and match kind {
+      :hot => @is_known(face)
+        and @trio(face.corners).excess(@scale.warning().units, @center_of(pixel)) > 0
+      :unknown => not @is_known(face)
+    }
+  }
+}
+
 pub spec fn Scene.center_of(self, pixel: Pixel) -> model.Place {
   center(@plan.grid, pixel.column, pixel.row)
 }

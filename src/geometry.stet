@@ -352,6 +352,16 @@ pub spec fn band_of(trio: Trio, scale: Scale, at: Place) -> Int {
   band_at(scale, area(trio.a.at, trio.b.at, trio.c.at), trio.excess(0, at))
 }
 
+pub proof fn band_is_unique(trio: Trio, scale: Scale, at: Place, band: Int, edge: Int) {
+  require is_counterclockwise(trio), trio.is_in_band(scale, at, band), 0 <= edge < scale.edges.size
+  claim (trio.excess(scale.edges[edge].units, at) > 0) == (band > edge)
+
+  if band > 0 { prove is_over(trio, scale.edges[band - 1].units, at) }
+  if band < scale.edges.size { prove not is_over(trio, scale.edges[band].units, at) }
+  prove band_of(trio, scale, at) == band
+  prove is_over(trio, scale.edges[edge].units, at) == (band > edge)
+}
+
 // The same as `across_row`, for all the edges at once.
 pub proof fn bands_across_row(trio: Trio, scale: Scale, at: Place) {
   spec left = left_side(trio, at.y).band(scale, at.y)

@@ -1,13 +1,13 @@
 // Turns a frame's boundaries into the runs of each row. The map lies on a sheet of paper, and each
 // row of that begins with the byte that PNG asks for, so the runs cover the very bytes to compress.
-import ./boundaries { Boundary, Scene, Walk, is_doubtful, one }
+import ./boundaries { Boundary, Counted, Scene, Walk, is_doubtful, one }
 import ./exact { Descent }
 import ./ink
 import ./model { Pixel }
 import ./png
 import ./runs { Run, ink_of, lanes, position_of }
 
-part proofs/placing
+part proofs/counting, proofs/placing
 
 // How many pixels are over the warning temperature, and how many are unknown.
 pub data Counts { hot: Int = 0, unknown: Int = 0 }
@@ -345,29 +345,72 @@ fn MapRuns.sort_rows(edit self) {
 }
 
 // Counts the pixels of these rows of the window.
-pub simd fn MapRuns.count(
-  self,
-  first_row: Size,
-  end_row: Size,
-  first_hot: u8,
-  edit counts: Counts,
-) {
+pub simd fn MapRuns.count(self, first_row: Size, end_row: Size, scene: Scene) -> Counts {
+  require first_row <= end_row,
+    1 <= @sheet.left,
+    @sheet.left + scene.plan.grid.width <= @sheet.row_length
+  proved require if scene.plan.is_in_order {
+    scene.is_sound() and @shows(scene) and @first_row <= first_row < end_row <= @end_row
+  }
+
+  claim if scene.plan.is_in_order {
+    result.hot == scene.count(:hot, first_row - @sheet.top, end_row - @sheet.top)
+      and result.unknown == scene.count(:unknown, first_row - @sheet.top, end_row - @sheet.top)
+  }
+
+  proof if scene.plan.is_in_order {
+    @rows_add_up(scene, :hot, first_row, end_row)
+    @rows_add_up(scene, :unknown, first_row, end_row)
+  }
+
+  add_lengths(@window, @index_of(first_row), @index_of(end_row), ink.of_band(scene.scale.first_hot))
+}
+
+inline fn add_lengths(window: [Run], first: Size, end: Size, first_hot: u8) -> Counts {
+  spec is_sorted = are_sorted(window, first, end)
+  claim if is_sorted {
+    result.hot == length_of(:hot, first_hot, window, first, end)
+      and result.unknown == length_of(:unknown, first_hot, window, first, end)
+  }
+
   // The lengths that are kept add up to no more than the window, so only the others can wrap.
-  var hot = [i32(0); lanes], unknown = [i32(0); lanes]
-  end = @index_of(end_row)
-  for at in @index_of(first_row)..end by lanes {
-    (block, left) = (@window[at..=at + lanes], i32(end - at))
+  var hot = [i32(0); lanes], unknown = [i32(0); lanes], at = first
+  while at < end {
+    invariant first <= at
+    invariant if is_sorted {
+      hold_lengths(hot, :hot, first_hot, window, first, min(at, end))
+        and hold_lengths(unknown, :unknown, first_hot, window, first, min(at, end))
+    }
+
+    (block, left) = (window[at..=at + lanes], i32(end - at))
     for k in 0..lanes {
+      invariant if is_sorted {
+        hold_lengths(hot, :hot, first_hot, window, first, min(at + k, end))
+          and hold_lengths(unknown, :unknown, first_hot, window, first, min(at + k, end))
+      }
+
       color = block[k] & 255
       length = if i32(k) < left { position_of(block[k + 1]) - position_of(block[k]) } else { 0 }
       is_hot = (color >= i32(first_hot)) & (color < i32(ink.paper))
       hot[k] = hot[k] +% (if is_hot { length } else { 0 })
       unknown[k] = unknown[k] +% (if color == i32(ink.stripes) { length } else { 0 })
     }
+
+    at += lanes
   }
 
+  Counts { hot: add_lanes(hot), unknown: add_lanes(unknown) }
+}
+
+inline fn add_lanes(lengths: [i32; lanes]) -> Int {
+  claim result == lengths[..].sum()
+
+  var total = 0
   for k in 0..lanes {
-    counts.hot += hot[k]
-    counts.unknown += unknown[k]
+    invariant total == lengths[..k].sum()
+
+    total += lengths[k]
   }
+
+  total
 }

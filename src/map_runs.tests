@@ -21,7 +21,8 @@ fn fast(plan: Plan, readings: [Reading]) -> (List<u8>, Counts) {
   for first_row in List.filled_by(sheet.rows.ceil_div(7), n => 7 * n).reversed() {
     end_row = min(first_row + 7, sheet.rows)
     map.load(first_row, end_row, lines.found, scene)
-    map.count(first_row, end_row, ink.of_band(usual_scale().first_hot), edit counts)
+    in_strip = map.count(first_row, end_row, scene)
+    counts = Counts { hot: counts.hot + in_strip.hot, unknown: counts.unknown + in_strip.unknown }
     edit strip = pixels[first_row * sheet.row_length..]
     for at in 0..map.index_of(end_row) {
       (found, next) = (map.window[at], map.window[at + 1])

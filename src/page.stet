@@ -110,10 +110,20 @@ pub fn Painter.new(page: Page) -> Painter {
   painter
 }
 
+pub spec fn Page.has_counts(self, readings: [Packed], counts: Counts) -> Bool {
+  scene = Scene { plan: @plan, scale: @scale, readings }
+  if @plan.is_in_order {
+    counts.hot == scene.count(:hot, 0, @plan.grid.height)
+      and counts.unknown == scene.count(:unknown, 0, @plan.grid.height)
+  }
+}
+
 // The PNG file of the frame that was last drawn.
 pub fn Painter.png_file(self) -> [u8] { @file.bytes() }
 
 pub fn Painter.draw(edit self, page: Page, number: Int, frame: Frame, survey: Survey) -> Counts {
+  claim page.has_counts(frame.readings, result)
+
   // The caption has the counts, so it's drawn last.
   counts = @draw_body(page, frame.readings)
   png.begin(edit @caption, page.header)
@@ -127,6 +137,7 @@ pub fn Painter.draw(edit self, page: Page, number: Int, frame: Frame, survey: Su
 
 fn Painter.draw_body(edit self, page: Page, readings: [Packed]) -> Counts {
   require readings.size == page.plan.sensors.size, @map.sheet == page.sheet
+  claim page.has_counts(readings, result)
 
   scene = Scene { plan: page.plan, scale: page.scale, readings }
   @boundaries.find(scene, page.plan.grid.width + margin, u16(page.legend_rows.size))
@@ -135,9 +146,16 @@ fn Painter.draw_body(edit self, page: Page, readings: [Packed]) -> Counts {
   @marks.update(page.plan.spots, readings, page.scale.warning())
   @file.clear()
 
-  var counts = Counts {}
-  for first_row in 1..page.sheet.rows - 1 by strip_rows {
-    invariant @map.sheet == page.sheet
+  var counts = Counts {}, first_row: Size = 1
+  while first_row < page.sheet.rows - 1 {
+    spec done = first_row - page.sheet.top
+
+    invariant @map.sheet == page.sheet and 1 <= first_row < page.sheet.rows
+    invariant if page.plan.is_in_order {
+      counts.hot == scene.count(:hot, 1 - page.sheet.top, done)
+        and counts.unknown == scene.count(:unknown, 1 - page.sheet.top, done)
+    }
+
     invariant if page.plan.is_in_order { @map.is_started(@boundaries.found) and @map.shows(scene) }
 
     end_row = min(first_row + strip_rows, page.sheet.rows - 1)
@@ -145,10 +163,19 @@ fn Painter.draw_body(edit self, page: Page, readings: [Packed]) -> Counts {
       @map.load(first_row - 1, end_row + 1, @boundaries.found, scene)
     }
 
-    @map.count(first_row, end_row, ink.of_band(page.scale.first_hot), edit counts)
+    in_strip = @map.count(first_row, end_row, scene)
+    counts = Counts { hot: counts.hot + in_strip.hot, unknown: counts.unknown + in_strip.unknown }
+    proof map_runs.counts_join(
+      scene,
+      1 - page.sheet.top,
+      first_row - page.sheet.top,
+      end_row - page.sheet.top,
+    )
     @draw_strip(page, first_row, end_row)
+    first_row = end_row
   }
 
+  proof map_runs.only_the_map_counts(scene, 1 - page.sheet.top, first_row - page.sheet.top)
   counts
 }
 

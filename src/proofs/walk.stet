@@ -799,3 +799,34 @@ proof fn Scene.frame_is_drawn(self, found: [Boundary], legend: Boundary, column:
 
   unfold @is_drawn_by(all, last)
 }
+
+// Counting
+
+pub spec fn Counted.has_ink(self, color: Int, first_hot: Int) -> Bool {
+  if self is :hot { first_hot <= color < ink.paper } else { color == ink.stripes }
+}
+
+pub proof fn Scene.ink_says_what_counts(self, kind: Counted, color: Int, pixel: Pixel) {
+  require @is_sound(), @shows(color, pixel)
+  claim @is_counted(kind, pixel.column, pixel.row) == kind.has_ink(color, 2 * @scale.first_hot)
+
+  unfold @shows(color, pixel)
+  unfold @is_counted(kind, pixel.column, pixel.row)
+  prove every n, face in @plan.faces {
+    if @is_known(face) and @suits(color, face, pixel) {
+      (@trio(face.corners).excess(@scale.warning().units, @center_of(pixel)) > 0)
+        == (color >= 2 * @scale.first_hot)
+    }
+  } by {
+    @face_is_sound(n)
+    geometry.band_is_unique(
+      @trio(face.corners),
+      @scale,
+      @center_of(pixel),
+      color / 2,
+      @scale.first_hot - 1,
+    )
+  }
+
+  cases kind
+}
