@@ -27,6 +27,14 @@ pub fn Reading.is_over(self, limit: Temperature) -> Bool {
 // Reads one cell of the table. Digits past the thousandths round up, so that a reading that's over
 // a limit by any amount is still over it.
 pub fn parse_reading(cell: [u8]) -> Reading {
+  claim if is_short_number(cell) {
+    result is :measured(found) and found.units == short_number(cell)
+  }
+
+  claim never panics
+  claim terminates
+
+  proof if is_short_number(cell) { short_number_is_in_range(cell) }
   text = cell.trim()
   thousandths = parse_thousandths(text) else {
     return if text.to_inf_or_nan() == F64.infinity() { :off_scale } else { :failed }
@@ -39,6 +47,62 @@ pub fn parse_reading(cell: [u8]) -> Reading {
   if thousandths > 0 { :off_scale } else { :failed }
 }
 
+// Such as 9999.999, -99.5 or 7. It has so few digits that it's always a temperature.
+pub spec fn is_short_number(cell: [u8]) -> Bool {
+  (start, point) = (Int(cell.get(0) == '-'), cell.find_or_end('.'))
+  start <= point <= 4 - start
+    and cell.size <= point + 4
+    and cell.size > start + Int(point < cell.size)
+    and every at in start..cell.size { at == point or '0' <= cell[at] <= '9' }
+}
+
+// In thousandths.
+pub spec fn short_number(cell: [u8]) -> Int {
+  point = cell.find_or_end('.')
+  whole = 1000 * digit_at(cell, point - 4)
+    + 100 * digit_at(cell, point - 3)
+    + 10 * digit_at(cell, point - 2)
+    + digit_at(cell, point - 1)
+  size = 1000 * whole
+    + 100 * digit_at(cell, point + 1)
+    + 10 * digit_at(cell, point + 2)
+    + digit_at(cell, point + 3)
+  if cell.get(0) == '-' { -size } else { size }
+}
+
+pub spec fn digit_at(text: [u8], at: Int) -> Int {
+  if 0 <= at < text.size and '0' <= text[at] <= '9' { text[at] - '0' } else { 0 }
+}
+
+proof fn short_number_is_in_range(cell: [u8]) {
+  require is_short_number(cell)
+  claim -100_000 < short_number(cell) < 10_000_000 and cell.trim() == cell
+}
+
+// The number that the first `count` digits make, with zeros after the last.
+spec fn leading(digits: [u8], count: Int) -> Int {
+  decreases count
+  claim 0 <= result and (count > 7 or result < Int(10).power(max(count, 0)))
+
+  if count <= 0 {
+    0
+  } else {
+    10 * leading(digits, count - 1) + digit_at(digits, count - 1)
+  }
+}
+
+proof fn digits_make_number(cell: [u8], whole: [u8], fraction: [u8]) {
+  spec point = cell.find_or_end('.')
+
+  require is_short_number(cell), whole == cell[Int(cell.get(0) == '-')..point]
+  require fraction == cell[min(point + 1, cell.size)..]
+
+  claim leading(whole + fraction, whole.size + 3) == short_number(cell).abs()
+
+  unfold leading(whole + fraction, whole.size + 3) 8
+  cases whole.size, cell.get(0) == '-'
+}
+
 // Numbers beyond this many thousandths are all far off the scale, so they aren't told apart.
 const huge = 1_000_000_000_000
 const digit = ascii_set("0123456789")
@@ -46,32 +110,70 @@ const exponent_mark = ascii_set("eE")
 
 // Reads a number such as -12.5 or +6.1E+01, exactly. Going through a float would round it twice.
 fn parse_thousandths(text: [u8]) -> Int? {
+  claim if is_short_number(text) { result == short_number(text) }
+
   (is_negative, unsigned) = split_sign(text)
   (mantissa, exponent_text) = unsigned.cut_in(exponent_mark)
   (whole, after_point) = mantissa.cut('.')
   fraction = after_point else []
+  spec point = text.find_or_end('.')
+  prove if is_short_number(text) {
+    is_negative == (text.get(0) == '-') and unsigned == text[Int(is_negative)..]
+  }
+
+  prove if is_short_number(text) { exponent_text is none and mantissa == unsigned }
+  prove if is_short_number(text) {
+    whole == text[Int(is_negative)..point] and fraction == text[min(point + 1, text.size)..]
+  }
+
+  proof if is_short_number(text) { digits_make_number(text, whole, fraction) }
   if whole.is_empty() and fraction.is_empty() { return none }
   if whole.skip(0, digit) < whole.size or fraction.skip(0, digit) < fraction.size { return none }
   exponent = if exponent_text is some(digits) { try parse_exponent(digits) } else { 0 }
+  (thousandths, has_remainder) = take_places(whole, fraction, whole.size + exponent + 3)
+  if is_negative { -thousandths } else { thousandths + Int(has_remainder) }
+}
 
-  var places_left = whole.size + exponent + 3, thousandths = 0, has_remainder = false
-  for part in [whole, fraction] {
-    for byte in part {
-      if places_left > 0 {
-        thousandths = min(thousandths * 10 + Int(byte - '0'), huge)
-        places_left -= 1
-      } else if byte != '0' {
-        has_remainder = true
-      }
+// Returns the number that the first `places` digits make, and whether any later one isn't 0.
+fn take_places(whole: [u8], fraction: [u8], places: Int) -> (Int, Bool) {
+  spec digits = whole + fraction
+  spec is_short = digits.size <= places <= 7 and every byte in digits { '0' <= byte <= '9' }
+  claim if is_short { result == (leading(digits, places), false) }
+
+  var places_left = places, number = 0, has_remainder = false
+  for at in 0..whole.size + fraction.size {
+    invariant if is_short {
+      places_left == places - at and number == leading(digits, at) and not has_remainder
+    }
+
+    byte = if at < whole.size { whole[at] } else { fraction[at - whole.size] }
+    if places_left > 0 {
+      number = min(number * 10 + Int(byte - '0'), huge)
+      places_left -= 1
+    } else if byte != '0' {
+      has_remainder = true
     }
   }
 
-  while places_left > 0 and 0 < thousandths < huge {
-    thousandths *= 10
+  while places_left > 0 and 0 < number < huge {
+    invariant if is_short {
+      0 <= places_left <= places - digits.size and number == leading(digits, places - places_left)
+    }
+
+    number *= 10
     places_left -= 1
   }
 
-  if is_negative { -thousandths } else { thousandths + Int(has_remainder) }
+  proof if is_short and number == 0 { zeros_stay_zero(digits, places - places_left, places) }
+  (number, has_remainder)
+}
+
+proof fn zeros_stay_zero(digits: [u8], count: Int, more: Int) {
+  require digits.size <= count <= more, leading(digits, count) == 0
+  decreases more - count
+  claim leading(digits, more) == 0
+
+  if count < more { zeros_stay_zero(digits, count + 1, more) }
 }
 
 fn parse_exponent(text: [u8]) -> Int? {
@@ -97,6 +199,10 @@ pub const packed_failed: Packed = -1_000_000
 pub const packed_off_scale: Packed = 20_000_000
 
 pub fn Reading.pack(self) -> Packed {
+  claim is_measured(result) == not @has_failed()
+  claim if self is :measured(temperature) { result == temperature.units }
+  claim every limit: Temperature { (result > limit.units) == @is_over(limit) }
+
   match self {
     :measured(temperature) => i32(temperature.units)
     :failed => packed_failed
