@@ -5,29 +5,24 @@ import ./canvas { Spot }
 import ./ink
 import ./map_runs { Sheet }
 import ./marks { MarkRow, radius }
-import ./runs { Run, lanes }
+import ./runs { Run, are_sorted, ink_at, ink_of, lanes, position_of, strip_rows }
 import ./temperature { Packed, Temperature }
 
+part proofs/covering
+
 // No other run has this ink or a mark's, so the two lists never have the same run until their end.
-const clear: u8 = 255
+pub const clear: u8 = 255
 
 // The sensors whose marks reach into one strip, and those marks as runs, with `clear` between them.
 data Strip { sensors: List<u32> = [], marks: List<Run> = [], is_stale: Bool = false }
 
 // Strip n has `strip_rows` rows of the sheet, from row `1 + n * strip_rows`. `shown` says which
 // marks each sensor had in the last frame, and `wanted` is room to work that out for the next.
-pub type MarkRuns {
-  sheet: Sheet,
-  strip_rows: Size,
-  strips: List<Strip>,
-  shown: List<u8>,
-  wanted: List<u8>,
-}
+pub type MarkRuns { sheet: Sheet, strips: List<Strip>, shown: List<u8>, wanted: List<u8> }
 
-pub fn MarkRuns.new(sheet: Sheet, strip_rows: Size, spots: [Spot]) -> MarkRuns {
+pub fn MarkRuns.new(sheet: Sheet, spots: [Spot]) -> MarkRuns {
   var made = MarkRuns {
     sheet,
-    strip_rows,
     strips: List.filled((sheet.rows - 2).ceil_div(strip_rows), Strip {}),
     shown: List.filled(spots.size, u8(0)),
     wanted: List.filled(spots.size, u8(0)),
@@ -42,7 +37,7 @@ pub fn MarkRuns.new(sheet: Sheet, strip_rows: Size, spots: [Spot]) -> MarkRuns {
 
 fn MarkRuns.strips_near(self, spot: Spot) -> edit [Strip] {
   row = @sheet.top + spot.row - 1
-  @strips[(row - radius) / @strip_rows..=(row + radius) / @strip_rows]
+  @strips[(row - radius) / strip_rows..=(row + radius) / strip_rows]
 }
 
 // Begins a frame.
@@ -80,8 +75,8 @@ fn MarkRuns.redraw(edit self, number: Size, spots: [Spot]) {
   marked = strip.sensors.filter(sensor => @shown[sensor] != 0)
   if marked.is_empty() { return }
 
-  first_row = 1 + number * @strip_rows
-  rows = min(@strip_rows, @sheet.rows - 1 - first_row)
+  first_row = 1 + number * strip_rows
+  rows = min(strip_rows, @sheet.rows - 1 - first_row)
   size = rows * @sheet.row_length
   var bits = Bits(size)
   for (wanted, shape) in [(wants_cross, cross_rows), (wants_ring, ring_rows)] {
@@ -142,40 +137,99 @@ pub fn MarkRuns.of_strip(self, number: Size) -> [Run] { @strips[number].marks }
 // Puts the marks over `count` runs, and returns how many runs that makes in `out`, not counting
 // their end. It copies from each list in turn, up to the next run of the other.
 pub simd fn cover(found: [Run], count: Size, over: [Run], edit out: [Run]) -> Size {
-  require out.size >= count + over.size + lanes, found[count] == over[over.size - 1]
+  require out.size >= count + over.size + lanes,
+    found[count] == over[over.size - 1],
+    over.size > lanes + 1
+  spec pixels = Int(position_of(found[count]))
+  spec marks = over[..over.size - lanes]
+  spec can_merge =
+    runs.fill(found[..=count], pixels) and runs.fill(marks, pixels) and ink_of(over[0]) == clear
+  claim result < out.size
+  claim if can_merge {
+    runs.fill(out[..=result], pixels)
+      and are_overlaid(out[..result], found[..count], marks[..marks.size - 1])
+  }
 
   over_count = over.size - 1 - lanes
   var at: Size = 0, over_at: Size = 1, size: Size = 0
+  proof if can_merge { nothing_is_merged(found[..=count], marks) }
   while at + over_at < count + over_count {
-    copied =
-      copy_before(found[at..at + lanes], over[over_at], next => next, edit out[size..size + lanes])
-    at += copied
-    size += if runs.ink_of(over[over_at - 1]) == clear { copied } else { 0 }
+    invariant if can_merge { are_merged(out[..size], found[..=count], at, marks, over_at) }
+    invariant size <= out.size
 
+    spec before = out[..size]
+    copied =
+      copy_before(found[at..at + lanes], over[over_at], i32(clear), edit out[size..size + lanes])
+    prove every k in 0..lanes { out[size + k] == found[at + k] } by { showing_clear(found[at + k]) }
+    is_clear = ink_of(over[over_at - 1]) == clear
+    proof if can_merge {
+      merge_bounds(before, found[..=count], at, marks, over_at)
+      prove at + copied <= count
+      merge_runs(before, found[..=count], at, marks, over_at, copied)
+      prove out[..size + copied] == before + found[..=count][at..at + copied]
+        and out[..size] == before
+    }
+
+    at += copied
+    size += if is_clear { copied } else { 0 }
+
+    spec between = out[..size]
     beneath = found[at - 1] & 255
-    marks_copied = copy_before(
-      over[over_at..over_at + lanes],
-      found[at],
-      next => if next & 255 == i32(clear) { (next & ~255) | beneath } else { next },
-      edit out[size..size + lanes],
-    )
+    marks_copied =
+      copy_before(over[over_at..over_at + lanes], found[at], beneath, edit out[size..size + lanes])
+    proof if can_merge {
+      merge_bounds(between, found[..=count], at, marks, over_at)
+      prove over_at + marks_copied <= over_count
+      prove out[..size] == between
+      merge_marks(
+        out[..size + marks_copied],
+        size,
+        found[..=count],
+        at,
+        marks,
+        over_at,
+        marks_copied,
+      )
+    }
+
     over_at += marks_copied
     size += marks_copied
   }
 
+  spec merged = out[..size]
   out[size] = found[count]
+  proof if can_merge {
+    merge_bounds(merged, found[..=count], at, marks, over_at)
+    all_are_merged(merged, found[..=count], marks)
+    prove out[..=size] == merged + [found[count]]
+      and out[..size] == merged
+      and found[..=count][..count] == found[..count]
+  }
+
   size
 }
 
-// Copies a block, and returns how many of its runs come before the first that reaches `limit`.
-inline fn copy_before(block: [Run], limit: Run, change: fn(Run) -> Run, edit out: [Run]) -> Size {
+// Copies a block, and returns how many of its runs come before the first that reaches `limit`. The
+// clear ones get the ink `beneath`.
+inline fn copy_before(block: [Run], limit: Run, beneath: i32, edit out: [Run]) -> Size {
   require block.size == lanes, out.size == lanes
+  claim result <= lanes and every k in 0..result { block[k] < limit }
+  claim every k in 0..lanes { out[k] == showing(block[k], beneath) }
 
   var past: u32 = 1 << lanes
   for k in 0..lanes {
-    past |= if block[k] >= limit { u32(1) << k } else { 0 }
+    invariant has_bit32(past, lanes) and every done in 0..k {
+      if block[done] >= limit { has_bit32(past, done) }
+    }
+
+    proof set_bit_if32(past, k, block[k] >= limit)
+    past |= if block[k] >= limit { u32(1) <<% k } else { 0 }
   }
 
-  for k in 0..lanes { out[k] = change(block[k]) }
+  for k in 0..lanes { out[k] = showing(block[k], beneath) }
   masks.first_set_bit(u64(past))
+}
+
+inline fn showing(run: Run, beneath: i32) -> Run {
+  if run & 255 == i32(clear) { (run & ~255) | beneath } else { run }
 }

@@ -13,7 +13,7 @@ import ./marks
 import ./plan { Plan }
 import ./png
 import ./recording { Frame, Survey }
-import ./runs { Run }
+import ./runs { Run, strip_rows }
 import ./scale { Scale }
 import ./stripes
 import ./temperature { Packed, Temperature }
@@ -25,9 +25,6 @@ const map_origin = Spot { column: margin, row: caption_height + marks.radius }
 
 // There's always room for the longest caption that `findings` can give.
 const min_width = 2 * margin + 50 * font.advance
-
-// A strip's runs go through every stage while they're in the fastest cache.
-const strip_rows = 32
 
 // All that's the same in every frame. The sheet has the rows below the caption, and a spare one at
 // each end. `legend_rows` run from the legend's left to the end of the row.
@@ -97,7 +94,7 @@ pub fn Painter.new(page: Page) -> Painter {
   var painter = Painter {
     boundaries: Boundaries(page.plan),
     map: MapRuns(page.sheet),
-    marks: MarkRuns(page.sheet, strip_rows, page.plan.spots),
+    marks: MarkRuns(page.sheet, page.plan.spots),
     caption: Stream(),
     file: Stream(),
   }
