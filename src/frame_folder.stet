@@ -20,9 +20,10 @@ const drafts_name = ".bandmap-drafts"
 pub fn save_all(path: Path, page: Page, log: LogFile, may_replace: Bool) -> List<Text> {
   claim before io.Folder.remove(_, name, _) { may_replace and is_named_as_frame(name) }
   claim before io.Folder.remove_tree(_, name, _) { name == drafts_name }
+  claim before io.Folder.rename(_, _, _, _, _) { io.sync returned _ }
 
   // A rename replaces whatever has that name.
-  claim before io.Folder.rename(_, _, to, _, _) { io.sync returned _ and is_named_as_frame(to) }
+  claim before io.Folder.rename(_, _, to, _, _) { is_named_as_frame(to) }
   claim never uses files except [
     files.read,
     io.make_folders,
@@ -90,7 +91,11 @@ fn save_share(folder: io.Folder, page: Page, log: LogFile, worker: Size) -> List
   var rows = summary.new_rows()
   var pieces = List<Piece>()
   while Batches.take_job(worker) is some(batch) {
+    invariant painter.is_for(page)
+
     log.each_frame(log.batches[batch], edit buffer, (number, frame) => {
+      invariant painter.is_for(page)
+
       survey = recording.survey(frame.readings, page.scale.warning())
       counts = painter.draw(page, number, frame, survey)
       summary.add_row(edit rows, page.plan.sensors, number, frame.time, counts, survey)

@@ -107,8 +107,19 @@ pub spec fn Grid.holds(self, at: model.Place) -> Bool {
   -@extent <= at.x <= @extent * (2 * @width - 1) and -@extent <= at.y <= @extent * (2 * @height - 1)
 }
 
+// Whether this is a pixel of the map, and the point is in it.
+pub spec fn Grid.is_spot_of(self, spot: Spot, at: model.Place) -> Bool {
+  middle = center(self, spot.column, spot.row)
+  spot.column < @width
+    and spot.row < @height
+    and (at.x - middle.x).abs() <= @extent
+    and (at.y - middle.y).abs() <= @extent
+}
+
 // A sensor on the right or bottom side of the box belongs to the last pixel.
 pub fn Grid.spot(self, sensor: Sensor) -> Spot {
+  claim if @holds(model.place(self, sensor)) { @is_spot_of(result, model.place(self, sensor)) }
+
   Spot {
     column: min((sensor.x - @left).units * @size / @extent, @width - 1),
     row: min((@top - sensor.y).units * @size / @extent, @height - 1),

@@ -15,6 +15,20 @@ pub data Counts { hot: Int = 0, unknown: Int = 0 }
 // The map's top left pixel is at `left` in row `top`, and there's paper on all sides of the map.
 pub data Sheet { row_length: Size, rows: Size, left: Size, top: Size }
 
+// Some rows of a sheet, whose positions count from the first. Pixels go by the map's own columns
+// and rows, as always.
+pub spec data Rows { sheet: Sheet, first: Int, end: Int }
+
+pub spec fn Rows.size(self) -> Int { (@end - @first) * @sheet.row_length }
+
+pub spec fn Rows.has(self, pixel: Pixel) -> Bool {
+  @first <= @sheet.top + pixel.row < @end and 0 <= @sheet.left + pixel.column < @sheet.row_length
+}
+
+pub spec fn Rows.position_of(self, pixel: Pixel) -> Int {
+  (@sheet.top + pixel.row - @first) * @sheet.row_length + @sheet.left + pixel.column
+}
+
 // `totals[row]` is how many runs come before that row. The window has the runs from `first_row`
 // up to `end_row`, and positions count from its start.
 pub type MapRuns {

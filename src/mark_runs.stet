@@ -3,12 +3,13 @@
 import masks
 import ./canvas { Spot }
 import ./ink
-import ./map_runs { Sheet }
+import ./map_runs { Rows, Sheet }
 import ./marks { MarkRow, radius }
+import ./model { Pixel }
 import ./runs { Run, are_sorted, ink_at, ink_of, lanes, position_of, strip_rows }
 import ./temperature { Packed, Temperature }
 
-part proofs/covering
+part proofs/covering, proofs/marking
 
 // No other run has this ink or a mark's, so the two lists never have the same run until their end.
 pub const clear: u8 = 255
@@ -20,38 +21,122 @@ data Strip { sensors: List<u32> = [], marks: List<Run> = [], is_stale: Bool = fa
 // marks each sensor had in the last frame, and `wanted` is room to work that out for the next.
 pub type MarkRuns { sheet: Sheet, strips: List<Strip>, shown: List<u8>, wanted: List<u8> }
 
+// The rule for the marks, where `color` is `clear` if there's none. A sensor over the warning has
+// its whole ring, and no pixel is covered unless it's near a sensor that's over it or has failed.
+pub spec fn is_marked_right(
+  color: Int,
+  pixel: Pixel,
+  spots: [Spot],
+  readings: [Packed],
+  warning: Temperature,
+) -> Bool {
+  spots.size == readings.size
+    and (every n, spot in spots {
+      if readings[n] > warning.units and is_on_ring(pixel, spot) { color == ink.black }
+    })
+    and (color == clear
+      or ((color == ink.black or color == ink.white) and any n, spot in spots {
+        (readings[n] > warning.units or not temperature.is_measured(readings[n]))
+          and is_near(pixel, spot)
+      }))
+}
+
+pub spec fn is_on_ring(pixel: Pixel, spot: Spot) -> Bool {
+  opaque
+
+  (x, y) = (pixel.column - spot.column, pixel.row - spot.row)
+  38 <= x * x + y * y < 73
+}
+
+pub spec fn is_near(pixel: Pixel, spot: Spot) -> Bool {
+  (pixel.column - spot.column).abs() <= radius and (pixel.row - spot.row).abs() <= radius
+}
+
 pub fn MarkRuns.new(sheet: Sheet, spots: [Spot]) -> MarkRuns {
-  var made = MarkRuns {
+  proved require have_room(spots, sheet)
+  claim result.is_for(sheet, spots)
+
+  var strips = List.filled((sheet.rows - 2).ceil_div(strip_rows), Strip {})
+  for sensor, spot in spots {
+    invariant are_listed(strips, sheet, spots, sensor)
+      and every strip in strips { strip.marks.is_empty() }
+
+    (first, end) = strips_near(sheet, spot)
+    for number in first..end {
+      invariant are_listed(strips, sheet, spots, sensor)
+        and every strip in strips { strip.marks.is_empty() }
+      invariant every n in first..number { n < strips.size and strips[n].lists(sensor) }
+
+      strips[number].sensors.push(u32(sensor))
+    }
+  }
+
+  made = MarkRuns {
     sheet,
-    strips: List.filled((sheet.rows - 2).ceil_div(strip_rows), Strip {}),
+    strips,
     shown: List.filled(spots.size, u8(0)),
     wanted: List.filled(spots.size, u8(0)),
   }
 
-  for sensor, spot in spots {
-    for edit strip in made.strips_near(spot) { strip.sensors.push(u32(sensor)) }
+  prove every n, strip in made.strips {
+    has_marks(strip.marks, strip_of(sheet, n), spots, made.shown)
   }
 
   made
 }
 
-fn MarkRuns.strips_near(self, spot: Spot) -> edit [Strip] {
-  row = @sheet.top + spot.row - 1
-  @strips[(row - radius) / strip_rows..=(row + radius) / strip_rows]
+// The first strip that a sensor's marks reach into, and the one after the last.
+inline fn strips_near(sheet: Sheet, spot: Spot) -> (Size, Size) {
+  claim if has_room(spot, sheet) {
+    every n in 0..sheet.rows {
+      if reaches(spot, sheet, n) { result.0 <= n < result.1 }
+    }
+  }
+
+  row = sheet.top + spot.row - 1
+  ((row - radius) / strip_rows, (row + radius) / strip_rows + 1)
 }
 
 // Begins a frame.
 pub fn MarkRuns.update(edit self, spots: [Spot], readings: [Packed], warning: Temperature) {
+  proved require @is_for(@sheet, spots)
+  claim @is_for(old @sheet, spots) and @is_showing(readings, warning)
+
   find_wanted(readings, i32(warning.units), edit @wanted)
   if @wanted == @shown { return }
+  spec strips = @strips
   for sensor, spot in spots {
+    invariant are_alike(@strips, strips)
+      and are_stale(@strips, @sheet, spots, @shown, @wanted, sensor)
+
     if @wanted[sensor] == @shown[sensor] { continue }
-    for edit strip in @strips_near(spot) { strip.is_stale = true }
+    (first, end) = strips_near(@sheet, spot)
+    for number in first..end {
+      invariant are_alike(@strips, strips)
+        and are_stale(@strips, @sheet, spots, @shown, @wanted, sensor)
+      invariant every n in first..number { n < @strips.size and @strips[n].is_stale }
+
+      @strips[number].is_stale = true
+    }
+  }
+
+  prove every n, strip in @strips {
+    strip.is_stale or has_marks(strip.marks, strip_of(@sheet, n), spots, @wanted)
+  } by {
+    marks_still_hold(strip.marks, @sheet, n, spots, @shown, @wanted)
   }
 
   swap(edit @wanted, edit @shown)
   for number in 0..@strips.size {
-    if @strips[number].is_stale { @redraw(number, spots) }
+    invariant @strips.size == strips.size
+      and every n, strip in @strips { strip.sensors == strips[n].sensors }
+    invariant every n, strip in @strips {
+      (n >= number and strip.is_stale) or has_marks(strip.marks, strip_of(@sheet, n), spots, @shown)
+    }
+
+    if not @strips[number].is_stale { continue }
+    @strips[number].marks = draw_strip(@sheet, number, @strips[number].sensors, spots, @shown)
+    @strips[number].is_stale = false
   }
 }
 
@@ -60,42 +145,103 @@ const wants_cross: u8 = 2
 
 simd fn find_wanted(readings: [Packed], warning: Packed, edit wanted: [u8]) {
   require wanted.size == readings.size
+  claim every n, reading in readings { wanted[n] == marks_for(reading, warning) }
 
   for at, reading in readings {
+    invariant every n in 0..at { wanted[n] == marks_for(readings[n], warning) }
+
     wanted[at] = (if reading > warning { wants_ring } else { 0 })
       | (if temperature.is_measured(reading) { 0 } else { wants_cross })
   }
 }
 
 // Draws as `marks.draw_all` does: the crosses and then the rings, each with its halos first.
-fn MarkRuns.redraw(edit self, number: Size, spots: [Spot]) {
-  edit strip = @strips[number]
-  strip.is_stale = false
-  strip.marks = []
-  marked = strip.sensors.filter(sensor => @shown[sensor] != 0)
-  if marked.is_empty() { return }
+fn draw_strip(sheet: Sheet, number: Size, sensors: [u32], spots: [Spot], shown: [u8]) -> List<Run> {
+  spec rows = strip_of(sheet, number)
+  proved require have_room(spots, sheet),
+    shown.size == spots.size,
+    lists_all(sensors, sheet, number, spots, spots.size)
+  claim has_marks(result, rows, spots, shown)
 
-  first_row = 1 + number * strip_rows
-  rows = min(strip_rows, @sheet.rows - 1 - first_row)
-  size = rows * @sheet.row_length
-  var bits = Bits(size)
-  for (wanted, shape) in [(wants_cross, cross_rows), (wants_ring, ring_rows)] {
-    for is_core in [false, true] {
-      for sensor in marked {
-        if @shown[sensor] & wanted == 0 { continue }
-        top = @sheet.top + spots[sensor].row - radius - first_row
-        left = @sheet.left + spots[sensor].column - radius
-        for row in max(top, 0)..min(top + shape.size, rows) {
-          bits.paint(row * @sheet.row_length + left, shape[row - top], is_core)
-        }
-      }
+  marked = sensors.filter(sensor => shown[sensor] != 0)
+  prove every n, spot in spots {
+    if shown[n] != 0 and reaches(spot, sheet, number) {
+      any sensor in marked { sensor == n }
     }
   }
 
-  var found = [runs.run(0, clear)].list()
-  bits.add_runs(edit found)
+  proof if marked.is_empty() { no_marks(sheet, number, spots, shown) }
+  if marked.is_empty() { return [] }
+
+  first_row = 1 + number * strip_rows
+  end_row = min(first_row + strip_rows, sheet.rows - 1)
+  size = (end_row - first_row) * sheet.row_length
+  area = Area { sheet, first_row, end_row, sensors: marked, spots, shown }
+  var bits = Bits(size)
+  area.stamp(wants_cross, cross_rows, false, edit bits)
+  area.stamp(wants_cross, cross_rows, true, edit bits)
+  area.stamp(wants_ring, ring_rows, false, edit bits)
+  area.stamp(wants_ring, ring_rows, true, edit bits)
+
+  var found = bits.to_runs()
+  if position_of(found[found.size - 1]) >= size {
+    panic("there's paper to the right of every mark")
+  }
+
+  spec starts = found
   found.grow_by(1 + lanes, runs.run(size, 0))
-  strip.marks = copy found[..]
+  proof area.bits_are_marks(number, bits, starts, found)
+  copy found[..]
+}
+
+// The rows of one strip, and its sensors that have marks.
+data Area {
+  sheet: Sheet,
+  first_row: Size,
+  end_row: Size,
+  sensors: [u32],
+  spots: [Spot],
+  shown: [u8],
+}
+
+// Paints the halo or the core of each sensor that has this mark.
+inline fn Area.stamp(
+  self,
+  mark: u8,
+  shape: [MarkRow; 2 * radius + 1],
+  is_core: Bool,
+  edit bits: Bits,
+) {
+  proved require have_room(@spots, @sheet), @shown.size == @spots.size, @is_only_near_marks(bits)
+  proved require @rows().size() < 1 << 60
+  proved require every row in shape { row.halo < 1 << 19 and row.core < 1 << 19 }
+  claim @is_only_near_marks(bits) and bits.covered.size == old bits.covered.size
+  claim if is_core {
+    every sensor in @sensors { @has_core(bits, sensor, mark, shape, 19) }
+  }
+
+  for done, sensor in @sensors {
+    invariant @is_only_near_marks(bits) and bits.covered.size == old bits.covered.size
+    invariant if is_core {
+      every n in 0..done { @has_core(bits, @sensors[n], mark, shape, 19) }
+    }
+
+    if @shown[sensor] & mark == 0 { continue }
+    top = @sheet.top + @spots[sensor].row - radius - @first_row
+    left = @sheet.left + @spots[sensor].column - radius
+    for row in max(top, 0)..min(top + shape.size, @end_row - @first_row) {
+      invariant @is_only_near_marks(bits) and bits.covered.size == old bits.covered.size
+      invariant if is_core { @has_core(bits, sensor, mark, shape, row - top) }
+      invariant if is_core {
+        every n in 0..done { @has_core(bits, @sensors[n], mark, shape, 19) }
+      }
+
+      pixels = if is_core { shape[row - top].core } else { shape[row - top].halo }
+      spec before = bits
+      bits.paint(row * @sheet.row_length + left, pixels, is_core)
+      proof @row_is_painted(before, bits, sensor, mark, shape, row - top, pixels, is_core)
+    }
+  }
 }
 
 const cross_rows = marks.Mark.cross.rows()
@@ -105,34 +251,70 @@ const ring_rows = marks.Mark.ring.rows()
 data Bits { covered: List<u8>, black: List<u8> }
 
 fn Bits.new(size: Size) -> Bits {
+  claim result.covered.size == size / 8 + 16
+    and every position: Int { result.ink_at(position) == clear }
+
   Bits { covered: List.filled(size / 8 + 16, u8(0)), black: List.filled(size / 8 + 16, u8(0)) }
 }
 
-inline fn Bits.paint(edit self, position: Size, row: MarkRow, is_core: Bool) {
-  (at, pixels) = (position / 8, u64(if is_core { row.core } else { row.halo }) << (position % 8))
-  black = @black.load_le64(at)
-  @covered.store_le64(at, @covered.load_le64(at) | pixels)
-  @black.store_le64(at, if is_core { black | pixels } else { black & ~pixels })
+inline fn Bits.paint(edit self, position: Size, row: u32, is_core: Bool) {
+  claim @covered.size == old @covered.size and @is_painted(old self, position, row, is_core)
+
+  (at, pixels) = (position / 8, u64(row) << (position % 8))
+  (covered, black) = (@covered.load_le64(at), @black.load_le64(at))
+  (now_covered, now_black) =
+    (covered | pixels, if is_core { black | pixels } else { black & ~pixels })
+  @covered.store_le64(at, now_covered)
+  @black.store_le64(at, now_black)
+  proof word_is_stored(old @covered, @covered, at, now_covered)
+  proof word_is_stored(old @black, @black, at, now_black)
+  proof pixels_are_painted(covered, black, row, position % 8, is_core)
 }
 
-simd fn Bits.add_runs(self, edit found: List<Run>) {
-  var last_covered: u64 = 0, last_black: u64 = 0
-  for at in 0..@covered.size - 7 by 8 {
-    (covered, black) = (@covered.load_le64(at), @black.load_le64(at))
+simd fn Bits.to_runs(self) -> List<Run> {
+  claim @is_listed(result, 64 * (@covered.size / 8))
+
+  var found = [runs.run(0, clear)].list(), last_covered: u64 = 0, last_black: u64 = 0
+  proof @nothing_is_listed(found)
+  for word in 0..@covered.size / 8 {
+    invariant @is_listed(found, 64 * word)
+    invariant last_covered == Int(is_set(@covered, 64 * word - 1))
+      and last_black == Int(is_set(@black, 64 * word - 1))
+
+    (covered, black) = (@covered.load_le64(8 * word), @black.load_le64(8 * word))
     var changes =
       (covered ^ ((covered <<% 1) | last_covered)) | (black ^ ((black <<% 1) | last_black))
+    proof @changes_are_found(word, covered, black, last_covered, last_black, changes)
     (last_covered, last_black) = (covered >> 63, black >> 63)
+    spec var done = 0
     while changes != 0 {
+      invariant 0 <= done <= 64
+        and @is_listed(found, 64 * word + done)
+        and @are_changes(changes, word, done)
+
       bit = masks.first_set_bit(changes)
+      proof @skip_to_change(found, changes, word, done, bit)
       changes = masks.clear_first_set_bit(changes)
       color = [clear, ink.white, ink.black][((covered >> bit) & 1) + ((black >> bit) & 1)]
-      found.push(runs.run(8 * at + bit, color))
+      prove color == @ink_at(64 * word + bit)
+      run = runs.run(64 * word + bit, color)
+      proof @list_change(found, run, 64 * word + bit)
+      found.push(run)
+      spec done = bit + 1
     }
+
+    proof @skip_to_change(found, changes, word, done, 64)
   }
+
+  found
 }
 
 // Returns a strip's marks, with their end and spare items, or nothing if it has none.
-pub fn MarkRuns.of_strip(self, number: Size) -> [Run] { @strips[number].marks }
+pub fn MarkRuns.of_strip(self, number: Size) -> [Run] {
+  claim number < @strip_count() and result == @marks_of(number)
+
+  @strips[number].marks
+}
 
 // Puts the marks over `count` runs, and returns how many runs that makes in `out`, not counting
 // their end. It copies from each list in turn, up to the next run of the other.

@@ -43,6 +43,7 @@ pub type Page {
   // There's paper on all sides of the map.
   claim @sheet.left >= 1 and @sheet.left + @plan.grid.width + margin <= @sheet.row_length < 1 << 32
   claim @sheet.top >= 1 and @sheet.top + @plan.grid.height < @sheet.rows
+  claim mark_runs.have_room(@plan.spots, @sheet)
 
 pub fn Page.new(take plan: Plan, take scale: Scale) -> Page {
   proved require plan.is_sound()
@@ -90,7 +91,15 @@ pub type Painter {
   file: Stream,
 }
 
+pub spec fn Painter.is_for(self, page: Page) -> Bool {
+  opaque
+
+  @map.sheet == page.sheet and @marks.is_for(page.sheet, page.plan.spots)
+}
+
 pub fn Painter.new(page: Page) -> Painter {
+  claim result.is_for(page)
+
   var painter = Painter {
     boundaries: Boundaries(page.plan),
     map: MapRuns(page.sheet),
@@ -119,7 +128,8 @@ pub spec fn Page.has_counts(self, readings: [Packed], counts: Counts) -> Bool {
 pub fn Painter.png_file(self) -> [u8] { @file.bytes() }
 
 pub fn Painter.draw(edit self, page: Page, number: Int, frame: Frame, survey: Survey) -> Counts {
-  claim page.has_counts(frame.readings, result)
+  proved require @is_for(page)
+  claim @is_for(page) and page.has_counts(frame.readings, result)
 
   // The caption has the counts, so it's drawn last.
   counts = @draw_body(page, frame.readings)
@@ -133,8 +143,9 @@ pub fn Painter.draw(edit self, page: Page, number: Int, frame: Frame, survey: Su
 }
 
 fn Painter.draw_body(edit self, page: Page, readings: [Packed]) -> Counts {
-  require readings.size == page.plan.sensors.size, @map.sheet == page.sheet
-  claim page.has_counts(readings, result)
+  require readings.size == page.plan.sensors.size
+  proved require @is_for(page)
+  claim @is_for(page) and page.has_counts(readings, result)
 
   scene = Scene { plan: page.plan, scale: page.scale, readings }
   @boundaries.find(scene, page.plan.grid.width + margin, u16(page.legend_rows.size))

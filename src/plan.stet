@@ -49,7 +49,7 @@ pub fn Plan.new(pack: Mesh, size: MapSize) -> Plan {
     is_in_order: true,
   }
 
-  prove plan.has_sound_points()
+  prove plan.has_sound_points() and plan.has_sound_spots()
   var faces = plan.list_faces(pack.triangles)
   spec listed = faces
   join_faces(edit faces, plan.outside())

@@ -3,6 +3,7 @@ part of plan
 
 pub spec fn Plan.is_sound(self) -> Bool {
   @has_sound_points()
+    and @has_sound_spots()
     and (every face in @faces { @is_sound_face(face) })
     and if @is_in_order {
       every row in 0..@grid.height { @is_row_in_order(@faces, row) }
@@ -18,6 +19,10 @@ pub spec fn Plan.place_of(self, sensor: Int) -> Place {
 pub spec fn Plan.has_sound_points(self) -> Bool {
   @points.size == @sensors.size
     and every n, point in @points { point.stands_for(@grid, @place_of(n)) }
+}
+
+pub spec fn Plan.has_sound_spots(self) -> Bool {
+  @spots.size == @sensors.size and every n, spot in @spots { @grid.is_spot_of(spot, @place_of(n)) }
 }
 
 pub spec fn Point.stands_for(self, grid: Grid, at: Place) -> Bool {
