@@ -2,7 +2,9 @@
 // is and moved down and up by a row, and so has each pixel's neighbors above and below.
 import masks
 import ./ink
-import ./runs { Run, lanes, pixel }
+import ./runs { Run, are_sorted, ink_at, ink_of, lanes, pixel, position_of }
+
+part proofs/lining
 
 // Where the next run is in each of the three readings.
 pub data Cursors { above: Size, here: Size, below: Size }
@@ -19,36 +21,62 @@ const paper = i32(ink.paper)
 inline fn ink_in(found: Run) -> i32 { found & 255 }
 inline fn start_of(found: Run) -> Run { found & ~255 }
 
-// Reads from `start` until `here` reaches `end`, and returns how many runs it put in `out`, not
+// A pixel is left as it was, or else it's a band's and gets the dark shade of that same band.
+pub spec fn keeps_band(now: Int, was: Int) -> Bool {
+  now == was or (0 <= was < paper and was % 2 == 0 and now == was + 1)
+}
+
+// Reads from `start` until `here` reaches its end, and returns how many runs it put in `out`, not
 // counting their end. Their positions count from the first. The rows on both sides of the strip
 // have to be in `found`, and no band may touch the start or the end of a row, but for one pixel at
 // the start of every row.
 pub simd fn add_lines(
   found: [Run],
   start: Cursors,
-  end: Size,
+  end: Cursors,
   row_length: Size,
   edit out: [Run],
 ) -> Size {
+  spec job = Job { found, start, end, row_length }
+  claim result < out.size
+  claim if job.is_sound() {
+    runs.fill(out[..=result], job.size()) and job.keeps_bands(out[..result], end.here)
+  }
+
   row = i32(row_length) * pixel
   origin = start_of(found[start.here])
   shifts = Shifts { above: row - origin, here: -origin, below: -row - origin }
-  limit = start_of(found[end]) - origin
+  limit = start_of(found[end.here]) - origin
 
   var at = start, count: Size = 0
-  while at.here < end {
+  proof if job.is_sound() { job.nothing_is_lined() }
+  while at.here < end.here {
+    invariant count <= out.size and if job.is_sound() { job.has_reached(out[..count], at) }
+
+    spec before = out[..count]
     tangled = add_matching(found, at, shifts, edit out[count..count + 2 * lanes])
-    if tangled == 0 and at.here + lanes <= end {
+    prove out[..count] == before
+    if tangled == 0 and at.here + lanes <= end.here {
+      proof if job.is_sound() { job.changes_are_matched(out, count, at, shifts, lanes) }
       (at, count) = (at.after(lanes), count + 2 * lanes)
       continue
     }
 
-    matched = min(masks.first_set_bit(u64(tangled)), end - at.here)
+    matched = min(masks.first_set_bit(u64(tangled)), end.here - at.here)
+    prove matched <= lanes
+    proof if job.is_sound() { job.changes_are_matched(out, count, at, shifts, matched) }
     at = at.after(matched)
-    count = add_tangled(found, edit at, shifts, limit, edit out, count + 2 * matched)
+    count =
+      add_tangled(found, edit at, shifts, limit, edit out, count + 2 * matched, proof_only(job))
   }
 
+  spec lined = out[..count]
   out[count] = limit
+  proof if job.is_sound() {
+    job.all_is_lined(lined, at, limit)
+    prove out[..=count] == lined + [limit] and out[..count] == lined
+  }
+
   count
 }
 
@@ -61,6 +89,10 @@ data Shifts { above: Run, here: Run, below: Run }
 // like that.
 inline fn add_matching(found: [Run], at: Cursors, shifts: Shifts, edit out: [Run]) -> u32 {
   require out.size == 2 * lanes
+  claim result < 1 << lanes
+  claim every k in 0..lanes {
+    has_bit32(result, k) or is_matched(found, at, k, shifts, out[2 * k], out[2 * k + 1])
+  }
 
   above = found[at.above..at.above + lanes + 1]
   here = found[at.here - 1..at.here + lanes + 1]
@@ -69,31 +101,53 @@ inline fn add_matching(found: [Run], at: Cursors, shifts: Shifts, edit out: [Run
   // Lanes past the end of the window hold anything, so their sums may wrap.
   var lines = [Run(0); lanes], afters = [Run(0); lanes], tangled: u32 = 0
   for k in 0..lanes {
+    invariant tangled < 1 << lanes
+    invariant every n in 0..k {
+      has_bit32(tangled, n) or is_matched(found, at, n, shifts, lines[n], afters[n])
+    }
+
     (up, own, down) =
       (above[k] +% shifts.above, here[k + 1] +% shifts.here, below[k] +% shifts.below)
-    (left, right) = (ink_in(here[k]), ink_in(own))
-    has_line = max(left, right) < paper
-    warms = has_line & (right > left)
-    cools = has_line & (right < left)
-    reach = max(max(up, down), if warms { own +% pixel } else { own })
-    cool_line = start_of(min(min(up, down), own -% pixel)) | left | 1
-    lines[k] = if warms { own | 1 } else if cools { cool_line } else { start_of(own) }
-    afters[k] = if warms { reach } else { own }
-
     following = min(
       min(above[k + 1] +% shifts.above, below[k + 1] +% shifts.below),
       here[k + 2] +% shifts.here,
     )
-    is_tangled = (ink_in((up ^ own) | (down ^ own)) != 0) | (reach >= start_of(following))
-    tangled |= if is_tangled { u32(1) << k } else { 0 }
+    (line, after, is_tangled) = match_change(up, own, down, here[k], following)
+    prove is_tangled or is_matched(found, at, k, shifts, line, after)
+    (lines[k], afters[k]) = (line, after)
+    proof set_bit_if32(tangled, k, is_tangled)
+    tangled |= if is_tangled { u32(1) <<% k } else { 0 }
   }
 
   for k in 0..lanes {
+    invariant every n in 0..k { out[2 * n] == lines[n] and out[2 * n + 1] == afters[n] }
+
     out[2 * k] = lines[k]
     out[2 * k + 1] = afters[k]
   }
 
   tangled
+}
+
+// Returns the line's run, the run after it, and whether the change is tangled.
+inline fn match_change(
+  up: Run,
+  own: Run,
+  down: Run,
+  previous: Run,
+  following: Run,
+) -> (Run, Run, Bool) {
+  claim result.2 or is_match(up, own, down, previous, following, result.0, result.1)
+
+  (left, right) = (ink_in(previous), ink_in(own))
+  has_line = max(left, right) < paper
+  warms = has_line & (right > left)
+  cools = has_line & (right < left)
+  reach = max(max(up, down), if warms { own +% pixel } else { own })
+  cool_line = start_of(min(min(up, down), own -% pixel)) | left | 1
+  line = if warms { own | 1 } else if cools { cool_line } else { start_of(own) }
+  is_tangled = (ink_in((up ^ own) | (down ^ own)) != 0) | (reach >= start_of(following))
+  (line, if warms { reach } else { own }, is_tangled)
 }
 
 // Takes one change at a time, from whichever row has the next, until the three rows agree again.
@@ -106,14 +160,44 @@ inline fn add_tangled(
   limit: Run,
   edit out: [Run],
   first_count: Size,
+  job: ProofOnly<Job>,
 ) -> Size {
+  proved require first_count <= out.size and job.found == found
+  proved require if job.is_sound() {
+    job.has_shifts(shifts)
+      and limit == job.size() * pixel
+      and job.has_reached(out[..first_count], at)
+  }
+
+  claim result <= out.size and if job.is_sound() { job.has_reached(out[..result], at) }
+
   var above = at.above, here = at.here, below = at.below, count = first_count
   var left = Int(found[here - 1]) & 255, own = left, up = left, down = left, was_line = 0
   var next_up = Int(found[above]) + shifts.above
   var next_own = Int(found[here]) + shifts.here
   var next_down = Int(found[below]) + shifts.below
   var place = min(next_own, min(next_up, next_down)) & ~255
+
+  // The runs from `settled` up to `here` all start at `place`, and have yet to be written.
+  spec var settled = here
   while place < limit {
+    invariant up >= 0 and down >= 0
+    invariant count <= out.size
+      and 0 <= was_line <= 1
+      and 0 <= left < 256
+      and 0 <= own < 256
+      and place % 256 == 0
+    invariant if job.is_sound() {
+      job.has_read(Cursors { above, here, below }, place / 256, settled)
+        and job.is_lined(out[..count], settled, place / 256)
+        and left == ink_of(found[settled - 1])
+        and own == ink_of(found[here - 1])
+        and next_up == Int(found[above]) + shifts.above
+        and next_own == Int(found[here]) + shifts.here
+        and next_down == Int(found[below]) + shifts.below
+    }
+
+    spec was_at = Cursors { above, here, below }
     after = place + pixel
     up = if next_up < after { next_up & 255 } else { up }
     own = if next_own < after { next_own & 255 } else { own }
@@ -125,22 +209,26 @@ inline fn add_tangled(
     next_own = Int(found[here]) + shifts.here
     next_down = Int(found[below]) + shifts.below
     next_place = min(next_own, min(next_up, next_down)) & ~255
+    spec now_at = Cursors { above, here, below }
+    proof if job.is_sound() {
+      job.cursors_move_on(was_at, now_at, place / 256, settled)
+      prove next_place == 256 * job.next(now_at) and own == ink_of(found[here - 1])
+    }
+
     if next_place == place { continue }
 
-    edit three = out[count..count + 3]
-    three[0] = i32(place - pixel + left) | 1
-    first = Int(own < band_or_lowest(left)) & ~was_line
-
-    (is_along, warms) = (Int(min(up, down) < band_or_lowest(own)), Int(left < band_or_lowest(own)))
-    is_line = is_along | warms
-    three[first] = i32(place + own + is_line)
-    second = first + (Int(own != left) | (is_line ^ was_line))
-
     has_room = Int(next_place > after)
-    three[second] = i32(after + own)
-    ends = warms & has_room & ~is_along
-    count += second + ends
-    (left, was_line, place) = (own, is_line ^ ends, next_place)
+    spec before = out[..count]
+    (written, is_line) =
+      add_change(edit out[count..count + 3], place, left, own, min(up, down), was_line, has_room)
+    proof if job.is_sound() {
+      job.change_is_lined(before, out[count..count + written], now_at, place / 256, settled)
+      prove out[..count + written] == before + out[count..count + written]
+    }
+
+    count += written
+    (left, was_line, place) = (own, is_line, next_place)
+    spec settled = here
 
     differences = (up ^ own) | (down ^ own) | (next_up ^ next_own) | (next_down ^ next_own)
     if (differences & 255) | (has_room ^ 1) == 0 { break }
@@ -148,6 +236,41 @@ inline fn add_tangled(
 
   at = Cursors { above, here, below }
   count
+}
+
+// Writes the runs for one place. `beside` is the cooler of the inks above and below it. Returns how
+// many of them count, and whether the last is a line's.
+inline fn add_change(
+  edit three: [Run],
+  place: Int,
+  left: Int,
+  own: Int,
+  beside: Int,
+  was_line: Int,
+  has_room: Int,
+) -> (Size, Int) {
+  proved require beside >= 0
+  proved require place % 256 == 0,
+    0 <= left < 256,
+    0 <= own < 256,
+    0 <= was_line <= 1,
+    0 <= has_room <= 1,
+    three.size == 3
+  claim result.0 <= 3
+    and 0 <= result.1 <= 1
+    and is_change(three[..result.0], place / 256, has_room == 1, left, own)
+
+  three[0] = i32(place - pixel + left) | 1
+  first = Int(own < band_or_lowest(left)) & ~was_line
+
+  (is_along, warms) = (Int(beside < band_or_lowest(own)), Int(left < band_or_lowest(own)))
+  is_line = is_along | warms
+  three[first] = i32(place + (own | is_line))
+  second = first + (Int(own != left) | (is_line ^ was_line))
+
+  three[second] = i32(place + pixel + own)
+  ends = warms & has_room & ~is_along
+  (second + ends, is_line ^ ends)
 }
 
 // No ink is cooler than one that isn't a band's.

@@ -32,6 +32,7 @@ fn runs_of(changes: [Change]) -> (List<Run>, List<Size>) {
     found.extend(if ink_of(inside[0]) == ink.paper { inside[1..] } else { inside[..] })
   }
 
+  starts.push(found.size)
   found.grow_by(1 + lanes, runs.run(8 * width, 0))
   (found, starts)
 }
@@ -57,7 +58,8 @@ test "the lines are the ones that a canvas gets" (changes: List<Change>, first_r
       below: starts[first_row + 2],
     }
 
-    count = add_lines(found, start, starts[7], width, edit out)
+    end = Cursors { above: starts[6], here: starts[7], below: starts[8] }
+    count = add_lines(found, start, end, width, edit out)
     expect paint(out[..=count], 6 - first_row).pixels
       == expected.pixels[(first_row + 1) * width..7 * width]
   }

@@ -3,6 +3,7 @@
 import ./boundaries { Boundary, Counted, Scene, Walk, is_doubtful, one }
 import ./exact { Descent }
 import ./ink
+import ./line_runs { Cursors }
 import ./model { Pixel }
 import ./png
 import ./runs { Run, ink_of, lanes, position_of }
@@ -192,6 +193,10 @@ pub fn MapRuns.all(self) -> [Run] { @window }
 // Where a row begins among the window's runs, and among its pixels.
 pub inline fn MapRuns.index_of(self, row: Int) -> Size { @totals[row] - @totals[@first_row] }
 pub inline fn MapRuns.position_of(self, row: Int) -> Int { (row - @first_row) * @sheet.row_length }
+
+pub inline fn MapRuns.cursors_at(self, row: Int) -> Cursors {
+  Cursors { above: @index_of(row - 1), here: @index_of(row), below: @index_of(row + 1) }
+}
 
 // The window in the map's own rows. `origin` is the position of the map's top left pixel.
 data View { first_row: i32, end_row: i32, top: u16, left: u16, row_length: u16, origin: i32 }

@@ -5,7 +5,7 @@ import ./deflate { RunTable, Snippet, Stream }
 import ./font
 import ./ink
 import ./legend
-import ./line_runs { Cursors }
+import ./line_runs
 import ./lines
 import ./map_runs { Counts, MapRuns, Sheet }
 import ./mark_runs { MarkRuns }
@@ -188,20 +188,9 @@ fn Painter.draw_body(edit self, page: Page, readings: [Packed]) -> Counts {
 }
 
 fn Painter.draw_strip(edit self, page: Page, first_row: Size, end_row: Size) {
-  start = Cursors {
-    above: @map.index_of(first_row - 1),
-    here: @map.index_of(first_row),
-    below: @map.index_of(first_row + 1),
-  }
-
-  @lined.grow_to(line_runs.room_for(@map.index_of(end_row + 1) - start.above), 0)
-  count = line_runs.add_lines(
-    @map.all(),
-    start,
-    @map.index_of(end_row),
-    page.sheet.row_length,
-    edit @lined,
-  )
+  (start, end) = (@map.cursors_at(first_row), @map.cursors_at(end_row))
+  @lined.grow_to(line_runs.room_for(end.below - start.above), 0)
+  count = line_runs.add_lines(@map.all(), start, end, page.sheet.row_length, edit @lined)
 
   // The marks go on last, so that nothing can cover one.
   over = @marks.of_strip(first_row / strip_rows)
