@@ -63,7 +63,9 @@ pub spec fn Scene.shows(self, color: Int, pixel: Pixel) -> Bool {
   opaque
 
   if not @is_on_map(pixel.column, pixel.row) {
-    return color == ink.paper or color == ink.legend or color == png.row_start
+    return color == ink.paper
+      or color == ink.legend
+      or (pixel.column < 0 and color == png.row_start)
   }
 
   (every face in @plan.faces {

@@ -8,7 +8,7 @@ import ./model { Pixel }
 import ./png
 import ./runs { Run, ink_of, lanes, position_of }
 
-part proofs/counting, proofs/placing
+part proofs/counting, proofs/placing, proofs/strips
 
 // How many pixels are over the warning temperature, and how many are unknown.
 pub data Counts { hot: Int = 0, unknown: Int = 0 }
@@ -124,9 +124,9 @@ pub spec fn MapRuns.shows(self, scene: Scene) -> Bool {
 // Moves the window to these rows, and as many more as fit. If the plan isn't in order, it sorts the
 // runs.
 pub fn MapRuns.load(edit self, first_row: Size, end_row: Size, found: [Boundary], scene: Scene) {
-  require first_row <= end_row, 1 <= @sheet.left <= @sheet.row_length
+  require first_row <= end_row, 1 <= @sheet.left < @sheet.row_length
   proved require if scene.plan.is_in_order {
-    @is_started(found) and scene.is_drawn_by(found, @sheet.row_length - @sheet.left)
+    @is_started(found) and scene.is_drawn_by(found, @sheet.row_length - @sheet.left - 1)
   }
 
   claim @first_row == first_row and @end_row >= end_row
@@ -137,7 +137,7 @@ pub fn MapRuns.load(edit self, first_row: Size, end_row: Size, found: [Boundary]
   fitting = @totals[first_row + 1..=first_row + most_rows].partition_point(n => n <= most_runs)
   (@first_row, @end_row) = (first_row, max(first_row + fitting, end_row))
   view = @view()
-  proof scene.rows_are_sane(found, @sheet.row_length - @sheet.left)
+  proof scene.rows_are_sane(found, @sheet.row_length - @sheet.left - 1)
   @start_rows(view, found, scene)
 
   var done: Size = 0

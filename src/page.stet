@@ -7,9 +7,10 @@ import ./ink
 import ./legend
 import ./line_runs
 import ./lines
-import ./map_runs { Counts, MapRuns, Sheet }
-import ./mark_runs { MarkRuns }
+import ./map_runs { Counts, MapRuns, Rows, Sheet }
+import ./mark_runs { MarkRuns, is_marked_right }
 import ./marks
+import ./model { Pixel }
 import ./plan { Plan }
 import ./png
 import ./recording { Frame, Survey }
@@ -17,6 +18,8 @@ import ./runs { Run, strip_rows }
 import ./scale { Scale }
 import ./stripes
 import ./temperature { Packed, Temperature }
+
+part proofs/pages
 
 const margin = marks.radius + 7
 const line_height = font.height + 8
@@ -41,7 +44,7 @@ pub type Page {
   claim @plan.is_sound()
 
   // There's paper on all sides of the map.
-  claim @sheet.left >= 1 and @sheet.left + @plan.grid.width + margin <= @sheet.row_length < 1 << 32
+  claim @sheet.left >= 1 and @sheet.left + @plan.grid.width + margin < @sheet.row_length < 1 << 32
   claim @sheet.top >= 1 and @sheet.top + @plan.grid.height < @sheet.rows
   claim mark_runs.have_room(@plan.spots, @sheet)
 
@@ -149,7 +152,7 @@ fn Painter.draw_body(edit self, page: Page, readings: [Packed]) -> Counts {
 
   scene = Scene { plan: page.plan, scale: page.scale, readings }
   @boundaries.find(scene, page.plan.grid.width + margin, u16(page.legend_rows.size))
-  proof scene.rows_are_sane(@boundaries.found, page.sheet.row_length - page.sheet.left)
+  proof scene.rows_are_sane(@boundaries.found, page.sheet.row_length - page.sheet.left - 1)
   @map.start(@boundaries.found)
   @marks.update(page.plan.spots, readings, page.scale.warning())
   @file.clear()
@@ -159,6 +162,7 @@ fn Painter.draw_body(edit self, page: Page, readings: [Packed]) -> Counts {
     spec done = first_row - page.sheet.top
 
     invariant @map.sheet == page.sheet and 1 <= first_row < page.sheet.rows
+    invariant first_row % strip_rows == 1 or first_row == page.sheet.rows - 1
     invariant if page.plan.is_in_order {
       counts.hot == scene.count(:hot, 1 - page.sheet.top, done)
         and counts.unknown == scene.count(:unknown, 1 - page.sheet.top, done)
@@ -179,7 +183,7 @@ fn Painter.draw_body(edit self, page: Page, readings: [Packed]) -> Counts {
       first_row - page.sheet.top,
       end_row - page.sheet.top,
     )
-    @draw_strip(page, first_row, end_row)
+    @draw_strip(page, first_row, end_row, scene)
     first_row = end_row
   }
 
@@ -187,17 +191,83 @@ fn Painter.draw_body(edit self, page: Page, readings: [Packed]) -> Counts {
   counts
 }
 
-fn Painter.draw_strip(edit self, page: Page, first_row: Size, end_row: Size) {
+fn Painter.draw_strip(edit self, page: Page, first_row: Size, end_row: Size, scene: Scene) {
+  spec rows = Rows { sheet: page.sheet, first: first_row, end: end_row }
+  proved require first_row < end_row
+    and rows == mark_runs.strip_of(page.sheet, first_row / strip_rows)
+  proved require @map.sheet == page.sheet and page.is_page_of(scene)
+  proved require @marks.is_for(page.sheet, page.plan.spots)
+    and @marks.is_showing(scene.readings, page.scale.warning())
+  proved require if page.plan.is_in_order {
+    @map.shows(scene) and @map.has_rows(first_row - 1, end_row + 1)
+  }
+
   (start, end) = (@map.cursors_at(first_row), @map.cursors_at(end_row))
   @lined.grow_to(line_runs.room_for(end.below - start.above), 0)
   count = line_runs.add_lines(@map.all(), start, end, page.sheet.row_length, edit @lined)
+  proof if page.plan.is_in_order {
+    @map.lines_keep_the_map(scene, rows, start, end, @lined[..count])
+  }
 
   // The marks go on last, so that nothing can cover one.
   over = @marks.of_strip(first_row / strip_rows)
-  if over.is_empty() { return page.add_runs(edit @file, @lined, count) }
+  proof @marks.strip_is_marked(
+    page.sheet,
+    first_row / strip_rows,
+    page.plan.spots,
+    scene.readings,
+    page.scale.warning(),
+  )
+  if over.is_empty() {
+    return page.add_strip(edit @file, @lined, count, proof_only(rows), scene)
+  }
+
   @marked.grow_to(count + over.size + runs.lanes, 0)
   marked_count = mark_runs.cover(@lined, count, over, edit @marked)
-  page.add_runs(edit @file, @marked, marked_count)
+  proof if page.plan.is_in_order {
+    marks_go_over(@marked[..marked_count], @lined[..count], over, rows, scene)
+  }
+
+  page.add_strip(edit @file, @marked, marked_count, proof_only(rows), scene)
+}
+
+// The rule for every pixel below the caption. It has the ink that its place on the map calls for,
+// or that band's dark shade, unless a mark covers it.
+spec fn is_right(color: Int, pixel: Pixel, scene: Scene) -> Bool {
+  (spots, warning) = (scene.plan.spots, scene.scale.warning())
+  (color != mark_runs.clear and is_marked_right(color, pixel, spots, scene.readings, warning))
+    or (is_marked_right(mark_runs.clear, pixel, spots, scene.readings, warning)
+      and map_runs.shows_with_lines(scene, color, pixel))
+}
+
+spec fn are_right(found: [Run], rows: Rows, scene: Scene) -> Bool {
+  every pixel: Pixel {
+    if rows.has(pixel) {
+      is_right(runs.ink_at(found, rows.position_of(pixel)), pixel, scene)
+    }
+  }
+}
+
+spec fn Page.is_page_of(self, scene: Scene) -> Bool {
+  identical(scene.plan, @plan) and scene.scale == @scale
+}
+
+// This is where the proofs end: each strip's runs are right when they're compressed.
+inline fn Page.add_strip(
+  self,
+  edit body: Stream,
+  found: [Run],
+  count: Size,
+  rows: ProofOnly<Rows>,
+  scene: Scene,
+) {
+  proved require if scene.plan.is_in_order {
+    count < found.size
+      and runs.fill(found[..=count], rows.size())
+      and are_right(found[..count], rows, scene)
+  }
+
+  @add_runs(edit body, found, count)
 }
 
 simd fn Page.add_runs(self, edit body: Stream, found: [Run], count: Size) {

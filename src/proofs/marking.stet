@@ -457,7 +457,7 @@ proof fn Area.row_is_painted(
     }
   } by {
     rows_are_far_apart(pixel.row - (spot.row - radius + y), @sheet.row_length)
-    position_is_inside(@rows(), pixel)
+    @rows().position_is_inside(pixel)
     high_bits_are_clear(pixels, @rows().position_of(pixel) - start)
     high_bits_are_clear(pixels, pixel.column - spot.column + radius)
   }
@@ -466,17 +466,6 @@ proof fn Area.row_is_painted(
 proof fn rows_are_far_apart(rows: Int, length: Int) {
   require length >= 0
   claim if rows > 0 { rows * length >= length } else if rows < 0 { rows * length <= -length }
-}
-
-pub proof fn position_is_inside(rows: Rows, pixel: Pixel) {
-  require rows.has(pixel)
-  claim 0 <= rows.position_of(pixel) < rows.size()
-
-  mul_monotonic(
-    rows.sheet.top + pixel.row - rows.first + 1,
-    rows.end - rows.first,
-    rows.sheet.row_length,
-  )
 }
 
 proof fn high_bits_are_clear(pixels: u32, k: Int) {
@@ -527,7 +516,7 @@ proof fn Area.bits_are_marks(self, number: Int, bits: Bits, starts: [Run], found
       is_shown(mark_at(found, rows.position_of(pixel)), pixel, @spots, @shown)
     }
   } by {
-    position_is_inside(rows, pixel)
+    rows.position_is_inside(pixel)
     color = bits.ink_at(rows.position_of(pixel))
     prove mark_at(found, rows.position_of(pixel)) == color
     prove every n, spot in @spots {

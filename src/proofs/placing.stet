@@ -43,7 +43,9 @@ pub spec fn shows_row(
   opaque
 
   0 <= first < end < window.size
-    and position_of(window[first]) == start
+    and window[first] == start * runs.pixel + png.row_start
+    and position_of(window[first + 1]) == start + 1
+    and position_of(window[end - 1]) < start + sheet.row_length
     and position_of(window[end]) == start + sheet.row_length
     and every at in first..end {
       shows_run(scene, window[at], window[at + 1], start + sheet.left, row)
@@ -71,6 +73,8 @@ spec fn MapRuns.is_seen_as(self, view: View) -> Bool {
 }
 
 spec fn View.origin_of(self, row: Int) -> Int { @origin + row * @row_length }
+
+spec fn View.last_column(self) -> Int { Int(@row_length) - @left - 1 }
 
 spec fn View.first_run(self, found: [Boundary], row: Int) -> Int {
   decreases row - @first_row
@@ -126,7 +130,7 @@ spec fn View.is_row_of(self, row_runs: [Run], scene: Scene, found: [Boundary], r
   row_runs.size == 2 + crossing(found, row)
     and row_runs[0] == start * runs.pixel + png.row_start
     and row_runs[1] == (start + 1) * runs.pixel + ink.paper
-    and (every at in 2..row_runs.size { start < position_of(row_runs[at]) <= start + @row_length })
+    and (every at in 2..row_runs.size { start < position_of(row_runs[at]) < start + @row_length })
     and every pixel: Pixel {
       if pixel.row == row {
         walk_runs(row_runs, @origin_of(row) + pixel.column) == scene.walk(found, pixel)
@@ -144,8 +148,7 @@ spec fn View.is_run_of(self, run: Run, scene: Scene, boundary: Boundary, row: In
 
 spec fn View.can_place(self, scene: Scene, found: [Boundary]) -> Bool {
   if scene.plan.is_in_order {
-    @left >= 1
-      and every boundary in found { scene.can_be_placed(boundary, Int(@row_length) - @left) }
+    @left >= 1 and every boundary in found { scene.can_be_placed(boundary, @last_column()) }
   }
 }
 
@@ -170,9 +173,8 @@ proof fn View.row_gains_run(
   prove more[..more.size - 1] == row_runs and found[..number + 1][..number] == found[..number]
   unfold @is_row_of(row_runs, scene, found[..number], row)
   unfold @is_run_of(run, scene, boundary, row)
-  unfold scene.can_be_placed(boundary, Int(@row_length) - @left)
-  prove not scene.is_past(boundary, -1, row)
-    and scene.is_past(boundary, Int(@row_length) - @left, row)
+  unfold scene.can_be_placed(boundary, @last_column())
+  prove not scene.is_past(boundary, -1, row) and scene.is_past(boundary, @last_column(), row)
   prove every pixel: Pixel {
     if pixel.row == row {
       walk_runs(more, @origin_of(row) + pixel.column) == scene.walk(found[..number + 1], pixel)
@@ -201,7 +203,7 @@ proof fn View.row_gains_nothing(
 
   prove found[..number + 1][..number] == found[..number]
 
-  unfold scene.can_be_placed(found[number], Int(@row_length) - @left)
+  unfold scene.can_be_placed(found[number], @last_column())
   prove every pixel: Pixel {
     if pixel.row == row {
       scene.walk(found[..number + 1], pixel) == scene.walk(found[..number], pixel)
@@ -245,7 +247,7 @@ proof fn View.estimate_is_run(
 
   packing(position >> 32, boundary.right)
   prove boundaries.is_sure(place) and position_of(run) == place.floor_div(one) + @origin_of(row)
-  unfold scene.can_be_placed(boundary, Int(@row_length) - @left)
+  unfold scene.can_be_placed(boundary, @last_column())
   unfold @is_run_of(run, scene, boundary, row)
 }
 
@@ -284,7 +286,7 @@ proof fn View.column_is_run(
 
   claim @is_run_of(run, scene, boundary, row)
 
-  unfold scene.can_be_placed(boundary, Int(@row_length) - @left)
+  unfold scene.can_be_placed(boundary, @last_column())
   unfold @is_run_of(run, scene, boundary, row)
 }
 
@@ -502,9 +504,9 @@ proof fn View.run_is_shown(
   at: Int,
   row: Int,
 ) {
-  require scene.is_drawn_by(found, Int(@row_length) - @left),
+  require scene.is_drawn_by(found, @last_column()),
     @is_row_of(row_runs, scene, found, row),
-    1 <= @left <= @row_length
+    1 <= @left < @row_length
   require 0 <= at < row_runs.size, @first_row <= row < @end_row
   require if at + 1 < row_runs.size {
     next == row_runs[at + 1]
@@ -516,7 +518,7 @@ proof fn View.run_is_shown(
 
   origin = @origin_of(row)
   unfold @is_row_of(row_runs, scene, found, row)
-  unfold scene.is_drawn_by(found, Int(@row_length) - @left)
+  unfold scene.is_drawn_by(found, @last_column())
   prove position_of(row_runs[0]) == origin - @left and ink_of(row_runs[0]) == png.row_start
   prove position_of(row_runs[1]) == origin - @left + 1 and ink_of(row_runs[1]) == ink.paper
   if at > 0 and at + 1 < row_runs.size {
@@ -548,9 +550,7 @@ proof fn View.row_is_finished(
   sheet: Sheet,
   row: Int,
 ) {
-  require scene.plan.is_in_order,
-    scene.is_drawn_by(found, Int(@row_length) - @left),
-    1 <= @left <= @row_length
+  require scene.plan.is_in_order, scene.is_drawn_by(found, @last_column()), 1 <= @left < @row_length
   require @has_placed(scene, found, found.size, @first_row, cursors, window),
     @first_row <= row < @end_row
   require sheet.left == @left, sheet.row_length == @row_length
@@ -580,7 +580,11 @@ proof fn View.row_is_finished(
 
 proof fn View.row_begins(self, row_runs: [Run], scene: Scene, found: [Boundary], row: Int) {
   require @is_row_of(row_runs, scene, found, row)
-  claim row_runs.size >= 2 and position_of(row_runs[0]) == @origin_of(row) - @left
+
+  spec start = @origin_of(row) - @left
+  claim row_runs.size >= 2 and row_runs[0] == start * runs.pixel + png.row_start
+  claim position_of(row_runs[1]) == start + 1
+  claim row_runs.size == 2 or position_of(row_runs[row_runs.size - 1]) < start + @row_length
 
   unfold @is_row_of(row_runs, scene, found, row)
 }
