@@ -90,6 +90,34 @@ pub spec fn Scene.suits(self, color: Int, face: Face, pixel: Pixel) -> Bool {
   color % 2 == 0 and @trio(face.corners).is_in_band(@scale, @center_of(pixel), color / 2)
 }
 
+// No false color: a pixel's band is neither hotter than the hottest corner's of its triangle, nor
+// cooler than the coolest's. And nothing is shown as a temperature unless all three sensors work.
+pub proof fn Scene.shows_no_false_color(self, color: u8, pixel: Pixel) {
+  require @shows(color, pixel), @is_on_map(pixel.column, pixel.row), ink.is_band(color)
+
+  spec edges = @scale.edges
+  spec band = color / 2
+  claim any face in @plan.faces { @covers(face, pixel) }
+  claim every face in @plan.faces {
+    if @covers(face, pixel) {
+      @is_known(face)
+        and band <= edges.size
+        and (band == 0 or any corner in face.corners { @reading(corner) > edges[band - 1].units })
+        and (band == edges.size
+          or any corner in face.corners { @reading(corner) <= edges[band].units })
+    }
+  } by {
+    unfold @covers(face, pixel)
+    if 0 < band <= edges.size {
+      model.no_false_color(@trio(face.corners), edges[band - 1].units, @center_of(pixel))
+    }
+
+    if band < edges.size {
+      model.no_false_color(@trio(face.corners), edges[band].units, @center_of(pixel))
+    }
+  }
+}
+
 pub type Counted = hot | unknown
 
 // How many pixels of these rows are over the warning, or are in a triangle with a failed sensor.

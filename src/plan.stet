@@ -3,6 +3,7 @@
 import ./canvas { Spot }
 import ./exact { Line }
 import ./floats
+import ./geometry
 import ./layout { Grid, MapSize }
 import ./mesh { Mesh, Sensor, Triangle }
 import ./model { Place, area, center, place }

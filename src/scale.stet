@@ -21,6 +21,7 @@ pub fn Scale.stepped(
   warning: Temperature,
 ) -> Scale? {
   require low <= high, step > 0
+  claim if result is some(made) { made.warning() == warning }
 
   if (high - low).units / step.units >= max_bands { return none }
   var edges: List<Temperature> = [high, warning]

@@ -198,8 +198,12 @@ pub type Packed = i32
 pub const packed_failed: Packed = -1_000_000
 pub const packed_off_scale: Packed = 20_000_000
 
+pub spec fn is_packed(reading: Packed) -> Bool {
+  not is_measured(reading) or -273_150 <= reading <= 10_000_000
+}
+
 pub fn Reading.pack(self) -> Packed {
-  claim is_measured(result) == not @has_failed()
+  claim is_packed(result) and is_measured(result) == not @has_failed()
   claim if self is :measured(temperature) { result == temperature.units }
   claim every limit: Temperature { (result > limit.units) == @is_over(limit) }
 

@@ -101,6 +101,34 @@ spec fn Plan.is_flat(self, triangle: Triangle) -> Bool {
   @row_at(triangle.corners[0]) == @row_at(triangle.corners[1]) == @row_at(triangle.corners[2])
 }
 
+// No pixel is lost with a triangle that has no face.
+pub proof fn Plan.flat_triangle_has_no_pixel(
+  self,
+  a: Size,
+  b: Size,
+  c: Size,
+  column: Int,
+  row: Int,
+) {
+  require @has_sound_points(),
+    max(a, max(b, c)) < @sensors.size,
+    @row_at(a) == @row_at(b) == @row_at(c)
+  require area(@place_of(a), @place_of(b), @place_of(c)) > 0,
+    Int.min_value() <= row <= Int.max_value()
+  claim not model.is_inside(@place_of(a), @place_of(b), @place_of(c), center(@grid, column, row))
+
+  unfold @points[a].stands_for(@grid, @place_of(a))
+  unfold @points[b].stands_for(@grid, @place_of(b))
+  unfold @points[c].stands_for(@grid, @place_of(c))
+  trio = model.Trio {
+    a: model.Probe { at: @place_of(a), reading: 0 },
+    b: model.Probe { at: @place_of(b), reading: 0 },
+    c: model.Probe { at: @place_of(c), reading: 0 },
+  }
+
+  geometry.inside_is_between(trio, center(@grid, column, row))
+}
+
 proof fn area_is_scaled(grid: Grid, a: Sensor, b: Sensor, c: Sensor) {
   require mesh.doubled_area(a, b, c) > 0
   claim area(place(grid, a), place(grid, b), place(grid, c)) > 0
