@@ -3,6 +3,7 @@
 //
 // A line is found in floating point, with a known bound on its error. Wherever that could make a
 // difference to any pixel, it's solved exactly instead.
+import masks
 import ./exact { Line }
 import ./floats { fine, unit }
 import ./geometry { Side, band_at, is_below, is_cut, is_past_cut, right_side }
@@ -424,7 +425,7 @@ fn Scene.cools_to_the_right(self, face: Face) -> Bool {
   by_b < by_c
 }
 
-const lanes = 8
+const lanes = 16
 
 // A corner of each of several faces, and how far it's over the edge of a band.
 data Corners {
@@ -454,30 +455,55 @@ inline fn Solutions.lane(self, k: Int) -> Solution {
   }
 }
 
-// Solves eight cuts at a time.
+inline fn Solutions.put(edit self, k: Int, solution: Solution) {
+  (@columns[k], @slopes[k], @warms[k]) = (solution.column, solution.slope, solution.warms)
+  (@first_rows[k], @end_rows[k]) = (solution.first_row, solution.end_row)
+}
+
+// Solves sixteen cuts at a time.
 simd fn Scene.solve(self, cuts: [Cut], edit found: [Boundary]) {
   proved require @is_sound(), @is_solved_but_for(found, cuts)
   claim every n, boundary in found { @is_solved(boundary) and boundary.fills_in((old found)[n]) }
 
-  var corners = [Corners {}; 3], at: Size = 0
+  var corners = [Corners {}; 3], solutions = Solutions {}, at: Size = 0
   while at < cuts.size {
     invariant at <= cuts.size and @is_solved_up_to(found, old found, cuts, at)
 
     block = cuts[at..at + lanes]
     prove every k in 0..lanes { @is_straddled(block[k].corners, block[k].band) }
     @gather(block, edit corners)
-    (solutions, doubts) = @estimate_all(block, corners)
+    doubts = @estimate_all(block, corners, edit solutions)
+    if doubts != 0 { @settle_doubts(block, doubts, edit solutions) }
     for k, cut in block {
       invariant @is_solved_up_to(found, old found, cuts, at + k)
 
-      solution = if (doubts >> k) & 1 == 1 { @solve_exactly(cut) } else { solutions.lane(k) }
-      prove @solves(cut.corners, cut.band, solution)
+      prove @solves(cut.corners, cut.band, solutions.lane(k))
       spec before = found
-      found[cut.boundary].fill_in(solution, cut.band)
-      proof @one_more_is_solved(before, found, old found, cuts, at + k, solution)
+      found[cut.boundary].fill_in(solutions.lane(k), cut.band)
+      proof @one_more_is_solved(before, found, old found, cuts, at + k, solutions.lane(k))
     }
 
     at += lanes
+  }
+}
+
+fn Scene.settle_doubts(self, block: [Cut], doubts: u32, edit solutions: Solutions) {
+  proved require @is_sound(),
+    block.size == lanes,
+    every cut in block { @is_straddled(cut.corners, cut.band) }
+  proved require every k in 0..lanes {
+    has_bit32(doubts, k) or @solves(block[k].corners, block[k].band, solutions.lane(k))
+  }
+
+  claim every k in 0..lanes { @solves(block[k].corners, block[k].band, solutions.lane(k)) }
+
+  for k, cut in block {
+    invariant every n in 0..lanes {
+      (n >= k and has_bit32(doubts, n))
+        or @solves(block[n].corners, block[n].band, solutions.lane(n))
+    }
+
+    if (doubts >> k) & 1 == 1 { solutions.put(k, @solve_exactly(cut)) }
   }
 }
 
@@ -501,18 +527,23 @@ inline fn Corners.put(edit self, k: Int, point: Point, excess: Int) {
   (@x[k], @y[k], @excess[k]) = (point.x, point.y, F64(excess))
 }
 
-// Also returns a bit for each cut whose rows are doubtful.
-inline fn Scene.estimate_all(self, block: [Cut], corners: [Corners; 3]) -> (Solutions, u32) {
+// Returns a bit for each cut whose rows are doubtful.
+inline fn Scene.estimate_all(
+  self,
+  block: [Cut],
+  corners: [Corners; 3],
+  edit all: Solutions,
+) -> u32 {
   proved require @is_sound(), block.size == lanes
   proved require every k in 0..lanes {
     @is_straddled(block[k].corners, block[k].band) and @are_samples_of(corners, k, block[k])
   }
 
   claim every k in 0..lanes {
-    has_bit32(result.1, k) or @solves(block[k].corners, block[k].band, result.0.lane(k))
+    has_bit32(result, k) or @solves(block[k].corners, block[k].band, all.lane(k))
   }
 
-  var all = Solutions {}, doubts: u32 = 0
+  var doubts: u32 = 0
   for k in 0..lanes {
     invariant every done in 0..k {
       has_bit32(doubts, done) or @solves(block[done].corners, block[done].band, all.lane(done))
@@ -523,11 +554,10 @@ inline fn Scene.estimate_all(self, block: [Cut], corners: [Corners; 3]) -> (Solu
     proof @estimate_solves(block[k], a.lane(k), b.lane(k), c.lane(k))
     proof set_bit_if32(doubts, k, is_in_doubt)
     doubts |= if is_in_doubt { u32(1) <<% k } else { 0 }
-    (all.columns[k], all.slopes[k], all.warms[k]) = (found.column, found.slope, found.warms)
-    (all.first_rows[k], all.end_rows[k]) = (found.first_row, found.end_row)
+    all.put(k, found)
   }
 
-  (all, doubts)
+  doubts
 }
 
 // A cut parts one corner, which is `alone`, from the other two, and so crosses the sides before and
@@ -658,20 +688,26 @@ fn Scene.add_sides(
       == @after_sides(@walk(old found, pixel), @face(number), sides, on_left, pixel)
   }
 
-  for side in 0..3 {
-    invariant @adds_solved(old found, found)
+  var rest = sides & 7
+  while rest != 0 {
+    invariant rest & ~(sides & 7) == 0 and @adds_solved(old found, found)
     invariant every pixel: Pixel {
       @walk(found, pixel)
-        == if @plan.side_in(@face(number), on_left, pixel.row) < side {
+        == if not has_side(rest, @plan.side_in(@face(number), on_left, pixel.row)) {
           @after_sides(@walk(old found, pixel), @face(number), sides, on_left, pixel)
         } else {
           @walk(old found, pixel)
         }
     }
 
-    if (sides >> side) & 1 == 1 {
-      @add_side(bands, number, side, on_left, is_known, edit found)
+    side = masks.first_set_bit(u64(rest))
+    prove has_side(rest, side) and has_side(sides, side)
+    prove every other in 0..3 {
+      has_side(rest & (rest - 1), other) == (has_side(rest, other) and other != side)
     }
+
+    rest &= rest - 1
+    @add_side(bands, number, side, on_left, is_known, edit found)
   }
 }
 
