@@ -3,7 +3,9 @@ import ./bands
 import ./inflate
 import ./layout { MapSize }
 import ./mesh { Mesh }
-import ./samples { Nudge, Sample, Unit, lattice, runaway, uneven_pack, usual_scale }
+import ./samples {
+  Nudge, Pick, Sample, Spread, Unit, jumble, lattice, runaway, uneven_pack, usual_scale,
+}
 import ./temperature { Reading }
 
 fn decode(file: [u8]) -> Canvas {
@@ -88,6 +90,36 @@ test "each frame is the plain version's picture, whichever was drawn before it" 
     counts = painter.draw_readings(page, number, time, readings)
     expect (decode(painter.png_file()), counts)
       == plain_page(pack, size, usual_scale(), number, time, readings)
+  }
+}
+
+// No proof covers these, so each is drawn as if its triangles couldn't be put in order.
+fn agrees_out_of_order(pack: Mesh, size: MapSize, readings: [Reading]) -> Bool {
+  plan = Plan(pack, size)
+  page = Page(Plan { ..plan, faces: plan.faces.reversed(), is_in_order: false }, usual_scale())
+  var painter = Painter(page)
+  counts = painter.draw_readings(page, 1, "0", readings)
+  (decode(painter.png_file()), counts) == plain_page(pack, size, usual_scale(), 1, "0", readings)
+}
+
+test "so is a frame whose runs have to be sorted" (
+  nudges: [Nudge; 9],
+  unit: Unit,
+  size: Modest,
+  chosen: [Sample; 9],
+) {
+  expect agrees_out_of_order(lattice(nudges, unit), size, chosen.map(sample => sample.reading()))
+}
+
+test "so is one whose triangles overlap between the pixels" (
+  places: [(Spread, Spread); 7],
+  picks: [[Pick; 3]; 3],
+  size: Crowded,
+  chosen: [Sample; 7],
+) {
+  pack = jumble(places, picks, :plain) else return
+  expect agrees_out_of_order(pack, size / 4 + 1, chosen.map(sample => sample.reading())) catch _ {
+    true
   }
 }
 

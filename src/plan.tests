@@ -1,4 +1,5 @@
-import ./samples { Nudge, Pick, Spread, Unit, jumble, lattice }
+import random
+import ./samples { Nudge, Pick, Spread, Unit, close_call, jumble, lattice, uneven_pack }
 import ./table_file
 
 type SmallSize = Int where 1 <= it <= 40
@@ -49,4 +50,20 @@ test "a sliver that lies across a triangle, between its pixels, can't be put in 
   sliver = "sensor,D,1.9,1\nsensor,E,2.1,1\nsensor,F,2,4\ntriangle,D,E,F"
   expect Plan(mesh.parse(text), 8).is_in_order
   expect not Plan(mesh.parse(text + sliver), 8).is_in_order
+}
+
+// The proofs about pictures say nothing of a plan that isn't in order.
+test "a whole pack is put in order" (seed: u64, size: MapSize) {
+  var rng = random.new(seed)
+  expect Plan(uneven_pack(6, 5, edit rng), size).is_in_order
+}
+
+test "so is a large map with slivers and gaps" (seed: u64) {
+  case = close_call(seed)
+  expect Plan(case.pack, case.size).is_in_order
+}
+
+test "faces that are out of order are noticed" (nudges: [Nudge; 9], unit: Unit) {
+  plan = Plan(lattice(nudges, unit), 40)
+  expect plan.check_order(plan.faces) and not plan.check_order(plan.faces.reversed())
 }
