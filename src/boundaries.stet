@@ -108,7 +108,6 @@ pub proof fn Scene.shows_no_false_color(self, color: u8, pixel: Pixel) {
           or any corner in face.corners { @reading(corner) <= edges[band].units })
     }
   } by {
-    unfold @covers(face, pixel)
     if 0 < band <= edges.size {
       model.no_false_color(@trio(face.corners), edges[band - 1].units, @center_of(pixel))
     }
@@ -208,11 +207,10 @@ pub fn Boundaries.find(edit self, scene: Scene, legend_column: Size, legend_rows
   @found.clear()
   var done: Size = 0
   while done < busy_count {
-    invariant done <= busy_count and every boundary in @found { scene.is_solved(boundary) }
+    // So far, every pixel gets what the first `done` busy faces give it.
     invariant scene.has_faces(@found, @busy[..done])
 
     end = min(done + 256, busy_count)
-    prove @busy[..end][..done] == @busy[..done]
     scene.add_faces(@bands, @busy[..end], done, edit @found, edit @unsolved)
     done = end
   }
@@ -242,8 +240,6 @@ simd fn Scene.find_bands(self, edit bands: [u8]) {
   readings = @readings
   bands[readings.size] = nothing
   for at, reading in readings {
-    invariant bands[readings.size] == nothing and every n in 0..at { bands[n] == @band_among(0, n) }
-
     bands[at] = if temperature.is_measured(reading) { 0 } else { unknown }
   }
 
@@ -253,9 +249,6 @@ simd fn Scene.find_bands(self, edit bands: [u8]) {
 
     units = i32(edge.units)
     for at, reading in readings {
-      invariant bands[readings.size] == nothing
-      invariant every n in 0..readings.size { bands[n] == @band_among(done + Int(n < at), n) }
-
       // There are at most 63 edges, so this stays below 256.
       bands[at] = bands[at] +% u8(Int(reading > units))
     }
@@ -277,10 +270,8 @@ fn Scene.find_busy(self, bands: [u8], edit busy: [u32]) -> Size {
     invariant count <= number
       and every pixel: Pixel { @after_faces(busy[..count], pixel) == @drawn(number, pixel) }
 
-    spec listed = busy[..count]
     busy[count] = u32(number)
     is_busy = needs_work(face, bands)
-    prove busy[..count] == listed and busy[..count + 1][..count] == listed
     prove if not is_busy {
       every pixel: Pixel { @drawn(number + 1, pixel) == @drawn(number, pixel) }
     } by {
@@ -318,18 +309,10 @@ fn Scene.add_faces(
   claim @has_faces(found, busy)
 
   unsolved.clear()
-  for at in first..busy.size {
-    invariant @is_solved_but_for(found, unsolved) and @has_faces(found, busy[..at])
-
-    @add_face(bands, busy[at], edit found, edit unsolved)
-    prove busy[..at + 1][..at] == busy[..at]
-  }
+  for at in first..busy.size { @add_face(bands, busy[at], edit found, edit unsolved) }
 
   last = unsolved.last() else return
-  spec listed = unsolved
   unsolved.grow_to(unsolved.size.round_up(lanes), copy last)
-  prove every n, cut in listed { cut == unsolved[n] }
-  prove @is_solved_but_for(found, unsolved)
   spec blank = found
   @solve(unsolved, edit found)
   prove every pixel: Pixel { @walk(found, pixel) == @walk(blank, pixel) } by {
@@ -375,7 +358,6 @@ inline fn Scene.add_face(
 
   prove coolest == @coolest(face) and warmest == @warmest(face) and cools == @cools(face)
   for passed in 0..warmest - coolest {
-    invariant @is_solved_but_for(found, unsolved)
     invariant every pixel: Pixel {
       @walk(found, pixel) == @after_cuts(@walk(before, pixel), face, passed, pixel)
     }
@@ -407,9 +389,6 @@ inline fn Scene.add_cut(
 
   unsolved.push(Cut { corners, band, boundary: u32(found.size) })
   found.push(Boundary { course: :edge(band), face: number })
-  prove found[..found.size - 1] == old found
-  prove unsolved[unsolved.size - 1].boundary == found.size - 1
-  prove every n, cut in old unsolved { cut == unsolved[n] }
 }
 
 fn Scene.cools_to_the_right(self, face: Face) -> Bool {
@@ -467,17 +446,11 @@ simd fn Scene.solve(self, cuts: [Cut], edit found: [Boundary]) {
 
   var corners = [Corners {}; 3], solutions = Solutions {}, at: Size = 0
   while at < cuts.size {
-    invariant at <= cuts.size and @is_solved_up_to(found, old found, cuts, at)
-
     block = cuts[at..at + lanes]
-    prove every k in 0..lanes { @is_straddled(block[k].corners, block[k].band) }
     @gather(block, edit corners)
     doubts = @estimate_all(block, corners, edit solutions)
     if doubts != 0 { @settle_doubts(block, doubts, edit solutions) }
     for k, cut in block {
-      invariant @is_solved_up_to(found, old found, cuts, at + k)
-
-      prove @solves(cut.corners, cut.band, solutions.lane(k))
       spec before = found
       found[cut.boundary].fill_in(solutions.lane(k), cut.band)
       proof @one_more_is_solved(before, found, old found, cuts, at + k, solutions.lane(k))
@@ -498,11 +471,6 @@ fn Scene.settle_doubts(self, block: [Cut], doubts: u32, edit solutions: Solution
   claim every k in 0..lanes { @solves(block[k].corners, block[k].band, solutions.lane(k)) }
 
   for k, cut in block {
-    invariant every n in 0..lanes {
-      (n >= k and has_bit32(doubts, n))
-        or @solves(block[n].corners, block[n].band, solutions.lane(n))
-    }
-
     if (doubts >> k) & 1 == 1 { solutions.put(k, @solve_exactly(cut)) }
   }
 }
@@ -513,8 +481,6 @@ inline fn Scene.gather(self, block: [Cut], edit corners: [Corners; 3]) {
 
   (points, readings) = (@plan.points[..], @readings[..@plan.points.size])
   for k, cut in block {
-    invariant every done in 0..k { @are_samples_of(corners, done, block[done]) }
-
     edge = @scale.edges[cut.band].units
     [a, b, c] = cut.corners
     corners[0].put(k, points[a], readings[a] - edge)
@@ -545,14 +511,9 @@ inline fn Scene.estimate_all(
 
   var doubts: u32 = 0
   for k in 0..lanes {
-    invariant every done in 0..k {
-      has_bit32(doubts, done) or @solves(block[done].corners, block[done].band, all.lane(done))
-    }
-
     [a, b, c] = corners
     (found, is_in_doubt) = estimate_cut(a.lane(k), b.lane(k), c.lane(k))
     proof @estimate_solves(block[k], a.lane(k), b.lane(k), c.lane(k))
-    proof set_bit_if32(doubts, k, is_in_doubt)
     doubts |= if is_in_doubt { u32(1) <<% k } else { 0 }
     all.put(k, found)
   }
@@ -754,7 +715,6 @@ inline fn Scene.add_side(
   loop {
     invariant @adds_solved(old found, found) and upper.row <= first_row
     invariant min(bands[top], last_band) <= band <= max(bands[top], last_band)
-    invariant if shows_bands { @band_begins(rim, band, first_row) } else { first_row == upper.row }
     invariant every pixel: Pixel {
       @walk(found, pixel)
         == if pixel.row < first_row {

@@ -59,7 +59,6 @@ simd fn read_alike(text: [u8], form: Form, edit out: [Packed]) -> (Size, Size) {
     out[count] = form.read(word)
     proof form.reads_the_cell(text, at)
     proof one_more_cell(text, at, before, out[count])
-    prove out[..count + 1] == before + [out[count]]
     at += form.size
   }
 

@@ -30,8 +30,6 @@ pub proof fn quotient_is_near(n: Int, d: Int) {
   spec x = F64(n) / F64(d)
   claim x.abs() <= 8193.0 and is_near(x, n, d, 8000)
 
-  prove x.abs() <= 8193.0
-  fine_is_close(x)
   if n >= 0 { positive_quotient(n, d, fine(x)) } else { negative_quotient(n, d, fine(x)) }
 }
 
@@ -58,8 +56,6 @@ proof fn negative_quotient(n: Int, d: Int, q: Int) {
 pub proof fn whole_is_close(n: Int) {
   require -8202 <= n <= 8202
   claim (fine(F64(n)) - n * unit).abs() <= 4000
-
-  fine_is_close(F64(n))
 }
 
 pub proof fn sum_is_close(a: F64, b: F64) {

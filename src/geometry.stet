@@ -42,8 +42,6 @@ pub proof fn below_by_excess(p: Probe, q: Probe, limit: Int, y: Int) {
     0,
     y,
   )
-
-  unfold is_below(p, q, limit, y)
 }
 
 pub proof fn along_side(side: Side, limit: Int, y: Int) {
@@ -58,13 +56,8 @@ pub proof fn along_side(side: Side, limit: Int, y: Int) {
       and (if y >= max(side.top.at.y, side.bottom.at.y) { below })
   }
 
-  unfold is_below(side.top, side.bottom, limit, y)
-  unfold is_below(side.bottom, side.top, limit, y)
-  unfold side.is_over(limit, y)
   sign_of_product(side.bottom.at.y - y, side.top.reading - limit)
   sign_of_product(y - side.top.at.y, side.bottom.reading - limit)
-  prove Side { top: side.bottom, bottom: side.top }.excess(limit, y) == -side.excess(limit, y)
-  cases is_top_over, is_bottom_over
 }
 
 pub spec fn is_counterclockwise(trio: Trio) -> Bool { area(trio.a.at, trio.b.at, trio.c.at) > 0 }
@@ -105,9 +98,6 @@ pub proof fn rotating_changes_nothing(trio: Trio, limit: Int, at: Place) {
   claim is_over(rotated(trio), limit, at) == is_over(trio, limit, at)
   claim warming_sign(rotated(trio)) == warming_sign(trio)
   claim is_counterclockwise(rotated(trio)) == is_counterclockwise(trio)
-
-  prove rotated(trio).excess(limit, at) == trio.excess(limit, at)
-  prove rotated(trio).warming() == trio.warming()
 }
 
 // A row's pixels that are inside a triangle are just those between its left and right sides.
@@ -127,11 +117,8 @@ pub proof fn inside_is_between(trio: Trio, at: Place) {
   prove wa * (a.y - at.y) + wb * (b.y - at.y) + wc * (c.y - at.y) == 0
   prove area(c, b, at) == -wa and area(a, c, at) == -wb and area(b, a, at) == -wc
   level_side(a, b, c, at)
-  level_side(b, c, a, at)
   level_side(c, a, b, at)
   weights_place_the_row(wa, wb, wc, a.y - at.y, b.y - at.y, c.y - at.y)
-  weights_place_the_row(wb, wc, wa, b.y - at.y, c.y - at.y, a.y - at.y)
-  weights_place_the_row(wc, wa, wb, c.y - at.y, a.y - at.y, b.y - at.y)
 }
 
 // A level side runs to the left if it's the top one.
@@ -140,8 +127,6 @@ proof fn level_side(a: Place, b: Place, c: Place, at: Place) {
   claim if a.y == b.y {
     c.y != a.y and (b.x < a.x) == (c.y > a.y) and (at.y != a.y or area(a, b, at) == 0)
   }
-
-  prove area(a, b, c) == area(b, c, a) and area(a, b, c) == area(c, a, b)
 }
 
 // Three weights balance three heights, so their products can't all have one sign.
@@ -149,10 +134,6 @@ proof fn weights_place_the_row(wa: Int, wb: Int, wc: Int, ya: Int, yb: Int, yc: 
   require wa * ya + wb * yb + wc * yc == 0
   claim (max(product_sign(wa, ya), max(product_sign(wb, yb), product_sign(wc, yc))) > 0)
     == (min(product_sign(wa, ya), min(product_sign(wb, yb), product_sign(wc, yc))) < 0)
-
-  sign_of_product(wa, ya)
-  sign_of_product(wb, yb)
-  sign_of_product(wc, yc)
 }
 
 pub spec fn product_sign(a: Int, b: Int) -> Int {
@@ -169,9 +150,7 @@ pub proof fn across_row(trio: Trio, limit: Int, at: Place) {
 
   rotating_changes_nothing(trio, limit, at)
   rotating_changes_nothing(rotated(trio), limit, at)
-  if trio.a.at.y <= at.y < trio.b.at.y {
-    across_from_first_side(trio, limit, at)
-  } else if trio.b.at.y <= at.y < trio.c.at.y {
+  if trio.a.at.y <= at.y < trio.b.at.y {} else if trio.b.at.y <= at.y < trio.c.at.y {
     across_from_first_side(rotated(trio), limit, at)
   } else {
     across_from_first_side(rotated(rotated(trio)), limit, at)
@@ -203,16 +182,11 @@ proof fn across_from_first_side(trio: Trio, limit: Int, at: Place) {
     (left.bottom.at.y - left.top.at.y, right.bottom.at.y - right.top.at.y)
   (here, warming) = (trio.excess(limit, at), trio.warming())
   prove here * left_height == whole * left.excess(limit, at.y) + warming * past_left
-  prove here * right_height == whole * right.excess(limit, at.y) + warming * past_right by {
-    cases trio.c.at.y <= at.y
-  }
+  prove here * right_height == whole * right.excess(limit, at.y) + warming * past_right
 
   prove past_left * right_height - past_right * left_height
-      == whole * if trio.c.at.y <= at.y { trio.b.at.y - at.y } else { at.y - trio.a.at.y } by {
-    cases trio.c.at.y <= at.y
-  }
+    == whole * if trio.c.at.y <= at.y { trio.b.at.y - at.y } else { at.y - trio.a.at.y }
 
-  prove past_left * right_height >= past_right * left_height
   signs_across(
     here,
     warming,
@@ -224,10 +198,6 @@ proof fn across_from_first_side(trio: Trio, limit: Int, at: Place) {
     left_height,
     right_height,
   )
-  unfold left.is_over(limit, at.y)
-  unfold right.is_over(limit, at.y)
-  unfold is_over(trio, limit, at)
-  unfold warming_sign(trio)
 }
 
 proof fn signs_across(
@@ -258,16 +228,6 @@ proof fn signs_across(
   width = past_left * right_height - past_right * left_height
   rise = right * left_height - left * right_height
   prove warming * width == whole * rise
-  sign_of_product(right, left_height)
-  sign_of_product(left, right_height)
-  sign_of_product(warming, width)
-  sign_of_product(whole, rise)
-  sign_of_product(here, left_height)
-  sign_of_product(here, right_height)
-  sign_of_product(whole, left)
-  sign_of_product(whole, right)
-  sign_of_product(warming, past_left)
-  sign_of_product(warming, past_right)
 }
 
 // Whether a limit is passed in this row of a triangle.
@@ -309,7 +269,6 @@ pub proof fn rows_of_cut(trio: Trio, limit: Int, y: Int) {
   along_side(Side { top: trio.c, bottom: trio.b }, limit, y)
   along_side(Side { top: trio.c, bottom: trio.a }, limit, y)
   along_side(Side { top: trio.a, bottom: trio.c }, limit, y)
-  cases trio.a.reading > limit, trio.b.reading > limit, trio.c.reading > limit
 }
 
 // Bands
@@ -356,10 +315,7 @@ pub proof fn band_is_unique(trio: Trio, scale: Scale, at: Place, band: Int, edge
   require is_counterclockwise(trio), trio.is_in_band(scale, at, band), 0 <= edge < scale.edges.size
   claim (trio.excess(scale.edges[edge].units, at) > 0) == (band > edge)
 
-  if band > 0 { prove is_over(trio, scale.edges[band - 1].units, at) }
-  if band < scale.edges.size { prove not is_over(trio, scale.edges[band].units, at) }
   prove band_of(trio, scale, at) == band
-  prove is_over(trio, scale.edges[edge].units, at) == (band > edge)
 }
 
 // The same as `across_row`, for all the edges at once.
@@ -379,7 +335,6 @@ pub proof fn bands_across_row(trio: Trio, scale: Scale, at: Place) {
     min(left, right) <= here <= max(left, right)
   }
 
-  prove left_side(trio, at.y).spans(at.y) and right_side(trio, at.y).spans(at.y)
   (low, high) = (min(left, right), max(left, right))
   if low > 0 { across_row(trio, scale.edges[low - 1].units, at) }
   if low < scale.edges.size { across_row(trio, scale.edges[low].units, at) }

@@ -49,13 +49,10 @@ pub simd fn add_lines(
   limit = start_of(found[end.here]) - origin
 
   var at = start, count: Size = 0
-  proof if job.is_sound() { job.nothing_is_lined() }
   while at.here < end.here {
     invariant count <= out.size and if job.is_sound() { job.has_reached(out[..count], at) }
 
-    spec before = out[..count]
     tangled = add_matching(found, at, shifts, edit out[count..count + 2 * lanes])
-    prove out[..count] == before
     if tangled == 0 and at.here + lanes <= end.here {
       proof if job.is_sound() { job.changes_are_matched(out, count, at, shifts, lanes) }
       (at, count) = (at.after(lanes), count + 2 * lanes)
@@ -63,19 +60,13 @@ pub simd fn add_lines(
     }
 
     matched = min(masks.first_set_bit(u64(tangled)), end.here - at.here)
-    prove matched <= lanes
     proof if job.is_sound() { job.changes_are_matched(out, count, at, shifts, matched) }
     at = at.after(matched)
     count =
       add_tangled(found, edit at, shifts, limit, edit out, count + 2 * matched, proof_only(job))
   }
 
-  spec lined = out[..count]
   out[count] = limit
-  proof if job.is_sound() {
-    job.all_is_lined(lined, at, limit)
-    prove out[..=count] == lined + [limit] and out[..count] == lined
-  }
 
   count
 }
@@ -113,9 +104,7 @@ inline fn add_matching(found: [Run], at: Cursors, shifts: Shifts, edit out: [Run
       here[k + 2] +% shifts.here,
     )
     (line, after, is_tangled) = match_change(up, own, down, here[k], following)
-    prove is_tangled or is_matched(found, at, k, shifts, line, after)
     (lines[k], afters[k]) = (line, after)
-    proof set_bit_if32(tangled, k, is_tangled)
     tangled |= if is_tangled { u32(1) <<% k } else { 0 }
   }
 

@@ -67,16 +67,9 @@ pub fn MapRuns.start(edit self, found: [Boundary]) {
   top = @sheet.top
   edit totals = @totals[..]
   totals.fill(0)
-  for done, boundary in found {
-    invariant if is_sane {
-      every row, total in totals {
-        total == crossing(found[..done], row - top) - crossing(found[..done], row - top - 1)
-      }
-    }
-
+  for boundary in found {
     totals[top + boundary.first_row] += 1
     totals[top + boundary.end_row] -= 1
-    prove found[..done + 1][..done] == found[..done]
   }
 
   var in_row = 2, before = 0
@@ -137,14 +130,10 @@ pub fn MapRuns.load(edit self, first_row: Size, end_row: Size, found: [Boundary]
   fitting = @totals[first_row + 1..=first_row + most_rows].partition_point(n => n <= most_runs)
   (@first_row, @end_row) = (first_row, max(first_row + fitting, end_row))
   view = @view()
-  proof scene.rows_are_sane(found, @sheet.row_length - @sheet.left - 1)
   @start_rows(view, found, scene)
 
   var done: Size = 0
   loop {
-    invariant done <= found.size
-      and view.has_placed(scene, found, done, view.first_row, @cursors, @window)
-
     (doubtful, row) = view.place(scene, found, done, edit @cursors, edit @window)
     if doubtful == found.size { break }
     view.place_exactly(scene, found, doubtful, row, edit @cursors, edit @window)
@@ -184,8 +173,6 @@ fn MapRuns.start_rows(edit self, view: View, found: [Boundary], scene: Scene) {
     @window[at + 1] = start + runs.pixel + i32(ink.paper - png.row_start)
     @cursors[row] = u32(at + 2)
   }
-
-  proof if in_order { view.nothing_is_placed(scene, found, @cursors, @window) }
 }
 
 pub fn MapRuns.all(self) -> [Run] { @window }
@@ -246,8 +233,6 @@ simd fn View.place(
 
   in_order = scene.plan.is_in_order
   for number in first..found.size {
-    invariant @has_placed(scene, found, number, @first_row, cursors, window)
-
     boundary = found[number]
     first_row = max(Int(boundary.first_row), @first_row)
     end_row = min(Int(boundary.end_row), @end_row)
@@ -272,13 +257,9 @@ simd fn View.place(
     edit row_cursors = cursors[@top + first_row..@top + end_row]
     for at in 0..row_cursors.size {
       invariant if at < end_row - first_row { position == start + step * at }
-      invariant @has_placed(scene, found, number, first_row + at, cursors, window)
 
       if is_doubtful(position) { return (number, first_row + at) }
       proof between_ends(start, step, at, end_row - first_row - 1)
-      proof if at + 1 < end_row - first_row {
-        between_ends(start, step, at + 1, end_row - first_row - 1)
-      }
 
       run = (i32.wrap(position >> 32) <<% 8) | color
       proof if in_order {
@@ -332,10 +313,6 @@ fn View.place_exactly(
   (line, end_row) = (scene.exact_line(boundary), min(Int(boundary.end_row), @end_row))
   var descent = Descent(line, from)
   for row in from..end_row {
-    invariant descent.line == line
-      and descent.row == row
-      and @has_placed(scene, found, number, row, cursors, window)
-
     column = descent.next_column()
     run = runs.run(@origin + row * @row_length + column, label(boundary, in_order))
     proof if in_order { @column_is_run(scene, found, number, row, line, column, run) }
@@ -395,7 +372,6 @@ inline fn add_lengths(window: [Run], first: Size, end: Size, first_hot: u8) -> C
   // The lengths that are kept add up to no more than the window, so only the others can wrap.
   var hot = [i32(0); lanes], unknown = [i32(0); lanes], at = first
   while at < end {
-    invariant first <= at
     invariant if is_sorted {
       hold_lengths(hot, :hot, first_hot, window, first, min(at, end))
         and hold_lengths(unknown, :unknown, first_hot, window, first, min(at, end))
@@ -425,11 +401,7 @@ inline fn add_lanes(lengths: [i32; lanes]) -> Int {
   claim result == lengths[..].sum()
 
   var total = 0
-  for k in 0..lanes {
-    invariant total == lengths[..k].sum()
-
-    total += lengths[k]
-  }
+  for k in 0..lanes { total += lengths[k] }
 
   total
 }

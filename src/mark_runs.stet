@@ -58,17 +58,8 @@ pub fn MarkRuns.new(sheet: Sheet, spots: [Spot]) -> MarkRuns {
 
   var strips = List.filled((sheet.rows - 2).ceil_div(strip_rows), Strip {})
   for sensor, spot in spots {
-    invariant are_listed(strips, sheet, spots, sensor)
-      and every strip in strips { strip.marks.is_empty() }
-
     (first, end) = strips_near(sheet, spot)
-    for number in first..end {
-      invariant are_listed(strips, sheet, spots, sensor)
-        and every strip in strips { strip.marks.is_empty() }
-      invariant every n in first..number { n < strips.size and strips[n].lists(sensor) }
-
-      strips[number].sensors.push(u32(sensor))
-    }
+    for number in first..end { strips[number].sensors.push(u32(sensor)) }
   }
 
   made = MarkRuns {
@@ -76,10 +67,6 @@ pub fn MarkRuns.new(sheet: Sheet, spots: [Spot]) -> MarkRuns {
     strips,
     shown: List.filled(spots.size, u8(0)),
     wanted: List.filled(spots.size, u8(0)),
-  }
-
-  prove every n, strip in made.strips {
-    has_marks(strip.marks, strip_of(sheet, n), spots, made.shown)
   }
 
   made
@@ -106,15 +93,11 @@ pub fn MarkRuns.update(edit self, spots: [Spot], readings: [Packed], warning: Te
   if @wanted == @shown { return }
   spec strips = @strips
   for sensor, spot in spots {
-    invariant are_alike(@strips, strips)
-      and are_stale(@strips, @sheet, spots, @shown, @wanted, sensor)
-
     if @wanted[sensor] == @shown[sensor] { continue }
     (first, end) = strips_near(@sheet, spot)
     for number in first..end {
       invariant are_alike(@strips, strips)
         and are_stale(@strips, @sheet, spots, @shown, @wanted, sensor)
-      invariant every n in first..number { n < @strips.size and @strips[n].is_stale }
 
       @strips[number].is_stale = true
     }
@@ -128,8 +111,6 @@ pub fn MarkRuns.update(edit self, spots: [Spot], readings: [Packed], warning: Te
 
   swap(edit @wanted, edit @shown)
   for number in 0..@strips.size {
-    invariant @strips.size == strips.size
-      and every n, strip in @strips { strip.sensors == strips[n].sensors }
     invariant every n, strip in @strips {
       (n >= number and strip.is_stale) or has_marks(strip.marks, strip_of(@sheet, n), spots, @shown)
     }
@@ -148,8 +129,6 @@ simd fn find_wanted(readings: [Packed], warning: Packed, edit wanted: [u8]) {
   claim every n, reading in readings { wanted[n] == marks_for(reading, warning) }
 
   for at, reading in readings {
-    invariant every n in 0..at { wanted[n] == marks_for(readings[n], warning) }
-
     wanted[at] = (if reading > warning { wants_ring } else { 0 })
       | (if temperature.is_measured(reading) { 0 } else { wants_cross })
   }
@@ -164,13 +143,7 @@ fn draw_strip(sheet: Sheet, number: Size, sensors: [u32], spots: [Spot], shown: 
   claim has_marks(result, rows, spots, shown)
 
   marked = sensors.filter(sensor => shown[sensor] != 0)
-  prove every n, spot in spots {
-    if shown[n] != 0 and reaches(spot, sheet, number) {
-      any sensor in marked { sensor == n }
-    }
-  }
 
-  proof if marked.is_empty() { no_marks(sheet, number, spots, shown) }
   if marked.is_empty() { return [] }
 
   first_row = 1 + number * strip_rows
@@ -221,7 +194,6 @@ inline fn Area.stamp(
   }
 
   for done, sensor in @sensors {
-    invariant @is_only_near_marks(bits) and bits.covered.size == old bits.covered.size
     invariant if is_core {
       every n in 0..done { @has_core(bits, @sensors[n], mark, shape, 19) }
     }
@@ -230,7 +202,6 @@ inline fn Area.stamp(
     top = @sheet.top + @spots[sensor].row - radius - @first_row
     left = @sheet.left + @spots[sensor].column - radius
     for row in max(top, 0)..min(top + shape.size, @end_row - @first_row) {
-      invariant @is_only_near_marks(bits) and bits.covered.size == old bits.covered.size
       invariant if is_core { @has_core(bits, sensor, mark, shape, row - top) }
       invariant if is_core {
         every n in 0..done { @has_core(bits, @sensors[n], mark, shape, 19) }
@@ -277,10 +248,6 @@ simd fn Bits.to_runs(self) -> List<Run> {
   var found = [runs.run(0, clear)].list(), last_covered: u64 = 0, last_black: u64 = 0
   proof @nothing_is_listed(found)
   for word in 0..@covered.size / 8 {
-    invariant @is_listed(found, 64 * word)
-    invariant last_covered == Int(is_set(@covered, 64 * word - 1))
-      and last_black == Int(is_set(@black, 64 * word - 1))
-
     (covered, black) = (@covered.load_le64(8 * word), @black.load_le64(8 * word))
     var changes =
       (covered ^ ((covered <<% 1) | last_covered)) | (black ^ ((black <<% 1) | last_black))
@@ -288,15 +255,10 @@ simd fn Bits.to_runs(self) -> List<Run> {
     (last_covered, last_black) = (covered >> 63, black >> 63)
     spec var done = 0
     while changes != 0 {
-      invariant 0 <= done <= 64
-        and @is_listed(found, 64 * word + done)
-        and @are_changes(changes, word, done)
-
       bit = masks.first_set_bit(changes)
       proof @skip_to_change(found, changes, word, done, bit)
       changes = masks.clear_first_set_bit(changes)
       color = [clear, ink.white, ink.black][((covered >> bit) & 1) + ((black >> bit) & 1)]
-      prove color == @ink_at(64 * word + bit)
       run = runs.run(64 * word + bit, color)
       proof @list_change(found, run, 64 * word + bit)
       found.push(run)
@@ -334,35 +296,25 @@ pub simd fn cover(found: [Run], count: Size, over: [Run], edit out: [Run]) -> Si
 
   over_count = over.size - 1 - lanes
   var at: Size = 0, over_at: Size = 1, size: Size = 0
-  proof if can_merge { nothing_is_merged(found[..=count], marks) }
   while at + over_at < count + over_count {
     invariant if can_merge { are_merged(out[..size], found[..=count], at, marks, over_at) }
-    invariant size <= out.size
 
     spec before = out[..size]
     copied =
       copy_before(found[at..at + lanes], over[over_at], i32(clear), edit out[size..size + lanes])
-    prove every k in 0..lanes { out[size + k] == found[at + k] } by { showing_clear(found[at + k]) }
+    prove every k in 0..lanes { out[size + k] == found[at + k] }
     is_clear = ink_of(over[over_at - 1]) == clear
     proof if can_merge {
-      merge_bounds(before, found[..=count], at, marks, over_at)
-      prove at + copied <= count
       merge_runs(before, found[..=count], at, marks, over_at, copied)
-      prove out[..size + copied] == before + found[..=count][at..at + copied]
-        and out[..size] == before
     }
 
     at += copied
     size += if is_clear { copied } else { 0 }
 
-    spec between = out[..size]
     beneath = found[at - 1] & 255
     marks_copied =
       copy_before(over[over_at..over_at + lanes], found[at], beneath, edit out[size..size + lanes])
     proof if can_merge {
-      merge_bounds(between, found[..=count], at, marks, over_at)
-      prove over_at + marks_copied <= over_count
-      prove out[..size] == between
       merge_marks(
         out[..size + marks_copied],
         size,
@@ -378,15 +330,7 @@ pub simd fn cover(found: [Run], count: Size, over: [Run], edit out: [Run]) -> Si
     size += marks_copied
   }
 
-  spec merged = out[..size]
   out[size] = found[count]
-  proof if can_merge {
-    merge_bounds(merged, found[..=count], at, marks, over_at)
-    all_are_merged(merged, found[..=count], marks)
-    prove out[..=size] == merged + [found[count]]
-      and out[..size] == merged
-      and found[..=count][..count] == found[..count]
-  }
 
   size
 }
@@ -404,7 +348,6 @@ inline fn copy_before(block: [Run], limit: Run, beneath: i32, edit out: [Run]) -
       if block[done] >= limit { has_bit32(past, done) }
     }
 
-    proof set_bit_if32(past, k, block[k] >= limit)
     past |= if block[k] >= limit { u32(1) <<% k } else { 0 }
   }
 

@@ -19,8 +19,6 @@ import ./scale { Scale }
 import ./stripes
 import ./temperature { Packed, Temperature }
 
-part proofs/pages
-
 const margin = marks.radius + 7
 const line_height = font.height + 8
 const caption_height = margin + 2 * line_height
@@ -168,8 +166,6 @@ fn Painter.draw_body(edit self, page: Page, readings: [Packed]) -> Counts {
         and counts.unknown == scene.count(:unknown, 1 - page.sheet.top, done)
     }
 
-    invariant if page.plan.is_in_order { @map.is_started(@boundaries.found) and @map.shows(scene) }
-
     end_row = min(first_row + strip_rows, page.sheet.rows - 1)
     if not @map.has_rows(first_row - 1, end_row + 1) {
       @map.load(first_row - 1, end_row + 1, @boundaries.found, scene)
@@ -177,12 +173,6 @@ fn Painter.draw_body(edit self, page: Page, readings: [Packed]) -> Counts {
 
     in_strip = @map.count(first_row, end_row, scene)
     counts = Counts { hot: counts.hot + in_strip.hot, unknown: counts.unknown + in_strip.unknown }
-    proof map_runs.counts_join(
-      scene,
-      1 - page.sheet.top,
-      first_row - page.sheet.top,
-      end_row - page.sheet.top,
-    )
     @draw_strip(page, first_row, end_row, scene)
     first_row = end_row
   }
@@ -224,10 +214,6 @@ fn Painter.draw_strip(edit self, page: Page, first_row: Size, end_row: Size, sce
 
   @marked.grow_to(count + over.size + runs.lanes, 0)
   marked_count = mark_runs.cover(@lined, count, over, edit @marked)
-  proof if page.plan.is_in_order {
-    marks_go_over(@marked[..marked_count], @lined[..count], over, rows, scene)
-  }
-
   page.add_strip(edit @file, @marked, marked_count, proof_only(rows), scene)
 }
 

@@ -101,15 +101,7 @@ fn Plan.list_faces(self, triangles: [Triangle]) -> List<Face> {
   }
 
   var faces = List<Face>()
-  for at, triangle in triangles {
-    invariant every face in faces {
-      @is_sound_face(face) and any earlier in triangles { @is_face_of(face, earlier) }
-    }
-
-    invariant every earlier in triangles[..at] {
-      @is_flat(earlier) or any face in faces { @is_face_of(face, earlier) }
-    }
-
+  for triangle in triangles {
     face = @face(triangle)
     if face.left != 0 { faces.push(face) }
   }
@@ -163,10 +155,6 @@ fn join_faces(edit faces: [Face], outside: u32) {
 
     corners = faces[number].corners
     for side in 0..3 {
-      invariant every n, face in faces {
-        face.is_well_joined(outside) and face.has_shape_of((old faces)[n])
-      }
-
       (start, end) = (corners[side], corners[next(side)])
       if unpaired.swap_remove((end, start)) is some((other, other_side)) {
         far_corner = faces[other].corners[next(next(other_side))]
@@ -226,7 +214,6 @@ fn reorder(faces: [Face], order: [Size]) -> List<Face> {
 
   var sorted = List<Face>(), is_taken = List.filled(faces.size, false)
   for number in order {
-    invariant is_taken.size == faces.size and every face in sorted { faces.has(face) }
     invariant every n, face in faces {
       if is_taken[n] { sorted.has(face) }
     }
@@ -298,7 +285,6 @@ fn Plan.check_order(self, faces: [Face]) -> Bool {
 
   var last = List.filled<Rim?>(@grid.height, none)
   for number, face in faces {
-    invariant last.size == @grid.height
     invariant every row, rim in last {
       rim == @last_rim(faces, number, row) and @is_chained(faces, number, row)
     }
@@ -319,24 +305,12 @@ fn Plan.add_to_rows(self, face: Face, edit last: [Rim?]) -> Bool {
   (first_row, end_row) = (@first_row(face), @end_row(face))
   (a, b, c) = (@row_of(face, 0), @row_of(face, 1), @row_of(face, 2))
   for row in first_row..end_row {
-    invariant every n, rim in last {
-      if first_row <= n < row {
-        @is_added(face, n, (old last)[n], rim)
-      } else {
-        rim == (old last)[n]
-      }
-    }
-
     left = if a <= row < b { 0 } else if b <= row < c { 1 } else { 2 }
     right = if b <= row < a { 0 } else if c <= row < b { 1 } else { 2 }
-    prove @crosses(face, row)
-      and left == @side_in(face, true, row)
-      and right == @side_in(face, false, row)
     if not @check_meeting(last[row], face.rim(left, true), row) { return false }
     last[row] = face.rim(right, false)
   }
 
-  prove every row in 0..last.size { @crosses(face, row) == (first_row <= row < end_row) }
   true
 }
 

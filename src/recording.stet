@@ -179,8 +179,6 @@ pub simd fn survey(readings: [Packed], limit: Temperature) -> Survey {
   units = i32(limit.units)
   var hot = 0, failed = 0, highest = temperature.packed_failed, highest_working = highest
   for at, reading in readings {
-    invariant hot == readings[..at].count(earlier => earlier > limit.units)
-    invariant failed == readings[..at].count(earlier => not temperature.is_measured(earlier))
     invariant every earlier in readings[..at] {
       earlier <= highest and (earlier <= highest_working or not temperature.is_measured(earlier))
     }

@@ -58,6 +58,4 @@ pub proof fn push_run(found: [Run], next: Run) {
       and (found.size == 0 or position_of(found[found.size - 1]) <= position_of(next)) {
     are_sorted(more)
   }
-
-  prove more[..more.size - 1] == found
 }

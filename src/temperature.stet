@@ -34,7 +34,6 @@ pub fn parse_reading(cell: [u8]) -> Reading {
   claim never panics
   claim terminates
 
-  proof if is_short_number(cell) { short_number_is_in_range(cell) }
   text = cell.trim()
   thousandths = parse_thousandths(text) else {
     return if text.to_inf_or_nan() == F64.infinity() { :off_scale } else { :failed }
@@ -74,11 +73,6 @@ pub spec fn digit_at(text: [u8], at: Int) -> Int {
   if 0 <= at < text.size and '0' <= text[at] <= '9' { text[at] - '0' } else { 0 }
 }
 
-proof fn short_number_is_in_range(cell: [u8]) {
-  require is_short_number(cell)
-  claim -100_000 < short_number(cell) < 10_000_000 and cell.trim() == cell
-}
-
 // The number that the first `count` digits make, with zeros after the last.
 spec fn leading(digits: [u8], count: Int) -> Int {
   decreases count
@@ -98,9 +92,6 @@ proof fn digits_make_number(cell: [u8], whole: [u8], fraction: [u8]) {
   require fraction == cell[min(point + 1, cell.size)..]
 
   claim leading(whole + fraction, whole.size + 3) == short_number(cell).abs()
-
-  unfold leading(whole + fraction, whole.size + 3) 8
-  cases whole.size, cell.get(0) == '-'
 }
 
 // Numbers beyond this many thousandths are all far off the scale, so they aren't told apart.
@@ -116,15 +107,6 @@ fn parse_thousandths(text: [u8]) -> Int? {
   (mantissa, exponent_text) = unsigned.cut_in(exponent_mark)
   (whole, after_point) = mantissa.cut('.')
   fraction = after_point else []
-  spec point = text.find_or_end('.')
-  prove if is_short_number(text) {
-    is_negative == (text.get(0) == '-') and unsigned == text[Int(is_negative)..]
-  }
-
-  prove if is_short_number(text) { exponent_text is none and mantissa == unsigned }
-  prove if is_short_number(text) {
-    whole == text[Int(is_negative)..point] and fraction == text[min(point + 1, text.size)..]
-  }
 
   proof if is_short_number(text) { digits_make_number(text, whole, fraction) }
   if whole.is_empty() and fraction.is_empty() { return none }
@@ -164,16 +146,7 @@ fn take_places(whole: [u8], fraction: [u8], places: Int) -> (Int, Bool) {
     places_left -= 1
   }
 
-  proof if is_short and number == 0 { zeros_stay_zero(digits, places - places_left, places) }
   (number, has_remainder)
-}
-
-proof fn zeros_stay_zero(digits: [u8], count: Int, more: Int) {
-  require digits.size <= count <= more, leading(digits, count) == 0
-  decreases more - count
-  claim leading(digits, more) == 0
-
-  if count < more { zeros_stay_zero(digits, count + 1, more) }
 }
 
 fn parse_exponent(text: [u8]) -> Int? {

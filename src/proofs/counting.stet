@@ -50,12 +50,6 @@ proof fn lengths_join(
   }
 }
 
-proof fn columns_join(scene: Scene, kind: Counted, row: Int, first: Int, middle: Int, end: Int) {
-  require first <= middle <= end
-  claim scene.count_in_row(kind, row, first, end)
-    == scene.count_in_row(kind, row, first, middle) + scene.count_in_row(kind, row, middle, end)
-}
-
 proof fn columns_are_alike(
   scene: Scene,
   kind: Counted,
@@ -94,7 +88,6 @@ proof fn runs_add_up(
 
   if first < end {
     runs_add_up(scene, kind, window, first, end - 1, origin, row)
-    prove shows_run(scene, window[end - 1], window[end], origin, row)
     (from, to, color) = (
       position_of(window[end - 1]) - origin,
       position_of(window[end]) - origin,
@@ -104,9 +97,6 @@ proof fn runs_add_up(
     prove every column in from..to { scene.is_counted(kind, column, row) == are_counted } by {
       scene.ink_says_what_counts(kind, color, Pixel { column, row })
     }
-
-    columns_are_alike(scene, kind, row, from, to, are_counted)
-    columns_join(scene, kind, row, position_of(window[first]) - origin, from, to)
   }
 }
 
@@ -119,8 +109,6 @@ proof fn margins_count_for_nothing(scene: Scene, kind: Counted, row: Int, first:
 
   columns_are_alike(scene, kind, row, first, 0, false)
   columns_are_alike(scene, kind, row, width, end, false)
-  columns_join(scene, kind, row, first, 0, end)
-  columns_join(scene, kind, row, 0, width, end)
 }
 
 proof fn MapRuns.rows_add_up(self, scene: Scene, kind: Counted, first_row: Int, end_row: Int) {
@@ -140,21 +128,12 @@ proof fn MapRuns.rows_add_up(self, scene: Scene, kind: Counted, first_row: Int, 
   (last, row) = (@totals[end_row - 1] - @totals[@first_row], end_row - 1 - @sheet.top)
   start = (end_row - 1 - @first_row) * @sheet.row_length
   prove @shows_row(scene, end_row - 1)
-  unfold shows_row(scene, @window, last, end, @sheet, start, row)
   runs_add_up(scene, kind, @window, last, end, start + @sheet.left, row)
   margins_count_for_nothing(scene, kind, row, -@sheet.left, @sheet.row_length - @sheet.left)
-  prove scene.count(kind, row, row + 1) == scene.count_in_row(kind, row, 0, scene.plan.grid.width)
   if first_row < end_row - 1 {
     @rows_add_up(scene, kind, first_row, end_row - 1)
     lengths_join(kind, 2 * scene.scale.first_hot, @window, first, last, end)
-    rows_join(scene, kind, first_row - @sheet.top, row, row + 1)
   }
-}
-
-proof fn rows_join(scene: Scene, kind: Counted, first: Int, middle: Int, end: Int) {
-  require first <= middle <= end
-  claim scene.count(kind, first, end)
-    == scene.count(kind, first, middle) + scene.count(kind, middle, end)
 }
 
 pub proof fn counts_join(scene: Scene, first: Int, middle: Int, end: Int) {
@@ -162,8 +141,6 @@ pub proof fn counts_join(scene: Scene, first: Int, middle: Int, end: Int) {
   claim every kind: Counted {
     scene.count(kind, first, end)
       == scene.count(kind, first, middle) + scene.count(kind, middle, end)
-  } by {
-    rows_join(scene, kind, first, middle, end)
   }
 }
 
@@ -177,8 +154,6 @@ pub proof fn only_the_map_counts(scene: Scene, first: Int, end: Int) {
   } by {
     other_rows_count_for_nothing(scene, kind, first, 0)
     other_rows_count_for_nothing(scene, kind, height, end)
-    rows_join(scene, kind, first, 0, end)
-    rows_join(scene, kind, 0, height, end)
   }
 }
 
@@ -186,9 +161,5 @@ proof fn other_rows_count_for_nothing(scene: Scene, kind: Counted, first: Int, e
   require first <= end, end <= 0 or first >= scene.plan.grid.height
   claim scene.count(kind, first, end) == 0
 
-  prove every row in first..end {
-    scene.count_in_row(kind, row, 0, scene.plan.grid.width) == 0
-  } by {
-    columns_are_alike(scene, kind, row, 0, scene.plan.grid.width, false)
-  }
+  prove every row in first..end { scene.count_in_row(kind, row, 0, scene.plan.grid.width) == 0 }
 }

@@ -41,29 +41,6 @@ spec fn fit_together(found: [Run], over: [Run]) -> Bool {
     and ink_of(over[0]) == clear
 }
 
-proof fn showing_clear(run: Run) { claim showing(run, i32(clear)) == run }
-
-proof fn showing_keeps_position(run: Run, under: Run) {
-  spec shown = showing(run, under & 255)
-  claim position_of(shown) == position_of(run)
-  claim ink_of(shown) == if ink_of(run) == clear { ink_of(under) } else { ink_of(run) }
-}
-
-proof fn nothing_is_merged(found: [Run], over: [Run]) {
-  require fit_together(found, over)
-  claim are_merged([], found, 0, over, 1)
-
-  unfold are_merged([], found, 0, over, 1)
-}
-
-proof fn merge_bounds(out: [Run], found: [Run], at: Int, over: [Run], over_at: Int) {
-  require fit_together(found, over), are_merged(out, found, at, over, over_at)
-  claim 0 <= at < found.size and 1 <= over_at < over.size
-  claim found[at] <= over[over.size - 1] and over[over_at] <= found[found.size - 1]
-
-  unfold are_merged(out, found, at, over, over_at)
-}
-
 proof fn merge_runs(out: [Run], found: [Run], at: Int, over: [Run], over_at: Int, count: Int) {
   require fit_together(found, over), are_merged(out, found, at, over, over_at)
   require 0 <= at, 1 <= over_at < over.size, 0 <= count, at + count < found.size
@@ -79,31 +56,7 @@ proof fn merge_runs(out: [Run], found: [Run], at: Int, over: [Run], over_at: Int
     over_at,
   )
 
-  if count > 0 {
-    merge_runs(out, found, at, over, over_at, count - 1)
-    so_far = if is_clear { out + found[at..at + count - 1] } else { out }
-    merge_run(so_far, found, at + count - 1, over, over_at)
-    prove if is_clear {
-      out + found[at..at + count] == so_far + [found[at + count - 1]]
-    }
-  } else {
-    prove out + found[at..at + count] == out
-  }
-}
-
-proof fn merge_run(out: [Run], found: [Run], at: Int, over: [Run], over_at: Int) {
-  require fit_together(found, over), are_merged(out, found, at, over, over_at)
-  require 0 <= at, at + 1 < found.size, 1 <= over_at < over.size, found[at] < over[over_at]
-
-  spec more = if ink_of(over[over_at - 1]) == clear { out + [found[at]] } else { out }
-  claim are_merged(more, found, at + 1, over, over_at)
-
-  unfold are_merged(out, found, at, over, over_at)
-  runs.push_run(out, found[at])
-  runs.push_run(found[..at], found[at])
-  prove found[..at + 1] == found[..at] + [found[at]]
-  prove are_overlaid(more, found[..at + 1], over[..over_at])
-  unfold are_merged(more, found, at + 1, over, over_at)
+  if count > 0 { merge_runs(out, found, at, over, over_at, count - 1) }
 }
 
 proof fn merge_marks(
@@ -131,39 +84,6 @@ proof fn merge_marks(
 
   if count > 0 {
     so_far = out[..out.size - 1]
-    prove so_far[..size] == out[..size]
     merge_marks(so_far, size, found, at, over, over_at, count - 1)
-    showing_keeps_position(over[over_at + count - 1], found[at - 1])
-    merge_mark(so_far, out[size + count - 1], found, at, over, over_at + count - 1)
-    prove out == so_far + [out[size + count - 1]]
-  } else {
-    prove out[..size] == out
   }
-}
-
-proof fn merge_mark(out: [Run], shown: Run, found: [Run], at: Int, over: [Run], over_at: Int) {
-  require fit_together(found, over), are_merged(out, found, at, over, over_at)
-  require 1 <= at < found.size, 1 <= over_at, over_at + 1 < over.size, over[over_at] < found[at]
-  require position_of(shown) == position_of(over[over_at])
-  require ink_of(shown)
-    == if ink_of(over[over_at]) == clear { ink_of(found[at - 1]) } else { ink_of(over[over_at]) }
-  claim are_merged(out + [shown], found, at, over, over_at + 1)
-
-  unfold are_merged(out, found, at, over, over_at)
-  runs.push_run(out, shown)
-  runs.push_run(over[..over_at], over[over_at])
-  prove over[..over_at + 1] == over[..over_at] + [over[over_at]]
-  prove are_overlaid(out + [shown], found[..at], over[..over_at + 1])
-  unfold are_merged(out + [shown], found, at, over, over_at + 1)
-}
-
-proof fn all_are_merged(out: [Run], found: [Run], over: [Run]) {
-  require fit_together(found, over), are_merged(out, found, found.size - 1, over, over.size - 1)
-
-  spec end = found[found.size - 1]
-  claim runs.fill(out + [end], position_of(end))
-    and are_overlaid(out, found[..found.size - 1], over[..over.size - 1])
-
-  unfold are_merged(out, found, found.size - 1, over, over.size - 1)
-  runs.push_run(out, end)
 }

@@ -58,12 +58,6 @@ proof fn Form.lines_up(self, word: u64) {
   }
 
   @checks_each_byte(word)
-  @has_shape()
-  prove @shift == 32 - 8 * @point() and every k in 0..8 {
-    byte_of(@whole_part, k) == if k < @point() { 255 } else { 0 }
-  } by {
-    unfold @is_sound()
-  }
 
   closes_the_gap(@digits(word), @whole_part, @shift, @point())
 }
@@ -80,7 +74,6 @@ proof fn closes_the_gap(digits: u64, whole_part: u64, shift: u8, point: Int) {
   }
 
   prove whole_part == (u64(1) << (8 * point)) - 1
-  cases point
 }
 
 proof fn adds_up(digits: u64) {
@@ -126,8 +119,6 @@ proof fn Form.has_shape(self) {
   claim (@sign == 1 or @sign == -1) and start <= @point() <= 4 - start
   claim @point() <= @size - 1 <= min(@point() + 4, 7)
     and @size - 1 > start + Int(@point() < @size - 1)
-
-  unfold @is_sound()
 }
 
 // A row
@@ -150,12 +141,6 @@ spec fn has_read(text: [u8], at: Int, readings: [Packed]) -> Bool {
     }
 }
 
-proof fn first_part(text: [u8]) {
-  spec size = text.find_or_end(',')
-  claim text.parts(',')
-    == [text[..size]] + if size == text.size { [] } else { text[size + 1..].parts(',') }
-}
-
 proof fn one_more_cell(text: [u8], at: Int, readings: [Packed], reading: Packed) {
   require has_read(text, at, readings), 0 <= at <= text.size
 
@@ -164,11 +149,6 @@ proof fn one_more_cell(text: [u8], at: Int, readings: [Packed], reading: Packed)
   require is_read_as(text[at..at + size], reading)
 
   claim has_read(text, at + size + 1, readings + [reading])
-
-  first_part(text[at..])
-  prove text[at..][..size] == text[at..at + size]
-    and text.parts(',')[readings.size] == text[at..at + size]
-  if at + size < text.size { prove text[at..][size + 1..] == text[at + size + 1..] }
 }
 
 proof fn more_cells(text: [u8], at: Int, readings: [Packed], size: Int, more: [Packed]) {
@@ -178,9 +158,4 @@ proof fn more_cells(text: [u8], at: Int, readings: [Packed], size: Int, more: [P
     at + size <= text.size,
     has_read(text[at..], size, more)
   claim has_read(text, at + size, readings + more)
-
-  prove text[at..][size..] == text[at + size..]
-  prove every n in 0..more.size {
-    text[at..].parts(',')[n] == text.parts(',')[readings.size + n]
-  }
 }

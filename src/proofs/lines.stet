@@ -150,8 +150,6 @@ proof fn Scene.only_excess_matters(self, corners: [u32; 3], limit: Int) {
       is_past_cut(trio, limit, at) == ((moved.excess(0, at) > 0) == (moved.warming() > 0))
     }
   }
-
-  prove moved.warming() == trio.warming()
 }
 
 // Faces and their sides
@@ -172,7 +170,6 @@ proof fn Scene.face_is_sound(self, number: Int) {
     and @are_sides_of(number, face.open & face.right, false)
 
   unfold @plan.is_sound_face(face)
-  unfold face.is_well_joined(@plan.sensors.size)
   @rows_match_places(face.corners[0], @plan.row_at(face.corners[0]))
   @rows_match_places(face.corners[1], @plan.row_at(face.corners[0]))
   @rows_match_places(face.corners[2], @plan.row_at(face.corners[0]))
@@ -187,8 +184,6 @@ proof fn Scene.face_is_sound(self, number: Int) {
 proof fn Scene.rows_match_places(self, sensor: Int, row: Int) {
   require @is_sound(), 0 <= sensor < @readings.size, Int.min_value() <= row <= Int.max_value()
   claim (row >= @plan.row_at(sensor)) == (@y_of(row) >= @plan.place_of(sensor).y)
-
-  unfold @plan.points[sensor].stands_for(@plan.grid, @plan.place_of(sensor))
 }
 
 spec fn Scene.is_side_of(self, number: Int, side: Int, on_left: Bool) -> Bool {
@@ -231,13 +226,9 @@ proof fn Scene.band_changes_at(self, rim: Rim, edge: Int, first: Int) {
   claim every row in @plan.row_at(rim.top)..@plan.row_at(rim.bottom) {
     (row >= first) == ((@side(rim).band(@scale, @y_of(row)) > edge) == (bottom > edge))
   } by {
-    @rows_match_places(rim.top, row)
-    @rows_match_places(rim.bottom, row)
     geometry.along_side(@side(rim), @edge(edge), @y_of(row))
   }
 
-  prove (@reading(rim.top) > @edge(edge)) == (top > edge)
-    and (@reading(rim.bottom) > @edge(edge)) == (bottom > edge)
   @rows_match_places(rim.top, first)
   @rows_match_places(rim.bottom, @plan.row_at(rim.bottom))
   geometry.along_side(@side(rim), @edge(edge), @y_of(first))
@@ -276,10 +267,7 @@ proof fn Scene.side_is_solved(
     per_row: pixel * (top.x - bottom.x),
   }
 
-  prove plane.at(p) == 0 and plane.at(q) == 0 and plane.per_column > 0
   unfold upper.stands_for(@plan.grid, top)
-  unfold lower.stands_for(@plan.grid, bottom)
-  prove p.is_near(upper.x, upper.y) and q.is_near(lower.x, lower.y)
   prove every row in Int(boundary.first_row)..boundary.end_row { is_between(row, p, q) } by {
     @rows_match_places(rim.top, row)
     @rows_match_places(rim.bottom, row)
@@ -306,8 +294,6 @@ proof fn Scene.side_is_solved(
       }
     }
   }
-
-  unfold @is_solved(boundary)
 }
 
 // Cuts
@@ -397,9 +383,6 @@ proof fn Scene.filling_in_solves(self, cut: Cut, filled: Boundary, solution: Sol
     filled.is_drawn_as(solution, cut.band),
     @solves(cut.corners, cut.band, solution)
   claim @is_solved(filled)
-
-  unfold @solves(cut.corners, cut.band, solution)
-  unfold @is_solved(filled)
 }
 
 proof fn Scene.rows_are_right(
@@ -457,8 +440,6 @@ proof fn Scene.sample_stands_for(self, sample: Sample, sensor: Int, band: Int) {
   require @is_sound(), @is_sample_of(sample, sensor, band)
   claim @stands_for(sample, @probe(sensor), @edge(band))
   claim (sample.excess > 0.0) == (@reading(sensor) > @edge(band))
-
-  unfold @plan.points[sensor].stands_for(@plan.grid, @plan.place_of(sensor))
 }
 
 proof fn Scene.estimate_solves(self, cut: Cut, a: Sample, b: Sample, c: Sample) {
@@ -475,17 +456,12 @@ proof fn Scene.estimate_solves(self, cut: Cut, a: Sample, b: Sample, c: Sample) 
   @sample_stands_for(b, cut.corners[1], cut.band)
   @sample_stands_for(c, cut.corners[2], cut.band)
   if (trio.a.reading > limit) == (trio.c.reading > limit) {
-    prove found == estimate_from(b, c, a)
     @estimate_is_right(trio, limit, b, c, a)
   } else if (trio.a.reading > limit) == (trio.b.reading > limit) {
-    prove found == estimate_from(c, a, b)
     @estimate_is_right(trio, limit, c, a, b)
   } else {
-    prove found == estimate_from(a, b, c)
     @estimate_is_right(trio, limit, a, b, c)
   }
-
-  unfold @solves(cut.corners, cut.band, found.0)
 }
 
 // The point between two probes where the temperature is at a limit.
@@ -513,7 +489,6 @@ proof fn Scene.zero_is_near(self, from: Sample, to: Sample, p: Probe, q: Probe, 
   floats.blend_is_close(from.y, to.y, u, v)
   blend_is_near(fine(zero.x), fine(from.x), fine(to.x), p.at.x, q.at.x, u.abs(), v.abs(), pixel)
   blend_is_near(fine(zero.y), fine(from.y), fine(to.y), p.at.y, q.at.y, u.abs(), v.abs(), pixel)
-  unfold @zero_between(p, q, limit)
 }
 
 proof fn blend_is_near(x: Int, from: Int, to: Int, p: Int, q: Int, u: Int, v: Int, d: Int) {
@@ -527,8 +502,6 @@ proof fn blend_is_near(x: Int, from: Int, to: Int, p: Int, q: Int, u: Int, v: In
     and d * (u + v) > 0
 
   small_product(x * (u + v) - from * v - to * u, d, 12_000 * (u + v), d)
-  small_product(from * d - p * unit, v, 8000 * d, v)
-  small_product(to * d - q * unit, u, 8000 * d, u)
 }
 
 // A row that an estimate is sure of is the first below the point where the limit is passed.
@@ -545,15 +518,6 @@ proof fn Scene.row_is_first_below(self, y: F64, p: Probe, q: Probe, limit: Int) 
   }
 
   row_is_decided(y, zero.y, zero.w)
-  prove every row: Int {
-    if row >= first { row * zero.w > zero.y } else { row * zero.w < zero.y }
-  } by {
-    if row >= first {
-      mul_monotonic(first, row, zero.w)
-    } else {
-      mul_monotonic(row, first - 1, zero.w)
-    }
-  }
 
   prove every row: Int { (row >= first) == is_below(p, q, limit, @y_of(row)) } by {
     @below_zero(p, q, limit, row)
@@ -566,10 +530,6 @@ proof fn Scene.below_zero(self, p: Probe, q: Probe, limit: Int, row: Int) {
   require (p.reading > limit) != (q.reading > limit), row * zero.w != zero.y
 
   claim is_below(p, q, limit, @y_of(row)) == (row * zero.w > zero.y)
-
-  unfold @zero_between(p, q, limit)
-  unfold is_below(p, q, limit, @y_of(row))
-  cases p.reading > limit
 }
 
 spec fn Scene.plane(self, trio: Trio, limit: Int) -> Plane {
@@ -589,10 +549,7 @@ proof fn Scene.plane_is_excess(self, trio: Trio, limit: Int, column: Int, row: I
   claim (plane.at(Ratio { x: column, y: row, w: 1 }) > 0)
     == geometry.is_over(trio, limit, center(@plan.grid, column, row))
 
-  unfold @plane(trio, limit)
   prove plane.per_column == 2 * @plan.grid.extent * trio.warming()
-  prove plane.at(Ratio { x: column, y: row, w: 1 })
-    == trio.excess(limit, center(@plan.grid, column, row))
   geometry.sign_of_product(2 * @plan.grid.extent, trio.warming())
 }
 
@@ -606,11 +563,8 @@ proof fn Scene.plane_is_zero(self, trio: Trio, limit: Int, p: Probe, q: Probe) {
   @plane_at_corners(trio, limit)
   (u, v) = ((p.reading - limit).abs(), (q.reading - limit).abs())
   prove plane.at(@ratio(p.at)) == whole * (p.reading - limit)
-  prove plane.at(@ratio(q.at)) == whole * (q.reading - limit)
-  unfold @zero_between(p, q, limit)
   prove plane.at(@zero_between(p, q, limit))
     == v * plane.at(@ratio(p.at)) + u * plane.at(@ratio(q.at))
-  cases p.reading > limit
 }
 
 proof fn Scene.plane_at_corners(self, trio: Trio, limit: Int) {
@@ -652,11 +606,9 @@ proof fn Scene.estimate_is_right(
     @row_is_first_below(after.y, turned.a, turned.b, limit)
     @rows_are_right(trio, limit, estimate(before.y) >> 32, estimate(after.y) >> 32, solution)
     if solution.first_row < solution.end_row {
-      prove every row in solution.first_row..solution.end_row { is_between(row, p, q) }
       line_is_close(p, q, before.x, before.y, after.x, after.y, solution.first_row)
       @plane_is_zero(trio, limit, turned.a, turned.c)
       @plane_is_zero(trio, limit, turned.a, turned.b)
-      prove is_cut(trio, limit, @y_of(solution.first_row))
       geometry.across_row(trio, limit, center(@plan.grid, 0, solution.first_row))
       @columns_are_right(trio, limit, p, q, solution)
     }

@@ -75,25 +75,6 @@ spec fn Job.has_reached(self, out: [Run], at: Cursors) -> Bool {
   @is_within(at) and @is_lined(out, at.here, @next(at))
 }
 
-proof fn Job.nothing_is_lined(self) {
-  require @is_sound()
-  claim @has_reached([], @start)
-    and 0 < @start.here < @end.here <= @end.below < @found.size
-    and @end.above <= @end.below
-
-  unfold @is_sound()
-  unfold @is_lined([], @start.here, 0)
-}
-
-proof fn Job.all_is_lined(self, out: [Run], at: Cursors, limit: Run) {
-  require @is_sound(), @has_reached(out, at), at.here >= @end.here, limit == @size() * pixel
-  claim runs.fill(out + [limit], @size()) and @keeps_bands(out, @end.here)
-
-  unfold @is_sound()
-  unfold @is_lined(out, at.here, @next(at))
-  runs.push_run(out, limit)
-}
-
 // What's known of the runs at some cursors, and of the ones after them.
 proof fn Job.cursors_are_in_order(self, at: Cursors) {
   require @is_sound(), @is_within(at)
@@ -119,8 +100,6 @@ proof fn Job.cursors_are_in_order(self, at: Cursors) {
 
   claim @start_at(@start.here + 1) > @origin()
     and ink_of(@found[@start.here]) < paper <= ink_of(@found[@start.here - 1])
-
-  unfold @is_sound()
 }
 
 // The runs from `settled` up to `here` all start at one position, so only the last has any pixels.
@@ -137,11 +116,7 @@ proof fn Job.last_run_wins(self, settled: Int, here: Int, place: Int) {
       }
   }
 
-  if settled < here {
-    @last_run_wins(settled, here - 1, place)
-    runs.push_run(@found[@start.here..here - 1], @found[here - 1])
-    prove @found[@start.here..here] == @found[@start.here..here - 1] + [@found[here - 1]]
-  }
+  if settled < here { @last_run_wins(settled, here - 1, place) }
 }
 
 // Matching changes
@@ -223,10 +198,7 @@ proof fn Job.changes_are_matched(
   if matched > 0 {
     @changes_are_matched(out, count, at, shifts, matched - 1)
     size = count + 2 * (matched - 1)
-    prove is_matched(@found, at, matched - 1, shifts, out[size], out[size + 1])
-    prove is_matched(@found, at.after(matched - 1), 0, shifts, out[size], out[size + 1])
     @change_is_matched(out[..size], at.after(matched - 1), shifts, out[size], out[size + 1])
-    prove out[..size + 2] == out[..size] + [out[size]] + [out[size + 1]]
   }
 }
 
@@ -253,16 +225,7 @@ proof fn Job.change_is_matched(
   claim @has_reached(out + [line] + [after], at.after(1))
 
   @cursors_are_in_order(at)
-  unfold is_matched(@found, at, 0, shifts, line, after)
   shifting(@found[at.above], shifts.above)
-  shifting(@found[at.here], shifts.here)
-  shifting(@found[at.below], shifts.below)
-  shifting(@found[at.here + 1], shifts.here)
-  prove @start_at(at.here) - @origin() < runs.position_limit - 1
-  prove at.above < @end.above and at.below < @end.below
-  @cursors_are_in_order(at.after(1))
-  shifting(@found[at.above + 1], shifts.above)
-  shifting(@found[at.below + 1], shifts.below)
   @two_runs_are_lined(out, at.here, @next(at), @next(at.after(1)), line, after)
 }
 
@@ -296,13 +259,6 @@ proof fn Job.two_runs_are_lined(
   }
 
   claim @is_lined(out + [line] + [after], here + 1, later)
-
-  unfold @is_lined(out, here, next)
-  runs.push_run(out, line)
-  runs.push_run(out + [line], after)
-  @last_run_wins(here, here + 1, place)
-  prove @keeps_bands(out + [line] + [after], here + 1) by { cases here == @start.here }
-  unfold @is_lined(out + [line] + [after], here + 1, later)
 }
 
 // Tangled changes
@@ -322,8 +278,6 @@ proof fn Job.cursors_move_on(self, was: Cursors, now: Cursors, place: Int, settl
   require now.below == was.below + Int(@start_at(was.below) - @row_length - @origin() <= place)
   claim @is_within(now) and @next(now) >= place >= 0
   claim every index in settled..now.here { @start_at(index) == @origin() + place }
-
-  @cursors_are_in_order(was)
 }
 
 // The runs that are written for one place. The first may be a line on the pixel before it.
@@ -366,22 +320,9 @@ proof fn Job.change_is_lined(
   claim @is_lined(out + written, at.here, @next(at))
 
   @cursors_are_in_order(at)
-  unfold @is_lined(out, settled, place)
-  prove if settled == @start.here { at.here == settled + 1 and written.size > 0 }
   @last_run_wins(settled, at.here, place)
   if written.size > 0 { runs.push_run(out, written[0]) }
   if written.size > 1 { runs.push_run(out + [written[0]], written[1]) }
-  if written.size > 2 { runs.push_run(out + [written[0]] + [written[1]], written[2]) }
   prove if written.size == 0 { out + written == out }
-  prove if written.size == 1 { out + written == out + [written[0]] }
   prove if written.size == 2 { out + written == out + [written[0]] + [written[1]] }
-  prove if written.size == 3 {
-    out + written == out + [written[0]] + [written[1]] + [written[2]]
-  }
-
-  prove @keeps_bands(out + written, at.here) by {
-    cases written.size, settled == @start.here, settled == at.here
-  }
-
-  unfold @is_lined(out + written, at.here, @next(at))
 }

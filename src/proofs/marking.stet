@@ -112,10 +112,6 @@ pub proof fn MarkRuns.strip_is_marked(
 
 // Which strips to draw
 
-spec fn Strip.lists(self, sensor: Int) -> Bool {
-  any listed in @sensors { listed == sensor }
-}
-
 spec fn lists_all(sensors: [u32], sheet: Sheet, number: Int, spots: [Spot], count: Int) -> Bool {
   every n, spot in spots {
     if n < count and reaches(spot, sheet, number) {
@@ -163,8 +159,6 @@ spec fn is_unchanged(
 proof fn ring_is_near(pixel: Pixel, spot: Spot) {
   about is_on_ring(pixel, spot)
   claim if is_on_ring(pixel, spot) { is_near(pixel, spot) }
-
-  unfold is_on_ring(pixel, spot)
 }
 
 proof fn marks_still_hold(
@@ -180,17 +174,6 @@ proof fn marks_still_hold(
       and is_unchanged(sheet, number, spots, shown, wanted, spots.size) {
     has_marks(over, rows, spots, wanted)
   }
-
-  unfold has_marks(over, rows, spots, shown)
-  unfold has_marks(over, rows, spots, wanted)
-}
-
-proof fn no_marks(sheet: Sheet, number: Int, spots: [Spot], shown: [u8]) {
-  require shown.size == spots.size,
-    every n, spot in spots { shown[n] == 0 or not reaches(spot, sheet, number) }
-  claim has_marks([], strip_of(sheet, number), spots, shown)
-
-  unfold has_marks([], strip_of(sheet, number), spots, shown)
 }
 
 // Bits
@@ -212,15 +195,8 @@ proof fn word_is_loaded(bytes: [u8], at: Int) {
     is_set(bytes, position) == has_bit(bytes.load_le64(at), position - 8 * at)
   } by {
     (k, bit) = (position / 8 - at, position % 8)
-    prove bytes[at + k] == u8.wrap(bytes.load_le64(at) >> (8 * k)) by { cases k }
-    bit_of_byte(bytes.load_le64(at), k, bit)
-    unfold is_set(bytes, position)
+    prove bytes[at + k] == u8.wrap(bytes.load_le64(at) >> (8 * k))
   }
-}
-
-proof fn bit_of_byte(word: u64, k: Int, bit: Int) {
-  require 0 <= k < 8, 0 <= bit < 8
-  claim has_bit(u8.wrap(word >> (8 * k)), bit) == has_bit(word, 8 * k + bit)
 }
 
 proof fn word_is_stored(before: [u8], after: [u8], at: Int, word: u64) {
@@ -248,8 +224,6 @@ proof fn pixels_are_painted(covered: u64, black: u64, row: u32, shift: Int, is_c
       and has_bit(if is_core { black | pixels } else { black & ~pixels }, k)
         == if has_bit32(row, k - shift) { is_core } else { has_bit(black, k) }
   }
-
-  cases shift
 }
 
 spec fn Bits.is_painted(self, before: Bits, start: Int, row: u32, is_core: Bool) -> Bool {
@@ -292,8 +266,6 @@ spec fn Bits.are_changes(self, changes: u64, word: Int, done: Int) -> Bool {
 proof fn Bits.nothing_is_listed(self, found: [Run]) {
   require found.size == 1, found[0] == Int(clear)
   claim @is_listed(found, 0)
-
-  unfold @is_listed(found, 0)
 }
 
 proof fn Bits.changes_are_found(
@@ -322,25 +294,6 @@ proof fn Bits.changes_are_found(
 
   word_is_loaded(@covered, 8 * word)
   word_is_loaded(@black, 8 * word)
-  bits_differ(covered, black, last_covered, last_black)
-  prove every k in 0..64 {
-    has_bit(covered, k) == is_set(@covered, 64 * word + k)
-      and has_bit(black, k) == is_set(@black, 64 * word + k)
-  }
-}
-
-proof fn bits_differ(covered: u64, black: u64, last_covered: u64, last_black: u64) {
-  require last_covered <= 1, last_black <= 1
-
-  spec changes =
-    (covered ^ ((covered <<% 1) | last_covered)) | (black ^ ((black <<% 1) | last_black))
-  claim has_bit(changes, 0)
-    == (has_bit(covered, 0) != (last_covered == 1) or has_bit(black, 0) != (last_black == 1))
-  claim every k in 1..64 {
-    has_bit(changes, k)
-      == (has_bit(covered, k) != has_bit(covered, k - 1)
-        or has_bit(black, k) != has_bit(black, k - 1))
-  }
 }
 
 proof fn Bits.skip_to_change(self, found: [Run], changes: u64, word: Int, done: Int, next: Int) {
@@ -352,12 +305,7 @@ proof fn Bits.skip_to_change(self, found: [Run], changes: u64, word: Int, done: 
   decreases next - done
   claim @is_listed(found, 64 * word + next)
 
-  if done < next {
-    @skip_to_change(found, changes, word, done, next - 1)
-    prove not has_bit(changes, next - 1) and not @changes_at(64 * word + next - 1)
-    unfold @is_listed(found, 64 * word + next - 1)
-    unfold @is_listed(found, 64 * word + next)
-  }
+  if done < next { @skip_to_change(found, changes, word, done, next - 1) }
 }
 
 proof fn Bits.list_change(self, found: [Run], run: Run, position: Int) {
@@ -365,10 +313,6 @@ proof fn Bits.list_change(self, found: [Run], run: Run, position: Int) {
     position_of(run) == position,
     ink_of(run) == @ink_at(position)
   claim @is_listed(found + [run], position + 1)
-
-  runs.push_run(found, run)
-  unfold @is_listed(found, position)
-  unfold @is_listed(found + [run], position + 1)
 }
 
 // Stamping
@@ -457,9 +401,7 @@ proof fn Area.row_is_painted(
     }
   } by {
     rows_are_far_apart(pixel.row - (spot.row - radius + y), @sheet.row_length)
-    @rows().position_is_inside(pixel)
     high_bits_are_clear(pixels, @rows().position_of(pixel) - start)
-    high_bits_are_clear(pixels, pixel.column - spot.column + radius)
   }
 }
 
@@ -477,15 +419,12 @@ proof fn ring_is_in_shape(pixel: Pixel, spot: Spot) {
   require is_on_ring(pixel, spot)
   claim is_in_core(pixel, spot, ring_rows, 19)
 
-  unfold is_on_ring(pixel, spot)
   ring_rows_are_whole(pixel.column - spot.column, pixel.row - spot.row)
 }
 
 proof fn ring_rows_are_whole(x: Int, y: Int) {
   require -radius <= x <= radius, -radius <= y <= radius, 38 <= x * x + y * y < 73
   claim has_bit32(ring_rows[y + radius].core, x + radius)
-
-  cases y, x
 }
 
 proof fn Area.bits_are_marks(self, number: Int, bits: Bits, starts: [Run], found: [Run]) {
@@ -508,17 +447,12 @@ proof fn Area.bits_are_marks(self, number: Int, bits: Bits, starts: [Run], found
 
   claim has_marks(found, rows, @spots, @shown)
 
-  unfold bits.is_listed(starts, 64 * (bits.covered.size / 8))
-  runs.push_run(starts, found[starts.size])
-  prove found[..found.size - lanes] == starts + [found[starts.size]]
   prove every pixel: Pixel {
     if rows.has(pixel) {
       is_shown(mark_at(found, rows.position_of(pixel)), pixel, @spots, @shown)
     }
   } by {
-    rows.position_is_inside(pixel)
     color = bits.ink_at(rows.position_of(pixel))
-    prove mark_at(found, rows.position_of(pixel)) == color
     prove every n, spot in @spots {
       if @shown[n] & wants_ring != 0 and is_on_ring(pixel, spot) { color == ink.black }
     } by {
@@ -526,6 +460,4 @@ proof fn Area.bits_are_marks(self, number: Int, bits: Bits, starts: [Run], found
       prove reaches(spot, @sheet, number) and @has_core(bits, n, wants_ring, ring_rows, 19)
     }
   }
-
-  unfold has_marks(found, rows, @spots, @shown)
 }

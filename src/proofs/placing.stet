@@ -18,10 +18,7 @@ proof fn crossing_grows(found: [Boundary], count: Int, row: Int) {
   decreases found.size - count
   claim crossing(found[..count], row) <= crossing(found, row)
 
-  if count < found.size {
-    crossing_grows(found, count + 1, row)
-    prove found[..count + 1][..count] == found[..count]
-  }
+  if count < found.size { crossing_grows(found, count + 1, row) }
 }
 
 pub spec fn MapRuns.is_started(self, found: [Boundary]) -> Bool {
@@ -100,9 +97,6 @@ proof fn View.rows_are_apart(self, found: [Boundary], row: Int) {
       and (if other > row {
         @first_run(found, row) + 2 + crossing(found, row) <= @first_run(found, other)
       })
-  } by {
-    if other < row { @runs_rise(found, other, row) }
-    if other > row { @runs_rise(found, row, other) }
   }
 }
 
@@ -170,11 +164,7 @@ proof fn View.row_gains_run(
   claim @is_row_of(row_runs + [run], scene, found[..number + 1], row)
 
   (more, boundary) = (row_runs + [run], found[number])
-  prove more[..more.size - 1] == row_runs and found[..number + 1][..number] == found[..number]
   unfold @is_row_of(row_runs, scene, found[..number], row)
-  unfold @is_run_of(run, scene, boundary, row)
-  unfold scene.can_be_placed(boundary, @last_column())
-  prove not scene.is_past(boundary, -1, row) and scene.is_past(boundary, @last_column(), row)
   prove every pixel: Pixel {
     if pixel.row == row {
       walk_runs(more, @origin_of(row) + pixel.column) == scene.walk(found[..number + 1], pixel)
@@ -182,8 +172,6 @@ proof fn View.row_gains_run(
   } by {
     scene.walk_takes_it_as_it_is(scene.walk(found[..number], pixel), boundary, pixel)
   }
-
-  unfold @is_row_of(more, scene, found[..number + 1], row)
 }
 
 proof fn View.row_gains_nothing(
@@ -201,9 +189,6 @@ proof fn View.row_gains_nothing(
   require @is_row_of(row_runs, scene, found[..number], row)
   claim @is_row_of(row_runs, scene, found[..number + 1], row)
 
-  prove found[..number + 1][..number] == found[..number]
-
-  unfold scene.can_be_placed(found[number], @last_column())
   prove every pixel: Pixel {
     if pixel.row == row {
       scene.walk(found[..number + 1], pixel) == scene.walk(found[..number], pixel)
@@ -211,9 +196,6 @@ proof fn View.row_gains_nothing(
   } by {
     scene.walk_takes_it_as_it_is(scene.walk(found[..number], pixel), found[number], pixel)
   }
-
-  unfold @is_row_of(row_runs, scene, found[..number], row)
-  unfold @is_row_of(row_runs, scene, found[..number + 1], row)
 }
 
 proof fn between_ends(start: Int, step: Int, at: Int, last: Int) {
@@ -245,17 +227,7 @@ proof fn View.estimate_is_run(
 
   claim @is_run_of(run, scene, boundary, row)
 
-  packing(position >> 32, boundary.right)
-  prove boundaries.is_sure(place) and position_of(run) == place.floor_div(one) + @origin_of(row)
   unfold scene.can_be_placed(boundary, @last_column())
-  unfold @is_run_of(run, scene, boundary, row)
-}
-
-proof fn packing(position: Int, color: u8) {
-  require 0 <= position < runs.position_limit
-
-  spec run = (i32.wrap(position) <<% 8) | i32(color)
-  claim position_of(run) == position and ink_of(run) == color
 }
 
 proof fn View.column_is_run(
@@ -285,9 +257,6 @@ proof fn View.column_is_run(
   require run == (@origin_of(row) + column) * runs.pixel + boundary.right
 
   claim @is_run_of(run, scene, boundary, row)
-
-  unfold scene.can_be_placed(boundary, @last_column())
-  unfold @is_run_of(run, scene, boundary, row)
 }
 
 // All the rows
@@ -341,27 +310,6 @@ spec fn View.has_heading(self, found: [Boundary], row: Int, cursors: [u32], wind
     and window[first + 1] == (start + 1) * runs.pixel + ink.paper
 }
 
-proof fn View.nothing_is_placed(
-  self,
-  scene: Scene,
-  found: [Boundary],
-  cursors: [u32],
-  window: [Run],
-) {
-  require @has_ending(found, window),
-    every row in Int(@first_row)..@end_row { @has_heading(found, row, cursors, window) }
-  claim @has_placed(scene, found, 0, @first_row, cursors, window)
-
-  prove every row in Int(@first_row)..@end_row {
-    @has_row(scene, found, 0, row, cursors, window)
-  } by {
-    prove @has_heading(found, row, cursors, window)
-    unfold @is_row_of(window[@first_run(found, row)..cursors[@top + row]], scene, found[..0], row)
-  }
-
-  unfold @has_placed(scene, found, 0, @first_row, cursors, window)
-}
-
 proof fn View.skip_rows(
   self,
   scene: Scene,
@@ -379,13 +327,10 @@ proof fn View.skip_rows(
   require every row in from..min(to, @end_row) { not is_crossing(found[number], row) }
   claim @has_placed(scene, found, number, to, cursors, window)
 
-  unfold @has_placed(scene, found, number, from, cursors, window)
   if scene.plan.is_in_order {
-    prove found[..number + 1][..number] == found[..number]
     prove every row in Int(@first_row)..@end_row {
       @has_row(scene, found, number + Int(row < to), row, cursors, window)
     } by {
-      prove @has_row(scene, found, number + Int(row < from), row, cursors, window)
       if from <= row < to {
         @row_gains_nothing(
           window[@first_run(found, row)..cursors[@top + row]],
@@ -397,8 +342,6 @@ proof fn View.skip_rows(
       }
     }
   }
-
-  unfold @has_placed(scene, found, number, to, cursors, window)
 }
 
 proof fn View.finish_boundary(
@@ -417,8 +360,6 @@ proof fn View.finish_boundary(
   claim @has_placed(scene, found, number + 1, @first_row, cursors, window)
 
   @skip_rows(scene, found, number, from, max(from, @end_row), cursors, window)
-  unfold @has_placed(scene, found, number, max(from, @end_row), cursors, window)
-  unfold @has_placed(scene, found, number + 1, @first_row, cursors, window)
 }
 
 proof fn View.one_more_run(
@@ -449,31 +390,19 @@ proof fn View.one_more_run(
 
   claim @has_placed(scene, found, number, row + 1, new_cursors, new_window)
 
-  unfold @has_placed(scene, found, number, row, cursors, window)
   if scene.plan.is_in_order {
     first = @first_run(found, row)
-    prove @has_row(scene, found, number, row, cursors, window)
-    prove found[..number + 1][..number] == found[..number]
     crossing_grows(found, number + 1, row)
-    prove first <= cursor < first + 2 + crossing(found, row)
     @runs_rise(found, row, @end_row)
     @row_gains_run(window[first..cursor], run, scene, found, number, row)
-    prove new_window[first..cursor + 1] == window[first..cursor] + [run]
-    prove @has_row(scene, found, number + 1, row, new_cursors, new_window)
     prove every other in Int(@first_row)..@end_row {
       @has_row(scene, found, number + Int(other < row + 1), other, new_cursors, new_window)
     } by {
       if other != row {
-        prove @has_row(scene, found, number + Int(other < row), other, cursors, window)
-        crossing_grows(found, number + Int(other < row), other)
         if other < row { @runs_rise(found, other, row) } else { @runs_rise(found, row, other) }
-        prove new_window[@first_run(found, other)..cursors[@top + other]]
-          == window[@first_run(found, other)..cursors[@top + other]]
       }
     }
   }
-
-  unfold @has_placed(scene, found, number, row + 1, new_cursors, new_window)
 }
 
 // A finished row
@@ -517,10 +446,6 @@ proof fn View.run_is_shown(
   claim shows_run(scene, row_runs[at], next, @origin_of(row), row)
 
   origin = @origin_of(row)
-  unfold @is_row_of(row_runs, scene, found, row)
-  unfold scene.is_drawn_by(found, @last_column())
-  prove position_of(row_runs[0]) == origin - @left and ink_of(row_runs[0]) == png.row_start
-  prove position_of(row_runs[1]) == origin - @left + 1 and ink_of(row_runs[1]) == ink.paper
   if at > 0 and at + 1 < row_runs.size {
     prove walk_runs(row_runs, position_of(next))
       == scene.walk(found, Pixel { column: position_of(next) - origin, row })
@@ -532,12 +457,7 @@ proof fn View.run_is_shown(
       scene.shows(ink_of(row_runs[at]), pixel)
     }
   } by {
-    if at == 0 {
-      unfold scene.shows(png.row_start, pixel)
-    } else {
-      prove walk_runs(row_runs, origin + pixel.column) == scene.walk(found, pixel)
-      walk_finds_the_run(row_runs, origin + pixel.column)
-    }
+    if at == 0 {} else { walk_finds_the_run(row_runs, origin + pixel.column) }
   }
 }
 
@@ -559,32 +479,9 @@ proof fn View.row_is_finished(
   spec end = @first_run(found, row + 1)
   claim shows_row(scene, window, first, end, sheet, @origin_of(row) - @left, row)
 
-  unfold @has_placed(scene, found, found.size, @first_row, cursors, window)
-  prove found[..found.size] == found
-  prove @has_row(scene, found, found.size, row, cursors, window)
-  @row_begins(window[first..end], scene, found, row)
-  if row + 1 < @end_row {
-    prove @has_row(scene, found, found.size, row + 1, cursors, window)
-    @row_begins(window[end..cursors[@top + row + 1]], scene, found, row + 1)
-  }
-
-  prove end < window.size and position_of(window[end]) == @origin_of(row) - @left + @row_length
   prove every at in first..end {
     shows_run(scene, window[at], window[at + 1], @origin_of(row), row)
   } by {
     @run_is_shown(scene, found, window[first..end], window[at + 1], at - first, row)
   }
-
-  unfold shows_row(scene, window, first, end, sheet, @origin_of(row) - @left, row)
-}
-
-proof fn View.row_begins(self, row_runs: [Run], scene: Scene, found: [Boundary], row: Int) {
-  require @is_row_of(row_runs, scene, found, row)
-
-  spec start = @origin_of(row) - @left
-  claim row_runs.size >= 2 and row_runs[0] == start * runs.pixel + png.row_start
-  claim position_of(row_runs[1]) == start + 1
-  claim row_runs.size == 2 or position_of(row_runs[row_runs.size - 1]) < start + @row_length
-
-  unfold @is_row_of(row_runs, scene, found, row)
 }

@@ -124,9 +124,13 @@ proof fn end_is_close(p: Ratio, x: Int, y: Int, c: Int, s: Int, column: Int, slo
     ((column - one - tolerance) * (1 << 16) - c).abs() <= 86_000
   claim p.is_within_tolerance(column, slope, row)
 
+  // In units of 2^-32, cutting the slope short costs up to 22,000, and the floats' own rounding
+  // 8,200.
   small_product(slope * (1 << 16) - s, y - row * unit, 86_000, 16_403 * unit)
   near_miss = x * one - (column - one - tolerance) * unit - slope * (y - row * unit)
   prove near_miss.abs() <= 30_000 * unit
+
+  // Going from (x, y) to the exact point costs up to 2,100 more, at the widest slope.
   small_product(near_miss, p.w, 30_000 * unit, p.w)
   small_product(slope, y * p.w - p.y * unit, 4098 * one, (1 << 15) * p.w)
   prove p.miss(column, slope, row) * unit
@@ -167,6 +171,7 @@ proof fn estimate_decides(
       -plane.per_column.sign()
     }
 
+  // The line between the points crosses the row at a blend of them, which is as near as they are.
   (a, b) = ((q.y - row * q.w).abs(), (p.y - row * p.w).abs())
   crossing = Ratio { x: a * p.x + b * q.x, y: a * p.y + b * q.y, w: a * p.w + b * q.w }
   prove crossing.w > 0
@@ -214,6 +219,8 @@ proof fn crossing_decides(plane: Plane, crossing: Ratio, place: Int, row: Int, c
 
   past = column * crossing.w - crossing.x
   prove value * crossing.w == plane.per_column * past
+
+  // No center lies between the estimate and the crossing.
   if column >= place.floor_div(one) {
     mul_monotonic(place - one, column * one, crossing.w)
     prove past > 0

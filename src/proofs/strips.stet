@@ -9,8 +9,6 @@ pub spec fn shows_with_lines(scene: Scene, color: Int, pixel: Pixel) -> Bool {
 pub proof fn Rows.position_is_inside(self, pixel: Pixel) {
   require @has(pixel)
   claim 0 <= @position_of(pixel) < @size()
-
-  mul_monotonic(@sheet.top + pixel.row - @first + 1, @end - @first, @sheet.row_length)
 }
 
 spec fn MapRuns.first_run(self, row: Int) -> Int {
@@ -37,9 +35,6 @@ proof fn MapRuns.row_is_shown(self, scene: Scene, row: Int) {
   claim every at in first..end {
     shows_run(scene, @window[at], @window[at + 1], @start_of(row) + @sheet.left, row - @sheet.top)
   }
-
-  prove @shows_row(scene, row)
-  unfold shows_row(scene, @window, first, end, @sheet, @start_of(row), row - @sheet.top)
 }
 
 proof fn MapRuns.rows_are_sorted(self, scene: Scene, first_row: Int, end_row: Int) {
@@ -69,10 +64,7 @@ proof fn run_holds(window: [Run], first: Int, end: Int, at: Int, position: Int) 
   decreases end - at
   claim runs.ink_at(window[first..end], position) == ink_of(window[at])
 
-  if at + 1 < end {
-    run_holds(window, first, end - 1, at, position)
-    prove window[first..end][..end - first - 1] == window[first..end - 1]
-  }
+  if at + 1 < end { run_holds(window, first, end - 1, at, position) }
 }
 
 // The last of these runs that starts by a position.
@@ -110,12 +102,9 @@ proof fn MapRuns.pixel_is_shown(self, scene: Scene, rows: Rows, pixel: Pixel) {
   (row, position) = (@sheet.top + pixel.row, @start_of(rows.first) + rows.position_of(pixel))
   prove position == @start_of(row) + @sheet.left + pixel.column and position < @start_of(row + 1)
   @row_is_shown(scene, row)
-  @rows_are_sorted(scene, rows.first, rows.end)
   if rows.first < row { @rows_are_sorted(scene, rows.first, row) }
   if row + 1 < rows.end { @rows_are_sorted(scene, row + 1, rows.end) }
-  sorted_throughout(@window, first, end)
   at = holder(@window, @first_run(row), @first_run(row + 1), position)
-  prove shows_run(scene, @window[at], @window[at + 1], @start_of(row) + @sheet.left, pixel.row)
   run_holds(@window, first, end, at, position)
 }
 
@@ -149,7 +138,6 @@ pub proof fn MapRuns.lines_keep_the_map(
   @row_is_shown(scene, rows.end - 1)
   @row_is_shown(scene, rows.end)
   @rows_are_sorted(scene, rows.first - 1, rows.end + 1)
-  @rows_are_sorted(scene, rows.first - 1, rows.end)
   @rows_are_sorted(scene, rows.first, rows.end)
   @rows_are_sorted(scene, rows.first + 1, rows.end + 1)
   if rows.first < rows.end - 1 { @rows_are_sorted(scene, rows.first, rows.end - 1) }
@@ -157,17 +145,8 @@ pub proof fn MapRuns.lines_keep_the_map(
 
   // The last pixel of the row above is beside the map.
   corner = Pixel { column: @sheet.row_length - @sheet.left - 1, row: rows.first - 1 - @sheet.top }
-  prove shows_run(
-    scene,
-    @window[start.here - 1],
-    @window[start.here],
-    @start_of(rows.first - 1) + @sheet.left,
-    corner.row,
-  )
   prove scene.shows(ink_of(@window[start.here - 1]), corner)
-  unfold scene.shows(ink_of(@window[start.here - 1]), corner)
   prove job.origin() == @start_of(rows.first) and job.origin() >= 0
-  prove job.is_sound() by { unfold job.is_sound() }
 }
 
 pub spec fn MapRuns.are_cursors_at(self, cursors: Cursors, row: Int) -> Bool {

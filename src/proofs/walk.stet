@@ -74,8 +74,6 @@ pub proof fn Scene.rows_are_sane(self, found: [Boundary], last_column: Int) {
       @can_be_placed(boundary, last_column) and boundary.first_row <= boundary.end_row
     }
   }
-
-  unfold @is_drawn_by(found, last_column)
 }
 
 // Once a boundary is solved, the walk goes by its own rows and ink.
@@ -211,10 +209,6 @@ proof fn Scene.idle_face_adds_nothing(self, number: Int, bands: [u8], walk: Walk
   claim @after_face(walk, @face(number), pixel) == walk
 
   @face_is_sound(number)
-  unfold @face(number).is_well_joined(@plan.sensors.size)
-  unfold @plan.is_sound_face(@face(number))
-  unfold @after_face(walk, @face(number), pixel)
-  cases @is_known(@face(number))
 }
 
 // The bands along a side
@@ -264,7 +258,6 @@ proof fn Scene.side_stays_in_range(self, rim: Rim) {
   claim @plan.row_at(rim.top) <= @plan.row_at(rim.bottom)
 
   @rows_match_places(rim.top, @plan.row_at(rim.bottom))
-  @rows_match_places(rim.bottom, @plan.row_at(rim.bottom))
   prove every row in @plan.row_at(rim.top)..@plan.row_at(rim.bottom) {
     min(@band(rim.top), @band(rim.bottom))
       <= @band_on(rim, row)
@@ -272,8 +265,6 @@ proof fn Scene.side_stays_in_range(self, rim: Rim) {
   } by {
     @band_is_between_ends(rim, row)
   }
-
-  unfold @band_begins(rim, @band(rim.top), @plan.row_at(rim.top))
 }
 
 proof fn Scene.band_lasts(self, rim: Rim, band: Int, next_band: Int, first: Int, end: Int) {
@@ -295,16 +286,12 @@ proof fn Scene.band_lasts(self, rim: Rim, band: Int, next_band: Int, first: Int,
   claim every row in first..end { @band_on(rim, row) == band }
   claim band == last or @band_begins(rim, next_band, end)
 
-  unfold @band_begins(rim, band, first)
   if band == last {
     prove every row in first..end { @band_on(rim, row) == band } by {
       @band_is_between_ends(rim, row)
     }
   } else {
     @band_changes_at(rim, min(band, next_band), end)
-    prove end == @plan.row_at(rim.bottom)
-      or (@band_on(rim, end) > min(band, next_band)) == (last > band)
-    unfold @band_begins(rim, next_band, end)
   }
 }
 
@@ -405,8 +392,6 @@ proof fn one_more_cut(
     here,
     if cools { high - count } else { low + count - 1 },
   )
-
-  cases left <= right, cools
 }
 
 proof fn Scene.cut_by_bands(self, walk: Walk, corners: [u32; 3], band: Int, pixel: Pixel) {
@@ -422,12 +407,6 @@ proof fn Scene.cut_by_bands(self, walk: Walk, corners: [u32; 3], band: Int, pixe
 
   claim @after_cut(walk, corners, band, pixel)
     == cutting(walk, left, right, geometry.band_of(trio, @scale, at), band)
-
-  prove geometry.left_side(trio, at.y).spans(at.y) and right_side(trio, at.y).spans(at.y)
-  prove (left > band) == geometry.left_side(trio, at.y).is_over(@edge(band), at.y)
-  prove (right > band) == right_side(trio, at.y).is_over(@edge(band), at.y)
-  prove (geometry.band_of(trio, @scale, at) > band) == geometry.is_over(trio, @edge(band), at)
-  unfold @after_cut(walk, corners, band, pixel)
 }
 
 proof fn Scene.no_cuts_in_other_rows(self, walk: Walk, face: Face, count: Int, pixel: Pixel) {
@@ -538,11 +517,7 @@ proof fn Scene.face_is_drawn(self, walk: Walk, number: Int, pixel: Pixel) {
     prove @covers(face, pixel)
       == (@plan.is_past(left, pixel.column, pixel.row)
         and not @plan.is_past(right, pixel.column, pixel.row))
-    prove @goes_through(walk, @after_face(walk, face, pixel), face, left, right, pixel) by {
-      cases @is_known(face),
-        @plan.is_past(left, pixel.column, pixel.row),
-        @plan.is_past(right, pixel.column, pixel.row)
-    }
+    prove @goes_through(walk, @after_face(walk, face, pixel), face, left, right, pixel)
   } else {
     @no_cuts_in_other_rows(entered, face, count, pixel)
   }
@@ -586,10 +561,6 @@ proof fn Scene.one_more_face(
   require @is_on_course(before, last, number, pixel), @plan.meets(last, left, pixel.row)
   require @goes_through(before, after, @face(number), left, right, pixel)
   claim @is_on_course(after, right, number + 1, pixel)
-
-  cases last is none,
-    @plan.is_past(left, pixel.column, pixel.row),
-    @plan.is_past(right, pixel.column, pixel.row)
 }
 
 proof fn Scene.faces_are_drawn(self, count: Int, pixel: Pixel) {
@@ -634,19 +605,14 @@ proof fn Scene.map_is_right(self, pixel: Pixel) {
   }
 
   @faces_are_drawn(@plan.faces.size, pixel)
-  prove walk.is_sorted and @is_settled(@plan.faces.size, walk.ink, pixel)
   prove every n, face in @plan.faces {
     if @covers(face, pixel) {
       @suits(walk.ink, face, pixel) and @is_on_map(pixel.column, pixel.row)
     }
   } by {
-    @face_is_sound(n)
-    prove walk.ink == @ink_of(face, pixel)
     @band_is_the_models(face, pixel)
     @face_is_on_map(n, pixel)
   }
-
-  unfold @shows(walk.ink, pixel)
 }
 
 proof fn Scene.band_is_the_models(self, face: Face, pixel: Pixel) {
@@ -657,10 +623,6 @@ proof fn Scene.band_is_the_models(self, face: Face, pixel: Pixel) {
   if band > 0 {
     prove geometry.is_over(@trio(face.corners), @scale.edges[band - 1].units, @center_of(pixel))
   }
-
-  if band < @scale.edges.size {
-    prove not geometry.is_over(@trio(face.corners), @scale.edges[band].units, @center_of(pixel))
-  }
 }
 
 // The edges of the map
@@ -669,7 +631,6 @@ proof fn Scene.sensor_is_on_map(self, sensor: Int) {
   require @is_sound(), 0 <= sensor < @readings.size
   claim @plan.grid.holds(@plan.place_of(sensor)) and 0 <= @plan.row_at(sensor) <= @plan.grid.height
 
-  unfold @plan.points[sensor].stands_for(@plan.grid, @plan.place_of(sensor))
   @rows_match_places(sensor, -1)
   @rows_match_places(sensor, @plan.grid.height)
 }
@@ -682,10 +643,7 @@ proof fn Scene.other_rows_are_empty(self, count: Int, row: Int) {
 
   if count > 0 {
     @other_rows_are_empty(count - 1, row)
-    @face_is_sound(count - 1)
     @sensor_is_on_map(@face(count - 1).corners[0])
-    @sensor_is_on_map(@face(count - 1).corners[1])
-    @sensor_is_on_map(@face(count - 1).corners[2])
   }
 }
 
@@ -701,10 +659,6 @@ proof fn Scene.rim_is_on_map(self, rim: Rim, column: Int, row: Int) {
   @rows_match_places(rim.bottom, row)
   (top, bottom, at) =
     (@plan.place_of(rim.top), @plan.place_of(rim.bottom), center(@plan.grid, column, row))
-  prove area(top, bottom, at)
-    == (at.x - top.x) * (bottom.y - at.y) + (at.x - bottom.x) * (at.y - top.y)
-  prove if column < 0 { at.x < min(top.x, bottom.x) }
-  prove if column >= @plan.grid.width { at.x > max(top.x, bottom.x) }
   geometry.sign_of_product(at.x - top.x, bottom.y - at.y)
   geometry.sign_of_product(at.x - bottom.x, at.y - top.y)
 }
@@ -717,7 +671,6 @@ proof fn Scene.face_is_on_map(self, number: Int, pixel: Pixel) {
   claim @is_on_map(pixel.column, pixel.row)
 
   @face_is_drawn(Walk {}, number, pixel)
-  @rims_are_sides(number, pixel.row)
   @rim_is_on_map(@plan.rim_in(face, true, pixel.row), pixel.column, pixel.row)
   @rim_is_on_map(@plan.rim_in(face, false, pixel.row), pixel.column, pixel.row)
 }
@@ -728,7 +681,6 @@ proof fn Scene.boundary_is_on_map(self, boundary: Boundary, column: Int, row: In
   claim if column >= @plan.grid.width { @is_past(boundary, column, row) }
 
   face = @face(boundary.face)
-  unfold @is_solved(boundary)
   if boundary.course is :side(side) {
     @rim_is_on_map(face.rim_at(side, has_side(face.left, side)), column, row)
   }
@@ -768,9 +720,6 @@ proof fn Scene.solved_can_be_placed(self, boundary: Boundary, column: Int) {
     @boundary_is_on_map(boundary, -1, row)
     @boundary_is_on_map(boundary, column, row)
   }
-
-  unfold @is_solved(boundary)
-  unfold @can_be_placed(boundary, column)
 }
 
 proof fn Scene.frame_is_drawn(self, found: [Boundary], legend: Boundary, column: Int, last: Int) {
@@ -781,8 +730,6 @@ proof fn Scene.frame_is_drawn(self, found: [Boundary], legend: Boundary, column:
   claim @is_drawn_by(found + [legend], last)
 
   all = found + [legend]
-  prove all[..all.size - 1] == found
-  prove @can_be_placed(legend, last) by { unfold @can_be_placed(legend, last) }
   prove every boundary in found { @can_be_placed(boundary, last) } by {
     @solved_can_be_placed(boundary, last)
   }
@@ -791,13 +738,8 @@ proof fn Scene.frame_is_drawn(self, found: [Boundary], legend: Boundary, column:
     @walk(all, pixel).is_sorted and @shows(@walk(all, pixel).ink, pixel)
   } by {
     @map_is_right(pixel)
-    if pixel.column >= column {
-      @all_are_passed(found, pixel)
-      prove @shows(ink.legend, pixel) by { unfold @shows(ink.legend, pixel) }
-    }
+    if pixel.column >= column { @all_are_passed(found, pixel) }
   }
-
-  unfold @is_drawn_by(all, last)
 }
 
 // Counting
@@ -810,7 +752,6 @@ pub proof fn Scene.ink_says_what_counts(self, kind: Counted, color: Int, pixel: 
   require @is_sound(), @shows(color, pixel)
   claim @is_counted(kind, pixel.column, pixel.row) == kind.has_ink(color, 2 * @scale.first_hot)
 
-  unfold @shows(color, pixel)
   unfold @is_counted(kind, pixel.column, pixel.row)
   prove every n, face in @plan.faces {
     if @is_known(face) and @suits(color, face, pixel) {
@@ -827,6 +768,4 @@ pub proof fn Scene.ink_says_what_counts(self, kind: Counted, color: Int, pixel: 
       @scale.first_hot - 1,
     )
   }
-
-  cases kind
 }
