@@ -73,22 +73,47 @@ Anything that isn't a temperature, such as an empty cell, NaN, OPEN or -9999, is
 
 ## How sure it is
 
-**Proved:** without `--replace`, nothing is removed but the program's own folder of drafts.
+The proofs are about the code that the program runs, and about calls that return. What a map has to
+show is stated one pixel at a time, in src/model.stet and at the top of src/boundaries.stet. The
+longer proofs are in src/proofs/.
 
-**Proved only of the plain version,** which paints a canvas. The program doesn't draw its maps with
-it, but the tests compare the two. For calls that return:
-- Given the temperature at the start of a triangle's row and its slope, every pixel of that row gets
-  the band of its own temperature, and the row's count of hot pixels is exact.
-- The band of a weighted mean of three readings is never outside those readings' bands.
-- Given a triangle's three sides, the pixels chosen in a row are just those inside all three.
-- When the marks have been drawn, every sensor over the warning has its whole ring.
+**Proved of the pictures,** for any readings and size, and whichever frames were drawn before:
+- A pixel inside a triangle has the band of the temperature at its center, or that band's dark
+  shade, unless a mark covers it. A pixel of the map that's in no triangle has no band.
+- So no pixel's band is hotter than its triangle's hottest corner, or cooler than its coolest.
+- A triangle with a failed sensor is unknown all over, but for marks, and never has a band.
+- Every sensor over the warning has its whole ring, around the pixel that it's in. A mark only
+  covers pixels within 9 columns and rows of a sensor that's over the warning or has failed.
+- A frame's counts of hot and unknown pixels are exact.
+- Rounding moves no pixel, and nor does skipping a triangle that's all in one band.
 
-**Only tested:** all of the program's own drawing, which is the bands, counts, stripes, lines,
-marks, text, colors and PNG encoding, and the bound on rounding that says when to solve exactly. So
-are reading the files, noticing overlaps, and which files `--replace` removes. Whole frames are
-compared pixel by pixel with the plain version on generated meshes, the plain version's maps with
-one that works out each pixel alone, and the built program's files with exact fractions in Python.
+Those proofs stop in three places:
+- **They need a mesh that's been put in order,** so that each row meets its triangles from left to
+  right. The program checks that exactly, and the check is proved. Triangles that overlap between
+  the pixels' centers may have no such order. Then each row is sorted, and the pictures and counts
+  are only tested. That an ordinary mesh does get put in order is only tested too.
+- **They start from the sensors, the triangles and a frame's readings.** Getting those from the files
+  is only tested, but for the cells, as below. So are how the map is fitted around the sensors, and
+  where the edges between bands are, except that the warning is proved to be the one asked for.
+- **They end where each strip of rows is handed to the compressor,** as runs of ink. That every strip
+  is handed over is only tested, and so are the compression, the PNG file, the colors, the pattern of
+  the stripes, and the printing of the counts.
 
-**Checked at run time:** any index or sum that isn't proved safe, so a bug there stops the program.
-The exceptions are the sums in its innermost loops that are written to wrap, each with a comment on
-why it fits. It can only read its two inputs and change the output folder.
+**Also proved:**
+- Nothing is removed but the program's own folder of drafts and, with `--replace`, whatever has a
+  frame's name. A finished picture only ever gets a frame's name.
+- The fast reader of a row gives each cell the reading that the plain reader does. A number with up
+  to three decimals, from -99.999 to 9999.999 and with no padding, is read exactly.
+- A frame's counts of hot and failed sensors, and its hottest sensor, are right for its readings.
+
+**Only tested,** besides the above: which pixels are on a thin line, the crosses and halos, the
+caption and the legend, other ways to write a number, noticing overlaps, and that two runs' frames
+are never mixed. Whole frames are compared pixel by pixel with a plain version that paints a canvas,
+on generated meshes. So are maps of up to 8192 pixels whose lines pass through many centers. The
+plain version has claims of its own about each row and ring, and is compared with one that works out
+each pixel alone. The built program's files are compared with exact fractions in Python.
+
+**Checked at run time:** that no triangle is lost in putting them in order, that lines and marks stay
+on the page, and any index or sum that isn't proved safe, so a bug there stops the program. The
+exceptions are the sums in its innermost loops that are written to wrap, each with a comment on why
+it fits. It can only read its two inputs and change the output folder.

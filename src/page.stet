@@ -48,6 +48,7 @@ pub type Page {
 
 pub fn Page.new(take plan: Plan, take scale: Scale) -> Page {
   proved require plan.is_sound()
+  claim identical(result.plan, plan) and result.scale == scale
 
   legend_left = map_origin.column + plan.grid.width + margin
   width = max(legend_left + legend.width(scale) + margin, min_width)
