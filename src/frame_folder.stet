@@ -94,6 +94,9 @@ fn save_share(folder: io.Folder, page: Page, log: LogFile, worker: Size) -> List
     invariant painter.is_for(page)
 
     log.each_frame(log.batches[batch], edit buffer, (number, frame) => {
+      // The prover can find this by itself, but takes far longer.
+      invariant painter.is_for(page)
+
       survey = recording.survey(frame.readings, page.scale.warning())
       counts = painter.draw(page, number, frame, survey)
       summary.add_row(edit rows, page.plan.sensors, number, frame.time, counts, survey)
