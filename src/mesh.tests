@@ -30,3 +30,9 @@ test mistake_in {
   "sensor,A,1000001,0"             => "1: expected a number from -1000000 to 1000000, not \"1000001\""
   "\nsensor,\"A"                   => "2: a quote isn't closed"
 }
+
+test "a quote in a comment hides no row, and is no mistake" {
+  mesh = parse(three_sensors + "# lid,\"\nsensor,D,9,9\n# width 12\"\ntriangle,A,B,C")
+  expect mesh.sensors.map(sensor => copy sensor.name).join("") == "ABCD"
+  expect mistake_in("# the \"top\" layer\n" + three_sensors + "triangle,A,B,C") == "none"
+}
