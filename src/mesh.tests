@@ -1,3 +1,5 @@
+import sim
+
 const three_sensors = "sensor,A,0,0\nsensor,B,10,0\nsensor,C,0,10\n"
 
 fn mistake_in(text: Str) -> Text {
@@ -35,4 +37,35 @@ test "a quote in a comment hides no row, and is no mistake" {
   mesh = parse(three_sensors + "# lid,\"\nsensor,D,9,9\n# width 12\"\ntriangle,A,B,C")
   expect mesh.sensors.map(sensor => copy sensor.name).join("") == "ABCD"
   expect mistake_in("# the \"top\" layer\n" + three_sensors + "triangle,A,B,C") == "none"
+}
+
+fn any_comment() -> Text {
+  words = List.filled_by(Sim.below(6), _ => sim.one_of(["\"", "\"", ",", ",", " ", "#", "é", "A"]))
+  sim.one_of(["", " ", "\t"]) + "#" + words.join("")
+}
+
+test "a mesh reads the same with any comments as with blank lines in their place" (
+  has_mistake: Bool,
+  has_byte_order_mark: Bool,
+) {
+  // The second line of the last sensor's name only looks like a comment.
+  rows = three_sensors.lines().map(line => "{line}")
+    + ["sensor,\"D\n#\"\"4\",9,9", "triangle,A,B,C", "triangle,B,C,\"D\n#\"\"4\""]
+    + List.filled(Int(has_mistake), "triangle,A,B,E")
+  ending = sim.one_of(["\n", "\r\n"])
+  var blank = "", commented = "\u{feff}".repeat(Int(has_byte_order_mark))
+  for row in rows {
+    for _ in 0..Sim.below(3) {
+      blank.add(ending)
+      commented.add(any_comment() + ending)
+    }
+
+    blank.add(row + ending)
+    commented.add(row + ending)
+  }
+
+  expect mistake_in(commented) == mistake_in(blank)
+  if not has_mistake {
+    expect parse(commented) == parse(blank) and parse(commented).sensors[3].name == "D\n#\"4"
+  }
 }
