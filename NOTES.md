@@ -21,6 +21,7 @@
 ## Other rules
 - Readings are kept to 0.001°C, and further digits round up, so one that's over the limit stays over.
 - Positions are rounded to six decimal places.
+- A comment in the mesh ends with its line, whatever quotes it has.
 - A pixel whose center is exactly on a side belongs to the triangle to its right, or else below it.
 - A mesh is refused if a triangle has no area, or if two triangles cover the same pixel. An overlap
   that holds no pixel's center isn't noticed.

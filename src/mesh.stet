@@ -16,7 +16,7 @@ pub data Mesh { sensors: List<Sensor>, triangles: List<Triangle> }
 // after its sensors.
 pub fn parse(text: Str) -> Mesh {
   var mesh = Mesh { sensors: [], triangles: [] }, numbers = Map<Text, Size>(), last_line = 1
-  table_file.each_row(text, (line, cells) => {
+  table_file.each_row(without_quotes_in_comments(text), (line, cells) => {
     last_line = line
     match cells.map(cell => cell.trim())[..] {
       ["sensor", name, x, y] if not name.is_empty() => {
@@ -53,6 +53,22 @@ pub fn parse(text: Str) -> Mesh {
   }
 
   mesh
+}
+
+// A comment is free text, but to a reader of CSV a quote in it is a mistake, or else opens a cell
+// that takes in the rows below.
+fn without_quotes_in_comments(text: Str) -> Text {
+  var lines = List<Text>(), is_in_quotes = false
+  for line in text.split('\n') {
+    if not is_in_quotes and line.trim_prefix("\u{feff}").trim().starts_with("#") {
+      lines.push(line.replace("\"", "'"))
+    } else {
+      if line.count("\"") % 2 == 1 { is_in_quotes = not is_in_quotes }
+      lines.push(line)
+    }
+  }
+
+  lines.join("\n")
 }
 
 fn find(numbers: Map<Text, Size>, name: Str, line: Int) -> Size {
