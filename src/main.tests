@@ -103,6 +103,15 @@ test "an earlier run's frames are only removed on request, and nothing else ever
   })
 }
 
+test "a picture numbered 0 is somebody else's, since frames count from 1" with scenarios {
+  with_tool(() => {
+    expect run_command("mesh log -o out --size 4").exit_code == 0
+    write_file("out/frame-000000.png", "a title card")
+    expect run_command("mesh log -o out --size 4 --replace").exit_code == 0
+    expect read_file("out/frame-000000.png") == "a title card"
+  })
+}
+
 test "two runs into one folder never mix their frames" with scenarios {
   with_tool(() => {
     write_file("one", "time,A,B,C,D\n0,1,2,3,4\n")
