@@ -115,12 +115,14 @@ fn save_share(folder: io.Folder, page: Page, log: LogFile, worker: Size) -> List
 
 const name_digits = 6
 
-// Such as frame-000012.png. Only a number of six digits can begin with 0.
+// A name that some row's picture would get, such as frame-000012.png. Rows count from 1, and only a
+// number of six digits can begin with 0.
 spec fn is_named_as_frame(name: [u8]) -> Bool {
   name.size >= 16
     and name[..6] == "frame-"
     and name[name.size - 4..] == ".png"
     and (every at in 6..name.size - 4 { '0' <= name[at] <= '9' })
+    and (any at in 6..name.size - 4 { name[at] != '0' })
     and (name.size == 16 or name[6] != '0')
 }
 
