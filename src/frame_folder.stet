@@ -127,7 +127,7 @@ spec fn is_named_as_frame(name: [u8]) -> Bool {
 }
 
 fn frame_name(number: Int) -> Text {
-  require number >= 0
+  require number >= 1
   claim is_named_as_frame(result)
 
   "frame-{number.zero_pad(name_digits)}.png"
@@ -137,5 +137,6 @@ fn is_frame_name(name: Str) -> Bool {
   claim if result { is_named_as_frame(name) }
 
   name.strip_prefix("frame-")?.strip_suffix(".png")?.parse_digits(10) is some(number)
+    and number >= 1
     and name == frame_name(number)
 }
