@@ -1,4 +1,5 @@
 // These tests run the real main on a simulated machine.
+import sim
 import server/scenarios {
   CommandResult, check_concurrent, read_file, read_file_bytes, run_command, write_file,
 }
@@ -109,6 +110,31 @@ test "a picture numbered 0 is somebody else's, since frames count from 1" with s
     write_file("out/frame-000000.png", "a title card")
     expect run_command("mesh log -o out --size 4 --replace").exit_code == 0
     expect read_file("out/frame-000000.png") == "a title card"
+  })
+}
+
+test "a file that takes a frame's name during a run isn't replaced" with scenarios {
+  with_tool(() => {
+    write_file("one", "time,A,B,C,D\n0,1,2,3,4\n")
+    operation = each(1..=60)
+    (result, was_free) = sim.pause_at_file_operation(
+      operation,
+      1m,
+      () => run_command("mesh one -o out --size 2"),
+      _ => {
+        is_free = saved_frames() == []
+        if is_free { write_file("out/frame-000001.png", "mine") }
+        is_free
+      },
+    )
+
+    if operation == 60 { expect was_free is none }  // So no operation was left out.
+    if was_free == true {
+      expect read_file("out/frame-000001.png") == "mine"
+      expect result.exit_code is 2 | 3 and result.stdout == ""
+    } else {
+      expect result.exit_code == 0
+    }
   })
 }
 
