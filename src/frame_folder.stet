@@ -34,7 +34,7 @@ pub fn save_all(path: Path, page: Page, log: LogFile, may_replace: Bool) -> List
     io.Folder.remove_tree,
     io.Folder.make_folders,
     io.Folder.create_new,
-    io.Folder.rename,
+    io.Folder.rename_new,
     io.File.write_at,
     io.File.close,
   ]
