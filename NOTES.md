@@ -34,8 +34,9 @@
 - Unknown pixels aren't counted as hot, even next to a hot sensor.
 - The summary's hottest sensor is the first of the working ones with the highest reading. If any is
   off the scale, the caption says so in place of that reading.
-- `--replace` removes only files that are named as frames are. A second run into the same folder
-  waits for the first.
+- `--replace` removes only what's named as a frame is, from frame-000001.png up, when the run begins.
+  If something takes a frame's name after that, it's kept, and the run stops there with 3.
+- A second run into the same folder waits for the first.
 - A run that's stopped leaves the frames that it finished, which needn't be the first ones, and
   prints no summary. After a power cut, run it again.
 - A frame is written in the hidden folder `.bandmap-drafts`, inside the output folder, and then

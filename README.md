@@ -101,7 +101,8 @@ Those proofs stop in three places:
 
 **Also proved:**
 - Nothing is removed but the program's own folder of drafts and, with `--replace`, whatever has a
-  frame's name. A finished picture only ever gets a frame's name.
+  frame's name. A finished picture only ever gets a frame's name, and by a call that replaces
+  nothing. (On a disk that has neither that call nor hard links, the library looks and then renames.)
 - The fast reader of a row gives each cell the reading that the plain reader does. A number written
   like 9999.999 or -99.999, or with fewer digits, is read exactly.
 - A frame's counts of hot and failed sensors, and its hottest sensor, are right for its readings.

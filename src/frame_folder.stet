@@ -20,10 +20,10 @@ const drafts_name = ".bandmap-drafts"
 pub fn save_all(path: Path, page: Page, log: LogFile, may_replace: Bool) -> List<Text> {
   claim before io.Folder.remove(_, name, _) { may_replace and is_named_as_frame(name) }
   claim before io.Folder.remove_tree(_, name, _) { name == drafts_name }
-  claim before io.Folder.rename(_, _, _, _, _) { io.sync returned _ }
+  claim before io.Folder.rename_new(_, _, _, _, _) { io.sync returned _ }
+  claim before io.Folder.rename_new(_, _, to, _, _) { is_named_as_frame(to) }
 
-  // A rename replaces whatever has that name.
-  claim before io.Folder.rename(_, _, to, _, _) { is_named_as_frame(to) }
+  // None of these replaces a file, and only one that `create_new` made is open for writing.
   claim never uses files except [
     files.read,
     io.make_folders,
@@ -104,7 +104,7 @@ fn save_share(folder: io.Folder, page: Page, log: LogFile, worker: Size) -> List
       file = drafts.create_new("frame", replacing: none)
       file.write_at(0, painter.png_file())
       file.close()
-      drafts.rename("frame", frame_name(number), durable: false, into: folder)
+      drafts.rename_new("frame", frame_name(number), durable: false, into: folder)
     })
 
     pieces.push(Piece { batch, rows: rows.take_text() })
