@@ -4,6 +4,7 @@
 One that took time in proportion to the square of its size would take a minute or more.
 """
 import os
+import random
 import subprocess
 from pathlib import Path
 
@@ -26,6 +27,12 @@ def lattice(columns, rows):
     return places, triangles
 
 
+def fan(count):
+    """A square, whose triangles all share its bottom left corner."""
+    places = [(0, 0), (SIDE, 0)] + [(SIDE - SIDE * n // count, SIDE) for n in range(count + 1)]
+    return places, [(0, n, n + 1) for n in range(1, count + 2)]
+
+
 def check_square(places, triangles):
     Path("mesh.csv").write_text(
         "".join(f"sensor,{n},{x},{y}\n" for n, (x, y) in enumerate(places))
@@ -39,4 +46,13 @@ def check_square(places, triangles):
     assert summary.splitlines()[1] == f"1,0,64,0,{len(places)},0,0,70", summary
 
 
-check_square(*lattice(SENSORS // 2, 2))
+def test_any_shape_in_any_order():
+    places, triangles = lattice(SENSORS // 2, 2)
+    for order in (triangles, triangles[::-1], random.Random(1).sample(triangles, len(triangles))):
+        check_square(places, order)
+    check_square(*lattice(2, SENSORS // 2))
+    check_square(*lattice(800, SENSORS // 800))
+    check_square(*fan(SENSORS))
+
+
+test_any_shape_in_any_order()
