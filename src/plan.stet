@@ -188,13 +188,26 @@ fn Plan.sweep(self, faces: [Face]) -> List<Size> {
   var follower = List.filled(head + 1, head), crossed = List<Crossed>()
   for row in 0..@grid.height {
     crossed.retain(face => face.end_row > row)
+    var arriving = List<Size>()
     while waiting.last() is some(number) and @first_row(faces[number]) == row {
-      at = crossed.partition_point(other => @is_left_of(faces[other.number], faces[number]))
-      before = if at == 0 { head } else { crossed[at - 1].number }
-      (follower[number], follower[before]) = (follower[before], number)
-      crossed.insert(at, Crossed { number, end_row: @end_row(faces[number]) })
+      arriving.push(number)
       waiting.pop()
     }
+
+    // A row may have any number of new faces, so they're merged in, not inserted one at a time.
+    arriving.sort_with((first, second) => @is_left_of(faces[first], faces[second]))
+    var merged = List<Crossed>(), rest = crossed[..]
+    for number in arriving {
+      at = rest.partition_point(other => @is_left_of(faces[other.number], faces[number]))
+      merged.extend(rest[..at])
+      rest = rest[at..]
+      before = merged.last()?.number else head
+      (follower[number], follower[before]) = (follower[before], number)
+      merged.push(Crossed { number, end_row: @end_row(faces[number]) })
+    }
+
+    merged.extend(rest)
+    crossed = merged
   }
 
   var order = List<Size>(), number = follower[head]
