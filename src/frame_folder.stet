@@ -84,6 +84,8 @@ fn save_on_all_cores(folder: io.Folder, page: Page, log: LogFile) -> List<Text> 
 }
 
 fn save_share(folder: io.Folder, page: Page, log: LogFile, worker: Size) -> List<Piece> {
+  claim before recording.survey(_, limit) { limit == page.scale.warning() }
+
   folder.make_folders("{drafts_name}/{worker}", durable: false)
   drafts = folder.subfolder("{drafts_name}/{worker}")
   var painter = Painter(page)

@@ -52,7 +52,10 @@ fn load<T: Owned>(file: cli.File, read_it: fn(Path) -> T fails io.Error | NotUtf
 }
 
 fn run(options: Options) {
-  claim before frame_folder.save_all(_, _, _, may_replace) { may_replace == options.replace }
+  claim before frame_folder.save_all(_, drawn, _, may_replace) {
+    may_replace == options.replace and drawn.scale.warning() == options.warn
+  }
+
   claim never uses files except [files.read, frame_folder.save_all]
 
   bands = Scale.stepped(options.low, options.high, options.step, options.warn)

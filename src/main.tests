@@ -3,6 +3,7 @@ import sim
 import server/scenarios {
   CommandResult, check_concurrent, read_file, read_file_bytes, run_command, write_file,
 }
+import ./recording
 
 const square = """
   sensor,A,0,0
@@ -41,6 +42,29 @@ test "prints a row for each frame" with scenarios {
 
         """,
     }
+  })
+}
+
+test "pixels and sensors are counted against the warning that was asked for" with scenarios {
+  with_tool(() => {
+    write_file("log", "time,A,B,C,D\n0,-20,80,80,-20\n")
+    (warning, counts) = each(("-20.001", "100,0,4"), ("10", "70,0,2"), ("80", "0,0,0"))
+    result = run_command("mesh log -o out --size 10 --warn {warning}")
+    expect result.stdout.lines()[1] == "1,0,{counts},0,B,80"
+  })
+}
+
+test "the bands are the ones that were asked for" with scenarios {
+  with_tool(() => {
+    expect run_command("mesh log -o out --size 4 --low -10 --high 45 --step 20 --warn 33").exit_code
+      == 0
+    picture = read_file_bytes("out/frame-000001.png") else panic("the run succeeded")
+    bands = Scale.stepped(-10, 45, 20, 33) else panic("that's six bands")
+    drawn = Page(Plan(mesh.parse(square), 4), bands)
+    frame = recording.Frame { time: "0.0", readings: List.filled(4, i32(25_000)) }
+    var painter = page.Painter(drawn)
+    _ = painter.draw(drawn, 1, frame, recording.survey(frame.readings, 33))
+    expect picture == painter.png_file()
   })
 }
 
