@@ -186,3 +186,40 @@ test "the drafts that a stopped run left are cleared away" with scenarios {
     expect saved_frames() == [1, 2, 3, 4] and read_file("out/.bandmap-drafts/0/frame") is none
   })
 }
+
+fn pictures() -> List<List<u8>> {
+  [1, 2, 3].filter_map(n => read_file_bytes("out/frame-00000{n}.png"))
+}
+
+const replacing = "mesh log -o out --size 2 --replace"
+
+fn with_old_frames(scene: fn()) {
+  with_tool(() => {
+    write_file("log", "time,A,B,C,D\n0,70,70,70,70\n1,1,2,3,4\n")
+    for n in 1..=3 { write_file("out/frame-00000{n}.png", "old") }
+    scene()
+  })
+}
+
+test "whatever fails, even the power, no old frame is left among new ones" with scenarios {
+  set_time_limit(120s)
+  with_old_frames(() => {
+    _ = simulate(() => run_command(replacing))
+    left = pictures()
+    old_count = left.count(picture => picture == "old".bytes)
+    expect old_count == 0 or old_count == left.size
+  })
+}
+
+// Pictures aren't synced, so a power cut may damage even those of a run that has finished.
+test "a kill or a failing disk leaves only whole frames, and another run finishes the work"
+    with scenarios {
+  set_time_limit(120s)
+  with_old_frames(() => {
+    (finished, whole) = (run_command(replacing), pictures())
+    result = simulate(except: [:power_loss], () => run_command(replacing))
+    expect pictures().all(picture => whole.has(picture))
+    if result.exit_code == 0 { expect result == finished and pictures() == whole }
+    expect run_command(replacing) == finished and pictures() == whole
+  })
+}
