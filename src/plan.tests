@@ -63,6 +63,32 @@ test "so is a large map with slivers and gaps" (seed: u64) {
   expect Plan(case.pack, case.size).is_in_order
 }
 
+test "so is a mesh whose sensors lie on other triangles' sides" (seed: u64, size: MapSize) {
+  var rng = random.new(seed)
+  var pack = mesh.parse(
+    "sensor,A,0,0\nsensor,B,8192,0\nsensor,C,0,8192\nsensor,D,8192,8192\n"
+      + "triangle,A,B,C\ntriangle,B,C,D"
+  )
+
+  // Each step halves one side of one triangle, and leaves the triangle beyond that side whole.
+  for _ in 0..12 {
+    var corners = pack.triangles.swap_remove(rng.below(pack.triangles.size)).corners
+    rng.shuffle(edit corners)
+    [a, b, c] = corners
+    (start, end, middle) = (pack.sensors[a], pack.sensors[b], pack.sensors.size)
+    pack.sensors.push(Sensor {
+      name: "S{middle}",
+      x: mesh.Length.units((start.x + end.x).units / 2),
+      y: mesh.Length.units((start.y + end.y).units / 2),
+    })
+
+    pack.triangles.push(Triangle { corners: [a, middle, c], line: 1 })
+    pack.triangles.push(Triangle { corners: [middle, b, c], line: 1 })
+  }
+
+  expect Plan(pack, size).is_in_order
+}
+
 test "faces that are out of order are noticed" (nudges: [Nudge; 9], unit: Unit) {
   plan = Plan(lattice(nudges, unit), 40)
   expect plan.check_order(plan.faces) and not plan.check_order(plan.faces.reversed())
