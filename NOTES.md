@@ -8,7 +8,17 @@
 - **Is a reading of 9.9E37 a failed sensor or a hot one?** It can't be told, so it's both: its
   triangles are unknown, and it's marked as over the limit.
 - **Is a column that the mesh doesn't name a sensor?** Here it's something else, such as a current.
-  It's named on standard error and ignored, however high it reads.
+  It's ignored, however high it reads, and is named on standard error if it has a name.
+- **Is a last row with no line break whole?** Here it is, as CSV allows. But if the logger died or is
+  still writing, 75 may have been cut to 7, and that sensor isn't marked. The row could be refused or
+  warned about instead. One that was cut before its last cell gets the whole file refused.
+- **Can a reading have a line break in quotes?** Here it can, as CSV allows, and it's a failed sensor.
+  So two stray quotes in one column can hide the rows between them. It could be refused instead.
+- **Should one garbled byte cost a whole log?** Here any other stray quote, or a byte that isn't
+  UTF-8, gets the file refused. That cell could be a failed sensor instead.
+- **May triangles overlap slightly,** as when a sensor on another triangle's side is rounded? Here the
+  mesh is refused only if a pixel's center is in the overlap, so it may work at one `--size` and not
+  at another. Every overlap could be refused instead.
 
 ## Rules that must always hold
 1. Every pixel's band is the band of the temperature interpolated at that pixel's center.
@@ -23,8 +33,7 @@
 - Positions are rounded to six decimal places.
 - A comment in the mesh ends with its line, whatever quotes it has.
 - A pixel whose center is exactly on a side belongs to the triangle to its right, or else below it.
-- A mesh is refused if a triangle has no area, or if two triangles cover the same pixel. An overlap
-  that holds no pixel's center isn't noticed.
+- A mesh is refused if a triangle has no area, or if two triangles cover the same pixel.
 - A sensor that's in no triangle is still on the map, and is marked like any other.
 - Every sensor needs exactly one column, and every row as many cells as the header.
 - Frames are numbered in the order of their rows. The time is only a label, and may be any text. In
@@ -34,6 +43,8 @@
 - Unknown pixels aren't counted as hot, even next to a hot sensor.
 - The summary's hottest sensor is the first of the working ones with the highest reading. If any is
   off the scale, the caption says so in place of that reading.
+- The summary has times and names as they were given, even one that a spreadsheet takes for a formula.
+- If the summary's reader has gone, as after `| head`, the run ends quietly with 141.
 - `--replace` removes only what's named as a frame is, from frame-000001.png up, when the run begins.
   If something takes a frame's name after that, it's kept, and the run stops there with 3.
 - A second run into the same folder waits for the first.

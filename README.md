@@ -40,8 +40,9 @@ sensors, in 60 MB. On four cores with AVX-512, and a fifth to a third slower wit
 | `--size 1920` | 1.0 to 1.4 s | 9 MB | 940 MB |
 
 The work depends on how often the ink changes along the rows, and not on the number of pixels. So
-the worst input has tiny triangles that each span many bands: 100,000 sensors of random readings
-take 250 MB. Readings that come from a pipe are held in memory, and those in a file usually aren't.
+the worst input has narrow triangles that each span many bands: 100,000 sensors of random readings
+take 250 MB in a square grid, and 400 MB in two long rows, and more with a smaller `--step`.
+Readings that come from a pipe are held in memory, and those in a file usually aren't.
 
 A frame goes through these modules in src/:
 
@@ -109,10 +110,13 @@ Those proofs stop in three places:
 
 **Only tested,** besides the above: which pixels are on a thin line, the crosses and halos, the
 caption and the legend, other ways to write a number, noticing overlaps, and that two runs' frames
-are never mixed. Whole frames are compared pixel by pixel with a plain version that paints a canvas,
-on generated meshes. So are maps of up to 8192 pixels whose lines pass through many centers. The
-plain version has claims of its own about each row and ring, and is compared with one that works out
-each pixel alone. The built program's files are compared with exact fractions in Python.
+are never mixed, which is tried with races, kills, failing disks and power cuts. The proofs would
+allow every pixel to be dark, and a failed sensor to have no cross.
+
+Whole frames are compared pixel by pixel with a plain version that paints a canvas, on generated
+meshes. So are maps of up to 8192 pixels whose lines pass through many centers. The plain version
+has claims of its own about each row and ring, and is compared with one that works out each pixel
+alone. The built program's files are compared with exact fractions in Python.
 
 **Checked at run time:** that no triangle is lost in putting them in order, that lines and marks stay
 on the page, and any index or sum that isn't proved safe, so a bug there stops the program. The
