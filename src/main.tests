@@ -223,3 +223,48 @@ test "a kill or a failing disk leaves only whole frames, and another run finishe
     expect run_command(replacing) == finished and pictures() == whole
   })
 }
+
+// Damaged logs
+
+const triangle = "sensor,A,0,0\nsensor,B,10,0\nsensor,C,0,10\ntriangle,A,B,C\n"
+
+// Draws these readings of three sensors into a folder.
+fn run_on(readings: [u8], folder: Str = "out") -> CommandResult {
+  write_file("m.csv", triangle)
+  write_file("r.csv", readings)
+  run_command("m.csv r.csv -o {folder} --size 10")
+}
+
+fn summary_of(rows: [Str]) -> Text { summary.header + rows.map(row => "{row}\n").join("") }
+
+fn left_out(line: Int) -> Text {
+  "bandmap: r.csv:{line}: the last line has no line break, so it's left out; add one if it's whole\n"
+}
+
+const no_frame = "bandmap: r.csv:1: expected a header, and then a row for each frame\n"
+
+test "a last line with no line break is left out, whatever it holds" with scenarios {
+  with_tool(() => {
+    last = each("1,25,25,7", "1,25,25,75", "1,25,25,75\r", "1,25", " ", "\r")
+    expect run_on("time,A,B,C\n0,25,25,75\n{last}")
+      == CommandResult { stdout: summary_of(["1,0,3,0,1,0,C,75"]), stderr: left_out(3) }
+    expect saved_frames() == [1]
+  })
+}
+
+test "the line that's left out is named by its number, which counts blank lines" with scenarios {
+  with_tool(() => {
+    expect run_on("time,A,B,C\r\n0,25,25,25\r\n1,25,95,25\r\n\r\n2,\"2\0\0\0") == CommandResult {
+      stdout: summary_of(["1,0,0,0,0,0,A,25", "2,1,10,0,1,0,B,95"]),
+      stderr: left_out(5),
+    }
+  })
+}
+
+test "if that leaves no frame, nothing is written" with scenarios {
+  with_tool(() => {
+    (readings, line) = each(("time,A,B,C\n0,25,25,75", 2), ("time,A,B,C", 1))
+    expect run_on(readings) == CommandResult { exit_code: 2, stderr: left_out(line) + no_frame }
+    expect saved_frames() == []
+  })
+}
