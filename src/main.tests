@@ -268,3 +268,66 @@ test "if that leaves no frame, nothing is written" with scenarios {
     expect saved_frames() == []
   })
 }
+
+const log_cells = ["25", "75", "61.25", "100.5", "", "OPEN", "é", `"95"`, `"6,5"`, `"a ""b"""`]
+
+// The lines of a log, with their line breaks. Each row's time is its line number.
+fn any_lines(count: Int) -> List<List<u8>> {
+  ending = sim.one_of(["\n", "\r\n"])
+  List.filled_by(1 + count, index => {
+    if index == 0 { return concat(["time,A,B,C", ending]) }
+    if index > 1 and Sim.below(8) == 0 { return concat([ending]) }
+    concat(["{index + 1}", List.filled_by(3, _ => ",{sim.one_of(log_cells)}").join(""), ending])
+  })
+}
+
+fn picture_in(folder: Str, number: Int) -> List<u8>? {
+  read_file_bytes("{folder}/frame-{number.zero_pad(6)}.png")
+}
+
+type Few = Int where 1 <= it <= 6
+
+test "wherever a log is cut, its whole rows are drawn as before, and the rest is named" (
+  count: Few,
+  lost: u8,
+) with scenarios {
+  with_tool(() => {
+    readings = any_lines(count).flatten()
+    whole = run_on(readings, "whole")
+    kept = readings[..readings.size - lost % readings.size]
+    result = run_on(kept, "cut")
+
+    lines = kept.split('\n').list()
+    frames = max(lines[..lines.size - 1].count(line => not line.trim().is_empty()) - 1, 0)
+    named = if kept.ends_with("\n") { "" } else { left_out(lines.size) }
+    expect result
+      == if frames == 0 {
+        CommandResult { exit_code: 2, stderr: named + no_frame }
+      } else {
+        CommandResult { stdout: whole.stdout.lines()[..=frames].join("\n") + "\n", stderr: named }
+      }
+
+    for number in 1..=count {
+      expect picture_in("cut", number)
+        == if number <= frames { picture_in("whole", number) } else { none }
+    }
+  })
+}
+
+test "the logger may finish its last line at any moment of a run" with scenarios {
+  with_tool(() => {
+    begun = "{each("time", "\"time\n(s)\"")},A,B,C\n0,25,25,25\n1,25,25,7"
+    (cut, whole) = (run_on(begun, "cut"), run_on("{begun}5\n", "whole"))
+    operation = each(1..=80)
+    (result, finished) = sim.pause_at_file_operation(
+      operation,
+      1m,
+      () => run_on(begun),
+      _ => write_file("r.csv", "{begun}5\n"),
+    )
+
+    if operation == 80 { expect finished is none }  // So no operation was left out.
+    expect cut.stdout == summary_of(["1,0,0,0,0,0,A,25"])
+    expect result == cut or result == whole
+  })
+}
