@@ -9,9 +9,6 @@
   triangles are unknown, and it's marked as over the limit.
 - **Is a column that the mesh doesn't name a sensor?** Here it's something else, such as a current.
   It's ignored, however high it reads, and is named on standard error if it has a name.
-- **Is a last row with no line break whole?** Here it is, as CSV allows. But if the logger died or is
-  still writing, 75 may have been cut to 7, and that sensor isn't marked. The row could be refused or
-  warned about instead. One that was cut before its last cell gets the whole file refused.
 - **Can a reading have a line break in quotes?** Here it can, as CSV allows, and it's a failed sensor.
   So two stray quotes in one column can hide the rows between them. It could be refused instead.
 - **Should one garbled byte cost a whole log?** Here any other stray quote, or a byte that isn't
@@ -27,6 +24,7 @@
 4. A sensor over the limit is always marked, however small its hot patch and whatever is near it.
 5. The count of hot pixels is exact: no pixel of the mesh is missed, and none is counted twice.
 6. Frames of one run are never mixed with another's, and nobody else's file is removed.
+7. Wherever a log is cut short, each frame that's drawn is the one that the whole log gives.
 
 ## Other rules
 - Readings are kept to 0.001°C, and further digits round up, so one that's over the limit stays over.
@@ -52,6 +50,6 @@
   prints no summary. After a power cut, run it again.
 - A frame is written in the hidden folder `.bandmap-drafts`, inside the output folder, and then
   moved. That folder is the program's own: a run removes it, and so one that a stopped run left.
-- Rows that are added to the readings during a run are left out. If a row that it has yet to draw is
-  changed, it stops with 3.
+- Rows that are added to the readings during a run, or finished during it, are left out. If a row
+  that it has yet to draw is changed, it stops with 3.
 - A PNG file's pixels and palette are the answer. Its compressed bytes may differ between versions.

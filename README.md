@@ -72,6 +72,15 @@ Anything that isn't a temperature, such as an empty cell, NaN, OPEN or -9999, is
     0.0,24.5,25.1,24.9
     0.5,24.6,61.2,OPEN
 
+### A damaged log
+
+- **A last line with no line break is left out,** whatever it holds, since 75 may have been cut to 7.
+  Standard error names the line, and the rest is drawn. If that leaves no frame, the run ends with 2.
+  A mesh needs no last line break.
+
+Damage that leaves a valid number can't be noticed. A 75 that became 15, or that lost a digit in a
+line that still has its line break, is believed.
+
 ## How sure it is
 
 The proofs are about the code that the program runs, and about calls that return. What a map has to

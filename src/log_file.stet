@@ -17,15 +17,25 @@ pub type LogFile { source: Source, pub readonly header: Header, pub readonly bat
 
 const largest_batch = 1 << 16
 
+// How much to read at a time, when looking for line breaks.
+const block_size = 8192
+
 // A small file is still cut into enough batches to keep every core busy.
 fn batch_size(file_size: Size) -> Size { (file_size / 256).clamp(256, largest_batch) }
 
-// Fails with the file's first mistake, if it has any.
-pub fn open(path: Path, sensors: [Sensor]) -> LogFile {
+// Fails with the file's first mistake, if it has any. A last line with no line break may have been
+// cut short, so it's never read, and `on_left_out` is called with its number.
+pub fn open(path: Path, sensors: [Sensor], on_left_out: fn(Int)) -> LogFile {
   reader = io.reader(path)
-  source: Source = match reader.size() {
+  var source: Source = match reader.size() {
     some(size) if size > 0 => :on_disk(io.open(path), size)
     else => :in_memory(reader.read_all())
+  }
+
+  whole_size = source.size_of_whole_lines()
+  if whole_size < source.size() {
+    on_left_out(source.line_at(whole_size))
+    source.truncate(whole_size)
   }
 
   if check_by_lines(source, sensors) is some((header, batches)) {
@@ -33,11 +43,8 @@ pub fn open(path: Path, sensors: [Sensor]) -> LogFile {
   }
 
   // There's a mistake, or else a line break inside quotes or before the header.
-  bytes = match take source {
-    :on_disk(file, _) => file.read_all()
-    :in_memory(whole) => whole
-  }
-
+  var bytes = List<u8>()
+  source.read_onto(0, source.size(), edit bytes)
   header = recording.check(table_file.as_text(bytes), sensors)
   var batches = List<Batch>(), start: Size = 0
   for end in split.split_offsets(bytes, batch_size(bytes.size)) + [bytes.size] {
@@ -105,6 +112,14 @@ fn Source.size(self) -> Size {
   }
 }
 
+// The file itself isn't changed.
+fn Source.truncate(edit self, new_size: Size) {
+  match edit self {
+    :on_disk(_, size) => size = new_size
+    :in_memory(bytes) => bytes.truncate(new_size)
+  }
+}
+
 fn Source.read_onto(self, start: Size, size: Size, edit buffer: List<u8>) {
   match self {
     :on_disk(file, _) => {
@@ -119,11 +134,37 @@ fn Source.read_onto(self, start: Size, size: Size, edit buffer: List<u8>) {
 fn Source.read_past_line(self, start: Size, edit buffer: List<u8>) {
   var at = start
   while at < @size() {
-    (had, size) = (buffer.size, min(8192, @size() - at))
+    (had, size) = (buffer.size, min(block_size, @size() - at))
     @read_onto(at, size, edit buffer)
     if buffer[had..].find('\n') is some(end) { return buffer.truncate(had + end + 1) }
     at += size
   }
+}
+
+// Returns the offset just past the last line break, or 0 if there's none.
+fn Source.size_of_whole_lines(self) -> Size {
+  var block = List<u8>(), end = @size()
+  while end > 0 {
+    start = max(end - block_size, 0)
+    block.clear()
+    @read_onto(start, end - start, edit block)
+    if block.find_last('\n') is some(at) { return start + at + 1 }
+    end = start
+  }
+
+  0
+}
+
+// Returns the number of the line that this offset is in.
+fn Source.line_at(self, offset: Size) -> Int {
+  var block = List<u8>(), line = 1
+  for start in 0..offset by block_size {
+    block.clear()
+    @read_onto(start, min(block_size, offset - start), edit block)
+    line += block.count(byte => byte == '\n')
+  }
+
+  line
 }
 
 // Calls `handle` with each of a batch's frames and its number. Fails if the batch is no longer the

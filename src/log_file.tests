@@ -23,7 +23,7 @@ fn frames_of(log: LogFile) -> List<Frame> {
 
 // The plain version, which reads the whole table with the library's reader.
 fn plain_frames(bytes: [u8]) -> List<Frame> {
-  text = table_file.as_text(bytes)
+  text = table_file.as_text(bytes[..(bytes.find_last('\n') else -1) + 1])
   _ = recording.check(text, sensors())
   csv.rows(text, ',')[1..].map(row => Frame {
     time: row[0].trim(),
@@ -69,12 +69,23 @@ test "a table reads the same in batches as whole, and so does its first mistake"
   if damage is some((at, kind)) { bytes[at % bytes.size] = strays[kind % 5] }
   Fs.files["log"] = bytes
   expected = "{plain_frames(bytes)}" catch e { "{e}" }
-  expect ("{frames_of(open("log", sensors()))}" catch e { "{e}" }) == expected
+  var left_out = List<Int>()
+  found = "{frames_of(open("log", sensors(), line => left_out.push(line)))}" catch e { "{e}" }
+  expect found == expected
+  expect left_out == if bytes.ends_with("\n") { [] } else { [bytes.split('\n').count()] }
+}
+
+test "a long last line is left out of a long log" {
+  size = each(1, block_size - 1, block_size, 3 * block_size + 1)
+  Fs.files["log"] = concat(["time,B,A\n", "0,1,2\n\n".repeat(3000), "7".repeat(size)])
+  var left_out = List<Int>()
+  expect frames_of(open("log", sensors(), line => left_out.push(line))).size == 3000
+  expect left_out == [6002]
 }
 
 test "rows that are added after the check are left out, and any other change is noticed" {
   Fs.files["log"] = copy "time,B,A\n0,1,2\n".bytes
-  log = open("log", sensors())
+  log = open("log", sensors(), _ => panic("every line is whole"))
   io.open_to_write("log").add("1,3")
   expect frames_of(log).size == 1
 

@@ -51,6 +51,11 @@ fn load<T: Owned>(file: cli.File, read_it: fn(Path) -> T fails io.Error | NotUtf
   }
 }
 
+fn report_left_out(file: cli.File, line: Int) {
+  message = "the last line has no line break, so it's left out; add one if it's whole"
+  io.print_error("bandmap: {file}:{line}: {message}")
+}
+
 fn run(options: Options) {
   claim before frame_folder.save_all(_, drawn, _, may_replace) {
     may_replace == options.replace and drawn.scale.warning() == options.warn
@@ -64,7 +69,10 @@ fn run(options: Options) {
     Plan(mesh.parse(table_file.as_text(io.reader(path).read_all())), options.size)
   })
 
-  log = load(options.readings, path => log_file.open(path, plan.sensors))
+  log = load(options.readings, path => {
+    log_file.open(path, plan.sensors, line => report_left_out(options.readings, line))
+  })
+
   if not log.header.ignored.is_empty() {
     io.print_error(
       "bandmap: ignoring columns that aren't in the mesh: {log.header.ignored.join(", ")}"

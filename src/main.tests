@@ -20,6 +20,7 @@ const log = """
   0.5,50,70,70,50
   1.0,61,NaN,61,61.5
   1.5,,,,
+
   """
 
 fn with_tool(scene: fn()) {
@@ -80,7 +81,7 @@ test "says which columns it ignores" with scenarios {
 test "names the file and the line of a mistake" with scenarios {
   with_tool(() => {
     write_file("short", "time,A,B,C,D\n0,1,2\n")
-    write_file("latin", [0xb0])
+    write_file("latin", [0xb0, '\n'])
     expect run_command("mesh short -o out")
       == refusal("short:2: expected 5 cells, as in the header, not 3")
     expect run_command("log log -o out")
