@@ -332,3 +332,37 @@ test "the logger may finish its last line at any moment of a run" with scenarios
     expect result == cut or result == whole
   })
 }
+
+test "stray quotes hide no row" with scenarios {
+  with_tool(() => {
+    rows = ["1,0,0,0,0,0,A,25", "2,1,0,45,0,1,A,25", "3,2,10,0,1,0,B,95", "4,3,0,45,0,1,A,25"]
+    begun = "time,A,B,C\n0,25,25,25\n1,25,\"25,25\n2,25,95,25\n"
+    expect run_on("{begun}3,25,25\",25\n") == CommandResult { stdout: summary_of(rows) }
+    expect run_on(begun, "one") == CommandResult { stdout: summary_of(rows[..3]) }
+  })
+}
+
+test "a cell is quoted only if its quote is closed where the cell ends" with scenarios {
+  with_tool(() => {
+    readings = """
+      "time
+      (s)",A,B,C,note
+      "0,5","95",2"5,25,"a, ""b\"""
+      1,"25,"95",25,6" probe
+      "2,25,25,"75","
+
+      """
+    expect run_on(readings) == CommandResult {
+      stdout: summary_of([`1,"0,5",0,45,1,1,A,95`, "2,1,0,45,1,1,B,95", `3,"""2",3,0,1,0,C,75`]),
+      stderr: "bandmap: ignoring columns that aren't in the mesh: note\n",
+    }
+  })
+}
+
+test "a note that runs over two lines is refused" with scenarios {
+  with_tool(() => {
+    expect run_on("time,A,B,C,note\n0,25,25,25,\"vent\nopened\"\n1,25,25,75,\n")
+      == refusal("r.csv:3: expected 5 cells, as in the header, not 1")
+    expect saved_frames() == []
+  })
+}
