@@ -366,3 +366,56 @@ test "a note that runs over two lines is refused" with scenarios {
     expect saved_frames() == []
   })
 }
+
+// The summary's rows, without their frames' numbers.
+fn rows_of(result: CommandResult) -> List<Text> {
+  result.stdout.lines()[1..].map(row => copy row[row.find_or_end(',')..])
+}
+
+table Stray | byte: u8 {
+  quote     | '"'
+  comma     | ','
+  cr        | '\r'
+  lf        | '\n'
+  nul       | 0
+}
+
+// A byte that's added to a row. Half of them are quotes, and half come just before a comma or just
+// after one, since that's where a quote opens or closes a cell.
+data Garble { row: u8, at: u8, stray: Stray, is_quote: Bool, is_beside_comma: Bool }
+
+fn Garble.apply(self, edit lines: [List<u8>]) {
+  edit line = lines[1 + @row % (lines.size - 1)]
+  var at = @at % line.size
+  if @is_beside_comma and line[at..].find(',') is some(comma) { at += comma + Int(@at % 2) }
+  line.insert(at, if @is_quote { '"' } else { @stray.byte })
+}
+
+test "however a log is garbled, each line is one frame, as it is alone, or else is refused" (
+  count: Few,
+  garbles: [Garble?; 4],
+) with scenarios {
+  with_tool(() => {
+    var lines = any_lines(count)
+    for garble in garbles {
+      if garble is some(chosen) { chosen.apply(edit lines) }
+    }
+
+    readings = lines.flatten()
+    result = run_on(readings)
+    var rows = List<Text>()
+    for index, line in readings.split('\n').list() {
+      if index == 0 or line == "".bytes or line == "\r".bytes { continue }
+      alone = run_on(concat([lines[0], "\n".repeat(index - 1), line, "\n"]), "line{index}")
+      if alone.exit_code != 0 {
+        expect result == alone and result.stderr.starts_with("bandmap: r.csv:{index + 1}: ")
+        return
+      }
+
+      expect rows_of(alone).size == 1
+      rows.extend(rows_of(alone))
+    }
+
+    expect result.exit_code == 0 and result.stderr == "" and rows_of(result) == rows
+  })
+}
