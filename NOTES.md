@@ -9,10 +9,10 @@
   triangles are unknown, and it's marked as over the limit.
 - **Is a column that the mesh doesn't name a sensor?** Here it's something else, such as a current.
   It's ignored, however high it reads, and is named on standard error if it has a name.
-- **Can a reading have a line break in quotes?** Here it can, as CSV allows, and it's a failed sensor.
-  So two stray quotes in one column can hide the rows between them. It could be refused instead.
-- **Should one garbled byte cost a whole log?** Here any other stray quote, or a byte that isn't
-  UTF-8, gets the file refused. That cell could be a failed sensor instead.
+- **Is a lone CR refused even between a cell's quotes?** In a row it is, since it may be a line break
+  that would hide a row. In the header it isn't, since the header's quotes are read as CSV's are.
+- **Should one garbled byte cost a whole log?** Here a byte that isn't UTF-8 gets the file refused.
+  That cell could be a failed sensor instead.
 - **May triangles overlap slightly,** as when a sensor on another triangle's side is rounded? Here the
   mesh is refused only if a pixel's center is in the overlap, so it may work at one `--size` and not
   at another. Every overlap could be refused instead.
@@ -25,6 +25,8 @@
 5. The count of hot pixels is exact: no pixel of the mesh is missed, and none is counted twice.
 6. Frames of one run are never mixed with another's, and nobody else's file is removed.
 7. Wherever a log is cut short, each frame that's drawn is the one that the whole log gives.
+8. Unless the log is refused, every line after the header that isn't blank becomes exactly one
+   frame, or is named on standard error.
 
 ## Other rules
 - Readings are kept to 0.001°C, and further digits round up, so one that's over the limit stays over.
@@ -34,6 +36,7 @@
 - A mesh is refused if a triangle has no area, or if two triangles cover the same pixel.
 - A sensor that's in no triangle is still on the map, and is marked like any other.
 - Every sensor needs exactly one column, and every row as many cells as the header.
+- A blank line has nothing but its LF or CR LF. One with a space is a row, and has too few cells.
 - Frames are numbered in the order of their rows. The time is only a label, and may be any text. In
   the picture it's in capitals, with ? for a character the font lacks, and is cut with ... to fit.
 - A line is one pixel wide, on the warmer side, in a dark shade of that pixel's own band.

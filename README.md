@@ -77,6 +77,12 @@ Anything that isn't a temperature, such as an empty cell, NaN, OPEN or -9999, is
 - **A last line with no line break is left out,** whatever it holds, since 75 may have been cut to 7.
   Standard error names the line, and the rest is drawn. If that leaves no frame, the run ends with 2.
   A mesh needs no last line break.
+- **After the header, a line break always ends a row.** A cell is quoted only if it begins with a
+  quote, and the next quote that isn't doubled comes just before a comma or the end of the line. Any
+  other quote is an ordinary character, so a reading that has one is a failed sensor. The header's
+  quotes are read as in any CSV.
+- **The log is refused** if a row has the wrong number of cells, as when a note runs over two lines,
+  or if it has a lone CR.
 
 Damage that leaves a valid number can't be noticed. A 75 that became 15, or that lost a digit in a
 line that still has its line break, is believed.

@@ -3,15 +3,14 @@
 import cores
 import crc
 import io
-import csv/split
 import ./mesh { Sensor }
-import ./recording { Frame, Header, Rows }
-import ./table_file
+import ./recording { BadRow, Frame, Header }
+import ./table_file { Mistake }
 
 type Source = on_disk(io.File, Size) | in_memory(List<u8>)
 
-// Whole rows of the file. The header is row 0, so the number of any other row is its frame's.
-pub type Batch { start: Size, size: Size, checksum: u32, rows: Rows, first_row: Size = 0 }
+// Whole lines of the file, from after its header.
+pub type Batch { start: Size, size: Size, checksum: u32, rows: Size, first_frame: Size = 0 }
 
 pub type LogFile { source: Source, pub readonly header: Header, pub readonly batches: List<Batch> }
 
@@ -38,71 +37,58 @@ pub fn open(path: Path, sensors: [Sensor], on_left_out: fn(Int)) -> LogFile {
     source.truncate(whole_size)
   }
 
-  if check_by_lines(source, sensors) is some((header, batches)) {
-    return LogFile { source, header, batches }
-  }
+  header_bytes = source.read_header()
+  header = Header.parse(header_bytes, sensors)
+  batches = source.check_rows(header_bytes.size, header)
+  if batches.is_empty() { fail recording.no_frames() }
+  LogFile { source, header, batches }
+}
 
-  // There's a mistake, or else a line break inside quotes or before the header.
+// Returns everything, if the header never ends.
+fn Source.read_header(self) -> List<u8> {
   var bytes = List<u8>()
-  source.read_onto(0, source.size(), edit bytes)
-  header = recording.check(table_file.as_text(bytes), sensors)
-  var batches = List<Batch>(), start: Size = 0
-  for end in split.split_offsets(bytes, batch_size(bytes.size)) + [bytes.size] {
-    batches.push(Batch.of(bytes[start..end], start, header) else panic("the table was checked"))
-    start = end - 1
+  while bytes.size < @size() {
+    @read_onto(bytes.size, min(bytes.size + block_size, @size() - bytes.size), edit bytes)
+    if recording.header_size(bytes) is some(size) { return bytes[..size] }
   }
 
-  _ = number_rows(edit batches)
-  LogFile { source: :in_memory(bytes), header, batches }
+  bytes
 }
 
-fn Batch.of(bytes: [u8], start: Size, header: Header) -> Batch? {
-  Batch {
-    start,
-    size: bytes.size,
-    checksum: crc.crc32c(0, bytes),
-    rows: try header.count_rows(bytes),
+type Checked = sound(Batch) | damaged(BadRow)
+
+// Checks the lines from this offset on, on all cores, and returns the batches that have rows. Fails
+// with the first mistake, whichever core finds one first.
+fn Source.check_rows(self, start: Size, header: Header) -> List<Batch> {
+  size = batch_size(@size())
+  offsets = List.filled_by((@size() - start).ceil_div(size), number => start - 1 + number * size)
+  var batches = List<Batch>(), frames: Size = 0
+  for checked in cores.map(offsets, from => @check_lines(from, min(from + size, @size()), header)) {
+    match checked {
+      :sound(batch) => {
+        if batch.rows > 0 { batches.push(Batch { ..batch, first_frame: frames + 1 }) }
+        frames += batch.rows
+      }
+      :damaged(row) => fail Mistake { line: @line_at(row.offset), message: row.message }
+    }
   }
+
+  batches
 }
 
-// Returns how many rows there are, and drops the batches that have none.
-fn number_rows(edit batches: List<Batch>) -> Size {
-  batches.retain(batch => batch.rows.count > 0)
-  var count: Size = 0
-  for edit batch in batches {
-    batch.first_row = count
-    count += batch.rows.count
-  }
-
-  count
-}
-
-// Checks the batches on all cores, taking every line break for the end of a row. If one is inside
-// quotes, the batch that ends there has a mistake. Returns none if any has.
-fn check_by_lines(source: Source, sensors: [Sensor]) -> (Header, List<Batch>)? {
-  var first_line = List<u8>()
-  source.read_past_line(0, edit first_line)
-  header = try Header.of_line(first_line, sensors)
-  size = batch_size(source.size())
-  found = cores.map(List.filled_by(source.size().ceil_div(size), number => number * size), from => {
-    var buffer = List<u8>()
-    source.check_lines(from, min(from + size, source.size()), header, edit buffer)
-  })
-
-  var batches = List<Batch>()
-  for batch in found { batches.push(try batch) }
-  if number_rows(edit batches) < 2 { return none }
-  (header, batches)
-}
-
-// Checks the lines that follow the line breaks between two offsets, and the first line if it's
-// there.
-fn Source.check_lines(self, from: Size, to: Size, header: Header, edit buffer: List<u8>) -> Batch? {
-  buffer.clear()
+// Checks the lines that follow the line breaks between two offsets. A mistake's offset is in the
+// whole file.
+fn Source.check_lines(self, from: Size, to: Size, header: Header) -> Checked {
+  var buffer = List<u8>()
   @read_onto(from, to - from, edit buffer)
-  skipped = if from == 0 { 0 } else { buffer.find_or_end('\n') }
+  skipped = buffer.find_or_end('\n')
   if skipped < buffer.size { @read_past_line(to, edit buffer) }
-  Batch.of(buffer[skipped..], from + skipped, header)
+  (start, lines) = (from + skipped, buffer[skipped..])
+  rows = header.count_rows(lines) catch row {
+    return :damaged(BadRow { ..row, offset: start + row.offset })
+  }
+
+  :sound(Batch { start, size: lines.size, checksum: crc.crc32c(0, lines), rows })
 }
 
 fn Source.size(self) -> Size {
@@ -181,9 +167,9 @@ pub fn LogFile.each_frame(
     fail file.error(:changed)
   }
 
-  var number = batch.first_row
-  @header.each_frame(buffer, batch.rows, frame => {
-    if number > 0 { handle(number, frame) }
+  var number = batch.first_frame
+  @header.each_frame(buffer, frame => {
+    handle(number, frame)
     number += 1
   })
 }

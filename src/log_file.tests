@@ -1,7 +1,7 @@
 import csv
 import sim
 import system { FakeDisk }
-import ./temperature
+import ./temperature { Reading }
 
 with Fs, Disk, FileInfo, FileControl = FakeDisk.new()
 
@@ -21,14 +21,119 @@ fn frames_of(log: LogFile) -> List<Frame> {
   frames
 }
 
-// The plain version, which reads the whole table with the library's reader.
+fn open_whole(bytes: [u8]) -> LogFile {
+  Fs.files["log"] = bytes
+  open("log", sensors(), _ => panic("every line is whole"))
+}
+
+fn parse(text: Str) -> (List<(Text, List<Reading>)>, List<Text>) {
+  log = open_whole(text)
+  frames = frames_of(log).map(frame => (frame.time, frame.readings.map(temperature.unpack)))
+  (frames, log.header.ignored)
+}
+
+test "columns are matched to sensors by name, and the others are ignored" {
+  (frames, ignored) = parse("time, B,volts,A\n0.5,31,{each("3.7", `"3,7"`)},30\n1.0,,3.6,32.5\n")
+  expect frames == [("0.5", [:measured(30), :measured(31)]), ("1.0", [:measured(32.5), :failed])]
+  expect ignored == ["volts"]
+}
+
+test "a logger may end every row with a comma" {
+  (frames, ignored) = parse("time,A,B,\n0,1,2,\n")
+  expect frames[0].1 == [:measured(1), :measured(2)] and ignored == []
+}
+
+test "a header may be long, and come after many blank lines" {
+  (blank, name) = ("\r\n".repeat(each(0, block_size)), "a\n".repeat(each(1, 2 * block_size)) + "z")
+  (frames, ignored) = parse("\u{feff}{blank}time,A,B,\"{name}\"\n0,1,2,\n")
+  expect frames == [("0", [:measured(1), :measured(2)])] and ignored == [name]
+}
+
+fn mistake_in(text: Str) -> Text {
+  _ = open_whole(text) catch Mistake(e) { return "{e.line}: {e.message}" }
+  "none"
+}
+
+test mistake_in {
+  ""                        => "1: expected a header, and then a row for each frame"
+  "time,A,B\n"              => "1: expected a header, and then a row for each frame"
+  "time,A,B\n\r\n"          => "1: expected a header, and then a row for each frame"
+  "time,A\n0,1\n"           => "1: sensor B has no column after the time"
+  "A,B\n0,1\n"              => "1: sensor A has no column after the time"
+  "time,A,B,A\n0,1,2,3\n"   => "1: sensor A has two columns"
+  "time,A,B\n0,1,2\n1,1\n"  => "3: expected 3 cells, as in the header, not 2"
+  "time,A,B\n0,25,5,26,0\n" => "2: expected 3 cells, as in the header, not 5"
+  "ti\"me,A,B\n0,1,2\n"     => "1: an unquoted cell contains a quote"
+  "\"time,A,B\n0,1,2\n"     => "1: a quote isn't closed"
+  "time,A,B\r0,1,2\n"       => "1: a CR isn't followed by an LF"
+  "time,A,B\n0,1,2\r\r\n"   => "2: a CR isn't followed by an LF"
+  "time,A,B\n0,\"1\r\",2\n" => "2: a CR isn't followed by an LF"
+}
+
+// The plain version, which gives the header to the library's reader, and then takes each line
+// alone.
 fn plain_frames(bytes: [u8]) -> List<Frame> {
-  text = table_file.as_text(bytes[..(bytes.find_last('\n') else -1) + 1])
-  _ = recording.check(text, sensors())
-  csv.rows(text, ',')[1..].map(row => Frame {
-    time: row[0].trim(),
-    readings: [row[2], row[1]].map(cell => temperature.parse_reading(cell).pack()),
-  })
+  var lines = bytes.split('\n').list()
+  _ = lines.pop()
+  whole = lines.map(line => concat([line, "\n"])).flatten()
+  _ = table_file.as_text(whole[..(recording.header_size(whole) else whole.size)])
+  var reader = csv.reader(whole.utf8_lossy(), ',')
+  has_header = reader.next() catch e {
+    fail Mistake { line: e.line, message: "{e.kind.message()}" }
+  }
+
+  if not has_header { fail recording.no_frames() }
+  header_lines = reader.line + reader.row.sum(name => name.count("\n"))
+  _ = Header.parse(lines[..header_lines].map(line => concat([line, "\n"])).flatten(), sensors())
+
+  var frames = List<Frame>()
+  for index in header_lines..lines.size {
+    (line, bare) = (index + 1, lines[index].strip_suffix("\r") else lines[index])
+    text = bare.utf8() else fail Mistake { line, message: "the text isn't UTF-8" }
+    if text.is_empty() { continue }
+    if text.has('\r') {
+      fail Mistake { line, message: "a CR isn't followed by an LF" }
+    }
+
+    row = plain_cells(text)
+    if row.size != reader.row.size {
+      fail Mistake {
+        line,
+        message: "expected {reader.row.size} cells, as in the header, not {row.size}",
+      }
+    }
+
+    frames.push(Frame {
+      time: row[0].trim(),
+      readings: ["A", "B"].map(name => {
+        column =
+          reader.row.find_last_where(found => found.trim() == name) else panic("it was checked")
+        temperature.parse_reading(row[column]).pack()
+      }),
+    })
+  }
+
+  if frames.is_empty() { fail recording.no_frames() }
+  frames
+}
+
+// A quoted cell takes in as many of the pieces between commas as make it one cell of strict CSV.
+fn plain_cells(line: Str) -> List<Text> {
+  pieces = line.split(',').list()
+  var cells = List<Text>(), first = 0
+  while first < pieces.size {
+    var cell: Text = pieces[first], end = first + 1
+    for last in first..pieces.size {
+      rows = csv.rows(pieces[first..=last].join(","), ',') catch _ { continue }
+      if pieces[first].starts_with(`"`) { (cell, end) = (rows[0][0], last + 1) }
+      break
+    }
+
+    cells.push(cell)
+    first = end
+  }
+
+  cells
 }
 
 const odd_cells = [
@@ -38,19 +143,27 @@ const odd_cells = [
   "é",
   "\u{feff}5",
   "\"6,5\"",
-  "\"a\nb\"",
-  "\"\n1,2,3\n\"",
   "\"\"\"\"",
+  `"95"`,
+  `"95`,
+  `9"5`,
+  `"9""5"`,
+  `"95" `,
 ]
+
+// These nearly always get a table refused, so they're rarer.
+const broken_cells = ["\"a\nb\"", "\"\n1,2,3\n\"", `"`, `95"`, `"6,5`]
 
 const strays: [u8; 5] = [',', '"', '\r', '\n', 0xb0]
 
 fn any_table(rows: Int, oddness: Int) -> List<u8> {
   ending = sim.one_of(["\n", "\r\n"])
-  var text = sim.one_of(["", "", "", "\u{feff}", "\n", "\u{feff}\r\n"]) + "time,B,A"
+  var text: Text = sim.one_of(["", "", "", "\u{feff}", "\n", "\u{feff}\r\n"])
+  text.add(sim.one_of(["time,B,A", "time,B,A", "\"time\n(s)\",B,\"A\""]))
   for _ in 0..rows {
     cells = List.filled_by(3, _ => {
       if Sim.below(100) >= oddness { return "{Sim.below(120)}.{Sim.below(10)}" }
+      if Sim.below(20) == 0 { return "{sim.one_of(broken_cells)}" }
       if Sim.below(10) == 0 { "1".repeat(600) } else { "{sim.one_of(odd_cells)}" }
     })
 
@@ -84,8 +197,7 @@ test "a long last line is left out of a long log" {
 }
 
 test "rows that are added after the check are left out, and any other change is noticed" {
-  Fs.files["log"] = copy "time,B,A\n0,1,2\n".bytes
-  log = open("log", sensors(), _ => panic("every line is whole"))
+  log = open_whole("time,B,A\n0,1,2\n")
   io.open_to_write("log").add("1,3")
   expect frames_of(log).size == 1
 

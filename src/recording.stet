@@ -1,8 +1,10 @@
 // The table of readings: a column for the time, a column for each sensor, and a row for each frame.
-// It's read in batches of whole rows. Each is checked first, and later read into frames.
+// The header is CSV. After it each line is a row, so no damage to one can reach another. Rows are
+// read in batches of whole lines. Each is checked first, and later read into frames.
 import csv
 import ./cells
 import ./mesh { Sensor }
+import ./quotes
 import ./table_file { Mistake }
 import ./temperature { Packed, Temperature, is_packed }
 
@@ -12,34 +14,34 @@ pub data Frame { time: Text, readings: List<Packed> }
 // `columns` says which column each sensor is in.
 pub type Header { width: Size, columns: List<Size>, pub readonly ignored: List<Text> }
 
-// Checks a whole table, slowly, and fails with its first mistake.
-pub fn check(text: Str, sensors: [Sensor]) -> Header {
-  var header: Header? = none, has_frame = false
-  table_file.each_row(text, (line, row) => {
-    known = header else {
-      header = parse_header(row, sensors, line)
-      return
-    }
+// Returns the size of the header, with any blank lines before it, if it ends within these first
+// bytes of the table.
+pub fn header_size(start: [u8]) -> Size? {
+  mark = "\u{feff}"
+  first = if start.starts_with(mark) { mark.size } else { 0 }
+  var has_begun = false, is_in_quotes = false
+  for at in first..start.size {
+    byte = start[at]
+    if byte == '\n' and has_begun and not is_in_quotes { return at + 1 }
+    if byte == '"' { is_in_quotes = not is_in_quotes }
+    if byte is not '\r' | '\n' { has_begun = true }
+  }
 
-    // With a cell too few or too many, readings could land on the wrong sensors.
-    if row.size != known.width {
-      fail Mistake {
-        line,
-        message: "expected {known.width} cells, as in the header, not {row.size}",
-      }
-    }
-
-    has_frame = true
-  })
-
-  if header is some(known) and has_frame { return known }
-  fail Mistake { line: 1, message: "expected a header, and then a row for each frame" }
+  none
 }
 
-// Returns none unless this line is a whole header.
-pub fn Header.of_line(line: [u8], sensors: [Sensor]) -> Header? {
-  rows = csv.rows(try line.utf8(), ',') catch _ { return none }
-  parse_header(try rows.first(), sensors, 1) catch _ { return none }
+// Reads the bytes that `header_size` measured, or else the whole table.
+pub fn Header.parse(bytes: [u8], sensors: [Sensor]) -> Header {
+  var header: Header? = none
+  table_file.each_row(table_file.as_text(bytes), (line, row) => {
+    header = parse_header(row, sensors, line)
+  })
+
+  header else fail no_frames()
+}
+
+pub fn no_frames() -> Mistake {
+  Mistake { line: 1, message: "expected a header, and then a row for each frame" }
 }
 
 fn parse_header(row: [Text], sensors: [Sensor], line: Int) -> Header {
@@ -62,27 +64,41 @@ fn parse_header(row: [Text], sensors: [Sensor], line: Int) -> Header {
   Header { width: row.size, columns, ignored }
 }
 
-// How many rows a batch has, and whether they're just lines with commas, which are quicker to read.
-pub data Rows { count: Size, are_bare: Bool }
+// A mistake in the line that begins at this offset of a batch.
+pub data BadRow { offset: Size, message: Text }
 
-// Returns none if the batch has a mistake, or ends inside quotes. A batch that isn't the first has
-// to begin with the line break before it, or it could seem to have a byte-order mark.
-pub fn Header.count_rows(self, batch: [u8]) -> Rows? {
-  if count_bare_rows(batch, @width) is some(count) { return Rows { count, are_bare: true } }
-
+// Fails with the batch's first mistake, if it has any.
+pub fn Header.count_rows(self, batch: [u8]) -> Size {
   var count: Size = 0
-  table_file.each_row(try batch.utf8(), (line, row) => {
-    if row.size != @width { fail Mistake { line, message: "" } }
-    count += 1
-  }) catch _ {
-    return none
-  }
+  each_line(batch, (offset, line) => {
+    (commas, is_unusual) = count_commas(line)
+    if is_unusual and line.utf8() is none {
+      fail BadRow { offset, message: "the text isn't UTF-8" }
+    }
 
-  Rows { count, are_bare: false }
+    if is_unusual and line.has('\r') {
+      fail BadRow { offset, message: "{csv.ErrorKind.bare_cr.message()}" }
+    }
+
+    // With a cell too few or too many, readings could land on the wrong sensors.
+    width = if is_unusual and line.has('"') {
+      quotes.each_cell(line, (_, _) => {})
+    } else {
+      commas + 1
+    }
+
+    if width != @width {
+      fail BadRow { offset, message: "expected {@width} cells, as in the header, not {width}" }
+    }
+
+    count += 1
+  })
+
+  count
 }
 
-// Calls `handle` with each line that isn't blank, without its LF or CR LF.
-fn each_line<E>(batch: [u8], handle: fn([u8]) fails E) {
+// Calls `handle` with each line that isn't blank, without its LF or CR LF, and with its offset.
+fn each_line<E>(batch: [u8], handle: fn(Size, [u8]) fails E) {
   var at: Size = 0
   while at < batch.size {
     end = at + batch[at..].find_or_end('\n')
@@ -92,21 +108,9 @@ fn each_line<E>(batch: [u8], handle: fn([u8]) fails E) {
       batch[at..end]
     }
 
-    if not line.is_empty() { handle(line) }
+    if not line.is_empty() { handle(at, line) }
     at = end + 1
   }
-}
-
-fn count_bare_rows(batch: [u8], width: Size) -> Size? {
-  var count: Size = 0, are_bare = true
-  each_line(batch, line => {
-    (commas, is_unusual) = count_commas(line)
-    if commas != width - 1 { are_bare = false }
-    if is_unusual and (line.has('"') or line.has('\r') or line.utf8() is none) { are_bare = false }
-    count += 1
-  })
-
-  if are_bare { count } else { none }
 }
 
 // Also returns whether there's any byte that might be a quote, a CR or part of a wide character.
@@ -125,31 +129,31 @@ simd fn count_commas(line: [u8]) -> (Int, Bool) {
   (commas, least <= '"')
 }
 
-// Calls `handle` with each row of a batch that `count_rows` has accepted. If the batch has the
-// header, that comes out as a frame too.
-pub fn Header.each_frame<E>(self, batch: [u8], rows: Rows, handle: fn(Frame) fails E) {
+// Calls `handle` with each row of a batch that `count_rows` has accepted.
+pub fn Header.each_frame<E>(self, batch: [u8], handle: fn(Frame) fails E) {
   var frame = Frame { time: "", readings: List.filled(@columns.size, Packed(0)) }
-  if rows.are_bare {
-    var by_column = List.filled(@width, Packed(0))
-    each_line(batch, line => {
+  var by_column = List.filled(@width, Packed(0))
+  each_line(batch, (_, line) => {
+    if line.has('"') {
+      _ = quotes.each_cell(line, (column, cell) => {
+        if column == 0 {
+          frame.time = parse_time(cell.bytes())
+        } else {
+          by_column[column] = temperature.parse_reading(cell.inside).pack()
+        }
+      })
+    } else {
       end = line.find_or_end(',')
-      frame.time = line[..end].trim().utf8() else panic("the batch was checked")
+      frame.time = parse_time(line[..end])
       cells.read_all(line[end + 1..], edit by_column[1..])
-      for sensor, column in @columns { frame.readings[sensor] = by_column[column] }
-      handle(frame)
-    })
-  } else {
-    var reader = csv.reader(batch.utf8() else panic("the batch was checked"), ',')
-    while reader.next() catch _ { panic("the batch was checked") } {
-      frame.time = reader.row[0].trim()
-      for sensor, column in @columns {
-        frame.readings[sensor] = temperature.parse_reading(reader.row[column]).pack()
-      }
-
-      handle(frame)
     }
-  }
+
+    for sensor, column in @columns { frame.readings[sensor] = by_column[column] }
+    handle(frame)
+  })
 }
+
+fn parse_time(cell: [u8]) -> Text { cell.trim().utf8() else panic("the batch was checked") }
 
 pub data Hottest { sensor: Size, temperature: Temperature }
 
