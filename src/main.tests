@@ -419,3 +419,47 @@ test "however a log is garbled, each line is one frame, as it is alone, or else 
     expect result.exit_code == 0 and result.stderr == "" and rows_of(result) == rows
   })
 }
+
+// Each character becomes one byte, so ° becomes B0, which isn't UTF-8.
+fn latin_1(text: Str) -> List<u8> { text.char_list().map(letter => u8(Int(letter))) }
+
+test "a byte that isn't UTF-8 costs only the reading that it's in" with scenarios {
+  with_tool(() => {
+    readings = "time,A,B,C,Ambient °C\n0°,25,25,75,20°\n1,25,95°,75,\n\"2,°\",\"°95\",25,75,\"°\"\n"
+    expect run_on(latin_1(readings)) == CommandResult {
+      stdout: summary_of([
+        "1,0\u{fffd},3,0,1,0,C,75",
+        "2,1,0,45,1,1,C,75",
+        "3,\"2,\u{fffd}\",0,45,1,1,C,75",
+      ]),
+      stderr: "bandmap: ignoring columns that aren't in the mesh: Ambient \u{fffd}C\n",
+    }
+  })
+}
+
+fn utf_16(text: Str, is_big_endian: Bool) -> List<u8> {
+  var bytes = List<u8>()
+  for letter in text.chars {
+    if is_big_endian { bytes.put_be16(u16(Int(letter))) } else { bytes.put_le16(u16(Int(letter))) }
+  }
+
+  bytes
+}
+
+test "a log in UTF-16 is refused" with scenarios {
+  with_tool(() => {
+    readings = ["time,A,B,C", "0,25,25,75", ""].join(each("\n", "\r\n"))
+    is_big_endian = each(false, true)
+    expect run_on(utf_16("\u{feff}{readings}", is_big_endian))
+      == refusal("r.csv: the text isn't UTF-8")
+    expect run_on(utf_16(readings, is_big_endian)).exit_code == 2
+    expect saved_frames() == []
+  })
+}
+
+test "a garbled header that only begins as UTF-16 does is read" with scenarios {
+  with_tool(() => {
+    expect run_on(latin_1("ÿþ\0me,A,B,C\n0,25,25,75\n"))
+      == CommandResult { stdout: summary_of(["1,0,3,0,1,0,C,75"]) }
+  })
+}
