@@ -463,3 +463,47 @@ test "a garbled header that only begins as UTF-16 does is read" with scenarios {
       == CommandResult { stdout: summary_of(["1,0,3,0,1,0,C,75"]) }
   })
 }
+
+type NotAscii = u8 where it >= 0x80
+
+fn table_of(rows: [List<List<u8>>], quote: Str) -> List<u8> {
+  var bytes = List<u8>()
+  for row in rows {
+    for column, cell in row {
+      bytes.extend(concat([quote, cell, quote, if column < row.size - 1 { "," } else { "\n" }]))
+    }
+  }
+
+  bytes
+}
+
+test "in any cell, such a byte is a failed sensor, or else is read as U+FFFD" (
+  byte: NotAscii,
+  place: (u8, u8, u8),
+  is_quoted: Bool,
+) with scenarios {
+  with_tool(() => {
+    var rows = ["time,A,B,C,note", "0.5,25,61.25,95,vent", "1.0,9.9E37,inf,,"].map(line => {
+      line.split(',').map(cell => copy cell.bytes)
+    })
+
+    (row, column) = (place.0 % 3, place.1 % 5)
+    (cell, quote) = (copy rows[row][column], if is_quoted { `"` } else { "" })
+    at = place.2 % (cell.size + 1)
+    rows[row][column] = concat([cell[..at], [byte], cell[at..]])
+    result = run_on(table_of(rows, quote))
+
+    is_reading = row > 0 and 1 <= column <= 3
+    rows[row][column] = if is_reading {
+      concat(["OPEN"])
+    } else {
+      concat([cell[..at], "\u{fffd}", cell[at..]])
+    }
+
+    expect result == run_on(table_of(rows, quote), "clean")
+    expect [1, 2].all(number => picture_in("out", number) == picture_in("clean", number))
+
+    // Only a sensor's name can't be done without.
+    expect result.exit_code == if row == 0 and 1 <= column <= 3 { 2 } else { 0 }
+  })
+}
