@@ -11,8 +11,6 @@
   It's ignored, however high it reads, and is named on standard error if it has a name.
 - **Is a lone CR refused even between a cell's quotes?** In a row it is, since it may be a line break
   that would hide a row. In the header it isn't, since the header's quotes are read as CSV's are.
-- **Should one garbled byte cost a whole log?** Here a byte that isn't UTF-8 gets the file refused.
-  That cell could be a failed sensor instead.
 - **May triangles overlap slightly,** as when a sensor on another triangle's side is rounded? Here the
   mesh is refused only if a pixel's center is in the overlap, so it may work at one `--size` and not
   at another. Every overlap could be refused instead.
@@ -37,6 +35,7 @@
 - A sensor that's in no triangle is still on the map, and is marked like any other.
 - Every sensor needs exactly one column, and every row as many cells as the header.
 - A blank line has nothing but its LF or CR LF. One with a space is a row, and has too few cells.
+- Bytes that begin a UTF-8 character and don't finish it are read as one U+FFFD between them.
 - Frames are numbered in the order of their rows. The time is only a label, and may be any text. In
   the picture it's in capitals, with ? for a character the font lacks, and is cut with ... to fit.
 - A line is one pixel wide, on the warmer side, in a dark shade of that pixel's own band.

@@ -81,8 +81,10 @@ Anything that isn't a temperature, such as an empty cell, NaN, OPEN or -9999, is
   quote, and the next quote that isn't doubled comes just before a comma or the end of the line. Any
   other quote is an ordinary character, so a reading that has one is a failed sensor. The header's
   quotes are read as in any CSV.
-- **The log is refused** if a row has the wrong number of cells, as when a note runs over two lines,
-  or if it has a lone CR.
+- **A reading with a byte that isn't UTF-8 is a failed sensor.** In a time or a column's name, the
+  byte is read as U+FFFD. In an ignored cell it does no harm.
+- **The log is refused** if a row has the wrong number of cells, as when a note runs over two lines.
+  So is one with a lone CR in a whole line, and one in UTF-16.
 
 Damage that leaves a valid number can't be noticed. A 75 that became 15, or that lost a digit in a
 line that still has its line break, is believed.

@@ -5,7 +5,7 @@ import crc
 import io
 import ./mesh { Sensor }
 import ./recording { BadRow, Frame, Header }
-import ./table_file { Mistake }
+import ./table_file { Mistake, NotUtf8 }
 
 type Source = on_disk(io.File, Size) | in_memory(List<u8>)
 
@@ -30,6 +30,10 @@ pub fn open(path: Path, sensors: [Sensor], on_left_out: fn(Int)) -> LogFile {
     some(size) if size > 0 => :on_disk(io.open(path), size)
     else => :in_memory(reader.read_all())
   }
+
+  var first_line = List<u8>()
+  source.read_past_line(0, edit first_line)
+  if recording.is_utf_16(first_line) { fail NotUtf8 {} }
 
   whole_size = source.size_of_whole_lines()
   if whole_size < source.size() {

@@ -73,29 +73,27 @@ test mistake_in {
 // The plain version, which gives the header to the library's reader, and then takes each line
 // alone.
 fn plain_frames(bytes: [u8]) -> List<Frame> {
-  var lines = bytes.split('\n').list()
+  var lines = bytes.utf8_lossy().split('\n').map(line => "{line}")
   _ = lines.pop()
-  whole = lines.map(line => concat([line, "\n"])).flatten()
-  _ = table_file.as_text(whole[..(recording.header_size(whole) else whole.size)])
-  var reader = csv.reader(whole.utf8_lossy(), ',')
+  text = lines.map(line => line + "\n").join("")
+  var reader = csv.reader(text, ',')
   has_header = reader.next() catch e {
     fail Mistake { line: e.line, message: "{e.kind.message()}" }
   }
 
   if not has_header { fail recording.no_frames() }
   header_lines = reader.line + reader.row.sum(name => name.count("\n"))
-  _ = Header.parse(lines[..header_lines].map(line => concat([line, "\n"])).flatten(), sensors())
+  _ = Header.parse(lines[..header_lines].join("\n") + "\n", sensors())
 
   var frames = List<Frame>()
   for index in header_lines..lines.size {
-    (line, bare) = (index + 1, lines[index].strip_suffix("\r") else lines[index])
-    text = bare.utf8() else fail Mistake { line, message: "the text isn't UTF-8" }
-    if text.is_empty() { continue }
-    if text.has('\r') {
+    (line, bare) = (index + 1, lines[index].trim_suffix("\r"))
+    if bare.is_empty() { continue }
+    if bare.has('\r') {
       fail Mistake { line, message: "a CR isn't followed by an LF" }
     }
 
-    row = plain_cells(text)
+    row = plain_cells(bare)
     if row.size != reader.row.size {
       fail Mistake {
         line,

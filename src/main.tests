@@ -86,7 +86,9 @@ test "names the file and the line of a mistake" with scenarios {
       == refusal("short:2: expected 5 cells, as in the header, not 3")
     expect run_command("log log -o out")
       == refusal("log:1: expected sensor,NAME,X,Y or triangle,NAME,NAME,NAME")
-    expect run_command("mesh latin -o out") == refusal("latin: the text isn't UTF-8")
+    expect run_command("latin log -o out") == refusal("latin: the text isn't UTF-8")
+    expect run_command("mesh latin -o out")
+      == refusal("latin:1: sensor A has no column after the time")
     expect run_command("mesh none -o out") == refusal("none: no such file or folder")
   })
 }
@@ -378,6 +380,8 @@ table Stray | byte: u8 {
   cr        | '\r'
   lf        | '\n'
   nul       | 0
+  degree    | 0xb0
+  lead_byte | 0xe2
 }
 
 // A byte that's added to a row. Half of them are quotes, and half come just before a comma or just

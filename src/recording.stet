@@ -14,6 +14,11 @@ pub data Frame { time: Text, readings: List<Packed> }
 // `columns` says which column each sensor is in.
 pub type Header { width: Size, columns: List<Size>, pub readonly ignored: List<Text> }
 
+// It takes a comma to tell, since garbled bytes can look like a byte-order mark.
+pub fn is_utf_16(first_line: [u8]) -> Bool {
+  first_line.be16(0) is some(0xfeff | 0xfffe) and first_line.contains("\0,")
+}
+
 // Returns the size of the header, with any blank lines before it, if it ends within these first
 // bytes of the table.
 pub fn header_size(start: [u8]) -> Size? {
@@ -33,7 +38,7 @@ pub fn header_size(start: [u8]) -> Size? {
 // Reads the bytes that `header_size` measured, or else the whole table.
 pub fn Header.parse(bytes: [u8], sensors: [Sensor]) -> Header {
   var header: Header? = none
-  table_file.each_row(table_file.as_text(bytes), (line, row) => {
+  table_file.each_row(bytes.utf8_lossy(), (line, row) => {
     header = parse_header(row, sensors, line)
   })
 
@@ -72,10 +77,6 @@ pub fn Header.count_rows(self, batch: [u8]) -> Size {
   var count: Size = 0
   each_line(batch, (offset, line) => {
     (commas, is_unusual) = count_commas(line)
-    if is_unusual and line.utf8() is none {
-      fail BadRow { offset, message: "the text isn't UTF-8" }
-    }
-
     if is_unusual and line.has('\r') {
       fail BadRow { offset, message: "{csv.ErrorKind.bare_cr.message()}" }
     }
@@ -113,14 +114,14 @@ fn each_line<E>(batch: [u8], handle: fn(Size, [u8]) fails E) {
   }
 }
 
-// Also returns whether there's any byte that might be a quote, a CR or part of a wide character.
+// Also returns whether there's any byte that might be a quote or a CR.
 simd fn count_commas(line: [u8]) -> (Int, Bool) {
-  var commas = 0, least: i8 = 127
+  var commas = 0, least: u8 = 255
   for block in line.chunks(1 << 15) {
     var in_block: u16 = 0
     for byte in block {
       in_block = in_block +% u16(Int(byte == ','))
-      least = min(least, i8.wrap(byte))
+      least = min(least, byte)
     }
 
     commas += in_block
@@ -153,7 +154,7 @@ pub fn Header.each_frame<E>(self, batch: [u8], handle: fn(Frame) fails E) {
   })
 }
 
-fn parse_time(cell: [u8]) -> Text { cell.trim().utf8() else panic("the batch was checked") }
+fn parse_time(cell: [u8]) -> Text { cell.trim().utf8_lossy() }
 
 pub data Hottest { sensor: Size, temperature: Temperature }
 
