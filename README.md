@@ -123,6 +123,7 @@ Those proofs stop in three places:
   nothing. (On a disk that has neither that call nor hard links, the library looks and then renames.)
 - The fast reader of a row gives each cell the reading that the plain reader does. A number written
   like 9999.999 or -99.999, or with fewer digits, is read exactly.
+- A cell's text is never read as a temperature if it has a quote or a byte that isn't ASCII.
 - A frame's counts of hot and failed sensors, and its hottest sensor, are right for its readings.
 
 **Only tested,** besides the above: which pixels are on a thin line, the crosses and halos, the

@@ -31,6 +31,11 @@ pub fn parse_reading(cell: [u8]) -> Reading {
     result is :measured(found) and found.units == short_number(cell)
   }
 
+  // No garbled cell passes for a temperature.
+  claim if result is :measured(_) {
+    every byte in cell { not is_stray(byte) }
+  }
+
   claim never panics
   claim terminates
 
@@ -45,6 +50,8 @@ pub fn parse_reading(cell: [u8]) -> Reading {
 
   if thousandths > 0 { :off_scale } else { :failed }
 }
+
+spec fn is_stray(byte: u8) -> Bool { byte == '"' or byte >= 0x80 }
 
 // Such as 9999.999, -99.5 or 7. It has so few digits that it's always a temperature.
 pub spec fn is_short_number(cell: [u8]) -> Bool {
@@ -102,6 +109,9 @@ const exponent_mark = ascii_set("eE")
 // Reads a number such as -12.5 or +6.1E+01, exactly. Going through a float would round it twice.
 fn parse_thousandths(text: [u8]) -> Int? {
   claim if is_short_number(text) { result == short_number(text) }
+  claim if result is not none {
+    every byte in text { not is_stray(byte) }
+  }
 
   (is_negative, unsigned) = split_sign(text)
   (mantissa, exponent_text) = unsigned.cut_in(exponent_mark)

@@ -23,6 +23,12 @@ test "whatever isn't a possible temperature is a failed sensor" {
   expect parse_reading(cell) == :failed
 }
 
+test "a stray quote or byte makes a failed sensor of any reading, even one that's off the scale" {
+  (cell, stray) = (each("-9.5", "95", "9.9E37", "inf"), each(u8('"'), 0x80, 0xb0, 0xff))
+  at = each(0..=cell.size)
+  expect parse_reading(concat([cell.bytes[..at], [stray], cell.bytes[at..]])) == :failed
+}
+
 test "a number that's too high has failed, and is over every limit" {
   reading = parse_reading(each("10000.0001", "9.9E37", "1e999", "inf", "+Infinity"))
   expect reading.has_failed() and reading.is_over(10_000)
