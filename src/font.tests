@@ -1,3 +1,5 @@
+import ./reader
+
 fn drawn(text: Str, letters: Int) -> Canvas {
   var picture = Canvas(letters * advance, height, ink.paper)
   draw(edit picture, 0, 0, text)
@@ -7,6 +9,11 @@ fn drawn(text: Str, letters: Int) -> Canvas {
 test "no two characters look the same" {
   letters = " 0123456789abcdefghijklmnopqrstuvwxyz.,:-+/_°?".char_list()
   expect Set.of(letters.map(letter => drawn("{letter}", 1).pixels)).size == letters.size
+}
+
+test "every character reads as itself" {
+  text = "0123456789 abcdefghijklmnopqrstuvwxyz ABCDEFGHIJKLMNOPQRSTUVWXYZ .,:-+/_°?"
+  expect reader.text_at(drawn(text, text.char_count()), 0, 0) == text.upper_ascii()
 }
 
 test "a glyph is drawn the right way up, at twice its size" {

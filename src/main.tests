@@ -3,6 +3,8 @@ import sim
 import server/scenarios {
   CommandResult, check_concurrent, read_file, read_file_bytes, run_command, write_file,
 }
+import ./canvas { Canvas }
+import ./reader
 import ./recording
 
 const square = """
@@ -224,6 +226,21 @@ test "a kill or a failing disk leaves only whole frames, and another run finishe
     expect pictures().all(picture => whole.has(picture))
     if result.exit_code == 0 { expect result == finished and pictures() == whole }
     expect run_command(replacing) == finished and pictures() == whole
+  })
+}
+
+// What a picture says
+
+fn first_picture() -> Canvas {
+  reader.decode(picture_in("out", 1) else panic("the run succeeded"))
+}
+
+test "the numbers in a caption read as themselves" with scenarios {
+  with_tool(() => {
+    expect run_on("time,A,B,C\n0123456789,69.5,69.5,69.5\n")
+      == CommandResult { stdout: summary_of(["1,0123456789,45,0,3,0,A,69.5"]) }
+    expect reader.caption_of(first_picture())
+      == ["FRAME 1  TIME 0123456789", "45 PIXELS OVER 60°C  MAX 69.5°C"]
   })
 }
 

@@ -1,26 +1,12 @@
 import random
 import ./bands
-import ./inflate
 import ./layout { MapSize }
 import ./mesh { Mesh }
+import ./reader { decode }
 import ./samples {
   Nudge, Pick, Sample, Spread, Unit, jumble, lattice, runaway, uneven_pack, usual_scale,
 }
 import ./temperature { Reading }
-
-fn decode(file: [u8]) -> Canvas {
-  (width, height) = (Int(file.load_be32(16)), Int(file.load_be32(20)))
-  start = file.find_bytes("IDAT") else panic("every picture has pixels")
-  rows = inflate.decompress(file[start + 4..file.size - 16])
-  expect rows.size == (width + 1) * height
-  var picture = Canvas(width, height, 0)
-  for y in 0..height {
-    expect rows[y * (width + 1)] == 0
-    picture.row(y).copy_from(rows.chunk(y, width + 1)[1..])
-  }
-
-  picture
-}
 
 fn Painter.draw_readings(
   edit self,
