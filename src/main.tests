@@ -244,6 +244,24 @@ test "the numbers in a caption read as themselves" with scenarios {
   })
 }
 
+test "each label of the legend is level with what it names" with scenarios {
+  with_tool(() => {
+    write_file("m.csv", triangle)
+    write_file("r.csv", "time,A,B,C\n0,30,62,100\n")
+    expect run_command("m.csv r.csv -o out --size 10 --low 40 --high 90 --step 25")
+      == CommandResult { stdout: summary_of(["1,0,25,0,2,0,C,100"]) }
+    expect reader.legend_of(first_picture(), 10) == [
+      ("90", :edge(4, 3)),
+      ("65", :edge(3, 2)),
+      ("60 LIMIT", :edge(2, 1)),
+      ("40", :edge(1, 0)),
+      ("HOT", :ring),
+      ("FAILED", :cross),
+      ("UNKNOWN", :stripes),
+    ]
+  })
+}
+
 // Damaged logs
 
 const triangle = "sensor,A,0,0\nsensor,B,10,0\nsensor,C,0,10\ntriangle,A,B,C\n"

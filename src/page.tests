@@ -124,19 +124,12 @@ test "so are the frames of a whole pack, as a runaway spreads" {
   }
 }
 
-fn is_black_at(picture: Canvas, spot: Spot, offsets: [(Int, Int)]) -> Bool {
-  offsets.all(
-    ((x, y)) => picture.row(map_origin.row + spot.row + y)[map_origin.column + spot.column + x]
-      == ink.black
-  )
-}
-
 fn has_ring(picture: Canvas, spot: Spot) -> Bool {
-  is_black_at(picture, spot, [(7, 0), (5, 5), (0, 7), (-5, 5), (-7, 0), (-5, -5), (0, -7), (5, -5)])
+  reader.has_ring(picture, map_origin.column + spot.column, map_origin.row + spot.row)
 }
 
 fn has_cross(picture: Canvas, spot: Spot) -> Bool {
-  is_black_at(picture, spot, [(0, 0), (2, 2), (-2, 2), (-2, -2), (2, -2)])
+  reader.has_cross(picture, map_origin.column + spot.column, map_origin.row + spot.row)
 }
 
 fn is_over_60(reading: Reading) -> Bool {
@@ -214,4 +207,40 @@ test "the legend has every band, hottest first, beside the smallest map or the l
     .filter(found => ink.is_band(found) and found != ink.on_line(found))
   inks.dedup()
   expect inks.reversed() == List.filled_by(scale.band_count(), band => ink.of_band(band))
+}
+
+// The band that a map shows for a pack that's all at one temperature.
+fn band_drawn_for(page: Page, units: Int) -> Int {
+  var painter = Painter(page)
+  reading = Reading.measured(temperature.Degrees.units(units))
+  _ = painter.draw_readings(page, 1, "0", [reading; 3])
+  decode(painter.png_file()).row(map_origin.row + 25)[map_origin.column + 15] / 2
+}
+
+type Steps = Int where 0 <= it <= 5
+
+test "on any scale, the map changes between a label's two colors just over its number" (
+  low: Temperature,
+  step: u16,
+  steps: Steps,
+  warning: Temperature,
+) {
+  width = temperature.Degrees.units(Int(step) + 1)
+  high = Temperature.of(low + width * steps) else 10_000
+  scale = Scale.stepped(low, high, width, warning) else panic("that's at most eight bands")
+  page =
+    Page(Plan(mesh.parse("sensor,A,0,0\nsensor,B,9,0\nsensor,C,0,9\ntriangle,A,B,C"), 40), scale)
+  var painter = Painter(page)
+  _ = painter.draw_readings(page, 1, "0", [:failed, :failed, :failed])
+  labels = reader.legend_of(decode(painter.png_file()), 40)
+  expect labels[scale.edges.size..] == [("HOT", :ring), ("FAILED", :cross), ("UNKNOWN", :stripes)]
+  expect labels.count(((label, _)) => label.ends_with(" LIMIT")) == 1
+
+  for (label, key) in labels[..scale.edges.size] {
+    :measured(number) = temperature.parse_reading(label.trim_suffix(" LIMIT")) else panic("{label}")
+    :edge(above, below) = key else panic("{label} is level with no edge")
+    expect label.ends_with(" LIMIT") == (number == warning)
+    expect above == below + 1 and band_drawn_for(page, number.units) == below
+    if number < 10_000 { expect band_drawn_for(page, number.units + 1) == above }
+  }
 }

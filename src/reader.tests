@@ -101,3 +101,51 @@ pub fn text_at(picture: Canvas, left: Int, top: Int) -> Text {
 pub fn caption_of(picture: Canvas) -> List<Text> {
   [text_at(picture, 16, 16), text_at(picture, 16, 38)]
 }
+
+fn is_black_at(picture: Canvas, x: Int, y: Int, offsets: [(Int, Int)]) -> Bool {
+  offsets.all(((right, down)) => picture.row(y + down)[x + right] == ink.black)
+}
+
+pub fn has_ring(picture: Canvas, x: Int, y: Int) -> Bool {
+  is_black_at(picture, x, y, [(7, 0), (5, 5), (0, 7), (-5, 5), (-7, 0), (-5, -5), (0, -7), (5, -5)])
+}
+
+pub fn has_cross(picture: Canvas, x: Int, y: Int) -> Bool {
+  is_black_at(picture, x, y, [(0, 0), (2, 2), (-2, 2), (-2, -2), (2, -2)])
+}
+
+// What a label is level with. An edge has one band just above it, and another just below.
+pub type Key = edge(above: Int, below: Int) | ring | cross | stripes | nothing
+
+fn key_at(picture: Canvas, x: Int, y: Int) -> Key {
+  (above, below) = (picture.row(y - 1)[x], picture.row(y)[x])
+  if ink.is_band(above) and ink.is_band(below) { return :edge(above / 2, below / 2) }
+  if Set.of(picture.row(y)[x - 8..x + 8]) == Set.of([ink.light_stripe, ink.dark_stripe]) {
+    return :stripes
+  }
+
+  match (has_ring(picture, x, y), has_cross(picture, x, y)) {
+    (true, false) => :ring
+    (false, true) => :cross
+    else => :nothing
+  }
+}
+
+// Finds each line of text beside a map of this width, from the top, and what its middle is level
+// with.
+pub fn legend_of(picture: Canvas, map_width: Int) -> List<(Text, Key)> {
+  (keys_middle, text_left) = (map_width + 43, map_width + 62)
+  var found = List<(Text, Key)>(), y = 38 + letter_height
+  while y < picture.height {
+    if picture.row(y)[text_left..].all(color => color == ink.paper) {
+      y += 1
+    } else {
+      found.push(
+        (text_at(picture, text_left, y), key_at(picture, keys_middle, y + letter_height / 2))
+      )
+      y += letter_height
+    }
+  }
+
+  found
+}
