@@ -1,0 +1,53 @@
+#!/usr/bin/env python3
+"""Runs the built program, $PROGRAM, on damaged logs of 1,000 sensors, from a file and from a pipe."""
+import os
+import random
+import subprocess
+import sys
+from pathlib import Path
+
+MAKE_TEST_LOG = Path(__file__).resolve().parent.parent / "demo" / "make_test_log.py"
+ROWS = 60
+LEFT_OUT = "the last line has no line break, so it's left out; add one if it's whole"
+
+
+def run(log, name="log.csv"):
+    """Returns the summary's lines, the pictures and standard error."""
+    Path("log.csv").write_bytes(log)
+    options = ["-o", "out", "--size", "100", "--replace"]
+    command = [os.environ["PROGRAM"], "mesh.csv", name, *options]
+    piped = log if name == "/dev/stdin" else b""
+    done = subprocess.run(command, input=piped, capture_output=True, check=True, timeout=60)
+    pictures = [path.read_bytes() for path in sorted(Path("out").iterdir())]
+    return done.stdout.splitlines(), pictures, done.stderr.decode()
+
+
+def test_cut_anywhere(log, name):
+    summary, pictures, _ = run(log)
+    rng = random.Random(1)
+    for size in [len(log) - 1, len(log) - 2] + rng.sample(range(len(log) // 2, len(log)), 20):
+        lines = log[:size].count(b"\n")
+        named = "" if log[:size].endswith(b"\n") else f"bandmap: {name}:{lines + 1}: {LEFT_OUT}\n"
+        assert run(log[:size], name) == (summary[:lines], pictures[: lines - 1], named), size
+
+
+def test_a_garbled_byte_in_every_row(log, name):
+    rng = random.Random(1)
+    header, *rows = log.splitlines(keepends=True)
+    garbled, failed = header, header
+    for row in rows:
+        cells = row.split(b",")
+        column = rng.randrange(1, len(cells) - 1)
+        cell, at = cells[column], rng.randrange(len(cells[column]) + 1)
+        cells[column] = cell[:at] + rng.choice([b'"', b'"', b"\xb0", b"\xe2", b"\0"]) + cell[at:]
+        garbled += b",".join(cells)
+        cells[column] = b"OPEN"
+        failed += b",".join(cells)
+    result = run(garbled, name)
+    assert result == run(failed) and len(result[1]) == ROWS
+
+
+subprocess.check_call([sys.executable, "-B", MAKE_TEST_LOG, ".", str(ROWS)])
+for source in ("log.csv", "/dev/stdin"):
+    test_cut_anywhere(Path("readings.csv").read_bytes(), source)
+    test_a_garbled_byte_in_every_row(Path("readings.csv").read_bytes(), source)
