@@ -1,19 +1,8 @@
 # Notes
 
 ## Open questions about the spec
-- **Is a temperature exactly at the warning "over the limit"?** Here it isn't. Likewise, a
-  temperature exactly on the edge between two bands is in the cooler one.
-- **How does a logger say that a sensor failed?** Here, by anything that isn't a number from -273.15
-  to 10,000. A logger that writes 0 or -99 for a dead sensor will be believed.
-- **Is a reading of 9.9E37 a failed sensor or a hot one?** It can't be told, so it's both: its
-  triangles are unknown, and it's marked as over the limit.
-- **Is a column that the mesh doesn't name a sensor?** Here it's something else, such as a current.
-  It's ignored, however high it reads, and is named on standard error if it has a name.
 - **Is a lone CR refused even between a cell's quotes?** In a row it is, since it may be a line break
   that would hide a row. In the header it isn't, since the header's quotes are read as CSV's are.
-- **May triangles overlap slightly,** as when a sensor on another triangle's side is rounded? Here the
-  mesh is refused only if a pixel's center is in the overlap, so it may work at one `--size` and not
-  at another. Every overlap could be refused instead.
 
 ## Rules that must always hold
 1. Every pixel's band is the band of the temperature interpolated at that pixel's center.
@@ -27,11 +16,18 @@
    frame, or is named on standard error.
 
 ## Other rules
+- A temperature exactly at the warning isn't over it. Likewise, one exactly on the edge between two
+  bands is in the cooler one.
+- A sensor has failed if its reading isn't a number from -273.15 to 10,000. So 0 or -99 is believed.
+- A reading that's off the top of the scale, such as 9.9E37, is both failed and hot: its triangles
+  are unknown, and it's marked as over the limit.
+- A column that isn't in the mesh is ignored, however high it reads, and is named on standard error
+  if it has a name.
 - Readings are kept to 0.001°C, and further digits round up, so one that's over the limit stays over.
 - Positions are rounded to six decimal places.
 - A comment in the mesh ends with its line, whatever quotes it has.
 - A pixel whose center is exactly on a side belongs to the triangle to its right, or else below it.
-- A mesh is refused if a triangle has no area, or if two triangles cover the same pixel.
+- A mesh is refused if a triangle has no area.
 - A sensor that's in no triangle is still on the map, and is marked like any other.
 - Every sensor needs exactly one column, and every row as many cells as the header.
 - A blank line has nothing but its LF or CR LF. One with a space is a row, and has too few cells.

@@ -229,6 +229,27 @@ test "a kill or a failing disk leaves only whole frames, and another run finishe
   })
 }
 
+test "the warning itself isn't hot, off the scale is hot and failed, and 0 or -99 is believed"
+    with scenarios {
+  with_tool(() => {
+    expect run_on("time,A,B,C,D\n0,60,60,60,500\n1,25,9.9E37,25,\n2,-99,0,-99,\n")
+      == CommandResult {
+        stdout: summary_of(["1,0,0,0,0,0,A,60", "2,1,0,45,1,1,A,25", "3,2,0,0,0,0,B,0"]),
+        stderr: "bandmap: ignoring columns that aren't in the mesh: D\n",
+      }
+  })
+}
+
+test "an overlap is refused only if a pixel's center is in it" with scenarios {
+  with_tool(() => {
+    write_file("mesh", "{triangle}sensor,D,4.8,4.8\nsensor,E,10,10\ntriangle,B,D,E")
+    write_file("log", "time,A,B,C,D,E\n0,1,2,3,4,5\n")
+    expect run_command("mesh log -o out --size 100")
+      == refusal("mesh:7: this triangle overlaps the one on line 4")
+    expect run_command("mesh log -o out --size 2").exit_code == 0
+  })
+}
+
 // What a picture says
 
 fn first_picture() -> Canvas {
