@@ -132,6 +132,11 @@ caption and the legend, other ways to write a number, noticing overlaps, and tha
 are never mixed, which is tried with races, kills, failing disks and power cuts. The proofs would
 allow every pixel to be dark, and a failed sensor to have no cross.
 
+The other rules for a damaged log are only tested. Generated logs are cut at any byte, and have to
+give the whole log's frames. Others are garbled, and each line has to give the frame that it gives
+alone. The caption and the legend are read back from the PNG file, letter by letter, and each label
+is checked against the colors or the symbol beside it.
+
 Whole frames are compared pixel by pixel with a plain version that paints a canvas, on generated
 meshes. So are maps of up to 8192 pixels whose lines pass through many centers. The plain version
 has claims of its own about each row and ring, and is compared with one that works out each pixel
