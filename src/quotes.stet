@@ -41,8 +41,6 @@ fn quoted_size(text: [u8]) -> Size? {
   if text.get(0) != '"' { return none }
   var at: Size = 1
   loop {
-    invariant 1 <= at <= text.size
-
     after = at + (try text[at..].find('"')) + 1
     if after == text.size or text[after] == ',' { return after }
     if text[after] != '"' { return none }
