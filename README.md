@@ -85,7 +85,7 @@ Anything that isn't a temperature, such as an empty cell, NaN, OPEN or -9999, is
 - **A reading with a byte that isn't UTF-8 is a failed sensor.** In a time or a column's name, the
   byte is read as U+FFFD. In an ignored cell it does no harm.
 - **The log is refused** if a row has the wrong number of cells, as when a note runs over two lines.
-  So is one with a lone CR in a whole line, and one in UTF-16.
+  So is one in UTF-16, and one with a lone CR in a whole line, unless that's in the header's quotes.
 
 Damage that leaves a valid number can't be noticed. A 75 that became 15, or that lost a digit in a
 line that still has its line break, is believed.
@@ -124,7 +124,8 @@ Those proofs stop in three places:
   nothing. (On a disk that has neither that call nor hard links, the library looks and then renames.)
 - The fast reader of a row gives each cell the reading that the plain reader does. A number written
   like 9999.999 or -99.999, or with fewer digits, is read exactly.
-- A cell's text is never read as a temperature if it has a quote or a byte that isn't ASCII.
+- A cell with a quote or a byte that isn't ASCII inside it is never read as a temperature. Finding
+  the cells of a row that has quotes, and taking off a quoted cell's own, is only tested.
 - A frame's counts of hot and failed sensors, and its hottest sensor, are right for its readings.
 
 **Only tested,** besides the above: which pixels are on a thin line, the crosses and halos, the
