@@ -1,8 +1,8 @@
 # Notes
 
 ## Open questions about the spec
-- **Is a lone CR refused even between a cell's quotes?** In a row it is, since it may be a line break
-  that would hide a row. In the header it isn't, since the header's quotes are read as CSV's are.
+- **Does the count in the map of peaks' caption have commas?** It has, as in PEAKS OF 10,000 FRAMES,
+  like the count of pixels below it. A frame's own number has none.
 
 ## Rules that must always hold
 1. Every pixel's band is the band of the temperature interpolated at that pixel's center.
@@ -10,10 +10,15 @@
 3. A triangle with a failed sensor is shown as unknown, and never as a temperature.
 4. A sensor over the limit is always marked, however small its hot patch and whatever is near it.
 5. The count of hot pixels is exact: no pixel of the mesh is missed, and none is counted twice.
-6. Frames of one run are never mixed with another's, and nobody else's file is removed.
+6. Pictures of two runs are never mixed, and nobody else's file is removed.
 7. Wherever a log is cut short, each frame that's drawn is the one that the whole log gives.
 8. Unless the log is refused, every line after the header that isn't blank becomes exactly one
-   frame, or is named on standard error.
+   frame, drawn or not, or is named on standard error.
+9. The map of peaks hides no heat. A sensor that's ringed in any frame, drawn or not, is ringed on
+   it. Wherever it shows a band, no frame has a hotter band or an unknown pixel.
+10. The overview's table is exact, however long the log: it agrees with every frame of an ordinary
+    run.
+11. An overview's table and pictures come from the same readings, even if the log changes.
 
 ## Other rules
 - A temperature exactly at the warning isn't over it. Likewise, one exactly on the edge between two
@@ -31,6 +36,7 @@
 - A sensor that's in no triangle is still on the map, and is marked like any other.
 - Every sensor needs exactly one column, and every row as many cells as the header.
 - A blank line has nothing but its LF or CR LF. One with a space is a row, and has too few cells.
+- A lone CR in a row is refused even between a cell's quotes. In the header's quotes it's allowed.
 - Bytes that begin a UTF-8 character and don't finish it are read as one U+FFFD between them.
 - Frames are numbered in the order of their rows. The time is only a label, and may be any text. In
   the picture it's in capitals, with ? for a character the font lacks, and is cut with ... to fit.
@@ -41,13 +47,15 @@
   off the scale, the caption says so in place of that reading.
 - The summary has times and names as they were given, even one that a spreadsheet takes for a formula.
 - If the summary's reader has gone, as after `| head`, the run ends quietly with 141.
-- `--replace` removes only what's named as a frame is, from frame-000001.png up, when the run begins.
-  If something takes a frame's name after that, it's kept, and the run stops there with 3.
+- A folder's frames are frame-000001.png and up, and frame-peaks.png, with or without `--overview`.
+  `--replace` removes only those, before the run draws. If something takes the name of one of the
+  run's pictures after that, it's kept, and the run stops there with 3.
 - A second run into the same folder waits for the first.
 - A run that's stopped leaves the frames that it finished, which needn't be the first ones, and
-  prints no summary. After a power cut, run it again.
+  prints no summary or table. The map of peaks is written last. After a power cut, run it again.
 - A frame is written in the hidden folder `.bandmap-drafts`, inside the output folder, and then
   moved. That folder is the program's own: a run removes it, and so one that a stopped run left.
 - Rows that are added to the readings during a run, or finished during it, are left out. If a row
-  that it has yet to draw is changed, it stops with 3.
+  that it has yet to draw is changed, it stops with 3. So does an overview if a row changes that it
+  has yet to read for its table, and then the folder is left as it was.
 - A PNG file's pixels and palette are the answer. Its compressed bytes may differ between versions.
