@@ -116,10 +116,14 @@ fn save_share(folder: io.Folder, page: Page, log: LogFile, worker: Size) -> List
 }
 
 const name_digits = 6
+const peaks_name = "frame-peaks.png"
+
+// The map of peaks counts among a folder's frames, even in a run that doesn't draw one.
+spec fn is_named_as_frame(name: [u8]) -> Bool { name == "frame-peaks.png" or is_named_as_row(name) }
 
 // A name that some row's picture would get, such as frame-000012.png. Rows count from 1, and only a
 // number of six digits can begin with 0.
-spec fn is_named_as_frame(name: [u8]) -> Bool {
+spec fn is_named_as_row(name: [u8]) -> Bool {
   name.size >= 16
     and name[..6] == "frame-"
     and name[name.size - 4..] == ".png"
@@ -130,7 +134,7 @@ spec fn is_named_as_frame(name: [u8]) -> Bool {
 
 fn frame_name(number: Int) -> Text {
   require number >= 1
-  claim is_named_as_frame(result)
+  claim is_named_as_row(result)
 
   "frame-{number.zero_pad(name_digits)}.png"
 }
@@ -138,6 +142,7 @@ fn frame_name(number: Int) -> Text {
 fn is_frame_name(name: Str) -> Bool {
   claim if result { is_named_as_frame(name) }
 
+  if name == peaks_name { return true }
   name.strip_prefix("frame-")?.strip_suffix(".png")?.parse_digits(10) is some(number)
     and number >= 1
     and name == frame_name(number)

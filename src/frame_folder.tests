@@ -7,6 +7,10 @@ test is_frame_name {
   "frame--00001.png"  => false
   "frame-+00001.png"  => false
   "frame-000001.PNG"  => false
+  "frame-peaks.png"   => true
+  "frame-Peaks.png"   => false
+  "frame-peaks.png~"  => false
+  "peaks.png"         => false
 }
 
 // Otherwise an earlier run's frame could be left among the next one's.

@@ -133,6 +133,19 @@ test "an earlier run's frames are only removed on request, and nothing else ever
   })
 }
 
+test "a map of peaks counts among a folder's frames" with scenarios {
+  with_tool(() => {
+    write_file("out/frame-peaks.png", "an earlier run's")
+    expect run_on("time,A,B,C\n0,25,25,75\n")
+      == refusal("out already has frames, which --replace would remove")
+    expect saved_frames() == [] and read_file("out/frame-peaks.png") == "an earlier run's"
+
+    expect run_command("m.csv r.csv -o out --size 10 --replace")
+      == CommandResult { stdout: summary_of(["1,0,3,0,1,0,C,75"]) }
+    expect saved_frames() == [1] and read_file_bytes("out/frame-peaks.png") is none
+  })
+}
+
 test "a picture numbered 0 is somebody else's, since frames count from 1" with scenarios {
   with_tool(() => {
     expect run_command("mesh log -o out --size 4").exit_code == 0
