@@ -9,8 +9,16 @@ import ./table_file { Mistake, NotUtf8 }
 
 type Source = on_disk(io.File, Size) | in_memory(List<u8>)
 
-// Whole lines of the file, from after its header.
-pub type Batch { start: Size, size: Size, checksum: u32, rows: Size, first_frame: Size = 0 }
+// Whole lines of the file, from after its header. If some of its frames are `chosen`, the others
+// are skipped.
+pub type Batch {
+  start: Size,
+  size: Size,
+  checksum: u32,
+  rows: Size,
+  first_frame: Size = 0,
+  chosen: List<Int>? = none,
+}
 
 pub type LogFile { source: Source, pub readonly header: Header, pub readonly batches: List<Batch> }
 
@@ -157,6 +165,17 @@ fn Source.line_at(self, offset: Size) -> Int {
   line
 }
 
+// Returns batches that give just the frames with these numbers, once each and in order.
+pub fn LogFile.batches_of(self, numbers: [Int]) -> List<Batch> {
+  numbers.sorted()
+    .chunks_by(number => @find_batch(number))
+    .map(chosen => { Batch { ..@batches[@find_batch(chosen[0])], chosen } })
+}
+
+fn LogFile.find_batch(self, frame: Int) -> Size {
+  @batches.partition_point(batch => batch.first_frame + batch.rows <= frame)
+}
+
 // Calls `handle` with each of a batch's frames and its number. Fails if the batch is no longer the
 // one that was checked.
 pub fn LogFile.each_frame(
@@ -171,9 +190,10 @@ pub fn LogFile.each_frame(
     fail file.error(:changed)
   }
 
-  var number = batch.first_frame
-  @header.each_frame(buffer, frame => {
-    handle(number, frame)
-    number += 1
-  })
+  @header.each_frame(
+    buffer,
+    batch.first_frame,
+    number => batch.chosen?.has(number) else true,
+    handle,
+  )
 }

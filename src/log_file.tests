@@ -204,3 +204,17 @@ test "rows that are added after the check are left out, and any other change is 
   io.open_to_write("log").resize(10)
   expect frames_of(log) fails io.Error { reason: :changed, .. }
 }
+
+test "frames that are picked out of a log come once each, as the whole log has them" (
+  picks: List<u8>,
+) {
+  log = open_whole("time,B,A\n" + List.filled_by(256, n => "{n},{n}.5,\"7\"\n\n").join(""))
+  (whole, numbers) = (frames_of(log), picks.map(pick => Int(pick) + 1))
+  var found = List<(Int, Frame)>(), buffer = List<u8>()
+  for batch in log.batches_of(numbers) {
+    log.each_frame(batch, edit buffer, (number, frame) => found.push((number, frame)))
+  }
+
+  expect log.batches.size > 10
+  expect found == Set.of(numbers).keys().sorted().map(number => (number, whole[number - 1]))
+}

@@ -130,11 +130,21 @@ simd fn count_commas(line: [u8]) -> (Int, Bool) {
   (commas, least <= '"')
 }
 
-// Calls `handle` with each row of a batch that `count_rows` has accepted.
-pub fn Header.each_frame<E>(self, batch: [u8], handle: fn(Frame) fails E) {
+// Numbers the rows of a batch that `count_rows` has accepted, from `first`, and calls `handle` with
+// each one that `is_wanted`.
+pub fn Header.each_frame<E>(
+  self,
+  batch: [u8],
+  first: Int,
+  is_wanted: fn(Int) -> Bool,
+  handle: fn(Int, Frame) fails E,
+) {
   var frame = Frame { time: "", readings: List.filled(@columns.size, Packed(0)) }
   var by_column = List.filled(@width, Packed(0))
+  var number = first - 1
   each_line(batch, (_, line) => {
+    number += 1
+    if not is_wanted(number) { return }
     if line.has('"') {
       _ = quotes.each_cell(line, (column, cell) => {
         if column == 0 {
@@ -150,7 +160,7 @@ pub fn Header.each_frame<E>(self, batch: [u8], handle: fn(Frame) fails E) {
     }
 
     for sensor, column in @columns { frame.readings[sensor] = by_column[column] }
-    handle(frame)
+    handle(number, frame)
   })
 }
 
