@@ -1,7 +1,8 @@
 // Saves the pictures of one run, in a folder that holds no other run's.
 import cores
 import io
-import ./log_file { LogFile }
+import ./log_file { Batch, LogFile }
+import ./overview { Overview }
 import ./page { Page, Painter }
 import ./recording
 import ./shares { Shares }
@@ -15,9 +16,16 @@ locked port Batches = Shares { take_job, give_up }
 // its own, since cores that create files in the same one have to take turns.
 const drafts_name = ".bandmap-drafts"
 
-// Saves a picture of each frame, on all cores, and returns the summary's rows in pieces. Fails with
-// HasFrames if there are frames in the folder already, unless it `may_replace` them.
-pub fn save_all(path: Path, page: Page, log: LogFile, may_replace: Bool) -> List<Text> {
+// Saves a picture of each frame, or with an overview of each that matters, on all cores, and
+// returns their rows of the summary in pieces. Fails with HasFrames if there are frames in the
+// folder already, unless it `may_replace` them.
+pub fn save_all(
+  path: Path,
+  page: Page,
+  log: LogFile,
+  may_replace: Bool,
+  whole: Overview?,
+) -> List<Text> {
   claim before io.Folder.remove(_, name, _) { may_replace and is_named_as_frame(name) }
   claim before io.Folder.remove_tree(_, name, _) { name == drafts_name }
   claim before io.Folder.rename_new(_, _, _, _, _) { io.sync returned _ }
@@ -54,7 +62,7 @@ pub fn save_all(path: Path, page: Page, log: LogFile, may_replace: Bool) -> List
 
   // A run that was stopped leaves its drafts.
   folder.remove_tree(drafts_name, durable: false)
-  pieces = save_on_all_cores(folder, page, log) catch e {
+  pieces = save_pictures(folder, page, log, whole) catch e {
     folder.remove_tree(drafts_name, durable: false) catch _ {}
     fail e
   }
@@ -63,15 +71,20 @@ pub fn save_all(path: Path, page: Page, log: LogFile, may_replace: Bool) -> List
   pieces
 }
 
+fn save_pictures(folder: io.Folder, page: Page, log: LogFile, whole: Overview?) -> List<Text> {
+  found = whole else return save_on_all_cores(folder, page, log, log.batches)
+  save_on_all_cores(folder, page, log, log.batches_of(found.frames_that_matter()))
+}
+
 // The summary's rows for one batch.
 data Piece { batch: Size, rows: Text }
 
-fn save_on_all_cores(folder: io.Folder, page: Page, log: LogFile) -> List<Text> {
-  workers = List.filled_by(min(cores.count(), log.batches.size), worker => worker)
-  with Batches = Shares(log.batches.size, workers.size) {
+fn save_on_all_cores(folder: io.Folder, page: Page, log: LogFile, batches: [Batch]) -> List<Text> {
+  workers = List.filled_by(min(cores.count(), batches.size), worker => worker)
+  with Batches = Shares(batches.size, workers.size) {
     var pieces = cores
       .map(workers, worker => {
-        save_share(folder, page, log, worker) catch e {
+        save_share(folder, page, log, batches, worker) catch e {
           Batches.give_up()
           fail e
         }
@@ -83,7 +96,13 @@ fn save_on_all_cores(folder: io.Folder, page: Page, log: LogFile) -> List<Text> 
   }
 }
 
-fn save_share(folder: io.Folder, page: Page, log: LogFile, worker: Size) -> List<Piece> {
+fn save_share(
+  folder: io.Folder,
+  page: Page,
+  log: LogFile,
+  batches: [Batch],
+  worker: Size,
+) -> List<Piece> {
   claim before recording.survey(_, limit) { limit == page.scale.warning() }
 
   folder.make_folders("{drafts_name}/{worker}", durable: false)
@@ -95,7 +114,7 @@ fn save_share(folder: io.Folder, page: Page, log: LogFile, worker: Size) -> List
   while Batches.take_job(worker) is some(batch) {
     invariant painter.is_for(page)
 
-    log.each_frame(log.batches[batch], edit buffer, (number, frame) => {
+    log.each_frame(batches[batch], edit buffer, (number, frame) => {
       // The prover can find this by itself, but takes far longer.
       invariant painter.is_for(page)
 

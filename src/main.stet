@@ -1,11 +1,13 @@
 // The command: it checks all of its input, saves a picture of each frame, and prints a summary.
+// An overview saves just the pictures that matter, and prints a table of the sensors.
 import cli
 import io
 import system
 import ./frame_folder { HasFrames }
 import ./layout { MapSize }
-import ./log_file
+import ./log_file { LogFile }
 import ./mesh
+import ./overview { Overview }
 import ./page { Page }
 import ./plan { Plan }
 import ./scale { Scale }
@@ -25,6 +27,7 @@ data Options {
   step: Temperature = 5,   // the width of a band
   size: MapSize = 800,     // pixels along the longer side of the map
   replace: Bool,           // first remove the frames that are in the folder
+  overview: Bool,          // print a row for each sensor, and draw only the frames that matter
 } where low <= high, "--low is above --high", step > 0, "--step has to be more than 0"
 
 Options is cli.Cli {
@@ -56,8 +59,21 @@ fn report_left_out(file: cli.File, line: Int) {
   io.print_error("bandmap: {file}:{line}: {message}")
 }
 
+// Saves the pictures, and returns the header and the rows of the table that goes with them.
+fn draw(options: Options, drawn: Page, log: LogFile) -> (Text, List<Text>) {
+  folder = options.out.path()
+  if not options.overview {
+    return (summary.header, frame_folder.save_all(folder, drawn, log, options.replace, none))
+  }
+
+  whole = Overview.of(log, drawn.plan.sensors.size, drawn.scale.warning())
+  rows = summary.overview_rows(drawn.plan.sensors, whole)
+  _ = frame_folder.save_all(folder, drawn, log, options.replace, whole)
+  (summary.overview_header, [rows])
+}
+
 fn run(options: Options) {
-  claim before frame_folder.save_all(_, drawn, _, may_replace) {
+  claim before frame_folder.save_all(_, drawn, _, may_replace, _) {
     may_replace == options.replace and drawn.scale.warning() == options.warn
   }
 
@@ -79,12 +95,7 @@ fn run(options: Options) {
     )
   }
 
-  rows = frame_folder.save_all(
-    options.out.path(),
-    Page(plan, bands),
-    log,
-    options.replace,
-  ) catch e {
+  (header, rows) = draw(options, Page(plan, bands), log) catch e {
     match e {
       HasFrames(_) =>
         fail Failure.bad_input("{options.out} already has frames, which --replace would remove")
@@ -94,7 +105,7 @@ fn run(options: Options) {
   }
 
   io.with_stdout(add => {
-    add(summary.header)
+    add(header)
     for piece in rows { add(piece) }
   }) catch e {
     fail Failure.write_failed("the summary is incomplete: {e.text()}")

@@ -96,7 +96,7 @@ test "names the file and the line of a mistake" with scenarios {
 }
 
 fn saved_frames() -> List<Int> {
-  [0, 1, 2, 3, 4, 5].filter(n => read_file_bytes("out/frame-00000{n}.png") is not none)
+  List.filled_by(10, n => n).filter(n => read_file_bytes("out/frame-00000{n}.png") is not none)
 }
 
 test "refuses options that make no scale or no map" with scenarios {
@@ -578,5 +578,163 @@ test "in any cell, such a byte is a failed sensor, or else is read as U+FFFD" (
 
     // Only a sensor's name can't be done without.
     expect result.exit_code == if row == 0 and 1 <= column <= 3 { 2 } else { 0 }
+  })
+}
+
+// Overviews
+
+const five_sensors = """
+  sensor,A,0,0
+  sensor,B,10,0
+  sensor,C,0,10
+  sensor,D,10,10
+  sensor,E,20,0
+  triangle,A,B,C
+  triangle,B,D,C
+  triangle,B,E,D
+  """
+
+fn overview_on(pack: Str, readings: Str, options: Str) -> CommandResult {
+  write_file("m.csv", pack)
+  write_file("r.csv", readings)
+  run_command("m.csv r.csv -o out --overview {options}")
+}
+
+fn table_with(rows: [Str]) -> Text {
+  "sensor,first_hot_frame,first_hot_time,hot_frames,peak,peak_frame,peak_time,"
+    + "first_failed_frame,first_failed_time,failed_frames,ending\n"
+    + rows.map(row => "{row}\n").join("")
+}
+
+test "an overview says where a runaway began, how it spread and what burned out" with scenarios {
+  with_tool(() => {
+    readings = """
+      time,A,B,C,D,E
+      0,25,25,25,25,25
+      10,25,30,26,45,OPEN
+      20,26,41,30,75,OPEN
+      30,28,55,38,410.5,OPEN
+      40,33,58,52,390,OPEN
+      50,41,120,64,OPEN,OPEN
+      60,47,180,61,OPEN,OPEN
+      70,45,150,55,OPEN,OPEN
+
+      """
+    expect overview_on(five_sensors, readings, "--size 100") == CommandResult {
+      stdout: table_with([
+        "D,3,20,3,410.5,4,30,6,50,3,burned_out",
+        "B,6,50,3,180,7,60,,,0,working",
+        "C,6,50,2,64,6,50,,,0,working",
+        "A,,,0,47,7,60,,,0,working",
+        "E,,,0,25,1,0,2,10,7,lost",
+      ]),
+    }
+
+    expect saved_frames() == [2, 3, 4, 6]
+  })
+}
+
+test "sensors that were never hot go by their peaks, and then by the mesh's order" with scenarios {
+  with_tool(() => {
+    readings = """
+      time,E,D,C,B,A
+      0,-5,41.50,30,41.5,20
+      1,-3.25,40,60,41.5,20
+      2,-4,41.5,60.0,39,20
+
+      """
+    expect overview_on(five_sensors, readings, "--size 100") == CommandResult {
+      stdout: table_with([
+        "C,,,0,60,2,1,,,0,working",
+        "B,,,0,41.5,1,0,,,0,working",
+        "D,,,0,41.5,1,0,,,0,working",
+        "A,,,0,20,1,0,,,0,working",
+        "E,,,0,-3.25,2,1,,,0,working",
+      ]),
+    }
+
+    expect saved_frames() == [2]
+  })
+}
+
+test "a sensor may fail and work again, go off the scale, or never work" with scenarios {
+  with_tool(() => {
+    readings = """
+      time,A,B,C,D,E
+      0,25,,55,70,NaN
+      1,61,,9.9E37,,30
+      2,,,9.9E37,50,31
+      3,90,-9999,OPEN,,32
+
+      """
+    expect overview_on(five_sensors, readings, "--size 100") == CommandResult {
+      stdout: table_with([
+        "D,1,0,1,70,1,0,2,1,2,lost",
+        "A,2,1,2,90,4,3,3,2,1,working",
+        "C,2,1,2,55,1,0,2,1,3,lost",
+        "E,,,0,32,4,3,1,0,1,working",
+        "B,,,0,,,,1,0,4,lost",
+      ]),
+    }
+
+    expect saved_frames() == [1, 2, 3, 4]
+  })
+}
+
+test "an overview reads a damaged log as any run does, and writes names and times as they came"
+    with scenarios {
+  with_tool(() => {
+    pack =
+      "sensor,A,0,0\nsensor,\"B,1\",10,0\nsensor,C,0,10\nsensor,Lid,10,10\ntriangle,A,\"B,1\",C"
+    lines = [
+      `time,A,"B,1",C,Lid,volts`,
+      `"0,5",45,44,20,45.0004,900`,
+      "",
+      `,46,47,2"0,30,900`,
+      "12:00:01,46,OPEN,21,30,900",
+      "3,999,20,20,20,9",
+    ]
+
+    expect overview_on(pack, lines.join("\r\n"), "--size 100 --warn 45") == CommandResult {
+      stdout: table_with([
+        `Lid,1,"0,5",1,45.001,1,"0,5",,,0,working`,
+        `"B,1",2,,1,47,2,,3,12:00:01,1,burned_out`,
+        "A,2,,2,46,2,,,,0,working",
+        "C,,,0,21,3,12:00:01,2,,1,working",
+      ]),
+      stderr: left_out(6) + "bandmap: ignoring columns that aren't in the mesh: volts\n",
+    }
+
+    expect saved_frames() == [1, 2, 3]
+  })
+}
+
+test "an overview replaces an earlier run's frames only on request, and keeps other files"
+    with scenarios {
+  with_tool(() => {
+    readings = "time,A,B,C\n0,,OPEN,inf\n"
+    write_file("out/frame-000009.png", "an earlier run's")
+    write_file("out/peaks.png", "somebody else's")
+    expect overview_on(triangle, readings, "--size 10")
+      == refusal("out already has frames, which --replace would remove")
+    expect saved_frames() == [9]
+
+    expect overview_on(triangle, readings, "--size 10 --replace") == CommandResult {
+      stdout: table_with([
+        "C,1,0,1,,,,1,0,1,lost",
+        "A,,,0,,,,1,0,1,lost",
+        "B,,,0,,,,1,0,1,lost",
+      ]),
+    }
+
+    expect saved_frames() == [1] and read_file("out/peaks.png") == "somebody else's"
+  })
+}
+
+test "an overview of a log with a mistake writes nothing" with scenarios {
+  with_tool(() => {
+    expect overview_on(triangle, "time,A,B,C\n0,25,25,75\n1,25,25\n2,25,25,25\n", "")
+      == refusal("r.csv:3: expected 4 cells, as in the header, not 3")
+    expect saved_frames() == [] and read_file_bytes("out/frame-peaks.png") is none
   })
 }

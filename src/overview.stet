@@ -81,3 +81,20 @@ pub fn Overview.ranking(self) -> List<Int> {
     (first_hot is none, first_hot else 0, peak is none, -(peak?.temperature.units else 0))
   })
 }
+
+// Returns each frame in which a sensor was first hot or first failed, and the first with the
+// highest peak. They're in no order, and may repeat.
+pub fn Overview.frames_that_matter(self) -> List<Int> {
+  var frames = List<Int>()
+  for past in @histories {
+    if past.hot.first is some(frame) { frames.push(frame) }
+    if past.failed.first is some(frame) { frames.push(frame) }
+  }
+
+  peaks = @histories.filter_map(past => past.peak)
+  if peaks.min_by(peak => (-peak.temperature.units, peak.frame)) is some(highest) {
+    frames.push(highest.frame)
+  }
+
+  frames
+}

@@ -118,3 +118,25 @@ test "the time of a peak isn't kept once there's a higher one" {
   whole = overview_of([List.filled_by(2000, row => "{row + 1}")], 60)
   expect whole.times.keys().sorted() == [61, 2000]
 }
+
+test "the frames that matter are those that a search of each frame finds" (
+  seed: u64,
+  warning: Warning,
+) {
+  columns = any_columns(seed)
+  all = readings_of(columns)
+  highest = all.flatten().filter_map(reading => reading.temperature()).max()
+  var seen = Set<Text>(), expected = Set<Int>()
+  for row in 0..columns[0].size {
+    known = seen.size
+    for sensor, readings in all {
+      if readings[row].is_over(warning.degrees) { seen.add("{sensor} is hot") }
+      if readings[row].has_failed() { seen.add("{sensor} has failed") }
+      if readings[row] is :measured(value) and value == highest { seen.add("the highest peak") }
+    }
+
+    if seen.size > known { expected.add(row + 1) }
+  }
+
+  expect Set.of(overview_of(columns, warning.degrees).frames_that_matter()) == expected
+}
