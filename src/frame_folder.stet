@@ -16,9 +16,9 @@ locked port Batches = Shares { take_job, give_up }
 // its own, since cores that create files in the same one have to take turns.
 const drafts_name = ".bandmap-drafts"
 
-// Saves a picture of each frame, or with an overview of each that matters, on all cores, and
-// returns their rows of the summary in pieces. Fails with HasFrames if there are frames in the
-// folder already, unless it `may_replace` them.
+// Saves a picture of each frame, on all cores, and returns their rows of the summary in pieces.
+// Given an overview, it saves just the frames that matter, and then the map of peaks. Fails with
+// HasFrames if there are frames in the folder already, unless it `may_replace` them.
 pub fn save_all(
   path: Path,
   page: Page,
@@ -73,7 +73,23 @@ pub fn save_all(
 
 fn save_pictures(folder: io.Folder, page: Page, log: LogFile, whole: Overview?) -> List<Text> {
   found = whole else return save_on_all_cores(folder, page, log, log.batches)
-  save_on_all_cores(folder, page, log, log.batches_of(found.frames_that_matter()))
+  pieces = save_on_all_cores(folder, page, log, log.batches_of(found.frames_that_matter()))
+  var painter = Painter(page)
+  painter.draw_peaks(page, found.peaks())
+  save_picture(folder, open_drafts(folder, 0), peaks_name, painter.png_file())
+  pieces
+}
+
+fn open_drafts(folder: io.Folder, worker: Size) -> io.Folder {
+  folder.make_folders("{drafts_name}/{worker}", durable: false)
+  folder.subfolder("{drafts_name}/{worker}")
+}
+
+fn save_picture(folder: io.Folder, drafts: io.Folder, name: Str, picture: [u8]) {
+  file = drafts.create_new("frame", replacing: none)
+  file.write_at(0, picture)
+  file.close()
+  drafts.rename_new("frame", name, durable: false, into: folder)
 }
 
 // The summary's rows for one batch.
@@ -105,8 +121,7 @@ fn save_share(
 ) -> List<Piece> {
   claim before recording.survey(_, limit) { limit == page.scale.warning() }
 
-  folder.make_folders("{drafts_name}/{worker}", durable: false)
-  drafts = folder.subfolder("{drafts_name}/{worker}")
+  drafts = open_drafts(folder, worker)
   var painter = Painter(page)
   var buffer = List<u8>()
   var rows = summary.new_rows()
@@ -121,11 +136,7 @@ fn save_share(
       survey = recording.survey(frame.readings, page.scale.warning())
       counts = painter.draw(page, number, frame, survey)
       summary.add_row(edit rows, page.plan.sensors, number, frame.time, counts, survey)
-
-      file = drafts.create_new("frame", replacing: none)
-      file.write_at(0, painter.png_file())
-      file.close()
-      drafts.rename_new("frame", frame_name(number), durable: false, into: folder)
+      save_picture(folder, drafts, frame_name(number), painter.png_file())
     })
 
     pieces.push(Piece { batch, rows: rows.take_text() })

@@ -57,6 +57,19 @@ pub fn History.ending(self) -> Ending {
   }
 }
 
+// The reading that the map of peaks draws for this sensor. Only one that's off the scale gets both
+// a ring and a cross, so that stands for any sensor that has been hot and has failed.
+pub fn History.shown(self) -> Packed {
+  if @failed.count == 0 { return @highest() }
+  if @hot.count > 0 { temperature.packed_off_scale } else { temperature.packed_failed }
+}
+
+// A reading that's off the scale is above any other, and a failed one is below.
+pub fn History.highest(self) -> Packed {
+  if @was_off_scale { return temperature.packed_off_scale }
+  if @peak is some(peak) { i32(peak.temperature.units) } else { temperature.packed_failed }
+}
+
 fn Occurrences.add(edit self, frame: Size) {
   if @first is none { @first = frame }
   @count += 1

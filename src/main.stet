@@ -27,7 +27,7 @@ data Options {
   step: Temperature = 5,   // the width of a band
   size: MapSize = 800,     // pixels along the longer side of the map
   replace: Bool,           // first remove the frames that are in the folder
-  overview: Bool,          // print a row for each sensor, and draw only the frames that matter
+  overview: Bool,          // list the sensors, and draw only their peaks and the frames that matter
 } where low <= high, "--low is above --high", step > 0, "--step has to be more than 0"
 
 Options is cli.Cli {

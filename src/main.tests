@@ -4,6 +4,7 @@ import server/scenarios {
   CommandResult, check_concurrent, read_file, read_file_bytes, run_command, write_file,
 }
 import ./canvas { Canvas }
+import ./ink
 import ./reader
 import ./recording
 
@@ -606,6 +607,34 @@ fn table_with(rows: [Str]) -> Text {
     + rows.map(row => "{row}\n").join("")
 }
 
+fn peaks_picture() -> Canvas {
+  reader.decode(read_file_bytes("out/frame-peaks.png") else panic("the run succeeded"))
+}
+
+// The sensors that have each mark, and the triangles that have a band in their middle.
+data Seen { rings: Text = "", crosses: Text = "", bands: List<Text> = [] }
+
+// Reads a map of the five sensors at size 100.
+fn read_map(picture: Canvas) -> Seen {
+  var seen = Seen {}
+  for (name, x, y) in [
+    ("A", 16, 118),
+    ("B", 66, 118),
+    ("C", 16, 69),
+    ("D", 66, 69),
+    ("E", 115, 118),
+  ] {
+    if reader.has_ring(picture, x, y) { seen.rings.add(name) }
+    if reader.has_cross(picture, x, y) { seen.crosses.add(name) }
+  }
+
+  for (name, x, y) in [("ABC", 32, 102), ("BDC", 49, 85), ("BED", 82, 102)] {
+    if ink.is_band(picture.row(y)[x]) { seen.bands.push(name) }
+  }
+
+  seen
+}
+
 test "an overview says where a runaway began, how it spread and what burned out" with scenarios {
   with_tool(() => {
     readings = """
@@ -631,6 +660,10 @@ test "an overview says where a runaway began, how it spread and what burned out"
     }
 
     expect saved_frames() == [2, 3, 4, 6]
+    picture = peaks_picture()
+    expect reader.caption_of(picture)
+      == ["PEAKS OF 8 FRAMES", "1,131 PIXELS OVER 60°C  MAX 410.5°C"]
+    expect read_map(picture) == Seen { rings: "BCD", crosses: "DE", bands: ["ABC"] }
   })
 }
 
@@ -654,6 +687,9 @@ test "sensors that were never hot go by their peaks, and then by the mesh's orde
     }
 
     expect saved_frames() == [2]
+    picture = peaks_picture()
+    expect reader.caption_of(picture) == ["PEAKS OF 3 FRAMES", "0 PIXELS OVER 60°C  MAX 60°C"]
+    expect read_map(picture) == Seen { bands: ["ABC", "BDC", "BED"] }
   })
 }
 
@@ -678,6 +714,9 @@ test "a sensor may fail and work again, go off the scale, or never work" with sc
     }
 
     expect saved_frames() == [1, 2, 3, 4]
+    picture = peaks_picture()
+    expect reader.caption_of(picture) == ["PEAKS OF 4 FRAMES", "0 PIXELS OVER 60°C  MAX OFF SCALE"]
+    expect read_map(picture) == Seen { rings: "ACD", crosses: "ABCDE" }
   })
 }
 
@@ -706,6 +745,8 @@ test "an overview reads a damaged log as any run does, and writes names and time
     }
 
     expect saved_frames() == [1, 2, 3]
+    expect reader.caption_of(peaks_picture())
+      == ["PEAKS OF 3 FRAMES", "0 PIXELS OVER 45°C  MAX 47°C"]
   })
 }
 
@@ -728,6 +769,17 @@ test "an overview replaces an earlier run's frames only on request, and keeps ot
     }
 
     expect saved_frames() == [1] and read_file("out/peaks.png") == "somebody else's"
+    expect reader.caption_of(peaks_picture())
+      == ["PEAKS OF 1 FRAME", "0 PIXELS OVER 60°C  MAX OFF SCALE"]
+  })
+}
+
+test "a map of peaks counts the frames that aren't drawn, and may have no maximum" with scenarios {
+  with_tool(() => {
+    expect overview_on(triangle, "time,A,B,C\n" + "0,,,\n".repeat(1000), "--size 10").exit_code == 0
+    expect saved_frames() == [1]
+    expect reader.caption_of(peaks_picture())
+      == ["PEAKS OF 1,000 FRAMES", "0 PIXELS OVER 60°C  MAX UNKNOWN"]
   })
 }
 

@@ -4,7 +4,7 @@ import cores
 import ./history { History }
 import ./log_file { Batch, LogFile }
 import ./recording { Frame }
-import ./temperature { Temperature }
+import ./temperature { Packed, Temperature }
 
 // The histories are in the order of the mesh's sensors. `times` has just the frames that they name.
 pub type Overview {
@@ -97,4 +97,16 @@ pub fn Overview.frames_that_matter(self) -> List<Int> {
   }
 
   frames
+}
+
+// The map of peaks is drawn from `shown`. Its caption's maximum comes from `highest`, since the map
+// doesn't show the peak of a sensor that failed.
+pub data Peaks { frames: Size, shown: List<Packed>, highest: List<Packed> }
+
+pub fn Overview.peaks(self) -> Peaks {
+  Peaks {
+    frames: @frames,
+    shown: @histories.map(past => past.shown()),
+    highest: @histories.map(past => past.highest()),
+  }
 }

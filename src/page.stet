@@ -11,6 +11,7 @@ import ./map_runs { Counts, MapRuns, Rows, Sheet }
 import ./mark_runs { MarkRuns, is_marked_right }
 import ./marks
 import ./model { Pixel }
+import ./overview { Peaks }
 import ./plan { Plan }
 import ./png
 import ./recording { Frame, Survey }
@@ -133,11 +134,31 @@ pub fn Painter.draw(edit self, page: Page, number: Int, frame: Frame, survey: Su
   proved require @is_for(page)
   claim @is_for(page) and page.has_counts(frame.readings, result)
 
+  @draw_titled(page, "frame {number}  time {frame.time}", frame.readings, survey)
+}
+
+pub fn Painter.draw_peaks(edit self, page: Page, peaks: Peaks) {
+  proved require @is_for(page)
+
+  survey = recording.survey(peaks.highest, page.scale.warning())
+  _ = @draw_titled(page, "peaks of {peaks.frames.with_noun("frame")}", peaks.shown, survey)
+}
+
+fn Painter.draw_titled(
+  edit self,
+  page: Page,
+  title: Str,
+  readings: [Packed],
+  survey: Survey,
+) -> Counts {
+  proved require @is_for(page)
+  claim @is_for(page) and page.has_counts(readings, result)
+
   // The caption has the counts, so it's drawn last.
-  counts = @draw_body(page, frame.readings)
+  counts = @draw_body(page, readings)
   png.begin(edit @caption, page.header)
   for _ in 0..margin { @caption.append(page.blank_row) }
-  page.add_text(edit @caption, "frame {number}  time {frame.time}", edit @lined)
+  page.add_text(edit @caption, title, edit @lined)
   page.add_text(edit @caption, findings(survey, counts, page.scale.warning()), edit @lined)
   @file.prepend(@caption)
   png.finish(edit @file, page.header)
