@@ -159,21 +159,23 @@ test "a picture numbered 0 is somebody else's, since frames count from 1" with s
 test "a file that takes a frame's name during a run isn't replaced" with scenarios {
   with_tool(() => {
     write_file("one", "time,A,B,C,D\n0,1,2,3,4\n")
-    operation = each(1..=60)
+    (name, option, last) =
+      each(("out/frame-000001.png", "", 60), ("out/frame-peaks.png", "--overview", 80))
+    operation = each(1..=last)
     (result, was_free) = sim.pause_at_file_operation(
       operation,
       1m,
-      () => run_command("mesh one -o out --size 2"),
+      () => run_command("mesh one -o out --size 2 {option}"),
       _ => {
-        is_free = saved_frames() == []
-        if is_free { write_file("out/frame-000001.png", "mine") }
+        is_free = read_file_bytes(name) is none
+        if is_free { write_file(name, "mine") }
         is_free
       },
     )
 
-    if operation == 60 { expect was_free is none }  // So no operation was left out.
+    if operation == last { expect was_free is none }  // So no operation was left out.
     if was_free == true {
-      expect read_file("out/frame-000001.png") == "mine"
+      expect read_file(name) == "mine"
       expect result.exit_code is 2 | 3 and result.stdout == ""
     } else {
       expect result.exit_code == 0
@@ -186,6 +188,16 @@ test "two runs into one folder never mix their frames" with scenarios {
     write_file("one", "time,A,B,C,D\n0,1,2,3,4\n")
     write_file("two", "time,A,B,C,D\n0,70,70,70,70\n1,70,70,70,70\n")
     check_concurrent("mesh two -o out --size 2", "mesh one -o out --size 2 {each("", "--replace")}")
+  })
+}
+
+test "nor do they if either is an overview" with scenarios {
+  with_tool(() => {
+    write_file("one", "time,A,B,C,D\n0,1,2,3,4\n")
+    write_file("two", "time,A,B,C,D\n0,50,50,50,50\n1,70,70,70,70\n")
+    (first, second) =
+      each(("--overview", ""), ("--overview", "--replace"), ("", "--overview --replace"))
+    check_concurrent("mesh two -o out --size 2 {first}", "mesh one -o out --size 2 {second}")
   })
 }
 
@@ -206,24 +218,27 @@ test "the drafts that a stopped run left are cleared away" with scenarios {
   })
 }
 
-fn pictures() -> List<List<u8>> {
-  [1, 2, 3].filter_map(n => read_file_bytes("out/frame-00000{n}.png"))
-}
+const picture_names = [
+  "out/frame-000001.png", "out/frame-000002.png", "out/frame-000003.png", "out/frame-peaks.png",
+]
+
+fn pictures() -> List<List<u8>> { picture_names.filter_map(name => read_file_bytes(name)) }
 
 const replacing = "mesh log -o out --size 2 --replace"
 
-fn with_old_frames(scene: fn()) {
+// Passes `scene` a command that replaces them, with or without an overview.
+fn with_old_frames(scene: fn(Str)) {
   with_tool(() => {
     write_file("log", "time,A,B,C,D\n0,70,70,70,70\n1,1,2,3,4\n")
-    for n in 1..=3 { write_file("out/frame-00000{n}.png", "old") }
-    scene()
+    for name in picture_names { write_file(name, "old") }
+    scene("{replacing} {each("", "--overview")}")
   })
 }
 
 test "whatever fails, even the power, no old frame is left among new ones" with scenarios {
   set_time_limit(120s)
-  with_old_frames(() => {
-    _ = simulate(() => run_command(replacing))
+  with_old_frames(command => {
+    _ = simulate(() => run_command(command))
     left = pictures()
     old_count = left.count(picture => picture == "old".bytes)
     expect old_count == 0 or old_count == left.size
@@ -234,12 +249,12 @@ test "whatever fails, even the power, no old frame is left among new ones" with 
 test "a kill or a failing disk leaves only whole frames, and another run finishes the work"
     with scenarios {
   set_time_limit(120s)
-  with_old_frames(() => {
-    (finished, whole) = (run_command(replacing), pictures())
-    result = simulate(except: [:power_loss], () => run_command(replacing))
+  with_old_frames(command => {
+    (finished, whole) = (run_command(command), pictures())
+    result = simulate(except: [:power_loss], () => run_command(command))
     expect pictures().all(picture => whole.has(picture))
     if result.exit_code == 0 { expect result == finished and pictures() == whole }
-    expect run_command(replacing) == finished and pictures() == whole
+    expect run_command(command) == finished and pictures() == whole
   })
 }
 
@@ -788,5 +803,83 @@ test "an overview of a log with a mistake writes nothing" with scenarios {
     expect overview_on(triangle, "time,A,B,C\n0,25,25,75\n1,25,25\n2,25,25,25\n", "")
       == refusal("r.csv:3: expected 4 cells, as in the header, not 3")
     expect saved_frames() == [] and read_file_bytes("out/frame-peaks.png") is none
+  })
+}
+
+fn is_striped(color: u8) -> Bool { color == ink.light_stripe or color == ink.dark_stripe }
+
+// Most of the readings work, so that the map of peaks often has bands.
+fn any_log(count: Int) -> Text {
+  var text = "time,A,B,C,D,E\n"
+  for row in 0..count {
+    cells = List.filled_by(5, _ => {
+      if Sim.below(15) == 0 { "{sim.one_of(["OPEN", "9.9E37"])}" } else { "{15 + Sim.below(56)}" }
+    })
+
+    text.add("{row},{cells.join(",")}\n")
+  }
+
+  text
+}
+
+test "an overview's frames are an ordinary run's, and its map of peaks hides the heat of none" (
+  count: Few,
+) with scenarios {
+  set_time_limit(120s)
+  with_tool(() => {
+    expect overview_on(five_sensors, any_log(count), "--size 100").exit_code == 0
+    expect run_command("m.csv r.csv -o all --size 100").exit_code == 0
+    expect saved_frames().all(number => picture_in("out", number) == picture_in("all", number))
+
+    peaks = peaks_picture()
+    ringed = read_map(peaks).rings
+    for number in 1..=count {
+      frame = reader.decode(picture_in("all", number) else panic("the run succeeded"))
+      expect read_map(frame).rings.bytes.all(name => ringed.bytes.has(name))
+      for y in 69..119 {
+        for x in 16..116 {
+          (peak, color) = (peaks.row(y)[x], frame.row(y)[x])
+          if ink.is_band(peak) {
+            expect not is_striped(color) and not (ink.is_band(color) and color / 2 > peak / 2)
+          }
+        }
+      }
+    }
+  })
+}
+
+test "whenever the log changes, an overview is all of one version, or else ends with 3"
+    with scenarios {
+  set_time_limit(120s)
+  with_tool(() => {
+    command = "{replacing} --overview"
+    before = "time,A,B,C,D\n0,25,25,25,25\n1,25,75,25,25\n2,25,25,25,25\n"
+    after = "time,A,B,C,D\n5,25,25,25,25\n6,35,35,65,35\n7,95,25,25,??\n"
+    outcomes = [before, after].map(version => {
+      write_file("log", version)
+      (run_command(command), pictures())
+    })
+
+    var stopped = 0, operation = 0
+    loop {
+      operation += 1
+      write_file("log", before)
+      (result, changed) = sim.pause_at_file_operation(
+        operation,
+        1m,
+        () => run_command(command),
+        _ => write_file("log", after),
+      )
+      if changed is none { break }
+      if outcomes.has((result, pictures())) { continue }
+      expect result == CommandResult {
+        exit_code: 3,
+        stderr: "bandmap: the frames are incomplete: log: it has changed since it was read\n",
+      }
+
+      stopped += 1
+    }
+
+    expect stopped > 0
   })
 }
