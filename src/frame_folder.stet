@@ -85,7 +85,8 @@ fn open_drafts(folder: io.Folder, worker: Size) -> io.Folder {
   folder.subfolder("{drafts_name}/{worker}")
 }
 
-fn save_picture(folder: io.Folder, drafts: io.Folder, name: Str, picture: [u8]) {
+// Unless this is inline, the prover can't follow `save_all`'s sync as far as the rename.
+inline fn save_picture(folder: io.Folder, drafts: io.Folder, name: Str, picture: [u8]) {
   file = drafts.create_new("frame", replacing: none)
   file.write_at(0, picture)
   file.close()
