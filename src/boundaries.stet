@@ -7,6 +7,7 @@ import masks
 import ./exact { Line }
 import ./floats { fine, unit }
 import ./geometry { Side, band_at, is_below, is_cut, is_past_cut, right_side }
+import ./history
 import ./ink
 import ./model { Pixel, Probe, Trio, area, center }
 import ./plan { Face, Plan, Point, Rim, Sides, has_side, next }
@@ -114,6 +115,34 @@ pub proof fn Scene.shows_no_false_color(self, color: u8, pixel: Pixel) {
 
     if band < edges.size {
       model.no_false_color(@trio(face.corners), edges[band].units, @center_of(pixel))
+    }
+  }
+}
+
+// The map of peaks hides no heat: wherever it has a band, a frame has that band or a cooler one.
+pub proof fn Scene.hides_no_heat(self, color: u8, frame: Scene, in_frame: u8, pixel: Pixel) {
+  require identical(frame.plan, @plan), frame.scale == @scale, frame.readings.size == @readings.size
+  require every n, shown in @readings {
+    history.hides_no_heat(shown, frame.readings[n], @scale.warning())
+  }
+
+  require @shows(color, pixel), frame.shows(in_frame, pixel)
+  require @is_on_map(pixel.column, pixel.row), ink.is_band(color)
+  claim ink.is_band(in_frame) and in_frame <= color
+
+  prove every face in @plan.faces { frame.covers(face, pixel) == @covers(face, pixel) }
+  prove every face in @plan.faces {
+    if @covers(face, pixel) { in_frame <= color }
+  } by {
+    prove frame.is_known(face) and frame.suits(in_frame, face, pixel)
+    if in_frame > color {
+      model.cooler_corners(
+        frame.trio(face.corners),
+        @scale.edges[in_frame / 2 - 1].units,
+        @trio(face.corners),
+        @scale.edges[color / 2].units,
+        @center_of(pixel),
+      )
     }
   }
 }

@@ -79,6 +79,16 @@ pub proof fn no_false_color(trio: Trio, limit: Int, at: Place) {
   }
 }
 
+// Cooling a triangle's corners, or raising the limit, takes no point inside it further over.
+pub proof fn cooler_corners(cool: Trio, limit: Int, warm: Trio, warm_limit: Int, at: Place) {
+  require cool.a.at == warm.a.at, cool.b.at == warm.b.at, cool.c.at == warm.c.at
+  require is_inside(warm.a.at, warm.b.at, warm.c.at, at), warm_limit <= limit
+  require cool.a.reading <= warm.a.reading,
+    cool.b.reading <= warm.b.reading,
+    cool.c.reading <= warm.c.reading
+  claim cool.excess(limit, at) <= warm.excess(warm_limit, at)
+}
+
 // No pixel is counted twice: of the two triangles that share a side, a point is within just one.
 pub proof fn sides_are_shared_out(start: Place, end: Place, at: Place) {
   require start != end

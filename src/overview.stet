@@ -42,6 +42,9 @@ fn read_stretch(log: LogFile, batches: [Batch], blank: [History]) -> Stretch {
 
 fn Stretch.add(edit self, frame: Frame) {
   require frame.readings.size == @histories.size
+  claim @histories.size == old @histories.size and every sensor, past in @histories {
+    past.readings == (old @histories)[sensor].readings + [frame.readings[sensor]]
+  }
 
   for sensor, reading in frame.readings { @histories[sensor].add(reading) }
   @times.push(frame.time)
@@ -49,6 +52,9 @@ fn Stretch.add(edit self, frame: Frame) {
 
 fn Overview.append(edit self, later: Stretch) {
   require later.histories.size == @histories.size
+  claim @histories.size == old @histories.size and every sensor, past in @histories {
+    past.readings == (old @histories)[sensor].readings + later.histories[sensor].readings
+  }
 
   for sensor, next in later.histories { @histories[sensor].append(next) }
   var times = Map<Size, Text>()
@@ -85,6 +91,11 @@ pub fn Overview.ranking(self) -> List<Int> {
 // Returns each frame in which a sensor was first hot or first failed, and the first with the
 // highest peak. They're in no order, and may repeat.
 pub fn Overview.frames_that_matter(self) -> List<Int> {
+  claim every past in @histories {
+    (if past.hot.first is some(frame) { result.has(frame) })
+      and (if past.failed.first is some(frame) { result.has(frame) })
+  }
+
   var frames = List<Int>()
   for past in @histories {
     if past.hot.first is some(frame) { frames.push(frame) }
@@ -104,6 +115,12 @@ pub fn Overview.frames_that_matter(self) -> List<Int> {
 pub data Peaks { frames: Size, shown: List<Packed>, highest: List<Packed> }
 
 pub fn Overview.peaks(self) -> Peaks {
+  claim result.shown.size == @histories.size and every sensor, past in @histories {
+    every reading in past.readings {
+      history.hides_no_heat(result.shown[sensor], reading, past.warning)
+    }
+  }
+
   Peaks {
     frames: @frames,
     shown: @histories.map(past => past.shown()),
