@@ -24,10 +24,37 @@ That writes frame-000001.png to frame-000200.png, and a summary to search for th
 | `--warn DEGREES` | 60 | The warning temperature, in °C. It's always an edge between bands |
 | `--low`, `--high`, `--step` | 20, 80, 5 | The other edges, for up to 64 bands |
 | `--size PIXELS` | 800 | The longer side of the map, up to 8192 |
-| `--replace` | | First remove the folder's frames. Without it, a folder that has any is refused |
+| `--replace` | | First remove the folder's frames, which include frame-peaks.png. Without it, a folder that has any is refused |
+| `--overview` | | Sum up the whole test, as below |
 
 It exits with 2 for a mistake in the options or the input, before it writes anything, and with 3 if
 it couldn't write, or the readings changed while it drew them.
+
+## An overview of the whole test
+
+`--overview` shows where a runaway began, how it spread and which sensors burned out. In place of
+the summary, it prints a row for each sensor:
+
+    sensor,first_hot_frame,first_hot_time,hot_frames,peak,peak_frame,peak_time,first_failed_frame,first_failed_time,failed_frames,ending
+    D,3,20,3,410.5,4,30,6,50,3,burned_out
+    B,6,50,3,180,7,60,,,0,working
+    E,,,0,25,1,0,2,10,7,lost
+
+- `peak` is the highest working reading, with the first frame that has it. A reading that's off the
+  scale is both hot and failed. What never happened leaves its cells empty, but a count is 0.
+- `ending` is `working` if the sensor works in the last frame. Otherwise it's `burned_out` if its
+  last working reading was over the warning, and else `lost`.
+- Rows go by first hot frame, then by higher peak, and then by the mesh's order. Those with no hot
+  frame, or no peak, come after those with one.
+
+It draws only the frames in which some sensor is first hot or first failed, and the first frame with
+the table's highest peak. Each has the name and the pixels that an ordinary run gives it.
+
+It also writes frame-peaks.png, a map of every sensor's peak. A sensor that was ever hot has a ring.
+One that ever failed has no sure peak, so it has a cross, and its triangles are unknown. The
+caption's MAX is OFF SCALE if any reading was, or else the table's highest peak, or else UNKNOWN.
+
+**The peaks needn't have come at one moment,** so the pack may never have looked like this map.
 
 ## Speed
 
@@ -38,6 +65,8 @@ sensors, in 60 MB. On four cores with AVX-512, and a fifth to a third slower wit
 |-|-|-|-|
 | The default size | 0.7 to 1.0 s | 9 MB | 470 MB |
 | `--size 1920` | 1.0 to 1.4 s | 9 MB | 940 MB |
+
+An overview of that log draws 615 pictures, in about a fifth of the time at the default size.
 
 The work depends on how often the ink changes along the rows, and not on the number of pixels. So
 the worst input has narrow triangles that each span many bands: 100,000 sensors of random readings
@@ -118,10 +147,25 @@ Those proofs stop in three places:
   is handed over is only tested, and so are the compression, the PNG file, the colors, the pattern of
   the stripes, and the printing of the counts.
 
+**Proved of an overview,** for any number of readings:
+- A sensor's counts of hot and failed frames, the first of each, its peak, the peak's frame and its
+  ending are exact for the readings that it was given, however they were split among the cores.
+- On the map of peaks, a sensor has a ring if any of those readings was hot, and counts as failed if
+  any had failed. Wherever that map has a band, a frame of those readings has the same band or a
+  cooler one, but for marks. This builds on the pictures' proofs, and stops where they do.
+
+That each sensor is given every row's reading, once and in order, is only tested. So are the table's
+times, order and printing, which frames are drawn, and that the peaks are what's handed to the
+drawing. The table is compared with a plain version on generated logs, and with one in Python on
+10,000 rows of 1,000 sensors and on 1,100,000 rows of three. That the table and the pictures come
+from the same readings is checked at run time, by a 32-bit checksum of each batch of rows, and is
+tested by changing the log before each file operation.
+
 **Also proved:**
 - Nothing is removed but the program's own folder of drafts and, with `--replace`, whatever has a
-  frame's name. A finished picture only ever gets a frame's name, and by a call that replaces
-  nothing. (On a disk that has neither that call nor hard links, the library looks and then renames.)
+  frame's name, which frame-peaks.png is. A finished picture only ever gets a frame's name, and by a
+  call that replaces nothing. (On a disk that has neither that call nor hard links, the library
+  looks and then renames.)
 - The fast reader of a row gives each cell the reading that the plain reader does. A number written
   like 9999.999 or -99.999, or with fewer digits, is read exactly.
 - A cell with a quote or a byte that isn't ASCII inside it is never read as a temperature. Finding
