@@ -1,8 +1,10 @@
 # Notes
 
 ## Open questions about the spec
-- **Does the count in the map of peaks' caption have commas?** It has, as in PEAKS OF 10,000 FRAMES,
-  like the count of pixels below it. A frame's own number has none.
+- **Should `--skip-missed` leave out a row in which no sensor works, but one is off the top of the
+  scale?** It keeps that row. The ticket leaves out each row in which every sensor has failed, but
+  9.9E37 or inf is hot as well as failed, and rule 4 says that it's always marked. It may be the
+  only sign of a runaway. So if a logger writes 9.9E37 for a missed scan, that's still a frame.
 
 ## Rules that must always hold
 1. Every pixel's band is the band of the temperature interpolated at that pixel's center.
@@ -17,8 +19,10 @@
 9. The map of peaks hides no heat. A sensor that's ringed in any frame, drawn or not, is ringed on
    it. Wherever it shows a band, no frame has a hotter band or an unknown pixel.
 10. The overview's table is exact, however long the log: it agrees with every frame of an ordinary
-    run.
+    run that has the same options.
 11. An overview's table and pictures come from the same readings, even if the log changes.
+12. A row in which any sensor works is never left out as a missed scan.
+13. Without `--skip-missed`, no row is left out as a missed scan.
 
 ## Other rules
 - A temperature exactly at the warning isn't over it. Likewise, one exactly on the edge between two
@@ -26,6 +30,10 @@
 - A sensor has failed if its reading isn't a number from -273.15 to 10,000. So 0 or -99 is believed.
 - A reading that's off the top of the scale, such as 9.9E37, is both failed and hot: its triangles
   are unknown, and it's marked as over the limit.
+- A missed scan is a row in which every sensor of the mesh has failed, and none is off the top of
+  the scale. `--skip-missed` leaves it out and names its line, and it isn't a frame.
+- Missed scans are named once the whole log has been checked. So they come after the message about a
+  last line with no line break, and none is named if a row gets the log refused.
 - A column that isn't in the mesh is ignored, however high it reads, and is named on standard error
   if it has a name.
 - Readings are kept to 0.001°C, and further digits round up, so one that's over the limit stays over.
@@ -40,6 +48,8 @@
 - Bytes that begin a UTF-8 character and don't finish it are read as one U+FFFD between them.
 - Frames are numbered in the order of their rows. The time is only a label, and may be any text. In
   the picture it's in capitals, with ? for a character the font lacks, and is cut with ... to fit.
+- The count in the map of peaks' caption has commas, as in PEAKS OF 10,000 FRAMES. A frame's own
+  number has none.
 - A line is one pixel wide, on the warmer side, in a dark shade of that pixel's own band.
 - Marks cover the pixels under them, and rings cover crosses. Covered pixels are still counted.
 - Unknown pixels aren't counted as hot, even next to a hot sensor.
