@@ -51,7 +51,7 @@ pub fn open(path: Path, sensors: [Sensor], on_left_out: fn(Int)) -> LogFile {
 
   header_bytes = source.read_header()
   header = Header.parse(header_bytes, sensors)
-  batches = source.check_rows(header_bytes.size, header)
+  batches = source.check_rows(header_bytes, header)
   if batches.is_empty() { fail recording.no_frames() }
   LogFile { source, header, batches }
 }
@@ -67,40 +67,39 @@ fn Source.read_header(self) -> List<u8> {
   bytes
 }
 
-type Checked = sound(Batch) | damaged(BadRow)
+type Checked = sound(Batch, new_lines: Size) | damaged(BadRow)
 
-// Checks the lines from this offset on, on all cores, and returns the batches that have rows. Fails
+// Checks the lines after the header, on all cores, and returns the batches that have rows. Fails
 // with the first mistake, whichever core finds one first.
-fn Source.check_rows(self, start: Size, header: Header) -> List<Batch> {
-  size = batch_size(@size())
+fn Source.check_rows(self, header_bytes: [u8], header: Header) -> List<Batch> {
+  (start, size) = (header_bytes.size, batch_size(@size()))
   offsets = List.filled_by((@size() - start).ceil_div(size), number => start - 1 + number * size)
-  var batches = List<Batch>(), frames: Size = 0
+  var batches = List<Batch>(), frames: Size = 0, line = header_bytes.count(byte => byte == '\n')
   for checked in cores.map(offsets, from => @check_lines(from, min(from + size, @size()), header)) {
     match checked {
-      :sound(batch) => {
+      :sound(batch, new_lines) => {
         if batch.rows > 0 { batches.push(Batch { ..batch, first_frame: frames + 1 }) }
         frames += batch.rows
+        line += new_lines
       }
-      :damaged(row) => fail Mistake { line: @line_at(row.offset), message: row.message }
+      :damaged(row) => fail Mistake { line: line + row.index, message: row.message }
     }
   }
 
   batches
 }
 
-// Checks the lines that follow the line breaks between two offsets. A mistake's offset is in the
-// whole file.
+// Checks the lines that follow the line breaks between two offsets. The batch begins with the first
+// of those breaks, so its line 0 is blank, and is really the end of the line before.
 fn Source.check_lines(self, from: Size, to: Size, header: Header) -> Checked {
   var buffer = List<u8>()
   @read_onto(from, to - from, edit buffer)
   skipped = buffer.find_or_end('\n')
   if skipped < buffer.size { @read_past_line(to, edit buffer) }
   (start, lines) = (from + skipped, buffer[skipped..])
-  rows = header.count_rows(lines) catch row {
-    return :damaged(BadRow { ..row, offset: start + row.offset })
-  }
-
-  :sound(Batch { start, size: lines.size, checksum: crc.crc32c(0, lines), rows })
+  contents = header.check(lines) catch row { return :damaged(row) }
+  batch = Batch { start, size: lines.size, checksum: crc.crc32c(0, lines), rows: contents.frames }
+  :sound(batch, if lines.is_empty() { 0 } else { contents.lines - 1 })
 }
 
 fn Source.size(self) -> Size {

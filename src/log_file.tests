@@ -70,6 +70,12 @@ test mistake_in {
   "time,A,B\n0,\"1\r\",2\n" => "2: a CR isn't followed by an LF"
 }
 
+test "a mistake's line is counted past blank lines, and rows that are longer than a batch" {
+  rows = "0,1,2\r\n\n{"7".repeat(each(1, 255, 256, 3000))},1,2\n".repeat(100)
+  expect mistake_in("\n\"time\n(s)\",A,B\n{rows}1,1\n")
+    == "304: expected 3 cells, as in the header, not 2"
+}
+
 // The plain version, which gives the header to the library's reader, and then takes each line
 // alone.
 fn plain_frames(bytes: [u8]) -> List<Frame> {

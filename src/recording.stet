@@ -69,16 +69,19 @@ fn parse_header(row: [Text], sensors: [Sensor], line: Int) -> Header {
   Header { width: row.size, columns, ignored }
 }
 
-// A mistake in the line that begins at this offset of a batch.
-pub data BadRow { offset: Size, message: Text }
+// A mistake in the line that has this index in a batch.
+pub data BadRow { index: Size, message: Text }
+
+// What a batch holds. `lines` counts the blank ones too.
+pub data Contents { lines: Size, frames: Size }
 
 // Fails with the batch's first mistake, if it has any.
-pub fn Header.count_rows(self, batch: [u8]) -> Size {
-  var count: Size = 0
-  each_line(batch, (offset, line) => {
+pub fn Header.check(self, batch: [u8]) -> Contents {
+  var frames: Size = 0
+  lines = each_line(batch, (index, line) => {
     (commas, is_unusual) = count_commas(line)
     if is_unusual and line.has('\r') {
-      fail BadRow { offset, message: "{csv.ErrorKind.bare_cr.message()}" }
+      fail BadRow { index, message: "{csv.ErrorKind.bare_cr.message()}" }
     }
 
     // With a cell too few or too many, readings could land on the wrong sensors.
@@ -89,18 +92,19 @@ pub fn Header.count_rows(self, batch: [u8]) -> Size {
     }
 
     if width != @width {
-      fail BadRow { offset, message: "expected {@width} cells, as in the header, not {width}" }
+      fail BadRow { index, message: "expected {@width} cells, as in the header, not {width}" }
     }
 
-    count += 1
+    frames += 1
   })
 
-  count
+  Contents { lines, frames }
 }
 
-// Calls `handle` with each line that isn't blank, without its LF or CR LF, and with its offset.
-fn each_line<E>(batch: [u8], handle: fn(Size, [u8]) fails E) {
-  var at: Size = 0
+// Calls `handle` with each line that isn't blank, without its LF or CR LF, and with its index
+// among all the lines. Returns how many of those there are.
+fn each_line<E>(batch: [u8], handle: fn(Size, [u8]) fails E) -> Size {
+  var at: Size = 0, count: Size = 0
   while at < batch.size {
     end = at + batch[at..].find_or_end('\n')
     line = if end < batch.size and end > at and batch[end - 1] == '\r' {
@@ -109,9 +113,12 @@ fn each_line<E>(batch: [u8], handle: fn(Size, [u8]) fails E) {
       batch[at..end]
     }
 
-    if not line.is_empty() { handle(at, line) }
+    if not line.is_empty() { handle(count, line) }
     at = end + 1
+    count += 1
   }
+
+  count
 }
 
 // Also returns whether there's any byte that might be a quote or a CR.
@@ -130,7 +137,7 @@ simd fn count_commas(line: [u8]) -> (Int, Bool) {
   (commas, least <= '"')
 }
 
-// Numbers the rows of a batch that `count_rows` has accepted, from `first`, and calls `handle` with
+// Numbers the rows of a batch that `check` has accepted, from `first`, and calls `handle` with
 // each one that `is_wanted`.
 pub fn Header.each_frame<E>(
   self,
@@ -142,7 +149,7 @@ pub fn Header.each_frame<E>(
   var frame = Frame { time: "", readings: List.filled(@columns.size, Packed(0)) }
   var by_column = List.filled(@width, Packed(0))
   var number = first - 1
-  each_line(batch, (_, line) => {
+  _ = each_line(batch, (_, line) => {
     number += 1
     if not is_wanted(number) { return }
     if line.has('"') {
