@@ -9,18 +9,25 @@ import ./table_file { Mistake, NotUtf8 }
 
 type Source = on_disk(io.File, Size) | in_memory(List<u8>)
 
-// Whole lines of the file, from after its header. If some of its frames are `chosen`, the others
-// are skipped.
+// Whole lines of the file, from after its header. `rows` doesn't count the lines that are left out
+// as `missed` scans. If some of its frames are `chosen`, the others are skipped.
 pub type Batch {
   start: Size,
   size: Size,
   checksum: u32,
   rows: Size,
+  missed: List<Size>,
   first_frame: Size = 0,
   chosen: List<Int>? = none,
 }
 
 pub type LogFile { source: Source, pub readonly header: Header, pub readonly batches: List<Batch> }
+
+// Why a line isn't a frame.
+pub table LeftOut | message: Str {
+  cut_short       | "the last line has no line break, so it's left out; add one if it's whole"
+  missed_scan     | "no sensor works in this row, so it's left out"
+}
 
 const largest_batch = 1 << 16
 
@@ -31,8 +38,14 @@ const block_size = 8192
 fn batch_size(file_size: Size) -> Size { (file_size / 256).clamp(256, largest_batch) }
 
 // Fails with the file's first mistake, if it has any. A last line with no line break may have been
-// cut short, so it's never read, and `on_left_out` is called with its number.
-pub fn open(path: Path, sensors: [Sensor], on_left_out: fn(Int)) -> LogFile {
+// cut short, so it's never read, and `on_left_out` is called with its number. If it `skips_missed`
+// scans, then so it is with each of theirs, in order.
+pub fn open(
+  path: Path,
+  sensors: [Sensor],
+  skips_missed: Bool,
+  on_left_out: fn(Int, LeftOut),
+) -> LogFile {
   reader = io.reader(path)
   var source: Source = match reader.size() {
     some(size) if size > 0 => :on_disk(io.open(path), size)
@@ -45,13 +58,14 @@ pub fn open(path: Path, sensors: [Sensor], on_left_out: fn(Int)) -> LogFile {
 
   whole_size = source.size_of_whole_lines()
   if whole_size < source.size() {
-    on_left_out(source.line_at(whole_size))
+    on_left_out(source.line_at(whole_size), :cut_short)
     source.truncate(whole_size)
   }
 
   header_bytes = source.read_header()
   header = Header.parse(header_bytes, sensors)
-  batches = source.check_rows(header_bytes, header)
+  (batches, missed) = source.check_rows(header_bytes, header, skips_missed)
+  for line in missed { on_left_out(line, :missed_scan) }
   if batches.is_empty() { fail recording.no_frames() }
   LogFile { source, header, batches }
 }
@@ -69,16 +83,28 @@ fn Source.read_header(self) -> List<u8> {
 
 type Checked = sound(Batch, new_lines: Size) | damaged(BadRow)
 
-// Checks the lines after the header, on all cores, and returns the batches that have rows. Fails
-// with the first mistake, whichever core finds one first.
-fn Source.check_rows(self, header_bytes: [u8], header: Header) -> List<Batch> {
+// Checks the lines after the header, on all cores, and returns the batches that have rows, and the
+// numbers of the lines that are left out. Fails with the first mistake, whichever core finds one
+// first.
+fn Source.check_rows(
+  self,
+  header_bytes: [u8],
+  header: Header,
+  skips_missed: Bool,
+) -> (List<Batch>, List<Int>) {
   (start, size) = (header_bytes.size, batch_size(@size()))
   offsets = List.filled_by((@size() - start).ceil_div(size), number => start - 1 + number * size)
-  var batches = List<Batch>(), frames: Size = 0, line = header_bytes.count(byte => byte == '\n')
-  for checked in cores.map(offsets, from => @check_lines(from, min(from + size, @size()), header)) {
+  results = cores.map(offsets, from => {
+    @check_lines(from, min(from + size, @size()), header, skips_missed)
+  })
+
+  var batches = List<Batch>(), missed = List<Int>()
+  var frames: Size = 0, line = header_bytes.count(byte => byte == '\n')
+  for checked in results {
     match checked {
       :sound(batch, new_lines) => {
         if batch.rows > 0 { batches.push(Batch { ..batch, first_frame: frames + 1 }) }
+        for index in batch.missed { missed.push(line + index) }
         frames += batch.rows
         line += new_lines
       }
@@ -86,19 +112,26 @@ fn Source.check_rows(self, header_bytes: [u8], header: Header) -> List<Batch> {
     }
   }
 
-  batches
+  (batches, missed)
 }
 
 // Checks the lines that follow the line breaks between two offsets. The batch begins with the first
 // of those breaks, so its line 0 is blank, and is really the end of the line before.
-fn Source.check_lines(self, from: Size, to: Size, header: Header) -> Checked {
+fn Source.check_lines(self, from: Size, to: Size, header: Header, skips_missed: Bool) -> Checked {
   var buffer = List<u8>()
   @read_onto(from, to - from, edit buffer)
   skipped = buffer.find_or_end('\n')
   if skipped < buffer.size { @read_past_line(to, edit buffer) }
   (start, lines) = (from + skipped, buffer[skipped..])
-  contents = header.check(lines) catch row { return :damaged(row) }
-  batch = Batch { start, size: lines.size, checksum: crc.crc32c(0, lines), rows: contents.frames }
+  contents = header.check(lines, skips_missed) catch row { return :damaged(row) }
+  batch = Batch {
+    start,
+    size: lines.size,
+    checksum: crc.crc32c(0, lines),
+    rows: contents.frames,
+    missed: contents.missed,
+  }
+
   :sound(batch, if lines.is_empty() { 0 } else { contents.lines - 1 })
 }
 
@@ -191,6 +224,7 @@ pub fn LogFile.each_frame(
 
   @header.each_frame(
     buffer,
+    batch.missed,
     batch.first_frame,
     number => batch.chosen?.has(number) else true,
     handle,

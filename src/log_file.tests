@@ -23,7 +23,7 @@ fn frames_of(log: LogFile) -> List<Frame> {
 
 fn open_whole(bytes: [u8]) -> LogFile {
   Fs.files["log"] = bytes
-  open("log", sensors(), _ => panic("every line is whole"))
+  open("log", sensors(), false, (_, _) => panic("every line is whole"))
 }
 
 fn parse(text: Str) -> (List<(Text, List<Reading>)>, List<Text>) {
@@ -187,7 +187,10 @@ test "a table reads the same in batches as whole, and so does its first mistake"
   Fs.files["log"] = bytes
   expected = "{plain_frames(bytes)}" catch e { "{e}" }
   var left_out = List<Int>()
-  found = "{frames_of(open("log", sensors(), line => left_out.push(line)))}" catch e { "{e}" }
+  found = "{frames_of(open("log", sensors(), false, (line, _) => left_out.push(line)))}" catch e {
+    "{e}"
+  }
+
   expect found == expected
   expect left_out == if bytes.ends_with("\n") { [] } else { [bytes.split('\n').count()] }
 }
@@ -196,7 +199,7 @@ test "a long last line is left out of a long log" {
   size = each(1, block_size - 1, block_size, 3 * block_size + 1)
   Fs.files["log"] = concat(["time,B,A\n", "0,1,2\n\n".repeat(3000), "7".repeat(size)])
   var left_out = List<Int>()
-  expect frames_of(open("log", sensors(), line => left_out.push(line))).size == 3000
+  expect frames_of(open("log", sensors(), false, (line, _) => left_out.push(line))).size == 3000
   expect left_out == [6002]
 }
 

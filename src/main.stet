@@ -5,7 +5,7 @@ import io
 import system
 import ./frame_folder { HasFrames }
 import ./layout { MapSize }
-import ./log_file { LogFile }
+import ./log_file { LeftOut, LogFile }
 import ./mesh
 import ./overview { Overview }
 import ./page { Page }
@@ -28,6 +28,7 @@ data Options {
   size: MapSize = 800,     // pixels along the longer side of the map
   replace: Bool,           // first remove the frames that are in the folder
   overview: Bool,          // list the sensors, and draw only their peaks and the frames that matter
+  skip_missed: Bool,       // leave out each row in which no sensor works or is off the scale
 } where low <= high, "--low is above --high", step > 0, "--step has to be more than 0"
 
 Options is cli.Cli {
@@ -54,9 +55,8 @@ fn load<T: Owned>(file: cli.File, read_it: fn(Path) -> T fails io.Error | NotUtf
   }
 }
 
-fn report_left_out(file: cli.File, line: Int) {
-  message = "the last line has no line break, so it's left out; add one if it's whole"
-  io.print_error("bandmap: {file}:{line}: {message}")
+fn report_left_out(file: cli.File, line: Int, why: LeftOut) {
+  io.print_error("bandmap: {file}:{line}: {why.message}")
 }
 
 // Saves the pictures, and returns the header and the rows of the table that goes with them.
@@ -87,7 +87,9 @@ fn run(options: Options) {
   })
 
   log = load(options.readings, path => {
-    log_file.open(path, plan.sensors, line => report_left_out(options.readings, line))
+    log_file.open(path, plan.sensors, options.skip_missed, (line, why) => {
+      report_left_out(options.readings, line, why)
+    })
   })
 
   if not log.header.ignored.is_empty() {

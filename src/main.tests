@@ -883,3 +883,153 @@ test "whenever the log changes, an overview is all of one version, or else ends 
     expect stopped > 0
   })
 }
+
+// Missed scans
+
+fn skipping(pack: Str, readings: [u8], options: Str = "--size 10") -> CommandResult {
+  write_file("m.csv", pack)
+  write_file("r.csv", readings)
+  run_command("m.csv r.csv -o out --skip-missed {options}")
+}
+
+fn missed(lines: [Int]) -> Text {
+  lines
+    .map(line => "bandmap: r.csv:{line}: no sensor works in this row, so it's left out\n")
+    .join("")
+}
+
+const one_missed = "time,A,B,C\n0,25,25,25\n1,,,\n2,25,25,75\n"
+
+test "a missed scan is left out and named, and the later frames close up" with scenarios {
+  with_tool(() => {
+    expect skipping(triangle, one_missed) == CommandResult {
+      stdout: summary_of(["1,0,0,0,0,0,A,25", "2,2,3,0,1,0,C,75"]),
+      stderr: missed([3]),
+    }
+
+    expect saved_frames() == [1, 2]
+  })
+}
+
+test "without the option, a missed scan is a frame" with scenarios {
+  with_tool(() => {
+    expect run_on(one_missed) == CommandResult {
+      stdout: summary_of(["1,0,0,0,0,0,A,25", "2,1,0,45,0,3,,", "3,2,3,0,1,0,C,75"]),
+    }
+  })
+}
+
+test "an overview doesn't count missed scans, so its map of peaks has bands" with scenarios {
+  with_tool(() => {
+    readings = """
+      time,A,B,C,D,E
+      0,25,25,25,25,25
+      5,,,,,
+      10,25,30,26,45,OPEN
+      20,26,41,30,75,OPEN
+      30,28,55,38,410.5,OPEN
+      35,NaN,NaN,NaN,NaN,NaN
+      40,33,58,52,390,OPEN
+      50,41,120,64,OPEN,OPEN
+      60,47,180,61,OPEN,OPEN
+      70,45,150,55,OPEN,OPEN
+
+      """
+    expect skipping(five_sensors, readings, "--size 100 --overview") == CommandResult {
+      stdout: table_with([
+        "D,3,20,3,410.5,4,30,6,50,3,burned_out",
+        "B,6,50,3,180,7,60,,,0,working",
+        "C,6,50,2,64,6,50,,,0,working",
+        "A,,,0,47,7,60,,,0,working",
+        "E,,,0,25,1,0,2,10,7,lost",
+      ]),
+      stderr: missed([3, 7]),
+    }
+
+    expect saved_frames() == [2, 3, 4, 6]
+    picture = peaks_picture()
+    expect reader.caption_of(picture)
+      == ["PEAKS OF 8 FRAMES", "1,131 PIXELS OVER 60°C  MAX 410.5°C"]
+    expect read_map(picture) == Seen { rings: "BCD", crosses: "DE", bands: ["ABC"] }
+  })
+}
+
+test "a scan is missed however its sensors failed, and whatever its other cells hold"
+    with scenarios {
+  with_tool(() => {
+    lines = [
+      "time,volts,C,B,A",
+      "0,48.1,OPEN,-9999,NaN",
+      "1,48.1,25,95,25",
+      "",
+      ",,,,",
+      `"2,5",48,"",2"5, `,
+      `3,47.9,"75",25,25`,
+      "4,47",
+    ]
+
+    expect skipping(triangle, lines.join("\r\n")) == CommandResult {
+      stdout: summary_of(["1,1,10,0,1,0,B,95", "2,3,3,0,1,0,C,75"]),
+      stderr: left_out(8)
+        + missed([2, 5, 6])
+        + "bandmap: ignoring columns that aren't in the mesh: volts\n",
+    }
+  })
+}
+
+test "one working sensor keeps its row, even if it's in no triangle" with scenarios {
+  with_tool(() => {
+    readings = "time,A,B,C,Lid\n0,,,,0\n1,,,,\n2,OPEN,OPEN,61,OPEN\n3,-273.15,,,\n4,-273.151,,,\n"
+    expect skipping("{triangle}sensor,Lid,10,10\n", readings) == CommandResult {
+      stdout: summary_of(["1,0,0,45,0,3,Lid,0", "2,2,0,45,1,3,C,61", "3,3,0,45,0,3,A,-273.15"]),
+      stderr: missed([3, 6]),
+    }
+  })
+}
+
+test "a sensor that's off the scale keeps its row, and its ring" with scenarios {
+  with_tool(() => {
+    reading = each("9.9E37", "inf", "10000.001", `"9.9E37"`)
+    readings = "time,A,B,C,D,E\n0,25,25,25,25,25\n1,,,,,\n2,,OPEN,,{reading},\n"
+    result = skipping(five_sensors, readings, "--size 100 --overview")
+    expect result.stdout.lines()[1] == "D,2,2,1,25,1,0,2,2,1,lost" and result.stderr == missed([3])
+    expect read_map(peaks_picture()).rings == "D"
+
+    expect skipping(five_sensors, readings, "--size 100 --replace").stderr == missed([3])
+    expect read_map(reader.decode(picture_in("out", 2) else panic("it's kept"))).rings == "D"
+  })
+}
+
+test "if every scan was missed, nothing is written or removed" with scenarios {
+  with_tool(() => {
+    write_file("out/frame-000001.png", "an earlier run's")
+    options = "--size 10 --replace {each("", "--overview")}"
+    expect skipping(triangle, "time,A,B,C\n0,,,\n1,OPEN,OPEN,OPEN\n", options)
+      == CommandResult { exit_code: 2, stderr: missed([2, 3]) + no_frame }
+    expect saved_frames() == [1] and read_file("out/frame-000001.png") == "an earlier run's"
+    expect read_file_bytes("out/frame-peaks.png") is none
+  })
+}
+
+test "an empty row with the wrong number of cells still gets the log refused" with scenarios {
+  with_tool(() => {
+    (row, width) = each(("1,,", 3), ("1,,,,", 5), ("1", 1))
+    expect skipping(triangle, "time,A,B,C\n0,25,25,25\n{row}\n2,25,25,75\n")
+      == refusal("r.csv:3: expected 4 cells, as in the header, not {width}")
+    expect saved_frames() == []
+  })
+}
+
+test "a sensor's ending goes by the last frame that's kept" with scenarios {
+  with_tool(() => {
+    readings = "time,A,B,C\n0,25,30,40\n1,,,\n2,26,,45\n3,27,OPEN,50\n4,,,\n5,,,\n"
+    expect skipping(triangle, readings, "--size 10 --overview") == CommandResult {
+      stdout: table_with([
+        "C,,,0,50,3,3,,,0,working",
+        "B,,,0,30,1,0,2,2,2,lost",
+        "A,,,0,27,3,3,,,0,working",
+      ]),
+      stderr: missed([3, 6, 7]),
+    }
+  })
+}

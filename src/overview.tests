@@ -22,7 +22,7 @@ fn overview_of(columns: [Column], warning: Temperature) -> Overview {
   }
 
   Fs.files["log"] = text.bytes
-  log = log_file.open("log", sensors, _ => panic("every line is whole"))
+  log = log_file.open("log", sensors, false, (_, _) => panic("every line is whole"))
   Overview.of(log, sensors.size, warning)
 }
 

@@ -12,20 +12,23 @@ pub fn Cell.bytes(self) -> List<u8> {
 pub fn each_cell(line: [u8], handle: fn(Size, Cell)) -> Size {
   var count: Size = 0, at: Size = 0
   while at <= line.size {
-    rest = line[at..]
-    if quoted_size(rest) is some(size) {
-      handle(count, Cell { inside: rest[1..size - 1], is_quoted: true })
-      at += size + 1
-    } else {
-      size = rest.find_or_end(',')
-      handle(count, Cell { inside: rest[..size], is_quoted: false })
-      at += size + 1
-    }
-
+    (cell, size) = first_cell(line[at..])
+    handle(count, cell)
+    at += size + 1
     count += 1
   }
 
   count
+}
+
+// Also returns the cell's size, with its quotes and without its comma.
+pub inline fn first_cell(text: [u8]) -> (Cell, Size) {
+  if quoted_size(text) is some(size) {
+    return (Cell { inside: text[1..size - 1], is_quoted: true }, size)
+  }
+
+  size = text.find_or_end(',')
+  (Cell { inside: text[..size], is_quoted: false }, size)
 }
 
 // Returns the size of the cell that `text` begins with, if it's quoted. It has to begin with a

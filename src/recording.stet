@@ -11,8 +11,13 @@ import ./temperature { Packed, Temperature, is_packed }
 // The readings are in the order of the mesh's sensors. The time is only ever shown, so it's text.
 pub data Frame { time: Text, readings: List<Packed> }
 
-// `columns` says which column each sensor is in.
-pub type Header { width: Size, columns: List<Size>, pub readonly ignored: List<Text> }
+// `columns` says which column each sensor is in, and `has_sensor` whether each column has one.
+pub type Header {
+  width: Size,
+  columns: List<Size>,
+  has_sensor: List<Bool>,
+  pub readonly ignored: List<Text>,
+}
 
 // It takes a comma to tell, since garbled bytes can look like a byte-order mark.
 pub fn is_utf_16(first_line: [u8]) -> Bool {
@@ -66,18 +71,21 @@ fn parse_header(row: [Text], sensors: [Sensor], line: Int) -> Header {
       else fail Mistake { line, message: "sensor {sensor.name} has no column after the time" }
   })
 
-  Header { width: row.size, columns, ignored }
+  var has_sensor = List.filled(row.size, false)
+  for column in columns { has_sensor[column] = true }
+  Header { width: row.size, columns, has_sensor, ignored }
 }
 
 // A mistake in the line that has this index in a batch.
 pub data BadRow { index: Size, message: Text }
 
-// What a batch holds. `lines` counts the blank ones too.
-pub data Contents { lines: Size, frames: Size }
+// What a batch holds. `lines` counts the blank ones too. `missed` has the indexes of those that
+// are left out as missed scans, in order.
+pub data Contents { lines: Size, frames: Size, missed: List<Size> }
 
 // Fails with the batch's first mistake, if it has any.
-pub fn Header.check(self, batch: [u8]) -> Contents {
-  var frames: Size = 0
+pub fn Header.check(self, batch: [u8], skips_missed: Bool) -> Contents {
+  var frames: Size = 0, missed = List<Size>()
   lines = each_line(batch, (index, line) => {
     (commas, is_unusual) = count_commas(line)
     if is_unusual and line.has('\r') {
@@ -95,10 +103,23 @@ pub fn Header.check(self, batch: [u8]) -> Contents {
       fail BadRow { index, message: "expected {@width} cells, as in the header, not {width}" }
     }
 
-    frames += 1
+    if skips_missed and @is_missed_scan(line) { missed.push(index) } else { frames += 1 }
   })
 
-  Contents { lines, frames }
+  Contents { lines, frames, missed }
+}
+
+// Whether every sensor in this row has failed. One that's off the scale is also hot, and has to be
+// marked, so it keeps its row. Most rows are settled by their first reading.
+fn Header.is_missed_scan(self, line: [u8]) -> Bool {
+  var at: Size = 0
+  for has_sensor in @has_sensor {
+    (cell, size) = quotes.first_cell(line[at..])
+    if has_sensor and temperature.parse_reading(cell.inside) is not :failed { return false }
+    at += size + 1
+  }
+
+  true
 }
 
 // Calls `handle` with each line that isn't blank, without its LF or CR LF, and with its index
@@ -138,18 +159,24 @@ simd fn count_commas(line: [u8]) -> (Int, Bool) {
 }
 
 // Numbers the rows of a batch that `check` has accepted, from `first`, and calls `handle` with
-// each one that `is_wanted`.
+// each one that `is_wanted`. The lines that it found `missed` get no number.
 pub fn Header.each_frame<E>(
   self,
   batch: [u8],
+  missed: [Size],
   first: Int,
   is_wanted: fn(Int) -> Bool,
   handle: fn(Int, Frame) fails E,
 ) {
   var frame = Frame { time: "", readings: List.filled(@columns.size, Packed(0)) }
   var by_column = List.filled(@width, Packed(0))
-  var number = first - 1
-  _ = each_line(batch, (_, line) => {
+  var number = first - 1, skipped: Size = 0
+  _ = each_line(batch, (index, line) => {
+    if missed.get(skipped) == index {
+      skipped += 1
+      return
+    }
+
     number += 1
     if not is_wanted(number) { return }
     if line.has('"') {
