@@ -77,8 +77,8 @@ test "a mistake's line is counted past blank lines, and rows that are longer tha
 }
 
 // The plain version, which gives the header to the library's reader, and then takes each line
-// alone.
-fn plain_frames(bytes: [u8]) -> List<Frame> {
+// alone. It adds the lines that it leaves out as missed scans to `missed`.
+fn plain_frames(bytes: [u8], skips_missed: Bool, edit missed: List<Int>) -> List<Frame> {
   var lines = bytes.utf8_lossy().split('\n').map(line => "{line}")
   _ = lines.pop()
   text = lines.map(line => line + "\n").join("")
@@ -91,7 +91,7 @@ fn plain_frames(bytes: [u8]) -> List<Frame> {
   header_lines = reader.line + reader.row.sum(name => name.count("\n"))
   _ = Header.parse(lines[..header_lines].join("\n") + "\n", sensors())
 
-  var frames = List<Frame>()
+  var frames = List<Frame>(), skipped = List<Int>()
   for index in header_lines..lines.size {
     (line, bare) = (index + 1, lines[index].trim_suffix("\r"))
     if bare.is_empty() { continue }
@@ -107,16 +107,20 @@ fn plain_frames(bytes: [u8]) -> List<Frame> {
       }
     }
 
-    frames.push(Frame {
-      time: row[0].trim(),
-      readings: ["A", "B"].map(name => {
-        column =
-          reader.row.find_last_where(found => found.trim() == name) else panic("it was checked")
-        temperature.parse_reading(row[column]).pack()
-      }),
+    readings = ["A", "B"].map(name => {
+      column =
+        reader.row.find_last_where(found => found.trim() == name) else panic("it was checked")
+      temperature.parse_reading(row[column])
     })
+
+    if skips_missed and readings.all(reading => reading.has_failed() and not reading.is_over(60)) {
+      skipped.push(line)
+    } else {
+      frames.push(Frame { time: row[0].trim(), readings: readings.map(reading => reading.pack()) })
+    }
   }
 
+  missed.extend(skipped)
   if frames.is_empty() { fail recording.no_frames() }
   frames
 }
@@ -160,12 +164,18 @@ const broken_cells = ["\"a\nb\"", "\"\n1,2,3\n\"", `"`, `95"`, `"6,5`]
 
 const strays: [u8; 5] = [',', '"', '\r', '\n', 0xb0]
 
-fn any_table(rows: Int, oddness: Int) -> List<u8> {
+// What a sensor may read in a scan that was missed, or very nearly.
+const scarce_cells = ["", "", "", " ", "NaN", "-9999", `""`, `"6,5"`, `9"5`, "9.9E37", "0", `"0"`]
+
+// `gaps` is how many rows in 100 have only scarce cells.
+fn any_table(rows: Int, oddness: Int, gaps: Int) -> List<u8> {
   ending = sim.one_of(["\n", "\r\n"])
   var text: Text = sim.one_of(["", "", "", "\u{feff}", "\n", "\u{feff}\r\n"])
   text.add(sim.one_of(["time,B,A", "time,B,A", "\"time\n(s)\",B,\"A\""]))
   for _ in 0..rows {
+    is_gap = Sim.below(100) < gaps
     cells = List.filled_by(3, _ => {
+      if is_gap { return "{sim.one_of(scarce_cells)}" }
       if Sim.below(100) >= oddness { return "{Sim.below(120)}.{Sim.below(10)}" }
       if Sim.below(20) == 0 { return "{sim.one_of(broken_cells)}" }
       if Sim.below(10) == 0 { "1".repeat(600) } else { "{sim.one_of(odd_cells)}" }
@@ -180,19 +190,28 @@ fn any_table(rows: Int, oddness: Int) -> List<u8> {
 test "a table reads the same in batches as whole, and so does its first mistake" (
   rows: u8,
   oddness: u8,
+  gaps: u8?,
   damage: (u16, u8)?,
 ) {
-  var bytes = any_table(rows / 2, oddness % 16)
+  var bytes = any_table(rows / 2, oddness % 16, (gaps else 0) % 101)
   if damage is some((at, kind)) { bytes[at % bytes.size] = strays[kind % 5] }
   Fs.files["log"] = bytes
-  expected = "{plain_frames(bytes)}" catch e { "{e}" }
-  var left_out = List<Int>()
-  found = "{frames_of(open("log", sensors(), false, (line, _) => left_out.push(line)))}" catch e {
-    "{e}"
-  }
+  cut: List<Int> = if bytes.ends_with("\n") { [] } else { [bytes.split('\n').count()] }
+  for skips_missed in [false, true] {
+    var missed = List<Int>(), left_out = List<(Int, LeftOut)>()
+    expected = "{plain_frames(bytes, skips_missed, edit missed)}" catch e { "{e}" }
+    found = {
+      log = open("log", sensors(), skips_missed, (line, why) => left_out.push((line, why)))
+      "{frames_of(log)}"
+    } catch e {
+      "{e}"
+    }
 
-  expect found == expected
-  expect left_out == if bytes.ends_with("\n") { [] } else { [bytes.split('\n').count()] }
+    expect found == expected
+    expect left_out
+      == cut.map(line => (line, LeftOut.cut_short))
+        + missed.map(line => (line, LeftOut.missed_scan))
+  }
 }
 
 test "a long last line is left out of a long log" {

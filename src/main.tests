@@ -852,8 +852,17 @@ test "whenever the log changes, an overview is all of one version, or else ends 
     with scenarios {
   set_time_limit(120s)
   with_tool(() => {
-    command = "{replacing} --overview"
-    before = "time,A,B,C,D\n0,25,25,25,25\n1,25,75,25,25\n2,25,25,25,25\n"
+    (option, first, named) = each(
+      ("", "25,25,25,25", ""),
+      (
+        "--skip-missed",
+        "??,??,??,??",
+        "bandmap: log:2: no sensor works in this row, so it's left out\n",
+      ),
+    )
+
+    command = "{replacing} --overview {option}"
+    before = "time,A,B,C,D\n0,{first}\n1,25,75,25,25\n2,25,25,25,25\n"
     after = "time,A,B,C,D\n5,25,25,25,25\n6,35,35,65,35\n7,95,25,25,??\n"
     outcomes = [before, after].map(version => {
       write_file("log", version)
@@ -874,7 +883,7 @@ test "whenever the log changes, an overview is all of one version, or else ends 
       if outcomes.has((result, pictures())) { continue }
       expect result == CommandResult {
         exit_code: 3,
-        stderr: "bandmap: the frames are incomplete: log: it has changed since it was read\n",
+        stderr: "{named}bandmap: the frames are incomplete: log: it has changed since it was read\n",
       }
 
       stopped += 1
@@ -1031,5 +1040,43 @@ test "a sensor's ending goes by the last frame that's kept" with scenarios {
       ]),
       stderr: missed([3, 6, 7]),
     }
+  })
+}
+
+// Rows of five sensors, with an ignored column among them, and whether each is a missed scan. The
+// others may have only one sensor that works. They come in runs, which may fill a batch.
+fn any_scans(count: Int) -> List<(Text, Bool)> {
+  var is_missed = Sim.below(2) == 0
+  List.filled_by(count, row => {
+    if Sim.below(3) == 0 { is_missed = not is_missed }
+    var cells = List.filled_by(5, _ => "{sim.one_of(["", "OPEN", "NaN", "-9999", `"6,5"`])}")
+    for _ in 0..(if is_missed { 0 } else { sim.one_of([1, 20]) }) {
+      cells[Sim.below(5)] = "{15 + Sim.below(56)}"
+    }
+
+    cells.insert(2, "{"0".repeat(Sim.below(200))}48.1")
+    ("{row},{cells.join(",")}\n", is_missed)
+  })
+}
+
+test "a run gives just what it gives for a log that never had the missed scans" (
+  count: Few,
+  is_overview: Bool,
+) with scenarios {
+  with_tool(() => {
+    (header, scans) = ("time,A,B,,C,D,E\n", any_scans(2 * count))
+    options = "--size 10 {if is_overview { "--overview" } else { "" }}"
+    result = skipping(five_sensors, header + scans.map(scan => scan.0).join(""), options)
+    write_file("r.csv", header + scans.filter(scan => not scan.1).map(scan => scan.0).join(""))
+    without = run_command("m.csv r.csv -o without {options}")
+
+    lines = List.filled_by(scans.size, row => row + 2).filter(line => scans[line - 2].1)
+    expect result == CommandResult { ..without, stderr: missed(lines) + without.stderr }
+    expect result.exit_code == if lines.size == scans.size { 2 } else { 0 }
+    for number in 1..=scans.size {
+      expect picture_in("out", number) == picture_in("without", number)
+    }
+
+    expect read_file_bytes("out/frame-peaks.png") == read_file_bytes("without/frame-peaks.png")
   })
 }
