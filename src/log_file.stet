@@ -132,7 +132,7 @@ fn Source.check_lines(self, from: Size, to: Size, header: Header, skips_missed: 
     missed: contents.missed,
   }
 
-  :sound(batch, if lines.is_empty() { 0 } else { contents.lines - 1 })
+  :sound(batch, if lines.is_empty() { 0 } else { contents.line_breaks - 1 })
 }
 
 fn Source.size(self) -> Size {

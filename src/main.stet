@@ -77,6 +77,7 @@ fn run(options: Options) {
     may_replace == options.replace and drawn.scale.warning() == options.warn
   }
 
+  claim before log_file.open(_, _, skips_missed, _) { skips_missed == options.skip_missed }
   claim before Overview.of(_, _, warning) { warning == options.warn }
   claim never uses files except [files.read, frame_folder.save_all]
 

@@ -21,6 +21,31 @@ pub fn each_cell(line: [u8], handle: fn(Size, Cell)) -> Size {
   count
 }
 
+// Where a column's cell begins, which is past the end if the row has no such cell.
+pub spec fn cell_start(line: [u8], column: Int) -> Int {
+  decreases column
+  claim result >= 0
+
+  if column <= 0 { return 0 }
+  before = cell_start(line, column - 1)
+  if before > line.size { before } else { before + first_cell(line[before..]).1 + 1 }
+}
+
+pub spec fn cell_at(line: [u8], column: Int) -> [u8] {
+  first_cell(line[min(cell_start(line, column), line.size)..]).0.inside
+}
+
+// In a row that has no quotes, those are the cells that a frame is read from.
+pub proof fn splits_at_commas(line: [u8], column: Int) {
+  require not line.has('"'), 0 <= column < line.parts(',').size
+  decreases column
+  claim cell_start(line, column) <= line.size
+    and line[cell_start(line, column)..].parts(',') == line.parts(',')[column..]
+  claim cell_at(line, column) == line.parts(',')[column]
+
+  if column > 0 { splits_at_commas(line, column - 1) }
+}
+
 // Also returns the cell's size, with its quotes and without its comma.
 pub inline fn first_cell(text: [u8]) -> (Cell, Size) {
   if quoted_size(text) is some(size) {

@@ -18,6 +18,10 @@ pub type Header {
   has_sensor: List<Bool>,
   pub readonly ignored: List<Text>,
 }
+  claim every column in @columns { column < @has_sensor.size and @has_sensor[column] }
+  claim every column, has_sensor in @has_sensor {
+    if has_sensor { @columns.has(column) }
+  }
 
 // It takes a comma to tell, since garbled bytes can look like a byte-order mark.
 pub fn is_utf_16(first_line: [u8]) -> Bool {
@@ -79,14 +83,24 @@ fn parse_header(row: [Text], sensors: [Sensor], line: Int) -> Header {
 // A mistake in the line that has this index in a batch.
 pub data BadRow { index: Size, message: Text }
 
-// What a batch holds. `lines` counts the blank ones too. `missed` has the indexes of those that
-// are left out as missed scans, in order.
-pub data Contents { lines: Size, frames: Size, missed: List<Size> }
+// What a batch holds. `missed` has the indexes of the lines that are left out as missed scans, in
+// order.
+pub data Contents { line_breaks: Size, frames: Size, missed: List<Size> }
 
 // Fails with the batch's first mistake, if it has any.
 pub fn Header.check(self, batch: [u8], skips_missed: Bool) -> Contents {
+  claim if succeeds and not skips_missed { result.missed.is_empty() }
+
+  // No row is left out that has a temperature to show, or a sensor to mark as hot.
+  claim if succeeds {
+    every index in result.missed { @shows_nothing(line_in(batch, index)) }
+  }
+
   var frames: Size = 0, missed = List<Size>()
-  lines = each_line(batch, (index, line) => {
+  line_breaks = each_line(batch, (index, line) => {
+    invariant skips_missed or missed.is_empty()
+    invariant every earlier in missed { @shows_nothing(line_in(batch, earlier)) }
+
     (commas, is_unusual) = count_commas(line)
     if is_unusual and line.has('\r') {
       fail BadRow { index, message: "{csv.ErrorKind.bare_cr.message()}" }
@@ -106,14 +120,36 @@ pub fn Header.check(self, batch: [u8], skips_missed: Bool) -> Contents {
     if skips_missed and @is_missed_scan(line) { missed.push(index) } else { frames += 1 }
   })
 
-  Contents { lines, frames, missed }
+  Contents { line_breaks, frames, missed }
+}
+
+// Without its LF or CR LF.
+spec fn line_in(batch: [u8], index: Int) -> [u8] {
+  line = batch.parts('\n').get(index) else return []
+  line.strip_suffix("\r") else line
+}
+
+spec fn shows_nothing_in(cell: [u8]) -> Bool {
+  reading = temperature.parse_reading(cell)
+  reading.has_failed() and every limit: Temperature { not reading.is_over(limit) }
+}
+
+spec fn Header.shows_nothing(self, line: [u8]) -> Bool {
+  every column in @columns { shows_nothing_in(quotes.cell_at(line, column)) }
 }
 
 // Whether every sensor in this row has failed. One that's off the scale is also hot, and has to be
 // marked, so it keeps its row. Most rows are settled by their first reading.
 fn Header.is_missed_scan(self, line: [u8]) -> Bool {
+  claim result == @shows_nothing(line)
+
   var at: Size = 0
-  for has_sensor in @has_sensor {
+  for column, has_sensor in @has_sensor {
+    invariant at == quotes.cell_start(line, column)
+    invariant every earlier in 0..column {
+      if @has_sensor[earlier] { shows_nothing_in(quotes.cell_at(line, earlier)) }
+    }
+
     (cell, size) = quotes.first_cell(line[at..])
     if has_sensor and temperature.parse_reading(cell.inside) is not :failed { return false }
     at += size + 1
@@ -123,23 +159,16 @@ fn Header.is_missed_scan(self, line: [u8]) -> Bool {
 }
 
 // Calls `handle` with each line that isn't blank, without its LF or CR LF, and with its index
-// among all the lines. Returns how many of those there are.
+// among all the lines. Returns the number of line breaks.
 fn each_line<E>(batch: [u8], handle: fn(Size, [u8]) fails E) -> Size {
-  var at: Size = 0, count: Size = 0
-  while at < batch.size {
-    end = at + batch[at..].find_or_end('\n')
-    line = if end < batch.size and end > at and batch[end - 1] == '\r' {
-      batch[at..end - 1]
-    } else {
-      batch[at..end]
-    }
-
-    if not line.is_empty() { handle(count, line) }
-    at = end + 1
-    count += 1
+  var line_breaks: Size = 0
+  for index, piece in batch.split('\n') {
+    line = piece.strip_suffix("\r") else piece
+    if not line.is_empty() { handle(index, line) }
+    line_breaks = index
   }
 
-  count
+  line_breaks
 }
 
 // Also returns whether there's any byte that might be a quote or a CR.
