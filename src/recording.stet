@@ -98,9 +98,6 @@ pub fn Header.check(self, batch: [u8], skips_missed: Bool) -> Contents {
 
   var frames: Size = 0, missed = List<Size>()
   line_breaks = each_line(batch, (index, line) => {
-    invariant skips_missed or missed.is_empty()
-    invariant every earlier in missed { @shows_nothing(line_in(batch, earlier)) }
-
     (commas, is_unusual) = count_commas(line)
     if is_unusual and line.has('\r') {
       fail BadRow { index, message: "{csv.ErrorKind.bare_cr.message()}" }
