@@ -46,6 +46,8 @@ pub fn open(
   skips_missed: Bool,
   on_left_out: fn(Int, LeftOut),
 ) -> LogFile {
+  claim before Header.check(_, _, skips) { skips == skips_missed }
+
   reader = io.reader(path)
   var source: Source = match reader.size() {
     some(size) if size > 0 => :on_disk(io.open(path), size)
