@@ -16,7 +16,8 @@ def run(lines, name, *options):
     Path("log.csv").write_bytes(log)
     command = [os.environ["PROGRAM"], "mesh.csv", name, "-o", "out", "--size", "40", "--replace"]
     piped = log if name == "/dev/stdin" else b""
-    done = subprocess.run([*command, *options], input=piped, capture_output=True, check=True, timeout=60)
+    command.extend(options)
+    done = subprocess.run(command, input=piped, capture_output=True, check=True, timeout=60)
     pictures = {path.name: path.read_bytes() for path in Path("out").iterdir()}
     return done.stdout, pictures, done.stderr.decode()
 
