@@ -26,6 +26,7 @@ That writes frame-000001.png to frame-000200.png, and a summary to search for th
 | `--size PIXELS` | 800 | The longer side of the map, up to 8192 |
 | `--replace` | | First remove the folder's frames, which include frame-peaks.png. Without it, a folder that has any is refused |
 | `--overview` | | Sum up the whole test, as below |
+| `--skip-missed` | | Leave out the scans that the logger missed, as below |
 
 It exits with 2 for a mistake in the options or the input, before it writes anything, and with 3 if
 it couldn't write, or the readings changed while it drew them.
@@ -56,6 +57,27 @@ caption's MAX is OFF SCALE if any reading was, or else the table's highest peak,
 
 **The peaks needn't have come at one moment,** so the pack may never have looked like this map.
 
+## Scans that the logger missed
+
+A row with a time but no temperatures puts a cross on every sensor of the map of peaks, and leaves it
+without a band. `--skip-missed`, with or without `--overview`, leaves out each row in which every
+sensor of the mesh has failed, and names its line on standard error:
+
+    bandmap: r.csv:3: no sensor works in this row, so it's left out
+
+- That row isn't a frame. It has no picture and no number, and the later frames close up. The
+  summary, the table and the map of peaks don't count it.
+- The time and any ignored columns make no difference. A sensor that's in no triangle counts like any
+  other.
+- **A row with a reading that's off the top of the scale, such as 9.9E37, is kept,** even if no
+  sensor works in it. That sensor is hot as well as failed, and a hot sensor is always marked.
+- If no frame is left, the run ends with 2, and writes and removes nothing. A row with the wrong
+  number of cells still gets the log refused.
+
+**A harness that has come loose for good looks the same as missed scans.** Rows at the end of the log
+are left out like any others, and `ending` then goes by the last frame that's kept. So it may say
+`working` of a sensor that was never heard from again. Look at which lines were named.
+
 ## Speed
 
 `python3 demo/make_test_log.py tmp/log` writes the log of a whole pack test: 10,000 rows of 1,000
@@ -67,6 +89,8 @@ sensors, in 60 MB. On four cores with AVX-512, and a fifth to a third slower wit
 | `--size 1920` | 1.0 to 1.4 s | 9 MB | 940 MB |
 
 An overview of that log draws 615 pictures, in about a fifth of the time at the default size.
+`--skip-missed` adds almost nothing to either, since it reads a row only up to its first working
+sensor.
 
 The work depends on how often the ink changes along the rows, and not on the number of pixels. So
 the worst input has narrow triangles that each span many bands: 100,000 sensors of random readings
@@ -154,7 +178,7 @@ Those proofs stop in three places:
   any had failed. Wherever that map has a band, a frame of those readings has the same band or a
   cooler one, but for marks. This builds on the pictures' proofs, and stops where they do.
 
-That each sensor is given every row's reading, once and in order, is only tested. So are the table's
+That each sensor is given every frame's reading, once and in order, is only tested. So are the table's
 times, order and printing, which frames are drawn, and that the peaks are what's handed to the
 drawing. The table is compared with a plain version on generated logs, and with one in Python on
 10,000 rows of 1,000 sensors and on 1,100,000 rows of three. That the table and the pictures come
@@ -171,6 +195,11 @@ tested by changing the log before each file operation.
 - A cell with a quote or a byte that isn't ASCII inside it is never read as a temperature. Finding
   the cells of a row that has quotes, and taking off a quoted cell's own, is only tested.
 - A frame's counts of hot and failed sensors, and its hottest sensor, are right for its readings.
+- A row is only taken for a missed scan with `--skip-missed`, and only if no sensor's cell in it holds
+  a working reading or a hot one. Finding each sensor's column, and the cells of a row that has
+  quotes, is only tested. So is that every missed scan is found, and that just those rows are then
+  named and left out. A run is compared with one on the same log without them, on generated logs
+  and on 10,000 rows of 1,000 sensors.
 
 **Only tested,** besides the above: which pixels are on a thin line, the crosses and halos, the
 caption and the legend, other ways to write a number, noticing overlaps, and that two runs' frames
