@@ -145,13 +145,23 @@ line that still has its line break, is believed.
 
 ## How sure it is
 
-The proofs are about the code that the program runs, and about calls that return. What a map has to
-show is stated one pixel at a time, in src/model.stet and at the top of src/boundaries.stet. The
-longer proofs are in src/proofs/.
+The proofs are about the code that the program runs. They don't rule out a crash, or a run that never
+ends. What a map has to show is stated one pixel at a time, in src/model.stet and at the top of
+src/boundaries.stet. The longer proofs are in src/proofs/.
+
+**Every rule below relies on how a cell is read, and only part of that is proved:**
+- A number written like 9999.999 or -99.999, or with fewer digits, is read exactly.
+- A cell with a quote or a byte that isn't ASCII inside it is never read as a temperature.
+- The shortcut that reads a row's cells quickly changes no reading.
+
+Any other cell is only tested: that +6.1E+01 and 60.0001 are working readings, that OPEN and -9999
+have failed, and that 9.9E37 is hot as well as failed. So are finding each sensor's column, and
+finding and unquoting the cells of a row that has quotes.
 
 **Proved of the pictures,** for any readings and size, and whichever frames were drawn before:
-- A pixel inside a triangle has the band of the temperature at its center, or that band's dark
-  shade, unless a mark covers it. A pixel of the map that's in no triangle has no band.
+- A pixel inside a triangle has the band of the temperature at its center, unless a ring or a cross
+  covers it. It may be in that band's dark shade, which the thin lines use. A pixel of the map
+  that's in no triangle has no band.
 - So no pixel's band is hotter than its triangle's hottest corner, or cooler than its coolest.
 - A triangle with a failed sensor is unknown all over, but for marks, and never has a band.
 - Every sensor over the warning has its whole ring, around the pixel that it's in. A mark only
@@ -160,23 +170,23 @@ longer proofs are in src/proofs/.
 - Rounding moves no pixel, and nor does skipping a triangle that's all in one band.
 
 Those proofs stop in three places:
-- **They need a mesh that's been put in order,** so that each row meets its triangles from left to
-  right. The program checks that exactly, and the check is proved. Triangles that overlap between
-  the pixels' centers may have no such order. Then each row is sorted, and the pictures and counts
-  are only tested. That an ordinary mesh does get put in order is only tested too.
+- **They may not cover a mesh whose triangles overlap too slightly to be refused.** They need the
+  triangles in an order that every row of pixels meets from left to right. If the program finds no
+  such order, it draws in a way that's only tested, and doesn't say so. That it finds one for an
+  ordinary mesh is only tested too.
 - **They start from the sensors, the triangles and a frame's readings.** Getting those from the files
-  is only tested, but for the cells, as below. So are how the map is fitted around the sensors, and
+  is only tested, but for the cells, as above. So are how the map is fitted around the sensors, and
   where the edges between bands are, except that the warning is proved to be the one asked for.
-- **They end where each strip of rows is handed to the compressor,** as runs of ink. That every strip
-  is handed over is only tested, and so are the compression, the PNG file, the colors, the pattern of
-  the stripes, and the printing of the counts.
+- **They end before the pixels are compressed.** That all of them reach the PNG file unchanged is only
+  tested, and so are the colors, the pattern of the stripes, and the printing of the counts.
 
 **Proved of an overview,** for any number of readings:
 - A sensor's counts of hot and failed frames, the first of each, its peak, the peak's frame and its
   ending are exact for the readings that it was given, however they were split among the cores.
-- On the map of peaks, a sensor has a ring if any of those readings was hot, and counts as failed if
-  any had failed. Wherever that map has a band, a frame of those readings has the same band or a
-  cooler one, but for marks. This builds on the pictures' proofs, and stops where they do.
+- On the map of peaks, a sensor has a ring if any of those readings was hot, and its triangles are
+  unknown if any had failed. Wherever that map has a band, every frame of those readings has the
+  same band or a cooler one, but for marks. This builds on the pictures' proofs, and stops where
+  they do.
 
 That each sensor is given every frame's reading, once and in order, is only tested. So are the table's
 times, order and printing, which frames are drawn, and that the peaks are what's handed to the
@@ -190,21 +200,17 @@ tested by changing the log before each file operation.
   frame's name, which frame-peaks.png is. A finished picture only ever gets a frame's name, and by a
   call that replaces nothing. (On a disk that has neither that call nor hard links, the library
   looks and then renames.)
-- The fast reader of a row gives each cell the reading that the plain reader does. A number written
-  like 9999.999 or -99.999, or with fewer digits, is read exactly.
-- A cell with a quote or a byte that isn't ASCII inside it is never read as a temperature. Finding
-  the cells of a row that has quotes, and taking off a quoted cell's own, is only tested.
-- A frame's counts of hot and failed sensors, and its hottest sensor, are right for its readings.
-- A row is only taken for a missed scan with `--skip-missed`, and only if no sensor's cell in it holds
-  a working reading or a hot one. Finding each sensor's column, and the cells of a row that has
-  quotes, is only tested. So is that every missed scan is found, and that just those rows are then
-  named and left out. A run is compared with one on the same log without them, on generated logs
-  and on 10,000 rows of 1,000 sensors.
+- A frame's counts of hot and failed sensors, and its hottest working sensor, are right for its
+  readings.
+- A row is only taken for a missed scan with `--skip-missed`, and only if no sensor's cell in it is
+  read as working or as hot. That every missed scan is found, and that just those rows are then
+  named and left out, is only tested. A run is compared with one on the same log without them, on
+  generated logs and on 10,000 rows of 1,000 sensors.
 
 **Only tested,** besides the above: which pixels are on a thin line, the crosses and halos, the
-caption and the legend, other ways to write a number, noticing overlaps, and that two runs' frames
-are never mixed, which is tried with races, kills, failing disks and power cuts. The proofs would
-allow every pixel to be dark, and a failed sensor to have no cross.
+caption and the legend, noticing overlaps, and that two runs' frames are never mixed, which is tried
+with races, kills, failing disks and power cuts. The proofs would allow every pixel to be dark, and
+a failed sensor to have no cross.
 
 The other rules for a damaged log are only tested. Generated logs are cut at any byte, and have to
 give the whole log's frames. Others are garbled, and each line has to give the frame that it gives
