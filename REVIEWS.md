@@ -49,3 +49,49 @@ The mesh has sensors A, B and C in one triangle, unless it says otherwise.
   as far apart as they're long, one frame took 356 MB, and eight took 1,351 MB on four cores.
 - If standard error can't be written (`2>/dev/full`), missed scans go unnamed, and it exits with 0.
 - `-o new/.` and `-o new/../out` end with 3 if `new` isn't there yet.
+
+## 2027-01-07, a second review, of 8358e4f
+
+**No bug was found.** The gaps below are new ones, for the owner to decide.
+
+### What was tried, on the built program
+- About 10,700 generated meshes, with T-junctions, separate modules, rings, spirals and crossing
+  slivers, turned and squashed, at extreme coordinates and up to `--size 8192`. Every pixel of each
+  picture, now with its caption and legend, and the map of peaks, matched an exact model in C. The
+  model took the font's shapes from the program. About 600 of these ran under valgrind.
+- 1,320 runs with `--replace`, each with one system call made to fail. None left a wrong frame, mixed
+  two runs or removed another file, and each that exited with 0 was complete. Nor were three runs
+  into one folder mixed, when it was moved or removed under them.
+- About 100 cases by hand: the options' spellings, odd file names, closed streams, and files and
+  numbers as a spreadsheet writes them.
+- Logs of 10,000 rows by 1,000 sensors, with quoted, padded or scientific numbers, 100,000 ignored
+  columns, 5,000,000 missed scans, and an overview of a 5 GB log. Each took a few seconds at most.
+
+### For the owner to decide, worst first
+The mesh has sensors A, B and C at (0,0), (10,0) and (0,10), in one triangle, with `--size 100`,
+unless it says otherwise. Each run exits with 0, and has nothing on standard error.
+
+1. **A block of zero bytes in the log can swallow rows.** A logger's power cut can leave one. Take
+   `0,25,25,25` / `1,25,25,95` / `2,25,25,95` / `3,25,25,25`, with every byte of the middle two lines
+   zeroed. That gives two cool frames, and the overview has C as never hot and never failed. The
+   only sign is the zero bytes in frame 2's time, which the overview's table doesn't show. It takes
+   a block that leaves the right number of cells.
+2. **A dead sensor's code is believed if it's in range,** as NOTES.md says of 0 and -99. With
+   `0,55,55,400` / `1,65,65,-127`, frame 2 has no cross, and only 294 of its 4,950 pixels are hot,
+   though both live sensors are. C ends as `working`. With OPEN for -127, the triangle is unknown,
+   and C ends as `burned_out`.
+3. **In a dense pack, the rings hide the hot bands.** Take a grid of 96 by 74 sensors at the default
+   size, with a hot patch of 1,364 and five failed at its center. Only 91 of the 96,601 hot pixels
+   show their band. The patch is black and white, and its stripes and crosses can hardly be made
+   out. The counts are right. NOTES.md lets marks cover pixels, but README.md doesn't warn of this.
+4. **A footer in the log is a frame.** With `0,25,25,400` / `1,25,25,OPEN` / `Max,25,25,400`, C ends
+   as `working` with two hot frames, where without the footer it's `burned_out` with one. A row of
+   sums shows heat that was never there.
+5. **A mesh that has lost its last triangles isn't noticed.** Add D at (10,10), with the row
+   `0,25,25,25,400`. With triangle B,D,C, the frame has 4,095 hot pixels, and without that line it
+   has none. D is still counted as hot, but nothing says that it's in no triangle.
+
+### Smaller things
+- With the header `date,time,A,B,C`, a frame's time is only its date. Standard error does name `time`
+  as an ignored column.
+- `--replace` removes an empty folder that has a frame's name.
