@@ -1080,3 +1080,49 @@ test "a run gives just what it gives for a log that never had the missed scans" 
     expect read_file_bytes("out/frame-peaks.png") == read_file_bytes("without/frame-peaks.png")
   })
 }
+
+// Logs that would lose heat or invent it
+
+// The log has to be refused whatever the options, with nothing written or removed.
+fn expect_refusal(pack: Str, readings: [u8], message: Str) {
+  write_file("m.csv", pack)
+  write_file("r.csv", readings)
+  write_file("out/frame-000001.png", "an earlier run's")
+  for options in ["", "--overview", "--skip-missed", "--overview --skip-missed"] {
+    expect run_command("m.csv r.csv -o out --size 10 --replace {options}") == refusal(message)
+    expect pictures() == [concat(["an earlier run's"])] and saved_frames() == [1]
+  }
+}
+
+const channels = "sensor,101,0,0\nsensor,102,10,0\nsensor,103,0,10\ntriangle,101,102,103\n"
+const second_header = "this is a second header, so split the log here"
+
+test "a second header's channel numbers aren't temperatures" with scenarios {
+  with_tool(() => {
+    (mark, ending) = each(("", "\n"), ("\u{feff}", "\r\n"))
+    header = "{mark}time,101,102,103"
+    readings = "{header}{ending}0,25,25,25{ending}{header}{ending}1,25,25,25{ending}"
+    expect_refusal(channels, readings, "r.csv:3: {second_header}")
+  })
+}
+
+test "a second header may have other columns, in another order" with scenarios {
+  with_tool(() => {
+    header = each("time,C,B,A", `Time (s),"C", B ,A`, "time,C,volts,B,A,A", "1,25,2time,C,B,A")
+    readings = "time,A,B,C\n0,25,25,95\n{header}\n1,95,25,25\n{each("", "2,95\n")}"
+    expect_refusal(triangle, readings, "r.csv:3: {second_header}")
+  })
+}
+
+test "a row that only nearly has every name is a frame" with scenarios {
+  with_tool(() => {
+    readings = "\"time, s\n(rel)\",101,102,103\n0,101,102,103.0\n103,101,102,102\n"
+      + "104,25,2\u{0}5,95\n105,2\0\0\0"
+    expect skipping(channels, readings) == CommandResult {
+      stdout: summary_of([
+        "1,0,45,0,3,0,103,103", "2,103,45,0,3,0,102,102", "3,104,0,45,1,1,103,95",
+      ]),
+      stderr: left_out(6),
+    }
+  })
+}
