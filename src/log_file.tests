@@ -95,11 +95,15 @@ fn plain_frames(bytes: [u8], skips_missed: Bool, edit missed: List<Int>) -> List
   for index in header_lines..lines.size {
     (line, bare) = (index + 1, lines[index].trim_suffix("\r"))
     if bare.is_empty() { continue }
+    row = plain_cells(bare)
+    if ["A", "B"].all(name => row[1..].any(cell => cell.trim() == name)) {
+      fail Mistake { line, message: "this is a second header, so split the log here" }
+    }
+
     if bare.has('\r') {
       fail Mistake { line, message: "a CR isn't followed by an LF" }
     }
 
-    row = plain_cells(bare)
     if row.size != reader.row.size {
       fail Mistake {
         line,
@@ -167,6 +171,9 @@ const strays: [u8; 5] = [',', '"', '\r', '\n', 0xb0]
 // What a sensor may read in a scan that was missed, or very nearly.
 const scarce_cells = ["", "", "", " ", "NaN", "-9999", `""`, `"6,5"`, `9"5`, "9.9E37", "0", `"0"`]
 
+// A row of these may be a second header, or very nearly.
+const header_cells = ["A", "B", " A", `"B "`, "a", `"A`, `"A,B"`, "time"]
+
 // `gaps` is how many rows in 100 have only scarce cells.
 fn any_table(rows: Int, oddness: Int, gaps: Int) -> List<u8> {
   ending = sim.one_of(["\n", "\r\n"])
@@ -174,7 +181,9 @@ fn any_table(rows: Int, oddness: Int, gaps: Int) -> List<u8> {
   text.add(sim.one_of(["time,B,A", "time,B,A", "\"time\n(s)\",B,\"A\""]))
   for _ in 0..rows {
     is_gap = Sim.below(100) < gaps
+    has_names = Sim.below(100) < oddness
     cells = List.filled_by(3, _ => {
+      if has_names { return "{sim.one_of(header_cells)}" }
       if is_gap { return "{sim.one_of(scarce_cells)}" }
       if Sim.below(100) >= oddness { return "{Sim.below(120)}.{Sim.below(10)}" }
       if Sim.below(20) == 0 { return "{sim.one_of(broken_cells)}" }
@@ -212,6 +221,41 @@ test "a table reads the same in batches as whole, and so does its first mistake"
       == cut.map(line => (line, LeftOut.cut_short))
         + missed.map(line => (line, LeftOut.missed_scan))
   }
+}
+
+const odd_names = ["A", "a", "101", "101.0", "-5", "OPEN", "B, left", `6" probe`, "é", "T\u{fffd}"]
+
+// A header as any logger may write it, with these sensors among other columns.
+fn any_header(names: [Str]) -> List<u8> {
+  var cells = List<Text>()
+  for name in names + List.filled(Sim.below(3), sim.one_of(["", "volts", "a,b"])) {
+    cell = " ".repeat(Sim.below(2)) + name + "\t".repeat(Sim.below(2))
+    is_quoted = cell.has(',') or cell.has('"') or Sim.below(3) == 0
+    cells.insert(
+      Sim.below(cells.size + 1),
+      if is_quoted { `"` + cell.replace(`"`, `""`) + `"` } else { cell },
+    )
+  }
+
+  time = sim.one_of(["time", "", "\u{feff}time", "\u{feff}\"time, s\""])
+  "{time},{cells.join(",")}{sim.one_of(["\n", "\r\n"])}".bytes.replace("\u{fffd}", [0xb0])
+}
+
+test "any line that would do as a log's header is refused as a row" (rows: u8, skips_missed: Bool) {
+  names = ["103"] + odd_names.filter(_ => Sim.below(2) == 0)
+  pack = names.map(name => Sensor { name, x: 0, y: 0 })
+  (first, second) = (any_header(names), any_header(names))
+  expect Header.parse(second, pack) succeeds
+
+  row = "0" + ",103.0".repeat(csv.rows(first.utf8_lossy(), ',')[0].size - 1) + "\n"
+  Fs.files["log"] = concat([first, row.repeat(rows), second, row])
+  found = {
+    "{frames_of(open("log", pack, skips_missed, (_, _) => panic("nothing is left out")))}"
+  } catch Mistake(e) {
+    "{e.line}: {e.message}"
+  }
+
+  expect found == "{Int(rows) + 2}: this is a second header, so split the log here"
 }
 
 test "a long last line is left out of a long log" {

@@ -4,6 +4,7 @@
 import csv
 import ./cells
 import ./mesh { Sensor }
+import ./names
 import ./quotes
 import ./table_file { Mistake }
 import ./temperature { Packed, Temperature, is_packed }
@@ -14,6 +15,7 @@ pub data Frame { time: Text, readings: List<Packed> }
 // `columns` says which column each sensor is in, and `has_sensor` whether each column has one.
 pub type Header {
   width: Size,
+  sensor_names: Set<Text>,
   columns: List<Size>,
   has_sensor: List<Bool>,
   pub readonly ignored: List<Text>,
@@ -59,7 +61,13 @@ pub fn no_frames() -> Mistake {
 }
 
 fn parse_header(row: [Text], sensors: [Sensor], line: Int) -> Header {
-  names = Set.of(sensors.map(sensor => copy sensor.name))
+  claim if succeeds {
+    every name: Text {
+      result.sensor_names.has(name) == sensors.any(sensor => sensor.name == name)
+    }
+  }
+
+  sensor_names = Set.of(sensors.map(sensor => copy sensor.name))
   var found = Map<Text, Size>(), ignored = List<Text>()
   for column in 1..row.size {
     name = row[column].trim()
@@ -67,7 +75,11 @@ fn parse_header(row: [Text], sensors: [Sensor], line: Int) -> Header {
       fail Mistake { line, message: "sensor {name} has two columns" }
     }
 
-    if names.has(name) { found[name] = column } else if not name.is_empty() { ignored.push(name) }
+    if sensor_names.has(name) {
+      found[name] = column
+    } else if not name.is_empty() {
+      ignored.push(name)
+    }
   }
 
   columns = sensors.map(sensor => {
@@ -77,7 +89,7 @@ fn parse_header(row: [Text], sensors: [Sensor], line: Int) -> Header {
 
   var has_sensor = List.filled(row.size, false)
   for column in columns { has_sensor[column] = true }
-  Header { width: row.size, columns, has_sensor, ignored }
+  Header { width: row.size, sensor_names, columns, has_sensor, ignored }
 }
 
 // A mistake in the line that has this index in a batch.
@@ -94,6 +106,14 @@ pub fn Header.check(self, batch: [u8], skips_missed: Bool) -> Contents {
   // No row is left out that has a temperature to show, or a sensor to mark as hot.
   claim if succeeds {
     every index in result.missed { @shows_nothing(line_in(batch, index)) }
+  }
+
+  // A second header never becomes a frame or a missed scan.
+  claim if succeeds {
+    every index in 0..batch.parts('\n').size {
+      line = line_in(batch, index)
+      line.is_empty() or not names.are_all_in(line, @sensor_names)
+    }
   }
 
   var frames: Size = 0, missed = List<Size>()
