@@ -23,6 +23,7 @@
 11. An overview's table and pictures come from the same readings, even if the log changes.
 12. A row in which any sensor works is never left out as a missed scan.
 13. Without `--skip-missed`, no row is left out as a missed scan.
+14. A second header never becomes a frame or a missed scan.
 
 ## Other rules
 - A temperature exactly at the warning isn't over it. Likewise, one exactly on the edge between two

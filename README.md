@@ -139,6 +139,10 @@ Anything that isn't a temperature, such as an empty cell, NaN, OPEN or -9999, is
   byte is read as U+FFFD. In an ignored cell it does no harm.
 - **The log is refused** if a row has the wrong number of cells, as when a note runs over two lines.
   So is one in UTF-16, and one with a lone CR in a whole line, unless that's in the header's quotes.
+- **A second header gets the log refused,** as when two logs were joined. That's any row with every
+  sensor's name among its cells after the first, in any order. They're compared as text, unquoted
+  and trimmed, so 103.0 isn't 103. So readings that spell every sensor's name are refused too, even
+  in ignored columns. That can happen if a few sensors are named by number, and readings are whole.
 
 Damage that leaves a valid number can't be noticed. A 75 that became 15, or that lost a digit in a
 line that still has its line break, is believed.

@@ -10,6 +10,7 @@ spec fn text_in(cell: Cell) -> Text {
 // The text in each cell, from the one that begins at this offset.
 spec fn texts_from(line: [u8], at: Int) -> [Text] {
   decreases line.size + 1 - at
+  claim if 0 <= at <= line.size { result.size <= line[at..].count(byte => byte == ',') + 1 }
 
   if not (0 <= at <= line.size) { return [] }
   (cell, size) = quotes.first_cell(line[at..])
@@ -18,4 +19,49 @@ spec fn texts_from(line: [u8], at: Int) -> [Text] {
 
 pub spec fn are_all_in(line: [u8], names: Set<Text>) -> Bool {
   every name in names { texts_from(line, quotes.cell_start(line, 1)).has(name) }
+}
+
+// Stops as soon as too few cells are left for the names that are missing. So a row of readings is
+// usually settled by one cell, and one more for each column that's ignored.
+pub fn finds_all(line: [u8], commas: Int, names: Set<Text>) -> Bool {
+  proved require commas == line.count(byte => byte == ',')
+  claim result == are_all_in(line, names)
+
+  var found = Set<Text>(), most_left = commas, at = quotes.first_cell(line).1 + 1
+  spec texts = texts_from(line, at)
+  while at <= line.size and found.size + most_left >= names.size {
+    invariant at >= 0 and (at > line.size or most_left > line[at..].count(byte => byte == ','))
+    invariant every name in found { names.has(name) }
+    invariant every name in names {
+      texts.has(name) == (found.has(name) or texts_from(line, at).has(name))
+    }
+
+    (cell, size) = quotes.first_cell(line[at..])
+    if name_in(cell, names) is some(name) { found.add(name) }
+    at += size + 1
+    most_left -= 1
+  }
+
+  proof pigeonhole(found.keys(), name => name, names.keys())
+  proof if are_all_in(line, names) {
+    pigeonhole(names.keys(), name => name, found.keys() + texts_from(line, at))
+  }
+
+  found.size == names.size
+}
+
+// Nearly every cell can be looked up without a copy.
+inline fn name_in(cell: Cell, names: Set<Text>) -> Str? {
+  claim match result {
+    some(name) => name == text_in(cell) and names.has(name)
+    none => not names.has(text_in(cell))
+  }
+
+  has_doubled_quote = cell.is_quoted and cell.inside.has('"')
+  position = match cell.inside.trim().utf8() {
+    some(text) if not has_doubled_quote => names.position(text)
+    else => names.position(cell.bytes().trim().utf8_lossy())
+  }
+
+  names.key_at(try position)
 }

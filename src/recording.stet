@@ -119,6 +119,10 @@ pub fn Header.check(self, batch: [u8], skips_missed: Bool) -> Contents {
   var frames: Size = 0, missed = List<Size>()
   line_breaks = each_line(batch, (index, line) => {
     (commas, is_unusual) = count_commas(line)
+    if names.finds_all(line, commas, @sensor_names) {
+      fail BadRow { index, message: "this is a second header, so split the log here" }
+    }
+
     if is_unusual and line.has('\r') {
       fail BadRow { index, message: "{csv.ErrorKind.bare_cr.message()}" }
     }
@@ -190,10 +194,17 @@ fn each_line<E>(batch: [u8], handle: fn(Size, [u8]) fails E) -> Size {
 
 // Also returns whether there's any byte that might be a quote or a CR.
 simd fn count_commas(line: [u8]) -> (Int, Bool) {
+  claim result.0 == line.count(byte => byte == ',')
+
   var commas = 0, least: u8 = 255
   for block in line.chunks(1 << 15) {
+    invariant commas + _rest.remaining().flatten().count(byte => byte == ',')
+      == line.count(byte => byte == ',')
+
     var in_block: u16 = 0
-    for byte in block {
+    for at, byte in block {
+      invariant in_block == block[..at].count(earlier => earlier == ',')
+
       in_block = in_block +% u16(Int(byte == ','))
       least = min(least, byte)
     }
