@@ -1126,3 +1126,25 @@ test "a row that only nearly has every name is a frame" with scenarios {
     }
   })
 }
+
+const zero_bytes = "this line has zero bytes, so rows may have been lost"
+
+test "rows that a power cut has zeroed get the log refused" with scenarios {
+  with_tool(() => {
+    readings = "time,A,B,C\n0,25,25,25\n" + "\0".repeat(22) + "3,25,25,25\n"
+    expect_refusal(triangle, readings, "r.csv:3: {zero_bytes}")
+  })
+}
+
+test "so do two zero bytes in the header, a time or an ignored cell" with scenarios {
+  with_tool(() => {
+    (readings, line) = each(
+      ("ti\0\0,A,B,C\n0,25,25,25\n", 1),
+      ("\n\"time\n(s)\",A,\0\0C\n0,25,25,25\n", 3),
+      ("time,A,B,C\n\0\0,,,\n1,25\n", 2),
+      ("time,A,B,C,note\n0,25,25,25,\"a\0\0\"\n", 2),
+      ("time,A,B,C\n0,25,25,25\n\0\0time,A,B,C\n", 3),
+    )
+    expect_refusal(triangle, readings, "r.csv:{line}: {zero_bytes}")
+  })
+}
