@@ -76,6 +76,8 @@ test "a mistake's line is counted past blank lines, and rows that are longer tha
     == "304: expected 3 cells, as in the header, not 2"
 }
 
+const zero_bytes = "this line has zero bytes, so rows may have been lost"
+
 // The plain version, which gives the header to the library's reader, and then takes each line
 // alone. It adds the lines that it leaves out as missed scans to `missed`.
 fn plain_frames(bytes: [u8], skips_missed: Bool, edit missed: List<Int>) -> List<Frame> {
@@ -95,6 +97,7 @@ fn plain_frames(bytes: [u8], skips_missed: Bool, edit missed: List<Int>) -> List
   for index in header_lines..lines.size {
     (line, bare) = (index + 1, lines[index].trim_suffix("\r"))
     if bare.is_empty() { continue }
+    if bare.contains("\0\0") { fail Mistake { line, message: zero_bytes } }
     row = plain_cells(bare)
     if ["A", "B"].all(name => row[1..].any(cell => cell.trim() == name)) {
       fail Mistake { line, message: "this is a second header, so split the log here" }
@@ -153,6 +156,7 @@ const odd_cells = [
   " 7 ",
   "OPEN",
   "é",
+  "\0",
   "\u{feff}5",
   "\"6,5\"",
   "\"\"\"\"",
@@ -164,7 +168,7 @@ const odd_cells = [
 ]
 
 // These nearly always get a table refused, so they're rarer.
-const broken_cells = ["\"a\nb\"", "\"\n1,2,3\n\"", `"`, `95"`, `"6,5`]
+const broken_cells = ["\"a\nb\"", "\"\n1,2,3\n\"", `"`, `95"`, `"6,5`, "\0\0"]
 
 const strays: [u8; 5] = [',', '"', '\r', '\n', 0xb0]
 
@@ -256,6 +260,39 @@ test "any line that would do as a log's header is refused as a row" (rows: u8, s
   }
 
   expect found == "{Int(rows) + 2}: this is a second header, so split the log here"
+}
+
+test "wherever a sound log is zeroed, the line where that begins is refused, or is the last and named" (
+  rows: u8,
+  place: u16,
+  length: u16,
+  skips_missed: Bool,
+) {
+  ending = sim.one_of(["\n", "\r\n", "\n\n"])
+  var text = sim.one_of(["", "\u{feff}", "\n"]) + sim.one_of(["time,B,A,note", `"t, s","B",A,`])
+  for row in 0..=rows {
+    text.add("{ending}{row},{sim.one_of(["25,95,vent", `"25", 95,"a, b"`, ",,"])}")
+  }
+
+  var bytes = concat([text, ending])
+  start = place % (bytes.size - 1)
+  end = min(start + 2 + length % sim.one_of([3, 40, 4000]), bytes.size)
+  for at in start..end { bytes[at] = 0 }
+  Fs.files["log"] = bytes
+
+  var cut = List<Int>(), refusal: Mistake? = none
+  _ = open("log", sensors(), skips_missed, (line, why) => {
+    if why is :cut_short { cut.push(line) }
+  }) catch Mistake(e) {
+    refusal = e
+  }
+
+  first_zeroed = bytes[..start].split('\n').count()
+  if end == bytes.size {
+    expect cut == [first_zeroed] and (refusal is none or refusal == recording.no_frames())
+  } else {
+    expect cut == [] and refusal == Mistake { line: first_zeroed, message: zero_bytes }
+  }
 }
 
 test "a long last line is left out of a long log" {

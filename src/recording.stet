@@ -48,6 +48,8 @@ pub fn header_size(start: [u8]) -> Size? {
 
 // Reads the bytes that `header_size` measured, or else the whole table.
 pub fn Header.parse(bytes: [u8], sensors: [Sensor]) -> Header {
+  claim if succeeds { not bytes.contains("\0\0") }
+
   var header: Header? = none
   table_file.each_row(bytes.utf8_lossy(), (line, row) => {
     header = parse_header(row, sensors, line)
@@ -114,6 +116,11 @@ pub fn Header.check(self, batch: [u8], skips_missed: Bool) -> Contents {
       line = line_in(batch, index)
       line.is_empty() or not names.are_all_in(line, @sensor_names)
     }
+  }
+
+  // Zero bytes may stand where rows were, so no stretch of them passes, wherever it is.
+  claim if succeeds {
+    every index in 0..batch.parts('\n').size { not line_in(batch, index).contains("\0\0") }
   }
 
   var frames: Size = 0, missed = List<Size>()
