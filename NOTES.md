@@ -24,6 +24,8 @@
 12. A row in which any sensor works is never left out as a missed scan.
 13. Without `--skip-missed`, no row is left out as a missed scan.
 14. A second header never becomes a frame or a missed scan.
+15. Wherever a stretch of two or more bytes is zeroed, a sound log is refused, or only its end is
+    left out, and that's named.
 
 ## Other rules
 - A temperature exactly at the warning isn't over it. Likewise, one exactly on the edge between two
@@ -46,6 +48,10 @@
 - Every sensor needs exactly one column, and every row as many cells as the header.
 - A blank line has nothing but its LF or CR LF. One with a space is a row, and has too few cells.
 - A lone CR in a row is refused even between a cell's quotes. In the header's quotes it's allowed.
+- A row with several faults is refused for the first of these: zero bytes, being a second header, a
+  lone CR, and its number of cells. A header's names are only checked if none of its lines is damaged.
+- A log that begins as UTF-16 does, with its byte-order mark and a comma, is refused as not UTF-8,
+  whatever zero bytes it has.
 - Bytes that begin a UTF-8 character and don't finish it are read as one U+FFFD between them.
 - Frames are numbered in the order of their rows. The time is only a label, and may be any text. In
   the picture it's in capitals, with ? for a character the font lacks, and is cut with ... to fit.

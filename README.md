@@ -143,6 +143,8 @@ Anything that isn't a temperature, such as an empty cell, NaN, OPEN or -9999, is
   sensor's name among its cells after the first, in any order. They're compared as text, unquoted
   and trimmed, so 103.0 isn't 103. So readings that spell every sensor's name are refused too, even
   in ignored columns. That can happen if a few sensors are named by number, and readings are whole.
+- **So do two zero bytes side by side,** anywhere in a whole line, since a power cut can leave zeros
+  where rows were. A lone zero byte spoils only its cell.
 
 Damage that leaves a valid number can't be noticed. A 75 that became 15, or that lost a digit in a
 line that still has its line break, is believed.

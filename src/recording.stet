@@ -50,13 +50,24 @@ pub fn header_size(start: [u8]) -> Size? {
 pub fn Header.parse(bytes: [u8], sensors: [Sensor]) -> Header {
   claim if succeeds { not bytes.contains("\0\0") }
 
-  var header: Header? = none
-  table_file.each_row(bytes.utf8_lossy(), (line, row) => {
-    header = parse_header(row, sensors, line)
-  })
+  var header: (Int, List<Text>)? = none, damage = List<Mistake>()
+  if bytes.find_bytes("\0\0") is some(at) {
+    damage.push(Mistake { line: line_at(bytes, at), message: zero_bytes })
+  }
 
-  header else fail no_frames()
+  table_file.each_row(bytes.utf8_lossy(), (line, row) => header = (line, row)) catch mistake {
+    damage.push(mistake)
+  }
+
+  // The names come last, since damage on any of the header's lines may be why one is missing.
+  if damage.min_by(mistake => mistake.line) is some(first) { fail first }
+  (line, row) = header else fail no_frames()
+  parse_header(row, sensors, line)
 }
+
+const zero_bytes = "this line has zero bytes, so rows may have been lost"
+
+fn line_at(bytes: [u8], offset: Size) -> Int { 1 + bytes[..offset].count(byte => byte == '\n') }
 
 pub fn no_frames() -> Mistake {
   Mistake { line: 1, message: "expected a header, and then a row for each frame" }
@@ -126,6 +137,7 @@ pub fn Header.check(self, batch: [u8], skips_missed: Bool) -> Contents {
   var frames: Size = 0, missed = List<Size>()
   line_breaks = each_line(batch, (index, line) => {
     (commas, is_unusual) = count_commas(line)
+    if is_unusual and line.contains("\0\0") { fail BadRow { index, message: zero_bytes } }
     if names.finds_all(line, commas, @sensor_names) {
       fail BadRow { index, message: "this is a second header, so split the log here" }
     }
@@ -199,18 +211,24 @@ fn each_line<E>(batch: [u8], handle: fn(Size, [u8]) fails E) -> Size {
   line_breaks
 }
 
-// Also returns whether there's any byte that might be a quote or a CR.
+// Also returns whether there's any byte that might be a quote, a CR or a zero.
 simd fn count_commas(line: [u8]) -> (Int, Bool) {
   claim result.0 == line.count(byte => byte == ',')
+  claim if line.has(0) { result.1 }
 
   var commas = 0, least: u8 = 255
   for block in line.chunks(1 << 15) {
     invariant commas + _rest.remaining().flatten().count(byte => byte == ',')
       == line.count(byte => byte == ',')
+    invariant if line.has(0) {
+      least == 0 or any later in _rest.remaining() { later.has(0) }
+    }
 
+    spec had_zero = least == 0
     var in_block: u16 = 0
     for at, byte in block {
       invariant in_block == block[..at].count(earlier => earlier == ',')
+      invariant if had_zero or block[..at].has(0) { least == 0 }
 
       in_block = in_block +% u16(Int(byte == ','))
       least = min(least, byte)
