@@ -1148,3 +1148,19 @@ test "so do two zero bytes in the header, a time or an ignored cell" with scenar
     expect_refusal(triangle, readings, "r.csv:{line}: {zero_bytes}")
   })
 }
+
+const open_quote = "a quote may be open, since a cell of the header has a comma after a line break"
+
+test "a stray quote in the header gets the log refused at the header's first line" with scenarios {
+  with_tool(() => {
+    (readings, line) = each(
+      ("time,A,B,C,\"note\n0,25,25,95,1\n1,25,25,25,2\"\n2,25,25,25,3\n", 1),
+      ("\u{feff}\r\n\n\"time\n(s)\",A,B,C,\"\n0,25,25,95,\"\n1,25,25,25,\n", 3),
+      ("\u{feff}\"time\n\"\"t\"\", in s\",A,B,C\n0,25,25,25\n", 1),
+      ("time,A,B,\"C\n0,25,25,95\"\n1,25,25,25\n", 1),
+      ("time,A,B,C,\"note\n0,25,25,95,\"vent\"\n1,25,25,25,\n", 1),
+      ("time,A,B,C,\"note\n0,25,25,\0\0,1\"\n1,25,25,25,2\n", 1),
+    )
+    expect_refusal(triangle, readings, "r.csv:{line}: {open_quote}")
+  })
+}
