@@ -84,6 +84,7 @@ fn plain_frames(bytes: [u8], skips_missed: Bool, edit missed: List<Int>) -> List
   var lines = bytes.utf8_lossy().split('\n').map(line => "{line}")
   _ = lines.pop()
   text = lines.map(line => line + "\n").join("")
+  check_header_quotes(text)
   var reader = csv.reader(text, ',')
   has_header = reader.next() catch e {
     fail Mistake { line: e.line, message: "{e.kind.message()}" }
@@ -130,6 +131,21 @@ fn plain_frames(bytes: [u8], skips_missed: Bool, edit missed: List<Int>) -> List
   missed.extend(skipped)
   if frames.is_empty() { fail recording.no_frames() }
   frames
+}
+
+// Cuts the text after each quote that may close a cell, so that no later mistake hides that cell.
+fn check_header_quotes(text: Str) {
+  for at, byte in text.bytes {
+    if byte != '"' or text.get(at + 1) == '"' { continue }
+    var reader = csv.reader(text[..at + 1], ',')
+    _ = reader.next() catch _ { continue }
+    if reader.row.any(cell => cell.cut('\n').1 is some(rest) and rest.has(',')) {
+      fail Mistake {
+        line: reader.line,
+        message: "a quote may be open, since a cell of the header has a comma after a line break",
+      }
+    }
+  }
 }
 
 // A quoted cell takes in as many of the pieces between commas as make it one cell of strict CSV.
@@ -293,6 +309,31 @@ test "wherever a sound log is zeroed, the line where that begins is refused, or 
   } else {
     expect cut == [] and refusal == Mistake { line: first_zeroed, message: zero_bytes }
   }
+}
+
+test "wherever two quotes stray into a log, it's refused or has a frame for every row" {
+  text = ["time,A,B,n", "0,5,95,1", "1,5,5,", ",5,5,3", ""].join(each("\n", "\r\n"))
+  for second in 0..text.size {
+    for first in 0..=second {
+      garbled = [text[..first], text[first..second], text[second..]].join(`"`)
+      log = open_whole(garbled) catch Mistake(_) { continue }
+      expect frames_of(log).size == 3
+    }
+  }
+}
+
+const header_pieces = [",\"", ",\"", "\"", "\"", "\"\"", ",", "\n", "\r\n", "x"]
+
+test "a header with any quotes and line breaks is read or refused as the plain version has it" (
+  size: u8,
+) {
+  start = sim.one_of(["", "\u{feff}", "\r\n\n"]) + sim.one_of(["time", "\"t, s\n(rel)\""])
+  rest = List.filled_by(size % 8, _ => sim.one_of(header_pieces)).join("")
+  text = "{start},A,B{rest}\n0,1,2,3\n"
+  var missed = List<Int>()
+  expected = "{plain_frames(text, false, edit missed)}" catch e { "{e}" }
+  found = "{frames_of(open_whole(text))}" catch e { "{e}" }
+  expect found == expected
 }
 
 test "a long last line is left out of a long log" {
