@@ -50,6 +50,7 @@
 - A lone CR in a row is refused even between a cell's quotes. In the header's quotes it's allowed.
 - A row with several faults is refused for the first of these: zero bytes, being a second header, a
   lone CR, and its number of cells. A header's names are only checked if none of its lines is damaged.
+- A quote in the header that's never closed is refused as that, at the line where it opens.
 - A log that begins as UTF-16 does, with its byte-order mark and a comma, is refused as not UTF-8,
   whatever zero bytes it has.
 - Bytes that begin a UTF-8 character and don't finish it are read as one U+FFFD between them.

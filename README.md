@@ -134,7 +134,7 @@ Anything that isn't a temperature, such as an empty cell, NaN, OPEN or -9999, is
 - **After the header, a line break always ends a row.** A cell is quoted only if it begins with a
   quote, and the next quote that isn't doubled comes just before a comma or the end of the line. Any
   other quote is an ordinary character, so a reading that has one is a failed sensor. The header's
-  quotes are read as in any CSV.
+  quotes are read as in any CSV, but for the rule below.
 - **A reading with a byte that isn't UTF-8 is a failed sensor.** In a time or a column's name, the
   byte is read as U+FFFD. In an ignored cell it does no harm.
 - **The log is refused** if a row has the wrong number of cells, as when a note runs over two lines.
@@ -145,6 +145,9 @@ Anything that isn't a temperature, such as an empty cell, NaN, OPEN or -9999, is
   in ignored columns. That can happen if a few sensors are named by number, and readings are whole.
 - **So do two zero bytes side by side,** anywhere in a whole line, since a power cut can leave zeros
   where rows were. A lone zero byte spoils only its cell.
+- **So does a quoted cell of the header with a comma after a line break,** since a stray quote may
+  have taken in rows. An honest cell like that is refused too. One whose commas all come before its
+  first line break is allowed.
 
 Damage that leaves a valid number can't be noticed. A 75 that became 15, or that lost a digit in a
 line that still has its line break, is believed.

@@ -67,11 +67,18 @@ fn quoted_size(text: [u8]) -> Size? {
   }
 
   if text.get(0) != '"' { return none }
+  size = try closed_size(text)
+  if size == text.size or text[size] == ',' { size } else { none }
+}
+
+// `text` begins with a quote. Returns the offset just past the next one that isn't doubled.
+pub inline fn closed_size(text: [u8]) -> Size? {
+  claim if result is some(size) { 2 <= size <= text.size and text[size - 1] == '"' }
+
   var at: Size = 1
   loop {
     after = at + (try text[at..].find('"')) + 1
-    if after == text.size or text[after] == ',' { return after }
-    if text[after] != '"' { return none }
+    if after == text.size or text[after] != '"' { return after }
     at = after + 1
   }
 }

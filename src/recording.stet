@@ -30,17 +30,23 @@ pub fn is_utf_16(first_line: [u8]) -> Bool {
   first_line.be16(0) is some(0xfeff | 0xfffe) and first_line.contains("\0,")
 }
 
+const comma_or_quote = ascii_set(`,"`)
+const line_ending = ascii_set("\r\n")
+
+// Returns the offset past any byte-order mark and blank lines.
+fn header_start(bytes: [u8]) -> Size {
+  mark = "\u{feff}"
+  bytes.skip(if bytes.starts_with(mark) { mark.size } else { 0 }, line_ending)
+}
+
 // Returns the size of the header, with any blank lines before it, if it ends within these first
 // bytes of the table.
 pub fn header_size(start: [u8]) -> Size? {
-  mark = "\u{feff}"
-  first = if start.starts_with(mark) { mark.size } else { 0 }
-  var has_begun = false, is_in_quotes = false
-  for at in first..start.size {
+  var is_in_quotes = false
+  for at in header_start(start)..start.size {
     byte = start[at]
-    if byte == '\n' and has_begun and not is_in_quotes { return at + 1 }
+    if byte == '\n' and not is_in_quotes { return at + 1 }
     if byte == '"' { is_in_quotes = not is_in_quotes }
-    if byte is not '\r' | '\n' { has_begun = true }
   }
 
   none
@@ -59,6 +65,14 @@ pub fn Header.parse(bytes: [u8], sensors: [Sensor]) -> Header {
     damage.push(mistake)
   }
 
+  start = header_start(bytes)
+  if may_have_taken_rows(bytes[start..]) {
+    damage.push(Mistake {
+      line: line_at(bytes, start),
+      message: "a quote may be open, since a cell of the header has a comma after a line break",
+    })
+  }
+
   // The names come last, since damage on any of the header's lines may be why one is missing.
   if damage.min_by(mistake => mistake.line) is some(first) { fail first }
   (line, row) = header else fail no_frames()
@@ -68,6 +82,26 @@ pub fn Header.parse(bytes: [u8], sensors: [Sensor]) -> Header {
 const zero_bytes = "this line has zero bytes, so rows may have been lost"
 
 fn line_at(bytes: [u8], offset: Size) -> Int { 1 + bytes[..offset].count(byte => byte == '\n') }
+
+// Whether a quoted cell has a comma after a line break, as one does that a stray quote has opened
+// and a row has closed. Quotes that make no cell are left to the reader of CSV.
+fn may_have_taken_rows(header: [u8]) -> Bool {
+  var at: Size = 0
+  while at < header.size {
+    if header[at] == '"' {
+      size = quotes.closed_size(header[at..]) else return false
+      if header[at..at + size].cut('\n').1 is some(rest) and rest.has(',') { return true }
+      at += size
+    } else {
+      at += header[at..].find_in(comma_or_quote) else return false
+    }
+
+    if header.get(at) != ',' { return false }
+    at += 1
+  }
+
+  false
+}
 
 pub fn no_frames() -> Mistake {
   Mistake { line: 1, message: "expected a header, and then a row for each frame" }
