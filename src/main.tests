@@ -1164,3 +1164,31 @@ test "a stray quote in the header gets the log refused at the header's first lin
     expect_refusal(triangle, readings, "r.csv:{line}: {open_quote}")
   })
 }
+
+test "a sensor that the logger calls over its range is hot as well as failed" with scenarios {
+  with_tool(() => {
+    hot = ["OVER", " +ovld ", `"1.#INF"`, ">1372", ">1372.5"]
+    not_hot = ["-OVER", "OVERDUE", ">", "75 C", `"75,5"`]
+    var readings = "time,A,B,C\n", expected: Text = summary.header
+    for time, cell in hot[..] + not_hot[..] {
+      readings.add("{time},25,25,{cell}\n")
+      expected.add("{time + 1},{time},0,45,{Int(time < hot.size)},1,A,25\n")
+    }
+
+    expect run_on(readings) == CommandResult { stdout: expected }
+  })
+}
+
+test "such a sensor keeps its row from being a missed scan" with scenarios {
+  with_tool(() => {
+    readings = "time,A,B,C\n0,25,30,75\n1,-OVER,,OPEN\n2,,,+OVER\n3,,9.9E37,\n4,26,31,OPEN\n"
+    expect skipping(triangle, readings, "--size 10 --overview") == CommandResult {
+      stdout: table_with([
+        "C,1,0,2,75,1,0,2,2,3,burned_out",
+        "B,3,3,1,31,4,4,2,2,2,working",
+        "A,,,0,26,4,4,2,2,2,working",
+      ]),
+      stderr: missed([3]),
+    }
+  })
+}
