@@ -998,7 +998,7 @@ test "one working sensor keeps its row, even if it's in no triangle" with scenar
 
 test "a sensor that's off the scale keeps its row, and its ring" with scenarios {
   with_tool(() => {
-    reading = each("9.9E37", "inf", "10000.001", `"9.9E37"`)
+    reading = each("9.9E37", "inf", "10000.001", `"9.9E37"`, "OVER", `" +ovld "`, ">1372")
     readings = "time,A,B,C,D,E\n0,25,25,25,25,25\n1,,,,,\n2,,OPEN,,{reading},\n"
     result = skipping(five_sensors, readings, "--size 100 --overview")
     expect result.stdout.lines()[1] == "D,2,2,1,25,1,0,2,2,1,lost" and result.stderr == missed([3])
