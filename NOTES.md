@@ -31,8 +31,8 @@
 - A temperature exactly at the warning isn't over it. Likewise, one exactly on the edge between two
   bands is in the cooler one.
 - A sensor has failed if its reading isn't a number from -273.15 to 10,000. So 0 or -99 is believed.
-- A reading that's off the top of the scale, such as 9.9E37, is both failed and hot: its triangles
-  are unknown, and it's marked as over the limit.
+- A reading that's off the top of the scale, such as 9.9E37 or OVER, is both failed and hot: its
+  triangles are unknown, and it's marked as over the limit.
 - A missed scan is a row in which every sensor of the mesh has failed, and none is off the top of
   the scale. `--skip-missed` leaves it out and names its line, and it isn't a frame.
 - Missed scans are named once the whole log has been checked. So they come after the message about a

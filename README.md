@@ -126,6 +126,15 @@ Anything that isn't a temperature, such as an empty cell, NaN, OPEN or -9999, is
     0.0,24.5,25.1,24.9
     0.5,24.6,61.2,OPEN
 
+A reading that's off the top of the scale is hot as well as failed, so it gets a ring. That's any of
+these, with quotes or spaces around it as a number may have:
+- A number over 10,000, such as 9.9E37.
+- `OVER`, `OVLD`, `1.#INF`, `inf` or `infinity`, in any case of letters, with or without a leading `+`.
+- `>` directly before digits, with or without a point and more digits, such as `>1372` or `>9.5`.
+
+**Heat that's written any other way gets no ring.** `75 C`, `"75,5"`, `> 1372` and `1.#INF00` have
+only failed, and `--skip-missed` leaves out a row of them.
+
 ### A damaged log
 
 - **A last line with no line break is left out,** whatever it holds, since 75 may have been cut to 7.

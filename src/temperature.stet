@@ -41,7 +41,7 @@ pub fn parse_reading(cell: [u8]) -> Reading {
 
   text = cell.trim()
   thousandths = parse_thousandths(text) else {
-    return if text.to_inf_or_nan() == F64.infinity() { :off_scale } else { :failed }
+    return if is_over_range(text) { :off_scale } else { :failed }
   }
 
   if Temperature.of(Degrees.units(thousandths)) is some(temperature) {
@@ -50,6 +50,22 @@ pub fn parse_reading(cell: [u8]) -> Reading {
 
   if thousandths > 0 { :off_scale } else { :failed }
 }
+
+// Whether this is one of the ways, other than a number, in which loggers write too high a reading.
+fn is_over_range(text: [u8]) -> Bool {
+  if text.strip_prefix(">") is some(bound) {
+    (whole, fraction) = bound.cut('.')
+    return is_digits(whole) and (fraction.map(digits => is_digits(digits)) else true)
+  }
+
+  word = text.strip_prefix("+") else text
+  word.equals_no_case_ascii("OVER")
+    or word.equals_no_case_ascii("OVLD")
+    or word.equals_no_case_ascii("1.#INF")
+    or text.to_inf_or_nan() == F64.infinity()
+}
+
+fn is_digits(text: [u8]) -> Bool { not text.is_empty() and text.skip(0, digit) == text.size }
 
 spec fn is_stray(byte: u8) -> Bool { byte == '"' or byte >= 0x80 }
 
