@@ -1,10 +1,7 @@
 # Notes
 
 ## Open questions about the spec
-- **Should `--skip-missed` leave out a row in which no sensor works, but one is off the top of the
-  scale?** It keeps that row. The ticket leaves out each row in which every sensor has failed, but
-  9.9E37 or inf is hot as well as failed, and rule 4 says that it's always marked. It may be the
-  only sign of a runaway. So if a logger writes 9.9E37 for a missed scan, that's still a frame.
+None.
 
 ## Rules that must always hold
 1. Every pixel's band is the band of the temperature interpolated at that pixel's center.
@@ -21,7 +18,7 @@
 10. The overview's table is exact, however long the log: it agrees with every frame of an ordinary
     run that has the same options.
 11. An overview's table and pictures come from the same readings, even if the log changes.
-12. A row in which any sensor works is never left out as a missed scan.
+12. A row in which any sensor works or is hot is never left out as a missed scan.
 13. Without `--skip-missed`, no row is left out as a missed scan.
 14. A second header never becomes a frame or a missed scan.
 15. Wherever a stretch of two or more bytes is zeroed, a sound log is refused, or only its end is

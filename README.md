@@ -60,8 +60,8 @@ caption's MAX is OFF SCALE if any reading was, or else the table's highest peak,
 ## Scans that the logger missed
 
 A row with a time but no temperatures puts a cross on every sensor of the map of peaks, and leaves it
-without a band. `--skip-missed`, with or without `--overview`, leaves out each row in which every
-sensor of the mesh has failed, and names its line on standard error:
+without a band. `--skip-missed`, with or without `--overview`, keeps only the rows in which some
+sensor of the mesh works or is hot. It names each other row's line on standard error:
 
     bandmap: r.csv:3: no sensor works in this row, so it's left out
 
@@ -69,8 +69,8 @@ sensor of the mesh has failed, and names its line on standard error:
   summary, the table and the map of peaks don't count it.
 - The time and any ignored columns make no difference. A sensor that's in no triangle counts like any
   other.
-- **A row with a reading that's off the top of the scale, such as 9.9E37, is kept,** even if no
-  sensor works in it. That sensor is hot as well as failed, and a hot sensor is always marked.
+- **A row with a reading that's off the top of the scale, such as 9.9E37 or OVER, is kept,** even
+  if no sensor works in it. That sensor is hot as well as failed, and a hot sensor is always marked.
 - If no frame is left, the run ends with 2, and writes and removes nothing. A row with the wrong
   number of cells still gets the log refused.
 

@@ -28,7 +28,7 @@ data Options {
   size: MapSize = 800,     // pixels along the longer side of the map
   replace: Bool,           // first remove the frames that are in the folder
   overview: Bool,          // list the sensors, and draw only their peaks and the frames that matter
-  skip_missed: Bool,       // leave out each row in which no sensor works or is off the scale
+  skip_missed: Bool,       // keep only the rows in which some sensor works or is hot
 } where low <= high, "--low is above --high", step > 0, "--step has to be more than 0"
 
 Options is cli.Cli {

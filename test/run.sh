@@ -28,3 +28,4 @@ test "$code" = 2
 grep -q 'no such file or folder' errors
 
 "$PROGRAM" --help | grep -q usage
+"$PROGRAM" --help | grep -q 'keep only the rows in which some sensor works or is hot'
