@@ -279,6 +279,16 @@ test "an overlap is refused only if a pixel's center is in it" with scenarios {
   })
 }
 
+test "a row of commas is skipped in the mesh, but is a frame in the log" with scenarios {
+  with_tool(() => {
+    sensors = "sensor,A,0,0\r\nsensor,B,10,0\r\nsensor,C,0,10\r\n"
+    write_file("mesh", ",,,\r\n{sensors},,,\r\ntriangle,A,B,C\r\n, ,\r\n")
+    write_file("log", "time,A,B,C\n0,25,25,75\n,,,\n")
+    expect run_command("mesh log -o out --size 10")
+      == CommandResult { stdout: summary_of(["1,0,3,0,1,0,C,75", "2,,0,45,0,3,,"]) }
+  })
+}
+
 // What a picture says
 
 fn first_picture() -> Canvas {
