@@ -44,7 +44,12 @@ fn any_comment() -> Text {
   sim.one_of(["", " ", "\t"]) + "#" + words.join("")
 }
 
-test "a mesh reads the same with any comments as with blank lines in their place" (
+// As a spreadsheet may save it.
+fn any_blank_cells() -> List<Text> {
+  List.filled_by(1 + Sim.below(6), _ => "{sim.one_of(["", "", " ", "\t", `""`, `" "`])}")
+}
+
+test "a mesh reads the same with any comments or blank rows as with blank lines in their place" (
   has_mistake: Bool,
   has_byte_order_mark: Bool,
 ) {
@@ -57,7 +62,7 @@ test "a mesh reads the same with any comments as with blank lines in their place
   for row in rows {
     for _ in 0..Sim.below(3) {
       blank.add(ending)
-      commented.add(any_comment() + ending)
+      commented.add(sim.one_of([any_comment(), any_blank_cells().join(",")]) + ending)
     }
 
     blank.add(row + ending)
@@ -68,4 +73,11 @@ test "a mesh reads the same with any comments as with blank lines in their place
   if not has_mistake {
     expect parse(commented) == parse(blank) and parse(commented).sensors[3].name == "D\n#\"4"
   }
+}
+
+test "a row that's blank but for one cell is still a mistake" (place: u8) {
+  var cells = any_blank_cells()
+  cells[place % cells.size] = sim.one_of(["sensor", "A", "0", "\0", `""""`])
+  expect mistake_in("{three_sensors}{cells.join(",")}\ntriangle,A,B,C")
+    == "4: expected sensor,NAME,X,Y or triangle,NAME,NAME,NAME"
 }
