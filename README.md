@@ -111,7 +111,8 @@ A frame goes through these modules in src/:
 
 The mesh is CSV. Positions are in any unit, from -1,000,000 to 1,000,000, with y running up.
 Triangles come after their sensors, and shouldn't overlap. An overlap is refused only if a pixel's
-center is in it, so a slight one may pass at one `--size` and be refused at another.
+center is in it, so a slight one may pass at one `--size` and be refused at another. A row whose
+cells are all empty or spaces is skipped, as a spreadsheet's `,,,` is.
 
     # A comment
     sensor,A,0,0

@@ -17,6 +17,7 @@ pub data Mesh { sensors: List<Sensor>, triangles: List<Triangle> }
 pub fn parse(text: Str) -> Mesh {
   var mesh = Mesh { sensors: [], triangles: [] }, numbers = Map<Text, Size>(), last_line = 1
   table_file.each_row(without_quotes_in_comments(text), (line, cells) => {
+    if cells.all(cell => cell.trim().is_empty()) { return }  // A spreadsheet's blank row.
     last_line = line
     match cells.map(cell => cell.trim())[..] {
       ["sensor", name, x, y] if not name.is_empty() => {
