@@ -47,7 +47,32 @@ def test_a_garbled_byte_in_every_row(log, name):
     assert result == run(failed) and len(result[1]) == ROWS
 
 
+def test_a_whole_pack_test_is_refused():
+    """Its 10,000 rows are of sensors that are named by number."""
+    subprocess.check_call([sys.executable, "-B", MAKE_TEST_LOG, "."])
+    Path("mesh.csv").write_text(Path("mesh.csv").read_text().replace("T", ""))
+    header, *rows = Path("readings.csv").read_bytes().replace(b"T", b"").splitlines(keepends=True)
+    early, late = b"".join(rows[:9000]), b"".join(rows[9000:])
+    backwards = b"time," + b",".join(header.strip().split(b",")[:0:-1]) + b"\n"
+    _, pictures, _ = run(header + rows[0])
+    for parts, message in [
+        ([header, early, backwards, late, b"\0\0\n"], "9002: this is a second header"),
+        ([header, early, bytes(1 << 20), late[1 << 20 :], header], "9002: this line has zero bytes"),
+        ([b'"', header, early, b'"', late], "1: a quote may be open"),
+    ]:
+        for name in ("log.csv", "/dev/stdin"):
+            try:
+                run(b"".join(parts), name)
+            except subprocess.CalledProcessError as refusal:
+                assert (refusal.returncode, refusal.stdout) == (2, b"")
+                assert refusal.stderr.decode().startswith(f"bandmap: {name}:{message}")
+            else:
+                raise AssertionError(f"expected {message}")
+            assert [path.read_bytes() for path in Path("out").iterdir()] == pictures
+
+
 subprocess.check_call([sys.executable, "-B", MAKE_TEST_LOG, ".", str(ROWS)])
 for source in ("log.csv", "/dev/stdin"):
     test_cut_anywhere(Path("readings.csv").read_bytes(), source)
     test_a_garbled_byte_in_every_row(Path("readings.csv").read_bytes(), source)
+test_a_whole_pack_test_is_refused()
