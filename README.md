@@ -90,7 +90,7 @@ sensors, in 60 MB. On four cores with AVX-512, and a fifth to a third slower wit
 
 An overview of that log draws 615 pictures, in about a fifth of the time at the default size.
 `--skip-missed` adds almost nothing to either, since it reads a row only up to its first working
-sensor.
+sensor. Looking for a second header usually takes one cell of a row, and one for each ignored column.
 
 The work depends on how often the ink changes along the rows, and not on the number of pixels. So
 the worst input has narrow triangles that each span many bands: 100,000 sensors of random readings
@@ -160,7 +160,8 @@ only failed, and `--skip-missed` leaves out a row of them.
   first line break is allowed.
 
 Damage that leaves a valid number can't be noticed. A 75 that became 15, or that lost a digit in a
-line that still has its line break, is believed.
+line that still has its line break, is believed. So is a second header that lacks one of the
+sensors, if it has the right number of cells.
 
 ## How sure it is
 
@@ -174,8 +175,8 @@ src/boundaries.stet. The longer proofs are in src/proofs/.
 - The shortcut that reads a row's cells quickly changes no reading.
 
 Any other cell is only tested: that +6.1E+01 and 60.0001 are working readings, that OPEN and -9999
-have failed, and that 9.9E37 is hot as well as failed. So are finding each sensor's column, and
-finding and unquoting the cells of a row that has quotes.
+have failed, and that 9.9E37 and OVER are hot as well as failed. So are finding each sensor's column,
+and finding and unquoting the cells of a row that has quotes.
 
 **Proved of the pictures,** for any readings and size, and whichever frames were drawn before:
 - A pixel inside a triangle has the band of the temperature at its center, unless a ring or a cross
@@ -225,6 +226,10 @@ tested by changing the log before each file operation.
   read as working or as hot. That every missed scan is found, and that just those rows are then
   named and left out, is only tested. A run is compared with one on the same log without them, on
   generated logs and on 10,000 rows of 1,000 sensors.
+- The check of a log's rows passes none that has every sensor's name after its first cell, as a frame
+  or as a missed scan. No other row is called a second header.
+- Neither that check nor the header's passes two zero bytes side by side. That every whole line of
+  the file reaches those checks, and which line is named, is only tested.
 
 **Only tested,** besides the above: which pixels are on a thin line, the crosses and halos, the
 caption and the legend, noticing overlaps, and that two runs' frames are never mixed, which is tried
@@ -233,8 +238,9 @@ a failed sensor to have no cross.
 
 The other rules for a damaged log are only tested. Generated logs are cut at any byte, and have to
 give the whole log's frames. Others are garbled, and each line has to give the frame that it gives
-alone. The caption and the legend are read back from the PNG file, letter by letter, and each label
-is checked against the colors or the symbol beside it.
+alone. Others have a stretch zeroed, or two quotes added anywhere, and mustn't lose a row unnoticed.
+The caption and the legend are read back from the PNG file, letter by letter, and each label is
+checked against the colors or the symbol beside it.
 
 Whole frames are compared pixel by pixel with a plain version that paints a canvas, on generated
 meshes. So are maps of up to 8192 pixels whose lines pass through many centers. The plain version
