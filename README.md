@@ -160,8 +160,8 @@ only failed, and `--skip-missed` leaves out a row of them.
   first line break is allowed.
 
 Damage that leaves a valid number can't be noticed. A 75 that became 15, or that lost a digit in a
-line that still has its line break, is believed. So is a second header that lacks one of the
-sensors, if it has the right number of cells.
+line that still has its line break, is believed. A second header that lacks one of the
+sensors is read as an ordinary row.
 
 ## How sure it is
 
@@ -227,7 +227,7 @@ tested by changing the log before each file operation.
   named and left out, is only tested. A run is compared with one on the same log without them, on
   generated logs and on 10,000 rows of 1,000 sensors.
 - The check of a log's rows passes none that has every sensor's name after its first cell, as a frame
-  or as a missed scan. No other row is called a second header.
+  or as a missed scan. The search for those names is exact, though it stops early.
 - Neither that check nor the header's passes two zero bytes side by side. That every whole line of
   the file reaches those checks, and which line is named, is only tested.
 
