@@ -58,6 +58,30 @@ test "pixels and sensors are counted against the warning that was asked for" wit
   })
 }
 
+test "negative numbers, exponents and the ends of the range are read in both files" with scenarios {
+  with_tool(() => {
+    sensors = "sensor, A, -5, -5\nsensor,B,5e0,-5\nsensor,C,5,5\nsensor,D,-5,5\n"
+    write_file("mesh", "# lid, 12\" wide\n{sensors}triangle,A,B,C\ntriangle,A,D,C")
+    readings = """
+      time,D,C,B,A
+      0,-10,-10,-10,-10
+      1,-10,-9.9999,-10,-10
+      2,-20,+2.0E+01,20,-20
+      3,-20,-20,-273.151,10000
+
+      """
+    write_file("log", readings)
+    expect run_command("mesh log -o out --size 10 --warn -10") == CommandResult {
+      stdout: summary_of([
+        "1,0,0,0,0,0,A,-10",
+        "2,1,100,0,1,0,C,-9.999",
+        "3,2,70,0,2,0,B,20",
+        "4,3,45,55,1,1,A,10000",
+      ]),
+    }
+  })
+}
+
 test "the bands are the ones that were asked for" with scenarios {
   with_tool(() => {
     expect run_command("mesh log -o out --size 4 --low -10 --high 45 --step 20 --warn 33").exit_code
@@ -102,8 +126,11 @@ fn saved_frames() -> List<Int> {
 
 test "refuses options that make no scale or no map" with scenarios {
   with_tool(() => {
-    expect run_command("mesh log -o out --step 0.5")
-      == refusal("that's more than 64 bands, so use a larger --step")
+    for options in ["--step 0.5", "--low 1 --high 63 --step 1 --warn 60.5"] {
+      expect run_command("mesh log -o out {options}")
+        == refusal("that's more than 64 bands, so use a larger --step")
+    }
+
     for option in [
       "--step 0", "--low 81", "--size 0", "--size 8193", "--warn hot", "--warn 60.0001",
     ] {
@@ -272,10 +299,11 @@ test "the warning itself isn't hot, off the scale is hot and failed, and 0 or -9
 test "an overlap is refused only if a pixel's center is in it" with scenarios {
   with_tool(() => {
     write_file("mesh", "{triangle}sensor,D,4.8,4.8\nsensor,E,10,10\ntriangle,B,D,E")
-    write_file("log", "time,A,B,C,D,E\n0,1,2,3,4,5\n")
+    write_file("log", "time,A,B,C,D,E\n0,25,25,25,95,95\n")
     expect run_command("mesh log -o out --size 100")
       == refusal("mesh:7: this triangle overlaps the one on line 4")
-    expect run_command("mesh log -o out --size 2").exit_code == 0
+    expect run_command("mesh log -o out --size 2")
+      == CommandResult { stdout: summary_of(["1,0,1,0,2,0,D,95"]) }
   })
 }
 
@@ -745,6 +773,19 @@ test "a sensor may fail and work again, go off the scale, or never work" with sc
   })
 }
 
+test "a dead sensor's code that's in range is believed, and a footer is a frame" with scenarios {
+  with_tool(() => {
+    readings = "time,A,B,C\n0,55,59,400\n1,400,9.9E37,-127\n2,OPEN,OPEN,-127\nMax,400,,400\n"
+    expect overview_on(triangle, readings, "--size 10") == CommandResult {
+      stdout: table_with([
+        "C,1,0,2,400,1,0,,,0,working",
+        "A,2,1,2,400,2,1,3,2,1,working",
+        "B,2,1,1,59,1,0,2,1,3,lost",
+      ]),
+    }
+  })
+}
+
 test "an overview reads a damaged log as any run does, and writes names and times as they came"
     with scenarios {
   with_tool(() => {
@@ -1137,6 +1178,25 @@ test "a row that only nearly has every name is a frame" with scenarios {
   })
 }
 
+test "so is a second header that lacks a sensor, and 1.#INF00 and > 1372 have only failed"
+    with scenarios {
+  with_tool(() => {
+    write_file("mesh", channels)
+    write_file("log", "time,101,102,103\n0,25,25,1.#INF00\ntime,101,102,104\n1,25,> 1372,25\n")
+    expect run_command("mesh log -o out --size 10") == CommandResult {
+      stdout: summary_of(["1,0,0,45,0,1,101,25", "2,time,45,0,3,0,103,104", "3,1,0,45,0,1,101,25"]),
+    }
+  })
+}
+
+test "ignored columns count toward a second header, which is named before a lone CR"
+    with scenarios {
+  with_tool(() => {
+    rows = "0,25,25,25,48,7,900\n1,25,25,103,101,102,9\r00,0\n2,\0\0\n"
+    expect_refusal(channels, "time,101,102,103,volts,amps,rpm\n{rows}", "r.csv:3: {second_header}")
+  })
+}
+
 const zero_bytes = "this line has zero bytes, so rows may have been lost"
 
 test "rows that a power cut has zeroed get the log refused" with scenarios {
@@ -1172,6 +1232,13 @@ test "a stray quote in the header gets the log refused at the header's first lin
       ("time,A,B,C,\"note\n0,25,25,\0\0,1\"\n1,25,25,25,2\n", 1),
     )
     expect_refusal(triangle, readings, "r.csv:{line}: {open_quote}")
+  })
+}
+
+test "one that's never closed is refused as that, at the line where it opens" with scenarios {
+  with_tool(() => {
+    readings = "\ntime,A,B,C,\"note\n0,25,25,95,1\n1,25,25,25,2\n"
+    expect_refusal(triangle, readings, "r.csv:2: a quote isn't closed")
   })
 }
 
