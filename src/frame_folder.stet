@@ -4,9 +4,9 @@ import io
 import ./log_file { Batch, LogFile }
 import ./overview { Overview }
 import ./page { Page, Painter }
-import ./recording
 import ./shares { Shares }
 import ./summary
+import ./survey { Survey }
 
 pub type HasFrames {}
 
@@ -120,7 +120,7 @@ fn save_share(
   batches: [Batch],
   worker: Size,
 ) -> List<Piece> {
-  claim before recording.survey(_, limit) { limit == page.scale.warning() }
+  claim before Survey.of(_, limit) { limit == page.scale.warning() }
 
   drafts = open_drafts(folder, worker)
   var painter = Painter(page)
@@ -134,7 +134,7 @@ fn save_share(
       // The prover can find this by itself, but takes far longer.
       invariant painter.is_for(page)
 
-      survey = recording.survey(frame.readings, page.scale.warning())
+      survey = Survey.of(frame.readings, page.scale.warning())
       counts = painter.draw(page, number, frame, survey)
       summary.add_row(edit rows, page.plan.sensors, number, frame.time, counts, survey)
       save_picture(folder, drafts, frame_name(number), painter.png_file())

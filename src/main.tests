@@ -7,6 +7,7 @@ import ./canvas { Canvas }
 import ./ink
 import ./reader
 import ./recording
+import ./survey { Survey }
 
 const square = """
   sensor,A,0,0
@@ -91,7 +92,7 @@ test "the bands are the ones that were asked for" with scenarios {
     drawn = Page(Plan(mesh.parse(square), 4), bands)
     frame = recording.Frame { time: "0.0", readings: List.filled(4, i32(25_000)) }
     var painter = page.Painter(drawn)
-    _ = painter.draw(drawn, 1, frame, recording.survey(frame.readings, 33))
+    _ = painter.draw(drawn, 1, frame, Survey.of(frame.readings, 33))
     expect picture == painter.png_file()
   })
 }

@@ -14,10 +14,11 @@ import ./model { Pixel }
 import ./overview { Peaks }
 import ./plan { Plan }
 import ./png
-import ./recording { Frame, Survey }
+import ./recording { Frame }
 import ./runs { Run, strip_rows }
 import ./scale { Scale }
 import ./stripes
+import ./survey { Survey }
 import ./temperature { Packed, Temperature }
 
 const margin = marks.radius + 7
@@ -140,7 +141,7 @@ pub fn Painter.draw(edit self, page: Page, number: Int, frame: Frame, survey: Su
 pub fn Painter.draw_peaks(edit self, page: Page, peaks: Peaks) {
   proved require @is_for(page)
 
-  survey = recording.survey(peaks.highest, page.scale.warning())
+  survey = Survey.of(peaks.highest, page.scale.warning())
   _ = @draw_titled(page, "peaks of {peaks.frames.with_noun("frame")}", peaks.shown, survey)
 }
 

@@ -20,7 +20,7 @@ fn Painter.draw_readings(
 }
 
 fn survey_of(readings: [Reading]) -> Survey {
-  recording.survey(readings.map(reading => reading.pack()), 60)
+  Survey.of(readings.map(reading => reading.pack()), 60)
 }
 
 fn draw_pack(pack: Mesh, size: MapSize, readings: [Reading]) -> (Canvas, Counts, List<Spot>) {

@@ -4,7 +4,7 @@ import csv
 import ./map_runs { Counts }
 import ./mesh { Sensor }
 import ./overview { Overview }
-import ./recording { Survey }
+import ./survey { Survey }
 import ./temperature
 
 pub const header =

@@ -1,6 +1,8 @@
 import ./temperature { Reading }
 
-fn survey_of(readings: [Reading]) -> Survey { survey(readings.map(reading => reading.pack()), 60) }
+fn survey_of(readings: [Reading]) -> Survey {
+  Survey.of(readings.map(reading => reading.pack()), 60)
+}
 
 test "the hottest sensor is the first of the working ones with the highest reading" {
   expect survey_of([:measured(-5), :off_scale, :measured(-2), :measured(-2)]).hottest
