@@ -1,7 +1,7 @@
 // Saves the pictures of one run, in a folder that holds no other run's.
 import cores
 import io
-import ./log_file { Batch, LogFile }
+import ./log/log_file { Batch, LogFile }
 import ./overview { Overview }
 import ./page { Page, Painter }
 import ./shares { Shares }

@@ -3,8 +3,8 @@
 // the pixels when triangles may overlap, but the plain version always does.
 import ./canvas { Spot }
 import ./mesh { Coordinate, Mesh, Sensor }
+import ./mistake { Mistake }
 import ./model { area, center }
-import ./table_file { Mistake }
 
 pub const max_size = 8192
 

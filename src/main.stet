@@ -5,14 +5,14 @@ import io
 import system
 import ./frame_folder { HasFrames }
 import ./layout { MapSize }
-import ./log_file { LeftOut, LogFile }
+import ./log/log_file { LeftOut, LogFile }
 import ./mesh
+import ./mistake { Mistake, NotUtf8 }
 import ./overview { Overview }
 import ./page { Page }
 import ./plan { Plan }
 import ./scale { Scale }
 import ./summary
-import ./table_file { Mistake, NotUtf8 }
 import ./temperature { Temperature }
 
 // Draws a map of temperature bands for each frame of readings, and prints a summary as CSV.
@@ -84,7 +84,9 @@ fn run(options: Options) {
   bands = Scale.stepped(options.low, options.high, options.step, options.warn)
     else fail Failure.bad_input("that's more than {scale.max_bands} bands, so use a larger --step")
   plan = load(options.mesh, path => {
-    Plan(mesh.parse(table_file.as_text(io.reader(path).read_all())), options.size)
+    bytes = io.reader(path).read_all()
+    text = bytes.utf8() else fail NotUtf8 {}
+    Plan(mesh.parse(text), options.size)
   })
 
   log = load(options.readings, path => {

@@ -5,8 +5,8 @@ import server/scenarios {
 }
 import ./canvas { Canvas }
 import ./ink
+import ./log/recording
 import ./reader
-import ./recording
 import ./survey { Survey }
 
 const square = """

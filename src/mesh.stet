@@ -1,5 +1,6 @@
 // Where the sensors are, and the triangles that connect them.
-import ./table_file { Mistake }
+import ./mistake { Mistake }
+import ./strict_csv
 
 // In any unit of length. x runs to the right, and y runs up.
 pub type Length = Decimal(6)
@@ -16,7 +17,7 @@ pub data Mesh { sensors: List<Sensor>, triangles: List<Triangle> }
 // after its sensors.
 pub fn parse(text: Str) -> Mesh {
   var mesh = Mesh { sensors: [], triangles: [] }, numbers = Map<Text, Size>(), last_line = 1
-  table_file.each_row(without_quotes_in_comments(text), (line, cells) => {
+  strict_csv.each_row(without_quotes_in_comments(text), (line, cells) => {
     if cells.all(cell => cell.trim().is_empty()) { return }  // A spreadsheet's blank row.
     last_line = line
     match cells.map(cell => cell.trim())[..] {

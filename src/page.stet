@@ -7,6 +7,7 @@ import ./ink
 import ./legend
 import ./line_runs
 import ./lines
+import ./log/recording { Frame }
 import ./map_runs { Counts, MapRuns, Rows, Sheet }
 import ./mark_runs { MarkRuns, is_marked_right }
 import ./marks
@@ -14,7 +15,6 @@ import ./model { Pixel }
 import ./overview { Peaks }
 import ./plan { Plan }
 import ./png
-import ./recording { Frame }
 import ./runs { Run, strip_rows }
 import ./scale { Scale }
 import ./stripes

@@ -1,6 +1,6 @@
 import random
+import ./mistake
 import ./samples { Nudge, Pick, Spread, Unit, close_call, jumble, lattice, uneven_pack }
-import ./table_file
 
 type SmallSize = Int where 1 <= it <= 40
 
@@ -30,7 +30,7 @@ test "every row meets the triangles of a lattice from left to right" (
   expect covered == layout.lay_out(pack, size).patches.sum(patch => patch.pixel_count)
 }
 
-fn refusal(attempt: fn() fails table_file.Mistake) -> Text? {
+fn refusal(attempt: fn() fails mistake.Mistake) -> Text? {
   attempt() catch e { return "{e.line}: {e.message}" }
   none
 }

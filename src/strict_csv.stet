@@ -1,10 +1,7 @@
-// What the two input files have in common: both are CSV, and a mistake in one has a line number.
+// Reads the mesh and the log's header, which are CSV: a quoted cell may run over several lines, and
+// a stray quote is a mistake. The log's rows aren't CSV, and are split by log/cells.stet.
 import csv
-
-pub data Mistake { line: Int, message: Text }
-pub data NotUtf8 {}
-
-pub fn as_text(bytes: [u8]) -> Str { bytes.utf8() else fail NotUtf8 {} }
+import ./mistake { Mistake }
 
 // Calls `handle` with the line number and the cells of each row that isn't blank.
 pub fn each_row(text: Str, handle: fn(Int, [Text]) fails Mistake) {

@@ -1,5 +1,5 @@
-// Looks for the sensors' names in a row of the log. A row that has them all is a second header.
-import ./quotes { Cell }
+// Finds a second header, as two logs have that were joined. It's a row with every sensor's name.
+import ./cells { Cell }
 
 // As the header's own cells are read.
 spec fn text_in(cell: Cell) -> Text {
@@ -13,21 +13,21 @@ spec fn texts_from(line: [u8], at: Int) -> [Text] {
   claim if 0 <= at <= line.size { result.size <= line[at..].count(byte => byte == ',') + 1 }
 
   if not (0 <= at <= line.size) { return [] }
-  (cell, size) = quotes.first_cell(line[at..])
+  (cell, size) = cells.first_cell(line[at..])
   [text_in(cell)] + texts_from(line, at + size + 1)
 }
 
-pub spec fn are_all_in(line: [u8], names: Set<Text>) -> Bool {
-  every name in names { texts_from(line, quotes.cell_start(line, 1)).has(name) }
+pub spec fn has_every_name(line: [u8], names: Set<Text>) -> Bool {
+  every name in names { texts_from(line, cells.cell_start(line, 1)).has(name) }
 }
 
 // Stops as soon as too few cells are left for the names that are missing. So a row of readings is
 // usually settled by one cell, and one more for each column that's ignored.
-pub fn finds_all(line: [u8], commas: Int, names: Set<Text>) -> Bool {
+pub fn is_found_in(line: [u8], commas: Int, names: Set<Text>) -> Bool {
   proved require commas == line.count(byte => byte == ',')
-  claim result == are_all_in(line, names)
+  claim result == has_every_name(line, names)
 
-  var found = Set<Text>(), most_left = commas, at = quotes.first_cell(line).1 + 1
+  var found = Set<Text>(), most_left = commas, at = cells.first_cell(line).1 + 1
   spec texts = texts_from(line, at)
   while at <= line.size and found.size + most_left >= names.size {
     invariant at >= 0 and (at > line.size or most_left > line[at..].count(byte => byte == ','))
@@ -36,14 +36,14 @@ pub fn finds_all(line: [u8], commas: Int, names: Set<Text>) -> Bool {
       texts.has(name) == (found.has(name) or texts_from(line, at).has(name))
     }
 
-    (cell, size) = quotes.first_cell(line[at..])
+    (cell, size) = cells.first_cell(line[at..])
     if name_in(cell, names) is some(name) { found.add(name) }
     at += size + 1
     most_left -= 1
   }
 
   proof pigeonhole(found.keys(), name => name, names.keys())
-  proof if are_all_in(line, names) {
+  proof if has_every_name(line, names) {
     pigeonhole(names.keys(), name => name, found.keys() + texts_from(line, at))
   }
 

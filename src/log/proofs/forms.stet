@@ -1,5 +1,5 @@
 // Why a cell that has a form reads as it would alone.
-part of cells
+part of numbers
 
 spec fn byte_of(word: u64, k: Int) -> Int {
   if 0 <= k < 8 { Int((word >> (8 * k)) & 255) } else { 0 }

@@ -1,6 +1,7 @@
-// Reads the readings of a row that has no quotes. A logger writes nearly every number in the same
-// form as the one before it, so a cell is checked and converted whole, as one 8-byte word.
-import ./temperature { Packed, is_short_number, short_number }
+// Reads the numbers in a row that has no quotes, where every comma ends a cell. A logger writes
+// nearly every number in the same form as the one before it, so a cell is checked and converted
+// whole, as one 8-byte word. Any other cell is left to `temperature.parse_reading`.
+import ../temperature { Packed, is_short_number, short_number }
 
 part proofs/forms
 

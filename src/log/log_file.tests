@@ -1,7 +1,7 @@
 import csv
 import sim
 import system { FakeDisk }
-import ./temperature { Reading }
+import ../temperature { Reading }
 
 with Fs, Disk, FileInfo, FileControl = FakeDisk.new()
 

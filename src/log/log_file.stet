@@ -3,9 +3,9 @@
 import cores
 import crc
 import io
-import ./mesh { Sensor }
+import ../mesh { Sensor }
+import ../mistake { Mistake, NotUtf8 }
 import ./recording { BadRow, Frame, Header }
-import ./table_file { Mistake, NotUtf8 }
 
 type Source = on_disk(io.File, Size) | in_memory(List<u8>)
 

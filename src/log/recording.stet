@@ -2,12 +2,13 @@
 // The header is CSV. After it each line is a row, so no damage to one can reach another. Rows are
 // read in batches of whole lines. Each is checked first, and later read into frames.
 import csv
+import ../mesh { Sensor }
+import ../mistake { Mistake }
+import ../strict_csv
+import ../temperature { Packed, Temperature }
 import ./cells
-import ./mesh { Sensor }
-import ./names
-import ./quotes
-import ./table_file { Mistake }
-import ./temperature { Packed, Temperature }
+import ./numbers
+import ./second_header
 
 // The readings are in the order of the mesh's sensors. The time is only ever shown, so it's text.
 pub data Frame { time: Text, readings: List<Packed> }
@@ -61,7 +62,7 @@ pub fn Header.parse(bytes: [u8], sensors: [Sensor]) -> Header {
     damage.push(Mistake { line: line_at(bytes, at), message: zero_bytes })
   }
 
-  table_file.each_row(bytes.utf8_lossy(), (line, row) => header = (line, row)) catch mistake {
+  strict_csv.each_row(bytes.utf8_lossy(), (line, row) => header = (line, row)) catch mistake {
     damage.push(mistake)
   }
 
@@ -89,7 +90,7 @@ fn may_have_taken_rows(header: [u8]) -> Bool {
   var at: Size = 0
   while at < header.size {
     if header[at] == '"' {
-      size = quotes.closed_size(header[at..]) else return false
+      size = cells.closed_size(header[at..]) else return false
       if header[at..at + size].cut('\n').1 is some(rest) and rest.has(',') { return true }
       at += size
     } else {
@@ -159,7 +160,7 @@ pub fn Header.check(self, batch: [u8], skips_missed: Bool) -> Contents {
   claim if succeeds {
     every index in 0..batch.parts('\n').size {
       line = line_in(batch, index)
-      line.is_empty() or not names.are_all_in(line, @sensor_names)
+      line.is_empty() or not second_header.has_every_name(line, @sensor_names)
     }
   }
 
@@ -172,7 +173,7 @@ pub fn Header.check(self, batch: [u8], skips_missed: Bool) -> Contents {
   line_breaks = each_line(batch, (index, line) => {
     (commas, is_unusual) = count_commas(line)
     if is_unusual and line.contains("\0\0") { fail BadRow { index, message: zero_bytes } }
-    if names.finds_all(line, commas, @sensor_names) {
+    if second_header.is_found_in(line, commas, @sensor_names) {
       fail BadRow { index, message: "this is a second header, so split the log here" }
     }
 
@@ -182,7 +183,7 @@ pub fn Header.check(self, batch: [u8], skips_missed: Bool) -> Contents {
 
     // With a cell too few or too many, readings could land on the wrong sensors.
     width = if is_unusual and line.has('"') {
-      quotes.each_cell(line, (_, _) => {})
+      cells.each_cell(line, (_, _) => {})
     } else {
       commas + 1
     }
@@ -209,7 +210,7 @@ spec fn shows_nothing_in(cell: [u8]) -> Bool {
 }
 
 spec fn Header.shows_nothing(self, line: [u8]) -> Bool {
-  every column in @columns { shows_nothing_in(quotes.cell_at(line, column)) }
+  every column in @columns { shows_nothing_in(cells.cell_at(line, column)) }
 }
 
 // Whether every sensor in this row has failed. One that's off the scale is also hot, and has to be
@@ -219,12 +220,12 @@ fn Header.is_missed_scan(self, line: [u8]) -> Bool {
 
   var at: Size = 0
   for column, has_sensor in @has_sensor {
-    invariant at == quotes.cell_start(line, column)
+    invariant at == cells.cell_start(line, column)
     invariant every earlier in 0..column {
-      if @has_sensor[earlier] { shows_nothing_in(quotes.cell_at(line, earlier)) }
+      if @has_sensor[earlier] { shows_nothing_in(cells.cell_at(line, earlier)) }
     }
 
-    (cell, size) = quotes.first_cell(line[at..])
+    (cell, size) = cells.first_cell(line[at..])
     if has_sensor and temperature.parse_reading(cell.inside) is not :failed { return false }
     at += size + 1
   }
@@ -296,7 +297,7 @@ pub fn Header.each_frame<E>(
     number += 1
     if not is_wanted(number) { return }
     if line.has('"') {
-      _ = quotes.each_cell(line, (column, cell) => {
+      _ = cells.each_cell(line, (column, cell) => {
         if column == 0 {
           frame.time = parse_time(cell.bytes())
         } else {
@@ -306,7 +307,7 @@ pub fn Header.each_frame<E>(
     } else {
       end = line.find_or_end(',')
       frame.time = parse_time(line[..end])
-      cells.read_all(line[end + 1..], edit by_column[1..])
+      numbers.read_all(line[end + 1..], edit by_column[1..])
     }
 
     for sensor, column in @columns { frame.readings[sensor] = by_column[column] }

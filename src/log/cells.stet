@@ -1,5 +1,8 @@
-// Splits a row of readings that has quotes into its cells. Unlike in CSV, a row is always one line,
-// and a quote is never a mistake, since it may be a garbled byte.
+// Splits a line of the log into its cells. Unlike in CSV, a row is always one line, and a quote is
+// never a mistake, since it may be a garbled byte.
+//
+// The check of the rows and the search for a second header both go by these cells. So do a frame's
+// readings, except that numbers.stet takes a shortcut through a row that has no quotes.
 
 // `inside` is without the quotes around a quoted cell, but any others are still doubled.
 pub data Cell { inside: [u8], is_quoted: Bool }
