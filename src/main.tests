@@ -5,7 +5,7 @@ import server/scenarios {
 }
 import ./canvas { Canvas }
 import ./ink
-import ./log/recording
+import ./log/frames
 import ./reader
 import ./survey { Survey }
 
@@ -90,7 +90,7 @@ test "the bands are the ones that were asked for" with scenarios {
     picture = read_file_bytes("out/frame-000001.png") else panic("the run succeeded")
     bands = Scale.stepped(-10, 45, 20, 33) else panic("that's six bands")
     drawn = Page(Plan(mesh.parse(square), 4), bands)
-    frame = recording.Frame { time: "0.0", readings: List.filled(4, i32(25_000)) }
+    frame = frames.Frame { time: "0.0", readings: List.filled(4, i32(25_000)) }
     var painter = page.Painter(drawn)
     _ = painter.draw(drawn, 1, frame, Survey.of(frame.readings, 33))
     expect picture == painter.png_file()

@@ -2,8 +2,8 @@
 // sensors, and not on the length of the log.
 import cores
 import ./history { History }
+import ./log/frames { Frame }
 import ./log/log_file { Batch, LogFile }
-import ./log/recording { Frame }
 import ./temperature { Packed, Temperature }
 
 // The histories are in the order of the mesh's sensors. `times` has just the frames that they name.

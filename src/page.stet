@@ -7,7 +7,7 @@ import ./ink
 import ./legend
 import ./line_runs
 import ./lines
-import ./log/recording { Frame }
+import ./log/frames { Frame }
 import ./map_runs { Counts, MapRuns, Rows, Sheet }
 import ./mark_runs { MarkRuns, is_marked_right }
 import ./marks

@@ -1,8 +1,21 @@
-// Splits a line of the log into its cells. Unlike in CSV, a row is always one line, and a quote is
-// never a mistake, since it may be a garbled byte.
+// Splits the log's rows into lines, and a line into its cells. Unlike in CSV, a row is always one
+// line, and a quote is never a mistake, since it may be a garbled byte.
 //
 // The check of the rows and the search for a second header both go by these cells. So do a frame's
 // readings, except that numbers.stet takes a shortcut through a row that has no quotes.
+
+// Calls `handle` with each line that isn't blank, without its LF or CR LF, and with its index
+// among all the lines. Returns the number of line breaks.
+pub fn each_line<E>(batch: [u8], handle: fn(Size, [u8]) fails E) -> Size {
+  var line_breaks: Size = 0
+  for index, piece in batch.split('\n') {
+    line = piece.strip_suffix("\r") else piece
+    if not line.is_empty() { handle(index, line) }
+    line_breaks = index
+  }
+
+  line_breaks
+}
 
 // `inside` is without the quotes around a quoted cell, but any others are still doubled.
 pub data Cell { inside: [u8], is_quoted: Bool }
@@ -22,6 +35,52 @@ pub fn each_cell(line: [u8], handle: fn(Size, Cell)) -> Size {
   }
 
   count
+}
+
+// What one quick pass over a line finds. A quote, a CR and a zero all come before the comma, the
+// digits and the letters in ASCII. So in most lines the lowest byte rules them out, with no search.
+pub data Glance { commas: Int, lowest_byte: u8 }
+
+pub inline fn Glance.may_have(self, byte: u8) -> Bool { @lowest_byte <= byte }
+
+// Commas are counted in 16 bits, so that a vector holds many counts. A block can't overflow one.
+const block_size = 1 << 15
+
+pub simd fn glance_at(line: [u8]) -> Glance {
+  claim result.commas == line.count(byte => byte == ',')
+  claim if line.has(0) { result.may_have(0) }
+
+  var commas = 0, lowest_byte: u8 = 255
+  for block in line.chunks(block_size) {
+    invariant commas + _rest.remaining().flatten().count(byte => byte == ',')
+      == line.count(byte => byte == ',')
+    invariant if line.has(0) {
+      lowest_byte == 0 or any later in _rest.remaining() { later.has(0) }
+    }
+
+    spec had_zero = lowest_byte == 0
+    var in_block: u16 = 0
+    for at, byte in block {
+      invariant in_block == block[..at].count(earlier => earlier == ',')
+      invariant if had_zero or block[..at].has(0) { lowest_byte == 0 }
+
+      in_block = in_block +% u16(Int(byte == ','))
+      lowest_byte = min(lowest_byte, byte)
+    }
+
+    commas += in_block
+  }
+
+  Glance { commas, lowest_byte }
+}
+
+// How many cells a line has. `glance` has to be of the same line.
+pub inline fn count_in(line: [u8], glance: Glance) -> Int {
+  if glance.may_have('"') and line.has('"') {
+    each_cell(line, (_, _) => {})
+  } else {
+    glance.commas + 1
+  }
 }
 
 // Where a column's cell begins, which is past the end if the row has no such cell.

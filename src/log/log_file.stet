@@ -5,7 +5,11 @@ import crc
 import io
 import ../mesh { Sensor }
 import ../mistake { Mistake, NotUtf8 }
-import ./recording { BadRow, Frame, Header }
+import ./frames { Frame }
+import ./header { Header }
+import ./header_cells
+import ./refusals
+import ./row_check { BadRow }
 
 type Source = on_disk(io.File, Size) | in_memory(List<u8>)
 
@@ -46,7 +50,7 @@ pub fn open(
   skips_missed: Bool,
   on_left_out: fn(Int, LeftOut),
 ) -> LogFile {
-  claim before Header.check(_, _, skips) { skips == skips_missed }
+  claim before row_check.check(_, _, skips) { skips == skips_missed }
 
   reader = io.reader(path)
   var source: Source = match reader.size() {
@@ -56,7 +60,7 @@ pub fn open(
 
   var first_line = List<u8>()
   source.read_past_line(0, edit first_line)
-  if recording.is_utf_16(first_line) { fail NotUtf8 {} }
+  if header_cells.is_utf_16(first_line) { fail NotUtf8 {} }
 
   whole_size = source.size_of_whole_lines()
   if whole_size < source.size() {
@@ -68,7 +72,7 @@ pub fn open(
   header = Header.parse(header_bytes, sensors)
   (batches, missed) = source.check_rows(header_bytes, header, skips_missed)
   for line in missed { on_left_out(line, :missed_scan) }
-  if batches.is_empty() { fail recording.no_frames() }
+  if batches.is_empty() { fail refusals.no_frames() }
   LogFile { source, header, batches }
 }
 
@@ -77,7 +81,7 @@ fn Source.read_header(self) -> List<u8> {
   var bytes = List<u8>()
   while bytes.size < @size() {
     @read_onto(bytes.size, min(bytes.size + block_size, @size() - bytes.size), edit bytes)
-    if recording.header_size(bytes) is some(size) { return bytes[..size] }
+    if header_cells.size_in(bytes) is some(size) { return bytes[..size] }
   }
 
   bytes
@@ -110,7 +114,7 @@ fn Source.check_rows(
         frames += batch.rows
         line += new_lines
       }
-      :damaged(row) => fail Mistake { line: line + row.index, message: row.message }
+      :damaged(row) => fail row.refusal.at_line(line + row.index)
     }
   }
 
@@ -125,7 +129,7 @@ fn Source.check_lines(self, from: Size, to: Size, header: Header, skips_missed: 
   skipped = buffer.find_or_end('\n')
   if skipped < buffer.size { @read_past_line(to, edit buffer) }
   (start, lines) = (from + skipped, buffer[skipped..])
-  contents = header.check(lines, skips_missed) catch row { return :damaged(row) }
+  contents = row_check.check(header, lines, skips_missed) catch row { return :damaged(row) }
   batch = Batch {
     start,
     size: lines.size,
@@ -224,7 +228,8 @@ pub fn LogFile.each_frame(
     fail file.error(:changed)
   }
 
-  @header.each_frame(
+  frames.each_frame(
+    @header,
     buffer,
     batch.missed,
     batch.first_frame,

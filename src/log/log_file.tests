@@ -90,7 +90,7 @@ fn plain_frames(bytes: [u8], skips_missed: Bool, edit missed: List<Int>) -> List
     fail Mistake { line: e.line, message: "{e.kind.message()}" }
   }
 
-  if not has_header { fail recording.no_frames() }
+  if not has_header { fail refusals.no_frames() }
   header_lines = reader.line + reader.row.sum(name => name.count("\n"))
   _ = Header.parse(lines[..header_lines].join("\n") + "\n", sensors())
 
@@ -129,7 +129,7 @@ fn plain_frames(bytes: [u8], skips_missed: Bool, edit missed: List<Int>) -> List
   }
 
   missed.extend(skipped)
-  if frames.is_empty() { fail recording.no_frames() }
+  if frames.is_empty() { fail refusals.no_frames() }
   frames
 }
 
@@ -192,7 +192,7 @@ const strays: [u8; 5] = [',', '"', '\r', '\n', 0xb0]
 const scarce_cells = ["", "", "", " ", "NaN", "-9999", `""`, `"6,5"`, `9"5`, "9.9E37", "0", `"0"`]
 
 // A row of these may be a second header, or very nearly.
-const header_cells = ["A", "B", " A", `"B "`, "a", `"A`, `"A,B"`, "time"]
+const name_cells = ["A", "B", " A", `"B "`, "a", `"A`, `"A,B"`, "time"]
 
 // `gaps` is how many rows in 100 have only scarce cells.
 fn any_table(rows: Int, oddness: Int, gaps: Int) -> List<u8> {
@@ -203,7 +203,7 @@ fn any_table(rows: Int, oddness: Int, gaps: Int) -> List<u8> {
     is_gap = Sim.below(100) < gaps
     has_names = Sim.below(100) < oddness
     cells = List.filled_by(3, _ => {
-      if has_names { return "{sim.one_of(header_cells)}" }
+      if has_names { return "{sim.one_of(name_cells)}" }
       if is_gap { return "{sim.one_of(scarce_cells)}" }
       if Sim.below(100) >= oddness { return "{Sim.below(120)}.{Sim.below(10)}" }
       if Sim.below(20) == 0 { return "{sim.one_of(broken_cells)}" }
@@ -305,7 +305,7 @@ test "wherever a sound log is zeroed, the line where that begins is refused, or 
 
   first_zeroed = bytes[..start].split('\n').count()
   if end == bytes.size {
-    expect cut == [first_zeroed] and (refusal is none or refusal == recording.no_frames())
+    expect cut == [first_zeroed] and (refusal is none or refusal == refusals.no_frames())
   } else {
     expect cut == [] and refusal == Mistake { line: first_zeroed, message: zero_bytes }
   }
