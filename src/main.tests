@@ -335,9 +335,7 @@ test "the numbers in a caption read as themselves" with scenarios {
 
 test "each label of the legend is level with what it names" with scenarios {
   with_tool(() => {
-    write_file("m.csv", triangle)
-    write_file("r.csv", "time,A,B,C\n0,30,62,100\n")
-    expect run_command("m.csv r.csv -o out --size 10 --low 40 --high 90 --step 25")
+    expect run_on("time,A,B,C\n0,30,62,100\n", "--low 40 --high 90 --step 25")
       == CommandResult { stdout: summary_of(["1,0,25,0,2,0,C,100"]) }
     expect reader.legend_of(first_picture(), 10) == [
       ("90", :edge(4, 3)),
@@ -355,11 +353,17 @@ test "each label of the legend is level with what it names" with scenarios {
 
 const triangle = "sensor,A,0,0\nsensor,B,10,0\nsensor,C,0,10\ntriangle,A,B,C\n"
 
-// Draws these readings of three sensors into a folder.
-fn run_on(readings: [u8], folder: Str = "out") -> CommandResult {
-  write_file("m.csv", triangle)
+// Writes the mesh to m.csv and the readings to r.csv, and runs the command on them.
+fn run_on(
+  readings: [u8],
+  options: Str = "",
+  pack: Str = triangle,
+  size: Int = 10,
+  folder: Str = "out",
+) -> CommandResult {
+  write_file("m.csv", pack)
   write_file("r.csv", readings)
-  run_command("m.csv r.csv -o {folder} --size 10")
+  run_command("m.csv r.csv -o {folder} --size {size} {options}")
 }
 
 fn summary_of(rows: [Str]) -> Text { summary.header + rows.map(row => "{row}\n").join("") }
@@ -420,9 +424,9 @@ test "wherever a log is cut, its whole rows are drawn as before, and the rest is
 ) with scenarios {
   with_tool(() => {
     readings = any_lines(count).flatten()
-    whole = run_on(readings, "whole")
+    whole = run_on(readings, folder: "whole")
     kept = readings[..readings.size - lost % readings.size]
-    result = run_on(kept, "cut")
+    result = run_on(kept, folder: "cut")
 
     lines = kept.split('\n').list()
     frames = max(lines[..lines.size - 1].count(line => not line.trim().is_empty()) - 1, 0)
@@ -444,7 +448,7 @@ test "wherever a log is cut, its whole rows are drawn as before, and the rest is
 test "the logger may finish its last line at any moment of a run" with scenarios {
   with_tool(() => {
     begun = "{each("time", "\"time\n(s)\"")},A,B,C\n0,25,25,25\n1,25,25,7"
-    (cut, whole) = (run_on(begun, "cut"), run_on("{begun}5\n", "whole"))
+    (cut, whole) = (run_on(begun, folder: "cut"), run_on("{begun}5\n", folder: "whole"))
     operation = each(1..=80)
     (result, finished) = sim.pause_at_file_operation(
       operation,
@@ -464,7 +468,7 @@ test "stray quotes hide no row" with scenarios {
     rows = ["1,0,0,0,0,0,A,25", "2,1,0,45,0,1,A,25", "3,2,10,0,1,0,B,95", "4,3,0,45,0,1,A,25"]
     begun = "time,A,B,C\n0,25,25,25\n1,25,\"25,25\n2,25,95,25\n"
     expect run_on("{begun}3,25,25\",25\n") == CommandResult { stdout: summary_of(rows) }
-    expect run_on(begun, "one") == CommandResult { stdout: summary_of(rows[..3]) }
+    expect run_on(begun, folder: "one") == CommandResult { stdout: summary_of(rows[..3]) }
   })
 }
 
@@ -534,7 +538,7 @@ test "however a log is garbled, each line is one frame, as it is alone, or else 
     var rows = List<Text>()
     for index, line in readings.split('\n').list() {
       if index == 0 or line == "".bytes or line == "\r".bytes { continue }
-      alone = run_on(concat([lines[0], "\n".repeat(index - 1), line, "\n"]), "line{index}")
+      alone = run_on(concat([lines[0], "\n".repeat(index - 1), line, "\n"]), folder: "line{index}")
       if alone.exit_code != 0 {
         expect result == alone and result.stderr.starts_with("bandmap: r.csv:{index + 1}: ")
         return
@@ -594,7 +598,7 @@ test "a garbled header that only begins as UTF-16 does is read" with scenarios {
 
 type NotAscii = u8 where it >= 0x80
 
-fn table_of(rows: [List<List<u8>>], quote: Str) -> List<u8> {
+fn log_of_cells(rows: [List<List<u8>>], quote: Str) -> List<u8> {
   var bytes = List<u8>()
   for row in rows {
     for column, cell in row {
@@ -619,7 +623,7 @@ test "in any cell, such a byte is a failed sensor, or else is read as U+FFFD" (
     (cell, quote) = (copy rows[row][column], if is_quoted { `"` } else { "" })
     at = place.2 % (cell.size + 1)
     rows[row][column] = concat([cell[..at], [byte], cell[at..]])
-    result = run_on(table_of(rows, quote))
+    result = run_on(log_of_cells(rows, quote))
 
     is_reading = row > 0 and 1 <= column <= 3
     rows[row][column] = if is_reading {
@@ -628,7 +632,7 @@ test "in any cell, such a byte is a failed sensor, or else is read as U+FFFD" (
       concat([cell[..at], "\u{fffd}", cell[at..]])
     }
 
-    expect result == run_on(table_of(rows, quote), "clean")
+    expect result == run_on(log_of_cells(rows, quote), folder: "clean")
     expect [1, 2].all(number => picture_in("out", number) == picture_in("clean", number))
 
     // Only a sensor's name can't be done without.
@@ -649,13 +653,7 @@ const five_sensors = """
   triangle,B,E,D
   """
 
-fn overview_on(pack: Str, readings: Str, options: Str) -> CommandResult {
-  write_file("m.csv", pack)
-  write_file("r.csv", readings)
-  run_command("m.csv r.csv -o out --overview {options}")
-}
-
-fn table_with(rows: [Str]) -> Text {
+fn overview_of(rows: [Str]) -> Text {
   "sensor,first_hot_frame,first_hot_time,hot_frames,peak,peak_frame,peak_time,"
     + "first_failed_frame,first_failed_time,failed_frames,ending\n"
     + rows.map(row => "{row}\n").join("")
@@ -689,36 +687,40 @@ fn read_map(picture: Canvas) -> Seen {
   seen
 }
 
+const runaway = """
+  time,A,B,C,D,E
+  0,25,25,25,25,25
+  10,25,30,26,45,OPEN
+  20,26,41,30,75,OPEN
+  30,28,55,38,410.5,OPEN
+  40,33,58,52,390,OPEN
+  50,41,120,64,OPEN,OPEN
+  60,47,180,61,OPEN,OPEN
+  70,45,150,55,OPEN,OPEN
+
+  """
+
+// The run has to give the table, the frames and the map of peaks of `runaway`.
+fn expect_overview_of_runaway(readings: Str, options: Str, stderr: Str) {
+  expect run_on(readings, "--overview {options}", pack: five_sensors, size: 100) == CommandResult {
+    stdout: overview_of([
+      "D,3,20,3,410.5,4,30,6,50,3,burned_out",
+      "B,6,50,3,180,7,60,,,0,working",
+      "C,6,50,2,64,6,50,,,0,working",
+      "A,,,0,47,7,60,,,0,working",
+      "E,,,0,25,1,0,2,10,7,lost",
+    ]),
+    stderr,
+  }
+
+  expect saved_frames() == [2, 3, 4, 6]
+  picture = peaks_picture()
+  expect reader.caption_of(picture) == ["PEAKS OF 8 FRAMES", "1,131 PIXELS OVER 60°C  MAX 410.5°C"]
+  expect read_map(picture) == Seen { rings: "BCD", crosses: "DE", bands: ["ABC"] }
+}
+
 test "an overview says where a runaway began, how it spread and what burned out" with scenarios {
-  with_tool(() => {
-    readings = """
-      time,A,B,C,D,E
-      0,25,25,25,25,25
-      10,25,30,26,45,OPEN
-      20,26,41,30,75,OPEN
-      30,28,55,38,410.5,OPEN
-      40,33,58,52,390,OPEN
-      50,41,120,64,OPEN,OPEN
-      60,47,180,61,OPEN,OPEN
-      70,45,150,55,OPEN,OPEN
-
-      """
-    expect overview_on(five_sensors, readings, "--size 100") == CommandResult {
-      stdout: table_with([
-        "D,3,20,3,410.5,4,30,6,50,3,burned_out",
-        "B,6,50,3,180,7,60,,,0,working",
-        "C,6,50,2,64,6,50,,,0,working",
-        "A,,,0,47,7,60,,,0,working",
-        "E,,,0,25,1,0,2,10,7,lost",
-      ]),
-    }
-
-    expect saved_frames() == [2, 3, 4, 6]
-    picture = peaks_picture()
-    expect reader.caption_of(picture)
-      == ["PEAKS OF 8 FRAMES", "1,131 PIXELS OVER 60°C  MAX 410.5°C"]
-    expect read_map(picture) == Seen { rings: "BCD", crosses: "DE", bands: ["ABC"] }
-  })
+  with_tool(() => expect_overview_of_runaway(runaway, "", ""))
 }
 
 test "sensors that were never hot go by their peaks, and then by the mesh's order" with scenarios {
@@ -730,8 +732,8 @@ test "sensors that were never hot go by their peaks, and then by the mesh's orde
       2,-4,41.5,60.0,39,20
 
       """
-    expect overview_on(five_sensors, readings, "--size 100") == CommandResult {
-      stdout: table_with([
+    expect run_on(readings, "--overview", pack: five_sensors, size: 100) == CommandResult {
+      stdout: overview_of([
         "C,,,0,60,2,1,,,0,working",
         "B,,,0,41.5,1,0,,,0,working",
         "D,,,0,41.5,1,0,,,0,working",
@@ -757,8 +759,8 @@ test "a sensor may fail and work again, go off the scale, or never work" with sc
       3,90,-9999,OPEN,,32
 
       """
-    expect overview_on(five_sensors, readings, "--size 100") == CommandResult {
-      stdout: table_with([
+    expect run_on(readings, "--overview", pack: five_sensors, size: 100) == CommandResult {
+      stdout: overview_of([
         "D,1,0,1,70,1,0,2,1,2,lost",
         "A,2,1,2,90,4,3,3,2,1,working",
         "C,2,1,2,55,1,0,2,1,3,lost",
@@ -777,8 +779,8 @@ test "a sensor may fail and work again, go off the scale, or never work" with sc
 test "a dead sensor's code that's in range is believed, and a footer is a frame" with scenarios {
   with_tool(() => {
     readings = "time,A,B,C\n0,55,59,400\n1,400,9.9E37,-127\n2,OPEN,OPEN,-127\nMax,400,,400\n"
-    expect overview_on(triangle, readings, "--size 10") == CommandResult {
-      stdout: table_with([
+    expect run_on(readings, "--overview") == CommandResult {
+      stdout: overview_of([
         "C,1,0,2,400,1,0,,,0,working",
         "A,2,1,2,400,2,1,3,2,1,working",
         "B,2,1,1,59,1,0,2,1,3,lost",
@@ -801,8 +803,8 @@ test "an overview reads a damaged log as any run does, and writes names and time
       "3,999,20,20,20,9",
     ]
 
-    expect overview_on(pack, lines.join("\r\n"), "--size 100 --warn 45") == CommandResult {
-      stdout: table_with([
+    expect run_on(lines.join("\r\n"), "--overview --warn 45", pack, size: 100) == CommandResult {
+      stdout: overview_of([
         `Lid,1,"0,5",1,45.001,1,"0,5",,,0,working`,
         `"B,1",2,,1,47,2,,3,12:00:01,1,burned_out`,
         "A,2,,2,46,2,,,,0,working",
@@ -823,12 +825,12 @@ test "an overview replaces an earlier run's frames only on request, and keeps ot
     readings = "time,A,B,C\n0,,OPEN,inf\n"
     write_file("out/frame-000009.png", "an earlier run's")
     write_file("out/peaks.png", "somebody else's")
-    expect overview_on(triangle, readings, "--size 10")
+    expect run_on(readings, "--overview")
       == refusal("out already has frames, which --replace would remove")
     expect saved_frames() == [9]
 
-    expect overview_on(triangle, readings, "--size 10 --replace") == CommandResult {
-      stdout: table_with([
+    expect run_on(readings, "--overview --replace") == CommandResult {
+      stdout: overview_of([
         "C,1,0,1,,,,1,0,1,lost",
         "A,,,0,,,,1,0,1,lost",
         "B,,,0,,,,1,0,1,lost",
@@ -843,7 +845,7 @@ test "an overview replaces an earlier run's frames only on request, and keeps ot
 
 test "a map of peaks counts the frames that aren't drawn, and may have no maximum" with scenarios {
   with_tool(() => {
-    expect overview_on(triangle, "time,A,B,C\n" + "0,,,\n".repeat(1000), "--size 10").exit_code == 0
+    expect run_on("time,A,B,C\n" + "0,,,\n".repeat(1000), "--overview").exit_code == 0
     expect saved_frames() == [1]
     expect reader.caption_of(peaks_picture())
       == ["PEAKS OF 1,000 FRAMES", "0 PIXELS OVER 60°C  MAX UNKNOWN"]
@@ -852,7 +854,7 @@ test "a map of peaks counts the frames that aren't drawn, and may have no maximu
 
 test "an overview of a log with a mistake writes nothing" with scenarios {
   with_tool(() => {
-    expect overview_on(triangle, "time,A,B,C\n0,25,25,75\n1,25,25\n2,25,25,25\n", "")
+    expect run_on("time,A,B,C\n0,25,25,75\n1,25,25\n2,25,25,25\n", "--overview", size: 800)
       == refusal("r.csv:3: expected 4 cells, as in the header, not 3")
     expect saved_frames() == [] and read_file_bytes("out/frame-peaks.png") is none
   })
@@ -879,7 +881,7 @@ test "an overview's frames are an ordinary run's, and its map of peaks hides the
 ) with scenarios {
   set_time_limit(120s)
   with_tool(() => {
-    expect overview_on(five_sensors, any_log(count), "--size 100").exit_code == 0
+    expect run_on(any_log(count), "--overview", pack: five_sensors, size: 100).exit_code == 0
     expect run_command("m.csv r.csv -o all --size 100").exit_code == 0
     expect saved_frames().all(number => picture_in("out", number) == picture_in("all", number))
 
@@ -947,12 +949,6 @@ test "whenever the log changes, an overview is all of one version, or else ends 
 
 // Missed scans
 
-fn skipping(pack: Str, readings: [u8], options: Str = "--size 10") -> CommandResult {
-  write_file("m.csv", pack)
-  write_file("r.csv", readings)
-  run_command("m.csv r.csv -o out --skip-missed {options}")
-}
-
 fn missed(lines: [Int]) -> Text {
   lines
     .map(line => "bandmap: r.csv:{line}: no sensor works in this row, so it's left out\n")
@@ -963,7 +959,7 @@ const one_missed = "time,A,B,C\n0,25,25,25\n1,,,\n2,25,25,75\n"
 
 test "a missed scan is left out and named, and the later frames close up" with scenarios {
   with_tool(() => {
-    expect skipping(triangle, one_missed) == CommandResult {
+    expect run_on(one_missed, "--skip-missed") == CommandResult {
       stdout: summary_of(["1,0,0,0,0,0,A,25", "2,2,3,0,1,0,C,75"]),
       stderr: missed([3]),
     }
@@ -982,36 +978,9 @@ test "without the option, a missed scan is a frame" with scenarios {
 
 test "an overview doesn't count missed scans, so its map of peaks has bands" with scenarios {
   with_tool(() => {
-    readings = """
-      time,A,B,C,D,E
-      0,25,25,25,25,25
-      5,,,,,
-      10,25,30,26,45,OPEN
-      20,26,41,30,75,OPEN
-      30,28,55,38,410.5,OPEN
-      35,NaN,NaN,NaN,NaN,NaN
-      40,33,58,52,390,OPEN
-      50,41,120,64,OPEN,OPEN
-      60,47,180,61,OPEN,OPEN
-      70,45,150,55,OPEN,OPEN
-
-      """
-    expect skipping(five_sensors, readings, "--size 100 --overview") == CommandResult {
-      stdout: table_with([
-        "D,3,20,3,410.5,4,30,6,50,3,burned_out",
-        "B,6,50,3,180,7,60,,,0,working",
-        "C,6,50,2,64,6,50,,,0,working",
-        "A,,,0,47,7,60,,,0,working",
-        "E,,,0,25,1,0,2,10,7,lost",
-      ]),
-      stderr: missed([3, 7]),
-    }
-
-    expect saved_frames() == [2, 3, 4, 6]
-    picture = peaks_picture()
-    expect reader.caption_of(picture)
-      == ["PEAKS OF 8 FRAMES", "1,131 PIXELS OVER 60°C  MAX 410.5°C"]
-    expect read_map(picture) == Seen { rings: "BCD", crosses: "DE", bands: ["ABC"] }
+    readings =
+      runaway.replace("\n10,", "\n5,,,,,\n10,").replace("\n40,", "\n35,NaN,NaN,NaN,NaN,NaN\n40,")
+    expect_overview_of_runaway(readings, "--skip-missed", missed([3, 7]))
   })
 }
 
@@ -1029,7 +998,7 @@ test "a scan is missed however its sensors failed, and whatever its other cells 
       "4,47",
     ]
 
-    expect skipping(triangle, lines.join("\r\n")) == CommandResult {
+    expect run_on(lines.join("\r\n"), "--skip-missed") == CommandResult {
       stdout: summary_of(["1,1,10,0,1,0,B,95", "2,3,3,0,1,0,C,75"]),
       stderr: left_out(8)
         + missed([2, 5, 6])
@@ -1041,10 +1010,11 @@ test "a scan is missed however its sensors failed, and whatever its other cells 
 test "one working sensor keeps its row, even if it's in no triangle" with scenarios {
   with_tool(() => {
     readings = "time,A,B,C,Lid\n0,,,,0\n1,,,,\n2,OPEN,OPEN,61,OPEN\n3,-273.15,,,\n4,-273.151,,,\n"
-    expect skipping("{triangle}sensor,Lid,10,10\n", readings) == CommandResult {
-      stdout: summary_of(["1,0,0,45,0,3,Lid,0", "2,2,0,45,1,3,C,61", "3,3,0,45,0,3,A,-273.15"]),
-      stderr: missed([3, 6]),
-    }
+    expect run_on(readings, "--skip-missed", pack: "{triangle}sensor,Lid,10,10\n")
+      == CommandResult {
+        stdout: summary_of(["1,0,0,45,0,3,Lid,0", "2,2,0,45,1,3,C,61", "3,3,0,45,0,3,A,-273.15"]),
+        stderr: missed([3, 6]),
+      }
   })
 }
 
@@ -1052,11 +1022,12 @@ test "a sensor that's off the scale keeps its row, and its ring" with scenarios 
   with_tool(() => {
     reading = each("9.9E37", "inf", "10000.001", `"9.9E37"`, "OVER", `" +ovld "`, ">1372")
     readings = "time,A,B,C,D,E\n0,25,25,25,25,25\n1,,,,,\n2,,OPEN,,{reading},\n"
-    result = skipping(five_sensors, readings, "--size 100 --overview")
+    result = run_on(readings, "--skip-missed --overview", pack: five_sensors, size: 100)
     expect result.stdout.lines()[1] == "D,2,2,1,25,1,0,2,2,1,lost" and result.stderr == missed([3])
     expect read_map(peaks_picture()).rings == "D"
 
-    expect skipping(five_sensors, readings, "--size 100 --replace").stderr == missed([3])
+    expect run_on(readings, "--skip-missed --replace", pack: five_sensors, size: 100).stderr
+      == missed([3])
     expect read_map(reader.decode(picture_in("out", 2) else panic("it's kept"))).rings == "D"
   })
 }
@@ -1064,8 +1035,8 @@ test "a sensor that's off the scale keeps its row, and its ring" with scenarios 
 test "if every scan was missed, nothing is written or removed" with scenarios {
   with_tool(() => {
     write_file("out/frame-000001.png", "an earlier run's")
-    options = "--size 10 --replace {each("", "--overview")}"
-    expect skipping(triangle, "time,A,B,C\n0,,,\n1,OPEN,OPEN,OPEN\n", options)
+    options = "--replace {each("", "--overview")}"
+    expect run_on("time,A,B,C\n0,,,\n1,OPEN,OPEN,OPEN\n", "--skip-missed {options}")
       == CommandResult { exit_code: 2, stderr: missed([2, 3]) + no_frame }
     expect saved_frames() == [1] and read_file("out/frame-000001.png") == "an earlier run's"
     expect read_file_bytes("out/frame-peaks.png") is none
@@ -1075,7 +1046,7 @@ test "if every scan was missed, nothing is written or removed" with scenarios {
 test "an empty row with the wrong number of cells still gets the log refused" with scenarios {
   with_tool(() => {
     (row, width) = each(("1,,", 3), ("1,,,,", 5), ("1", 1))
-    expect skipping(triangle, "time,A,B,C\n0,25,25,25\n{row}\n2,25,25,75\n")
+    expect run_on("time,A,B,C\n0,25,25,25\n{row}\n2,25,25,75\n", "--skip-missed")
       == refusal("r.csv:3: expected 4 cells, as in the header, not {width}")
     expect saved_frames() == []
   })
@@ -1084,8 +1055,8 @@ test "an empty row with the wrong number of cells still gets the log refused" wi
 test "a sensor's ending goes by the last frame that's kept" with scenarios {
   with_tool(() => {
     readings = "time,A,B,C\n0,25,30,40\n1,,,\n2,26,,45\n3,27,OPEN,50\n4,,,\n5,,,\n"
-    expect skipping(triangle, readings, "--size 10 --overview") == CommandResult {
-      stdout: table_with([
+    expect run_on(readings, "--skip-missed --overview") == CommandResult {
+      stdout: overview_of([
         "C,,,0,50,3,3,,,0,working",
         "B,,,0,30,1,0,2,2,2,lost",
         "A,,,0,27,3,3,,,0,working",
@@ -1117,10 +1088,14 @@ test "a run gives just what it gives for a log that never had the missed scans" 
 ) with scenarios {
   with_tool(() => {
     (header, scans) = ("time,A,B,,C,D,E\n", any_scans(2 * count))
-    options = "--size 10 {if is_overview { "--overview" } else { "" }}"
-    result = skipping(five_sensors, header + scans.map(scan => scan.0).join(""), options)
-    write_file("r.csv", header + scans.filter(scan => not scan.1).map(scan => scan.0).join(""))
-    without = run_command("m.csv r.csv -o without {options}")
+    options = if is_overview { "--overview" } else { "" }
+    result = run_on(
+      header + scans.map(scan => scan.0).join(""),
+      "--skip-missed {options}",
+      pack: five_sensors,
+    )
+    kept = header + scans.filter(scan => not scan.1).map(scan => scan.0).join("")
+    without = run_on(kept, options, pack: five_sensors, folder: "without")
 
     lines = List.filled_by(scans.size, row => row + 2).filter(line => scans[line - 2].1)
     expect result == CommandResult { ..without, stderr: missed(lines) + without.stderr }
@@ -1136,12 +1111,10 @@ test "a run gives just what it gives for a log that never had the missed scans" 
 // Logs that would lose heat or invent it
 
 // The log has to be refused whatever the options, with nothing written or removed.
-fn expect_refusal(pack: Str, readings: [u8], message: Str) {
-  write_file("m.csv", pack)
-  write_file("r.csv", readings)
+fn expect_refusal(readings: [u8], message: Str, pack: Str = triangle) {
   write_file("out/frame-000001.png", "an earlier run's")
   for options in ["", "--overview", "--skip-missed", "--overview --skip-missed"] {
-    expect run_command("m.csv r.csv -o out --size 10 --replace {options}") == refusal(message)
+    expect run_on(readings, "--replace {options}", pack) == refusal(message)
     expect pictures() == [concat(["an earlier run's"])] and saved_frames() == [1]
   }
 }
@@ -1154,7 +1127,7 @@ test "a second header's channel numbers aren't temperatures" with scenarios {
     (mark, ending) = each(("", "\n"), ("\u{feff}", "\r\n"))
     header = "{mark}time,101,102,103"
     readings = "{header}{ending}0,25,25,25{ending}{header}{ending}1,25,25,25{ending}"
-    expect_refusal(channels, readings, "r.csv:3: {second_header}")
+    expect_refusal(readings, "r.csv:3: {second_header}", pack: channels)
   })
 }
 
@@ -1162,7 +1135,7 @@ test "a second header may have other columns, in another order" with scenarios {
   with_tool(() => {
     header = each("time,C,B,A", `Time (s),"C", B ,A`, "time,C,volts,B,A,A", "1,25,2time,C,B,A")
     readings = "time,A,B,C\n0,25,25,95\n{header}\n1,95,25,25\n{each("", "2,95\n")}"
-    expect_refusal(triangle, readings, "r.csv:3: {second_header}")
+    expect_refusal(readings, "r.csv:3: {second_header}")
   })
 }
 
@@ -1170,7 +1143,7 @@ test "a row that only nearly has every name is a frame" with scenarios {
   with_tool(() => {
     readings = "\"time, s\n(rel)\",101,102,103\n0,101,102,103.0\n103,101,102,102\n"
       + "104,25,2\u{0}5,95\n105,2\0\0\0"
-    expect skipping(channels, readings) == CommandResult {
+    expect run_on(readings, "--skip-missed", pack: channels) == CommandResult {
       stdout: summary_of([
         "1,0,45,0,3,0,103,103", "2,103,45,0,3,0,102,102", "3,104,0,45,1,1,103,95",
       ]),
@@ -1182,9 +1155,8 @@ test "a row that only nearly has every name is a frame" with scenarios {
 test "so is a second header that lacks a sensor, and 1.#INF00 and > 1372 have only failed"
     with scenarios {
   with_tool(() => {
-    write_file("mesh", channels)
-    write_file("log", "time,101,102,103\n0,25,25,1.#INF00\ntime,101,102,104\n1,25,> 1372,25\n")
-    expect run_command("mesh log -o out --size 10") == CommandResult {
+    readings = "time,101,102,103\n0,25,25,1.#INF00\ntime,101,102,104\n1,25,> 1372,25\n"
+    expect run_on(readings, pack: channels) == CommandResult {
       stdout: summary_of(["1,0,0,45,0,1,101,25", "2,time,45,0,3,0,103,104", "3,1,0,45,0,1,101,25"]),
     }
   })
@@ -1194,7 +1166,11 @@ test "ignored columns count toward a second header, which is named before a lone
     with scenarios {
   with_tool(() => {
     rows = "0,25,25,25,48,7,900\n1,25,25,103,101,102,9\r00,0\n2,\0\0\n"
-    expect_refusal(channels, "time,101,102,103,volts,amps,rpm\n{rows}", "r.csv:3: {second_header}")
+    expect_refusal(
+      "time,101,102,103,volts,amps,rpm\n{rows}",
+      "r.csv:3: {second_header}",
+      pack: channels,
+    )
   })
 }
 
@@ -1203,7 +1179,7 @@ const zero_bytes = "this line has zero bytes, so rows may have been lost"
 test "rows that a power cut has zeroed get the log refused" with scenarios {
   with_tool(() => {
     readings = "time,A,B,C\n0,25,25,25\n" + "\0".repeat(22) + "3,25,25,25\n"
-    expect_refusal(triangle, readings, "r.csv:3: {zero_bytes}")
+    expect_refusal(readings, "r.csv:3: {zero_bytes}")
   })
 }
 
@@ -1216,7 +1192,7 @@ test "so do two zero bytes in the header, a time or an ignored cell" with scenar
       ("time,A,B,C,note\n0,25,25,25,\"a\0\0\"\n", 2),
       ("time,A,B,C\n0,25,25,25\n\0\0time,A,B,C\n", 3),
     )
-    expect_refusal(triangle, readings, "r.csv:{line}: {zero_bytes}")
+    expect_refusal(readings, "r.csv:{line}: {zero_bytes}")
   })
 }
 
@@ -1232,14 +1208,14 @@ test "a stray quote in the header gets the log refused at the header's first lin
       ("time,A,B,C,\"note\n0,25,25,95,\"vent\"\n1,25,25,25,\n", 1),
       ("time,A,B,C,\"note\n0,25,25,\0\0,1\"\n1,25,25,25,2\n", 1),
     )
-    expect_refusal(triangle, readings, "r.csv:{line}: {open_quote}")
+    expect_refusal(readings, "r.csv:{line}: {open_quote}")
   })
 }
 
 test "one that's never closed is refused as that, at the line where it opens" with scenarios {
   with_tool(() => {
     readings = "\ntime,A,B,C,\"note\n0,25,25,95,1\n1,25,25,25,2\n"
-    expect_refusal(triangle, readings, "r.csv:2: a quote isn't closed")
+    expect_refusal(readings, "r.csv:2: a quote isn't closed")
   })
 }
 
@@ -1260,8 +1236,8 @@ test "a sensor that the logger calls over its range is hot as well as failed" wi
 test "such a sensor keeps its row from being a missed scan" with scenarios {
   with_tool(() => {
     readings = "time,A,B,C\n0,25,30,75\n1,-OVER,,OPEN\n2,,,+OVER\n3,,9.9E37,\n4,26,31,OPEN\n"
-    expect skipping(triangle, readings, "--size 10 --overview") == CommandResult {
-      stdout: table_with([
+    expect run_on(readings, "--skip-missed --overview") == CommandResult {
+      stdout: overview_of([
         "C,1,0,2,75,1,0,2,2,3,burned_out",
         "B,3,3,1,31,4,4,2,2,2,working",
         "A,,,0,26,4,4,2,2,2,working",
