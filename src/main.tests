@@ -1,9 +1,13 @@
-// These tests run the real main on a simulated machine.
+// These tests run the real main on a simulated machine. The larger subjects each have a file in
+// command_tests/.
 import sim
-import server/scenarios {
-  CommandResult, check_concurrent, read_file, read_file_bytes, run_command, write_file,
-}
+import server/scenarios { CommandResult, read_file, read_file_bytes, run_command, write_file }
 import ./canvas { Canvas }
+import ./command_tests/support {
+  Few, Seen, channels, expect_overview_of_runaway, expect_refusal, five_sensors, left_out, missed,
+  no_frame, overview_of, peaks_picture, picture_in, pictures, read_map, refusal, run_on, runaway,
+  saved_frames, summary_of, triangle,
+}
 import ./ink
 import ./log/frames
 import ./reader
@@ -27,12 +31,9 @@ const log = """
 
   """
 
-fn with_tool(scene: fn()) {
+// Runs a scene on a machine that has the files "mesh" and "log".
+pub fn with_tool(scene: fn()) {
   scenarios.run(main, autostart: false, files: [("mesh", square), ("log", log)], scene)
-}
-
-fn refusal(message: Str) -> CommandResult {
-  CommandResult { exit_code: 2, stderr: "bandmap: {message}\n" }
 }
 
 test "prints a row for each frame" with scenarios {
@@ -121,10 +122,6 @@ test "names the file and the line of a mistake" with scenarios {
   })
 }
 
-fn saved_frames() -> List<Int> {
-  List.filled_by(10, n => n).filter(n => read_file_bytes("out/frame-00000{n}.png") is not none)
-}
-
 test "refuses options that make no scale or no map" with scenarios {
   with_tool(() => {
     for options in ["--step 0.5", "--low 1 --high 63 --step 1 --warn 60.5"] {
@@ -139,150 +136,6 @@ test "refuses options that make no scale or no map" with scenarios {
     }
 
     expect saved_frames() == []
-  })
-}
-
-test "an earlier run's frames are only removed on request, and nothing else ever is"
-    with scenarios {
-  with_tool(() => {
-    write_file("one", "time,A,B,C,D\n0,1,2,3,4\n")
-    write_file("bad", "time,A,B,C,D\n0,1,2,3,4\n1\n")
-    expect run_command("mesh log -o out --size 4").exit_code == 0
-    others = ["notes.txt", "frame-1.png", "frame-000001.png.bak", "frame-final.png"]
-    for name in others { write_file("out/{name}", "mine") }
-
-    expect run_command("mesh one -o out")
-      == refusal("out already has frames, which --replace would remove")
-    expect run_command("mesh bad -o out --replace").exit_code == 2
-    expect saved_frames() == [1, 2, 3, 4]
-
-    expect run_command("mesh one -o out --size 4 --replace").exit_code == 0
-    expect saved_frames() == [1]
-    expect others.all(name => read_file("out/{name}") == "mine")
-  })
-}
-
-test "a map of peaks counts among a folder's frames" with scenarios {
-  with_tool(() => {
-    write_file("out/frame-peaks.png", "an earlier run's")
-    expect run_on("time,A,B,C\n0,25,25,75\n")
-      == refusal("out already has frames, which --replace would remove")
-    expect saved_frames() == [] and read_file("out/frame-peaks.png") == "an earlier run's"
-
-    expect run_command("m.csv r.csv -o out --size 10 --replace")
-      == CommandResult { stdout: summary_of(["1,0,3,0,1,0,C,75"]) }
-    expect saved_frames() == [1] and read_file_bytes("out/frame-peaks.png") is none
-  })
-}
-
-test "a picture numbered 0 is somebody else's, since frames count from 1" with scenarios {
-  with_tool(() => {
-    expect run_command("mesh log -o out --size 4").exit_code == 0
-    write_file("out/frame-000000.png", "a title card")
-    expect run_command("mesh log -o out --size 4 --replace").exit_code == 0
-    expect read_file("out/frame-000000.png") == "a title card"
-  })
-}
-
-test "a file that takes a frame's name during a run isn't replaced" with scenarios {
-  with_tool(() => {
-    write_file("one", "time,A,B,C,D\n0,1,2,3,4\n")
-    (name, option, last) =
-      each(("out/frame-000001.png", "", 60), ("out/frame-peaks.png", "--overview", 80))
-    operation = each(1..=last)
-    (result, was_free) = sim.pause_at_file_operation(
-      operation,
-      1m,
-      () => run_command("mesh one -o out --size 2 {option}"),
-      _ => {
-        is_free = read_file_bytes(name) is none
-        if is_free { write_file(name, "mine") }
-        is_free
-      },
-    )
-
-    if operation == last { expect was_free is none }  // So no operation was left out.
-    if was_free == true {
-      expect read_file(name) == "mine"
-      expect result.exit_code is 2 | 3 and result.stdout == ""
-    } else {
-      expect result.exit_code == 0
-    }
-  })
-}
-
-test "two runs into one folder never mix their frames" with scenarios {
-  with_tool(() => {
-    write_file("one", "time,A,B,C,D\n0,1,2,3,4\n")
-    write_file("two", "time,A,B,C,D\n0,70,70,70,70\n1,70,70,70,70\n")
-    check_concurrent("mesh two -o out --size 2", "mesh one -o out --size 2 {each("", "--replace")}")
-  })
-}
-
-test "nor do they if either is an overview" with scenarios {
-  with_tool(() => {
-    write_file("one", "time,A,B,C,D\n0,1,2,3,4\n")
-    write_file("two", "time,A,B,C,D\n0,50,50,50,50\n1,70,70,70,70\n")
-    (first, second) =
-      each(("--overview", ""), ("--overview", "--replace"), ("", "--overview --replace"))
-    check_concurrent("mesh two -o out --size 2 {first}", "mesh one -o out --size 2 {second}")
-  })
-}
-
-test "a folder that can't be written ends the run with 3" with scenarios {
-  with_tool(() => {
-    result = run_command("mesh log -o log/out")
-    expect result.exit_code == 3 and result.stdout == ""
-    expect result.stderr.starts_with("bandmap: the frames are incomplete: log/out")
-  })
-}
-
-test "the drafts that a stopped run left are cleared away" with scenarios {
-  with_tool(() => {
-    expect run_command("mesh log -o out --size 4").exit_code == 0
-    write_file("out/.bandmap-drafts/0/frame", "half a picture")
-    expect run_command("mesh log -o out --size 4 --replace").exit_code == 0
-    expect saved_frames() == [1, 2, 3, 4] and read_file("out/.bandmap-drafts/0/frame") is none
-  })
-}
-
-const picture_names = [
-  "out/frame-000001.png", "out/frame-000002.png", "out/frame-000003.png", "out/frame-peaks.png",
-]
-
-fn pictures() -> List<List<u8>> { picture_names.filter_map(name => read_file_bytes(name)) }
-
-const replacing = "mesh log -o out --size 2 --replace"
-
-// Passes `scene` a command that replaces them, with or without an overview.
-fn with_old_frames(scene: fn(Str)) {
-  with_tool(() => {
-    write_file("log", "time,A,B,C,D\n0,70,70,70,70\n1,1,2,3,4\n")
-    for name in picture_names { write_file(name, "old") }
-    scene("{replacing} {each("", "--overview")}")
-  })
-}
-
-test "whatever fails, even the power, no old frame is left among new ones" with scenarios {
-  set_time_limit(120s)
-  with_old_frames(command => {
-    _ = simulate(() => run_command(command))
-    left = pictures()
-    old_count = left.count(picture => picture == "old".bytes)
-    expect old_count == 0 or old_count == left.size
-  })
-}
-
-// Pictures aren't synced, so a power cut may damage even those of a run that has finished.
-test "a kill or a failing disk leaves only whole frames, and another run finishes the work"
-    with scenarios {
-  set_time_limit(120s)
-  with_old_frames(command => {
-    (finished, whole) = (run_command(command), pictures())
-    result = simulate(except: [:power_loss], () => run_command(command))
-    expect pictures().all(picture => whole.has(picture))
-    if result.exit_code == 0 { expect result == finished and pictures() == whole }
-    expect run_command(command) == finished and pictures() == whole
   })
 }
 
@@ -351,29 +204,6 @@ test "each label of the legend is level with what it names" with scenarios {
 
 // Damaged logs
 
-const triangle = "sensor,A,0,0\nsensor,B,10,0\nsensor,C,0,10\ntriangle,A,B,C\n"
-
-// Writes the mesh to m.csv and the readings to r.csv, and runs the command on them.
-fn run_on(
-  readings: [u8],
-  options: Str = "",
-  pack: Str = triangle,
-  size: Int = 10,
-  folder: Str = "out",
-) -> CommandResult {
-  write_file("m.csv", pack)
-  write_file("r.csv", readings)
-  run_command("m.csv r.csv -o {folder} --size {size} {options}")
-}
-
-fn summary_of(rows: [Str]) -> Text { summary.header + rows.map(row => "{row}\n").join("") }
-
-fn left_out(line: Int) -> Text {
-  "bandmap: r.csv:{line}: the last line has no line break, so it's left out; add one if it's whole\n"
-}
-
-const no_frame = "bandmap: r.csv:1: expected a header, and then a row for each frame\n"
-
 test "a last line with no line break is left out, whatever it holds" with scenarios {
   with_tool(() => {
     last = each("1,25,25,7", "1,25,25,75", "1,25,25,75\r", "1,25", " ", "\r")
@@ -411,12 +241,6 @@ fn any_lines(count: Int) -> List<List<u8>> {
     concat(["{index + 1}", List.filled_by(3, _ => ",{sim.one_of(log_cells)}").join(""), ending])
   })
 }
-
-fn picture_in(folder: Str, number: Int) -> List<u8>? {
-  read_file_bytes("{folder}/frame-{number.zero_pad(6)}.png")
-}
-
-type Few = Int where 1 <= it <= 6
 
 test "wherever a log is cut, its whole rows are drawn as before, and the rest is named" (
   count: Few,
@@ -642,83 +466,6 @@ test "in any cell, such a byte is a failed sensor, or else is read as U+FFFD" (
 
 // Overviews
 
-const five_sensors = """
-  sensor,A,0,0
-  sensor,B,10,0
-  sensor,C,0,10
-  sensor,D,10,10
-  sensor,E,20,0
-  triangle,A,B,C
-  triangle,B,D,C
-  triangle,B,E,D
-  """
-
-fn overview_of(rows: [Str]) -> Text {
-  "sensor,first_hot_frame,first_hot_time,hot_frames,peak,peak_frame,peak_time,"
-    + "first_failed_frame,first_failed_time,failed_frames,ending\n"
-    + rows.map(row => "{row}\n").join("")
-}
-
-fn peaks_picture() -> Canvas {
-  reader.decode(read_file_bytes("out/frame-peaks.png") else panic("the run succeeded"))
-}
-
-// The sensors that have each mark, and the triangles that have a band in their middle.
-data Seen { rings: Text = "", crosses: Text = "", bands: List<Text> = [] }
-
-// Reads a map of the five sensors at size 100.
-fn read_map(picture: Canvas) -> Seen {
-  var seen = Seen {}
-  for (name, x, y) in [
-    ("A", 16, 118),
-    ("B", 66, 118),
-    ("C", 16, 69),
-    ("D", 66, 69),
-    ("E", 115, 118),
-  ] {
-    if reader.has_ring(picture, x, y) { seen.rings.add(name) }
-    if reader.has_cross(picture, x, y) { seen.crosses.add(name) }
-  }
-
-  for (name, x, y) in [("ABC", 32, 102), ("BDC", 49, 85), ("BED", 82, 102)] {
-    if ink.is_band(picture.row(y)[x]) { seen.bands.push(name) }
-  }
-
-  seen
-}
-
-const runaway = """
-  time,A,B,C,D,E
-  0,25,25,25,25,25
-  10,25,30,26,45,OPEN
-  20,26,41,30,75,OPEN
-  30,28,55,38,410.5,OPEN
-  40,33,58,52,390,OPEN
-  50,41,120,64,OPEN,OPEN
-  60,47,180,61,OPEN,OPEN
-  70,45,150,55,OPEN,OPEN
-
-  """
-
-// The run has to give the table, the frames and the map of peaks of `runaway`.
-fn expect_overview_of_runaway(readings: Str, options: Str, stderr: Str) {
-  expect run_on(readings, "--overview {options}", pack: five_sensors, size: 100) == CommandResult {
-    stdout: overview_of([
-      "D,3,20,3,410.5,4,30,6,50,3,burned_out",
-      "B,6,50,3,180,7,60,,,0,working",
-      "C,6,50,2,64,6,50,,,0,working",
-      "A,,,0,47,7,60,,,0,working",
-      "E,,,0,25,1,0,2,10,7,lost",
-    ]),
-    stderr,
-  }
-
-  expect saved_frames() == [2, 3, 4, 6]
-  picture = peaks_picture()
-  expect reader.caption_of(picture) == ["PEAKS OF 8 FRAMES", "1,131 PIXELS OVER 60°C  MAX 410.5°C"]
-  expect read_map(picture) == Seen { rings: "BCD", crosses: "DE", bands: ["ABC"] }
-}
-
 test "an overview says where a runaway began, how it spread and what burned out" with scenarios {
   with_tool(() => expect_overview_of_runaway(runaway, "", ""))
 }
@@ -819,30 +566,6 @@ test "an overview reads a damaged log as any run does, and writes names and time
   })
 }
 
-test "an overview replaces an earlier run's frames only on request, and keeps other files"
-    with scenarios {
-  with_tool(() => {
-    readings = "time,A,B,C\n0,,OPEN,inf\n"
-    write_file("out/frame-000009.png", "an earlier run's")
-    write_file("out/peaks.png", "somebody else's")
-    expect run_on(readings, "--overview")
-      == refusal("out already has frames, which --replace would remove")
-    expect saved_frames() == [9]
-
-    expect run_on(readings, "--overview --replace") == CommandResult {
-      stdout: overview_of([
-        "C,1,0,1,,,,1,0,1,lost",
-        "A,,,0,,,,1,0,1,lost",
-        "B,,,0,,,,1,0,1,lost",
-      ]),
-    }
-
-    expect saved_frames() == [1] and read_file("out/peaks.png") == "somebody else's"
-    expect reader.caption_of(peaks_picture())
-      == ["PEAKS OF 1 FRAME", "0 PIXELS OVER 60°C  MAX OFF SCALE"]
-  })
-}
-
 test "a map of peaks counts the frames that aren't drawn, and may have no maximum" with scenarios {
   with_tool(() => {
     expect run_on("time,A,B,C\n" + "0,,,\n".repeat(1000), "--overview").exit_code == 0
@@ -915,7 +638,7 @@ test "whenever the log changes, an overview is all of one version, or else ends 
       ),
     )
 
-    command = "{replacing} --overview {option}"
+    command = "mesh log -o out --size 2 --replace --overview {option}"
     before = "time,A,B,C,D\n0,{first}\n1,25,75,25,25\n2,25,25,25,25\n"
     after = "time,A,B,C,D\n5,25,25,25,25\n6,35,35,65,35\n7,95,25,25,??\n"
     outcomes = [before, after].map(version => {
@@ -948,12 +671,6 @@ test "whenever the log changes, an overview is all of one version, or else ends 
 }
 
 // Missed scans
-
-fn missed(lines: [Int]) -> Text {
-  lines
-    .map(line => "bandmap: r.csv:{line}: no sensor works in this row, so it's left out\n")
-    .join("")
-}
 
 const one_missed = "time,A,B,C\n0,25,25,25\n1,,,\n2,25,25,75\n"
 
@@ -1110,16 +827,6 @@ test "a run gives just what it gives for a log that never had the missed scans" 
 
 // Logs that would lose heat or invent it
 
-// The log has to be refused whatever the options, with nothing written or removed.
-fn expect_refusal(readings: [u8], message: Str, pack: Str = triangle) {
-  write_file("out/frame-000001.png", "an earlier run's")
-  for options in ["", "--overview", "--skip-missed", "--overview --skip-missed"] {
-    expect run_on(readings, "--replace {options}", pack) == refusal(message)
-    expect pictures() == [concat(["an earlier run's"])] and saved_frames() == [1]
-  }
-}
-
-const channels = "sensor,101,0,0\nsensor,102,10,0\nsensor,103,0,10\ntriangle,101,102,103\n"
 const second_header = "this is a second header, so split the log here"
 
 test "a second header's channel numbers aren't temperatures" with scenarios {
