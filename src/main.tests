@@ -1,14 +1,12 @@
 // These tests run the real main on a simulated machine. The larger subjects each have a file in
 // command_tests/.
 import sim
-import server/scenarios { CommandResult, read_file, read_file_bytes, run_command, write_file }
+import server/scenarios { CommandResult, read_file_bytes, run_command, write_file }
 import ./canvas { Canvas }
 import ./command_tests/support {
-  Few, Seen, channels, expect_overview_of_runaway, expect_refusal, five_sensors, left_out, missed,
-  no_frame, overview_of, peaks_picture, picture_in, pictures, read_map, refusal, run_on, runaway,
+  Few, channels, expect_refusal, left_out, no_frame, overview_of, picture_in, refusal, run_on,
   saved_frames, summary_of, triangle,
 }
-import ./ink
 import ./log/frames
 import ./reader
 import ./survey { Survey }
@@ -464,65 +462,6 @@ test "in any cell, such a byte is a failed sensor, or else is read as U+FFFD" (
   })
 }
 
-// Overviews
-
-test "an overview says where a runaway began, how it spread and what burned out" with scenarios {
-  with_tool(() => expect_overview_of_runaway(runaway, "", ""))
-}
-
-test "sensors that were never hot go by their peaks, and then by the mesh's order" with scenarios {
-  with_tool(() => {
-    readings = """
-      time,E,D,C,B,A
-      0,-5,41.50,30,41.5,20
-      1,-3.25,40,60,41.5,20
-      2,-4,41.5,60.0,39,20
-
-      """
-    expect run_on(readings, "--overview", pack: five_sensors, size: 100) == CommandResult {
-      stdout: overview_of([
-        "C,,,0,60,2,1,,,0,working",
-        "B,,,0,41.5,1,0,,,0,working",
-        "D,,,0,41.5,1,0,,,0,working",
-        "A,,,0,20,1,0,,,0,working",
-        "E,,,0,-3.25,2,1,,,0,working",
-      ]),
-    }
-
-    expect saved_frames() == [2]
-    picture = peaks_picture()
-    expect reader.caption_of(picture) == ["PEAKS OF 3 FRAMES", "0 PIXELS OVER 60°C  MAX 60°C"]
-    expect read_map(picture) == Seen { bands: ["ABC", "BDC", "BED"] }
-  })
-}
-
-test "a sensor may fail and work again, go off the scale, or never work" with scenarios {
-  with_tool(() => {
-    readings = """
-      time,A,B,C,D,E
-      0,25,,55,70,NaN
-      1,61,,9.9E37,,30
-      2,,,9.9E37,50,31
-      3,90,-9999,OPEN,,32
-
-      """
-    expect run_on(readings, "--overview", pack: five_sensors, size: 100) == CommandResult {
-      stdout: overview_of([
-        "D,1,0,1,70,1,0,2,1,2,lost",
-        "A,2,1,2,90,4,3,3,2,1,working",
-        "C,2,1,2,55,1,0,2,1,3,lost",
-        "E,,,0,32,4,3,1,0,1,working",
-        "B,,,0,,,,1,0,4,lost",
-      ]),
-    }
-
-    expect saved_frames() == [1, 2, 3, 4]
-    picture = peaks_picture()
-    expect reader.caption_of(picture) == ["PEAKS OF 4 FRAMES", "0 PIXELS OVER 60°C  MAX OFF SCALE"]
-    expect read_map(picture) == Seen { rings: "ACD", crosses: "ABCDE" }
-  })
-}
-
 test "a dead sensor's code that's in range is believed, and a footer is a frame" with scenarios {
   with_tool(() => {
     readings = "time,A,B,C\n0,55,59,400\n1,400,9.9E37,-127\n2,OPEN,OPEN,-127\nMax,400,,400\n"
@@ -533,295 +472,6 @@ test "a dead sensor's code that's in range is believed, and a footer is a frame"
         "B,2,1,1,59,1,0,2,1,3,lost",
       ]),
     }
-  })
-}
-
-test "an overview reads a damaged log as any run does, and writes names and times as they came"
-    with scenarios {
-  with_tool(() => {
-    pack =
-      "sensor,A,0,0\nsensor,\"B,1\",10,0\nsensor,C,0,10\nsensor,Lid,10,10\ntriangle,A,\"B,1\",C"
-    lines = [
-      `time,A,"B,1",C,Lid,volts`,
-      `"0,5",45,44,20,45.0004,900`,
-      "",
-      `,46,47,2"0,30,900`,
-      "12:00:01,46,OPEN,21,30,900",
-      "3,999,20,20,20,9",
-    ]
-
-    expect run_on(lines.join("\r\n"), "--overview --warn 45", pack, size: 100) == CommandResult {
-      stdout: overview_of([
-        `Lid,1,"0,5",1,45.001,1,"0,5",,,0,working`,
-        `"B,1",2,,1,47,2,,3,12:00:01,1,burned_out`,
-        "A,2,,2,46,2,,,,0,working",
-        "C,,,0,21,3,12:00:01,2,,1,working",
-      ]),
-      stderr: left_out(6) + "bandmap: ignoring columns that aren't in the mesh: volts\n",
-    }
-
-    expect saved_frames() == [1, 2, 3]
-    expect reader.caption_of(peaks_picture())
-      == ["PEAKS OF 3 FRAMES", "0 PIXELS OVER 45°C  MAX 47°C"]
-  })
-}
-
-test "a map of peaks counts the frames that aren't drawn, and may have no maximum" with scenarios {
-  with_tool(() => {
-    expect run_on("time,A,B,C\n" + "0,,,\n".repeat(1000), "--overview").exit_code == 0
-    expect saved_frames() == [1]
-    expect reader.caption_of(peaks_picture())
-      == ["PEAKS OF 1,000 FRAMES", "0 PIXELS OVER 60°C  MAX UNKNOWN"]
-  })
-}
-
-test "an overview of a log with a mistake writes nothing" with scenarios {
-  with_tool(() => {
-    expect run_on("time,A,B,C\n0,25,25,75\n1,25,25\n2,25,25,25\n", "--overview", size: 800)
-      == refusal("r.csv:3: expected 4 cells, as in the header, not 3")
-    expect saved_frames() == [] and read_file_bytes("out/frame-peaks.png") is none
-  })
-}
-
-fn is_striped(color: u8) -> Bool { color == ink.light_stripe or color == ink.dark_stripe }
-
-// Most of the readings work, so that the map of peaks often has bands.
-fn any_log(count: Int) -> Text {
-  var text = "time,A,B,C,D,E\n"
-  for row in 0..count {
-    cells = List.filled_by(5, _ => {
-      if Sim.below(15) == 0 { "{sim.one_of(["OPEN", "9.9E37"])}" } else { "{15 + Sim.below(56)}" }
-    })
-
-    text.add("{row},{cells.join(",")}\n")
-  }
-
-  text
-}
-
-test "an overview's frames are an ordinary run's, and its map of peaks hides the heat of none" (
-  count: Few,
-) with scenarios {
-  set_time_limit(120s)
-  with_tool(() => {
-    expect run_on(any_log(count), "--overview", pack: five_sensors, size: 100).exit_code == 0
-    expect run_command("m.csv r.csv -o all --size 100").exit_code == 0
-    expect saved_frames().all(number => picture_in("out", number) == picture_in("all", number))
-
-    peaks = peaks_picture()
-    ringed = read_map(peaks).rings
-    for number in 1..=count {
-      frame = reader.decode(picture_in("all", number) else panic("the run succeeded"))
-      expect read_map(frame).rings.bytes.all(name => ringed.bytes.has(name))
-      for y in 69..119 {
-        for x in 16..116 {
-          (peak, color) = (peaks.row(y)[x], frame.row(y)[x])
-          if ink.is_band(peak) {
-            expect not is_striped(color) and not (ink.is_band(color) and color / 2 > peak / 2)
-          }
-        }
-      }
-    }
-  })
-}
-
-test "whenever the log changes, an overview is all of one version, or else ends with 3"
-    with scenarios {
-  set_time_limit(120s)
-  with_tool(() => {
-    (option, first, named) = each(
-      ("", "25,25,25,25", ""),
-      (
-        "--skip-missed",
-        "??,??,??,??",
-        "bandmap: log:2: no sensor works in this row, so it's left out\n",
-      ),
-    )
-
-    command = "mesh log -o out --size 2 --replace --overview {option}"
-    before = "time,A,B,C,D\n0,{first}\n1,25,75,25,25\n2,25,25,25,25\n"
-    after = "time,A,B,C,D\n5,25,25,25,25\n6,35,35,65,35\n7,95,25,25,??\n"
-    outcomes = [before, after].map(version => {
-      write_file("log", version)
-      (run_command(command), pictures())
-    })
-
-    var stopped = 0, operation = 0
-    loop {
-      operation += 1
-      write_file("log", before)
-      (result, changed) = sim.pause_at_file_operation(
-        operation,
-        1m,
-        () => run_command(command),
-        _ => write_file("log", after),
-      )
-      if changed is none { break }
-      if outcomes.has((result, pictures())) { continue }
-      expect result == CommandResult {
-        exit_code: 3,
-        stderr: "{named}bandmap: the frames are incomplete: log: it has changed since it was read\n",
-      }
-
-      stopped += 1
-    }
-
-    expect stopped > 0
-  })
-}
-
-// Missed scans
-
-const one_missed = "time,A,B,C\n0,25,25,25\n1,,,\n2,25,25,75\n"
-
-test "a missed scan is left out and named, and the later frames close up" with scenarios {
-  with_tool(() => {
-    expect run_on(one_missed, "--skip-missed") == CommandResult {
-      stdout: summary_of(["1,0,0,0,0,0,A,25", "2,2,3,0,1,0,C,75"]),
-      stderr: missed([3]),
-    }
-
-    expect saved_frames() == [1, 2]
-  })
-}
-
-test "without the option, a missed scan is a frame" with scenarios {
-  with_tool(() => {
-    expect run_on(one_missed) == CommandResult {
-      stdout: summary_of(["1,0,0,0,0,0,A,25", "2,1,0,45,0,3,,", "3,2,3,0,1,0,C,75"]),
-    }
-  })
-}
-
-test "an overview doesn't count missed scans, so its map of peaks has bands" with scenarios {
-  with_tool(() => {
-    readings =
-      runaway.replace("\n10,", "\n5,,,,,\n10,").replace("\n40,", "\n35,NaN,NaN,NaN,NaN,NaN\n40,")
-    expect_overview_of_runaway(readings, "--skip-missed", missed([3, 7]))
-  })
-}
-
-test "a scan is missed however its sensors failed, and whatever its other cells hold"
-    with scenarios {
-  with_tool(() => {
-    lines = [
-      "time,volts,C,B,A",
-      "0,48.1,OPEN,-9999,NaN",
-      "1,48.1,25,95,25",
-      "",
-      ",,,,",
-      `"2,5",48,"",2"5, `,
-      `3,47.9,"75",25,25`,
-      "4,47",
-    ]
-
-    expect run_on(lines.join("\r\n"), "--skip-missed") == CommandResult {
-      stdout: summary_of(["1,1,10,0,1,0,B,95", "2,3,3,0,1,0,C,75"]),
-      stderr: left_out(8)
-        + missed([2, 5, 6])
-        + "bandmap: ignoring columns that aren't in the mesh: volts\n",
-    }
-  })
-}
-
-test "one working sensor keeps its row, even if it's in no triangle" with scenarios {
-  with_tool(() => {
-    readings = "time,A,B,C,Lid\n0,,,,0\n1,,,,\n2,OPEN,OPEN,61,OPEN\n3,-273.15,,,\n4,-273.151,,,\n"
-    expect run_on(readings, "--skip-missed", pack: "{triangle}sensor,Lid,10,10\n")
-      == CommandResult {
-        stdout: summary_of(["1,0,0,45,0,3,Lid,0", "2,2,0,45,1,3,C,61", "3,3,0,45,0,3,A,-273.15"]),
-        stderr: missed([3, 6]),
-      }
-  })
-}
-
-test "a sensor that's off the scale keeps its row, and its ring" with scenarios {
-  with_tool(() => {
-    reading = each("9.9E37", "inf", "10000.001", `"9.9E37"`, "OVER", `" +ovld "`, ">1372")
-    readings = "time,A,B,C,D,E\n0,25,25,25,25,25\n1,,,,,\n2,,OPEN,,{reading},\n"
-    result = run_on(readings, "--skip-missed --overview", pack: five_sensors, size: 100)
-    expect result.stdout.lines()[1] == "D,2,2,1,25,1,0,2,2,1,lost" and result.stderr == missed([3])
-    expect read_map(peaks_picture()).rings == "D"
-
-    expect run_on(readings, "--skip-missed --replace", pack: five_sensors, size: 100).stderr
-      == missed([3])
-    expect read_map(reader.decode(picture_in("out", 2) else panic("it's kept"))).rings == "D"
-  })
-}
-
-test "if every scan was missed, nothing is written or removed" with scenarios {
-  with_tool(() => {
-    write_file("out/frame-000001.png", "an earlier run's")
-    options = "--replace {each("", "--overview")}"
-    expect run_on("time,A,B,C\n0,,,\n1,OPEN,OPEN,OPEN\n", "--skip-missed {options}")
-      == CommandResult { exit_code: 2, stderr: missed([2, 3]) + no_frame }
-    expect saved_frames() == [1] and read_file("out/frame-000001.png") == "an earlier run's"
-    expect read_file_bytes("out/frame-peaks.png") is none
-  })
-}
-
-test "an empty row with the wrong number of cells still gets the log refused" with scenarios {
-  with_tool(() => {
-    (row, width) = each(("1,,", 3), ("1,,,,", 5), ("1", 1))
-    expect run_on("time,A,B,C\n0,25,25,25\n{row}\n2,25,25,75\n", "--skip-missed")
-      == refusal("r.csv:3: expected 4 cells, as in the header, not {width}")
-    expect saved_frames() == []
-  })
-}
-
-test "a sensor's ending goes by the last frame that's kept" with scenarios {
-  with_tool(() => {
-    readings = "time,A,B,C\n0,25,30,40\n1,,,\n2,26,,45\n3,27,OPEN,50\n4,,,\n5,,,\n"
-    expect run_on(readings, "--skip-missed --overview") == CommandResult {
-      stdout: overview_of([
-        "C,,,0,50,3,3,,,0,working",
-        "B,,,0,30,1,0,2,2,2,lost",
-        "A,,,0,27,3,3,,,0,working",
-      ]),
-      stderr: missed([3, 6, 7]),
-    }
-  })
-}
-
-// Rows of five sensors, with an ignored column among them, and whether each is a missed scan. The
-// others may have only one sensor that works. They come in runs, which may fill a batch.
-fn any_scans(count: Int) -> List<(Text, Bool)> {
-  var is_missed = Sim.below(2) == 0
-  List.filled_by(count, row => {
-    if Sim.below(3) == 0 { is_missed = not is_missed }
-    var cells = List.filled_by(5, _ => "{sim.one_of(["", "OPEN", "NaN", "-9999", `"6,5"`])}")
-    for _ in 0..(if is_missed { 0 } else { sim.one_of([1, 20]) }) {
-      cells[Sim.below(5)] = "{15 + Sim.below(56)}"
-    }
-
-    cells.insert(2, "{"0".repeat(Sim.below(200))}48.1")
-    ("{row},{cells.join(",")}\n", is_missed)
-  })
-}
-
-test "a run gives just what it gives for a log that never had the missed scans" (
-  count: Few,
-  is_overview: Bool,
-) with scenarios {
-  with_tool(() => {
-    (header, scans) = ("time,A,B,,C,D,E\n", any_scans(2 * count))
-    options = if is_overview { "--overview" } else { "" }
-    result = run_on(
-      header + scans.map(scan => scan.0).join(""),
-      "--skip-missed {options}",
-      pack: five_sensors,
-    )
-    kept = header + scans.filter(scan => not scan.1).map(scan => scan.0).join("")
-    without = run_on(kept, options, pack: five_sensors, folder: "without")
-
-    lines = List.filled_by(scans.size, row => row + 2).filter(line => scans[line - 2].1)
-    expect result == CommandResult { ..without, stderr: missed(lines) + without.stderr }
-    expect result.exit_code == if lines.size == scans.size { 2 } else { 0 }
-    for number in 1..=scans.size {
-      expect picture_in("out", number) == picture_in("without", number)
-    }
-
-    expect read_file_bytes("out/frame-peaks.png") == read_file_bytes("without/frame-peaks.png")
   })
 }
 
@@ -937,19 +587,5 @@ test "a sensor that the logger calls over its range is hot as well as failed" wi
     }
 
     expect run_on(readings) == CommandResult { stdout: expected }
-  })
-}
-
-test "such a sensor keeps its row from being a missed scan" with scenarios {
-  with_tool(() => {
-    readings = "time,A,B,C\n0,25,30,75\n1,-OVER,,OPEN\n2,,,+OVER\n3,,9.9E37,\n4,26,31,OPEN\n"
-    expect run_on(readings, "--skip-missed --overview") == CommandResult {
-      stdout: overview_of([
-        "C,1,0,2,75,1,0,2,2,3,burned_out",
-        "B,3,3,1,31,4,4,2,2,2,working",
-        "A,,,0,26,4,4,2,2,2,working",
-      ]),
-      stderr: missed([3]),
-    }
   })
 }
