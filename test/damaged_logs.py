@@ -1,34 +1,23 @@
 #!/usr/bin/env python3
 """Runs the built program, $PROGRAM, on damaged logs of 1,000 sensors, from a file and from a pipe."""
-import os
 import random
 import subprocess
-import sys
 from pathlib import Path
 
-MAKE_TEST_LOG = Path(__file__).resolve().parent.parent / "demo" / "make_test_log.py"
-ROWS = 60
+from support import FILE, PIPE, generate, pictures_in, run
+
+ROWS, SIZE = 60, 100
 LEFT_OUT = "the last line has no line break, so it's left out; add one if it's whole"
 
 
-def run(log, name="log.csv"):
-    """Returns the summary's lines, the pictures and standard error."""
-    Path("log.csv").write_bytes(log)
-    options = ["-o", "out", "--size", "100", "--replace"]
-    command = [os.environ["PROGRAM"], "mesh.csv", name, *options]
-    piped = log if name == "/dev/stdin" else b""
-    done = subprocess.run(command, input=piped, capture_output=True, check=True, timeout=60)
-    pictures = [path.read_bytes() for path in sorted(Path("out").iterdir())]
-    return done.stdout.splitlines(), pictures, done.stderr.decode()
-
-
 def test_cut_anywhere(log, name):
-    summary, pictures, _ = run(log)
+    summary, pictures, _ = run(log=log, name=FILE, size=SIZE)
     rng = random.Random(1)
     for size in [len(log) - 1, len(log) - 2] + rng.sample(range(len(log) // 2, len(log)), 20):
         lines = log[:size].count(b"\n")
         named = "" if log[:size].endswith(b"\n") else f"bandmap: {name}:{lines + 1}: {LEFT_OUT}\n"
-        assert run(log[:size], name) == (summary[:lines], pictures[: lines - 1], named), size
+        expected = summary[:lines], dict(list(pictures.items())[: lines - 1]), named
+        assert run(log=log[:size], name=name, size=SIZE) == expected, size
 
 
 def test_a_garbled_byte_in_every_row(log, name):
@@ -43,36 +32,36 @@ def test_a_garbled_byte_in_every_row(log, name):
         garbled += b",".join(cells)
         cells[column] = b"OPEN"
         failed += b",".join(cells)
-    result = run(garbled, name)
-    assert result == run(failed) and len(result[1]) == ROWS
+    result = run(log=garbled, name=name, size=SIZE)
+    assert result == run(log=failed, name=FILE, size=SIZE) and len(result.pictures) == ROWS
 
 
 def test_a_whole_pack_test_is_refused():
     """Its 10,000 rows are of sensors that are named by number."""
-    subprocess.check_call([sys.executable, "-B", MAKE_TEST_LOG, "."])
+    generate("make_test_log.py", ".")
     Path("mesh.csv").write_text(Path("mesh.csv").read_text().replace("T", ""))
     header, *rows = Path("readings.csv").read_bytes().replace(b"T", b"").splitlines(keepends=True)
     early, late = b"".join(rows[:9000]), b"".join(rows[9000:])
     backwards = b"time," + b",".join(header.strip().split(b",")[:0:-1]) + b"\n"
-    _, pictures, _ = run(header + rows[0])
+    pictures = run(log=header + rows[0], name=FILE, size=SIZE).pictures
     for parts, message in [
         ([header, early, backwards, late, b"\0\0\n"], "9002: this is a second header"),
         ([header, early, bytes(1 << 20), late[1 << 20 :], header], "9002: this line has zero bytes"),
         ([b'"', header, early, b'"', late], "1: a quote may be open"),
     ]:
-        for name in ("log.csv", "/dev/stdin"):
+        for name in (FILE, PIPE):
             try:
-                run(b"".join(parts), name)
+                run(log=b"".join(parts), name=name, size=SIZE)
             except subprocess.CalledProcessError as refusal:
                 assert (refusal.returncode, refusal.stdout) == (2, b"")
                 assert refusal.stderr.decode().startswith(f"bandmap: {name}:{message}")
             else:
                 raise AssertionError(f"expected {message}")
-            assert [path.read_bytes() for path in Path("out").iterdir()] == pictures
+            assert pictures_in("out") == pictures
 
 
-subprocess.check_call([sys.executable, "-B", MAKE_TEST_LOG, ".", str(ROWS)])
-for source in ("log.csv", "/dev/stdin"):
+generate("make_test_log.py", ".", ROWS)
+for source in (FILE, PIPE):
     test_cut_anywhere(Path("readings.csv").read_bytes(), source)
     test_a_garbled_byte_in_every_row(Path("readings.csv").read_bytes(), source)
 test_a_whole_pack_test_is_refused()

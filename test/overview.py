@@ -3,20 +3,17 @@
 import csv
 import os
 import resource
-import subprocess
 import sys
 from pathlib import Path
 
-MAKE_TEST_LOG = Path(__file__).resolve().parent.parent / "demo" / "make_test_log.py"
+from support import PIPE, TRIANGLE, generate, run
+
 WARNING = 60
 
 
-def run(folder, *options, name="readings.csv", piped=b"", **settings):
-    """Returns the rows that are printed, and each picture by its name."""
-    command = [os.environ["PROGRAM"], "mesh.csv", name, "-o", folder, "--size", "40", *options]
-    output = subprocess.check_output(command, input=piped, env=os.environ | settings, timeout=60)
-    pictures = {path.name: path.read_bytes() for path in Path(folder).iterdir()}
-    return list(csv.reader(output.decode().splitlines()))[1:], pictures
+def rows_of(result):
+    """Returns the cells of each row that's printed after the header."""
+    return list(csv.reader(line.decode() for line in result.output[1:]))
 
 
 def expected_row(name, times, cells):
@@ -33,43 +30,47 @@ def expected_row(name, times, cells):
     return list(map(str, [name, *first(hot), len(hot), *peak, *first(failed), len(failed), ending]))
 
 
-def check_overview(table, pictures):
+def check_overview(result):
     """The log's columns have to be in the mesh's order."""
     (_, *times), *columns = zip(*(map(sys.intern, row) for row in csv.reader(open("readings.csv"))))
     rows = [expected_row(name, times, cells) for name, *cells in columns]
-    assert table == sorted(rows, key=lambda row: (float(row[1] or "inf"), -float(row[4])))
+    ranked = sorted(rows, key=lambda row: (float(row[1] or "inf"), -float(row[4])))
+    assert rows_of(result) == ranked
 
     highest = min(rows, key=lambda row: (-float(row[4]), int(row[5])))
     frames = {highest[5]} | {frame for row in rows for frame in (row[1], row[7]) if frame}
-    assert set(pictures) == {f"frame-{frame:0>6}.png" for frame in frames} | {"frame-peaks.png"}
+    names = {f"frame-{frame:0>6}.png" for frame in frames} | {"frame-peaks.png"}
+    assert set(result.pictures) == names
 
 
 def test_a_whole_pack_test():
-    subprocess.check_call([sys.executable, "-B", MAKE_TEST_LOG, "."])
-    table, pictures = run("out", "--overview", STET_CORES="4")
+    generate("make_test_log.py", ".")
+    result = run("--overview", STET_CORES="4")
 
     # This comes first, since a child starts with the size that this script has grown to.
     memory = resource.getrusage(resource.RUSAGE_CHILDREN).ru_maxrss
     assert memory * (1 if sys.platform == "darwin" else 1024) < os.path.getsize("readings.csv") / 2
 
-    check_overview(table, pictures)
-    assert run("alone", "--overview", STET_CORES="1") == (table, pictures)
+    check_overview(result)
+    assert run("--overview", out="alone", STET_CORES="1") == result
     log = Path("readings.csv").read_bytes()
-    assert run("piped", "--overview", name="/dev/stdin", piped=log) == (table, pictures)
+    assert run("--overview", out="piped", name=PIPE, log=log) == result
 
-    summary, frames = run("all")
+    ordinary = run(out="all")
+    table, pictures = rows_of(result), result.pictures
+    summary, frames = rows_of(ordinary), ordinary.pictures
     assert all(frames[name] == pictures[name] for name in pictures if name != "frame-peaks.png")
     for in_table, in_summary in [(3, 4), (9, 5)]:
         assert sum(int(r[in_table]) for r in table) == sum(int(r[in_summary]) for r in summary)
 
 
 def test_over_a_million_frames():
-    Path("mesh.csv").write_text("sensor,A,0,0\nsensor,B,8,0\nsensor,C,0,8\ntriangle,A,B,C\n")
+    Path("mesh.csv").write_text(TRIANGLE)
     with open("readings.csv", "w") as out:
         out.write("time,A,B,C\n")
         for n in range(1_100_000):
             out.write(f"{n / 2},{n % 99},{n // 17_000},{70 if n < 70_000 else 'OPEN'}\n")
-    check_overview(*run("long", "--overview"))
+    check_overview(run("--overview", out="long"))
 
 
 test_a_whole_pack_test()

@@ -10,13 +10,12 @@ import random
 import shutil
 import struct
 import subprocess
-import sys
 import zlib
 from fractions import Fraction
 from pathlib import Path
 
-MAKE_PACK = Path(__file__).resolve().parent.parent / "demo" / "make_pack.py"
-MAKE_TEST_LOG = MAKE_PACK.with_name("make_test_log.py")
+from support import generate, pictures_in
+
 MAP_LEFT, MAP_TOP = 16, 69
 STRIPES, WHITE, BLACK = (129, 130), 131, 132
 EDGES, WARNING = range(20, 81, 5), 60
@@ -108,7 +107,7 @@ def check_frame(pack, folder, number, summary, pick):
     return hot_pixels, unknown_pixels
 
 
-def run(folder, size, **settings):
+def draw_pack(folder, size, **settings):
     inputs = [f"{folder}/mesh.csv", f"{folder}/readings.csv"]
     command = [os.environ["PROGRAM"], *inputs, "-o", f"{folder}/out", "--size", str(size)]
     output = subprocess.check_output(command, text=True, env=os.environ | settings)
@@ -128,8 +127,8 @@ def some_pixels(count):
 
 
 def test_every_pixel_and_the_counts():
-    subprocess.check_call([sys.executable, MAKE_PACK, "small", "2", "7", "5"])
-    pack, summaries = run("small", 130)
+    generate("make_pack.py", "small", 2, 7, 5)
+    pack, summaries = draw_pack("small", 130)
     for number, summary in enumerate(summaries, 1):
         counts = check_frame(pack, "small", number, summary, every_pixel)
         assert counts == (int(summary["hot_pixels"]), int(summary["unknown_pixels"]))
@@ -137,24 +136,24 @@ def test_every_pixel_and_the_counts():
 
 
 def test_thousands_of_frames():
-    subprocess.check_call([sys.executable, MAKE_PACK, "long", "3000"])
-    pack, summaries = run("long", 800)
+    generate("make_pack.py", "long", 3000)
+    pack, summaries = draw_pack("long", 800)
     for number in (1, 1500, 2999, 3000):
         check_frame(pack, "long", number, summaries[number - 1], some_pixels(10))
 
 
 def test_a_whole_pack_test_on_any_number_of_cores():
-    subprocess.check_call([sys.executable, "-B", MAKE_TEST_LOG, "whole", "120"])
-    pack, summaries = run("whole", 1920)
+    generate("make_test_log.py", "whole", 120)
+    pack, summaries = draw_pack("whole", 1920)
     assert [int(summary["frame"]) for summary in summaries] == list(range(1, 121))
     for number in (60, 120):
         check_frame(pack, "whole", number, summaries[number - 1], some_pixels(3))
 
-    files = [path.read_bytes() for path in sorted(Path("whole/out").iterdir())]
+    files = pictures_in("whole/out")
     for cores in (1, 7):
         shutil.rmtree("whole/out")
-        assert run("whole", 1920, STET_CORES=str(cores))[1] == summaries
-        assert [path.read_bytes() for path in sorted(Path("whole/out").iterdir())] == files
+        assert draw_pack("whole", 1920, STET_CORES=str(cores))[1] == summaries
+        assert pictures_in("whole/out") == files
 
 
 def test_every_limit_at_once():
@@ -167,7 +166,7 @@ def test_every_limit_at_once():
     Path("largest/readings.csv").write_text(
         "time,A,B,C,D\n0,-273.15,10000,-273.15,10000\n1,10000,10000,10000,10000\n2,15,85,61,OPEN\n"
     )
-    pack, summaries = run("largest", 8192)
+    pack, summaries = draw_pack("largest", 8192)
     for number, summary in enumerate(summaries, 1):
         check_frame(pack, "largest", number, summary, some_pixels(2000))
     assert int(summaries[1]["hot_pixels"]) == 8192 * 8192
