@@ -10,6 +10,7 @@ import ./mesh
 import ./mistake { Mistake, NotUtf8 }
 import ./overview { Overview }
 import ./page { Page }
+import ./pictures
 import ./plan { Plan }
 import ./scale { Scale }
 import ./summary
@@ -59,27 +60,67 @@ fn report_left_out(file: cli.File, line: Int, why: LeftOut) {
   io.print_error("bandmap: {file}:{line}: {why.message}")
 }
 
-// Saves the pictures, and returns the header and the rows of the table that goes with them.
-fn draw(options: Options, drawn: Page, log: LogFile) -> (Text, List<Text>) {
-  folder = options.out.path()
-  if not options.overview {
-    return (summary.header, frame_folder.save_all(folder, drawn, log, options.replace, none))
-  }
+// What's printed once the pictures are saved. The rows are in pieces, which needn't be joined.
+data Printout { header: Text, rows: List<Text> }
 
+fn draw_every_frame(options: Options, drawn: Page, log: LogFile) -> Printout {
+  rows = frame_folder.fill(options.out.path(), options.replace, folder => {
+    pictures.save_every_frame(folder, drawn, log)
+  })
+
+  Printout { header: summary.header, rows }
+}
+
+// The table comes first, so that the folder is left as it was if the log changes meanwhile.
+fn draw_overview(options: Options, drawn: Page, log: LogFile) -> Printout {
   whole = Overview.of(log, drawn.plan.sensors.size, drawn.scale.warning())
   rows = summary.overview_rows(drawn.plan.sensors, whole)
-  _ = frame_folder.save_all(folder, drawn, log, options.replace, whole)
-  (summary.overview_header, [rows])
+  frame_folder.fill(options.out.path(), options.replace, folder => {
+    pictures.save_overview(folder, drawn, log, whole)
+  })
+
+  Printout { header: summary.overview_header, rows: [rows] }
 }
 
 fn run(options: Options) {
-  claim before frame_folder.save_all(_, drawn, _, may_replace, _) {
-    may_replace == options.replace and drawn.scale.warning() == options.warn
-  }
-
+  claim before frame_folder.fill(_, may_replace, _) { may_replace == options.replace }
+  claim before pictures.save_every_frame(_, drawn, _) { drawn.scale.warning() == options.warn }
+  claim before pictures.save_overview(_, drawn, _, _) { drawn.scale.warning() == options.warn }
   claim before log_file.open(_, _, skips_missed, _) { skips_missed == options.skip_missed }
   claim before Overview.of(_, _, warning) { warning == options.warn }
-  claim never uses files except [files.read, frame_folder.save_all]
+
+  // What a run may remove or replace. Only frame_folder.stet changes any file.
+  claim never uses files except [
+    files.read,
+    frame_folder.fill,
+    frame_folder.FrameFolder.open_drafts,
+    frame_folder.Drafts.save_frame,
+    frame_folder.Drafts.save_peaks,
+  ]
+
+  claim before io.Folder.remove(_, name, _) {
+    options.replace and frame_folder.is_named_as_frame(name)
+  }
+
+  claim before io.Folder.remove_tree(_, name, _) { name == frame_folder.drafts_name }
+  claim before io.Folder.rename_new(_, _, _, _, _) { io.sync returned _ }
+  claim before io.Folder.rename_new(_, _, to, _, _) { frame_folder.is_named_as_frame(to) }
+
+  // None of these replaces a file, and only one that `create_new` made is open for writing.
+  claim never uses files except [
+    files.read,
+    io.make_folders,
+    io.lock,
+    io.sync,
+    io.Folder.open_to_edit,
+    io.Folder.remove,
+    io.Folder.remove_tree,
+    io.Folder.make_folders,
+    io.Folder.create_new,
+    io.Folder.rename_new,
+    io.File.write_at,
+    io.File.close,
+  ]
 
   bands = Scale.stepped(options.low, options.high, options.step, options.warn)
     else fail Failure.bad_input("that's more than {scale.max_bands} bands, so use a larger --step")
@@ -101,7 +142,14 @@ fn run(options: Options) {
     )
   }
 
-  (header, rows) = draw(options, Page(plan, bands), log) catch e {
+  drawn = Page(plan, bands)
+  printout = {
+    if options.overview {
+      draw_overview(options, drawn, log)
+    } else {
+      draw_every_frame(options, drawn, log)
+    }
+  } catch e {
     match e {
       HasFrames(_) =>
         fail Failure.bad_input("{options.out} already has frames, which --replace would remove")
@@ -111,8 +159,8 @@ fn run(options: Options) {
   }
 
   io.with_stdout(add => {
-    add(header)
-    for piece in rows { add(piece) }
+    add(printout.header)
+    for piece in printout.rows { add(piece) }
   }) catch e {
     fail Failure.write_failed("the summary is incomplete: {e.text()}")
   }

@@ -1,5 +1,38 @@
 // Divides numbered jobs among workers, so that each mostly does jobs that follow one another, and
 // they all finish together.
+import cores
+
+locked port Jobs = Shares { take_job, give_up }
+
+// Does the jobs on all cores, and returns their results in order. Each core calls `start` with its
+// number, and passes what that returns to `work` with each of its jobs. Once one has failed, no
+// more jobs are begun.
+pub fn do_jobs<Worker, R: Copy + Owned, E: Copy>(
+  jobs: Size,
+  start: concurrent fn(Size) -> Worker fails E,
+  work: concurrent fn(edit Worker, Size) -> R fails E,
+) -> List<R> {
+  core_numbers = List.filled_by(min(cores.count(), jobs), core => core)
+  with Jobs = Shares(jobs, core_numbers.size) {
+    var results = cores
+      .map(core_numbers, core => {
+        var done = List<(Size, R)>()
+        {
+          var worker = start(core)
+          while Jobs.take_job(core) is some(job) { done.push((job, work(edit worker, job))) }
+        } catch e {
+          Jobs.give_up()
+          fail e
+        }
+
+        done
+      })
+      .flatten()
+
+    results.sort_by_int(((job, _)) => job)
+    results.map(((_, outcome)) => outcome)
+  }
+}
 
 // The jobs from `next` up to `end`.
 data Share { next: Size, end: Size }

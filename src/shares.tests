@@ -18,3 +18,24 @@ test "a worker's jobs follow one another, until the work is given up" {
   shares.give_up()
   expect shares.take_job(0) is none and shares.take_job(1) is none
 }
+
+data Stuck { job: Size }
+
+fn squares(jobs: Size, stuck_at: Size?) -> List<Int> {
+  do_jobs(
+    jobs,
+    core => core,
+    (edit _core, job) => {
+      if job == stuck_at { fail Stuck { job } }
+      job * job
+    },
+  )
+}
+
+test "whichever core does each job, the results are in order, unless one fails" {
+  jobs = each(1, 2, 9)
+  simulate(only: [], () => {
+    expect squares(jobs, none) == List.filled_by(jobs, job => job * job)
+    expect squares(jobs, jobs / 2) fails Stuck { job: jobs / 2 }
+  })
+}
