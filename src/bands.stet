@@ -2,9 +2,11 @@
 // compare the program's runs with it. Along a row the temperature is a straight line, so each band
 // is one run of pixels, whose end takes one division to find.
 import ./canvas { Canvas, Spot }
+import ./coverage { Pixels, Span }
+import ./grid
 import ./ink
-import ./layout { Layout, Patch, Pixels, Span, TotalWeight }
 import ./map_runs { Counts }
+import ./reference/layout { Layout, Patch, TotalWeight }
 import ./scale { Band, Scale }
 import ./stripes
 import ./temperature { Reading, Temperature }
@@ -109,7 +111,7 @@ fn fill_span(
   step: LevelStep,
   first_band: Band,
 ) -> Int {
-  require 1 <= pixels.size <= layout.max_size
+  require 1 <= pixels.size <= grid.max_size
   proved require is_in_band(scale, total, first, first_band)
   claim every x in 0..pixels.size { shows(pixels[x], scale, total, first + step * x) }
   claim result == range_list(0, pixels.size).count(x => is_hot(scale, total, first + step * x))

@@ -1,4 +1,4 @@
-import ./layout { MapSize }
+import ./grid { MapSize }
 import ./mesh { Mesh }
 import ./samples { Nudge, Sample, Unit, lattice, usual_scale }
 

@@ -1,6 +1,6 @@
 // Where a straight line crosses the rows of pixels, in whole numbers, so that nothing is rounded.
 import ./geometry { is_below }
-import ./layout { Corner, Grid }
+import ./grid { Corner, Grid }
 import ./mesh { Sensor }
 import ./model { Probe, Trio, center, is_within, place }
 

@@ -4,7 +4,7 @@ import cli
 import io
 import system
 import ./frame_folder { HasFrames }
-import ./layout { MapSize }
+import ./grid { MapSize }
 import ./log/log_file { LeftOut, LogFile }
 import ./mesh
 import ./mistake { Mistake, NotUtf8 }

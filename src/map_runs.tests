@@ -2,9 +2,10 @@
 import ./bands
 import ./boundaries { Boundaries, Scene }
 import ./canvas { Canvas, Spot }
-import ./layout { MapSize }
+import ./grid { MapSize }
 import ./mesh { Mesh }
 import ./plan { Plan }
+import ./reference/layout
 import ./samples { Nudge, Pick, Sample, Spread, Unit, close_call, jumble, lattice, usual_scale }
 import ./temperature { Reading }
 

@@ -1,6 +1,6 @@
 // What a map has to show, for the claims to be stated in. It's worked out for one pixel at a time,
 // from the sensors' own positions. None of it is built, and it shares no code with the drawing.
-import ./layout { Grid }
+import ./grid { Grid }
 import ./mesh { Sensor }
 import ./scale { Scale }
 

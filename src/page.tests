@@ -1,8 +1,9 @@
 import random
 import ./bands
-import ./layout { MapSize }
+import ./grid { MapSize }
 import ./mesh { Mesh }
 import ./reader { decode }
+import ./reference/layout
 import ./samples {
   Nudge, Pick, Sample, Spread, Unit, jumble, lattice, runaway, uneven_pack, usual_scale,
 }
@@ -190,14 +191,14 @@ test caption {
 
 test "the longest findings fit on the narrowest page" {
   longest =
-    findings(survey_of([:off_scale]), Counts { hot: layout.max_size * layout.max_size }, -273.149)
+    findings(survey_of([:off_scale]), Counts { hot: grid.max_size * grid.max_size }, -273.149)
   expect margin + longest.char_count() * font.advance <= min_width
 }
 
 test "the legend has every band, hottest first, beside the smallest map or the largest" {
   scale = Scale.stepped(-273.149, each(-273.149, 9646.851), 160, -273.149) else panic("they fit")
   pack = mesh.parse("sensor,A,0,0\nsensor,B,999,0\nsensor,C,0,1\ntriangle,A,B,C")
-  page = Page(Plan(pack, each(1, layout.max_size)), scale)
+  page = Page(Plan(pack, each(1, grid.max_size)), scale)
   var painter = Painter(page)
   _ = painter.draw_readings(page, 1, "0", [:failed, :failed, :failed])
   picture = decode(painter.png_file())

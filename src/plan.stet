@@ -1,10 +1,11 @@
 // Works out, once for all frames, an order of the triangles in which every row of pixels meets them
 // from left to right. Whatever is found by visiting them in that order needs no sorting.
 import ./canvas { Spot }
+import ./coverage
 import ./exact { Line }
 import ./floats
 import ./geometry
-import ./layout { Grid, MapSize }
+import ./grid { Grid, MapSize }
 import ./mesh { Mesh, Sensor, Triangle }
 import ./model { Place, area, center, place }
 
@@ -59,10 +60,10 @@ pub fn Plan.new(pack: Mesh, size: MapSize) -> Plan {
   proof plan.sorting_keeps_faces(pack.triangles, faces, sorted)
   plan.faces = sorted
 
-  // Triangles that are in order can't share a pixel.
+  // Triangles that are in order can't share a pixel. Listing the others' pixels fails if they do.
   if not plan.check_order(plan.faces) {
     plan.is_in_order = false
-    _ = layout.lay_out(pack, size)
+    _ = coverage.list_spans(pack, grid)
   }
 
   plan

@@ -1,5 +1,6 @@
 import random
 import ./mistake
+import ./reference/layout
 import ./samples { Nudge, Pick, Spread, Unit, close_call, jumble, lattice, uneven_pack }
 
 type SmallSize = Int where 1 <= it <= 40

@@ -1,6 +1,6 @@
 // Packs for the tests to draw.
 import random
-import ./layout { MapSize }
+import ./grid { MapSize }
 import ./mesh { Coordinate, Length, Mesh, Sensor, Triangle }
 import ./scale { Scale }
 import ./temperature { Degrees, Reading }

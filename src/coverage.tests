@@ -1,9 +1,10 @@
 // Shows each pixel as the letter of the triangle that covers it.
 fn coverage(mesh_text: Str, size: MapSize) -> Text {
-  placed = lay_out(mesh.parse(mesh_text), size)
-  var rows = List.filled(placed.height, List.filled(placed.width, u8('.')))
-  for number, patch in placed.patches {
-    for span in patch.spans { rows[span.row][span.start..span.end].fill('a' + u8(number)) }
+  pack = mesh.parse(mesh_text)
+  fitted = Grid.around(pack.sensors, size)
+  var rows = List.filled(fitted.height, List.filled(fitted.width, u8('.')))
+  for number, spans in list_spans(pack, fitted) {
+    for span in spans { rows[span.row][span.start..span.end].fill('a' + u8(number)) }
   }
 
   rows.map(row => row.utf8_lossy()).join(" ")
@@ -18,12 +19,6 @@ test "y runs up, and a pixel on a shared side goes to the triangle on its right"
 test "pixels are square, whichever side is longer" {
   expect coverage("sensor,A,0,0\nsensor,B,6,0\nsensor,C,0,2\ntriangle,A,B,C", 6) == "a..... aaaa.."
   expect coverage("sensor,A,0,0\nsensor,B,2,0\nsensor,C,0,4\ntriangle,A,B,C", 4) == ".. a. a. aa"
-}
-
-test "a sensor is in the pixel around it, even on the edge of the map or in no triangle" {
-  placed = lay_out(mesh.parse(corners + "sensor,E,2.5,0.9\ntriangle,A,B,D"), 4)
-  expect placed.spots.map(spot => (spot.column, spot.row))
-    == [(0, 3), (3, 3), (3, 0), (0, 0), (2, 3)]
 }
 
 test "triangles that overlap are refused" {
