@@ -1,5 +1,5 @@
-// Draws the thin lines between bands on a canvas, for the legend and as the plain version of
-// line_runs.
+// Draws the thin lines between bands on a canvas, which the program does only for the legend. Tests
+// also use it as the reference drawing of the lines, to check line_runs.stet.
 import ./canvas { Canvas }
 import ./ink
 

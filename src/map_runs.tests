@@ -1,10 +1,10 @@
-// Compares the runs with the plain version's pixels.
-import ./bands
+// Compares the runs with the reference drawing's pixels.
 import ./boundaries { Boundaries, Scene }
 import ./canvas { Canvas, Spot }
 import ./grid { MapSize }
 import ./mesh { Mesh }
 import ./plan { Plan }
+import ./reference/canvas_map
 import ./reference/layout
 import ./samples { Nudge, Pick, Sample, Spread, Unit, close_call, jumble, lattice, usual_scale }
 import ./temperature { Reading }
@@ -34,11 +34,12 @@ fn fast(plan: Plan, readings: [Reading]) -> (List<u8>, Counts) {
   (pixels, counts)
 }
 
-fn plain(pack: Mesh, size: MapSize, readings: [Reading]) -> (List<u8>, Counts) {
+fn reference(pack: Mesh, size: MapSize, readings: [Reading]) -> (List<u8>, Counts) {
   placed = layout.lay_out(pack, size)
   var picture = Canvas(placed.width + 4, placed.height + 2, ink.paper)
   picture.fill_box(0, 0, 1, picture.height, png.row_start)
-  counts = bands.fill(edit picture, Spot { column: 2, row: 1 }, placed, usual_scale(), readings)
+  counts =
+    canvas_map.fill(edit picture, Spot { column: 2, row: 1 }, placed, usual_scale(), readings)
   for patch in placed.patches {
     if patch.corners.all(corner => not readings[corner.sensor].has_failed()) { continue }
     for span in patch.spans {
@@ -50,12 +51,12 @@ fn plain(pack: Mesh, size: MapSize, readings: [Reading]) -> (List<u8>, Counts) {
 }
 
 fn agree(pack: Mesh, size: MapSize, readings: [Reading]) -> Bool {
-  fast(Plan(pack, size), readings) == plain(pack, size, readings)
+  fast(Plan(pack, size), readings) == reference(pack, size, readings)
 }
 
 type SmallSize = Int where 1 <= it <= 60
 
-test "a lattice has the plain version's pixels and counts" (
+test "a lattice has the reference drawing's pixels and counts" (
   nudges: [Nudge; 9],
   unit: Unit,
   size: SmallSize,

@@ -134,7 +134,8 @@ simd fn find_wanted(readings: [Packed], warning: Packed, edit wanted: [u8]) {
   }
 }
 
-// Draws as `marks.draw_all` does: the crosses and then the rings, each with its halos first.
+// Draws the crosses and then the rings, so that nothing covers a ring. Each has its halos first, so
+// that marks that are close together don't erase each other.
 fn draw_strip(sheet: Sheet, number: Size, sensors: [u32], spots: [Spot], shown: [u8]) -> List<Run> {
   spec rows = strip_of(sheet, number)
   proved require have_room(spots, sheet),

@@ -1,8 +1,8 @@
-// Marks the sensors that need attention. A mark depends only on the sensor's reading, so it's there
-// even if no pixel around the sensor is hot or unknown.
+// The shapes that mark the sensors that need attention. A mark depends only on the sensor's
+// reading, so it's there even if no pixel around the sensor is hot or unknown. The program draws
+// them on a canvas only for the legend, and on the map by mark_runs.stet.
 import ./canvas { Canvas, Spot }
 import ./ink
-import ./temperature { Reading, Temperature }
 
 // How far a mark reaches from its sensor.
 pub const radius = 9
@@ -54,46 +54,20 @@ fn offsets(has: fn(Int, Int) -> Bool) -> List<Offset> {
   found
 }
 
-// The plain version of mark_runs. The map's top left pixel is at `origin`, and there has to be room
-// for a mark all around the map. The rings go on last, so that nothing covers one.
-pub fn draw_all(
-  edit picture: Canvas,
-  origin: Spot,
-  spots: [Spot],
-  readings: [Reading],
-  warning: Temperature,
-) {
-  require readings.size == spots.size
-  claim every sensor, reading in readings {
-    if reading is :off_scale or (reading is :measured(value) and value > warning) {
-      is_stamped(picture, ring.core, origin, spots[sensor], ink.black)
-    }
-  }
-
-  var failed = List<Spot>(), hot = List<Spot>()
-  for sensor, reading in readings {
-    invariant every earlier in 0..sensor {
-      if readings[earlier].is_over(warning) { hot.has(spots[earlier]) }
-    }
-
-    if reading.has_failed() { failed.push(spots[sensor]) }
-    if reading.is_over(warning) { hot.push(spots[sensor]) }
-  }
-
-  draw(edit picture, :cross, origin, failed)
-  draw(edit picture, :ring, origin, hot)
-}
-
 // All the halos go on before any core, so that marks that are close together don't erase each
 // other.
 pub fn draw(edit picture: Canvas, mark: Mark, origin: Spot, spots: [Spot]) {
   claim if mark is :ring {
-    every spot in spots { is_stamped(picture, ring.core, origin, spot, ink.black) }
+    every spot in spots { has_ring(picture, origin, spot) }
   }
 
   shape = mark.shape()
   stamp(edit picture, shape.halo, origin, spots, ink.white)
   stamp(edit picture, shape.core, origin, spots, ink.black)
+}
+
+pub spec fn has_ring(picture: Canvas, origin: Spot, spot: Spot) -> Bool {
+  is_stamped(picture, ring.core, origin, spot, ink.black)
 }
 
 spec fn is_stamped(picture: Canvas, shape: [Offset], origin: Spot, spot: Spot, color: u8) -> Bool {

@@ -1,8 +1,9 @@
 import random
-import ./bands
 import ./grid { MapSize }
 import ./mesh { Mesh }
 import ./reader { decode }
+import ./reference/canvas_map
+import ./reference/canvas_marks
 import ./reference/layout
 import ./samples {
   Nudge, Pick, Sample, Spread, Unit, jumble, lattice, runaway, uneven_pack, usual_scale,
@@ -31,8 +32,8 @@ fn draw_pack(pack: Mesh, size: MapSize, readings: [Reading]) -> (Canvas, Counts,
   (decode(painter.png_file()), counts, page.plan.spots)
 }
 
-// The plain version, which draws everything on one canvas.
-fn plain_page(
+// The reference drawing of a whole page, with everything on one canvas.
+fn reference_page(
   pack: Mesh,
   size: MapSize,
   scale: Scale,
@@ -48,7 +49,7 @@ fn plain_page(
     ink.paper,
   )
   legend.draw(edit picture, legend_left, map_origin.row, scale)
-  counts = bands.fill(edit picture, map_origin, placed, scale, readings)
+  counts = canvas_map.fill(edit picture, map_origin, placed, scale, readings)
   lines.draw(edit picture)
   font.draw(edit picture, margin, margin, "frame {number}  time {time}")
   font.draw(
@@ -57,13 +58,13 @@ fn plain_page(
     margin + line_height,
     findings(survey_of(readings), counts, scale.warning()),
   )
-  marks.draw_all(edit picture, map_origin, placed.spots, readings, scale.warning())
+  canvas_marks.draw_all(edit picture, map_origin, placed.spots, readings, scale.warning())
   (picture, counts)
 }
 
 type Modest = Int where 1 <= it <= 150
 
-test "each frame is the plain version's picture, whichever was drawn before it" (
+test "each frame is the reference drawing, whichever was drawn before it" (
   nudges: [Nudge; 9],
   unit: Unit,
   size: Modest,
@@ -76,7 +77,7 @@ test "each frame is the plain version's picture, whichever was drawn before it" 
     readings = chosen.map(sample => sample.reading())
     counts = painter.draw_readings(page, number, time, readings)
     expect (decode(painter.png_file()), counts)
-      == plain_page(pack, size, usual_scale(), number, time, readings)
+      == reference_page(pack, size, usual_scale(), number, time, readings)
   }
 }
 
@@ -86,7 +87,8 @@ fn agrees_out_of_order(pack: Mesh, size: MapSize, readings: [Reading]) -> Bool {
   page = Page(Plan { ..plan, faces: plan.faces.reversed(), is_in_order: false }, usual_scale())
   var painter = Painter(page)
   counts = painter.draw_readings(page, 1, "0", readings)
-  (decode(painter.png_file()), counts) == plain_page(pack, size, usual_scale(), 1, "0", readings)
+  (decode(painter.png_file()), counts)
+    == reference_page(pack, size, usual_scale(), 1, "0", readings)
 }
 
 test "so is a frame whose runs have to be sorted" (
@@ -121,7 +123,8 @@ test "so are the frames of a whole pack, as a runaway spreads" {
   for reach in [1.0, 150.0, 155.0] {
     readings = runaway(pack, reach, edit rng)
     counts = painter.draw_readings(page, 7, "3.5", readings)
-    expect (decode(painter.png_file()), counts) == plain_page(pack, size, scale, 7, "3.5", readings)
+    expect (decode(painter.png_file()), counts)
+      == reference_page(pack, size, scale, 7, "3.5", readings)
   }
 }
 

@@ -36,7 +36,3 @@ pub fn Scale.stepped(
 pub fn Scale.warning(self) -> Temperature { @edges[@first_hot - 1] }
 
 pub fn Scale.band_count(self) -> Int { @edges.size + 1 }
-
-pub fn Scale.band_of(self, value: Temperature) -> Band {
-  @edges.partition_point(edge => edge < value)
-}

@@ -18,10 +18,3 @@ test "there may be 64 bands, and no more" {
   expect Scale.stepped(1, 63, 1, 60.5) is none
   expect Scale.stepped(0, 63, 1, 60) is none
 }
-
-test "a temperature on an edge is in the cooler band" {
-  scale = Scale.stepped(20, 40, 10, 30) else panic("that's four bands")
-  temperatures: List<Temperature> = [-100, 20, 20.001, 30, 30.001, 40, 900]
-  expect temperatures.map(value => scale.band_of(value)) == [0, 0, 1, 1, 2, 2, 3]
-  expect scale.first_hot == 2
-}

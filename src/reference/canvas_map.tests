@@ -1,6 +1,6 @@
-import ./grid { MapSize }
-import ./mesh { Mesh }
-import ./samples { Nudge, Sample, Unit, lattice, usual_scale }
+import ../grid { MapSize }
+import ../mesh { Mesh }
+import ../samples { Nudge, Sample, Unit, lattice, usual_scale }
 
 fn draw(pack: Mesh, size: MapSize, readings: [Reading]) -> (Canvas, Counts) {
   placed = layout.lay_out(pack, size)
@@ -9,7 +9,7 @@ fn draw(pack: Mesh, size: MapSize, readings: [Reading]) -> (Canvas, Counts) {
   (picture, counts)
 }
 
-// The plain version, which works out each pixel by itself from the mesh.
+// The check of the reference drawing, which works out each pixel alone, from the mesh.
 
 type Pixel = outside | unknown | known(band: Int, is_hot: Bool)
 data Point { x: i128, y: i128 }
@@ -25,7 +25,7 @@ fn is_left_of(a: Point, b: Point, p: Point) -> Bool {
     and first > 0
 }
 
-fn plain_pixel(pack: Mesh, size: Int, readings: [Reading], column: Int, row: Int) -> Pixel {
+fn pixel_alone(pack: Mesh, size: Int, readings: [Reading], column: Int, row: Int) -> Pixel {
   xs = pack.sensors.map(sensor => sensor.x.units).sorted()
   ys = pack.sensors.map(sensor => sensor.y.units).sorted()
   extent = max(xs[xs.size - 1] - xs[0], ys[ys.size - 1] - ys[0])
@@ -70,7 +70,7 @@ fn shows(found: u8, pixel: Pixel) -> Bool {
 
 type SmallSize = Int where 1 <= it <= 24
 
-test "every pixel and both counts match the plain version" (
+test "every pixel is as it is when worked out alone, and so are both counts" (
   nudges: [Nudge; 9],
   unit: Unit,
   size: SmallSize,
@@ -81,7 +81,7 @@ test "every pixel and both counts match the plain version" (
   (picture, counts) = draw(pack, size, readings)
   var expected = Counts {}
   for at, found in picture.pixels {
-    pixel = plain_pixel(pack, size, readings, at % picture.width, at / picture.width)
+    pixel = pixel_alone(pack, size, readings, at % picture.width, at / picture.width)
     expect shows(found, pixel)
     expected.hot += Int(pixel is :known(_, true))
     expected.unknown += Int(pixel is :unknown)
@@ -99,7 +99,7 @@ test "no pixel is hotter than the hottest sensor or cooler than the coolest" (
   readings = picks.map(pick => pair[Int(pick)].reading())
   inks = readings
     .filter_map(reading => reading.temperature())
-    .map(value => ink.of_band(usual_scale().band_of(value)))
+    .map(value => ink.of_band(band_of(usual_scale(), value)))
   (picture, _) = draw(lattice(nudges, unit), 50, readings)
   for found in picture.pixels {
     if found < ink.paper {
@@ -129,4 +129,11 @@ test strip {
   :measured(0), :measured(160)     => "0 2 6 10 13 13 13 13, 5 hot, 0 unknown"
   :measured(90), :failed           => "/ / / _ _ _ _ _, 0 hot, 8 unknown"
   :off_scale, :measured(90)        => "/ / / _ _ _ _ _, 0 hot, 8 unknown"
+}
+
+test "a temperature on an edge is in the cooler band" {
+  scale = Scale.stepped(20, 40, 10, 30) else panic("that's four bands")
+  temperatures: List<Temperature> = [-100, 20, 20.001, 30, 30.001, 40, 900]
+  expect temperatures.map(value => band_of(scale, value)) == [0, 0, 1, 1, 2, 2, 3]
+  expect scale.first_hot == 2
 }

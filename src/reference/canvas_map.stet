@@ -1,15 +1,15 @@
-// The plain version of the map, which fills a canvas. The program doesn't use it, but the tests
-// compare the program's runs with it. Along a row the temperature is a straight line, so each band
-// is one run of pixels, whose end takes one division to find.
-import ./canvas { Canvas, Spot }
-import ./coverage { Pixels, Span }
-import ./grid
-import ./ink
-import ./map_runs { Counts }
-import ./reference/layout { Layout, Patch, TotalWeight }
-import ./scale { Band, Scale }
-import ./stripes
-import ./temperature { Reading, Temperature }
+// The reference drawing of the map, which fills a canvas. Only tests use this, to check the runs
+// that the program draws. Along a row the temperature is a straight line, so each band is one run
+// of pixels, whose end takes one division to find.
+import ../canvas { Canvas, Spot }
+import ../coverage { Pixels, Span }
+import ../grid
+import ../ink
+import ../map_runs { Counts }
+import ../scale { Band, Scale }
+import ../stripes
+import ../temperature { Reading, Temperature }
+import ./layout { Layout, Patch, TotalWeight }
 
 // Draws the map with its top left pixel at `origin`.
 pub fn fill(
@@ -47,6 +47,10 @@ fn corner_temperatures(patch: Patch, readings: [Reading]) -> [Temperature; 3]? {
   ]
 }
 
+fn band_of(scale: Scale, value: Temperature) -> Band {
+  scale.edges.partition_point(edge => edge < value)
+}
+
 // A level is a temperature in thousandths times its patch's total weight. Comparing levels in place
 // of temperatures needs no division, so nothing is ever rounded.
 type Level = i128 where -(1 << 125) <= it <= 1 << 125
@@ -76,8 +80,8 @@ fn fill_known(
   temperatures: [Temperature; 3],
 ) -> Int {
   // Most triangles are all in one band.
-  var band = scale.band_of(temperatures[0])
-  if scale.band_of(temperatures[1]) == band and scale.band_of(temperatures[2]) == band {
+  var band = band_of(scale, temperatures[0])
+  if band_of(scale, temperatures[1]) == band and band_of(scale, temperatures[2]) == band {
     for span in patch.spans {
       pixels_of(edit picture, origin, span).fill(ink.of_band(band))
     }
