@@ -150,11 +150,17 @@ pub proof fn across_row(trio: Trio, limit: Int, at: Place) {
 
   rotating_changes_nothing(trio, limit, at)
   rotating_changes_nothing(rotated(trio), limit, at)
-  if trio.a.at.y <= at.y < trio.b.at.y {} else if trio.b.at.y <= at.y < trio.c.at.y {
-    across_from_first_side(rotated(trio), limit, at)
+
+  // Turns the triangle until the row's left side is its first.
+  turned = if trio.a.at.y <= at.y < trio.b.at.y {
+    trio
+  } else if trio.b.at.y <= at.y < trio.c.at.y {
+    rotated(trio)
   } else {
-    across_from_first_side(rotated(rotated(trio)), limit, at)
+    rotated(rotated(trio))
   }
+
+  across_from_first_side(turned, limit, at)
 }
 
 pub spec fn runs_evenly(trio: Trio, limit: Int, at: Place) -> Bool {

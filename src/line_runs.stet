@@ -67,7 +67,6 @@ pub simd fn add_lines(
   }
 
   out[count] = limit
-
   count
 }
 

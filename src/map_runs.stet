@@ -402,6 +402,5 @@ inline fn add_lanes(lengths: [i32; lanes]) -> Int {
 
   var total = 0
   for k in 0..lanes { total += lengths[k] }
-
   total
 }

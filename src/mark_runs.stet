@@ -62,14 +62,12 @@ pub fn MarkRuns.new(sheet: Sheet, spots: [Spot]) -> MarkRuns {
     for number in first..end { strips[number].sensors.push(u32(sensor)) }
   }
 
-  made = MarkRuns {
+  MarkRuns {
     sheet,
     strips,
     shown: List.filled(spots.size, u8(0)),
     wanted: List.filled(spots.size, u8(0)),
   }
-
-  made
 }
 
 // The first strip that a sensor's marks reach into, and the one after the last.
@@ -144,7 +142,6 @@ fn draw_strip(sheet: Sheet, number: Size, sensors: [u32], spots: [Spot], shown: 
   claim has_marks(result, rows, spots, shown)
 
   marked = sensors.filter(sensor => shown[sensor] != 0)
-
   if marked.is_empty() { return [] }
 
   first_row = 1 + number * strip_rows
@@ -332,7 +329,6 @@ pub simd fn cover(found: [Run], count: Size, over: [Run], edit out: [Run]) -> Si
   }
 
   out[size] = found[count]
-
   size
 }
 

@@ -136,14 +136,6 @@ proof fn MapRuns.rows_add_up(self, scene: Scene, kind: Counted, first_row: Int, 
   }
 }
 
-pub proof fn counts_join(scene: Scene, first: Int, middle: Int, end: Int) {
-  require first <= middle <= end
-  claim every kind: Counted {
-    scene.count(kind, first, end)
-      == scene.count(kind, first, middle) + scene.count(kind, middle, end)
-  }
-}
-
 pub proof fn only_the_map_counts(scene: Scene, first: Int, end: Int) {
   spec height = scene.plan.grid.height
 

@@ -457,7 +457,7 @@ proof fn View.run_is_shown(
       scene.shows(ink_of(row_runs[at]), pixel)
     }
   } by {
-    if at == 0 {} else { walk_finds_the_run(row_runs, origin + pixel.column) }
+    if at > 0 { walk_finds_the_run(row_runs, origin + pixel.column) }
   }
 }
 
