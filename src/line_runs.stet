@@ -13,8 +13,20 @@ inline fn Cursors.after(self, count: Size) -> Cursors {
   Cursors { above: @above + count, here: @here + count, below: @below + count }
 }
 
-// How many runs `add_lines` needs room for, if it reads this many.
-pub fn room_for(count: Size) -> Size { 9 * count + 4 * lanes }
+// The strip is read as the row above, its own and the row below, and a change of ink in any of
+// those readings may have up to three runs written for it, by `add_change`.
+const reading_count = 3
+const most_runs_per_change = 3
+
+// `add_matching` always writes a whole block, with two runs for each lane, however few of them
+// count.
+const block_runs = 2 * lanes
+
+// How many runs `add_lines` needs room for, if it reads this many. One spare block is for what's
+// written past the last run that counts, and the other more than covers the runs' end.
+pub fn room_for(count: Size) -> Size {
+  reading_count * most_runs_per_change * count + 2 * block_runs
+}
 
 const paper = i32(ink.paper)
 
@@ -52,10 +64,10 @@ pub simd fn add_lines(
   while at.here < end.here {
     invariant count <= out.size and if job.is_sound() { job.has_reached(out[..count], at) }
 
-    tangled = add_matching(found, at, shifts, edit out[count..count + 2 * lanes])
+    tangled = add_matching(found, at, shifts, edit out[count..count + block_runs])
     if tangled == 0 and at.here + lanes <= end.here {
       proof if job.is_sound() { job.changes_are_matched(out, count, at, shifts, lanes) }
-      (at, count) = (at.after(lanes), count + 2 * lanes)
+      (at, count) = (at.after(lanes), count + block_runs)
       continue
     }
 
@@ -78,7 +90,7 @@ data Shifts { above: Run, here: Run, below: Run }
 // This writes two runs for each of the next `lanes` changes, and returns a bit for each that isn't
 // like that.
 inline fn add_matching(found: [Run], at: Cursors, shifts: Shifts, edit out: [Run]) -> u32 {
-  require out.size == 2 * lanes
+  require out.size == block_runs
   claim result < 1 << lanes
   claim every k in 0..lanes {
     has_bit32(result, k) or is_matched(found, at, k, shifts, out[2 * k], out[2 * k + 1])
@@ -117,7 +129,8 @@ inline fn add_matching(found: [Run], at: Cursors, shifts: Shifts, edit out: [Run
   tangled
 }
 
-// Returns the line's run, the run after it, and whether the change is tangled.
+// Returns the line's run, the run after it, and whether the change is tangled. Here and below,
+// `| 1` gives a run its band's dark shade, as `ink.on_line` does.
 inline fn match_change(
   up: Run,
   own: Run,
@@ -207,8 +220,15 @@ inline fn add_tangled(
 
     has_room = Int(next_place > after)
     spec before = out[..count]
-    (written, is_line) =
-      add_change(edit out[count..count + 3], place, left, own, min(up, down), was_line, has_room)
+    (written, is_line) = add_change(
+      edit out[count..count + most_runs_per_change],
+      place,
+      left,
+      own,
+      min(up, down),
+      was_line,
+      has_room,
+    )
     proof if job.is_sound() {
       job.change_is_lined(before, out[count..count + written], now_at, place / 256, settled)
       prove out[..count + written] == before + out[count..count + written]
@@ -218,6 +238,8 @@ inline fn add_tangled(
     (left, was_line, place) = (own, is_line, next_place)
     spec settled = here
 
+    // The rows agree again once they have the same ink, and the same one next, with room for a
+    // line.
     differences = (up ^ own) | (down ^ own) | (next_up ^ next_own) | (next_down ^ next_own)
     if (differences & 255) | (has_room ^ 1) == 0 { break }
   }
@@ -248,14 +270,17 @@ inline fn add_change(
     and 0 <= result.1 <= 1
     and is_change(three[..result.0], place / 256, has_room == 1, left, own)
 
+  // If it cools here, the pixel before is on a line, unless it already was.
   three[0] = i32(place - pixel + left) | 1
   first = Int(own < band_or_lowest(left)) & ~was_line
 
+  // This pixel is on a line if a cooler band is above or below it, or on its left.
   (is_along, warms) = (Int(beside < band_or_lowest(own)), Int(left < band_or_lowest(own)))
   is_line = is_along | warms
   three[first] = i32(place + (own | is_line))
   second = first + (Int(own != left) | (is_line ^ was_line))
 
+  // A line that's only for the band on its left ends after one pixel.
   three[second] = i32(place + pixel + own)
   ends = warms & has_room & ~is_along
   (second + ends, is_line ^ ends)

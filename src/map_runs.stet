@@ -16,6 +16,9 @@ pub data Counts { hot: Int = 0, unknown: Int = 0 }
 // The map's top left pixel is at `left` in row `top`, and there's paper on all sides of the map.
 pub data Sheet { row_length: Size, rows: Size, left: Size, top: Size }
 
+// Every row begins with two runs that aren't a boundary's: PNG's byte, and then paper.
+pub const leading_runs = 2
+
 // Some rows of a sheet, whose positions count from the first. Pixels go by the map's own columns
 // and rows, as always.
 pub spec data Rows { sheet: Sheet, first: Int, end: Int }
@@ -63,6 +66,8 @@ pub fn MapRuns.start(edit self, found: [Boundary]) {
   claim if is_sane { @is_started(found) }
   claim @first_row == 0 and @end_row == 0
 
+  // Each total first says how many more boundaries its row has than the row above. Adding those up
+  // gives the runs in each row, and adding up again gives the runs before it.
   (@first_row, @end_row) = (0, 0)
   top = @sheet.top
   edit totals = @totals[..]
@@ -72,16 +77,16 @@ pub fn MapRuns.start(edit self, found: [Boundary]) {
     totals[top + boundary.end_row] -= 1
   }
 
-  var in_row = 2, before = 0
+  var in_row = leading_runs, before = 0
   for row in 0..totals.size {
     invariant if is_sane {
-      in_row == 2 + crossing(found, row - top - 1)
+      in_row == leading_runs + crossing(found, row - top - 1)
         and (every later in row..totals.size {
           totals[later] == crossing(found, later - top) - crossing(found, later - top - 1)
         })
         and (every earlier in 0..row {
           (if earlier + 1 < row { totals[earlier + 1] } else { before })
-            == totals[earlier] + 2 + crossing(found, earlier - top)
+            == totals[earlier] + leading_runs + crossing(found, earlier - top)
         })
     }
 
@@ -125,6 +130,7 @@ pub fn MapRuns.load(edit self, first_row: Size, end_row: Size, found: [Boundary]
   claim @first_row == first_row and @end_row >= end_row
   claim if scene.plan.is_in_order { @is_started(found) and @shows(scene) }
 
+  // Two rows are spare, so that the window's end fits in a Run even when line_runs moves it down.
   most_rows = min(@sheet.rows - first_row, runs.position_limit / @sheet.row_length - 2)
   most_runs = @totals[first_row] + @window_size
   fitting = @totals[first_row + 1..=first_row + most_rows].partition_point(n => n <= most_runs)
@@ -148,6 +154,7 @@ pub fn MapRuns.load(edit self, first_row: Size, end_row: Size, found: [Boundary]
   }
 }
 
+// Writes each row's leading runs and the window's end, and points each row's cursor past its own.
 fn MapRuns.start_rows(edit self, view: View, found: [Boundary], scene: Scene) {
   require @first_row <= @end_row < @totals.size
   proved require @is_seen_as(view), if scene.plan.is_in_order { @is_started(found) }
@@ -171,7 +178,7 @@ fn MapRuns.start_rows(edit self, view: View, found: [Boundary], scene: Scene) {
     proof view.rows_are_apart(found, row - view.top)
     @window[at] = start
     @window[at + 1] = start + runs.pixel + i32(ink.paper - png.row_start)
-    @cursors[row] = u32(at + 2)
+    @cursors[row] = u32(at + leading_runs)
   }
 }
 
@@ -330,7 +337,7 @@ fn View.place_exactly(
 // the changes add up to the right ink at every pixel, whatever happens between the pixels.
 fn MapRuns.sort_rows(edit self) {
   for row in @first_row..@end_row {
-    (start, end) = (@index_of(row) + 2, @index_of(row + 1))
+    (start, end) = (@index_of(row) + leading_runs, @index_of(row + 1))
     @window[start..end].sort()
     var color = ink.paper
     for edit change in @window[start..end] {

@@ -4,7 +4,7 @@ import masks
 import ./canvas { Spot }
 import ./ink
 import ./map_runs { Rows, Sheet }
-import ./marks { MarkRow, radius }
+import ./marks { MarkRow, diameter, radius }
 import ./model { Pixel }
 import ./runs { Run, are_sorted, ink_at, ink_of, lanes, position_of, strip_rows }
 import ./temperature { Packed, Temperature }
@@ -176,24 +176,18 @@ data Area {
 }
 
 // Paints the halo or the core of each sensor that has this mark.
-inline fn Area.stamp(
-  self,
-  mark: u8,
-  shape: [MarkRow; 2 * radius + 1],
-  is_core: Bool,
-  edit bits: Bits,
-) {
+inline fn Area.stamp(self, mark: u8, shape: [MarkRow; diameter], is_core: Bool, edit bits: Bits) {
   proved require have_room(@spots, @sheet), @shown.size == @spots.size, @is_only_near_marks(bits)
   proved require @rows().size() < 1 << 60
-  proved require every row in shape { row.halo < 1 << 19 and row.core < 1 << 19 }
+  proved require every row in shape { row.halo < 1 << diameter and row.core < 1 << diameter }
   claim @is_only_near_marks(bits) and bits.covered.size == old bits.covered.size
   claim if is_core {
-    every sensor in @sensors { @has_core(bits, sensor, mark, shape, 19) }
+    every sensor in @sensors { @has_core(bits, sensor, mark, shape, diameter) }
   }
 
   for done, sensor in @sensors {
     invariant if is_core {
-      every n in 0..done { @has_core(bits, @sensors[n], mark, shape, 19) }
+      every n in 0..done { @has_core(bits, @sensors[n], mark, shape, diameter) }
     }
 
     if @shown[sensor] & mark == 0 { continue }
@@ -202,7 +196,7 @@ inline fn Area.stamp(
     for row in max(top, 0)..min(top + shape.size, @end_row - @first_row) {
       invariant if is_core { @has_core(bits, sensor, mark, shape, row - top) }
       invariant if is_core {
-        every n in 0..done { @has_core(bits, @sensors[n], mark, shape, 19) }
+        every n in 0..done { @has_core(bits, @sensors[n], mark, shape, diameter) }
       }
 
       pixels = if is_core { shape[row - top].core } else { shape[row - top].halo }
@@ -219,11 +213,18 @@ const ring_rows = marks.Mark.ring.rows()
 // Two bits for each pixel of a strip, which say whether it's covered by a mark, and whether black.
 data Bits { covered: List<u8>, black: List<u8> }
 
+// Bits are painted and read 8 bytes at a time. This leaves room to paint from the last pixel, and
+// for a whole word past it, so that `to_runs` sees every mark end.
+const spare_bytes = 16
+
 fn Bits.new(size: Size) -> Bits {
-  claim result.covered.size == size / 8 + 16
+  claim result.covered.size == size / 8 + spare_bytes
     and every position: Int { result.ink_at(position) == clear }
 
-  Bits { covered: List.filled(size / 8 + 16, u8(0)), black: List.filled(size / 8 + 16, u8(0)) }
+  Bits {
+    covered: List.filled(size / 8 + spare_bytes, u8(0)),
+    black: List.filled(size / 8 + spare_bytes, u8(0)),
+  }
 }
 
 inline fn Bits.paint(edit self, position: Size, row: u32, is_core: Bool) {
@@ -240,6 +241,8 @@ inline fn Bits.paint(edit self, position: Size, row: u32, is_core: Bool) {
   proof pixels_are_painted(covered, black, row, position % 8, is_core)
 }
 
+// A run starts wherever either bit differs from the pixel before. Only a covered pixel is ever
+// black, so the sum of its two bits tells the three inks apart.
 simd fn Bits.to_runs(self) -> List<Run> {
   claim @is_listed(result, 64 * (@covered.size / 8))
 

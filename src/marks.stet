@@ -7,6 +7,9 @@ import ./ink
 // How far a mark reaches from its sensor.
 pub const radius = 9
 
+// How many rows a mark has, and how many pixels are in each.
+pub const diameter = 2 * radius + 1
+
 // A ring is for a sensor that's over the limit, and leaves the hot patch itself in view. A cross is
 // for one that has failed.
 pub type Mark = ring | cross
@@ -36,8 +39,8 @@ fn Mark.shape(self) -> read Shape {
 // A bit for each pixel of one row of a mark, from `radius` to the left of its sensor.
 pub data MarkRow { halo: u32 = 0, core: u32 = 0 }
 
-pub fn Mark.rows(self) -> [MarkRow; 2 * radius + 1] {
-  var rows = [MarkRow {}; 2 * radius + 1]
+pub fn Mark.rows(self) -> [MarkRow; diameter] {
+  var rows = [MarkRow {}; diameter]
   for offset in @shape().halo { rows[radius + offset.y].halo |= 1 << (radius + offset.x) }
   for offset in @shape().core { rows[radius + offset.y].core |= 1 << (radius + offset.x) }
   rows

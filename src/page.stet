@@ -8,7 +8,7 @@ import ./legend
 import ./line_runs
 import ./lines
 import ./log/frames { Frame }
-import ./map_runs { Counts, MapRuns, Rows, Sheet }
+import ./map_runs { Counts, MapRuns, Rows, Sheet, leading_runs }
 import ./mark_runs { MarkRuns, is_marked_right }
 import ./marks
 import ./model { Pixel }
@@ -288,14 +288,15 @@ simd fn Page.add_runs(self, edit body: Stream, found: [Run], count: Size) {
   })
 }
 
-// Adds a line of the caption, and the space below it.
+// Adds a line of the caption, and the space below it. A dot is two rows high, so each row of runs
+// is added twice.
 fn Page.add_text(self, edit out: Stream, text: Str, edit found: List<Run>) {
   shapes = font.shapes_of(text, @width - margin)
-  found.grow_to(font.runs_per_letter * shapes.size + 3 + runs.lanes, 0)
+  found.grow_to(font.runs_per_letter * shapes.size + leading_runs + 1 + runs.lanes, 0)
   found[0] = runs.run(0, png.row_start)
   found[1] = runs.run(1, ink.paper)
   for row in 0..font.rows {
-    count = 2 + font.write_runs(shapes, row, 1 + margin, edit found[2..])
+    count = leading_runs + font.write_runs(shapes, row, 1 + margin, edit found[leading_runs..])
     found[count] = runs.run(@sheet.row_length, ink.paper)
     out.add_twice((edit twice) => @add_runs(edit twice, found, count))
   }

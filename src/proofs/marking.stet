@@ -327,9 +327,9 @@ spec fn Area.is_only_near_marks(self, bits: Bits) -> Bool {
   }
 }
 
-spec fn is_in_core(pixel: Pixel, spot: Spot, shape: [MarkRow; 2 * radius + 1], rows: Int) -> Bool {
+spec fn is_in_core(pixel: Pixel, spot: Spot, shape: [MarkRow; diameter], rows: Int) -> Bool {
   (x, y) = (pixel.column - spot.column + radius, pixel.row - spot.row + radius)
-  0 <= y < min(rows, 2 * radius + 1) and has_bit32(shape[y].core, x)
+  0 <= y < min(rows, diameter) and has_bit32(shape[y].core, x)
 }
 
 // Whether the first few rows of a sensor's core are black.
@@ -338,7 +338,7 @@ spec fn Area.has_core(
   bits: Bits,
   sensor: Int,
   mark: u8,
-  shape: [MarkRow; 2 * radius + 1],
+  shape: [MarkRow; diameter],
   rows: Int,
 ) -> Bool {
   if 0 <= sensor < min(@spots.size, @shown.size) and @shown[sensor] & mark != 0 {
@@ -356,7 +356,7 @@ proof fn Area.row_is_painted(
   after: Bits,
   sensor: Int,
   mark: u8,
-  shape: [MarkRow; 2 * radius + 1],
+  shape: [MarkRow; diameter],
   y: Int,
   pixels: u32,
   is_core: Bool,
@@ -373,7 +373,7 @@ proof fn Area.row_is_painted(
     - radius
 
   require has_room(spot, @sheet),
-    pixels < 1 << 19,
+    pixels < 1 << diameter,
     @is_only_near_marks(before),
     after.is_painted(before, start, pixels, is_core)
   require @rows().size() < 1 << 60
@@ -411,13 +411,13 @@ proof fn rows_are_far_apart(rows: Int, length: Int) {
 }
 
 proof fn high_bits_are_clear(pixels: u32, k: Int) {
-  require pixels < 1 << 19
-  claim if has_bit32(pixels, k) { 0 <= k < 19 }
+  require pixels < 1 << diameter
+  claim if has_bit32(pixels, k) { 0 <= k < diameter }
 }
 
 proof fn ring_is_in_shape(pixel: Pixel, spot: Spot) {
   require is_on_ring(pixel, spot)
-  claim is_in_core(pixel, spot, ring_rows, 19)
+  claim is_in_core(pixel, spot, ring_rows, diameter)
 
   ring_rows_are_whole(pixel.column - spot.column, pixel.row - spot.row)
 }
@@ -431,7 +431,7 @@ proof fn Area.bits_are_marks(self, number: Int, bits: Bits, starts: [Run], found
   spec rows = strip_of(@sheet, number)
 
   require rows == @rows(), @shown.size == @spots.size, @is_only_near_marks(bits)
-  require every sensor in @sensors { @has_core(bits, sensor, wants_ring, ring_rows, 19) }
+  require every sensor in @sensors { @has_core(bits, sensor, wants_ring, ring_rows, diameter) }
   require every n, spot in @spots {
     if @shown[n] != 0 and reaches(spot, @sheet, number) {
       any sensor in @sensors { sensor == n }
@@ -439,7 +439,7 @@ proof fn Area.bits_are_marks(self, number: Int, bits: Bits, starts: [Run], found
   }
 
   require bits.is_listed(starts, 64 * (bits.covered.size / 8)),
-    bits.covered.size == rows.size() / 8 + 16
+    bits.covered.size == rows.size() / 8 + spare_bytes
   require starts.size > 0,
     position_of(starts[starts.size - 1]) < rows.size(),
     found.size == starts.size + 1 + lanes
@@ -457,7 +457,7 @@ proof fn Area.bits_are_marks(self, number: Int, bits: Bits, starts: [Run], found
       if @shown[n] & wants_ring != 0 and is_on_ring(pixel, spot) { color == ink.black }
     } by {
       ring_is_in_shape(pixel, spot)
-      prove reaches(spot, @sheet, number) and @has_core(bits, n, wants_ring, ring_rows, 19)
+      prove reaches(spot, @sheet, number) and @has_core(bits, n, wants_ring, ring_rows, diameter)
     }
   }
 }

@@ -23,7 +23,7 @@ proof fn crossing_grows(found: [Boundary], count: Int, row: Int) {
 
 pub spec fn MapRuns.is_started(self, found: [Boundary]) -> Bool {
   every row in 0..@totals.size - 1 {
-    @totals[row + 1] == @totals[row] + 2 + crossing(found, row - @sheet.top)
+    @totals[row + 1] == @totals[row] + leading_runs + crossing(found, row - @sheet.top)
   }
 }
 
@@ -77,13 +77,17 @@ spec fn View.first_run(self, found: [Boundary], row: Int) -> Int {
   decreases row - @first_row
   claim result >= 0
 
-  if row <= @first_row { 0 } else { @first_run(found, row - 1) + 2 + crossing(found, row - 1) }
+  if row <= @first_row {
+    0
+  } else {
+    @first_run(found, row - 1) + leading_runs + crossing(found, row - 1)
+  }
 }
 
 proof fn View.runs_rise(self, found: [Boundary], row: Int, later: Int) {
   require @first_row <= row < later
   decreases later - row
-  claim @first_run(found, row) + 2 + crossing(found, row) <= @first_run(found, later)
+  claim @first_run(found, row) + leading_runs + crossing(found, row) <= @first_run(found, later)
 
   if row + 1 < later { @runs_rise(found, row, later - 1) }
 }
@@ -92,10 +96,10 @@ proof fn View.rows_are_apart(self, found: [Boundary], row: Int) {
   require @first_row <= row < @end_row
   claim every other in Int(@first_row)..Int(@end_row) + 1 {
     (if other < row {
-      @first_run(found, other) + 2 + crossing(found, other) <= @first_run(found, row)
+      @first_run(found, other) + leading_runs + crossing(found, other) <= @first_run(found, row)
     })
       and (if other > row {
-        @first_run(found, row) + 2 + crossing(found, row) <= @first_run(found, other)
+        @first_run(found, row) + leading_runs + crossing(found, row) <= @first_run(found, other)
       })
   }
 }
@@ -110,9 +114,9 @@ proof fn MapRuns.index_is_first_run(self, view: View, found: [Boundary], row: In
 
 // One row
 
-// The same as `Scene.walk`, for a row's runs. The first two are the same in every row.
+// The same as `Scene.walk`, for a row's runs. The leading runs are the same in every row.
 spec fn walk_runs(found: [Run], position: Int) -> Walk {
-  if found.size <= 2 { return Walk {} }
+  if found.size <= leading_runs { return Walk {} }
   last = found[found.size - 1]
   walk_runs(found[..found.size - 1], position).step(position >= position_of(last), ink_of(last))
 }
@@ -121,10 +125,12 @@ spec fn View.is_row_of(self, row_runs: [Run], scene: Scene, found: [Boundary], r
   opaque
 
   start = @origin_of(row) - @left
-  row_runs.size == 2 + crossing(found, row)
+  row_runs.size == leading_runs + crossing(found, row)
     and row_runs[0] == start * runs.pixel + png.row_start
     and row_runs[1] == (start + 1) * runs.pixel + ink.paper
-    and (every at in 2..row_runs.size { start < position_of(row_runs[at]) < start + @row_length })
+    and (every at in leading_runs..row_runs.size {
+      start < position_of(row_runs[at]) < start + @row_length
+    })
     and every pixel: Pixel {
       if pixel.row == row {
         walk_runs(row_runs, @origin_of(row) + pixel.column) == scene.walk(found, pixel)
@@ -291,7 +297,7 @@ spec fn View.has_row(
 ) -> Bool {
   0 <= @top + row < cursors.size
     and 0 <= count <= found.size
-    and cursors[@top + row] == @first_run(found, row) + 2 + crossing(found[..count], row)
+    and cursors[@top + row] == @first_run(found, row) + leading_runs + crossing(found[..count], row)
     and cursors[@top + row] <= window.size
     and @is_row_of(window[@first_run(found, row)..cursors[@top + row]], scene, found[..count], row)
 }
@@ -304,8 +310,8 @@ spec fn View.has_ending(self, found: [Boundary], window: [Run]) -> Bool {
 spec fn View.has_heading(self, found: [Boundary], row: Int, cursors: [u32], window: [Run]) -> Bool {
   (first, start) = (@first_run(found, row), @origin_of(row) - @left)
   0 <= @top + row < cursors.size
-    and cursors[@top + row] == first + 2
-    and first + 2 <= window.size
+    and cursors[@top + row] == first + leading_runs
+    and first + leading_runs <= window.size
     and window[first] == start * runs.pixel + png.row_start
     and window[first + 1] == (start + 1) * runs.pixel + ink.paper
 }
@@ -408,7 +414,9 @@ proof fn View.one_more_run(
 // A finished row
 
 proof fn walk_finds_the_run(found: [Run], position: Int) {
-  require found.size >= 2, ink_of(found[1]) == ink.paper, position_of(found[1]) <= position
+  require found.size >= leading_runs,
+    ink_of(found[1]) == ink.paper,
+    position_of(found[1]) <= position
 
   spec walk = walk_runs(found, position)
 
@@ -421,7 +429,7 @@ proof fn walk_finds_the_run(found: [Run], position: Int) {
       and (not is_passed or is_next_passed or walk.ink == ink_of(found[at]))
   }
 
-  if found.size > 2 { walk_finds_the_run(found[..found.size - 1], position) }
+  if found.size > leading_runs { walk_finds_the_run(found[..found.size - 1], position) }
 }
 
 proof fn View.run_is_shown(
