@@ -26,10 +26,17 @@ pub const one: Estimate = 1 << 32
 // It's 2^-17 of a pixel, and `line_is_close` proves that rounding stays under it. Most of the error
 // is in the slope, which adds up to 2^-32 in each row.
 const tolerance: Estimate = 1 << 15
+
+// That only holds of a line that isn't nearly level, so one that's beyond these gets no estimate.
 const widest_slope = 4096.0
 const least_height = 1e-9
 
+// Whether a place is within `tolerance` of a pixel's center, so that it may be on either side.
 pub inline fn is_doubtful(place: Estimate) -> Bool { u32.wrap(place) < 2 * tolerance }
+
+// The column of a line that has no estimate. It has no fraction, so it `is_doubtful`, and with a
+// slope of 0 it stays so in every row. Each of its columns is then solved exactly.
+const doubtful_column: Estimate = 0
 
 // It suits numbers within 2^15. AVX2 can only convert floats to 32 bits, so this does it in halves.
 inline fn to_fixed_point(pixels: F64) -> Int {
@@ -200,9 +207,18 @@ pub fn Scene.exact_line(self, boundary: Boundary) -> Line {
   }
 }
 
-// In place of a band, for a failed sensor and for `Plan.outside()`.
-const unknown: u8 = 128
-const nothing: u8 = 64
+// Each sensor has a byte for its band, and so has `Plan.outside()`. No band needs the top two bits,
+// so they're flags. A failed sensor has `unknown` on top of whichever band its packed reading is
+// in, and the outside has `nothing` alone.
+const unknown: u8 = 1 << 7
+const nothing: u8 = 1 << 6
+
+// `unknown` is the highest bit, so this also works on the `|` or the `max` of several bytes, and
+// then says whether any of their sensors has failed.
+inline fn has_failed(band: u8) -> Bool { band >= unknown }
+
+// The cuts are solved after each group of this many faces, while their boundaries are in the cache.
+const faces_per_group = 256
 
 // The boundaries of one frame, in the order that every row meets them. `bands` has each sensor's.
 // `busy` is room to list the faces that need work, and `unsolved` for the lines across them.
@@ -239,7 +255,7 @@ pub fn Boundaries.find(edit self, scene: Scene, legend_column: Size, legend_rows
     // So far, every pixel gets what the first `done` busy faces give it.
     invariant scene.has_faces(@found, @busy[..done])
 
-    end = min(done + 256, busy_count)
+    end = min(done + faces_per_group, busy_count)
     scene.add_faces(@bands, @busy[..end], done, edit @found, edit @unsolved)
     done = end
   }
@@ -284,7 +300,8 @@ simd fn Scene.find_bands(self, edit bands: [u8]) {
   }
 }
 
-// Lists the faces that have more than one band, a failed sensor or an open side.
+// Lists the faces that `needs_work` picks. It writes every number, and counts only those, so as not
+// to branch.
 fn Scene.find_busy(self, bands: [u8], edit busy: [u32]) -> Size {
   require busy.size == @plan.faces.size
   proved require @is_sound(), @has_bands(bands)
@@ -315,12 +332,13 @@ fn Scene.find_busy(self, bands: [u8], edit busy: [u32]) -> Size {
   count
 }
 
-// It may say no if `a` and `c` have failed, but then each of the face's neighbors is unknown too.
+// Whether the corners' bytes differ, or a side is open. Otherwise the face has one band, which goes
+// on past each side, or else all its sensors have failed, and its neighbors are unknown too.
 inline fn needs_work(face: Face, bands: [u8]) -> Bool {
   claim result or is_idle(face, bands)
 
   [a, b, c] = face.corners
-  ((bands[a] & ~unknown) ^ bands[b]) | (bands[a] ^ bands[c]) | face.open != 0
+  (bands[a] ^ bands[b]) | (bands[a] ^ bands[c]) | face.open != 0
 }
 
 // Adds the boundaries of the busy faces from `first` on.
@@ -368,7 +386,7 @@ inline fn Scene.add_face(
   coolest = min(bands[a], min(bands[b], bands[c]))
   warmest = max(bands[a], max(bands[b], bands[c]))
   proof @face_is_sound(number)
-  if warmest >= unknown {
+  if has_failed(warmest) {
     @add_sides(bands, number, face.left, true, false, edit found)
     @add_sides(bands, number, face.right, false, false, edit found)
     return
@@ -622,7 +640,7 @@ fn Scene.solve_exactly(self, cut: Cut) -> Solution {
   (before, after) = (@exact_row(alone, third, cut.band), @exact_row(alone, second, cut.band))
   warms = Int(warms_to_the_right(before, after, @readings[alone] > edge))
   solution = Solution {
-    column: 0,
+    column: doubtful_column,
     slope: 0,
     first_row: min(before, after),
     end_row: max(before, after),
@@ -655,7 +673,10 @@ inline fn line_through(x: F64, y: F64, other_x: F64, other_y: F64, row: F64) -> 
   slope = (other_x - x) / (other_y - y)
   column = estimate(x + slope * (row - y))
   is_usable = (slope.abs() <= widest_slope) & ((other_y - y).abs() >= least_height)
-  (if is_usable { column } else { 0 }, if is_usable { to_fixed_point(slope) } else { 0 })
+  (
+    if is_usable { column } else { doubtful_column },
+    if is_usable { to_fixed_point(slope) } else { 0 },
+  )
 }
 
 // Adds these sides of a face, which are all on its left or all on its right.
@@ -678,6 +699,7 @@ fn Scene.add_sides(
       == @after_sides(@walk(old found, pixel), @face(number), sides, on_left, pixel)
   }
 
+  // A triangle has three sides, so only three bits count. `rest & (rest - 1)` clears the lowest.
   var rest = sides & 7
   while rest != 0 {
     invariant rest & ~(sides & 7) == 0 and @adds_solved(old found, found)
@@ -729,7 +751,7 @@ inline fn Scene.add_side(
   rim = @plan.faces[number].rim(side, on_left)
   Rim { top, bottom, .. } = rim
   beyond = bands[rim.beyond]
-  is_hidden = beyond != nothing and beyond | bands[top] | bands[bottom] >= unknown
+  is_hidden = beyond != nothing and has_failed(beyond | bands[top] | bands[bottom])
   prove (beyond == nothing) == @is_open(rim) and is_hidden == @is_hidden(rim)
   if is_hidden { return }
 

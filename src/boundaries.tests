@@ -15,7 +15,7 @@ fn check_estimates(seed: u64) {
   scene = Scene { plan, scale, readings }
   lines.find(scene, plan.grid.width, 0)
   for boundary in lines.found {
-    if boundary.column == 0 or boundary.first_row == boundary.end_row { continue }
+    if boundary.column == doubtful_column or boundary.first_row == boundary.end_row { continue }
     var line = scene.exact_line(boundary)
 
     // Where it warms, that line is where the excess reaches 1, and the estimate is of where it's 0.

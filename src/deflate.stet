@@ -67,7 +67,8 @@ pub fn Stream.prepend(edit self, front: Stream) {
   @pixel_count += front.pixel_count
 }
 
-// A few pixels that are compressed once, for many streams. `blocks` has spare bytes after `size`.
+// A few pixels that are compressed once, for many streams. It's copied in whole blocks, each the
+// size of a vector, so `blocks` has spare bytes after `size`.
 pub type Snippet { blocks: List<[u8; 32]>, size: u16, pixel_count: u16, sum: u32, moment: Int }
 
 pub inline fn Stream.append(edit self, snippet: Snippet) {
@@ -83,6 +84,7 @@ pub fn Stream.begin(edit self) {
   @add_raw(deflate_code.block_header)
 }
 
+// Ends the stream with its Adler-32 checksum, whose two halves are each modulo 65,521.
 pub fn Stream.finish(edit self) {
   low = (1 + @sum) % 65_521
   high = (@pixel_count + @pixel_count * @sum - @moment) % 65_521
@@ -102,6 +104,8 @@ const period_back = deflate_code.distance_code(period)
 inline fn Stream.add_matches(edit self, length: Int, distance: Code) {
   require length >= min_match
 
+  // A match takes at most 4 bytes, all but the last two cover over 256 pixels, and each is stored
+  // as 8.
   @make_room(4 * (length >> 8) + 16)
   var left = length
   while left > 0 {
@@ -134,7 +138,10 @@ const first_high_ink = 128
 const table_size = 1 << 16
 const not_in_table = table_size - 1
 
-// The bytes of each short run, by its ink and its length. Their number is in the top three bits.
+// A short run's bytes leave the top three bits of a word free, to say how many they are.
+const size_shift = 61
+
+// The bytes of each short run, by its ink and its length.
 pub type RunTable { low_inks: u8, lengths: u16, codes: List<u64> } where codes.size == table_size
 
 // Makes a table for the inks below `low_inks` and the high ones, in rows of this length.
@@ -150,7 +157,7 @@ pub fn RunTable.new(low_inks: u8, row_length: Size) -> RunTable {
     stream.add_raw([u8(1); 3].first_items(if length <= min_match { length } else { 1 }))
     spread = stream.bytes().load_le64_padded()
     if length > min_match { stream.add_matches(length - 1, one_back) }
-    rest = (stream.bytes().load_le64_padded() - spread) | (u64(stream.end) << 61)
+    rest = (stream.bytes().load_le64_padded() - spread) | (u64(stream.end) << size_shift)
     for slot, literal in inks {
       codes[slot * lengths + length] = rest | (spread * u64(literal))
     }
@@ -250,7 +257,7 @@ inline fn Stream.add_from_table(edit self, run_table: RunTable, first: Size) -> 
 inline fn RunTable.write(self, place: u16, edit out: [u8], edit size: Int) {
   code = @codes[place]
   out.store_le64(size, code)
-  size += Int(code >> 61)
+  size += Int(code >> size_shift)
 }
 
 inline fn RunTable.place_of(self, ink: i32, length: i32) -> i32 {

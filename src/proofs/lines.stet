@@ -629,7 +629,7 @@ proof fn Scene.columns_are_right(
     @plane(trio, limit).at(q) == 0,
     geometry.warming_sign(trio) != 0
   require every row in solution.first_row..solution.end_row { is_between(row, p, q) }
-  require (solution.column == 0 and solution.slope == 0)
+  require (solution.column == doubtful_column and solution.slope == 0)
     or (p.is_within_tolerance(solution.column, solution.slope, solution.first_row)
       and q.is_within_tolerance(solution.column, solution.slope, solution.first_row))
   claim @has_columns(trio, limit, solution)

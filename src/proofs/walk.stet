@@ -198,7 +198,7 @@ spec fn is_idle(face: Face, bands: [u8]) -> Bool {
   max(a, max(b, c)) < bands.size
     and face.open == 0
     and bands[a] == bands[c]
-    and (bands[a] >= unknown or bands[a] == bands[b])
+    and bands[a] == bands[b]
 }
 
 proof fn Scene.idle_face_adds_nothing(self, number: Int, bands: [u8], walk: Walk, pixel: Pixel) {
