@@ -1,6 +1,5 @@
 // Lists the pixels that each triangle covers, to find two that overlap. That takes a flag for every
 // pixel of the map, so the program only does it if `Plan` can't put the triangles in order.
-import arrays
 import ./grid { Corner, Grid, MapSize, max_size }
 import ./mesh { Mesh, Sensor }
 import ./mistake { Mistake }
@@ -42,9 +41,11 @@ fn Span.overlaps_any(self, others: [Span]) -> Bool {
 
 fn spans_of(grid: Grid, sensors: [Sensor], numbers: [Size; 3]) -> List<Span> {
   corners = grid.corners(sensors, numbers)
-  [a, b, c] = arrays.map(numbers, number => grid.spot(sensors[number]).row)
+  [a, b, c] = numbers
+  (row_a, row_b, row_c) =
+    (grid.spot(sensors[a]).row, grid.spot(sensors[b]).row, grid.spot(sensors[c]).row)
   var spans = List<Span>()
-  for row in min(a, min(b, c))..=max(a, max(b, c)) {
+  for row in min(row_a, min(row_b, row_c))..=max(row_a, max(row_b, row_c)) {
     if covered_span(corners, row, grid.width) is some(span) { spans.push(span) }
   }
 
